@@ -1,0 +1,84 @@
+// Filters on one dimension's keys, and the places where each one cuts a sorted list of them.
+
+// Says which keys pass. A NaN key passes only `:all`, and a NaN bound lets nothing through.
+pub type Filter<K: Owned> =
+  | all
+  | exactly(K)
+  | one_of(List<K>)
+  | range(K, K)    // From the first key up to, but not including, the second.
+  | between(K, K)  // From the first key to the second, including both.
+  | at_least(K)
+  | above(K)
+  | at_most(K)
+  | below(K)
+
+// Whether a key passes the filter.
+pub fn Filter.accepts<K: Owned + Ordered>(self, key: K) -> Bool {
+  match self {
+    :all => true
+    :exactly(wanted) => key == wanted
+    :one_of(wanted) => wanted.has(key)
+    :range(low, high) => is_less_or_equal(low, key) and is_less(key, high)
+    :between(low, high) => is_less_or_equal(low, key) and is_less_or_equal(key, high)
+    :at_least(low) => is_less_or_equal(low, key)
+    :above(low) => is_less(low, key)
+    :at_most(high) => is_less_or_equal(key, high)
+    :below(high) => is_less(key, high)
+  }
+}
+
+// Whether a key is a NaN or contains one, so that it has no place among the others.
+internal fn is_nan<K: Ordered>(key: K) -> Bool { key != key }
+
+// These differ from `<` and `<=` on a tuple or a list, which those may settle before they reach a
+// NaN.
+fn is_less<K: Ordered>(a: K, b: K) -> Bool { a < b and not is_nan(a) and not is_nan(b) }
+fn is_less_or_equal<K: Ordered>(a: K, b: K) -> Bool { a <= b and not is_nan(a) and not is_nan(b) }
+
+// A place between the keys of a sorted list that has its NaNs at the end.
+internal type Cut<K: Owned> = start | before(K) | after(K) | before_nans | end
+
+// Whether the cut comes after this key.
+internal fn Cut.follows<K: Owned + Ordered>(self, key: K) -> Bool {
+  match self {
+    :start => false
+    :before(bound) => is_less(key, bound)
+    :after(bound) => is_less_or_equal(key, bound)
+    :before_nans => not is_nan(key)
+    :end => true
+  }
+}
+
+// Returns the places where passing keys meet failing ones. They come in pairs, and a key passes if
+// an odd number of them follow it.
+internal fn Filter.cuts<K: Owned + Ordered + Copy>(self) -> List<Cut<K>> {
+  match self {
+    :all => [:start, :end]
+    :exactly(wanted) => [:before(wanted), :after(wanted)]
+    :one_of(wanted) => cuts_around_each(wanted)
+    :range(low, high) => if is_less(low, high) { [:before(low), :before(high)] } else { [] }
+    :between(low, high) => if is_less_or_equal(low, high) {
+      [:before(low), :after(high)]
+    } else {
+      []
+    }
+    :at_least(low) => if is_nan(low) { [] } else { [:before(low), :before_nans] }
+    :above(low) => if is_nan(low) { [] } else { [:after(low), :before_nans] }
+    :at_most(high) => [:start, :after(high)]
+    :below(high) => [:start, :before(high)]
+  }
+}
+
+fn cuts_around_each<K: Owned + Ordered + Copy>(keys: [K]) -> List<Cut<K>> {
+  // A repeated key's cuts would cancel each other.
+  var distinct = keys.sorted()
+  distinct.dedup()
+
+  var cuts = List<Cut<K>>()
+  for key in distinct {
+    cuts.push(:before(key))
+    cuts.push(:after(key))
+  }
+
+  cuts
+}
