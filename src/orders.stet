@@ -1,0 +1,97 @@
+// A list of slots that its user keeps sorted. It's stored in blocks, so that inserting or removing
+// a slot shifts the rest of one block and not the rest of the list.
+
+// The most slots that a block holds.
+internal type BlockSize = Int where 2 <= it <= 1 << 20
+
+internal type Order { blocks: List<List<Size>>, block_size: BlockSize }
+  tested claim every block in @blocks { 1 <= block.size <= @block_size }
+
+// Where a slot is, until the order next changes. The end is at offset 0 of a block past the last.
+internal data Position { block: Size, offset: Size }
+Position is Ordered
+
+// The positions from `start` up to, but not including, `end`.
+internal data Span { start: Position, end: Position }
+
+internal fn Order.new(slots: [Size], block_size: BlockSize) -> Order {
+  Order { blocks: slots.chunks(block_size).map(chunk => copy chunk), block_size }
+}
+
+internal fn Order.list(self) -> List<Size> {
+  var slots = List<Size>()
+  for block in @blocks { slots.extend(block) }
+  slots
+}
+
+// Returns the position of the first slot that fails the test, by binary search. All the slots that
+// pass must come before the rest.
+internal fn Order.partition_point(self, is_early: fn(Size) -> Bool) -> Position {
+  block = @blocks.partition_point(slots => is_early(slots[slots.size - 1]))
+  if block == @blocks.size { return Position { block, offset: 0 } }
+  Position { block, offset: @blocks[block].partition_point(is_early) }
+}
+
+// Returns the slots in a span, as a slice from each block that it touches.
+internal fn Order.runs(self, span: Span) -> List<[Size]> {
+  var runs = List<[Size]>()
+  for block in span.start.block..min(span.end.block + 1, @blocks.size) {
+    start = if block == span.start.block { span.start.offset } else { 0 }
+    end = if block == span.end.block { span.end.offset } else { @blocks[block].size }
+    runs.push(@blocks[block][start..end])
+  }
+
+  runs
+}
+
+// Puts a slot before the one that's at a position, or at the end.
+internal fn Order.insert(edit self, at: Position, slot: Size) {
+  if at.block == @blocks.size {
+    // Keys such as times arrive in order, and this leaves their blocks full.
+    if edit @blocks.last() is some(last) and last.size < @block_size {
+      last.push(slot)
+    } else {
+      @blocks.push([slot])
+    }
+
+    return
+  }
+
+  edit block = @blocks[at.block]
+  block.insert(at.offset, slot)
+  if block.size > @block_size {
+    second_half = block.split_off(block.size / 2)
+    @blocks.insert(at.block + 1, second_half)
+  }
+}
+
+// Removes the slot that's at a position, and returns it.
+internal fn Order.remove(edit self, at: Position) -> Size {
+  slot = @blocks[at.block].remove(at.offset)
+  if @blocks[at.block].is_empty() {
+    _ = @blocks.remove(at.block)
+  } else {
+    @join_if_small(at.block)
+    if at.block > 0 { @join_if_small(at.block - 1) }
+  }
+
+  slot
+}
+
+// Joins a block with the next, so that a few scattered survivors don't each keep a block's memory.
+fn Order.join_if_small(edit self, block: Size) {
+  if block + 1 < @blocks.size and @blocks[block].size + @blocks[block + 1].size <= @block_size / 2 {
+    next = @blocks.remove(block + 1)
+    @blocks[block].extend(next)
+  }
+}
+
+// Takes the edges of two filters, and returns in order the spans that pass just one of them. A
+// position passes a filter if an odd number of that filter's edges follow it.
+internal fn spans_between(old_edges: [Position], new_edges: [Position]) -> List<Span> {
+  require old_edges.size % 2 == 0, new_edges.size % 2 == 0
+
+  var edges = old_edges + new_edges
+  edges.sort()
+  List.filled_by(edges.size / 2, pair => Span { start: edges[2 * pair], end: edges[2 * pair + 1] })
+}

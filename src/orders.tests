@@ -1,0 +1,65 @@
+type SmallSize = BlockSize where it <= 6
+type Step = insert(u8) | remove(u8)
+
+// In these tests, the slots are sorted by their own numbers.
+fn Order.position_of(self, slot: Int) -> Position { @partition_point(other => other < slot) }
+
+fn Order.slots_in(self, span: Span) -> List<Size> { @runs(span).flat_map(run => copy run) }
+
+test "it behaves like a sorted list" (first: List<u8>, steps: List<Step>, block_size: SmallSize) {
+  var model: List<Size> = first.sorted().map(Size)
+  var order = Order.new(model, block_size)
+  for step in steps {
+    match step {
+      :insert(slot) => {
+        order.insert(order.position_of(slot), slot)
+        model.push(slot)
+        model.sort()
+      }
+      :remove(pick) => if not model.is_empty() {
+        slot = model.remove(Int(pick) % model.size)
+        expect order.remove(order.position_of(slot)) == slot
+      }
+    }
+
+    expect order.list() == model
+  }
+}
+
+test "a span has just the slots between its ends, wherever blocks begin" {
+  slots: List<Size> = [0, 1, 2, 3, 4, 5, 6]
+  order = Order.new(slots, each(2, 3, 7, 8))
+  for low in 0..=7 {
+    for high in low..=7 {
+      span = Span { start: order.position_of(low), end: order.position_of(high) }
+      expect order.slots_in(span) == slots[low..high]
+    }
+  }
+}
+
+test "scattered survivors share blocks" {
+  var order = Order.new(List.filled_by(1600, slot => Size(slot)), 16)
+  is_backward = each(false, true)
+  for step in 0..1600 {
+    slot = if is_backward { 1599 - step } else { step }
+    if slot % 16 != 5 { _ = order.remove(order.position_of(slot)) }
+  }
+
+  expect order.list().size == 100 and order.blocks.size <= 25
+}
+
+test "the spans between two filters have the slots that pass just one" {
+  order = Order.new([0, 1, 2, 3, 4, 5, 6, 7, 8, 9], 3)
+  old_edges = [2, 6].map(slot => order.position_of(slot))
+  expect crossed(order, old_edges, [2, 6]) == []
+  expect crossed(order, old_edges, [2, 8]) == [6, 7]
+  expect crossed(order, old_edges, [3, 7]) == [2, 6]
+  expect crossed(order, old_edges, [8, 10]) == [2, 3, 4, 5, 8, 9]
+  expect crossed(order, old_edges, [0, 1, 3, 4]) == [0, 2, 4, 5]
+  expect crossed(order, old_edges, []) == [2, 3, 4, 5]
+}
+
+fn crossed(order: Order, old_edges: [Position], new_bounds: [Int]) -> List<Size> {
+  new_edges = new_bounds.map(slot => order.position_of(slot))
+  spans_between(old_edges, new_edges).flat_map(span => order.slots_in(span))
+}
