@@ -4,7 +4,7 @@
 // The most slots that a block holds.
 internal type BlockSize = Int where 2 <= it <= 1 << 20
 
-internal type Order { blocks: List<List<Size>>, block_size: BlockSize }
+internal type Order { blocks: List<List<Size>>, internal readonly block_size: BlockSize }
   tested claim every block in @blocks { 1 <= block.size <= @block_size }
 
 // Where a slot is, until the order next changes. The end is at offset 0 of a block past the last.

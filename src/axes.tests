@@ -1,0 +1,42 @@
+fn itself(number: F64) -> F64 { number }
+fn negated(number: F64) -> F64 { -number }
+
+const nan = 0.0 / 0.0
+
+fn records_of(numbers: [F64]) -> Records<F64> {
+  var records = Records<F64>.new()
+  for number in numbers { _ = records.add(number) }
+  records
+}
+
+test "slots are ordered by key and then by arrival, with NaNs last, however they arrive" {
+  records = records_of([2.0, nan, 0.0, -0.0, 2.0, nan, -1.0, 0.0])
+  slots: List<Size> = [0, 1, 2, 3, 4, 5, 6, 7]
+  var axis = Axis<F64>.new(itself, 2)
+  for batch in slots.chunks(each(1, 3, 7, 8)) { axis.insert(records, batch) }
+  expect axis.order.list() == [6, 2, 3, 7, 0, 4, 1, 5]
+}
+
+fn crossing(edit axis: Axis<F64>, records: Records<F64>, filter: Filter<F64>) -> List<Size> {
+  var slots = List<Size>()
+  for span in axis.set_filter(records, itself, filter) {
+    for run in axis.order.runs(span) { slots.extend(run) }
+  }
+
+  slots
+}
+
+test "a new filter finds the slots that cross it" {
+  records = records_of([0.0, 1.0, 2.0, 3.0, 4.0, nan])
+  var axis = Axis<F64>.new(itself, 2)
+  axis.insert(records, [0, 1, 2, 3, 4, 5])
+  expect crossing(edit axis, records, :at_least(1.0)) == [0, 5]
+  expect crossing(edit axis, records, :range(2.0, 4.0)) == [1, 4]
+  expect axis.accepts(2.5) and not axis.accepts(4.0)
+  expect crossing(edit axis, records, :all) == [0, 1, 4, 5]
+}
+
+test "an axis knows its own key" {
+  axis = Axis<F64>.new(itself, 2)
+  expect axis.has_key(itself) and not axis.has_key(negated)
+}
