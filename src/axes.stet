@@ -8,8 +8,8 @@ import ./orders { BlockSize, Order, Position, Span, spans_between }
 import ./records { Records }
 
 // The order is by key, with NaNs last, and then by arrival.
-internal type Axis<Record: Owned> {
-  internal readonly order: Order,
+pub type Axis<Record: Owned> {
+  pub readonly order: Order,
   sort: fn(Records<Record>, [Size]) -> List<Size>,
   locate: fn(Records<Record>, Order, Size) -> Position,
   passes: fn(Record) -> Bool,
@@ -17,7 +17,7 @@ internal type Axis<Record: Owned> {
 }
 
 // Makes an axis that has no slots, and whose filter passes everything.
-internal fn Axis.new<Record: Owned, K: Owned + Ordered + Copy>(
+pub fn Axis.new<Record: Owned, K: Owned + Ordered + Copy>(
   take key: fn(Record) -> K,
   block_size: BlockSize,
 ) -> Axis<Record> {
@@ -32,17 +32,17 @@ internal fn Axis.new<Record: Owned, K: Owned + Ordered + Copy>(
 }
 
 // Whether this is the key that the axis was made with.
-internal fn Axis.has_key<Record: Owned, K: Owned + Ordered + Copy>(
+pub fn Axis.has_key<Record: Owned, K: Owned + Ordered + Copy>(
   self,
   take key: fn(Record) -> K,
 ) -> Bool {
   @sort == sorted_slots(key, _, _)
 }
 
-internal fn Axis.accepts(self, record: Record) -> Bool { @passes(record) }
+pub fn Axis.accepts(self, record: Record) -> Bool { @passes(record) }
 
 // Replaces the filter, and returns the spans of the order whose records cross it.
-internal fn Axis.set_filter<Record: Owned, K: Owned + Ordered + Copy>(
+pub fn Axis.set_filter<Record: Owned, K: Owned + Ordered + Copy>(
   edit self,
   records: Records<Record>,
   take key: fn(Record) -> K,
@@ -55,7 +55,7 @@ internal fn Axis.set_filter<Record: Owned, K: Owned + Ordered + Copy>(
 }
 
 // Adds slots that are listed in order of arrival, and that arrived after all those it has.
-internal fn Axis.insert(edit self, records: Records<Record>, slots: [Size]) {
+pub fn Axis.insert(edit self, records: Records<Record>, slots: [Size]) {
   // A search for one record costs several times as much as that record's share of a sort.
   if slots.size > records.slot_count() / 8 {
     @order = Order.new(@sort(records, @order.list() + slots), @order.block_size)

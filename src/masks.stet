@@ -1,48 +1,46 @@
 // For each slot, a mask of the filters that its record fails.
 
 // Stands for one filter in every mask.
-internal type Bit = u32
+pub type Bit = u32
 
 // This bit is set while a slot has no record that counts. It acts as a filter that no total
 // ignores, so a record arrives or leaves just as it crosses a boundary.
-internal const absent: Bit = 0
+pub const absent: Bit = 0
 
 const plane_bits = 16
 
 // Each plane has 16 bits of every slot's mask. A few dimensions then need little enough memory to
 // stay in the cache, and there can still be any number of them.
-internal type Masks { planes: List<List<u16>> }
+pub type Masks { planes: List<List<u16>> }
 
 // The filters that a record fails, in as much detail as any total needs.
-internal type Failures = nothing | one(Bit) | several
+pub type Failures = nothing | one(Bit) | several
 
-internal fn Masks.new() -> Masks { Masks { planes: [[]] } }
+pub fn Masks.new() -> Masks { Masks { planes: [[]] } }
 
 // Adds a mask that has only the absent bit.
-internal fn Masks.add_slot(edit self) {
+pub fn Masks.add_slot(edit self) {
   for edit plane in @planes { plane.push(0) }
   @flip(@planes[0].size - 1, absent)
 }
 
 // Makes sure that every mask has room for a bit. New bits are clear.
-internal fn Masks.make_room(edit self, bit: Bit) {
+pub fn Masks.make_room(edit self, bit: Bit) {
   while bit / plane_bits >= @planes.size { @planes.push(List.filled(@planes[0].size, u16(0))) }
 }
 
-internal fn Masks.has(self, slot: Size, bit: Bit) -> Bool {
+pub fn Masks.has(self, slot: Size, bit: Bit) -> Bool {
   (@planes[bit / plane_bits][slot] & flag(bit)) != 0
 }
 
-internal fn Masks.flip(edit self, slot: Size, bit: Bit) {
-  @planes[bit / plane_bits][slot] ^= flag(bit)
-}
+pub fn Masks.flip(edit self, slot: Size, bit: Bit) { @planes[bit / plane_bits][slot] ^= flag(bit) }
 
-internal fn Masks.set(edit self, slot: Size, bit: Bit, value: Bool) {
+pub fn Masks.set(edit self, slot: Size, bit: Bit, value: Bool) {
   if @has(slot, bit) != value { @flip(slot, bit) }
 }
 
 // Says which filters a slot fails, apart from one that's ignored.
-internal fn Masks.failures(self, slot: Size, ignored: Bit?) -> Failures {
+pub fn Masks.failures(self, slot: Size, ignored: Bit?) -> Failures {
   var found: Failures = :nothing
   for index, plane in @planes {
     var word = plane[slot]
@@ -56,7 +54,7 @@ internal fn Masks.failures(self, slot: Size, ignored: Bit?) -> Failures {
 }
 
 // Whether a slot's record counts toward totals that ignore one filter, or none.
-internal fn Masks.passes(self, slot: Size, ignored: Bit?) -> Bool {
+pub fn Masks.passes(self, slot: Size, ignored: Bit?) -> Bool {
   @failures(slot, ignored) is :nothing
 }
 

@@ -2,23 +2,23 @@
 // a slot shifts the rest of one block and not the rest of the list.
 
 // The most slots that a block holds.
-internal type BlockSize = Int where 2 <= it <= 1 << 20
+pub type BlockSize = Int where 2 <= it <= 1 << 20
 
-internal type Order { blocks: List<List<Size>>, internal readonly block_size: BlockSize }
+pub type Order { blocks: List<List<Size>>, pub readonly block_size: BlockSize }
   tested claim every block in @blocks { 1 <= block.size <= @block_size }
 
 // Where a slot is, until the order next changes. The end is at offset 0 of a block past the last.
-internal data Position { block: Size, offset: Size }
+pub data Position { block: Size, offset: Size }
 Position is Ordered
 
 // The positions from `start` up to, but not including, `end`.
-internal data Span { start: Position, end: Position }
+pub data Span { start: Position, end: Position }
 
-internal fn Order.new(slots: [Size], block_size: BlockSize) -> Order {
+pub fn Order.new(slots: [Size], block_size: BlockSize) -> Order {
   Order { blocks: slots.chunks(block_size).map(chunk => copy chunk), block_size }
 }
 
-internal fn Order.list(self) -> List<Size> {
+pub fn Order.list(self) -> List<Size> {
   var slots = List<Size>()
   for block in @blocks { slots.extend(block) }
   slots
@@ -26,14 +26,14 @@ internal fn Order.list(self) -> List<Size> {
 
 // Returns the position of the first slot that fails the test, by binary search. All the slots that
 // pass must come before the rest.
-internal fn Order.partition_point(self, is_early: fn(Size) -> Bool) -> Position {
+pub fn Order.partition_point(self, is_early: fn(Size) -> Bool) -> Position {
   block = @blocks.partition_point(slots => is_early(slots[slots.size - 1]))
   if block == @blocks.size { return Position { block, offset: 0 } }
   Position { block, offset: @blocks[block].partition_point(is_early) }
 }
 
 // Returns the slots in a span, as a slice from each block that it touches.
-internal fn Order.runs(self, span: Span) -> List<[Size]> {
+pub fn Order.runs(self, span: Span) -> List<[Size]> {
   var runs = List<[Size]>()
   for block in span.start.block..min(span.end.block + 1, @blocks.size) {
     start = if block == span.start.block { span.start.offset } else { 0 }
@@ -45,7 +45,7 @@ internal fn Order.runs(self, span: Span) -> List<[Size]> {
 }
 
 // Puts a slot before the one that's at a position, or at the end.
-internal fn Order.insert(edit self, at: Position, slot: Size) {
+pub fn Order.insert(edit self, at: Position, slot: Size) {
   if at.block == @blocks.size {
     // Keys such as times arrive in order, and this leaves their blocks full.
     if edit @blocks.last() is some(last) and last.size < @block_size {
@@ -66,7 +66,7 @@ internal fn Order.insert(edit self, at: Position, slot: Size) {
 }
 
 // Removes the slot that's at a position, and returns it.
-internal fn Order.remove(edit self, at: Position) -> Size {
+pub fn Order.remove(edit self, at: Position) -> Size {
   slot = @blocks[at.block].remove(at.offset)
   if @blocks[at.block].is_empty() {
     _ = @blocks.remove(at.block)
@@ -88,7 +88,7 @@ fn Order.join_if_small(edit self, block: Size) {
 
 // Takes the edges of two filters, and returns in order the spans that pass just one of them. A
 // position passes a filter if an odd number of that filter's edges follow it.
-internal fn spans_between(old_edges: [Position], new_edges: [Position]) -> List<Span> {
+pub fn spans_between(old_edges: [Position], new_edges: [Position]) -> List<Span> {
   require old_edges.size % 2 == 0, new_edges.size % 2 == 0
 
   var edges = old_edges + new_edges

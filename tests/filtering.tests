@@ -1,0 +1,52 @@
+import ../crossfilter { Crossfilter }
+import ./shop { Sale, cents_of, prices, region_of, shop, six_sales, weight_of }
+
+test "dimensions of different types filter together" {
+  var sales = shop()
+  region = sales.dimension(region_of)
+  price = sales.dimension(cents_of)
+  weight = sales.dimension(weight_of)
+  expect sales.size == 6 and sales.selected_count == 6
+
+  sales.filter(region, :one_of(["north", "south"]))
+  sales.filter(price, :range(200, 600))
+  sales.filter(weight, :above(2.0))
+  expect prices(sales.selected()).sorted() == [300, 500] and sales.selected_count == 2
+
+  sales.filter(weight, :all)
+  expect prices(sales.selected()).sorted() == [200, 300, 500] and sales.size == 6
+}
+
+test "a filter applies to records that arrive after it" {
+  var sales = Crossfilter<Sale>.new()
+  price = sales.dimension(cents_of)
+  sales.filter(price, :at_least(500))
+  sales.add_all(six_sales())
+  cheap = sales.add(Sale { region: "west", cents: 50, weight: 1.0 })
+  expect prices(sales.selected()).sorted() == [500, 600]
+  expect sales.get(cheap)?.region == "west"
+
+  sales.filter(price, :below(200))
+  expect prices(sales.selected()).sorted() == [50, 100]
+}
+
+fn has_bit(number: Int, bit: Int) -> Bool { ((number >> (bit % 8)) & 1) == 1 }
+
+test "there can be more dimensions than a word has bits" {
+  var numbers = Crossfilter<Int>.new()
+  numbers.add_all(List.filled_by(256, number => number))
+  dimensions = List.filled_by(100, bit => numbers.dimension(has_bit(_, bit)))
+  for dimension in dimensions { numbers.filter(dimension, :exactly(true)) }
+  expect numbers.selected().map(row => row.record + 0) == [255]
+
+  for bit in 3..100 by 8 { numbers.filter(dimensions[bit], :exactly(false)) }
+  expect numbers.selected().map(row => row.record + 0) == [247]
+}
+
+test "a dimension from another crossfilter is recognized by its key" {
+  var sales = shop(), others = shop()
+  price = sales.dimension(cents_of)
+  expect sales.has_dimension(price) and not others.has_dimension(price)
+  _ = others.dimension(region_of)
+  expect not others.has_dimension(price)
+}
