@@ -3,8 +3,11 @@
 
 pub module
 
+part totals
+
 import ./src/axes { Axis }
 import ./src/filters
+import ./src/journals { Journal, cross }
 import ./src/masks { Bit, Masks, absent }
 import ./src/orders { BlockSize }
 import ./src/records { Records, slot_of }
@@ -21,6 +24,7 @@ pub unique type Crossfilter<Record: Owned> {
   records: Records<Record> = Records.new(),
   masks: Masks = Masks.new(),
   axes: List<Axis<Record>> = [],
+  journal: Journal = Journal.new(),
   block_size: BlockSize = 512,
 
   // The number of records.
@@ -60,6 +64,7 @@ pub fn Crossfilter.dimension<Record: Owned, K: Owned + Ordered + Copy>(
 pub fn Crossfilter.add(edit self, take record: Record) -> ignorable Id {
   id = @admit(record)
   for edit axis in @axes { axis.insert(@records, [slot_of(id)]) }
+  @trim_journal()
   id
 }
 
@@ -71,6 +76,7 @@ pub fn Crossfilter.add_all(edit self, take batch: List<Record>) -> ignorable Lis
 
   slots = ids.map(slot_of)
   for edit axis in @axes { axis.insert(@records, slots) }
+  @trim_journal()
   ids
 }
 
@@ -85,9 +91,13 @@ pub fn Crossfilter.filter<Record: Owned, K: Owned + Ordered + Copy>(
   bit = bit_of(dimension.index)
   for span in @axes[dimension.index].set_filter(@records, dimension.key, filter) {
     for run in @axes[dimension.index].order.runs(span) {
-      for slot in run { @selected_count += cross(edit @masks, slot, bit) }
+      for slot in run {
+        @selected_count += note_crossing(edit @masks, edit @journal, slot, bit)
+      }
     }
   }
+
+  @trim_journal()
 }
 
 // Whether a dimension could have come from this crossfilter. One from another crossfilter passes
@@ -117,15 +127,20 @@ fn Crossfilter.admit(edit self, take record: Record) -> Id {
   }
 
   @size += 1
-  @selected_count += cross(edit @masks, slot, absent)
+  @selected_count += note_crossing(edit @masks, edit @journal, slot, absent)
   id
 }
 
 // Takes a record across one filter, and returns the change in how many records pass every filter.
-fn cross(edit masks: Masks, slot: Size, bit: Bit) -> Int {
-  masks.flip(slot, bit)
-  if not masks.passes(slot, bit) { 0 } else if masks.has(slot, bit) { -1 } else { 1 }
+fn note_crossing(edit masks: Masks, edit journal: Journal, slot: Size, bit: Bit) -> Int {
+  change = cross(edit masks, slot, bit) else return 0
+  journal.push(change)
+  if not change.concerns(none) { 0 } else if change.enters { 1 } else { -1 }
 }
+
+// Keeps as many changes as there are records. That's room for any one move of a filter, and totals
+// that are further behind have less to do if they recount.
+fn Crossfilter.trim_journal(edit self) { @journal.trim(@size) }
 
 // Returns the slots that have a record and pass a test.
 fn Crossfilter.slots_passing(self, test: fn(Size) -> Bool) -> List<Size> {

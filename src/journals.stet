@@ -1,0 +1,46 @@
+// The recent crossings of filters' boundaries, for totals to catch up from when they're next read.
+
+import ./masks { Bit, Masks }
+
+// A record began or ceased to count toward some totals. Totals are known here by the filter that
+// they ignore, and the audience is those that ignore `bit`, or else all the others.
+pub data Change { slot: Size, bit: Bit, audience: Audience, enters: Bool }
+pub type Audience = only | all_but
+
+pub fn Change.concerns(self, ignored: Bit?) -> Bool {
+  match @audience {
+    :only => ignored == @bit
+    :all_but => ignored != @bit
+  }
+}
+
+// Takes a record across one filter's boundary. Returns none if that affects no totals.
+pub fn cross(edit masks: Masks, slot: Size, bit: Bit) -> Change? {
+  enters = masks.has(slot, bit)
+  masks.flip(slot, bit)
+  match masks.failures(slot, bit) {
+    :nothing => Change { slot, bit, audience: :all_but, enters }
+    :one(other) => Change { slot, bit: other, audience: :only, enters }
+    :several => none
+  }
+}
+
+// Changes are numbered from 0, and those before `start` have been forgotten.
+pub type Journal { changes: Deque<Change>, pub readonly start: Int }
+
+pub fn Journal.new() -> Journal { Journal { changes: Deque(), start: 0 } }
+
+// The number that the next change will have.
+pub fn Journal.end(self) -> Int { @start + @changes.size }
+
+pub fn Journal.at(self, number: Int) -> Change { @changes[number - @start] }
+
+pub fn Journal.push(edit self, change: Change) { @changes.push_back(change) }
+
+// Forgets the oldest changes, until at most `count` are left.
+pub fn Journal.trim(edit self, count: Size) {
+  while @changes.size > count {
+    @changes.pop_front()
+    @start += 1
+  }
+}

@@ -1,0 +1,60 @@
+import ../crossfilter { Crossfilter, GroupTotal, Groups, Totals }
+import ./shop { Sale, cents_of, region_of, shop, weight_of }
+
+type Revenue = Totals<Sale, Text, Int>
+
+fn by_region(edit revenue: Revenue, sales: Crossfilter<Sale>) -> edit Groups<Text, Int> {
+  revenue.current(
+    sales,
+    region_of,
+    (edit total, sale) => total += sale.cents,
+    (edit total, sale) => total -= sale.cents,
+  )
+}
+
+fn summary(edit revenue: Revenue, sales: Crossfilter<Sale>) -> Text {
+  by_region(edit revenue, sales).sorted().map(row => "{row.group}={row.total}").join(" ")
+}
+
+test "a dimension's totals reflect every filter but its own" {
+  var sales = shop()
+  region = sales.dimension(region_of)
+  price = sales.dimension(cents_of)
+  var revenue = Revenue.of(region, 0)
+  expect summary(edit revenue, sales) == "east=400 north=1000 south=700"
+
+  sales.filter(region, :exactly("north"))
+  expect summary(edit revenue, sales) == "east=400 north=1000 south=700"
+
+  sales.filter(price, :between(200, 400))
+  expect summary(edit revenue, sales) == "east=400 north=300 south=200"
+}
+
+test "the totals of the selected records reflect every filter" {
+  var sales = shop(), revenue = Revenue.of_selected(0)
+  expect summary(edit revenue, sales) == "east=400 north=1000 south=700"
+  sales.filter(sales.dimension(region_of), :one_of(["north", "east"]))
+  sales.filter(sales.dimension(weight_of), :below(2.0))
+  expect summary(edit revenue, sales) == "east=400 north=700"
+}
+
+test "a group with no records isn't listed, and has the starting total" {
+  var sales = shop(), revenue = Revenue.of_selected(7)
+  expect by_region(edit revenue, sales).count("north") == 3
+  sales.filter(sales.dimension(cents_of), :exactly(400))
+  groups = by_region(edit revenue, sales)
+  expect groups.size() == 1 and groups.total("north") == 7 and groups.count("north") == 0
+  expect groups.sorted() == [GroupTotal { group: "east", count: 1, total: 407 }]
+}
+
+test "totals that weren't read for many moves still catch up" {
+  var sales = shop()
+  region = sales.dimension(region_of)
+  price = sales.dimension(cents_of)
+  var revenue = Revenue.of(region, 0)
+  expect summary(edit revenue, sales) == "east=400 north=1000 south=700"
+  for move in 0..each(1..8) { sales.filter(price, :exactly(move * 100)) }
+  sales.filter(price, :above(300))
+  sales.add(Sale { region: "west", cents: 900, weight: 1.0 })
+  expect summary(edit revenue, sales) == "east=400 north=600 south=500 west=900"
+}
