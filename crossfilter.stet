@@ -80,6 +80,26 @@ pub fn Crossfilter.add_all(edit self, take batch: List<Record>) -> ignorable Lis
   ids
 }
 
+// Removes a record. Returns false if it had already been removed.
+pub fn Crossfilter.remove(edit self, id: Id) -> ignorable Bool {
+  if @get(id) is none { return false }
+  for edit axis in @axes { axis.remove(@records, slot_of(id)) }
+  @evict(slot_of(id))
+  @trim_journal()
+  true
+}
+
+// Removes the records that match, whether or not they pass the filters, and returns how many there
+// were. It looks at every record.
+pub fn Crossfilter.remove_where(edit self, matches: fn(Record) -> Bool) -> ignorable Size {
+  slots = @slots_passing(slot => matches(@records.at(slot)))
+  if slots.is_empty() { return 0 }
+  for slot in slots { @evict(slot) }
+  for edit axis in @axes { axis.retain(slot => not @masks.has(slot, absent)) }
+  @trim_journal()
+  slots.size
+}
+
 // Replaces a dimension's filter. To clear it, pass `:all`.
 pub fn Crossfilter.filter<Record: Owned, K: Owned + Ordered + Copy>(
   edit self,
@@ -121,7 +141,7 @@ pub fn Crossfilter.selected(self) -> List<Row<Record>> {
 fn Crossfilter.admit(edit self, take record: Record) -> Id {
   id = @records.add(record)
   slot = slot_of(id)
-  @masks.add_slot()
+  if slot == @masks.slot_count() { @masks.add_slot() }
   for index, axis in @axes {
     @masks.set(slot, bit_of(index), not axis.accepts(@records.at(slot)))
   }
@@ -129,6 +149,14 @@ fn Crossfilter.admit(edit self, take record: Record) -> Id {
   @size += 1
   @selected_count += note_crossing(edit @masks, edit @journal, slot, absent)
   id
+}
+
+// Stops a record from counting. The caller has to take it out of each axis.
+fn Crossfilter.evict(edit self, slot: Size) {
+  @size -= 1
+  @selected_count += note_crossing(edit @masks, edit @journal, slot, absent)
+  @journal.push_removal(slot)
+  @records.remove(slot)
 }
 
 // Takes a record across one filter, and returns the change in how many records pass every filter.
@@ -140,7 +168,7 @@ fn note_crossing(edit masks: Masks, edit journal: Journal, slot: Size, bit: Bit)
 
 // Keeps as many changes as there are records. That's room for any one move of a filter, and totals
 // that are further behind have less to do if they recount.
-fn Crossfilter.trim_journal(edit self) { @journal.trim(@size) }
+fn Crossfilter.trim_journal(edit self) { @journal.trim(@size, slot => @records.release(slot)) }
 
 // Returns the slots that have a record and pass a test.
 fn Crossfilter.slots_passing(self, test: fn(Size) -> Bool) -> List<Size> {

@@ -64,6 +64,17 @@ pub fn Axis.insert(edit self, records: Records<Record>, slots: [Size]) {
   }
 }
 
+pub fn Axis.remove(edit self, records: Records<Record>, slot: Size) {
+  if @order.remove(@locate(records, @order, slot)) != slot { panic("a record's key never changes") }
+}
+
+// Removes the slots that fail a test.
+pub fn Axis.retain(edit self, keep: fn(Size) -> Bool) {
+  var slots = @order.list()
+  slots.retain(keep)
+  @order = Order.new(slots, @order.block_size)
+}
+
 // Slots that have equal keys stay in the order that they were given in.
 fn sorted_slots<Record: Owned, K: Owned + Ordered>(
   key: fn(Record) -> K,

@@ -1,16 +1,17 @@
 // The recent crossings of filters' boundaries, for totals to catch up from when they're next read.
 
-import ./masks { Bit, Masks }
+import ./masks { Bit, Masks, absent }
 
 // A record began or ceased to count toward some totals. Totals are known here by the filter that
 // they ignore, and the audience is those that ignore `bit`, or else all the others.
 pub data Change { slot: Size, bit: Bit, audience: Audience, enters: Bool }
-pub type Audience = only | all_but
+pub type Audience = only | all_but | nobody
 
 pub fn Change.concerns(self, ignored: Bit?) -> Bool {
   match @audience {
     :only => ignored == @bit
     :all_but => ignored != @bit
+    :nobody => false
   }
 }
 
@@ -37,10 +38,16 @@ pub fn Journal.at(self, number: Int) -> Change { @changes[number - @start] }
 
 pub fn Journal.push(edit self, change: Change) { @changes.push_back(change) }
 
-// Forgets the oldest changes, until at most `count` are left.
-pub fn Journal.trim(edit self, count: Size) {
-  while @changes.size > count {
-    @changes.pop_front()
+// Notes that no later change will refer to the record in a slot.
+pub fn Journal.push_removal(edit self, slot: Size) {
+  @push(Change { slot, bit: absent, audience: :nobody, enters: false })
+}
+
+// Forgets the oldest changes, until at most `count` are left. It calls `release` with the slot of
+// each removal that it forgets.
+pub fn Journal.trim(edit self, count: Size, release: fn(Size)) {
+  while @changes.size > count and @changes.pop_front() is some(change) {
     @start += 1
+    if change.audience is :nobody { release(change.slot) }
   }
 }

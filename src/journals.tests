@@ -1,5 +1,3 @@
-import ./masks { absent }
-
 test "a crossing concerns just the totals that it changes" {
   var masks = Masks.new()
   masks.make_room(17)
@@ -25,6 +23,13 @@ test "changes keep their numbers when older ones are forgotten" {
     journal.push(Change { slot, bit: 1, audience: :only, enters: true })
   }
 
-  journal.trim(2)
+  journal.trim(2, _ => panic("nothing was removed"))
   expect journal.start == 3 and journal.end() == 5 and journal.at(4).slot == 4
+}
+
+test "a slot is released once its removal is forgotten" {
+  var journal = Journal.new(), released = List<Size>()
+  for slot in [7, 8, 9] { journal.push_removal(slot) }
+  journal.trim(1, slot => released.push(slot))
+  expect released == [7, 8]
 }

@@ -21,12 +21,14 @@ pub fn Masks.new() -> Masks { Masks { planes: [[]] } }
 // Adds a mask that has only the absent bit.
 pub fn Masks.add_slot(edit self) {
   for edit plane in @planes { plane.push(0) }
-  @flip(@planes[0].size - 1, absent)
+  @flip(@slot_count() - 1, absent)
 }
+
+pub fn Masks.slot_count(self) -> Size { @planes[0].size }
 
 // Makes sure that every mask has room for a bit. New bits are clear.
 pub fn Masks.make_room(edit self, bit: Bit) {
-  while bit / plane_bits >= @planes.size { @planes.push(List.filled(@planes[0].size, u16(0))) }
+  while bit / plane_bits >= @planes.size { @planes.push(List.filled(@slot_count(), u16(0))) }
 }
 
 pub fn Masks.has(self, slot: Size, bit: Bit) -> Bool {

@@ -8,31 +8,60 @@ Id is Equal
 // This isn't a field or a method, since the package's users would see those.
 pub fn slot_of(id: Id) -> Size { id.slot }
 
-// The serial counts the records that arrived before this one.
-type Slot<Record: Owned> { serial: Int, record: Record? }
+// The serial counts the records that arrived before this one, so no two have the same id. A removed
+// record stays until no totals could still have to subtract it.
+type Slot<Record: Owned> = present(serial: Int, record: Record) | removed(Record) | vacant
 
-pub type Records<Record: Owned> { slots: List<Slot<Record>>, arrivals: Int }
+pub type Records<Record: Owned> { slots: List<Slot<Record>>, vacant: List<Size>, arrivals: Int }
 
-pub fn Records.new() -> Records<Record> { Records { slots: [], arrivals: 0 } }
+pub fn Records.new() -> Records<Record> { Records { slots: [], vacant: [], arrivals: 0 } }
 
 pub fn Records.slot_count(self) -> Size { @slots.size }
 
 pub fn Records.add(edit self, take record: Record) -> Id {
   serial = @arrivals
   @arrivals += 1
-  @slots.push(Slot { serial, record })
+  if @vacant.pop() is some(slot) {
+    @slots[slot] = :present(serial, record)
+    return Id { slot, serial }
+  }
+
+  @slots.push(:present(serial, record))
   Id { slot: @slots.size - 1, serial }
 }
 
+// Makes a record's id find nothing. The record can still be read by its slot.
+pub fn Records.remove(edit self, slot: Size) {
+  :present(_, record) = replace(edit @slots[slot], :vacant) else panic("a record is removed once")
+  @slots[slot] = :removed(record)
+}
+
+// Drops a removed record, and lets another have its slot.
+pub fn Records.release(edit self, slot: Size) {
+  require @slots[slot] is :removed(_)
+
+  @slots[slot] = :vacant
+  @vacant.push(slot)
+}
+
 pub fn Records.get(self, id: Id) -> read Record? {
-  slot = try @slots.get(id.slot)
-  if slot.serial == id.serial { try slot.record } else { none }
+  if @slots.get(id.slot) is some(:present(serial, record)) and serial == id.serial {
+    record
+  } else {
+    none
+  }
 }
 
 pub fn Records.at(self, slot: Size) -> read Record {
-  @slots[slot].record else panic("nothing refers to a vacant slot")
+  match @slots[slot] {
+    :present(_, record) | :removed(record) => record
+    :vacant => panic("nothing refers to a vacant slot")
+  }
 }
 
-pub fn Records.id_at(self, slot: Size) -> Id { Id { slot, serial: @slots[slot].serial } }
+pub fn Records.id_at(self, slot: Size) -> Id { Id { slot, serial: @serial_at(slot) } }
 
-pub fn Records.serial_at(self, slot: Size) -> Int { @slots[slot].serial }
+pub fn Records.serial_at(self, slot: Size) -> Int {
+  :present(serial, _) = @slots[slot] else panic("a removed record is in no order")
+  serial
+}

@@ -5,3 +5,15 @@ test "each record is found by its id and by its slot" {
   expect records.get(gull) == "Gull" and records.get(tern) == "Tern"
   expect records.at(tern.slot) == "Tern" and records.id_at(tern.slot) == tern
 }
+
+test "a removed record keeps its slot until it's released, and its id never finds another" {
+  var records = Records<Text>.new()
+  gull = records.add("Gull")
+  records.remove(gull.slot)
+  expect records.add("Hawk").slot != gull.slot
+  expect records.get(gull) is none and records.at(gull.slot) == "Gull"
+
+  records.release(gull.slot)
+  tern = records.add("Tern")
+  expect tern.slot == gull.slot and records.get(gull) is none and records.get(tern) == "Tern"
+}

@@ -50,3 +50,16 @@ test "a dimension from another crossfilter is recognized by its key" {
   _ = others.dimension(region_of)
   expect not others.has_dimension(price)
 }
+
+test "a removed record passes no filter, and its id finds nothing" {
+  var sales = Crossfilter<Sale>.new()
+  region = sales.dimension(region_of)
+  ids = sales.add_all(six_sales())
+  sales.filter(region, :exactly("north"))
+  expect sales.remove(ids[0]) and sales.remove(ids[1]) and not sales.remove(ids[0])
+  expect sales.get(ids[0]) is none and sales.size == 4 and sales.selected_count == 2
+
+  expect sales.remove_where(sale => sale.cents >= 500) == 2
+  sales.filter(region, :all)
+  expect prices(sales.selected()).sorted() == [300, 400] and sales.selected_count == 2
+}

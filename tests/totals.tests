@@ -58,3 +58,14 @@ test "totals that weren't read for many moves still catch up" {
   sales.add(Sale { region: "west", cents: 900, weight: 1.0 })
   expect summary(edit revenue, sales) == "east=400 north=600 south=500 west=900"
 }
+
+test "totals subtract a record that was removed, even if another has arrived since" {
+  var sales = shop(), revenue = Revenue.of_selected(0)
+  expect summary(edit revenue, sales) == "east=400 north=1000 south=700"
+  sales.remove_where(sale => sale.cents == 400)
+  sales.add(Sale { region: "west", cents: 900, weight: 1.0 })
+  expect summary(edit revenue, sales) == "north=1000 south=700 west=900"
+
+  sales.remove_where(_ => true)
+  expect summary(edit revenue, sales) == ""
+}

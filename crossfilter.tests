@@ -1,0 +1,14 @@
+fn itself(number: Int) -> Int { number }
+
+test "a steady turnover of records needs no more memory, whether or not they pass the filters" {
+  var numbers = Crossfilter<Int>.new(), window = Deque<Id>()
+  filter: Filter<Int> = each(:all, :below(0))
+  for _ in 0..2 { numbers.filter(numbers.dimension(itself), filter) }
+  for number in 0..1000 {
+    window.push_back(numbers.add(number))
+    if window.size > 10 { numbers.remove(try window.pop_front()) }
+  }
+
+  expect numbers.records.slot_count() <= 21
+  expect numbers.journal.end() - numbers.journal.start <= 10
+}
