@@ -5,7 +5,7 @@ pub module
 
 part totals
 
-import ./src/axes { Axis }
+import ./src/axes { Axis, Direction }
 import ./src/filters
 import ./src/journals { Journal, cross }
 import ./src/masks { Bit, Masks, absent }
@@ -135,6 +135,41 @@ pub fn Crossfilter.get(self, id: Id) -> read Record? { @records.get(id) }
 // Returns the records that pass every filter, in no particular order. It looks at every record.
 pub fn Crossfilter.selected(self) -> List<Row<Record>> {
   @slots_passing(slot => @masks.passes(slot, none)).map(slot => @row_at(slot))
+}
+
+// Returns at most `count` of the records that pass every filter, starting from the lowest key. Ties
+// are in order of arrival, and a NaN counts as higher than any other key.
+pub fn Crossfilter.lowest<Record: Owned, K: Owned + Ordered + Copy>(
+  self,
+  dimension: Dimension<Record, K>,
+  count: Size,
+) -> List<Row<Record>> {
+  from self
+  require @has_dimension(dimension)
+
+  @first_rows(dimension.index, :ascending, count)
+}
+
+// Like `lowest`, but in the opposite order.
+pub fn Crossfilter.highest<Record: Owned, K: Owned + Ordered + Copy>(
+  self,
+  dimension: Dimension<Record, K>,
+  count: Size,
+) -> List<Row<Record>> {
+  from self
+  require @has_dimension(dimension)
+
+  @first_rows(dimension.index, :descending, count)
+}
+
+fn Crossfilter.first_rows(
+  self,
+  axis: Size,
+  direction: Direction,
+  count: Size,
+) -> List<Row<Record>> {
+  slots = @axes[axis].first_slots(@records, direction, count, slot => @masks.passes(slot, none))
+  slots.map(slot => @row_at(slot))
 }
 
 // Stores a record and works out its mask. The caller still has to put it in each axis.

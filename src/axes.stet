@@ -16,6 +16,8 @@ pub type Axis<Record: Owned> {
   edges: fn(Records<Record>, Order) -> List<Position>,
 }
 
+pub type Direction = ascending | descending
+
 // Makes an axis that has no slots, and whose filter passes everything.
 pub fn Axis.new<Record: Owned, K: Owned + Ordered + Copy>(
   take key: fn(Record) -> K,
@@ -52,6 +54,29 @@ pub fn Axis.set_filter<Record: Owned, K: Owned + Ordered + Copy>(
   @edges = positions_of_cuts(key, filter.cuts(), _, _)
   @passes = key_passes(key, filter, _)
   spans_between(old_edges, @edges(records, @order))
+}
+
+// Returns the first few slots that pass both the axis's filter and a test, counting from one end.
+pub fn Axis.first_slots(
+  self,
+  records: Records<Record>,
+  direction: Direction,
+  count: Size,
+  test: fn(Size) -> Bool,
+) -> List<Size> {
+  var runs = spans_between([], @edges(records, @order)).flat_map(span => @order.runs(span))
+  if direction is :descending { runs.reverse() }
+
+  var found = List<Size>()
+  for run in runs {
+    for step in 0..run.size {
+      if found.size == count { return found }
+      slot = run[if direction is :descending { run.size - 1 - step } else { step }]
+      if test(slot) { found.push(slot) }
+    }
+  }
+
+  found
 }
 
 // Adds slots that are listed in order of arrival, and that arrived after all those it has.

@@ -63,3 +63,16 @@ test "a removed record passes no filter, and its id finds nothing" {
   sales.filter(region, :all)
   expect prices(sales.selected()).sorted() == [300, 400] and sales.selected_count == 2
 }
+
+test "the lowest and highest records pass every filter, with ties in order of arrival" {
+  var sales = shop()
+  weight = sales.dimension(weight_of)
+  expect prices(sales.lowest(weight, 3)) == [100, 400, 200]
+  expect prices(sales.highest(weight, 3)) == [500, 300, 600]
+  expect sales.lowest(weight, 0).is_empty()
+
+  sales.filter(weight, :one_of([2.5, 0.5]))
+  sales.filter(sales.dimension(cents_of), :above(100))
+  expect prices(sales.lowest(weight, 9)) == [400, 300, 500]
+  expect prices(sales.highest(weight, 9)) == [500, 300, 400]
+}
