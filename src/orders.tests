@@ -63,3 +63,16 @@ fn crossed(order: Order, old_edges: [Position], new_bounds: [Int]) -> List<Size>
   new_edges = new_bounds.map(slot => order.position_of(slot))
   spans_between(old_edges, new_edges).flat_map(span => order.slots_in(span))
 }
+
+test "a search among 4,096 slots looks at no more than 14" {
+  order = Order.new(List.filled_by(4096, slot => Size(slot)), 64)
+  for wanted in 0..=4096 by 32 {
+    var looks = 0
+    _ = order.partition_point(slot => {
+      looks += 1
+      slot < wanted
+    })
+
+    expect looks <= 14
+  }
+}

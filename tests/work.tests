@@ -1,0 +1,82 @@
+// Counts the records that totals visit.
+
+import ../crossfilter { Crossfilter, Totals }
+
+type Count = Totals<Int, Bool, Int>
+
+fn itself(number: Int) -> Int { number }
+fn is_even(number: Int) -> Bool { number % 2 == 0 }
+
+fn numbers_below(end: Int) -> Crossfilter<Int> {
+  var numbers = Crossfilter<Int>.new()
+  numbers.add_all(List.filled_by(end, number => number))
+  numbers
+}
+
+// Reads the totals, and returns the records that were added to them and those that were removed.
+fn visits(edit totals: Count, numbers: Crossfilter<Int>) -> (List<Int>, List<Int>) {
+  var added = List<Int>(), removed = List<Int>()
+  _ = totals.current(
+    numbers,
+    is_even,
+    (edit _, number) => added.push(number),
+    (edit _, number) => removed.push(number),
+  )
+
+  (added.sorted(), removed.sorted())
+}
+
+test "a move visits only the records that cross a boundary, for the charts that they affect" {
+  var numbers = numbers_below(3000)
+  value = numbers.dimension(itself)
+  parity = numbers.dimension(is_even)
+  numbers.filter(value, :range(510, 2000))
+  numbers.filter(parity, :exactly(true))
+
+  var own = Count.of(value, 0), other = Count.of(parity, 0), selected = Count.of_selected(0)
+  expect visits(edit own, numbers).0.size == 1500
+  expect visits(edit other, numbers).0.size == 1490
+  expect visits(edit selected, numbers).0.size == 745
+
+  numbers.filter(value, :range(514, 2003))
+  expect visits(edit own, numbers) == ([], [])
+  expect visits(edit other, numbers) == ([2000, 2001, 2002], [510, 511, 512, 513])
+  expect visits(edit selected, numbers) == ([2000, 2002], [510, 512])
+
+  // A jump doesn't visit the records that it passes over.
+  numbers.filter(value, :exactly(10))
+  _ = visits(edit other, numbers)
+  numbers.filter(value, :exactly(2990))
+  expect visits(edit other, numbers) == ([2990], [10])
+
+  numbers.filter(value, :between(2990, 2990))
+  expect visits(edit other, numbers) == ([], [])
+}
+
+test "even a move that nearly every record crosses doesn't visit the rest" {
+  var numbers = numbers_below(100), selected = Count.of_selected(0)
+  value = numbers.dimension(itself)
+  _ = visits(edit selected, numbers)
+  numbers.filter(value, :exactly(0))
+  expect visits(edit selected, numbers) == ([], List.filled_by(99, at => at + 1))
+}
+
+test "an arrival or a removal visits only that record" {
+  var numbers = numbers_below(100), selected = Count.of_selected(0)
+  _ = visits(edit selected, numbers)
+  id = numbers.add(500)
+  expect visits(edit selected, numbers) == ([500], [])
+  numbers.remove(id)
+  expect visits(edit selected, numbers) == ([], [500])
+}
+
+test "totals that are far behind recount, instead of replaying every move" {
+  var numbers = numbers_below(100), selected = Count.of_selected(0)
+  value = numbers.dimension(itself)
+  _ = visits(edit selected, numbers)
+  for move in 0..50 {
+    numbers.filter(value, if is_even(move) { :all } else { :below(3) })
+  }
+
+  expect visits(edit selected, numbers) == ([0, 1, 2], [])
+}
