@@ -2,6 +2,10 @@
 
 part of crossfilter
 
+// Records that cross a boundary together are scattered in memory, so each is fetched this many
+// changes before it's needed.
+const lookahead = 16
+
 // Keeps a total for each group of records. Use it only with one crossfilter, and always pass
 // `current` the same functions.
 pub type Totals<Record: Owned, Group: Owned + Key, Total: Owned> {
@@ -49,6 +53,10 @@ pub fn Totals.current<Record: Owned, Group: Owned + Key + Copy, Total: Owned + C
   // This stays none until the end, so that the next call recounts if the caller's code panics.
   if @next_change.take() is some(next) and source.journal.start <= next <= source.journal.end() {
     for number in next..source.journal.end() {
+      if number + lookahead < source.journal.end() {
+        source.records.prefetch(source.journal.at(number + lookahead).slot)
+      }
+
       change = source.journal.at(number)
       if not change.concerns(@ignored) { continue }
       record = source.records.at(change.slot)

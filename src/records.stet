@@ -59,6 +59,9 @@ pub fn Records.at(self, slot: Size) -> read Record {
   }
 }
 
+// Starts loading a slot into the cache.
+pub fn Records.prefetch(self, slot: Size) { @slots.prefetch(slot) }
+
 pub fn Records.id_at(self, slot: Size) -> Id { Id { slot, serial: @serial_at(slot) } }
 
 pub fn Records.serial_at(self, slot: Size) -> Int {
