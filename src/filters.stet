@@ -52,6 +52,11 @@ internal fn Cut.follows<K: Owned + Ordered>(self, key: K) -> Bool {
 // Returns the places where passing keys meet failing ones. They come in pairs, and a key passes if
 // an odd number of them follow it.
 internal fn Filter.cuts<K: Owned + Ordered + Copy>(self) -> List<Cut<K>> {
+  claim result.size % 2 == 0
+  claim every key: K {
+    @accepts(key) == (result.count(cut => cut.follows(key)) % 2 == 1)
+  }
+
   match self {
     :all => [:start, :end]
     :exactly(wanted) => [:before(wanted), :after(wanted)]
@@ -70,12 +75,24 @@ internal fn Filter.cuts<K: Owned + Ordered + Copy>(self) -> List<Cut<K>> {
 }
 
 fn cuts_around_each<K: Owned + Ordered + Copy>(keys: [K]) -> List<Cut<K>> {
+  claim result.size % 2 == 0
+  claim every key: K {
+    keys.has(key) == (result.count(cut => cut.follows(key)) % 2 == 1)
+  }
+
   // A repeated key's cuts would cancel each other.
-  var distinct = keys.sorted()
+  var distinct = keys.filter(key => not is_nan(key))
+  distinct.sort()
   distinct.dedup()
 
   var cuts = List<Cut<K>>()
-  for key in distinct {
+  for at, key in distinct {
+    invariant cuts.size == 2 * at
+    invariant every other: K {
+      distinct[..at].has(other) == (cuts.count(cut => cut.follows(other)) % 2 == 1)
+    }
+
+    prove not distinct[..at].has(key)
     cuts.push(:before(key))
     cuts.push(:after(key))
   }

@@ -17,6 +17,29 @@ pub fn Change.concerns(self, ignored: Bit?) -> Bool {
 
 // Takes a record across one filter's boundary. Returns none if that affects no totals.
 pub fn cross(edit masks: Masks, slot: Size, bit: Bit) -> Change? {
+  claim every other: Bit {
+    masks.is_set(slot, other) == ((old masks).is_set(slot, other) != (other == bit))
+  }
+
+  // Totals hear of the record exactly when it begins or ceases to count for them.
+  claim every ignored: Bit? {
+    if result is some(change) and change.concerns(ignored) {
+      change.slot == slot
+        and masks.counts(slot, ignored) == change.enters
+        and (old masks).counts(slot, ignored) != change.enters
+    } else {
+      masks.counts(slot, ignored) == (old masks).counts(slot, ignored)
+    }
+  }
+
+  // A filter never affects the totals of its own dimension, or any other record.
+  claim if result is some(change) { not change.concerns(bit) }
+  claim every other: Size {
+    every ignored: Bit? {
+      other == slot or masks.counts(other, ignored) == (old masks).counts(other, ignored)
+    }
+  }
+
   enters = masks.has(slot, bit)
   masks.flip(slot, bit)
   match masks.failures(slot, bit) {

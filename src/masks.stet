@@ -32,6 +32,8 @@ pub fn Masks.make_room(edit self, bit: Bit) {
 }
 
 pub fn Masks.has(self, slot: Size, bit: Bit) -> Bool {
+  claim result == @is_set(slot, bit)
+
   (@planes[bit / plane_bits][slot] & flag(bit)) != 0
 }
 
@@ -43,21 +45,93 @@ pub fn Masks.set(edit self, slot: Size, bit: Bit, value: Bool) {
 
 // Says which filters a slot fails, apart from one that's ignored.
 pub fn Masks.failures(self, slot: Size, ignored: Bit?) -> Failures {
+  claim match result {
+    :nothing => every bit: Bit { not @fails_on(slot, bit, ignored) }
+    :one(only) => every bit: Bit { @fails_on(slot, bit, ignored) == (bit == only) }
+    :several => any a in 0..plane_bits * @planes.size {
+      @fails_on(slot, a, ignored) and any b in 0..a { @fails_on(slot, b, ignored) }
+    }
+  }
+
   var found: Failures = :nothing
-  for index, plane in @planes {
-    var word = plane[slot]
-    if ignored is some(bit) and bit / plane_bits == index { word &= ~flag(bit) }
+  for index in 0..@planes.size {
+    invariant match found {
+      :nothing => every bit in 0..plane_bits * index { not @fails_on(slot, bit, ignored) }
+      :one(only) => only < plane_bits * index
+        and @fails_on(slot, only, ignored)
+        and every bit in 0..plane_bits * index { bit == only or not @fails_on(slot, bit, ignored) }
+      :several => false
+    }
+
+    word = @failed_in_plane(index, slot, ignored)
     if word == 0 { continue }
-    if found is not :nothing or (word & (word - 1)) != 0 { return :several }
-    found = :one(Bit(index * plane_bits + word.trailing_zeros()))
+    first = index * plane_bits + lowest_bit(word)
+    prove @fails_on(slot, first, ignored)
+    if found is not :nothing { return :several }
+    if has_several_bits(word) {
+      prove @fails_on(slot, index * plane_bits + lowest_bit(word & (word - 1)), ignored)
+      return :several
+    }
+
+    found = :one(Bit(first))
   }
 
   found
 }
 
+fn Masks.failed_in_plane(self, index: Size, slot: Size, ignored: Bit?) -> u16 {
+  claim every bit in plane_bits * index..plane_bits * (index + 1) {
+    @fails_on(slot, bit, ignored) == word_has(result, bit - plane_bits * index)
+  }
+
+  word = @planes[index][slot]
+  if ignored is some(bit) and bit / plane_bits == index { word & ~flag(bit) } else { word }
+}
+
+fn lowest_bit(word: u16) -> Int {
+  require word != 0
+
+  claim 0 <= result < plane_bits and word_has(word, result)
+
+  word.trailing_zeros()
+}
+
+fn has_several_bits(word: u16) -> Bool {
+  require word != 0
+
+  claim if result {
+    second = lowest_bit(word & (word - 1))
+    second > lowest_bit(word) and word_has(word, second)
+  } else {
+    every bit in 0..16 { word_has(word, bit) == (bit == lowest_bit(word)) }
+  }
+
+  (word & (word - 1)) != 0
+}
+
 // Whether a slot's record counts toward totals that ignore one filter, or none.
 pub fn Masks.passes(self, slot: Size, ignored: Bit?) -> Bool {
+  claim result == @counts(slot, ignored)
+
   @failures(slot, ignored) is :nothing
 }
 
 fn flag(bit: Bit) -> u16 { u16(1) << (bit % plane_bits) }
+
+// Whether a bit is set. Bits and slots that there's no room for are clear.
+pub spec fn Masks.is_set(self, slot: Int, bit: Int) -> Bool {
+  0 <= bit < 16 * @planes.size
+    and 0 <= slot < @planes[bit / 16].size
+    and word_has(@planes[bit / 16][slot], bit % 16)
+}
+
+pub spec fn Masks.fails_on(self, slot: Int, bit: Int, ignored: Bit?) -> Bool {
+  @is_set(slot, bit) and not (ignored is some(skipped) and skipped == bit)
+}
+
+spec fn word_has(word: u16, bit: Int) -> Bool { 0 <= bit < 16 and ((word >> bit) & 1) == 1 }
+
+// Whether a slot fails no filter but the ignored one.
+pub spec fn Masks.counts(self, slot: Int, ignored: Bit?) -> Bool {
+  every bit in 0..16 * @planes.size { not @fails_on(slot, bit, ignored) }
+}

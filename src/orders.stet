@@ -5,7 +5,7 @@
 pub type BlockSize = Int where 2 <= it <= 1 << 20
 
 pub type Order { blocks: List<List<Size>>, pub readonly block_size: BlockSize }
-  tested claim every block in @blocks { 1 <= block.size <= @block_size }
+  claim every block in @blocks { 1 <= block.size <= @block_size }
 
 // Where a slot is, until the order next changes. The end is at offset 0 of a block past the last.
 pub data Position { block: Size, offset: Size }
@@ -91,7 +91,32 @@ fn Order.join_if_small(edit self, block: Size) {
 pub fn spans_between(old_edges: [Position], new_edges: [Position]) -> List<Span> {
   require old_edges.size % 2 == 0, new_edges.size % 2 == 0
 
+  // Each position that crosses is in one span, and no other is in any.
+  claim every at: Position {
+    result.count(span => span.start <= at and at < span.end)
+      == Int(is_inside(old_edges, at) != is_inside(new_edges, at))
+  }
+
   var edges = old_edges + new_edges
   edges.sort()
-  List.filled_by(edges.size / 2, pair => Span { start: edges[2 * pair], end: edges[2 * pair + 1] })
+  prove every at: Position {
+    edges.count(edge => at < edge)
+      == old_edges.count(edge => at < edge) + new_edges.count(edge => at < edge)
+  }
+
+  var spans = List<Span>()
+  for pair in 0..edges.size / 2 {
+    invariant every at: Position {
+      spans.count(span => span.start <= at and at < span.end)
+        == Int(is_inside(edges[..2 * pair], at))
+    }
+
+    spans.push(Span { start: edges[2 * pair], end: edges[2 * pair + 1] })
+  }
+
+  spans
+}
+
+pub spec fn is_inside(edges: [Position], at: Position) -> Bool {
+  edges.count(edge => at < edge) % 2 == 1
 }

@@ -13,12 +13,26 @@ pub fn slot_of(id: Id) -> Size { id.slot }
 type Slot<Record: Owned> = present(serial: Int, record: Record) | removed(Record) | vacant
 
 pub type Records<Record: Owned> { slots: List<Slot<Record>>, vacant: List<Size>, arrivals: Int }
+  claim every slot in @slots {
+    if slot is :present(serial, _) { serial < @arrivals }
+  }
+  claim every slot in @vacant { slot < @slots.size and @slots[slot] is :vacant }
+  claim every i in 0..@vacant.size {
+    every j in 0..i { @vacant[i] != @vacant[j] }
+  }
 
 pub fn Records.new() -> Records<Record> { Records { slots: [], vacant: [], arrivals: 0 } }
 
 pub fn Records.slot_count(self) -> Size { @slots.size }
 
 pub fn Records.add(edit self, take record: Record) -> Id {
+  claim identical(@get(result), some(old record))
+  claim (old self).get(result) is none and not (old self).has_expired(result)
+  claim every id: Id { id == result or identical(@get(id), (old self).get(id)) }
+  claim every id: Id {
+    if (old self).has_expired(id) { @has_expired(id) }
+  }
+
   serial = @arrivals
   @arrivals += 1
   if @vacant.pop() is some(slot) {
@@ -32,6 +46,16 @@ pub fn Records.add(edit self, take record: Record) -> Id {
 
 // Makes a record's id find nothing. The record can still be read by its slot.
 pub fn Records.remove(edit self, slot: Size) {
+  claim every id: Id {
+    if id.slot != slot { identical(@get(id), (old self).get(id)) } else { @get(id) is none }
+  }
+
+  claim every id: Id {
+    if (old self).has_expired(id) or (id.slot == slot and (old self).get(id) is not none) {
+      @has_expired(id)
+    }
+  }
+
   :present(_, record) = replace(edit @slots[slot], :vacant) else panic("a record is removed once")
   @slots[slot] = :removed(record)
 }
@@ -39,6 +63,11 @@ pub fn Records.remove(edit self, slot: Size) {
 // Drops a removed record, and lets another have its slot.
 pub fn Records.release(edit self, slot: Size) {
   require @slots[slot] is :removed(_)
+
+  claim every id: Id { identical(@get(id), (old self).get(id)) }
+  claim every id: Id {
+    if (old self).has_expired(id) { @has_expired(id) }
+  }
 
   @slots[slot] = :vacant
   @vacant.push(slot)
@@ -68,3 +97,6 @@ pub fn Records.serial_at(self, slot: Size) -> Int {
   :present(serial, _) = @slots[slot] else panic("a removed record is in no order")
   serial
 }
+
+// Whether an id finds nothing, and is too old to be given to a record that's added later.
+pub spec fn Records.has_expired(self, id: Id) -> Bool { id.serial < @arrivals and @get(id) is none }
