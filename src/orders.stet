@@ -15,10 +15,23 @@ Position is Ordered
 pub data Span { start: Position, end: Position }
 
 pub fn Order.new(slots: [Size], block_size: BlockSize) -> Order {
-  Order { blocks: slots.chunks(block_size).map(chunk => copy chunk), block_size }
+  claim result.slots() == slots
+
+  var blocks = List<List<Size>>(), start = 0
+  while start < slots.size {
+    invariant 0 <= start <= slots.size and joined(blocks) == slots[..start]
+
+    end = min(start + block_size, slots.size)
+    blocks.push(copy slots[start..end])
+    start = end
+  }
+
+  Order { blocks, block_size }
 }
 
 pub fn Order.list(self) -> List<Size> {
+  claim result == @slots()
+
   var slots = List<Size>()
   for block in @blocks { slots.extend(block) }
   slots
@@ -46,6 +59,8 @@ pub fn Order.runs(self, span: Span) -> List<[Size]> {
 
 // Puts a slot before the one that's at a position, or at the end.
 pub fn Order.insert(edit self, at: Position, slot: Size) {
+  claim @slots() == (old self).slots_before(at) + [slot] + (old self).slots_from(at)
+
   if at.block == @blocks.size {
     // Keys such as times arrive in order, and this leaves their blocks full.
     if edit @blocks.last() is some(last) and last.size < @block_size {
@@ -67,6 +82,9 @@ pub fn Order.insert(edit self, at: Position, slot: Size) {
 
 // Removes the slot that's at a position, and returns it.
 pub fn Order.remove(edit self, at: Position) -> Size {
+  claim result == (old self).slot_at(at)
+  claim @slots() == (old self).slots_before(at) + (old self).slots_from(at)[1..]
+
   slot = @blocks[at.block].remove(at.offset)
   if @blocks[at.block].is_empty() {
     _ = @blocks.remove(at.block)
@@ -80,9 +98,17 @@ pub fn Order.remove(edit self, at: Position) -> Size {
 
 // Joins a block with the next, so that a few scattered survivors don't each keep a block's memory.
 fn Order.join_if_small(edit self, block: Size) {
+  claim @slots() == (old self).slots()
+
   if block + 1 < @blocks.size and @blocks[block].size + @blocks[block + 1].size <= @block_size / 2 {
+    spec before = @blocks
     next = @blocks.remove(block + 1)
     @blocks[block].extend(next)
+    proof joined_around(before, block)
+    proof joined_around(before[block + 1..], 0)
+    proof joined_around(@blocks, block)
+    prove @blocks[..block] == before[..block]
+    prove @blocks[block + 1..] == before[block + 1..][1..]
   }
 }
 
@@ -119,4 +145,32 @@ pub fn spans_between(old_edges: [Position], new_edges: [Position]) -> List<Span>
 
 pub spec fn is_inside(edges: [Position], at: Position) -> Bool {
   edges.count(edge => at < edge) % 2 == 1
+}
+
+spec fn joined(blocks: [List<Size>]) -> [Size] { blocks.flat_map(block => block) }
+
+pub spec fn Order.slots(self) -> [Size] { joined(@blocks) }
+
+pub spec fn Order.slot_at(self, at: Position) -> Size { @blocks[at.block][at.offset] }
+
+pub spec fn Order.slots_before(self, at: Position) -> [Size] {
+  if at.block < @blocks.size {
+    joined(@blocks[..at.block]) + @blocks[at.block][..at.offset]
+  } else {
+    @slots()
+  }
+}
+
+pub spec fn Order.slots_from(self, at: Position) -> [Size] {
+  if at.block < @blocks.size {
+    @blocks[at.block][at.offset..] + joined(@blocks[at.block + 1..])
+  } else {
+    []
+  }
+}
+
+proof fn joined_around(blocks: [List<Size>], at: Int) {
+  require 0 <= at < blocks.size
+
+  claim joined(blocks) == joined(blocks[..at]) + blocks[at] + joined(blocks[at + 1..])
 }
