@@ -106,11 +106,10 @@ pub fn Crossfilter.filter<Record: Owned, K: Owned + Ordered + Copy>(
   dimension: Dimension<Record, K>,
   take filter: Filter<K>,
 ) {
-  require @has_dimension(dimension)
-
-  bit = bit_of(dimension.index)
-  for span in @axes[dimension.index].set_filter(@records, dimension.key, filter) {
-    for run in @axes[dimension.index].order.runs(span) {
+  index = @index_of(dimension)
+  bit = bit_of(index)
+  for span in @axes[index].set_filter(@records, dimension.key, filter) {
+    for run in @axes[index].order.runs(span) {
       for slot in run {
         @selected_count += note_crossing(edit @masks, edit @journal, slot, bit)
       }
@@ -118,15 +117,6 @@ pub fn Crossfilter.filter<Record: Owned, K: Owned + Ordered + Copy>(
   }
 
   @trim_journal()
-}
-
-// Whether a dimension could have come from this crossfilter. One from another crossfilter passes
-// only if it has the same key and was added in the same turn.
-pub fn Crossfilter.has_dimension<Record: Owned, K: Owned + Ordered + Copy>(
-  self,
-  dimension: Dimension<Record, K>,
-) -> Bool {
-  @axes.get(dimension.index) is some(axis) and axis.has_key(dimension.key)
 }
 
 // Returns a record, whether or not it passes the filters.
@@ -145,9 +135,8 @@ pub fn Crossfilter.lowest<Record: Owned, K: Owned + Ordered + Copy>(
   count: Size,
 ) -> List<Row<Record>> {
   from self
-  require @has_dimension(dimension)
 
-  @first_rows(dimension.index, :ascending, count)
+  @first_rows(@index_of(dimension), :ascending, count)
 }
 
 // Like `lowest`, but in the opposite order.
@@ -157,9 +146,8 @@ pub fn Crossfilter.highest<Record: Owned, K: Owned + Ordered + Copy>(
   count: Size,
 ) -> List<Row<Record>> {
   from self
-  require @has_dimension(dimension)
 
-  @first_rows(dimension.index, :descending, count)
+  @first_rows(@index_of(dimension), :descending, count)
 }
 
 fn Crossfilter.first_rows(
@@ -170,6 +158,19 @@ fn Crossfilter.first_rows(
 ) -> List<Row<Record>> {
   slots = @axes[axis].first_slots(@records, direction, count, slot => @masks.passes(slot, none))
   slots.map(slot => @row_at(slot))
+}
+
+// This catches a dimension from another crossfilter, unless it has the same key and index. It isn't
+// a `require`, since no caller could prove it, and each would be warned of its cost.
+fn Crossfilter.index_of<Record: Owned, K: Owned + Ordered + Copy>(
+  self,
+  dimension: Dimension<Record, K>,
+) -> Size {
+  if not (@axes.get(dimension.index) is some(axis) and axis.has_key(dimension.key)) {
+    panic("this dimension belongs to another crossfilter")
+  }
+
+  dimension.index
 }
 
 // Stores a record and works out its mask. The caller still has to put it in each axis.

@@ -50,8 +50,12 @@ pub fn Totals.current<Record: Owned, Group: Owned + Key + Copy, Total: Owned + C
   add: fn(edit Total, Record),
   remove: fn(edit Total, Record),
 ) -> edit Groups<Group, Total> {
+  if @next_change is some(next) and next > source.journal.end() {
+    panic("these totals belong to another crossfilter")
+  }
+
   // This stays none until the end, so that the next call recounts if the caller's code panics.
-  if @next_change.take() is some(next) and source.journal.start <= next <= source.journal.end() {
+  if @next_change.take() is some(next) and next >= source.journal.start {
     for number in next..source.journal.end() {
       if number + lookahead < source.journal.end() {
         source.records.prefetch(source.journal.at(number + lookahead).slot)

@@ -43,14 +43,6 @@ test "there can be more dimensions than a word has bits" {
   expect numbers.selected().map(row => row.record + 0) == [247]
 }
 
-test "a dimension from another crossfilter is recognized by its key" {
-  var sales = shop(), others = shop()
-  price = sales.dimension(cents_of)
-  expect sales.has_dimension(price) and not others.has_dimension(price)
-  _ = others.dimension(region_of)
-  expect not others.has_dimension(price)
-}
-
 test "a removed record passes no filter, and its id finds nothing" {
   var sales = Crossfilter<Sale>.new()
   region = sales.dimension(region_of)
