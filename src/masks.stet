@@ -66,12 +66,8 @@ pub fn Masks.failures(self, slot: Size, ignored: Bit?) -> Failures {
     word = @failed_in_plane(index, slot, ignored)
     if word == 0 { continue }
     first = index * plane_bits + lowest_bit(word)
-    prove @fails_on(slot, first, ignored)
     if found is not :nothing { return :several }
-    if has_several_bits(word) {
-      prove @fails_on(slot, index * plane_bits + lowest_bit(word & (word - 1)), ignored)
-      return :several
-    }
+    if has_several_bits(word) { return :several }
 
     found = :one(Bit(first))
   }

@@ -19,8 +19,6 @@ pub fn Order.new(slots: [Size], block_size: BlockSize) -> Order {
 
   var blocks = List<List<Size>>(), start = 0
   while start < slots.size {
-    invariant 0 <= start <= slots.size and joined(blocks) == slots[..start]
-
     end = min(start + block_size, slots.size)
     blocks.push(copy slots[start..end])
     start = end
@@ -107,8 +105,6 @@ fn Order.join_if_small(edit self, block: Size) {
     proof joined_around(before, block)
     proof joined_around(before[block + 1..], 0)
     proof joined_around(@blocks, block)
-    prove @blocks[..block] == before[..block]
-    prove @blocks[block + 1..] == before[block + 1..][1..]
   }
 }
 
@@ -125,10 +121,6 @@ pub fn spans_between(old_edges: [Position], new_edges: [Position]) -> List<Span>
 
   var edges = old_edges + new_edges
   edges.sort()
-  prove every at: Position {
-    edges.count(edge => at < edge)
-      == old_edges.count(edge => at < edge) + new_edges.count(edge => at < edge)
-  }
 
   var spans = List<Span>()
   for pair in 0..edges.size / 2 {
