@@ -18,6 +18,5 @@ Rules 1 to 3 assume that removing exactly undoes adding, and that additions can 
 - A range whose ends are the wrong way round passes nothing, and so does a bound that's NaN. Neither is an error.
 - Records can't be edited. To change one, remove it and add the new one, which gets a new id.
 - A dimension can't be removed. Filtering it by `:all` takes away its effect.
-- A crossfilter can't be copied. To undo a move, set the earlier filter again.
 - A removed record stays in memory for a while, since totals may still have to subtract it. There are never more of those than of current records.
 - A crossfilter reuses the room of removed records, but never gives it back. A recount, `selected` and `remove_where` take time for the most records that it has ever held.

@@ -18,9 +18,10 @@ pub type Filter<K: Owned> = filters.Filter<K>
 // Refers to one record, in the crossfilter that it came from.
 pub type Id = records.Id
 
-// Holds records, and a filter for each of their dimensions. It can't be copied, so that its ids,
-// dimensions and totals never have two histories to refer to.
-pub unique type Crossfilter<Record: Owned> {
+// Holds records, and a filter for each of their dimensions. Once a copy is changed, it counts as
+// another crossfilter, so copy its totals along with it. It isn't `unique`, because a web page
+// couldn't then keep one.
+pub type Crossfilter<Record: Owned> {
   records: Records<Record> = Records.new(),
   masks: Masks = Masks.new(),
   axes: List<Axis<Record>> = [],

@@ -296,3 +296,16 @@ test "a long run over thousands of items matches a recount" {
     if turn % 500 == 0 { pair.check_everything() }
   }
 }
+
+test "a crossfilter that's copied with its totals goes its own way" (
+  shared_steps: List<Step>,
+  steps: List<Step>,
+  other_steps: List<Step>,
+) {
+  var original = after_steps(shared_steps)
+  var other = copy original
+  for step in steps { original.take_step(step) }
+  for step in other_steps { other.take_step(step) }
+  original.check_everything()
+  other.check_everything()
+}
