@@ -5,11 +5,11 @@ pub module
 
 part totals
 
-import ./src/axes { Axis, Direction }
+import ./src/axes { Axis }
 import ./src/filters
 import ./src/journals { Journal, cross }
 import ./src/masks { Bit, Masks, absent }
-import ./src/orders { BlockSize }
+import ./src/orders { BlockSize, Direction }
 import ./src/records { Records, slot_of }
 
 // Says which of a dimension's keys pass, as in `:range(10, 20)` or `:one_of(["north", "east"])`.
@@ -110,11 +110,10 @@ pub fn Crossfilter.filter<Record: Owned, K: Owned + Ordered + Copy>(
   index = @index_of(dimension)
   bit = bit_of(index)
   for span in @axes[index].set_filter(@records, dimension.key, filter) {
-    for run in @axes[index].order.runs(span) {
-      for slot in run {
-        @selected_count += note_crossing(edit @masks, edit @journal, slot, bit)
-      }
-    }
+    _ = @axes[index].order.walk(span, :ascending, slot => {
+      @selected_count += note_crossing(edit @masks, edit @journal, slot, bit)
+      true
+    })
   }
 
   @trim_journal()

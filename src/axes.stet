@@ -4,19 +4,18 @@
 // Each job that needs a key is a stored function, made by generic code that does know the type.
 
 import ./filters { Cut, Filter, is_nan }
-import ./orders { BlockSize, Order, Position, Span, spans_between }
+import ./orders { BlockSize, Direction, Order, Position, Span, lane_count, spans_between }
 import ./records { Records }
+import ./sorts { Runs, sorted_runs }
 
 // The order is by key, with NaNs last, and then by arrival.
 pub type Axis<Record: Owned> {
   pub readonly order: Order,
-  sort: fn(Records<Record>, [Size]) -> List<Size>,
+  place: fn(Records<Record>, Order, [Size]) -> Placement,
   locate: fn(Records<Record>, Order, Size) -> Position,
   passes: fn(Record) -> Bool,
   edges: fn(Records<Record>, Order) -> List<Position>,
 }
-
-pub type Direction = ascending | descending
 
 // Makes an axis that has no slots, and whose filter passes everything.
 pub fn Axis.new<Record: Owned, K: Owned + Ordered + Copy>(
@@ -26,7 +25,7 @@ pub fn Axis.new<Record: Owned, K: Owned + Ordered + Copy>(
   everything = Filter<K>.all
   Axis {
     order: Order.new([], block_size),
-    sort: sorted_slots(key, _, _),
+    place: placement_of(key, _, _, _),
     locate: position_of(key, _, _, _),
     passes: key_passes(key, everything, _),
     edges: positions_of_cuts(key, everything.cuts(), _, _),
@@ -38,7 +37,7 @@ pub fn Axis.has_key<Record: Owned, K: Owned + Ordered + Copy>(
   self,
   take key: fn(Record) -> K,
 ) -> Bool {
-  @sort == sorted_slots(key, _, _)
+  @place == placement_of(key, _, _, _)
 }
 
 pub fn Axis.accepts(self, record: Record) -> Bool { @passes(record) }
@@ -64,16 +63,13 @@ pub fn Axis.first_slots(
   count: Size,
   test: fn(Size) -> Bool,
 ) -> List<Size> {
-  var runs = spans_between([], @edges(records, @order)).flat_map(span => @order.runs(span))
-  if direction is :descending { runs.reverse() }
-
-  var found = List<Size>()
-  for run in runs {
-    for step in 0..run.size {
-      if found.size == count { return found }
-      slot = run[if direction is :descending { run.size - 1 - step } else { step }]
-      if test(slot) { found.push(slot) }
-    }
+  var spans = spans_between([], @edges(records, @order)), found = List<Size>()
+  if direction is :descending { spans.reverse() }
+  for span in spans {
+    _ = @order.walk(span, direction, slot => {
+      if found.size < count and test(slot) { found.push(slot) }
+      found.size < count
+    })
   }
 
   found
@@ -81,11 +77,11 @@ pub fn Axis.first_slots(
 
 // Adds slots that are listed in order of arrival, and that arrived after all those it has.
 pub fn Axis.insert(edit self, records: Records<Record>, slots: [Size]) {
-  // A search for one record costs several times as much as that record's share of a sort.
-  if slots.size > records.slot_count() / 8 {
-    @order = Order.new(@sort(records, @order.list() + slots), @order.block_size)
+  if slots is [slot] {
+    @order.insert(@locate(records, @order, slot), slot)
   } else {
-    for slot in slots { @order.insert(@locate(records, @order, slot), slot) }
+    Placement { runs, positions } = @place(records, @order, slots)
+    @order.insert_runs(runs.slots, runs.ends, positions)
   }
 }
 
@@ -100,21 +96,32 @@ pub fn Axis.retain(edit self, keep: fn(Size) -> Bool) {
   @order = Order.new(slots, @order.block_size)
 }
 
-// Slots that have equal keys stay in the order that they were given in.
-fn sorted_slots<Record: Owned, K: Owned + Ordered>(
+// A sorted batch of new slots, and where each of its runs belongs in an order.
+data Placement { runs: Runs, positions: List<Position> }
+
+// A run takes just one search, however many slots share its key.
+fn placement_of<Record: Owned, K: Owned + Ordered + Copy>(
   key: fn(Record) -> K,
   records: Records<Record>,
+  order: Order,
   slots: [Size],
-) -> List<Size> {
-  var keyed = List<(K, Size)>(), nans = List<Size>()
-  keyed.reserve(slots.size)
-  for slot in slots {
-    value = key(records.at(slot))
-    if is_nan(value) { nans.push(slot) } else { keyed.push((value, slot)) }
+) -> Placement {
+  runs = sorted_runs(slots, slot => key(records.at(slot)))
+  var positions = List.filled(runs.ends.size, Position { block: 0, offset: 0 })
+  for first in 0..positions.size by lane_count {
+    end = min(first + lane_count, positions.size)
+    keys = runs.ends[first..end].map(run_end => key(records.at(runs.slots[run_end - 1])))
+    order.partition_points(keys, edit positions[first..end], (slot, new_key) => {
+      stays_before(key(records.at(slot)), new_key)
+    })
   }
 
-  keyed.sort_with((a, b) => a.0 < b.0)
-  keyed.map(pair => pair.1) + nans
+  Placement { runs, positions }
+}
+
+// Whether a record that's in the order comes before one that arrives now.
+inline fn stays_before<K: Ordered>(key: K, new_key: K) -> Bool {
+  is_nan(new_key) | ((key <= new_key) & (not is_nan(key)))
 }
 
 // Returns where a slot is in the order, or where it belongs.

@@ -20,7 +20,10 @@ test "slots are ordered by key and then by arrival, with NaNs last, however they
 fn crossing(edit axis: Axis<F64>, records: Records<F64>, filter: Filter<F64>) -> List<Size> {
   var slots = List<Size>()
   for span in axis.set_filter(records, itself, filter) {
-    for run in axis.order.runs(span) { slots.extend(run) }
+    _ = axis.order.walk(span, :ascending, slot => {
+      slots.push(slot)
+      true
+    })
   }
 
   slots

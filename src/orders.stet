@@ -1,11 +1,16 @@
 // A list of slots that its user keeps sorted. It's stored in blocks, so that inserting or removing
 // a slot shifts the rest of one block and not the rest of the list.
 
+import ./packed { Packed }
+
 // The most slots that a block holds.
 pub type BlockSize = Int where 2 <= it <= 1 << 20
 
-pub type Order { blocks: List<List<Size>>, pub readonly block_size: BlockSize }
-  claim every block in @blocks { 1 <= block.size <= @block_size }
+pub type Order { blocks: List<Block>, pub readonly block_size: BlockSize }
+  tested claim every block in @blocks { 1 <= block.slots.size <= @block_size }
+
+// The last slot is repeated here, so that a search needn't open the blocks that it passes over.
+type Block { slots: Packed, last: Size }
 
 // Where a slot is, until the order next changes. The end is at offset 0 of a block past the last.
 pub data Position { block: Size, offset: Size }
@@ -14,97 +19,249 @@ Position is Ordered
 // The positions from `start` up to, but not including, `end`.
 pub data Span { start: Position, end: Position }
 
+pub type Direction = ascending | descending
+
 pub fn Order.new(slots: [Size], block_size: BlockSize) -> Order {
-  claim result.slots() == slots
+  tested claim result.slots() == slots
 
-  var blocks = List<List<Size>>(), start = 0
-  while start < slots.size {
-    end = min(start + block_size, slots.size)
-    blocks.push(copy slots[start..end])
-    start = end
-  }
-
-  Order { blocks, block_size }
+  Order { blocks: blocks_of(slots, block_size), block_size }
 }
 
-pub fn Order.list(self) -> List<Size> {
-  claim result == @slots()
+// Divides slots evenly among as few blocks as will hold them.
+fn blocks_of(slots: [Size], block_size: BlockSize) -> List<Block> {
+  count = slots.size.ceil_div(block_size)
+  List.filled_by(count, index => {
+    end = (index + 1) * slots.size / count
+    Block { slots: Packed.of(slots[index * slots.size / count..end]), last: slots[end - 1] }
+  })
+}
 
-  var slots = List<Size>()
-  for block in @blocks { slots.extend(block) }
-  slots
+fn Block.list(self) -> List<Size> { List.filled_by(@slots.size, offset => @slots.at(offset)) }
+
+pub fn Order.list(self) -> List<Size> {
+  tested claim result == @slots()
+
+  @blocks.flat_map(block => block.list())
 }
 
 // Returns the position of the first slot that fails the test, by binary search. All the slots that
 // pass must come before the rest.
 pub fn Order.partition_point(self, is_early: fn(Size) -> Bool) -> Position {
-  block = @blocks.partition_point(slots => is_early(slots[slots.size - 1]))
+  block = @blocks.partition_point(each => is_early(each.last))
   if block == @blocks.size { return Position { block, offset: 0 } }
-  Position { block, offset: @blocks[block].partition_point(is_early) }
-}
 
-// Returns the slots in a span, as a slice from each block that it touches.
-pub fn Order.runs(self, span: Span) -> List<[Size]> {
-  var runs = List<[Size]>()
-  for block in span.start.block..min(span.end.block + 1, @blocks.size) {
-    start = if block == span.start.block { span.start.offset } else { 0 }
-    end = if block == span.end.block { span.end.offset } else { @blocks[block].size }
-    runs.push(@blocks[block][start..end])
+  slots = @blocks[block].slots
+  var low = 0, high = slots.size - 1
+  while low < high {
+    middle = (low + high) / 2
+    if is_early(slots.at(middle)) { low = middle + 1 } else { high = middle }
   }
 
-  runs
+  Position { block, offset: low }
+}
+
+// How many searches `partition_points` makes side by side.
+pub const lane_count = 32
+
+// Finds the partition point for each of a few ascending keys. The searches take turns and have no
+// branches, so that they wait for memory together and not one after another.
+pub inline fn Order.partition_points<K>(
+  self,
+  keys: [K],
+  edit positions: [Position],
+  is_early: fn(Size, K) -> Bool,
+) {
+  require keys.size == positions.size, keys.size <= lane_count
+
+  positions.fill(Position { block: @blocks.size, offset: 0 })
+  final = @blocks.last() else return
+  count = keys.partition_point(key => not is_early(final.last, key))
+  if count == 0 { return }
+
+  first = @blocks.partition_point(block => is_early(block.last, keys[0]))
+  last = first + @blocks[first..].partition_point(block => is_early(block.last, keys[count - 1]))
+  var blocks = [first; lane_count], offsets = [0; lane_count]
+  for level in reverse 0..(last - first).bit_width() {
+    for lane in 0..count {
+      probe = min(blocks[lane] + (1 << level) - 1, last)
+      blocks[lane] += Int(is_early(@blocks[probe].last, keys[lane])) << level
+    }
+  }
+
+  for level in reverse 0..(@block_size - 1).bit_width() {
+    for lane in 0..count {
+      slots = @blocks[blocks[lane]].slots
+      probe = min(offsets[lane] + (1 << level), slots.size) - 1
+      offsets[lane] += Int(is_early(slots.at(probe), keys[lane])) << level
+    }
+  }
+
+  for lane in 0..count {
+    positions[lane] = Position { block: blocks[lane], offset: offsets[lane] }
+  }
+}
+
+// Passes each slot in a span to `visit`, until that returns false. Returns whether it never did.
+pub inline fn Order.walk(self, span: Span, direction: Direction, visit: fn(Size) -> Bool) -> Bool {
+  (first, last) = (span.start.block, min(span.end.block, @blocks.size - 1))
+  for step in 0..=last - first {
+    block = if direction is :ascending { first + step } else { last - step }
+    (start, end) = @offsets_in(span, block)
+    slots = @blocks[block].slots
+    for passed in 0..end - start {
+      offset = if direction is :ascending { start + passed } else { end - 1 - passed }
+      if not visit(slots.at(offset)) { return false }
+    }
+  }
+
+  true
+}
+
+// Returns where a span starts and ends in one of the blocks that it touches.
+fn Order.offsets_in(self, span: Span, block: Size) -> (Size, Size) {
+  start = if block == span.start.block { span.start.offset } else { 0 }
+  (start, if block == span.end.block { span.end.offset } else { @blocks[block].slots.size })
 }
 
 // Puts a slot before the one that's at a position, or at the end.
 pub fn Order.insert(edit self, at: Position, slot: Size) {
-  claim @slots() == (old self).slots_before(at) + [slot] + (old self).slots_from(at)
+  tested claim @slots() == (old self).slots_before(at) + [slot] + (old self).slots_from(at)
 
-  if at.block == @blocks.size {
-    // Keys such as times arrive in order, and this leaves their blocks full.
-    if edit @blocks.last() is some(last) and last.size < @block_size {
-      last.push(slot)
+  @insert_runs([slot], [1], [at])
+}
+
+// Puts each run of slots before the slot that's now at its position, or at the end. `ends` says
+// where each run ends, and the positions are in ascending order.
+pub fn Order.insert_runs(edit self, slots: [Size], ends: [Size], positions: [Position]) {
+  require ends.size == positions.size
+
+  if @blocks.is_empty() {
+    @blocks = blocks_of(slots, @block_size)
+    return
+  }
+
+  var splits = List<Split>(), first = 0
+  while first < positions.size {
+    index = min(positions[first].block, @blocks.size - 1)
+    var end = first + 1
+    while end < positions.size and min(positions[end].block, @blocks.size - 1) == index { end += 1 }
+    if end < positions.size { @blocks.prefetch(positions[end].block) }
+
+    edit block = @blocks[index]
+    start = if first == 0 { 0 } else { ends[first - 1] }
+    arrivals = Arrivals { slots, start, ends: ends[first..end], positions: positions[first..end] }
+    if block.slots.size + ends[end - 1] - start <= @block_size {
+      block.take_in(arrivals, index)
     } else {
-      @blocks.push([slot])
+      splits.push(Split { index, pieces: blocks_of(block.merged(arrivals, index), @block_size) })
+    }
+
+    first = end
+  }
+
+  apply_splits(edit @blocks, splits)
+}
+
+// The runs that go in one block. The first of them begins at `start`.
+data Arrivals { slots: [Size], start: Size, ends: [Size], positions: [Position] }
+
+inline fn Arrivals.run(self, run: Size) -> [Size] {
+  @slots[if run == 0 { @start } else { @ends[run - 1] }..@ends[run]]
+}
+
+// The end of the order counts as the end of its last block.
+inline fn Arrivals.offset(self, run: Size, block: Size, block_size: Size) -> Size {
+  if @positions[run].block == block { @positions[run].offset } else { block_size }
+}
+
+// This works from the back, so that each slot is shifted just once.
+fn Block.take_in(edit self, arrivals: Arrivals, index: Size) {
+  old_size = @slots.size
+  var unmoved = old_size, gap = arrivals.ends[arrivals.ends.size - 1] - arrivals.start
+  @slots.resize(old_size + gap)
+  for run in reverse 0..arrivals.ends.size {
+    offset = arrivals.offset(run, index, old_size)
+    @slots.shift(offset, unmoved, offset + gap)
+    slots = arrivals.run(run)
+    gap -= slots.size
+    for at, slot in slots { @slots.set(offset + gap + at, slot) }
+    unmoved = offset
+  }
+
+  @last = @slots.at(@slots.size - 1)
+}
+
+fn Block.merged(self, arrivals: Arrivals, index: Size) -> List<Size> {
+  var merged = List<Size>(), done = 0
+  own = @list()
+  merged.reserve(own.size + arrivals.ends[arrivals.ends.size - 1] - arrivals.start)
+  for run in 0..arrivals.ends.size {
+    offset = arrivals.offset(run, index, own.size)
+    merged.extend(own[done..offset])
+    merged.extend(arrivals.run(run))
+    done = offset
+  }
+
+  merged.extend(own[done..])
+  merged
+}
+
+// The blocks that replace one that overflowed.
+data Split { index: Size, pieces: List<Block> }
+
+// The splits are in ascending order. A few are cheaper to make by shifting the later blocks.
+fn apply_splits(edit blocks: List<Block>, take splits: List<Split>) {
+  if splits.size <= 4 {
+    while splits.pop() is some(split) {
+      blocks.replace_range(split.index, split.index + 1, split.pieces)
     }
 
     return
   }
 
-  edit block = @blocks[at.block]
-  block.insert(at.offset, slot)
-  if block.size > @block_size {
-    second_half = block.split_off(block.size / 2)
-    @blocks.insert(at.block + 1, second_half)
+  var rebuilt = List<Block>()
+  rebuilt.reserve_exact(blocks.size + splits.sum(split => split.pieces.size - 1))
+  splits.reverse()
+  earlier = blocks.take()
+  for index, block in take earlier {
+    if splits.last()?.index == index and splits.pop() is some(split) {
+      rebuilt.append(split.pieces)
+    } else {
+      rebuilt.push(block)
+    }
   }
+
+  blocks = rebuilt
 }
 
 // Removes the slot that's at a position, and returns it.
 pub fn Order.remove(edit self, at: Position) -> Size {
-  claim result == (old self).slot_at(at)
-  claim @slots() == (old self).slots_before(at) + (old self).slots_from(at)[1..]
+  tested claim result == (old self).slot_at(at)
+  tested claim @slots() == (old self).slots_before(at) + (old self).slots_from(at)[1..]
 
-  slot = @blocks[at.block].remove(at.offset)
-  if @blocks[at.block].is_empty() {
+  edit block = @blocks[at.block]
+  (slot, size) = (block.slots.at(at.offset), block.slots.size)
+  if size == 1 {
     _ = @blocks.remove(at.block)
-  } else {
-    @join_if_small(at.block)
-    if at.block > 0 { @join_if_small(at.block - 1) }
+    return slot
   }
 
+  block.slots.shift(at.offset + 1, size, at.offset)
+  block.slots.resize(size - 1)
+  block.last = block.slots.at(size - 2)
+  @join_if_small(at.block)
+  if at.block > 0 { @join_if_small(at.block - 1) }
   slot
 }
 
 // Joins a block with the next, so that a few scattered survivors don't each keep a block's memory.
 fn Order.join_if_small(edit self, block: Size) {
-  claim @slots() == (old self).slots()
+  tested claim @slots() == (old self).slots()
 
-  if block + 1 < @blocks.size and @blocks[block].size + @blocks[block + 1].size <= @block_size / 2 {
-    spec before = @blocks
-    next = @blocks.remove(block + 1)
-    @blocks[block].extend(next)
-    proof joined_around(before, block)
-    proof joined_around(before[block + 1..], 0)
-    proof joined_around(@blocks, block)
+  next = @blocks.get(block + 1) else return
+  if @blocks[block].slots.size + next.slots.size <= @block_size / 2 {
+    both = blocks_of(@blocks[block].list() + next.list(), @block_size)
+    @blocks.replace_range(block, block + 2, both)
   }
 }
 
@@ -139,15 +296,15 @@ pub spec fn is_inside(edges: [Position], at: Position) -> Bool {
   edges.count(edge => at < edge) % 2 == 1
 }
 
-spec fn joined(blocks: [List<Size>]) -> [Size] { blocks.flat_map(block => block) }
+spec fn joined(blocks: [Block]) -> [Size] { blocks.flat_map(block => block.list()) }
 
 pub spec fn Order.slots(self) -> [Size] { joined(@blocks) }
 
-pub spec fn Order.slot_at(self, at: Position) -> Size { @blocks[at.block][at.offset] }
+pub spec fn Order.slot_at(self, at: Position) -> Size { @blocks[at.block].list()[at.offset] }
 
 pub spec fn Order.slots_before(self, at: Position) -> [Size] {
   if at.block < @blocks.size {
-    joined(@blocks[..at.block]) + @blocks[at.block][..at.offset]
+    joined(@blocks[..at.block]) + @blocks[at.block].list()[..at.offset]
   } else {
     @slots()
   }
@@ -155,14 +312,8 @@ pub spec fn Order.slots_before(self, at: Position) -> [Size] {
 
 pub spec fn Order.slots_from(self, at: Position) -> [Size] {
   if at.block < @blocks.size {
-    @blocks[at.block][at.offset..] + joined(@blocks[at.block + 1..])
+    @blocks[at.block].list()[at.offset..] + joined(@blocks[at.block + 1..])
   } else {
     []
   }
-}
-
-proof fn joined_around(blocks: [List<Size>], at: Int) {
-  require 0 <= at < blocks.size
-
-  claim joined(blocks) == joined(blocks[..at]) + blocks[at] + joined(blocks[at + 1..])
 }

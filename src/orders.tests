@@ -4,7 +4,15 @@ type Step = insert(u8) | remove(u8)
 // In these tests, the slots are sorted by their own numbers.
 fn Order.position_of(self, slot: Int) -> Position { @partition_point(other => other < slot) }
 
-fn Order.slots_in(self, span: Span) -> List<Size> { @runs(span).flat_map(run => copy run) }
+fn Order.slots_in(self, span: Span, direction: Direction = :ascending) -> List<Size> {
+  var slots = List<Size>()
+  _ = @walk(span, direction, slot => {
+    slots.push(slot)
+    true
+  })
+
+  slots
+}
 
 test "it behaves like a sorted list" (first: List<u8>, steps: List<Step>, block_size: SmallSize) {
   var model: List<Size> = first.sorted().map(Size)
@@ -33,6 +41,7 @@ test "a span has just the slots between its ends, wherever blocks begin" {
     for high in low..=7 {
       span = Span { start: order.position_of(low), end: order.position_of(high) }
       expect order.slots_in(span) == slots[low..high]
+      expect order.slots_in(span, :descending) == slots[low..high].reversed()
     }
   }
 }
@@ -74,5 +83,34 @@ test "a search among 4,096 slots looks at no more than 14" {
     })
 
     expect looks <= 14
+  }
+}
+
+test "a batch of runs lands where single slots would" (
+  first: List<u8>,
+  batches: List<List<u8>>,
+  block_size: SmallSize,
+) {
+  var model: List<Size> = first.sorted().map(Size)
+  var order = Order.new(model, block_size)
+  for batch in batches {
+    slots: List<Size> = batch.sorted().map(Size)
+    var keys = copy slots
+    keys.dedup()
+
+    var positions = List.filled(keys.size, Position { block: 0, offset: 0 })
+    for start in 0..keys.size by lane_count {
+      end = min(start + lane_count, keys.size)
+      order.partition_points(
+        keys[start..end],
+        edit positions[start..end],
+        (slot, key) => slot < key,
+      )
+    }
+
+    expect positions == keys.map(key => order.position_of(key))
+    order.insert_runs(slots, keys.map(key => slots.count(slot => slot <= key)), positions)
+    model = (model + slots).sorted()
+    expect order.list() == model
   }
 }
