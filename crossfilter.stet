@@ -6,11 +6,15 @@ pub module
 part totals
 
 import ./src/axes { Axis }
+import ./src/bits { Gatherer, each_slot, flag_of, word_of, words_for }
 import ./src/filters
-import ./src/journals { Journal, cross }
-import ./src/masks { Bit, Masks, absent }
-import ./src/orders { BlockSize, Direction }
+import ./src/journals { Change, Journal }
+import ./src/masks { Counting, Masks }
+import ./src/orders { BlockSize, Direction, Order, Span }
 import ./src/records { Records, slot_of }
+
+// A scan fetches each record this many slots before it's needed.
+const scan_lookahead = 48
 
 // Says which of a dimension's keys pass, as in `:range(10, 20)` or `:one_of(["north", "east"])`.
 pub type Filter<K: Owned> = filters.Filter<K>
@@ -27,6 +31,9 @@ pub type Crossfilter<Record: Owned> {
   axes: List<Axis<Record>> = [],
   journal: Journal = Journal.new(),
   block_size: BlockSize = 512,
+
+  // How often a record has arrived, left or crossed a boundary.
+  crossings: Int = 0,
 
   // The number of records.
   pub readonly size: Size = 0,
@@ -51,33 +58,31 @@ pub fn Crossfilter.dimension<Record: Owned, K: Owned + Ordered + Copy>(
   take key: fn(Record) -> K,
 ) -> Dimension<Record, K> {
   var axis = Axis<Record>.new(key, @block_size)
-  var slots = @slots_passing(_ => true)
+  var slots = @slots_in(word => @masks.present(word))
   slots.sort_by_int(slot => @records.serial_at(slot))
   axis.insert(@records, slots)
 
   index = @axes.size
-  @masks.make_room(bit_of(index))
+  @masks.add_dimension()
   @axes.push(axis)
   Dimension { index, key }
 }
 
 // Adds a record, which is subject to the current filters at once.
 pub fn Crossfilter.add(edit self, take record: Record) -> ignorable Id {
-  id = @admit(record)
-  for edit axis in @axes { axis.insert(@records, [slot_of(id)]) }
-  @trim_journal()
+  @make_room(1)
+  id = @records.add(record)
+  @admit([slot_of(id)])
   id
 }
 
 // Adds records, and returns their ids in the same order. For a large batch, this is several times
 // as fast as adding each.
 pub fn Crossfilter.add_all(edit self, take batch: List<Record>) -> ignorable List<Id> {
+  @make_room(batch.size)
   var ids = List<Id>()
-  for record in take batch { ids.push(@admit(record)) }
-
-  slots = ids.map(slot_of)
-  for edit axis in @axes { axis.insert(@records, slots) }
-  @trim_journal()
+  for record in take batch { ids.push(@records.add(record)) }
+  @admit(ids.map(slot_of))
   ids
 }
 
@@ -85,19 +90,24 @@ pub fn Crossfilter.add_all(edit self, take batch: List<Record>) -> ignorable Lis
 pub fn Crossfilter.remove(edit self, id: Id) -> ignorable Bool {
   if @get(id) is none { return false }
   for edit axis in @axes { axis.remove(@records, slot_of(id)) }
-  @evict(slot_of(id))
-  @trim_journal()
+  @evict([slot_of(id)])
   true
 }
 
 // Removes the records that match, whether or not they pass the filters, and returns how many there
 // were. It looks at every record.
 pub fn Crossfilter.remove_where(edit self, matches: fn(Record) -> Bool) -> ignorable Size {
-  slots = @slots_passing(slot => matches(@records.at(slot)))
+  var slots = List<Size>()
+  for word in 0..@masks.word_count() {
+    each_slot(word, @masks.present(word), slot => {
+      @records.prefetch(slot + scan_lookahead)
+      if matches(@records.at(slot)) { slots.push(slot) }
+    })
+  }
+
   if slots.is_empty() { return 0 }
-  for slot in slots { @evict(slot) }
-  for edit axis in @axes { axis.retain(slot => not @masks.has(slot, absent)) }
-  @trim_journal()
+  @evict(slots)
+  for edit axis in @axes { axis.retain(slot => @masks.is_present(slot)) }
   slots.size
 }
 
@@ -108,15 +118,52 @@ pub fn Crossfilter.filter<Record: Owned, K: Owned + Ordered + Copy>(
   take filter: Filter<K>,
 ) {
   index = @index_of(dimension)
-  bit = bit_of(index)
-  for span in @axes[index].set_filter(@records, dimension.key, filter) {
-    _ = @axes[index].order.walk(span, :ascending, slot => {
-      @selected_count += note_crossing(edit @masks, edit @journal, slot, bit)
-      true
-    })
+  is_cleared = filter is :all
+  if is_cleared and not @masks.is_filtered(index) { return }
+  spans = @axes[index].set_filter(@records, dimension.key, filter)
+  count = @axes[index].order.count_in(spans)
+  @crossings += count
+  @masks.start_filtering(index)
+
+  // Once enough records cross, it's less work to go over every word than to keep track of theirs.
+  if count <= @masks.word_count() / 2 {
+    @cross_few(index, spans)
+  } else {
+    @journal.forget_all()
+    if is_cleared { @masks.stop_filtering(index) } else { @cross_many(index, spans, count) }
   }
 
+  @selected_count = @masks.selected_count()
+}
+
+fn Crossfilter.cross_few(edit self, dimension: Size, spans: [Span]) {
+  var gatherer = Gatherer.new()
+  @axes[dimension].order.each_in(spans, slot => {
+    gatherer.add(slot, (word, bits) => cross(edit @masks, edit @journal, dimension, word, bits))
+  })
+
+  gatherer.finish((word, bits) => cross(edit @masks, edit @journal, dimension, word, bits))
   @trim_journal()
+}
+
+inline fn cross(edit masks: Masks, edit journal: Journal, dimension: Size, word: Size, bits: u64) {
+  if masks.cross(dimension, word, bits) { journal.push(Change { word, dimension }) }
+}
+
+// If fewer records pass than cross, as when one of several keys is picked, it's less work to fail
+// them all and let those through.
+fn Crossfilter.cross_many(edit self, dimension: Size, spans: [Span], count: Size) {
+  order = @axes[dimension].order
+  passing = @axes[dimension].passing_spans(@records)
+  starts_afresh = order.count_in(passing) < count
+  @masks.rewrite(dimension, (edit plane) => {
+    if starts_afresh { plane.fill(~u64(0)) }
+    flip_all(edit plane, order, if starts_afresh { passing[..] } else { spans })
+  })
+}
+
+fn flip_all(edit plane: [u64], order: Order, spans: [Span]) {
+  order.each_in(spans, slot => plane[word_of(slot)] ^= flag_of(slot))
 }
 
 // Returns a record, whether or not it passes the filters.
@@ -124,7 +171,7 @@ pub fn Crossfilter.get(self, id: Id) -> read Record? { @records.get(id) }
 
 // Returns the records that pass every filter, in no particular order. It looks at every record.
 pub fn Crossfilter.selected(self) -> List<Row<Record>> {
-  @slots_passing(slot => @masks.passes(slot, none)).map(slot => @row_at(slot))
+  @slots_in(word => @masks.selected(word)).map(slot => @row_at(slot))
 }
 
 // Returns at most `count` of the records that pass every filter, starting from the lowest key. Ties
@@ -156,7 +203,7 @@ fn Crossfilter.first_rows(
   direction: Direction,
   count: Size,
 ) -> List<Row<Record>> {
-  slots = @axes[axis].first_slots(@records, direction, count, slot => @masks.passes(slot, none))
+  slots = @axes[axis].first_slots(@records, direction, count, slot => @masks.is_selected(slot))
   slots.map(slot => @row_at(slot))
 }
 
@@ -173,52 +220,60 @@ fn Crossfilter.index_of<Record: Owned, K: Owned + Ordered + Copy>(
   dimension.index
 }
 
-// Stores a record and works out its mask. The caller still has to put it in each axis.
-fn Crossfilter.admit(edit self, take record: Record) -> Id {
-  id = @records.add(record)
-  slot = slot_of(id)
-  if slot == @masks.slot_count() { @masks.add_slot() }
-  for index, axis in @axes {
-    @masks.set(slot, bit_of(index), not axis.accepts(@records.at(slot)))
+// A removed record is kept so that totals can subtract it, and those that are too late have to
+// recount. So its slot is only reused once there's no other, and a good many have left after it.
+fn Crossfilter.make_room(edit self, count: Size) {
+  if count > @records.vacant_count() and @records.removed_count() > @size / 4 {
+    @records.release_all_but(@size / 8)
+  }
+}
+
+// Makes stored records count, in their order of arrival.
+fn Crossfilter.admit(edit self, slots: [Size]) {
+  @masks.grow_to(words_for(@records.slot_count()))
+  for index, edit axis in @axes {
+    axis.insert(@records, slots)
+    if not @masks.is_filtered(index) { continue }
+    for slot in slots {
+      @masks.prepare(index, slot, not axis.accepts(@records.at(slot)))
+    }
   }
 
-  @size += 1
-  @selected_count += note_crossing(edit @masks, edit @journal, slot, absent)
-  id
+  @size += slots.size
+  @arrive_or_leave(slots)
 }
 
-// Stops a record from counting. The caller has to take it out of each axis.
-fn Crossfilter.evict(edit self, slot: Size) {
-  @size -= 1
-  @selected_count += note_crossing(edit @masks, edit @journal, slot, absent)
-  @journal.push_removal(slot)
-  @records.remove(slot)
+// Stops records from counting. The caller has to take them out of each axis.
+fn Crossfilter.evict(edit self, slots: [Size]) {
+  for slot in slots { @records.remove(slot) }
+  @size -= slots.size
+  @arrive_or_leave(slots)
+  if @records.removed_count() > @size { @records.release_all_but(@size / 2) }
 }
 
-// Takes a record across one filter, and returns the change in how many records pass every filter.
-fn note_crossing(edit masks: Masks, edit journal: Journal, slot: Size, bit: Bit) -> Int {
-  change = cross(edit masks, slot, bit) else return 0
-  journal.push(change)
-  if not change.concerns(none) { 0 } else if change.enters { 1 } else { -1 }
+fn Crossfilter.arrive_or_leave(edit self, slots: [Size]) {
+  var gatherer = Gatherer.new()
+  for slot in slots { gatherer.add(slot, (word, bits) => @toggle(word, bits)) }
+  gatherer.finish((word, bits) => @toggle(word, bits))
+  @crossings += slots.size
+  @selected_count = @masks.selected_count()
+  @trim_journal()
 }
 
-// Keeps as many changes as there are records. That's room for any one move of a filter, and totals
-// that are further behind have less to do if they recount.
-fn Crossfilter.trim_journal(edit self) { @journal.trim(@size, slot => @records.release(slot)) }
+fn Crossfilter.toggle(edit self, word: Size, bits: u64) {
+  if @masks.arrive_or_leave(word, bits) { @journal.push(Change { word, dimension: none }) }
+}
 
-// Returns the slots that have a record and pass a test.
-fn Crossfilter.slots_passing(self, test: fn(Size) -> Bool) -> List<Size> {
+// Totals that are further behind than this have less to do if they look at every word.
+fn Crossfilter.trim_journal(edit self) { @journal.trim(@masks.word_count()) }
+
+// Lists the slots whose bits are set.
+fn Crossfilter.slots_in(self, bits_of: fn(Size) -> u64) -> List<Size> {
   var slots = List<Size>()
-  for slot in 0..@records.slot_count() {
-    if not @masks.has(slot, absent) and test(slot) { slots.push(slot) }
-  }
-
+  for word in 0..@masks.word_count() { each_slot(word, bits_of(word), slot => slots.push(slot)) }
   slots
 }
 
 fn Crossfilter.row_at(self, slot: Size) -> Row<Record> {
   Row { id: @records.id_at(slot), record: @records.at(slot) }
 }
-
-// The dimensions' bits follow the absent bit.
-fn bit_of(dimension_index: Size) -> Bit { Bit(dimension_index + 1) }

@@ -10,5 +10,5 @@ test "a steady turnover of records needs no more memory, whether or not they pas
   }
 
   expect numbers.records.slot_count() <= 21
-  expect numbers.journal.end() - numbers.journal.start <= 10
+  expect numbers.journal.since(numbers.journal.end() - 11) is none
 }

@@ -1,30 +1,33 @@
 // This file is only here for its proofs. It has no "pub module" line, so the package's users can't
 // import it.
 
-import ./src/journals { cross }
-import ./src/masks { Bit, Masks }
+import ./src/masks { Masks }
 import ./src/records { Id, Records, slot_of }
 
-// A record that crosses a boundary and crosses back counts toward the same totals as before.
-pub fn cross_and_return(edit masks: Masks, slot: Size, bit: Bit) {
-  claim every ignored: Bit? {
-    masks.counts(slot, ignored) == (old masks).counts(slot, ignored)
-  }
+// Records that cross a boundary and cross back count toward the same totals as before.
+pub fn cross_and_return(edit masks: Masks, dimension: Size, word: Size, bits: u64, ignored: Size?) {
+  tested claim masks.counting(ignored).at(word) == (old masks).counting(ignored).at(word)
 
-  _ = cross(edit masks, slot, bit)
-  _ = cross(edit masks, slot, bit)
+  _ = masks.cross(dimension, word, bits)
+  _ = masks.cross(dimension, word, bits)
 }
 
-// It doesn't matter which of two boundaries a record crosses first.
-pub fn cross_in_both_orders(masks: Masks, slot: Size, a: Bit, b: Bit, ignored: Bit?) -> Bool {
-  claim result
+// It doesn't matter which of two boundaries records cross first.
+pub fn cross_in_both_orders(
+  masks: Masks,
+  word: Size,
+  a: (Size, u64),
+  b: (Size, u64),
+  ignored: Size?,
+) -> Bool {
+  tested claim result
 
   var a_first = copy masks, b_first = copy masks
-  _ = cross(edit a_first, slot, a)
-  _ = cross(edit a_first, slot, b)
-  _ = cross(edit b_first, slot, b)
-  _ = cross(edit b_first, slot, a)
-  a_first.passes(slot, ignored) == b_first.passes(slot, ignored)
+  _ = a_first.cross(a.0, word, a.1)
+  _ = a_first.cross(b.0, word, b.1)
+  _ = b_first.cross(b.0, word, b.1)
+  _ = b_first.cross(a.0, word, a.1)
+  a_first.counting(ignored).at(word) == b_first.counting(ignored).at(word)
 }
 
 pub type Step = add(Text) | remove(Size) | release(Size)

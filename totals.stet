@@ -4,16 +4,29 @@ part of crossfilter
 
 // Records that cross a boundary together are scattered in memory, so each is fetched this many
 // changes before it's needed.
-const lookahead = 16
+const lookahead = 24
+
+// Records are added to totals and removed from them in batches of about this many.
+const batch_size = 1024
 
 // Keeps a total for each group of records. Use it only with one crossfilter, and always pass
 // `current` the same functions.
 pub type Totals<Record: Owned, Group: Owned + Key, Total: Owned> {
-  ignored: Bit?,
+  ignored: Size?,
   groups: Groups<Group, Total>,
 
-  // The number of the first change that the groups don't reflect, or none if they need a recount.
-  next_change: Int? = none,
+  // The slots whose records the groups reflect.
+  counted: List<u64> = [],
+
+  // This is none if the groups need a recount.
+  last_read: Progress? = none,
+}
+
+// How much has happened to a crossfilter.
+data Progress { changes: Int, crossings: Int, removals: Int }
+
+fn Crossfilter.progress(self) -> Progress {
+  Progress { changes: @journal.end(), crossings: @crossings, removals: @records.removals() }
 }
 
 // The totals of the groups that have any records.
@@ -30,7 +43,7 @@ pub fn Totals.of<Record: Owned, Group: Owned + Key, Total: Owned, K: Owned>(
   dimension: Dimension<Record, K>,
   take zero: Total,
 ) -> Totals<Record, Group, Total> {
-  Totals { ignored: bit_of(dimension.index), groups: Groups { zero, tallies: Map() } }
+  Totals { ignored: dimension.index, groups: Groups { zero, tallies: Map() } }
 }
 
 // Makes totals that reflect every filter.
@@ -50,37 +63,95 @@ pub fn Totals.current<Record: Owned, Group: Owned + Key + Copy, Total: Owned + C
   add: fn(edit Total, Record),
   remove: fn(edit Total, Record),
 ) -> edit Groups<Group, Total> {
-  if @next_change is some(next) and next > source.journal.end() {
+  now = source.progress()
+  if @last_read is some(then) and then.crossings > now.crossings {
     panic("these totals belong to another crossfilter")
   }
 
-  // This stays none until the end, so that the next call recounts if the caller's code panics.
-  if @next_change.take() is some(next) and next >= source.journal.start {
-    for number in next..source.journal.end() {
-      if number + lookahead < source.journal.end() {
-        source.records.prefetch(source.journal.at(number + lookahead).slot)
-      }
+  if @last_read == now { return @groups }
 
-      change = source.journal.at(number)
-      if not change.concerns(@ignored) { continue }
-      record = source.records.at(change.slot)
-      if change.enters {
-        @groups.enter(group_of(record), record, add)
-      } else {
-        @groups.leave(group_of(record), record, remove)
-      }
-    }
+  // This stays none until the end, so that the next call recounts if the caller's code panics.
+  last_read = @last_read.take()
+  counting = source.masks.counting(@ignored)
+  @counted.grow_to(source.masks.word_count(), 0)
+  var changes: [Change]? = none
+  if last_read is some(then) and not @needs_recount(source, then, counting) {
+    changes = source.journal.since(then.changes)
   } else {
     @groups.tallies.clear()
-    for slot in 0..source.records.slot_count() {
-      if not source.masks.passes(slot, @ignored) { continue }
-      record = source.records.at(slot)
-      @groups.enter(group_of(record), record, add)
+    @counted.fill(0)
+  }
+
+  var batch = Batch {}
+  for step in 0..(changes?.size else @counted.size) {
+    var word = step
+    if changes is some(noted) {
+      if noted[step].dimension is some(moved) and moved == @ignored { continue }
+      word = noted[step].word
+    }
+
+    batch.note(word, edit @counted[word], counting.at(word))
+    if batch.is_full() {
+      @groups.apply(edit batch, source.records, group_of, add, remove)
     }
   }
 
-  @next_change = source.journal.end()
+  @groups.apply(edit batch, source.records, group_of, add, remove)
+  @last_read = now
   @groups
+}
+
+// Totals recount if a record that they'd subtract is gone, or if they're far behind and it's less
+// work.
+fn Totals.needs_recount(
+  self,
+  source: Crossfilter<Record>,
+  then: Progress,
+  counting: Counting,
+) -> Bool {
+  if source.records.removed_since(then.removals) is none { return true }
+  if source.crossings - then.crossings <= source.records.slot_count() { return false }
+
+  var saving = 0
+  for word, bits in @counted {
+    saving += (bits ^ counting.at(word)).count_ones() - counting.at(word).count_ones()
+  }
+
+  saving > 0
+}
+
+// The slots whose records are about to be added to totals, or removed from them.
+type Batch { entering: List<Size> = [], leaving: List<Size> = [] }
+
+inline fn Batch.note(edit self, word: Size, edit counted: u64, counting: u64) {
+  if counted == counting { return }
+  each_slot(word, counting & ~counted, slot => @entering.push(slot))
+  each_slot(word, counted & ~counting, slot => @leaving.push(slot))
+  counted = counting
+}
+
+fn Batch.is_full(self) -> Bool { @entering.size + @leaving.size >= batch_size }
+
+fn Groups.apply<Group: Owned + Key + Copy, Total: Owned + Copy, Record: Owned>(
+  edit self,
+  edit batch: Batch,
+  records: Records<Record>,
+  group_of: fn(Record) -> Group,
+  add: fn(edit Total, Record),
+  remove: fn(edit Total, Record),
+) {
+  each_record(records, batch.leaving, record => @leave(group_of(record), record, remove))
+  each_record(records, batch.entering, record => @enter(group_of(record), record, add))
+  batch.leaving.clear()
+  batch.entering.clear()
+}
+
+inline fn each_record<Record: Owned>(records: Records<Record>, slots: [Size], visit: fn(Record)) {
+  for slot in slots.first_items(lookahead) { records.prefetch(slot) }
+  for at, slot in slots {
+    if at + lookahead < slots.size { records.prefetch(slots[at + lookahead]) }
+    visit(records.at(slot))
+  }
 }
 
 // The number of groups that have any records.

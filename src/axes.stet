@@ -55,6 +55,11 @@ pub fn Axis.set_filter<Record: Owned, K: Owned + Ordered + Copy>(
   spans_between(old_edges, @edges(records, @order))
 }
 
+// Returns the spans of the order whose records pass the filter.
+pub fn Axis.passing_spans(self, records: Records<Record>) -> List<Span> {
+  spans_between([], @edges(records, @order))
+}
+
 // Returns the first few slots that pass both the axis's filter and a test, counting from one end.
 pub fn Axis.first_slots(
   self,
@@ -63,7 +68,7 @@ pub fn Axis.first_slots(
   count: Size,
   test: fn(Size) -> Bool,
 ) -> List<Size> {
-  var spans = spans_between([], @edges(records, @order)), found = List<Size>()
+  var spans = @passing_spans(records), found = List<Size>()
   if direction is :descending { spans.reverse() }
   for span in spans {
     _ = @order.walk(span, direction, slot => {

@@ -19,13 +19,8 @@ test "slots are ordered by key and then by arrival, with NaNs last, however they
 
 fn crossing(edit axis: Axis<F64>, records: Records<F64>, filter: Filter<F64>) -> List<Size> {
   var slots = List<Size>()
-  for span in axis.set_filter(records, itself, filter) {
-    _ = axis.order.walk(span, :ascending, slot => {
-      slots.push(slot)
-      true
-    })
-  }
-
+  spans = axis.set_filter(records, itself, filter)
+  axis.order.each_in(spans, slot => slots.push(slot))
   slots
 }
 

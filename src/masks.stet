@@ -1,133 +1,160 @@
-// For each slot, a mask of the filters that its record fails.
+// For each slot, a mask of the filters that its record fails. The masks are stored by filter, in
+// planes that have a bit for each slot, so that 64 records are handled at a time.
 
-// Stands for one filter in every mask.
-pub type Bit = u32
+import ./bits { set_slot, has_slot }
 
-// This bit is set while a slot has no record that counts. It acts as a filter that no total
-// ignores, so a record arrives or leaves just as it crosses a boundary.
-pub const absent: Bit = 0
+// A dimension has no plane while it has no filter.
+type Plane = List<u64>?
 
-const plane_bits = 16
+// `absent` has the slots with no record that counts. It acts as two filters that no total ignores,
+// so a record arrives or leaves much as it crosses a boundary.
+pub type Masks { planes: List<Plane> = [], absent: List<u64> = [], summary: Summary = Summary {} }
+  tested claim @summary.is_of(@absent, @planes)
 
-// Each plane has 16 bits of every slot's mask. A few dimensions then need little enough memory to
-// stay in the cache, and there can still be any number of them.
-pub type Masks { planes: List<List<u16>> }
+// The slots that fail at least one filter, and at least two. That's as much as any total needs.
+type Summary { fails_one: List<u64> = [], fails_two: List<u64> = [], selected_count: Size = 0 }
 
-// The filters that a record fails, in as much detail as any total needs.
-pub type Failures = nothing | one(Bit) | several
+pub fn Masks.new() -> Masks { Masks {} }
 
-pub fn Masks.new() -> Masks { Masks { planes: [[]] } }
+pub fn Masks.word_count(self) -> Size { @absent.size }
 
-// Adds a mask that has only the absent bit.
-pub fn Masks.add_slot(edit self) {
-  for edit plane in @planes { plane.push(0) }
-  @flip(@slot_count() - 1, absent)
-}
+// The number of slots that fail nothing.
+pub fn Masks.selected_count(self) -> Size { @summary.selected_count }
 
-pub fn Masks.slot_count(self) -> Size { @planes[0].size }
+pub fn Masks.add_dimension(edit self) { @planes.push(none) }
 
-// Makes sure that every mask has room for a bit. New bits are clear.
-pub fn Masks.make_room(edit self, bit: Bit) {
-  while bit / plane_bits >= @planes.size { @planes.push(List.filled(@slot_count(), u16(0))) }
-}
-
-pub fn Masks.has(self, slot: Size, bit: Bit) -> Bool {
-  claim result == @is_set(slot, bit)
-
-  (@planes[bit / plane_bits][slot] & flag(bit)) != 0
-}
-
-pub fn Masks.flip(edit self, slot: Size, bit: Bit) { @planes[bit / plane_bits][slot] ^= flag(bit) }
-
-pub fn Masks.set(edit self, slot: Size, bit: Bit, value: Bool) {
-  if @has(slot, bit) != value { @flip(slot, bit) }
-}
-
-// Says which filters a slot fails, apart from one that's ignored.
-pub fn Masks.failures(self, slot: Size, ignored: Bit?) -> Failures {
-  claim match result {
-    :nothing => every bit: Bit { not @fails_on(slot, bit, ignored) }
-    :one(only) => every bit: Bit { @fails_on(slot, bit, ignored) == (bit == only) }
-    :several => any a in 0..plane_bits * @planes.size {
-      @fails_on(slot, a, ignored) and any b in 0..a { @fails_on(slot, b, ignored) }
-    }
+// New slots are absent.
+pub fn Masks.grow_to(edit self, word_count: Size) {
+  if word_count <= @word_count() { return }
+  @absent.grow_to(word_count, ~u64(0))
+  @summary.fails_one.grow_to(word_count, ~u64(0))
+  @summary.fails_two.grow_to(word_count, ~u64(0))
+  for edit plane in @planes {
+    if edit plane is some(words) { words.grow_to(word_count, 0) }
   }
-
-  var found: Failures = :nothing
-  for index in 0..@planes.size {
-    invariant match found {
-      :nothing => every bit in 0..plane_bits * index { not @fails_on(slot, bit, ignored) }
-      :one(only) => only < plane_bits * index
-        and @fails_on(slot, only, ignored)
-        and every bit in 0..plane_bits * index { bit == only or not @fails_on(slot, bit, ignored) }
-      :several => false
-    }
-
-    word = @failed_in_plane(index, slot, ignored)
-    if word == 0 { continue }
-    first = index * plane_bits + lowest_bit(word)
-    if found is not :nothing { return :several }
-    if has_several_bits(word) { return :several }
-
-    found = :one(Bit(first))
-  }
-
-  found
 }
 
-fn Masks.failed_in_plane(self, index: Size, slot: Size, ignored: Bit?) -> u16 {
-  claim every bit in plane_bits * index..plane_bits * (index + 1) {
-    @fails_on(slot, bit, ignored) == word_has(result, bit - plane_bits * index)
-  }
+// The slots in a word that have a record.
+pub fn Masks.present(self, word: Size) -> u64 { ~@absent[word] }
 
-  word = @planes[index][slot]
-  if ignored is some(bit) and bit / plane_bits == index { word & ~flag(bit) } else { word }
-}
+pub fn Masks.is_present(self, slot: Size) -> Bool { not has_slot(@absent, slot) }
 
-fn lowest_bit(word: u16) -> Int {
-  require word != 0
+// The slots in a word that pass every filter.
+pub fn Masks.selected(self, word: Size) -> u64 { ~@summary.fails_one[word] }
 
-  claim 0 <= result < plane_bits and word_has(word, result)
+pub fn Masks.is_selected(self, slot: Size) -> Bool { not has_slot(@summary.fails_one, slot) }
 
-  word.trailing_zeros()
-}
+// Which slots count toward totals that ignore one dimension's filter, or none.
+pub type Counting { fails_one: [u64], fails_two: [u64], ignored: [u64]? }
 
-fn has_several_bits(word: u16) -> Bool {
-  require word != 0
-
-  claim if result {
-    second = lowest_bit(word & (word - 1))
-    second > lowest_bit(word) and word_has(word, second)
+pub fn Masks.counting(self, ignored: Size?) -> Counting {
+  plane: [u64]? = if ignored is some(index) and @planes.get(index) is some(some(words)) {
+    words[..]
   } else {
-    every bit in 0..16 { word_has(word, bit) == (bit == lowest_bit(word)) }
+    none
   }
 
-  (word & (word - 1)) != 0
+  Counting { fails_one: @summary.fails_one, fails_two: @summary.fails_two, ignored: plane }
 }
 
-// Whether a slot's record counts toward totals that ignore one filter, or none.
-pub fn Masks.passes(self, slot: Size, ignored: Bit?) -> Bool {
-  claim result == @counts(slot, ignored)
-
-  @failures(slot, ignored) is :nothing
+pub inline fn Counting.at(self, word: Size) -> u64 {
+  plane = @ignored else return ~@fails_one[word]
+  ~@fails_one[word] | (plane[word] & ~@fails_two[word])
 }
 
-fn flag(bit: Bit) -> u16 { u16(1) << (bit % plane_bits) }
+pub fn Masks.is_filtered(self, dimension: Size) -> Bool { @planes[dimension] is not none }
 
-// Whether a bit is set. Bits and slots that there's no room for are clear.
-pub spec fn Masks.is_set(self, slot: Int, bit: Int) -> Bool {
-  0 <= bit < 16 * @planes.size
-    and 0 <= slot < @planes[bit / 16].size
-    and word_has(@planes[bit / 16][slot], bit % 16)
+// Gives a dimension a plane, in which nothing fails, unless it has one.
+pub fn Masks.start_filtering(edit self, dimension: Size) {
+  if @planes[dimension] is none { @planes[dimension] = List.filled(@word_count(), u64(0)) }
 }
 
-pub spec fn Masks.fails_on(self, slot: Int, bit: Int, ignored: Bit?) -> Bool {
-  @is_set(slot, bit) and not (ignored is some(skipped) and skipped == bit)
+inline fn plane_at(planes: [Plane], dimension: Size) -> edit [u64] {
+  if edit planes[dimension] is some(words) { words[..] } else { panic("a filter has a plane") }
 }
 
-spec fn word_has(word: u16, bit: Int) -> Bool { 0 <= bit < 16 and ((word >> bit) & 1) == 1 }
+// Says whether a slot that's still absent fails a filter.
+pub inline fn Masks.prepare(edit self, dimension: Size, slot: Size, has_failed: Bool) {
+  require not @is_present(slot)
 
-// Whether a slot fails no filter but the ignored one.
-pub spec fn Masks.counts(self, slot: Int, ignored: Bit?) -> Bool {
-  every bit in 0..16 * @planes.size { not @fails_on(slot, bit, ignored) }
+  set_slot(edit plane_at(edit @planes, dimension), slot, has_failed)
+}
+
+// Takes some of a word's slots across one filter's boundary. Returns false if that affects no
+// totals.
+pub inline fn Masks.cross(edit self, dimension: Size, word: Size, bits: u64) -> Bool {
+  plane_at(edit @planes, dimension)[word] ^= bits
+  @summary.update(@absent, @planes, word)
+}
+
+// Like `cross`, for records that arrive or leave.
+pub fn Masks.arrive_or_leave(edit self, word: Size, bits: u64) -> Bool {
+  @absent[word] ^= bits
+  @summary.update(@absent, @planes, word)
+}
+
+// Changes a plane in any way, and then goes over every word. That's for when many slots cross.
+pub inline fn Masks.rewrite(edit self, dimension: Size, change: fn(edit [u64])) {
+  change(edit plane_at(edit @planes, dimension))
+  @summary.update_all(@absent, @planes)
+}
+
+pub fn Masks.stop_filtering(edit self, dimension: Size) {
+  @planes[dimension] = none
+  @summary.update_all(@absent, @planes)
+}
+
+// Returns whether the word's summary changed.
+inline fn Summary.update(edit self, absent: [u64], planes: [Plane], word: Size) -> Bool {
+  var one = absent[word], two = one
+  for plane in planes {
+    if plane is some(words) {
+      two |= one & words[word]
+      one |= words[word]
+    }
+  }
+
+  (old_one, old_two) = (replace(edit @fails_one[word], one), replace(edit @fails_two[word], two))
+  @selected_count += old_one.count_ones() - one.count_ones()
+  (one != old_one) | (two != old_two)
+}
+
+simd fn Summary.update_all(edit self, absent: [u64], planes: [Plane]) {
+  @fails_one.copy_from(absent)
+  @fails_two.copy_from(absent)
+  for plane in planes {
+    if plane is some(words) { add_failures(edit @fails_one, edit @fails_two, words) }
+  }
+
+  var count = 0
+  for word in @fails_one { count += (~word).count_ones() }
+  @selected_count = count
+}
+
+inline fn add_failures(edit one: [u64], edit two: [u64], plane: [u64]) {
+  require one.size == plane.size, two.size == plane.size
+
+  for word in 0..plane.size {
+    two[word] |= one[word] & plane[word]
+    one[word] |= plane[word]
+  }
+}
+
+spec fn has_bit(bits: u64, bit: Int) -> Bool { 0 <= bit < 64 and ((bits >> bit) & 1) == 1 }
+
+spec fn fails_on(plane: Plane, word: Int, bit: Int) -> Bool {
+  plane is some(words) and 0 <= word < words.size and has_bit(words[word], bit)
+}
+
+spec fn Summary.is_of(self, absent: [u64], planes: [Plane]) -> Bool {
+  @fails_one.size == absent.size
+    and @fails_two.size == absent.size
+    and planes.all(plane => plane is none or plane?.size == absent.size)
+    and every word in 0..absent.size {
+      every bit in 0..64 {
+        failures = planes.count(plane => fails_on(plane, word, bit))
+        has_bit(@fails_one[word], bit) == (has_bit(absent[word], bit) or failures >= 1)
+          and has_bit(@fails_two[word], bit) == (has_bit(absent[word], bit) or failures >= 2)
+      }
+    }
 }

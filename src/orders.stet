@@ -117,6 +117,28 @@ pub inline fn Order.walk(self, span: Span, direction: Direction, visit: fn(Size)
   true
 }
 
+pub inline fn Order.each_in(self, spans: [Span], visit: fn(Size)) {
+  for span in spans {
+    _ = @walk(span, :ascending, slot => {
+      visit(slot)
+      true
+    })
+  }
+}
+
+// The number of slots in some spans.
+pub fn Order.count_in(self, spans: [Span]) -> Size {
+  var count = 0
+  for span in spans {
+    for block in span.start.block..min(span.end.block + 1, @blocks.size) {
+      (start, end) = @offsets_in(span, block)
+      count += end - start
+    }
+  }
+
+  count
+}
+
 // Returns where a span starts and ends in one of the blocks that it touches.
 fn Order.offsets_in(self, span: Span, block: Size) -> (Size, Size) {
   start = if block == span.start.block { span.start.offset } else { 0 }

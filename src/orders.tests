@@ -40,7 +40,7 @@ test "a span has just the slots between its ends, wherever blocks begin" {
   for low in 0..=7 {
     for high in low..=7 {
       span = Span { start: order.position_of(low), end: order.position_of(high) }
-      expect order.slots_in(span) == slots[low..high]
+      expect order.slots_in(span) == slots[low..high] and order.count_in([span]) == high - low
       expect order.slots_in(span, :descending) == slots[low..high].reversed()
     }
   }

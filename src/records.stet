@@ -12,7 +12,15 @@ pub fn slot_of(id: Id) -> Size { id.slot }
 // record stays until no totals could still have to subtract it.
 type Slot<Record: Owned> = present(serial: Int, record: Record) | removed(Record) | vacant
 
-pub type Records<Record: Owned> { slots: List<Slot<Record>>, vacant: List<Size>, arrivals: Int }
+pub type Records<Record: Owned> {
+  slots: List<Slot<Record>> = [],
+  vacant: List<Size> = [],
+  arrivals: Int = 0,
+
+  // The slots whose records have been removed but not released, oldest first.
+  removed: List<Size> = [],
+  released_count: Int = 0,
+}
   claim every slot in @slots {
     if slot is :present(serial, _) { serial < @arrivals }
   }
@@ -21,9 +29,22 @@ pub type Records<Record: Owned> { slots: List<Slot<Record>>, vacant: List<Size>,
     every j in 0..i { @vacant[i] != @vacant[j] }
   }
 
-pub fn Records.new() -> Records<Record> { Records { slots: [], vacant: [], arrivals: 0 } }
+pub fn Records.new() -> Records<Record> { Records {} }
 
 pub fn Records.slot_count(self) -> Size { @slots.size }
+
+pub fn Records.vacant_count(self) -> Size { @vacant.size }
+
+// How many records have been removed but not released.
+pub fn Records.removed_count(self) -> Size { @removed.size }
+
+// How many records have ever been removed.
+pub fn Records.removals(self) -> Int { @released_count + @removed.size }
+
+// Returns the slots that were removed after the first `count`, or none if any has been released.
+pub fn Records.removed_since(self, count: Int) -> [Size]? {
+  if count < @released_count { none } else { @removed[count - @released_count..] }
+}
 
 pub fn Records.add(edit self, take record: Record) -> Id {
   claim identical(@get(result), some(old record))
@@ -58,6 +79,15 @@ pub fn Records.remove(edit self, slot: Size) {
 
   :present(_, record) = replace(edit @slots[slot], :vacant) else panic("a record is removed once")
   @slots[slot] = :removed(record)
+  @removed.push(slot)
+}
+
+// Releases the removed records, apart from the last few.
+pub fn Records.release_all_but(edit self, kept: Size) {
+  count = @removed.size - kept
+  for at in reverse 0..count { @release(@removed[at]) }
+  @removed.remove_range(0, count)
+  @released_count += count
 }
 
 // Drops a removed record, and lets another have its slot.

@@ -17,3 +17,12 @@ test "a removed record keeps its slot until it's released, and its id never find
   tern = records.add("Tern")
   expect tern.slot == gull.slot and records.get(gull) is none and records.get(tern) == "Tern"
 }
+
+test "the records that were removed first are released first" {
+  var records = Records<Int>.new()
+  for number in 0..4 { _ = records.add(number) }
+  for slot in [2, 0, 3] { records.remove(slot) }
+  records.release_all_but(1)
+  expect records.removed_since(1) is none and (try records.removed_since(2)) == [3]
+  expect [records.add(4).slot, records.add(5).slot, records.add(6).slot] == [2, 0, 4]
+}

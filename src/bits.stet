@@ -1,0 +1,45 @@
+// Sets of slots, with a bit for each slot and 64 slots to a word.
+
+pub const word_bits = 64
+
+pub inline fn word_of(slot: Size) -> Size { slot / word_bits }
+pub inline fn flag_of(slot: Size) -> u64 { u64(1) << (slot % word_bits) }
+
+// How many words it takes to hold this many slots.
+pub fn words_for(slot_count: Size) -> Size { slot_count.ceil_div(word_bits) }
+
+pub inline fn has_slot(words: [u64], slot: Size) -> Bool {
+  (words[word_of(slot)] & flag_of(slot)) != 0
+}
+
+pub inline fn set_slot(edit words: [u64], slot: Size, value: Bool) {
+  edit word = words[word_of(slot)]
+  word = (word & ~flag_of(slot)) | (u64(value) << (slot % word_bits))
+}
+
+// Visits the slots whose bits are set, in ascending order.
+pub inline fn each_slot(word: Size, bits: u64, visit: fn(Size)) {
+  var rest = bits
+  while rest != 0 {
+    visit(word * word_bits + rest.trailing_zeros())
+    rest &= rest - 1
+  }
+}
+
+// Gathers slots that come one after another and share a word, so that they're handled together.
+pub type Gatherer { word: Size = 0, bits: u64 = 0 }
+
+pub fn Gatherer.new() -> Gatherer { Gatherer {} }
+
+pub inline fn Gatherer.add(edit self, slot: Size, handle: fn(Size, u64)) {
+  if word_of(slot) != @word {
+    @finish(handle)
+    @word = word_of(slot)
+  }
+
+  @bits |= flag_of(slot)
+}
+
+pub inline fn Gatherer.finish(edit self, handle: fn(Size, u64)) {
+  if @bits != 0 { handle(@word, replace(edit @bits, 0)) }
+}
