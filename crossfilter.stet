@@ -35,6 +35,9 @@ pub type Crossfilter<Record: Owned> {
   // How often a record has arrived, left or crossed a boundary.
   crossings: Int = 0,
 
+  // How many of the removals have been swept out of the axes.
+  swept: Int = 0,
+
   // The number of records.
   pub readonly size: Size = 0,
 
@@ -89,7 +92,6 @@ pub fn Crossfilter.add_all(edit self, take batch: List<Record>) -> ignorable Lis
 // Removes a record. Returns false if it had already been removed.
 pub fn Crossfilter.remove(edit self, id: Id) -> ignorable Bool {
   if @get(id) is none { return false }
-  for edit axis in @axes { axis.remove(@records, slot_of(id)) }
   @evict([slot_of(id)])
   true
 }
@@ -107,7 +109,6 @@ pub fn Crossfilter.remove_where(edit self, matches: fn(Record) -> Bool) -> ignor
 
   if slots.is_empty() { return 0 }
   @evict(slots)
-  for edit axis in @axes { axis.retain(slot => @masks.is_present(slot)) }
   slots.size
 }
 
@@ -224,7 +225,7 @@ fn Crossfilter.index_of<Record: Owned, K: Owned + Ordered + Copy>(
 // recount. So its slot is only reused once there's no other, and a good many have left after it.
 fn Crossfilter.make_room(edit self, count: Size) {
   if count > @records.vacant_count() and @records.removed_count() > @size / 4 {
-    @records.release_all_but(@size / 8)
+    @release_all_but(@size / 8)
   }
 }
 
@@ -243,12 +244,31 @@ fn Crossfilter.admit(edit self, slots: [Size]) {
   @arrive_or_leave(slots)
 }
 
-// Stops records from counting. The caller has to take them out of each axis.
+// Stops records from counting.
 fn Crossfilter.evict(edit self, slots: [Size]) {
   for slot in slots { @records.remove(slot) }
   @size -= slots.size
   @arrive_or_leave(slots)
-  if @records.removed_count() > @size { @records.release_all_but(@size / 2) }
+  if @records.removed_count() > @size {
+    @release_all_but(@size / 2)
+  } else if @records.removals() - @swept > @size / 64 + 8 {
+    @sweep()
+  }
+}
+
+// Takes the removed records out of the axes. One pass for many costs far less than a search for
+// each, and there are never enough of them to slow a move or a list by much.
+fn Crossfilter.sweep(edit self) {
+  slots = @records.removed_since(@swept) else panic("a record is swept before it's released")
+  low = slots.min() else return
+  high = slots.max() else return
+  for edit axis in @axes { axis.retain(low, high, slot => @masks.is_present(slot)) }
+  @swept = @records.removals()
+}
+
+fn Crossfilter.release_all_but(edit self, kept: Size) {
+  @sweep()
+  @records.release_all_but(kept)
 }
 
 fn Crossfilter.arrive_or_leave(edit self, slots: [Size]) {

@@ -8,7 +8,8 @@ import ./orders { BlockSize, Direction, Order, Position, Span, lane_count, spans
 import ./records { Records }
 import ./sorts { Runs, sorted_runs }
 
-// The order is by key, with NaNs last, and then by arrival.
+// The order is by key, with NaNs last, and then by arrival. It has removed records too, until
+// they're swept out.
 pub type Axis<Record: Owned> {
   pub readonly order: Order,
   place: fn(Records<Record>, Order, [Size]) -> Placement,
@@ -90,15 +91,9 @@ pub fn Axis.insert(edit self, records: Records<Record>, slots: [Size]) {
   }
 }
 
-pub fn Axis.remove(edit self, records: Records<Record>, slot: Size) {
-  if @order.remove(@locate(records, @order, slot)) != slot { panic("a record's key never changes") }
-}
-
-// Removes the slots that fail a test.
-pub fn Axis.retain(edit self, keep: fn(Size) -> Bool) {
-  var slots = @order.list()
-  slots.retain(keep)
-  @order = Order.new(slots, @order.block_size)
+// Removes the slots from `low` to `high` that fail a test.
+pub fn Axis.retain(edit self, low: Size, high: Size, keep: fn(Size) -> Bool) {
+  @order.retain(low, high, keep)
 }
 
 // A sorted batch of new slots, and where each of its runs belongs in an order.
@@ -129,23 +124,15 @@ inline fn stays_before<K: Ordered>(key: K, new_key: K) -> Bool {
   is_nan(new_key) | ((key <= new_key) & (not is_nan(key)))
 }
 
-// Returns where a slot is in the order, or where it belongs.
+// Returns where a new slot belongs.
 fn position_of<Record: Owned, K: Owned + Ordered>(
   key: fn(Record) -> K,
   records: Records<Record>,
   order: Order,
   slot: Size,
 ) -> Position {
-  value = key(records.at(slot))
-  serial = records.serial_at(slot)
-  order.partition_point(other => {
-    is_before(key(records.at(other)), records.serial_at(other), value, serial)
-  })
-}
-
-fn is_before<K: Ordered>(a: K, a_serial: Int, b: K, b_serial: Int) -> Bool {
-  if is_nan(a) != is_nan(b) { return is_nan(b) }
-  if is_nan(a) or a == b { a_serial < b_serial } else { a < b }
+  new_key = key(records.at(slot))
+  order.partition_point(other => stays_before(key(records.at(other)), new_key))
 }
 
 fn key_passes<Record: Owned, K: Owned + Ordered>(

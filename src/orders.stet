@@ -30,10 +30,14 @@ pub fn Order.new(slots: [Size], block_size: BlockSize) -> Order {
 // Divides slots evenly among as few blocks as will hold them.
 fn blocks_of(slots: [Size], block_size: BlockSize) -> List<Block> {
   count = slots.size.ceil_div(block_size)
-  List.filled_by(count, index => {
-    end = (index + 1) * slots.size / count
-    Block { slots: Packed.of(slots[index * slots.size / count..end]), last: slots[end - 1] }
-  })
+  List.filled_by(
+    count,
+    at => Block.of(slots[at * slots.size / count..(at + 1) * slots.size / count]),
+  )
+}
+
+fn Block.of(slots: [Size]) -> Block {
+  Block { slots: Packed.of(slots), last: slots[slots.size - 1] }
 }
 
 fn Block.list(self) -> List<Size> { List.filled_by(@slots.size, offset => @slots.at(offset)) }
@@ -256,35 +260,31 @@ fn apply_splits(edit blocks: List<Block>, take splits: List<Split>) {
   blocks = rebuilt
 }
 
-// Removes the slot that's at a position, and returns it.
-pub fn Order.remove(edit self, at: Position) -> Size {
-  tested claim result == (old self).slot_at(at)
-  tested claim @slots() == (old self).slots_before(at) + (old self).slots_from(at)[1..]
+// Removes the slots that fail a test, all of which are from `low` to `high`. A block that can't
+// have any of those isn't opened.
+pub fn Order.retain(edit self, low: Size, high: Size, keep: fn(Size) -> Bool) {
+  tested claim @slots()
+    == (old self).slots().filter(slot => slot < low or slot > high or keep(slot))
 
-  edit block = @blocks[at.block]
-  (slot, size) = (block.slots.at(at.offset), block.slots.size)
-  if size == 1 {
-    _ = @blocks.remove(at.block)
-    return slot
+  var kept = 0
+  for index in 0..@blocks.size {
+    edit block = @blocks[index]
+    if block.slots.may_have(low, high) {
+      block.slots.retain(slot => (slot < low) | (slot > high) or keep(slot))
+      if block.slots.size == 0 { continue }
+      block.last = block.slots.at(block.slots.size - 1)
+    }
+
+    // Small blocks are joined, so that a few scattered survivors don't each keep a block's memory.
+    if kept > 0 and @blocks[kept - 1].slots.size + @blocks[index].slots.size <= @block_size / 2 {
+      @blocks[kept - 1] = Block.of(@blocks[kept - 1].list() + @blocks[index].list())
+    } else {
+      @blocks.swap(kept, index)
+      kept += 1
+    }
   }
 
-  block.slots.shift(at.offset + 1, size, at.offset)
-  block.slots.resize(size - 1)
-  block.last = block.slots.at(size - 2)
-  @join_if_small(at.block)
-  if at.block > 0 { @join_if_small(at.block - 1) }
-  slot
-}
-
-// Joins a block with the next, so that a few scattered survivors don't each keep a block's memory.
-fn Order.join_if_small(edit self, block: Size) {
-  tested claim @slots() == (old self).slots()
-
-  next = @blocks.get(block + 1) else return
-  if @blocks[block].slots.size + next.slots.size <= @block_size / 2 {
-    both = blocks_of(@blocks[block].list() + next.list(), @block_size)
-    @blocks.replace_range(block, block + 2, both)
-  }
+  @blocks.truncate(kept)
 }
 
 // Takes the edges of two filters, and returns in order the spans that pass just one of them. A
@@ -321,8 +321,6 @@ pub spec fn is_inside(edges: [Position], at: Position) -> Bool {
 spec fn joined(blocks: [Block]) -> [Size] { blocks.flat_map(block => block.list()) }
 
 pub spec fn Order.slots(self) -> [Size] { joined(@blocks) }
-
-pub spec fn Order.slot_at(self, at: Position) -> Size { @blocks[at.block].list()[at.offset] }
 
 pub spec fn Order.slots_before(self, at: Position) -> [Size] {
   if at.block < @blocks.size {

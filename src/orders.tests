@@ -25,8 +25,9 @@ test "it behaves like a sorted list" (first: List<u8>, steps: List<Step>, block_
         model.sort()
       }
       :remove(pick) => if not model.is_empty() {
-        slot = model.remove(Int(pick) % model.size)
-        expect order.remove(order.position_of(slot)) == slot
+        slot = model[Int(pick) % model.size]
+        model.retain(other => other != slot)
+        order.retain(slot, slot, _ => false)
       }
     }
 
@@ -51,7 +52,7 @@ test "scattered survivors share blocks" {
   is_backward = each(false, true)
   for step in 0..1600 {
     slot = if is_backward { 1599 - step } else { step }
-    if slot % 16 != 5 { _ = order.remove(order.position_of(slot)) }
+    if slot % 16 != 5 { order.retain(slot, slot, _ => false) }
   }
 
   expect order.list().size == 100 and order.blocks.size <= 25

@@ -89,3 +89,23 @@ pub inline fn Packed.shift(edit self, start: Size, end: Size, to: Size) {
 
   @bytes.copy_items(start * @width, to * @width, (end - start) * @width)
 }
+
+// If this is false, no number is from `low` to `high`.
+pub fn Packed.may_have(self, low: Size, high: Size) -> Bool {
+  @base <= high and low <= @base + Int(@reach())
+}
+
+// Removes the numbers that fail a test, which are expected to be few.
+pub inline fn Packed.retain(edit self, keep: fn(Size) -> Bool) {
+  var kept = 0, run_start = 0
+  for index in 0..@size {
+    if keep(@at(index)) { continue }
+    @shift(run_start, index, kept)
+    kept += index - run_start
+    run_start = index + 1
+  }
+
+  if run_start == 0 { return }
+  @shift(run_start, @size, kept)
+  @resize(kept + @size - run_start)
+}

@@ -15,7 +15,7 @@ const numbers: List<Size> = [
 ]
 
 type Pick = Int where 0 <= it < 12
-type Step = set(u8, Pick) | push(Pick) | truncate(u8) | shift(u8, u8)
+type Step = set(u8, Pick) | push(Pick) | truncate(u8) | shift(u8, u8) | remove(Pick)
 
 fn Packed.list(self) -> List<Size> { List.filled_by(@size, index => @at(index)) }
 
@@ -36,6 +36,11 @@ test "it behaves like a list, whatever the numbers" (first: List<Pick>, steps: L
       :truncate(size) => {
         model.truncate(size)
         packed.resize(model.size)
+      }
+      :remove(pick) => {
+        expect packed.may_have(numbers[pick], numbers[pick]) or not model.has(numbers[pick])
+        packed.retain(number => number != numbers[pick])
+        model.retain(number => number != numbers[pick])
       }
       :shift(a, b) => {
         (start, to) = (Int(a) % (model.size + 1), Int(b) % (model.size + 1))
