@@ -84,6 +84,7 @@ pub fn Crossfilter.add(edit self, take record: Record) -> ignorable Id {
 pub fn Crossfilter.add_all(edit self, take batch: List<Record>) -> ignorable List<Id> {
   @make_room(batch.size)
   var ids = List<Id>()
+  ids.reserve_exact(batch.size)
   for record in take batch { ids.push(@records.add(record)) }
   @admit(ids.map(slot_of))
   ids

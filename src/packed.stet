@@ -67,12 +67,11 @@ fn Packed.widen(edit self, number: Size) {
   self = packed_from(base, max(@width, width_of(high - base)), @size, index => @at(index))
 }
 
-// Changes the size. A new place holds the base, which is 0 if the list began empty.
+// Changes the size. The caller has to set each new place.
 pub fn Packed.resize(edit self, size: Size) {
   byte_count = size * @width + padding
   if size < @size {
     @bytes.truncate(byte_count)
-    @bytes[size * @width..].fill(0)
   } else {
     // A List would double its room. This one grows by an eighth at most.
     step = 1 << max(byte_count.bit_width() - 4, 4)

@@ -59,12 +59,3 @@ test "large numbers that are close together take few bytes" {
   expect Packed.of([1 << 40, (1 << 40) + 256]).width == 2
   expect Packed.of([7, 7, 7]).width == 0
 }
-
-test "a list that began empty grows by zeros" {
-  var packed = Packed.new()
-  packed.resize(3)
-  packed.set(2, 300)
-  packed.resize(2)
-  packed.resize(4)
-  expect packed.list() == [0, 0, 0, 0]
-}

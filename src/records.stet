@@ -1,5 +1,8 @@
 // Holds the records, each in a numbered slot that the other modules refer to it by.
 
+import ./bits { has_slot, set_slot, word_of, words_for }
+import ./columns { Column }
+
 // Refers to one record. Nothing ties it to one crossfilter, so use it only with the one that it
 // came from.
 pub type Id { slot: Size, serial: Int }
@@ -8,24 +11,26 @@ Id is Equal
 // This isn't a field or a method, since the package's users would see those.
 pub fn slot_of(id: Id) -> Size { id.slot }
 
-// The serial counts the records that arrived before this one, so no two have the same id. A removed
-// record stays until no totals could still have to subtract it.
-type Slot<Record: Owned> = present(serial: Int, record: Record) | removed(Record) | vacant
-
+// A removed record stays until it's released, since totals may still have to subtract it.
 pub type Records<Record: Owned> {
-  slots: List<Slot<Record>> = [],
+  slots: List<Record?> = [],
   vacant: List<Size> = [],
-  arrivals: Int = 0,
+
+  // A record's serial counts those that arrived before it, so no two have the same id. This is how
+  // far each serial is ahead of its slot, which is 0 and takes no room until a slot is reused.
+  leads: Column = Column.new(),
+  arrivals: Size = 0,
+
+  is_removed: List<u64> = [],
 
   // The slots whose records have been removed but not released, oldest first.
   removed: List<Size> = [],
   released_count: Int = 0,
 }
-  claim every slot in @slots {
-    if slot is :present(serial, _) { serial < @arrivals }
-  }
-  claim every slot in @vacant { slot < @slots.size and @slots[slot] is :vacant }
-  claim every i in 0..@vacant.size {
+  tested claim @slots.size <= @arrivals
+  tested claim every slot in 0..@slots.size { @serial_at(slot) < @arrivals }
+  tested claim every slot in @vacant { slot < @slots.size and @slots[slot] is none }
+  tested claim every i in 0..@vacant.size {
     every j in 0..i { @vacant[i] != @vacant[j] }
   }
 
@@ -46,39 +51,38 @@ pub fn Records.removed_since(self, count: Int) -> [Size]? {
   if count < @released_count { none } else { @removed[count - @released_count..] }
 }
 
-pub fn Records.add(edit self, take record: Record) -> Id {
-  claim identical(@get(result), some(old record))
-  claim (old self).get(result) is none and not (old self).has_expired(result)
-  claim every id: Id { id == result or identical(@get(id), (old self).get(id)) }
-  claim every id: Id {
+pub inline fn Records.add(edit self, take record: Record) -> Id {
+  tested claim identical(@get(result), some(old record))
+  tested claim (old self).get(result) is none and not (old self).has_expired(result)
+  tested claim every id: Id { id == result or identical(@get(id), (old self).get(id)) }
+  tested claim every id: Id {
     if (old self).has_expired(id) { @has_expired(id) }
   }
 
   serial = @arrivals
   @arrivals += 1
-  if @vacant.pop() is some(slot) {
-    @slots[slot] = :present(serial, record)
-    return Id { slot, serial }
-  }
-
-  @slots.push(:present(serial, record))
-  Id { slot: @slots.size - 1, serial }
+  slot = @vacant.pop() else @slots.size
+  if slot == @slots.size { @slots.push(some(record)) } else { @slots[slot] = some(record) }
+  if word_of(slot) < @is_removed.size { set_slot(edit @is_removed, slot, false) }
+  @leads.set(slot, serial - slot)
+  Id { slot, serial }
 }
 
 // Makes a record's id find nothing. The record can still be read by its slot.
 pub fn Records.remove(edit self, slot: Size) {
-  claim every id: Id {
+  tested claim every id: Id {
     if id.slot != slot { identical(@get(id), (old self).get(id)) } else { @get(id) is none }
   }
 
-  claim every id: Id {
+  tested claim every id: Id {
     if (old self).has_expired(id) or (id.slot == slot and (old self).get(id) is not none) {
       @has_expired(id)
     }
   }
 
-  :present(_, record) = replace(edit @slots[slot], :vacant) else panic("a record is removed once")
-  @slots[slot] = :removed(record)
+  if not @is_current(slot) { panic("a record is removed once") }
+  @is_removed.grow_to(words_for(slot + 1), 0)
+  set_slot(edit @is_removed, slot, true)
   @removed.push(slot)
 }
 
@@ -92,30 +96,29 @@ pub fn Records.release_all_but(edit self, kept: Size) {
 
 // Drops a removed record, and lets another have its slot.
 pub fn Records.release(edit self, slot: Size) {
-  require @slots[slot] is :removed(_)
+  require @slots[slot] is not none, not @is_current(slot)
 
-  claim every id: Id { identical(@get(id), (old self).get(id)) }
-  claim every id: Id {
+  tested claim every id: Id { identical(@get(id), (old self).get(id)) }
+  tested claim every id: Id {
     if (old self).has_expired(id) { @has_expired(id) }
   }
 
-  @slots[slot] = :vacant
+  @slots[slot] = none
   @vacant.push(slot)
 }
 
 pub fn Records.get(self, id: Id) -> read Record? {
-  if @slots.get(id.slot) is some(:present(serial, record)) and serial == id.serial {
-    record
-  } else {
-    none
-  }
+  if @is_current(id.slot) and @serial_at(id.slot) == id.serial { @at(id.slot) } else { none }
 }
 
-pub fn Records.at(self, slot: Size) -> read Record {
-  match @slots[slot] {
-    :present(_, record) | :removed(record) => record
-    :vacant => panic("nothing refers to a vacant slot")
-  }
+// Whether a slot has a record that hasn't been removed.
+fn Records.is_current(self, slot: Size) -> Bool {
+  @slots.get(slot) is some(some(_))
+    and not (word_of(slot) < @is_removed.size and has_slot(@is_removed, slot))
+}
+
+pub inline fn Records.at(self, slot: Size) -> read Record {
+  if @slots[slot] is some(record) { record } else { panic("nothing refers to a vacant slot") }
 }
 
 // Starts loading a slot into the cache.
@@ -123,10 +126,7 @@ pub fn Records.prefetch(self, slot: Size) { @slots.prefetch(slot) }
 
 pub fn Records.id_at(self, slot: Size) -> Id { Id { slot, serial: @serial_at(slot) } }
 
-pub fn Records.serial_at(self, slot: Size) -> Int {
-  :present(serial, _) = @slots[slot] else panic("a removed record is in no order")
-  serial
-}
+pub fn Records.serial_at(self, slot: Size) -> Int { slot + @leads.at(slot) }
 
 // Whether an id finds nothing, and is too old to be given to a record that's added later.
 pub spec fn Records.has_expired(self, id: Id) -> Bool { id.serial < @arrivals and @get(id) is none }

@@ -26,3 +26,9 @@ test "the records that were removed first are released first" {
   expect records.removed_since(1) is none and (try records.removed_since(2)) == [3]
   expect [records.add(4).slot, records.add(5).slot, records.add(6).slot] == [2, 0, 4]
 }
+
+test "a record that is itself none is still found" {
+  var records = Records<Int?>.new()
+  id = records.add(none)
+  expect records.get(id) is some(none) and records.at(id.slot) is none
+}
