@@ -16,6 +16,9 @@ import ./src/records { Records, slot_of }
 // A scan fetches each record this many slots before it's needed.
 const scan_lookahead = 48
 
+// A batch that's smaller than this isn't worth sharing among threads.
+const least_shared = 64
+
 // Says which of a dimension's keys pass, as in `:range(10, 20)` or `:one_of(["north", "east"])`.
 pub type Filter<K: Owned> = filters.Filter<K>
 
@@ -233,8 +236,13 @@ fn Crossfilter.make_room(edit self, count: Size) {
 // Makes stored records count, in their order of arrival.
 fn Crossfilter.admit(edit self, slots: [Size]) {
   @masks.grow_to(words_for(@records.slot_count()))
-  for index, edit axis in @axes {
-    axis.insert(@records, slots)
+  if slots.size < least_shared {
+    for edit axis in @axes { axis.insert(@records, slots) }
+  } else {
+    @axes.parallel_each((_, edit axis) => axis.insert(@records, slots))
+  }
+
+  for index, axis in @axes {
     if not @masks.is_filtered(index) { continue }
     for slot in slots {
       @masks.prepare(index, slot, not axis.accepts(@records.at(slot)))
@@ -263,7 +271,7 @@ fn Crossfilter.sweep(edit self) {
   slots = @records.removed_since(@swept) else panic("a record is swept before it's released")
   low = slots.min() else return
   high = slots.max() else return
-  for edit axis in @axes { axis.retain(low, high, slot => @masks.is_present(slot)) }
+  @axes.parallel_each((_, edit axis) => axis.retain(low, high, slot => @masks.is_present(slot)))
   @swept = @records.removals()
 }
 

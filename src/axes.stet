@@ -108,13 +108,13 @@ fn placement_of<Record: Owned, K: Owned + Ordered + Copy>(
 ) -> Placement {
   runs = sorted_runs(slots, slot => key(records.at(slot)))
   var positions = List.filled(runs.ends.size, Position { block: 0, offset: 0 })
-  for first in 0..positions.size by lane_count {
-    end = min(first + lane_count, positions.size)
-    keys = runs.ends[first..end].map(run_end => key(records.at(runs.slots[run_end - 1])))
-    order.partition_points(keys, edit positions[first..end], (slot, new_key) => {
+  positions.parallel_chunks(lane_count, (first, edit chunk) => {
+    ends = runs.ends[first..first + chunk.size]
+    keys = ends.map(end => key(records.at(runs.slots[end - 1])))
+    order.partition_points(keys, edit chunk, (slot, new_key) => {
       stays_before(key(records.at(slot)), new_key)
     })
-  }
+  })
 
   Placement { runs, positions }
 }

@@ -1,15 +1,116 @@
 // Sorts a batch of slots by keys of any ordered type, and finds the runs that share a key.
+//
+// It's a sample sort. Some of the keys are picked as splitters, and each slot goes in the bucket
+// for the splitter that it equals, or for the gap between two. Only the gaps then need sorting, so
+// a dimension with few distinct keys costs one short search for each record.
 
+import parallel
 import ./filters { is_nan }
+
+// A batch that's smaller than this isn't worth sampling.
+const least_sampled = 128
+const most_splitters = 2047
+
+// Each thread takes this many slots at a time, and searches for a few of them side by side.
+const chunk_size = 2048
+const lane_count = 16
+
+// Gap g is bucket 2g, the splitter after it is bucket 2g + 1, and the last bucket is for NaNs.
+type Bucket = u16
 
 // Slots in order of their keys, and where each run of equal keys ends. NaNs make one run, the last.
 pub data Runs { slots: List<Size>, ends: List<Size> }
 
 // Slots that have equal keys stay in the order that they were given in.
 pub fn sorted_runs<K: Owned + Ordered + Copy>(slots: [Size], key_at: pure fn(Size) -> K) -> Runs {
-  var sorted = copy slots
-  ends = sort_part(edit sorted, 0, key_at)
-  Runs { slots: sorted, ends }
+  splitters = if slots.size < least_sampled { List<K>() } else { splitters_of(slots, key_at) }
+  if splitters.is_empty() {
+    var sorted = copy slots
+    ends = sort_part(edit sorted, 0, key_at)
+    return Runs { slots: sorted, ends }
+  }
+
+  var buckets = List.filled(slots.size, Bucket(0))
+  buckets.parallel_chunks(chunk_size, (start, edit chunk) => {
+    find_buckets(slots[start..start + chunk.size], splitters, edit chunk, key_at)
+  })
+
+  var sorted = List<Size>.filled(slots.size, 0)
+  bounds = distribute(slots, buckets, 2 * splitters.size + 2, edit sorted)
+  ends = parallel.map_parts(edit sorted, bounds, (bucket, edit part) => {
+    if part.is_empty() { return List<Size>() }
+    if bucket % 2 == 1 {
+      [bounds[bucket + 1]]
+    } else {
+      sort_part(edit part, bounds[bucket], key_at)
+    }
+  })
+
+  Runs { slots: sorted, ends: ends.flatten() }
+}
+
+// Returns the distinct keys of an evenly spaced sample, in order.
+fn splitters_of<K: Owned + Ordered + Copy>(slots: [Size], key_at: pure fn(Size) -> K) -> List<K> {
+  count = min(slots.size / 16, most_splitters)
+  var splitters =
+    List.filled_by(count, at => key_at(slots[(2 * at + 1) * slots.size / (2 * count)]))
+  splitters.retain(key => not is_nan(key))
+  splitters.sort()
+  splitters.dedup()
+  splitters
+}
+
+fn find_buckets<K: Owned + Ordered + Copy>(
+  slots: [Size],
+  splitters: [K],
+  edit buckets: [Bucket],
+  key_at: pure fn(Size) -> K,
+) {
+  require splitters.size > 0
+
+  var keys = List<K>()
+  for start in 0..slots.size by lane_count {
+    keys.clear()
+    for slot in slots[start..].first_items(lane_count) { keys.push(key_at(slot)) }
+
+    // Each lane ends at the last splitter that isn't above its key, or else at the first.
+    var found = [0; lane_count], left = splitters.size
+    while left > 1 {
+      half = left / 2
+      for lane, key in keys {
+        found[lane] += half * Int(splitters[found[lane] + half] <= key)
+      }
+
+      left -= half
+    }
+
+    for lane, key in keys {
+      splitter = splitters[found[lane]]
+      bucket = if key == splitter { 1 } else { 2 * Int(splitter < key) }
+      buckets[start + lane] =
+        Bucket(if is_nan(key) { 2 * splitters.size + 1 } else { 2 * found[lane] + bucket })
+    }
+  }
+}
+
+// Copies the slots bucket by bucket, and returns where each bucket starts and where the last ends.
+fn distribute(
+  slots: [Size],
+  buckets: [Bucket],
+  bucket_count: Size,
+  edit sorted: [Size],
+) -> List<Int> {
+  var bounds = List.filled(bucket_count + 1, 0)
+  for bucket in buckets { bounds[Int(bucket) + 1] += 1 }
+  for bucket in 0..bucket_count { bounds[bucket + 1] += bounds[bucket] }
+
+  var next = copy bounds
+  for at, bucket in buckets {
+    sorted[next[bucket]] = slots[at]
+    next[bucket] += 1
+  }
+
+  bounds
 }
 
 // Returns where each run ends, in a list whose first `start` slots come before these.
