@@ -3,10 +3,11 @@
 
 pub module
 
-part totals
+part groups, totals
 
 import ./src/axes { Axis }
 import ./src/bits { Gatherer, each_slot, flag_of, word_of, words_for }
+import ./src/columns { Column }
 import ./src/filters
 import ./src/journals { Change, Journal }
 import ./src/masks { Counting, Masks }

@@ -2,10 +2,6 @@
 
 part of crossfilter
 
-// Records that cross a boundary together are scattered in memory, so each is fetched this many
-// changes before it's needed.
-const lookahead = 24
-
 // Records are added to totals and removed from them in batches of about this many.
 const batch_size = 1024
 
@@ -29,26 +25,18 @@ fn Crossfilter.progress(self) -> Progress {
   Progress { changes: @journal.end(), crossings: @crossings, removals: @records.removals() }
 }
 
-// The totals of the groups that have any records.
-pub type Groups<Group: Owned + Key, Total: Owned> { zero: Total, tallies: Map<Group, Tally<Total>> }
-
-type Tally<Total: Owned> { count: Size, total: Total }
-
-// A group, how many of its records count, and their total.
-pub data GroupTotal<Group, Total> { group: Group, count: Size, total: Total }
-
 // Makes totals for one dimension's chart. They reflect every filter except that dimension's own.
 // Each group's total starts at `zero`.
 pub fn Totals.of<Record: Owned, Group: Owned + Key, Total: Owned, K: Owned>(
   dimension: Dimension<Record, K>,
   take zero: Total,
 ) -> Totals<Record, Group, Total> {
-  Totals { ignored: dimension.index, groups: Groups { zero, tallies: Map() } }
+  Totals { ignored: dimension.index, groups: Groups { zero } }
 }
 
 // Makes totals that reflect every filter.
 pub fn Totals.of_selected(take zero: Total) -> Totals<Record, Group, Total> {
-  Totals { ignored: none, groups: Groups { zero, tallies: Map() } }
+  Totals { ignored: none, groups: Groups { zero } }
 }
 
 // Brings the totals up to date, and returns them. The first call counts every record. Later ones
@@ -74,11 +62,19 @@ pub fn Totals.current<Record: Owned, Group: Owned + Key + Copy, Total: Owned + C
   last_read = @last_read.take()
   counting = source.masks.counting(@ignored)
   @counted.grow_to(source.masks.word_count(), 0)
-  var changes: [Change]? = none
-  if last_read is some(then) and not @needs_recount(source, then, counting) {
-    changes = source.journal.since(then.changes)
+  var changes: [Change]? = none, removed: [Size] = []
+  if last_read is some(then) and source.records.removed_since(then.removals) is some(slots) {
+    removed = slots
+    if now.crossings - then.crossings > source.records.slot_count()
+        and is_nearer_to_nothing(@counted, counting) {
+      @groups.empty()
+      @counted.fill(0)
+    } else {
+      changes = source.journal.since(then.changes)
+    }
   } else {
-    @groups.tallies.clear()
+    // Either nothing has been counted, or a record that would have to be subtracted is gone.
+    @groups.forget_all()
     @counted.fill(0)
   }
 
@@ -92,28 +88,21 @@ pub fn Totals.current<Record: Owned, Group: Owned + Key + Copy, Total: Owned + C
 
     batch.note(word, edit @counted[word], counting.at(word))
     if batch.is_full() {
-      @groups.apply(edit batch, source.records, group_of, add, remove)
+      batch.apply(edit @groups, source.records, group_of, add, remove)
     }
   }
 
-  @groups.apply(edit batch, source.records, group_of, add, remove)
+  batch.apply(edit @groups, source.records, group_of, add, remove)
+  @groups.forget_slots(removed)
+  @groups.drop_empty_groups(@counted.size / 4 + 16)
   @last_read = now
   @groups
 }
 
-// Totals recount if a record that they'd subtract is gone, or if they're far behind and it's less
-// work.
-fn Totals.needs_recount(
-  self,
-  source: Crossfilter<Record>,
-  then: Progress,
-  counting: Counting,
-) -> Bool {
-  if source.records.removed_since(then.removals) is none { return true }
-  if source.crossings - then.crossings <= source.records.slot_count() { return false }
-
+// Whether a recount would visit fewer records than catching up would.
+simd fn is_nearer_to_nothing(counted: [u64], counting: Counting) -> Bool {
   var saving = 0
-  for word, bits in @counted {
+  for word, bits in counted {
     saving += (bits ^ counting.at(word)).count_ones() - counting.at(word).count_ones()
   }
 
@@ -132,73 +121,16 @@ inline fn Batch.note(edit self, word: Size, edit counted: u64, counting: u64) {
 
 fn Batch.is_full(self) -> Bool { @entering.size + @leaving.size >= batch_size }
 
-fn Groups.apply<Group: Owned + Key + Copy, Total: Owned + Copy, Record: Owned>(
+fn Batch.apply<Group: Owned + Key + Copy, Total: Owned + Copy, Record: Owned>(
   edit self,
-  edit batch: Batch,
+  edit groups: Groups<Group, Total>,
   records: Records<Record>,
   group_of: fn(Record) -> Group,
   add: fn(edit Total, Record),
   remove: fn(edit Total, Record),
 ) {
-  each_record(records, batch.leaving, record => @leave(group_of(record), record, remove))
-  each_record(records, batch.entering, record => @enter(group_of(record), record, add))
-  batch.leaving.clear()
-  batch.entering.clear()
-}
-
-inline fn each_record<Record: Owned>(records: Records<Record>, slots: [Size], visit: fn(Record)) {
-  for slot in slots.first_items(lookahead) { records.prefetch(slot) }
-  for at, slot in slots {
-    if at + lookahead < slots.size { records.prefetch(slots[at + lookahead]) }
-    visit(records.at(slot))
-  }
-}
-
-// The number of groups that have any records.
-pub fn Groups.size(self) -> Size { @tallies.size }
-
-// Returns a group's total, which is the starting value if none of its records count.
-pub fn Groups.total(self, group: read Group) -> read Total {
-  from self
-
-  if @tallies.get(group) is some(tally) { tally.total } else { @zero }
-}
-
-// Returns how many of a group's records count.
-pub fn Groups.count(self, group: read Group) -> Size { @tallies.get(group)?.count else 0 }
-
-// Returns a copy of each group that has any records, in ascending order of group.
-pub fn Groups.sorted<Group: Owned + Key + Ordered + Copy, Total: Owned + Copy>(
-  self,
-) -> List<GroupTotal<Group, Total>> {
-  var list =
-    @tallies.map((group, tally) => { GroupTotal { group, count: tally.count, total: tally.total } })
-
-  list.sort_with((a, b) => a.group < b.group)
-  list
-}
-
-fn Groups.enter<Group: Owned + Key + Copy, Total: Owned + Copy, Record>(
-  edit self,
-  group: Group,
-  record: Record,
-  add: fn(edit Total, Record),
-) {
-  edit tally = @tallies.get_or_insert_by(group, () => Tally { count: 0, total: @zero })
-  tally.count += 1
-  add(edit tally.total, record)
-}
-
-// An empty group is dropped, since a recount wouldn't have it.
-fn Groups.leave<Group: Owned + Key, Total: Owned, Record>(
-  edit self,
-  group: Group,
-  record: Record,
-  remove: fn(edit Total, Record),
-) {
-  edit tally =
-    @tallies.get(group) else panic("totals need the same crossfilter and group_of each time")
-  tally.count -= 1
-  remove(edit tally.total, record)
-  if tally.count == 0 { _ = @tallies.swap_remove(group) }
+  groups.leave(records, @leaving, group_of, remove)
+  groups.enter(records, @entering, group_of, add)
+  @leaving.clear()
+  @entering.clear()
 }

@@ -16,6 +16,16 @@ pub inline fn Column.at(self, slot: Size) -> Size {
   }
 }
 
+// Starts loading a slot's number into the cache.
+pub inline fn Column.prefetch(self, slot: Size) {
+  match @numbers {
+    :tiny(list) => list.prefetch(slot)
+    :short(list) => list.prefetch(slot)
+    :medium(list) => list.prefetch(slot)
+    :long(list) => list.prefetch(slot)
+  }
+}
+
 pub inline fn Column.set(edit self, slot: Size, number: Size) {
   tested claim every other: Size {
     @at(other) == if other == slot { number } else { (old self).at(other) }

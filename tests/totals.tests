@@ -1,4 +1,4 @@
-import ../crossfilter { Crossfilter, GroupTotal, Groups, Totals }
+import ../crossfilter { Crossfilter, Filter, GroupTotal, Groups, Totals }
 import ./shop { Sale, cents_of, region_of, shop, weight_of }
 
 type Revenue = Totals<Sale, Text, Int>
@@ -68,4 +68,34 @@ test "totals subtract a record that was removed, even if another has arrived sin
 
   sales.remove_where(_ => true)
   expect summary(edit revenue, sales) == ""
+}
+
+fn itself(number: Int) -> Int { number }
+
+test "groups that keep coming and going are all listed while they have records" {
+  var numbers = Crossfilter<Int>.new(), sums = Totals<Int, Int, Int>.of_selected(0)
+  value = numbers.dimension(itself)
+  numbers.add_all(List.filled_by(1000, number => number))
+  for low in 0..900 by each(7, 400) {
+    numbers.filter(value, :range(low, low + 30))
+    groups = sums.current(numbers, itself, (edit sum, n) => sum += n, (edit sum, n) => sum -= n)
+    expected = List.filled_by(30, at => GroupTotal { group: low + at, count: 1, total: low + at })
+    expect groups.sorted() == expected and groups.size() == 30
+  }
+}
+
+test "a group that empties starts again from the starting value, even if its sum had drifted" {
+  var numbers = Crossfilter<Int>.new(), sums = Totals<Int, Bool, F64>.of_selected(0.0)
+  value = numbers.dimension(itself)
+  numbers.add_all([1 << 60, 1])
+  filters: List<Filter<Int>> = [:all, :above(1 << 60), :exactly(1)]
+  totals = filters.map(filter => {
+    numbers.filter(value, filter)
+    sums
+        .current(numbers, _ => true, (edit sum, n) => sum += F64(n), (edit sum, n) => sum -= F64(n))
+        .total(true)
+      + 0.0
+  })
+
+  expect totals[1..] == [0.0, 1.0]
 }

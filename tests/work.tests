@@ -80,3 +80,15 @@ test "totals that are far behind recount, instead of replaying every move" {
 
   expect visits(edit selected, numbers) == ([0, 1, 2], [])
 }
+
+test "totals that are read after each turnover never recount, though slots are reused" {
+  var numbers = Crossfilter<Int>.new(), selected = Count.of_selected(0)
+  _ = numbers.dimension(itself)
+  var ids = Deque.of(numbers.add_all(List.filled_by(100, number => number)))
+  _ = visits(edit selected, numbers)
+  for number in 100..600 {
+    numbers.remove(try ids.pop_front())
+    ids.push_back(numbers.add(number))
+    expect visits(edit selected, numbers) == ([number], [number - 100])
+  }
+}

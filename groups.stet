@@ -1,0 +1,162 @@
+// The groups of one Totals, and the records that enter and leave them.
+
+part of crossfilter
+
+// Records that cross a boundary together may be scattered in memory, so each is fetched this many
+// records before it's needed.
+const lookahead = 24
+
+// The totals of the groups that have any records.
+pub type Groups<Group: Owned + Key, Total: Owned> {
+  zero: Total,
+
+  // A group's number is its position in both of these. An empty group keeps its number for a while,
+  // since its records may well come back.
+  keys: Map<Group, ()> = Map(),
+  tallies: List<Tally<Total>> = [],
+  filled_count: Size = 0,
+
+  // For each slot, one more than the number of its record's group, or 0 if that isn't known. So a
+  // record that crosses again and again is only grouped once.
+  numbers: Column = Column.new(),
+}
+
+type Tally<Total: Owned> { count: Size, total: Total }
+
+// A group, how many of its records count, and their total.
+pub data GroupTotal<Group, Total> { group: Group, count: Size, total: Total }
+
+// The number of groups that have any records.
+pub fn Groups.size(self) -> Size { @filled_count }
+
+// Returns a group's total, which is the starting value if none of its records count.
+pub fn Groups.total(self, group: read Group) -> read Total {
+  from self
+
+  if @keys.position(group) is some(number) { @tallies[number].total } else { @zero }
+}
+
+// Returns how many of a group's records count.
+pub fn Groups.count(self, group: read Group) -> Size {
+  if @keys.position(group) is some(number) { @tallies[number].count } else { 0 }
+}
+
+// Returns a copy of each group that has any records, in ascending order of group.
+pub fn Groups.sorted<Group: Owned + Key + Ordered + Copy, Total: Owned + Copy>(
+  self,
+) -> List<GroupTotal<Group, Total>> {
+  var list = List<GroupTotal<Group, Total>>()
+  list.reserve_exact(@filled_count)
+  for number, tally in @tallies {
+    if tally.count == 0 { continue }
+    list.push(GroupTotal { group: @keys.key_at(number), count: tally.count, total: tally.total })
+  }
+
+  list.sort_with((a, b) => a.group < b.group)
+  list
+}
+
+fn Groups.enter<Group: Owned + Key + Copy, Total: Owned + Copy, Record: Owned>(
+  edit self,
+  records: Records<Record>,
+  slots: [Size],
+  group_of: fn(Record) -> Group,
+  add: fn(edit Total, Record),
+) {
+  @each_tally(records, slots, group_of, (edit tally, _, record) => {
+    tally.count += 1
+    add(edit tally.total, record)
+    Int(tally.count == 1)
+  })
+}
+
+// An empty group starts again from zero, as it would in a recount.
+fn Groups.leave<Group: Owned + Key + Copy, Total: Owned + Copy, Record: Owned>(
+  edit self,
+  records: Records<Record>,
+  slots: [Size],
+  group_of: fn(Record) -> Group,
+  remove: fn(edit Total, Record),
+) {
+  @each_tally(records, slots, group_of, (edit tally, zero, record) => {
+    if tally.count == 0 {
+      panic("totals need the same crossfilter and group_of each time")
+    }
+
+    tally.count -= 1
+    remove(edit tally.total, record)
+    if tally.count > 0 { return 0 }
+    tally.total = zero
+    -1
+  })
+}
+
+// Calls `change` with each record and its group's tally. It returns the change in how many groups
+// have records.
+inline fn Groups.each_tally<Group: Owned + Key + Copy, Total: Owned + Copy, Record: Owned>(
+  edit self,
+  records: Records<Record>,
+  slots: [Size],
+  group_of: fn(Record) -> Group,
+  change: fn(edit Tally<Total>, Total, Record) -> Int,
+) {
+  first = slots.first() else return
+  for slot in slots.first_items(lookahead) { records.prefetch(slot) }
+
+  // One record is grouped again, to notice a caller who has passed another function.
+  known = @numbers.at(first)
+  if known > 0 and group_of(records.at(first)) != @keys.key_at(known - 1) {
+    panic("totals need the same crossfilter and group_of each time")
+  }
+
+  var filled = @filled_count
+  for at, slot in slots {
+    if at + lookahead < slots.size {
+      records.prefetch(slots[at + lookahead])
+      @numbers.prefetch(slots[at + lookahead])
+    }
+
+    record = records.at(slot)
+    var number = @numbers.at(slot) - 1
+    if number < 0 {
+      number = @keys.position_or_insert(group_of(record), ())
+      if number == @tallies.size { @tallies.push(Tally { count: 0, total: @zero }) }
+      @numbers.set(slot, number + 1)
+    }
+
+    filled += change(edit @tallies[number], @zero, record)
+  }
+
+  @filled_count = filled
+}
+
+// Empties every group, and still remembers which one each record belongs to.
+fn Groups.empty<Group: Owned + Key, Total: Owned + Copy>(edit self) {
+  @tallies.fill(Tally { count: 0, total: @zero })
+  @filled_count = 0
+}
+
+fn Groups.forget_all(edit self) {
+  @keys.clear()
+  @tallies.clear()
+  @filled_count = 0
+  @numbers = Column.new()
+}
+
+// Other records may take these slots.
+fn Groups.forget_slots(edit self, slots: [Size]) {
+  for slot in slots { @numbers.set(slot, 0) }
+}
+
+// Drops the empty groups, if they outnumber the others by more than `allowance`. That changes the
+// others' numbers, so records have to be grouped again.
+fn Groups.drop_empty_groups(edit self, allowance: Size) {
+  if @tallies.size <= 2 * @filled_count + allowance { return }
+  groups = replace(edit @keys, Map()).into_list()
+  for number, (group, _) in take groups {
+    if @tallies[number].count > 0 { @keys.put(group, ()) }
+  }
+
+  @tallies.retain(tally => tally.count > 0)
+  @numbers = Column.new()
+}
