@@ -65,9 +65,7 @@ pub fn Crossfilter.dimension<Record: Owned, K: Owned + Ordered + Copy>(
   take key: fn(Record) -> K,
 ) -> Dimension<Record, K> {
   var axis = Axis<Record>.new(key, @block_size)
-  var slots = @slots_in(word => @masks.present(word))
-  slots.sort_by_int(slot => @records.serial_at(slot))
-  axis.insert(@records, slots)
+  axis.insert(@records, @in_order_of_arrival(@masks.present_slots()))
 
   index = @axes.size
   @masks.add_dimension()
@@ -177,7 +175,7 @@ pub fn Crossfilter.get(self, id: Id) -> read Record? { @records.get(id) }
 
 // Returns the records that pass every filter, in no particular order. It looks at every record.
 pub fn Crossfilter.selected(self) -> List<Row<Record>> {
-  @slots_in(word => @masks.selected(word)).map(slot => @row_at(slot))
+  @masks.selected_slots().map(slot => @row_at(slot))
 }
 
 // Returns at most `count` of the records that pass every filter, starting from the lowest key. Ties
@@ -209,8 +207,36 @@ fn Crossfilter.first_rows(
   direction: Direction,
   count: Size,
 ) -> List<Row<Record>> {
-  slots = @axes[axis].first_slots(@records, direction, count, slot => @masks.is_selected(slot))
-  slots.map(slot => @row_at(slot))
+  wanted = min(count, @selected_count)
+
+  // If few records are selected, a walk along the order could pass nearly all the others. So it
+  // gives up once it has cost about as much as finding the selected ones and sorting them.
+  patience = @masks.word_count() / 4 + 32 * @selected_count
+  slots = @axes[axis].first_slots(
+    @records,
+    direction,
+    wanted,
+    patience,
+    slot => @masks.is_selected(slot),
+  ) else @sorted_selection(axis, direction)
+
+  slots.first_items(wanted).map(slot => @row_at(slot))
+}
+
+fn Crossfilter.sorted_selection(self, axis: Size, direction: Direction) -> List<Size> {
+  selected = @in_order_of_arrival(@masks.selected_slots())
+  var sorted = @axes[axis].sorted(@records, selected)
+  if direction is :descending { sorted.reverse() }
+  sorted
+}
+
+fn Crossfilter.in_order_of_arrival(self, take slots: List<Size>) -> List<Size> {
+  var sorted = take slots
+  if not sorted.is_sorted_by(slot => @records.serial_at(slot)) {
+    sorted.sort_by_int(slot => @records.serial_at(slot))
+  }
+
+  sorted
 }
 
 // This catches a dimension from another crossfilter, unless it has the same key and index. It isn't
@@ -296,13 +322,6 @@ fn Crossfilter.toggle(edit self, word: Size, bits: u64) {
 
 // Totals that are further behind than this have less to do if they look at every word.
 fn Crossfilter.trim_journal(edit self) { @journal.trim(@masks.word_count()) }
-
-// Lists the slots whose bits are set.
-fn Crossfilter.slots_in(self, bits_of: fn(Size) -> u64) -> List<Size> {
-  var slots = List<Size>()
-  for word in 0..@masks.word_count() { each_slot(word, bits_of(word), slot => slots.push(slot)) }
-  slots
-}
 
 fn Crossfilter.row_at(self, slot: Size) -> Row<Record> {
   Row { id: @records.id_at(slot), record: @records.at(slot) }

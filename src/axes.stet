@@ -12,7 +12,8 @@ import ./sorts { Runs, sorted_runs }
 // they're swept out.
 pub type Axis<Record: Owned> {
   pub readonly order: Order,
-  place: fn(Records<Record>, Order, [Size]) -> Placement,
+  sort: fn(Records<Record>, [Size]) -> Runs,
+  locate_runs: fn(Records<Record>, Order, Runs) -> List<Position>,
   locate: fn(Records<Record>, Order, Size) -> Position,
   passes: fn(Record) -> Bool,
   edges: fn(Records<Record>, Order) -> List<Position>,
@@ -26,7 +27,8 @@ pub fn Axis.new<Record: Owned, K: Owned + Ordered + Copy>(
   everything = Filter<K>.all
   Axis {
     order: Order.new([], block_size),
-    place: placement_of(key, _, _, _),
+    sort: runs_of(key, _, _),
+    locate_runs: positions_of_runs(key, _, _, _),
     locate: position_of(key, _, _, _),
     passes: key_passes(key, everything, _),
     edges: positions_of_cuts(key, everything.cuts(), _, _),
@@ -38,7 +40,7 @@ pub fn Axis.has_key<Record: Owned, K: Owned + Ordered + Copy>(
   self,
   take key: fn(Record) -> K,
 ) -> Bool {
-  @place == placement_of(key, _, _, _)
+  @sort == runs_of(key, _, _)
 }
 
 pub fn Axis.accepts(self, record: Record) -> Bool { @passes(record) }
@@ -62,23 +64,38 @@ pub fn Axis.passing_spans(self, records: Records<Record>) -> List<Span> {
 }
 
 // Returns the first few slots that pass both the axis's filter and a test, counting from one end.
+// Returns none if more than `patience` slots on the way fail the test.
 pub fn Axis.first_slots(
   self,
   records: Records<Record>,
   direction: Direction,
   count: Size,
+  patience: Size,
   test: fn(Size) -> Bool,
-) -> List<Size> {
-  var spans = @passing_spans(records), found = List<Size>()
+) -> List<Size>? {
+  if count == 0 { return List<Size>() }
+  var spans = @passing_spans(records), found = List<Size>(), passed_over = 0
   if direction is :descending { spans.reverse() }
   for span in spans {
-    _ = @order.walk(span, direction, slot => {
-      if found.size < count and test(slot) { found.push(slot) }
-      found.size < count
+    is_unfinished = @order.walk(span, direction, slot => {
+      if test(slot) {
+        found.push(slot)
+        found.size < count
+      } else {
+        passed_over += 1
+        passed_over <= patience
+      }
     })
+
+    if not is_unfinished { break }
   }
 
-  found
+  if passed_over > patience { none } else { found }
+}
+
+// Sorts any slots by the axis's key. Those that tie stay in the order that they were given in.
+pub fn Axis.sorted(self, records: Records<Record>, slots: [Size]) -> List<Size> {
+  @sort(records, slots).slots
 }
 
 // Adds slots that are listed in order of arrival, and that arrived after all those it has.
@@ -86,8 +103,8 @@ pub fn Axis.insert(edit self, records: Records<Record>, slots: [Size]) {
   if slots is [slot] {
     @order.insert(@locate(records, @order, slot), slot)
   } else {
-    Placement { runs, positions } = @place(records, @order, slots)
-    @order.insert_runs(runs.slots, runs.ends, positions)
+    runs = @sort(records, slots)
+    @order.insert_runs(runs.slots, runs.ends, @locate_runs(records, @order, runs))
   }
 }
 
@@ -96,17 +113,21 @@ pub fn Axis.retain(edit self, low: Size, high: Size, keep: fn(Size) -> Bool) {
   @order.retain(low, high, keep)
 }
 
-// A sorted batch of new slots, and where each of its runs belongs in an order.
-data Placement { runs: Runs, positions: List<Position> }
+fn runs_of<Record: Owned, K: Owned + Ordered + Copy>(
+  key: fn(Record) -> K,
+  records: Records<Record>,
+  slots: [Size],
+) -> Runs {
+  sorted_runs(slots, slot => key(records.at(slot)))
+}
 
-// A run takes just one search, however many slots share its key.
-fn placement_of<Record: Owned, K: Owned + Ordered + Copy>(
+// Returns where each run of new slots belongs. That takes one search, however long the run is.
+fn positions_of_runs<Record: Owned, K: Owned + Ordered>(
   key: fn(Record) -> K,
   records: Records<Record>,
   order: Order,
-  slots: [Size],
-) -> Placement {
-  runs = sorted_runs(slots, slot => key(records.at(slot)))
+  runs: Runs,
+) -> List<Position> {
   var positions = List.filled(runs.ends.size, Position { block: 0, offset: 0 })
   positions.parallel_chunks(lane_count, (first, edit chunk) => {
     ends = runs.ends[first..first + chunk.size]
@@ -116,7 +137,7 @@ fn placement_of<Record: Owned, K: Owned + Ordered + Copy>(
     })
   })
 
-  Placement { runs, positions }
+  positions
 }
 
 // Whether a record that's in the order comes before one that arrives now.

@@ -26,6 +26,23 @@ pub inline fn each_slot(word: Size, bits: u64, visit: fn(Size)) {
   }
 }
 
+// Lists the slots whose bits are clear. It's quick to pass over words that have none.
+pub simd fn clear_slots(words: [u64]) -> List<Size> {
+  var slots = List<Size>(), start = 0
+  while start < words.size {
+    end = min(start + 32, words.size)
+    var all = ~u64(0)
+    for bits in words[start..end] { all &= bits }
+    if all != ~u64(0) {
+      for word in start..end { each_slot(word, ~words[word], slot => slots.push(slot)) }
+    }
+
+    start = end
+  }
+
+  slots
+}
+
 // Gathers slots that come one after another and share a word, so that they're handled together.
 pub type Gatherer { word: Size = 0, bits: u64 = 0 }
 

@@ -1,7 +1,7 @@
 // For each slot, a mask of the filters that its record fails. The masks are stored by filter, in
 // planes that have a bit for each slot, so that 64 records are handled at a time.
 
-import ./bits { set_slot, has_slot }
+import ./bits { clear_slots, set_slot, has_slot }
 
 // A dimension has no plane while it has no filter.
 type Plane = List<u64>?
@@ -39,8 +39,10 @@ pub fn Masks.present(self, word: Size) -> u64 { ~@absent[word] }
 
 pub fn Masks.is_present(self, slot: Size) -> Bool { not has_slot(@absent, slot) }
 
-// The slots in a word that pass every filter.
-pub fn Masks.selected(self, word: Size) -> u64 { ~@summary.fails_one[word] }
+pub fn Masks.present_slots(self) -> List<Size> { clear_slots(@absent) }
+
+// The slots that pass every filter.
+pub fn Masks.selected_slots(self) -> List<Size> { clear_slots(@summary.fails_one) }
 
 pub fn Masks.is_selected(self, slot: Size) -> Bool { not has_slot(@summary.fails_one, slot) }
 

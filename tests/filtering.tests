@@ -30,6 +30,22 @@ test "a filter applies to records that arrive after it" {
   expect prices(sales.selected()).sorted() == [50, 100]
 }
 
+fn itself(number: Int) -> Int { number }
+fn tens_of(number: Int) -> Int { number / 10 }
+
+test "a few selected records are listed in order, however far they are from either end" {
+  var numbers = Crossfilter<Int>.new()
+  (value, tens) = (numbers.dimension(itself), numbers.dimension(tens_of))
+  numbers.add_all(List.filled_by(3000, number => number))
+
+  // The late arrivals reuse slots, so they tie with records whose slots are higher.
+  numbers.remove_where(number => number < 1000 or number == 2001 or number == 2010)
+  numbers.add_all([2010, 2001])
+  numbers.filter(value, :one_of([2001, 2002, 2010, 2011, 2020]))
+  expect numbers.lowest(tens, 4).map(row => row.record + 0) == [2002, 2001, 2011, 2010]
+  expect numbers.highest(tens, 9).map(row => row.record + 0) == [2020, 2010, 2011, 2001, 2002]
+}
+
 fn has_bit(number: Int, bit: Int) -> Bool { ((number >> (bit % 8)) & 1) == 1 }
 
 test "there can be more dimensions than a word has bits" {
