@@ -131,10 +131,14 @@ fn positions_of_runs<Record: Owned, K: Owned + Ordered>(
   var positions = List.filled(runs.ends.size, Position { block: 0, offset: 0 })
   positions.parallel_chunks(lane_count, (first, edit chunk) => {
     ends = runs.ends[first..first + chunk.size]
+    for end in ends { records.prefetch(runs.slots[end - 1]) }
     keys = ends.map(end => key(records.at(runs.slots[end - 1])))
-    order.partition_points(keys, edit chunk, (slot, new_key) => {
-      stays_before(key(records.at(slot)), new_key)
-    })
+    order.partition_points(
+      keys,
+      edit chunk,
+      slot => records.prefetch(slot),
+      (slot, new_key) => { stays_before(key(records.at(slot)), new_key) },
+    )
   })
 
   positions

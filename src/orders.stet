@@ -1,7 +1,12 @@
 // A list of slots that its user keeps sorted. It's stored in blocks, so that inserting or removing
 // a slot shifts the rest of one block and not the rest of the list.
 
+import parallel
 import ./packed { Packed }
+
+// An insertion of at least this many runs is divided into shares, for threads to take.
+const least_shared = 128
+const share_count = 16
 
 // The most slots that a block holds.
 pub type BlockSize = Int where 2 <= it <= 1 << 20
@@ -65,14 +70,15 @@ pub fn Order.partition_point(self, is_early: fn(Size) -> Bool) -> Position {
 }
 
 // How many searches `partition_points` makes side by side.
-pub const lane_count = 32
+pub const lane_count = 64
 
-// Finds the partition point for each of a few ascending keys. The searches take turns and have no
-// branches, so that they wait for memory together and not one after another.
+// Finds the partition point for each of a few ascending keys. The searches take turns, and each
+// says which slot it'll look at next by calling `fetch`, so that they wait for memory together.
 pub inline fn Order.partition_points<K>(
   self,
   keys: [K],
   edit positions: [Position],
+  fetch: fn(Size),
   is_early: fn(Size, K) -> Bool,
 ) {
   require keys.size == positions.size, keys.size <= lane_count
@@ -83,26 +89,42 @@ pub inline fn Order.partition_points<K>(
   if count == 0 { return }
 
   first = @blocks.partition_point(block => is_early(block.last, keys[0]))
-  last = first + @blocks[first..].partition_point(block => is_early(block.last, keys[count - 1]))
-  var blocks = [first; lane_count], offsets = [0; lane_count]
+  last = first + count_before(@blocks[first..], block => is_early(block.last, keys[count - 1]))
+  var blocks = [first; lane_count], offsets = [0; lane_count], probes = [Size(0); lane_count]
   for level in reverse 0..(last - first).bit_width() {
     for lane in 0..count {
-      probe = min(blocks[lane] + (1 << level) - 1, last)
-      blocks[lane] += Int(is_early(@blocks[probe].last, keys[lane])) << level
+      probes[lane] = @blocks[min(blocks[lane] + (1 << level) - 1, last)].last
+      fetch(probes[lane])
+    }
+
+    for lane in 0..count {
+      blocks[lane] += Int(is_early(probes[lane], keys[lane])) << level
     }
   }
 
   for level in reverse 0..(@block_size - 1).bit_width() {
     for lane in 0..count {
       slots = @blocks[blocks[lane]].slots
-      probe = min(offsets[lane] + (1 << level), slots.size) - 1
-      offsets[lane] += Int(is_early(slots.at(probe), keys[lane])) << level
+      probes[lane] = slots.at(min(offsets[lane] + (1 << level), slots.size) - 1)
+      fetch(probes[lane])
+    }
+
+    for lane in 0..count {
+      offsets[lane] += Int(is_early(probes[lane], keys[lane])) << level
+      @blocks[blocks[lane]].slots.prefetch(offsets[lane] + (1 << level) / 2)
     }
   }
 
   for lane in 0..count {
     positions[lane] = Position { block: blocks[lane], offset: offsets[lane] }
   }
+}
+
+// A partition point that's quick to find if it's near the start.
+inline fn count_before(blocks: [Block], is_early: fn(Block) -> Bool) -> Size {
+  var end = 1
+  while end < blocks.size and is_early(blocks[end - 1]) { end *= 2 }
+  end / 2 + blocks[end / 2..min(end, blocks.size)].partition_point(is_early)
 }
 
 // Passes each slot in a span to `visit`, until that returns false. Returns whether it never did.
@@ -166,36 +188,84 @@ pub fn Order.insert_runs(edit self, slots: [Size], ends: [Size], positions: [Pos
     return
   }
 
+  arrivals = Arrivals { slots, start: 0, ends, positions }
+  (block_count, block_size) = (@blocks.size, @block_size)
+  if positions.size < least_shared {
+    splits = insert_in(edit @blocks, 0, block_count, block_size, arrivals)
+    apply_splits(edit @blocks, splits)
+    return
+  }
+
+  bounds = List.filled_by(share_count + 1, share => share * block_count / share_count)
+  splits = parallel.map_parts(edit @blocks, bounds, (share, edit blocks) => {
+    first = positions.partition_point(at => block_at(at, block_count) < bounds[share])
+    end = positions.partition_point(at => block_at(at, block_count) < bounds[share + 1])
+    insert_in(edit blocks, bounds[share], block_count, block_size, arrivals.part(first, end))
+  })
+
+  var all_splits = List<Split>()
+  for some_splits in take splits { all_splits.append(some_splits) }
+  apply_splits(edit @blocks, all_splits)
+}
+
+// The end of the order counts as the end of its last block.
+inline fn block_at(position: Position, block_count: Size) -> Size {
+  min(position.block, block_count - 1)
+}
+
+// Inserts runs in the blocks from number `base` on. Those that would overflow are left as they
+// were.
+fn insert_in(
+  edit blocks: [Block],
+  base: Size,
+  block_count: Size,
+  block_size: BlockSize,
+  arrivals: Arrivals,
+) -> List<Split> {
+  positions = arrivals.positions
   var splits = List<Split>(), first = 0
   while first < positions.size {
-    index = min(positions[first].block, @blocks.size - 1)
+    index = block_at(positions[first], block_count)
     var end = first + 1
-    while end < positions.size and min(positions[end].block, @blocks.size - 1) == index { end += 1 }
-    if end < positions.size { @blocks.prefetch(positions[end].block) }
+    while end < positions.size and block_at(positions[end], block_count) == index { end += 1 }
+    if positions.get(end) is some(next) {
+      blocks[block_at(next, block_count) - base].slots.prefetch_from(next.offset)
+    }
 
-    edit block = @blocks[index]
-    start = if first == 0 { 0 } else { ends[first - 1] }
-    arrivals = Arrivals { slots, start, ends: ends[first..end], positions: positions[first..end] }
-    if block.slots.size + ends[end - 1] - start <= @block_size {
-      block.take_in(arrivals, index)
+    edit block = blocks[index - base]
+    own = arrivals.part(first, end)
+    if block.slots.size + own.slot_count() <= block_size {
+      block.take_in(own, index)
     } else {
-      splits.push(Split { index, pieces: blocks_of(block.merged(arrivals, index), @block_size) })
+      splits.push(Split { index, pieces: blocks_of(block.merged(own, index), block_size) })
     }
 
     first = end
   }
 
-  apply_splits(edit @blocks, splits)
+  splits
 }
 
-// The runs that go in one block. The first of them begins at `start`.
+// Runs of slots, and where each goes. The first of them begins at `start`.
 data Arrivals { slots: [Size], start: Size, ends: [Size], positions: [Position] }
 
-inline fn Arrivals.run(self, run: Size) -> [Size] {
-  @slots[if run == 0 { @start } else { @ends[run - 1] }..@ends[run]]
+inline fn Arrivals.start_of(self, run: Size) -> Size {
+  if run == 0 { @start } else { @ends[run - 1] }
 }
 
-// The end of the order counts as the end of its last block.
+inline fn Arrivals.run(self, run: Size) -> [Size] { @slots[@start_of(run)..@ends[run]] }
+
+inline fn Arrivals.slot_count(self) -> Size { @start_of(@ends.size) - @start }
+
+inline fn Arrivals.part(self, first: Size, end: Size) -> Arrivals {
+  Arrivals {
+    slots: @slots,
+    start: @start_of(first),
+    ends: @ends[first..end],
+    positions: @positions[first..end],
+  }
+}
+
 inline fn Arrivals.offset(self, run: Size, block: Size, block_size: Size) -> Size {
   if @positions[run].block == block { @positions[run].offset } else { block_size }
 }
@@ -203,7 +273,7 @@ inline fn Arrivals.offset(self, run: Size, block: Size, block_size: Size) -> Siz
 // This works from the back, so that each slot is shifted just once.
 fn Block.take_in(edit self, arrivals: Arrivals, index: Size) {
   old_size = @slots.size
-  var unmoved = old_size, gap = arrivals.ends[arrivals.ends.size - 1] - arrivals.start
+  var unmoved = old_size, gap = arrivals.slot_count()
   @slots.resize(old_size + gap)
   for run in reverse 0..arrivals.ends.size {
     offset = arrivals.offset(run, index, old_size)
@@ -220,7 +290,7 @@ fn Block.take_in(edit self, arrivals: Arrivals, index: Size) {
 fn Block.merged(self, arrivals: Arrivals, index: Size) -> List<Size> {
   var merged = List<Size>(), done = 0
   own = @list()
-  merged.reserve(own.size + arrivals.ends[arrivals.ends.size - 1] - arrivals.start)
+  merged.reserve(own.size + arrivals.slot_count())
   for run in 0..arrivals.ends.size {
     offset = arrivals.offset(run, index, own.size)
     merged.extend(own[done..offset])

@@ -105,6 +105,7 @@ test "a batch of runs lands where single slots would" (
       order.partition_points(
         keys[start..end],
         edit positions[start..end],
+        _ => {},
         (slot, key) => slot < key,
       )
     }
@@ -114,4 +115,13 @@ test "a batch of runs lands where single slots would" (
     model = (model + slots).sorted()
     expect order.list() == model
   }
+}
+
+test "a batch that's large enough to be shared among threads lands in order" {
+  evens = List.filled_by(each(1, 9, 400), at => Size(2 * at))
+  odds = List.filled_by(500, at => Size(2 * at + 1))
+  var order = Order.new(evens, each(2, 64))
+  ends = List.filled_by(odds.size, at => Size(at + 1))
+  order.insert_runs(odds, ends, odds.map(slot => order.position_of(slot)))
+  expect order.list() == (evens + odds).sorted()
 }

@@ -40,6 +40,14 @@ pub inline fn Packed.at(self, index: Size) -> Size {
   @base + Int(@bytes.load_le64(index * @width) & @reach())
 }
 
+// Starts loading a number into the cache.
+pub inline fn Packed.prefetch(self, index: Size) { @bytes.prefetch(index * @width) }
+
+// The same for all the numbers from one on.
+pub inline fn Packed.prefetch_from(self, index: Size) {
+  for at in index * @width..@bytes.size by 64 { @bytes.prefetch(at) }
+}
+
 pub inline fn Packed.set(edit self, index: Size, number: Size) {
   require index < @size
 

@@ -2,7 +2,8 @@
 // kind of step against a plain recount.
 //
 // Each filter stays on for the later steps, except for the status and the path. With the argument
-// `cleared`, every kind of step starts with no filters instead.
+// `cleared`, every kind of step starts with no filters instead. With `unchecked` there's no
+// recount, which suits a profile.
 
 import crossfilter { Crossfilter, Dimension, Filter, GroupTotal, Id, Totals }
 import random
@@ -313,6 +314,7 @@ fn main() {
   session.lap = session.total
   session.end_lap("all of those")
 
+  if Env.args().any(argument => argument == "unchecked") { return }
   for number, (view, screen) in session.shown {
     if screen != recount(view) { fail ScreensDiffer { number } }
   }
