@@ -118,7 +118,7 @@ fn runs_of<Record: Owned, K: Owned + Ordered + Copy>(
   records: Records<Record>,
   slots: [Size],
 ) -> Runs {
-  sorted_runs(slots, slot => key(records.at(slot)))
+  sorted_runs(slots, slot => records.prefetch(slot), slot => key(records.at(slot)))
 }
 
 // Returns where each run of new slots belongs. That takes one search, however long the run is.

@@ -11,9 +11,11 @@ import ./filters { is_nan }
 const least_sampled = 128
 const most_splitters = 2047
 
-// Each thread takes this many slots at a time, and searches for a few of them side by side.
-const chunk_size = 2048
-const lane_count = 16
+// Each thread takes this many slots at a time.
+const chunk_size = 512
+
+// Each record is fetched this many records before it's needed.
+const lookahead = 16
 
 // Gap g is bucket 2g, the splitter after it is bucket 2g + 1, and the last bucket is for NaNs.
 type Bucket = u16
@@ -21,18 +23,26 @@ type Bucket = u16
 // Slots in order of their keys, and where each run of equal keys ends. NaNs make one run, the last.
 pub data Runs { slots: List<Size>, ends: List<Size> }
 
-// Slots that have equal keys stay in the order that they were given in.
-pub fn sorted_runs<K: Owned + Ordered + Copy>(slots: [Size], key_at: pure fn(Size) -> K) -> Runs {
+// Slots that have equal keys stay in the order that they were given in. `fetch` is told of a slot
+// whose key will soon be needed.
+pub fn sorted_runs<K: Owned + Ordered + Copy>(
+  slots: [Size],
+  fetch: pure fn(Size),
+  key_at: pure fn(Size) -> K,
+) -> Runs {
   splitters = if slots.size < least_sampled { List<K>() } else { splitters_of(slots, key_at) }
   if splitters.is_empty() {
     var sorted = copy slots
-    ends = sort_part(edit sorted, 0, key_at)
+    ends = sort_part(edit sorted, 0, fetch, key_at)
     return Runs { slots: sorted, ends }
   }
 
   var buckets = List.filled(slots.size, Bucket(0))
   buckets.parallel_chunks(chunk_size, (start, edit chunk) => {
-    find_buckets(slots[start..start + chunk.size], splitters, edit chunk, key_at)
+    for at, edit bucket in chunk {
+      if start + at + lookahead < slots.size { fetch(slots[start + at + lookahead]) }
+      bucket = bucket_of(key_at(slots[start + at]), splitters)
+    }
   })
 
   var sorted = List<Size>.filled(slots.size, 0)
@@ -42,7 +52,7 @@ pub fn sorted_runs<K: Owned + Ordered + Copy>(slots: [Size], key_at: pure fn(Siz
     if bucket % 2 == 1 {
       [bounds[bucket + 1]]
     } else {
-      sort_part(edit part, bounds[bucket], key_at)
+      sort_part(edit part, bounds[bucket], fetch, key_at)
     }
   })
 
@@ -60,37 +70,10 @@ fn splitters_of<K: Owned + Ordered + Copy>(slots: [Size], key_at: pure fn(Size) 
   splitters
 }
 
-fn find_buckets<K: Owned + Ordered + Copy>(
-  slots: [Size],
-  splitters: [K],
-  edit buckets: [Bucket],
-  key_at: pure fn(Size) -> K,
-) {
-  require splitters.size > 0
-
-  var keys = List<K>()
-  for start in 0..slots.size by lane_count {
-    keys.clear()
-    for slot in slots[start..].first_items(lane_count) { keys.push(key_at(slot)) }
-
-    // Each lane ends at the last splitter that isn't above its key, or else at the first.
-    var found = [0; lane_count], left = splitters.size
-    while left > 1 {
-      half = left / 2
-      for lane, key in keys {
-        found[lane] += half * Int(splitters[found[lane] + half] <= key)
-      }
-
-      left -= half
-    }
-
-    for lane, key in keys {
-      splitter = splitters[found[lane]]
-      bucket = if key == splitter { 1 } else { 2 * Int(splitter < key) }
-      buckets[start + lane] =
-        Bucket(if is_nan(key) { 2 * splitters.size + 1 } else { 2 * found[lane] + bucket })
-    }
-  }
+inline fn bucket_of<K: Owned + Ordered>(key: K, splitters: [K]) -> Bucket {
+  if is_nan(key) { return Bucket(2 * splitters.size + 1) }
+  gap = splitters.partition_point(splitter => splitter < key)
+  Bucket(2 * gap + Int(gap < splitters.size and splitters[gap] == key))
 }
 
 // Copies the slots bucket by bucket, and returns where each bucket starts and where the last ends.
@@ -117,8 +100,10 @@ fn distribute(
 fn sort_part<K: Owned + Ordered + Copy>(
   edit slots: [Size],
   start: Size,
+  fetch: pure fn(Size),
   key_at: pure fn(Size) -> K,
 ) -> List<Size> {
+  for slot in slots.first_items(4 * lookahead) { fetch(slot) }
   var keyed = slots.map(slot => (key_at(slot), slot)), ends = List<Size>()
   keyed.sort_by(pair => pair.0)
   ends.reserve(slots.size)

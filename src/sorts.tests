@@ -5,7 +5,7 @@ const nan = 0.0 / 0.0
 // The model is std's stable sort, which also puts NaNs last.
 fn check<K: Owned + Ordered + Copy>(keys: [K]) {
   slots = List.filled_by(keys.size, slot => Size(slot))
-  runs = sorted_runs(slots, slot => keys[slot])
+  runs = sorted_runs(slots, _ => {}, slot => keys[slot])
   ordinary = slots.filter(slot => keys[slot] == keys[slot]).sorted_by(slot => keys[slot])
   nans = slots.filter(slot => keys[slot] != keys[slot])
   expect runs.slots == ordinary + nans
