@@ -3,7 +3,7 @@
 
 pub module
 
-part groups, totals
+part groups, snapshots, totals
 
 import ./src/axes { Axis }
 import ./src/bits { Gatherer, each_slot, flag_of, word_of, words_for }

@@ -136,6 +136,16 @@ fn Groups.empty<Group: Owned + Key, Total: Owned + Copy>(edit self) {
   @filled_count = 0
 }
 
+// Goes back to earlier tallies. Any group that has been numbered since was empty then.
+fn Groups.restore<Group: Owned + Key, Total: Owned + Copy>(
+  edit self,
+  take tallies: List<Tally<Total>>,
+) {
+  @tallies = tallies
+  @tallies.grow_to(@keys.size, Tally { count: 0, total: @zero })
+  @filled_count = @tallies.count(tally => tally.count > 0)
+}
+
 fn Groups.forget_all(edit self) {
   @keys.clear()
   @tallies.clear()
@@ -149,9 +159,9 @@ fn Groups.forget_slots(edit self, slots: [Size]) {
 }
 
 // Drops the empty groups, if they outnumber the others by more than `allowance`. That changes the
-// others' numbers, so records have to be grouped again.
-fn Groups.drop_empty_groups(edit self, allowance: Size) {
-  if @tallies.size <= 2 * @filled_count + allowance { return }
+// others' numbers, so records have to be grouped again. Returns whether it did.
+fn Groups.drop_empty_groups(edit self, allowance: Size) -> Bool {
+  if @tallies.size <= 2 * @filled_count + allowance { return false }
   groups = replace(edit @keys, Map()).into_list()
   for number, (group, _) in take groups {
     if @tallies[number].count > 0 { @keys.put(group, ()) }
@@ -159,4 +169,5 @@ fn Groups.drop_empty_groups(edit self, allowance: Size) {
 
   @tallies.retain(tally => tally.count > 0)
   @numbers = Column.new()
+  true
 }

@@ -13,16 +13,22 @@ pub type Totals<Record: Owned, Group: Owned + Key, Total: Owned> {
 
   // The slots whose records the groups reflect.
   counted: List<u64> = [],
+  snapshots: List<Snapshot<Total>> = [],
 
   // This is none if the groups need a recount.
   last_read: Progress? = none,
 }
 
 // How much has happened to a crossfilter.
-data Progress { changes: Int, crossings: Int, removals: Int }
+data Progress { changes: Int, crossings: Int, removals: Int, size: Size }
 
 fn Crossfilter.progress(self) -> Progress {
-  Progress { changes: @journal.end(), crossings: @crossings, removals: @records.removals() }
+  Progress {
+    changes: @journal.end(),
+    crossings: @crossings,
+    removals: @records.removals(),
+    size: @size,
+  }
 }
 
 // Makes totals for one dimension's chart. They reflect every filter except that dimension's own.
@@ -65,16 +71,24 @@ pub fn Totals.current<Record: Owned, Group: Owned + Key + Copy, Total: Owned + C
   var changes: [Change]? = none, removed: [Size] = []
   if last_read is some(then) and source.records.removed_since(then.removals) is some(slots) {
     removed = slots
-    if now.crossings - then.crossings > source.records.slot_count()
-        and is_nearer_to_nothing(@counted, counting) {
+    changes = source.journal.since(then.changes)
+    if then.removals != now.removals or then.size != now.size {
+      @snapshots.clear()
+    } else if changes is none {
+      // That's room for the totals of every record, and of each part of any way to divide them.
+      @skip_to_snapshot(counting, 2 * source.size)
+    }
+
+    is_far_behind = now.crossings - then.crossings > source.records.slot_count()
+    if is_far_behind and distances_to(counting, @counted).favors_recount() {
+      changes = none
       @groups.empty()
       @counted.fill(0)
-    } else {
-      changes = source.journal.since(then.changes)
     }
   } else {
     // Either nothing has been counted, or a record that would have to be subtracted is gone.
     @groups.forget_all()
+    @snapshots.clear()
     @counted.fill(0)
   }
 
@@ -94,20 +108,26 @@ pub fn Totals.current<Record: Owned, Group: Owned + Key + Copy, Total: Owned + C
 
   batch.apply(edit @groups, source.records, group_of, add, remove)
   @groups.forget_slots(removed)
-  @groups.drop_empty_groups(@counted.size / 4 + 16)
+  if @groups.drop_empty_groups(@counted.size / 4 + 16) { @snapshots.clear() }
   @last_read = now
   @groups
 }
 
-// Whether a recount would visit fewer records than catching up would.
-simd fn is_nearer_to_nothing(counted: [u64], counting: Counting) -> Bool {
-  var saving = 0
+// How many records it would take to bring totals up to date, from where they are or by a recount.
+data Distances { from_here: Size, from_nothing: Size, counted_now: Size }
+
+simd fn distances_to(counting: Counting, counted: [u64]) -> Distances {
+  var from_here = 0, from_nothing = 0, counted_now = 0
   for word, bits in counted {
-    saving += (bits ^ counting.at(word)).count_ones() - counting.at(word).count_ones()
+    from_here += (bits ^ counting.at(word)).count_ones()
+    from_nothing += counting.at(word).count_ones()
+    counted_now += bits.count_ones()
   }
 
-  saving > 0
+  Distances { from_here, from_nothing, counted_now }
 }
+
+fn Distances.favors_recount(self) -> Bool { @from_nothing < @from_here }
 
 // The slots whose records are about to be added to totals, or removed from them.
 type Batch { entering: List<Size> = [], leaving: List<Size> = [] }

@@ -297,6 +297,27 @@ test "a long run over thousands of items matches a recount" {
   }
 }
 
+// Only a move that's larger than generated ones makes totals keep a snapshot.
+test "going to and fro among a few large filters matches a recount" {
+  set_time_limit(120s)
+  chart = each(0, 4)
+  var rng = random.new(chart)
+  var pair = after_steps([:add_all(List.filled_by(3000, _ => any_levels(edit rng)))])
+  for _ in 0..150 {
+    which = rng.below(2)
+    pair.take_step(match rng.below(20) {
+      0 => :add(any_levels(edit rng))
+      1 => :remove(u16(rng.below(pair.ids.size)))
+      2..=9 => :clear(which)
+      else => :filter(which, :exactly(rng.below(5)))
+    })
+
+    pair.take_step(:read(chart))
+  }
+
+  pair.check_everything()
+}
+
 test "a crossfilter that's copied with its totals goes its own way" (
   shared_steps: List<Step>,
   steps: List<Step>,

@@ -92,3 +92,19 @@ test "totals that are read after each turnover never recount, though slots are r
     expect visits(edit selected, numbers) == ([number], [number - 100])
   }
 }
+
+test "a large move that's undone or repeated visits nothing, until a record arrives" {
+  var numbers = numbers_below(3000), selected = Count.of_selected(0)
+  parity = numbers.dimension(is_even)
+  _ = visits(edit selected, numbers)
+  numbers.filter(parity, :exactly(true))
+  expect visits(edit selected, numbers).1.size == 1500
+  numbers.filter(parity, :all)
+  expect visits(edit selected, numbers) == ([], [])
+  numbers.filter(parity, :exactly(true))
+  expect visits(edit selected, numbers) == ([], [])
+
+  numbers.add(1)
+  numbers.filter(parity, :all)
+  expect visits(edit selected, numbers).0.size == 1501
+}
