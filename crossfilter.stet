@@ -12,6 +12,7 @@ import ./src/filters
 import ./src/journals { Change, Journal }
 import ./src/masks { Counting, Masks }
 import ./src/orders { BlockSize, Direction, Order, Span }
+import ./src/rankings { Ranking }
 import ./src/records { Records, slot_of }
 
 // A scan fetches each record this many slots before it's needed.
@@ -39,6 +40,9 @@ pub type Crossfilter<Record: Owned> {
   // How often a record has arrived, left or crossed a boundary.
   crossings: Int = 0,
 
+  // The latest arrivals, in order, which aren't in the axes yet.
+  unsorted: List<Size> = [],
+
   // How many of the removals have been swept out of the axes.
   swept: Int = 0,
 
@@ -64,6 +68,7 @@ pub fn Crossfilter.dimension<Record: Owned, K: Owned + Ordered + Copy>(
   edit self,
   take key: fn(Record) -> K,
 ) -> Dimension<Record, K> {
+  @sort_arrivals()
   var axis = Axis<Record>.new(key, @block_size)
   axis.insert(@records, @in_order_of_arrival(@masks.present_slots()))
 
@@ -124,6 +129,7 @@ pub fn Crossfilter.filter<Record: Owned, K: Owned + Ordered + Copy>(
   index = @index_of(dimension)
   is_cleared = filter is :all
   if is_cleared and not @masks.is_filtered(index) { return }
+  @sort_arrivals()
   spans = @axes[index].set_filter(@records, dimension.key, filter)
   count = @axes[index].order.count_in(spans)
   @crossings += count
@@ -187,7 +193,7 @@ pub fn Crossfilter.lowest<Record: Owned, K: Owned + Ordered + Copy>(
 ) -> List<Row<Record>> {
   from self
 
-  @first_rows(@index_of(dimension), :ascending, count)
+  @first_rows(dimension, :ascending, count)
 }
 
 // Like `lowest`, but in the opposite order.
@@ -198,36 +204,59 @@ pub fn Crossfilter.highest<Record: Owned, K: Owned + Ordered + Copy>(
 ) -> List<Row<Record>> {
   from self
 
-  @first_rows(@index_of(dimension), :descending, count)
+  @first_rows(dimension, :descending, count)
 }
 
-fn Crossfilter.first_rows(
+fn Crossfilter.first_rows<Record: Owned, K: Owned + Ordered + Copy>(
   self,
-  axis: Size,
+  dimension: Dimension<Record, K>,
   direction: Direction,
   count: Size,
 ) -> List<Row<Record>> {
+  from self
+
+  axis = @axes[@index_of(dimension)]
   wanted = min(count, @selected_count)
+  if wanted == 0 { return [] }
 
   // If few records are selected, a walk along the order could pass nearly all the others. So it
-  // gives up once it has cost about as much as finding the selected ones and sorting them.
-  patience = @masks.word_count() / 4 + 32 * @selected_count
-  slots = @axes[axis].first_slots(
-    @records,
-    direction,
-    wanted,
-    patience,
-    slot => @masks.is_selected(slot),
-  ) else @sorted_selection(axis, direction)
+  // gives up once it has cost about as much as finding the selected ones and ranking them.
+  patience = @masks.word_count() / 4 + 16 * @selected_count
+  walked = axis.first_slots(@records, direction, wanted, patience, slot => @masks.is_selected(slot))
+  slots = if walked is some(found) {
+    if @unsorted.is_empty() { found } else { @rank(dimension, direction, wanted, found, @unsorted) }
+  } else {
+    @rank(dimension, direction, wanted, [], @in_order_of_arrival(@masks.selected_slots()))
+  }
 
-  slots.first_items(wanted).map(slot => @row_at(slot))
+  slots.map(slot => @row_at(slot))
 }
 
-fn Crossfilter.sorted_selection(self, axis: Size, direction: Direction) -> List<Size> {
-  selected = @in_order_of_arrival(@masks.selected_slots())
-  var sorted = @axes[axis].sorted(@records, selected)
-  if direction is :descending { sorted.reverse() }
-  sorted
+// Returns the best few among some slots that are already ranked, and the selected ones of those
+// that arrived later. A tie goes to the earlier arrival if the direction is ascending.
+fn Crossfilter.rank<Record: Owned, K: Owned + Ordered + Copy>(
+  self,
+  dimension: Dimension<Record, K>,
+  direction: Direction,
+  count: Size,
+  ranked: [Size],
+  later: [Size],
+) -> List<Size> {
+  var ranking = Ranking<K>.new(direction, count)
+  if direction is :ascending {
+    for slot in ranked { ranking.offer(dimension.key(@records.at(slot)), slot) }
+  }
+
+  for step in 0..later.size {
+    slot = later[if direction is :ascending { step } else { later.size - 1 - step }]
+    if @masks.is_selected(slot) { ranking.offer(dimension.key(@records.at(slot)), slot) }
+  }
+
+  if direction is :descending {
+    for slot in ranked { ranking.offer(dimension.key(@records.at(slot)), slot) }
+  }
+
+  ranking.slots()
 }
 
 fn Crossfilter.in_order_of_arrival(self, take slots: List<Size>) -> List<Size> {
@@ -263,12 +292,6 @@ fn Crossfilter.make_room(edit self, count: Size) {
 // Makes stored records count, in their order of arrival.
 fn Crossfilter.admit(edit self, slots: [Size]) {
   @masks.grow_to(words_for(@records.slot_count()))
-  if slots.size < least_shared {
-    for edit axis in @axes { axis.insert(@records, slots) }
-  } else {
-    @axes.parallel_each((_, edit axis) => axis.insert(@records, slots))
-  }
-
   for index, axis in @axes {
     if not @masks.is_filtered(index) { continue }
     for slot in slots {
@@ -278,6 +301,21 @@ fn Crossfilter.admit(edit self, slots: [Size]) {
 
   @size += slots.size
   @arrive_or_leave(slots)
+
+  // Many cost much less to insert together, but `lowest` and `highest` look at each that's waiting.
+  @unsorted.extend(slots)
+  if @unsorted.size > @size / 256 { @sort_arrivals() }
+}
+
+fn Crossfilter.sort_arrivals(edit self) {
+  if @unsorted.is_empty() { return }
+  if @unsorted.size < least_shared {
+    for edit axis in @axes { axis.insert(@records, @unsorted) }
+    @unsorted.clear()
+  } else {
+    slots = @unsorted.take()
+    @axes.parallel_each((_, edit axis) => axis.insert(@records, slots))
+  }
 }
 
 // Stops records from counting.
@@ -299,6 +337,7 @@ fn Crossfilter.sweep(edit self) {
   low = slots.min() else return
   high = slots.max() else return
   @axes.parallel_each((_, edit axis) => axis.retain(low, high, slot => @masks.is_present(slot)))
+  @unsorted.retain(slot => @masks.is_present(slot))
   @swept = @records.removals()
 }
 

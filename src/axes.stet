@@ -3,8 +3,9 @@
 // An Axis doesn't name its key's type, which is how dimensions of different types share one list.
 // Each job that needs a key is a stored function, made by generic code that does know the type.
 
-import ./filters { Cut, Filter, is_nan }
+import ./filters { Cut, Filter }
 import ./orders { BlockSize, Direction, Order, Position, Span, lane_count, spans_between }
+import ./rankings { is_no_later }
 import ./records { Records }
 import ./sorts { Runs, sorted_runs }
 
@@ -137,16 +138,11 @@ fn positions_of_runs<Record: Owned, K: Owned + Ordered>(
       keys,
       edit chunk,
       slot => records.prefetch(slot),
-      (slot, new_key) => { stays_before(key(records.at(slot)), new_key) },
+      (slot, new_key) => { is_no_later(key(records.at(slot)), new_key) },
     )
   })
 
   positions
-}
-
-// Whether a record that's in the order comes before one that arrives now.
-inline fn stays_before<K: Ordered>(key: K, new_key: K) -> Bool {
-  is_nan(new_key) | ((key <= new_key) & (not is_nan(key)))
 }
 
 // Returns where a new slot belongs.
@@ -157,7 +153,7 @@ fn position_of<Record: Owned, K: Owned + Ordered>(
   slot: Size,
 ) -> Position {
   new_key = key(records.at(slot))
-  order.partition_point(other => stays_before(key(records.at(other)), new_key))
+  order.partition_point(other => is_no_later(key(records.at(other)), new_key))
 }
 
 fn key_passes<Record: Owned, K: Owned + Ordered>(

@@ -46,6 +46,20 @@ test "a few selected records are listed in order, however far they are from eith
   expect numbers.highest(tens, 9).map(row => row.record + 0) == [2020, 2010, 2011, 2001, 2002]
 }
 
+test "the latest arrivals are listed and filtered with the rest" {
+  var numbers = Crossfilter<Int>.new()
+  tens = numbers.dimension(tens_of)
+  numbers.add_all(List.filled_by(2000, number => number))
+  ids = numbers.add_all([1990, 3, -10, 1991, 5000])
+  numbers.remove(ids[4])
+  expect numbers.highest(tens, 3).map(row => row.record + 0) == [1991, 1990, 1999]
+  expect numbers.lowest(tens, 12).map(row => row.record + 0)[9..] == [8, 9, 3]
+  expect numbers.lowest(tens, 1)[0].id == ids[2]
+
+  numbers.filter(tens, :at_least(199))
+  expect numbers.selected_count == 12
+}
+
 fn has_bit(number: Int, bit: Int) -> Bool { ((number >> (bit % 8)) & 1) == 1 }
 
 test "there can be more dimensions than a word has bits" {
