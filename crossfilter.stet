@@ -13,10 +13,10 @@ import ./src/journals { Change, Journal }
 import ./src/masks { Counting, Masks }
 import ./src/orders { BlockSize, Direction, Order, Span }
 import ./src/rankings { Ranking }
-import ./src/records { Records, slot_of }
+import ./src/records { Records, slot_of, step_to_fetch, stretch }
 
-// A scan fetches each record this many slots before it's needed.
-const scan_lookahead = 48
+// Each record of a batch is fetched this many records before it's stored.
+const lookahead = 48
 
 // A batch that's smaller than this isn't worth sharing among threads.
 const least_shared = 64
@@ -92,7 +92,15 @@ pub fn Crossfilter.add_all(edit self, take batch: List<Record>) -> ignorable Lis
   @make_room(batch.size)
   var ids = List<Id>()
   ids.reserve_exact(batch.size)
-  for record in take batch { ids.push(@records.add(record)) }
+
+  // This is what `for record in take batch` would do, apart from the fetching.
+  var rest = take batch
+  rest.reverse()
+  while rest.pop() is some(record) {
+    rest.prefetch(rest.size - lookahead)
+    ids.push(@records.add(record))
+  }
+
   @admit(ids.map(slot_of))
   ids
 }
@@ -110,7 +118,7 @@ pub fn Crossfilter.remove_where(edit self, matches: fn(Record) -> Bool) -> ignor
   var slots = List<Size>()
   for word in 0..@masks.word_count() {
     each_slot(word, @masks.present(word), slot => {
-      @records.prefetch(slot + scan_lookahead)
+      @records.prefetch(step_to_fetch(slot))
       if matches(@records.at(slot)) { slots.push(slot) }
     })
   }

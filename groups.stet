@@ -2,10 +2,6 @@
 
 part of crossfilter
 
-// Records that cross a boundary together may be scattered in memory, so each is fetched this many
-// records before it's needed.
-const lookahead = 24
-
 // The totals of the groups that have any records.
 pub type Groups<Group: Owned + Key, Total: Owned> {
   zero: Total,
@@ -101,7 +97,7 @@ inline fn Groups.each_tally<Group: Owned + Key + Copy, Total: Owned + Copy, Reco
   change: fn(edit Tally<Total>, Total, Record) -> Int,
 ) {
   first = slots.first() else return
-  for slot in slots.first_items(lookahead) { records.prefetch(slot) }
+  for slot in slots.first_items(stretch) { records.prefetch(slot) }
 
   // One record is grouped again, to notice a caller who has passed another function.
   known = @numbers.at(first)
@@ -111,16 +107,16 @@ inline fn Groups.each_tally<Group: Owned + Key + Copy, Total: Owned + Copy, Reco
 
   var filled = @filled_count
   for at, slot in slots {
-    if at + lookahead < slots.size {
-      records.prefetch(slots[at + lookahead])
-      @numbers.prefetch(slots[at + lookahead])
+    if slots.get(step_to_fetch(at)) is some(later) {
+      records.prefetch(later)
+      @numbers.prefetch(later)
     }
 
     record = records.at(slot)
     var number = @numbers.at(slot) - 1
     if number < 0 {
-      number = @keys.position_or_insert(group_of(record), ())
-      if number == @tallies.size { @tallies.push(Tally { count: 0, total: @zero }) }
+      group = group_of(record)
+      number = @keys.position(group) else @add_group(group)
       @numbers.set(slot, number + 1)
     }
 
@@ -128,6 +124,16 @@ inline fn Groups.each_tally<Group: Owned + Key + Copy, Total: Owned + Copy, Reco
   }
 
   @filled_count = filled
+}
+
+// Returns the new group's number.
+fn Groups.add_group<Group: Owned + Key + Copy, Total: Owned + Copy>(
+  edit self,
+  group: Group,
+) -> Size {
+  @keys.put(group, ())
+  @tallies.push(Tally { count: 0, total: @zero })
+  @tallies.size - 1
 }
 
 // Empties every group, and still remembers which one each record belongs to.

@@ -3,7 +3,7 @@
 part of crossfilter
 
 // Records are added to totals and removed from them in batches of about this many.
-const batch_size = 1024
+const batch_size = 8192
 
 // Keeps a total for each group of records. Use it only with one crossfilter, and always pass
 // `current` the same functions.

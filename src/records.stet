@@ -124,6 +124,16 @@ pub inline fn Records.at(self, slot: Size) -> read Record {
 // Starts loading a slot into the cache.
 pub fn Records.prefetch(self, slot: Size) { @slots.prefetch(slot) }
 
+// A loop over many records fetches the next stretch of this many while it works on one.
+pub const stretch = 256
+
+// Returns which step's record to fetch at this step of such a loop. It goes through four parts of
+// the next stretch in turn, since memory is about a fifth faster at several places than at one.
+pub inline fn step_to_fetch(step: Size) -> Size {
+  offset = step % stretch
+  step - offset + stretch + offset % 4 * (stretch / 4) + offset / 4
+}
+
 pub fn Records.id_at(self, slot: Size) -> Id { Id { slot, serial: @serial_at(slot) } }
 
 pub fn Records.serial_at(self, slot: Size) -> Int { slot + @leads.at(slot) }

@@ -32,3 +32,9 @@ test "a record that is itself none is still found" {
   id = records.add(none)
   expect records.get(id) is some(none) and records.at(id.slot) is none
 }
+
+test "a loop fetches each record of the next stretch once" {
+  fetched = List.filled_by(2 * stretch, step => step_to_fetch(step))
+  expect fetched[..stretch].sorted() == List.filled_by(stretch, step => Size(stretch + step))
+  expect fetched[stretch..] == fetched[..stretch].map(step => Size(stretch + step))
+}
