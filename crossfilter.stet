@@ -311,18 +311,29 @@ fn Crossfilter.admit(edit self, slots: [Size]) {
   @arrive_or_leave(slots)
 
   // Many cost much less to insert together, but `lowest` and `highest` look at each that's waiting.
-  @unsorted.extend(slots)
-  if @unsorted.size > @size / 256 { @sort_arrivals() }
+  if @unsorted.is_empty() and slots.size > @size / 256 {
+    insert_in_all(edit @axes, @records, slots)
+  } else {
+    @unsorted.extend(slots)
+    if @unsorted.size > @size / 256 { @sort_arrivals() }
+  }
 }
 
 fn Crossfilter.sort_arrivals(edit self) {
   if @unsorted.is_empty() { return }
-  if @unsorted.size < least_shared {
-    for edit axis in @axes { axis.insert(@records, @unsorted) }
-    @unsorted.clear()
+  insert_in_all(edit @axes, @records, @unsorted)
+  @unsorted = []
+}
+
+fn insert_in_all<Record: Owned>(
+  edit axes: [Axis<Record>],
+  records: Records<Record>,
+  slots: [Size],
+) {
+  if slots.size < least_shared {
+    for edit axis in axes { axis.insert(records, slots) }
   } else {
-    slots = @unsorted.take()
-    @axes.parallel_each((_, edit axis) => axis.insert(@records, slots))
+    axes.parallel_each((_, edit axis) => axis.insert(records, slots))
   }
 }
 

@@ -105,7 +105,16 @@ pub fn Axis.insert(edit self, records: Records<Record>, slots: [Size]) {
     @order.insert(@locate(records, @order, slot), slot)
   } else {
     runs = @sort(records, slots)
-    @order.insert_runs(runs.slots, runs.ends, @locate_runs(records, @order, runs))
+    var positions = @locate_runs(records, @order, runs), ends = take runs.ends
+
+    // The rest all go at the end, so they're inserted as one run.
+    if positions.size < ends.size {
+      ends.truncate(positions.size)
+      ends.push(slots.size)
+      positions.push(@order.end())
+    }
+
+    @order.insert_runs(runs.slots, ends, positions)
   }
 }
 
@@ -122,14 +131,23 @@ fn runs_of<Record: Owned, K: Owned + Ordered + Copy>(
   sorted_runs(slots, slot => records.prefetch(slot), slot => key(records.at(slot)))
 }
 
-// Returns where each run of new slots belongs. That takes one search, however long the run is.
+// Returns where each run of new slots belongs, apart from those that come after the whole order.
+// That takes one search, however long the run is.
 fn positions_of_runs<Record: Owned, K: Owned + Ordered>(
   key: fn(Record) -> K,
   records: Records<Record>,
   order: Order,
   runs: Runs,
 ) -> List<Position> {
-  var positions = List.filled(runs.ends.size, Position { block: 0, offset: 0 })
+  last = order.last() else return []
+  last_key = key(records.at(last))
+  count = runs.ends.partition_point(
+    end => not is_no_later(last_key, key(records.at(runs.slots[end - 1])))
+  )
+
+  var positions = List<Position>()
+  positions.reserve_exact(count + 1)
+  positions.grow_to(count, order.end())
   positions.parallel_chunks(lane_count, (first, edit chunk) => {
     ends = runs.ends[first..first + chunk.size]
     for end in ends { records.prefetch(runs.slots[end - 1]) }

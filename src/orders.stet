@@ -53,11 +53,15 @@ pub fn Order.list(self) -> List<Size> {
   @blocks.flat_map(block => block.list())
 }
 
+pub fn Order.end(self) -> Position { Position { block: @blocks.size, offset: 0 } }
+
+pub fn Order.last(self) -> Size? { @blocks.last()?.last }
+
 // Returns the position of the first slot that fails the test, by binary search. All the slots that
 // pass must come before the rest.
 pub fn Order.partition_point(self, is_early: fn(Size) -> Bool) -> Position {
   block = @blocks.partition_point(each => is_early(each.last))
-  if block == @blocks.size { return Position { block, offset: 0 } }
+  if block == @blocks.size { return @end() }
 
   slots = @blocks[block].slots
   var low = 0, high = slots.size - 1
@@ -70,7 +74,7 @@ pub fn Order.partition_point(self, is_early: fn(Size) -> Bool) -> Position {
 }
 
 // How many searches `partition_points` makes side by side.
-pub const lane_count = 64
+pub const lane_count = 256
 
 // Finds the partition point for each of a few ascending keys. The searches take turns, and each
 // says which slot it'll look at next by calling `fetch`, so that they wait for memory together.
@@ -83,7 +87,7 @@ pub inline fn Order.partition_points<K>(
 ) {
   require keys.size == positions.size, keys.size <= lane_count
 
-  positions.fill(Position { block: @blocks.size, offset: 0 })
+  positions.fill(@end())
   final = @blocks.last() else return
   count = keys.partition_point(key => not is_early(final.last, key))
   if count == 0 { return }

@@ -9,7 +9,7 @@ import ./filters { is_nan }
 
 // A batch that's smaller than this isn't worth sampling.
 const least_sampled = 128
-const most_splitters = 2047
+const most_splitters = 1023
 
 // Each thread takes this many slots at a time.
 const chunk_size = 512
