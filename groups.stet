@@ -15,6 +15,10 @@ pub type Groups<Group: Owned + Key, Total: Owned> {
   // For each slot, one more than the number of its record's group, or 0 if that isn't known. So a
   // record that crosses again and again is only grouped once.
   numbers: Column = Column.new(),
+
+  // The groups' numbers, in a guess at their order, and the slot that was last put in each group.
+  listing: List<Size> = [],
+  examples: List<Size> = [],
 }
 
 type Tally<Total: Owned> { count: Size, total: Total }
@@ -43,7 +47,8 @@ pub fn Groups.sorted<Group: Owned + Key + Ordered + Copy, Total: Owned + Copy>(
 ) -> List<GroupTotal<Group, Total>> {
   var list = List<GroupTotal<Group, Total>>()
   list.reserve_exact(@filled_count)
-  for number, tally in @tallies {
+  for number in @listing {
+    tally = @tallies[number]
     if tally.count == 0 { continue }
     list.push(GroupTotal { group: @keys.key_at(number), count: tally.count, total: tally.total })
   }
@@ -118,6 +123,7 @@ inline fn Groups.each_tally<Group: Owned + Key + Copy, Total: Owned + Copy, Reco
       group = group_of(record)
       number = @keys.position(group) else @add_group(group)
       @numbers.set(slot, number + 1)
+      @examples[number] = slot
     }
 
     filled += change(edit @tallies[number], @zero, record)
@@ -133,7 +139,22 @@ fn Groups.add_group<Group: Owned + Key + Copy, Total: Owned + Copy>(
 ) -> Size {
   @keys.put(group, ())
   @tallies.push(Tally { count: 0, total: @zero })
+  @listing.push(@tallies.size - 1)
+  @examples.push(0)
   @tallies.size - 1
+}
+
+// A chart's groups are usually in the order of its dimension's keys, so listing them that way
+// leaves `sorted` with next to nothing to do. They can't be sorted here, as they needn't have an
+// order.
+fn Groups.guess_order(edit self, sort: fn([Size]) -> List<Size>) {
+  var slots = List<Size>(), others = List<Size>()
+  for number in @listing {
+    slot = @examples[number]
+    if @numbers.at(slot) == number + 1 { slots.push(slot) } else { others.push(number) }
+  }
+
+  @listing = sort(slots).map(slot => Size(@numbers.at(slot) - 1)) + others
 }
 
 // Empties every group, and still remembers which one each record belongs to.
@@ -156,7 +177,13 @@ fn Groups.forget_all(edit self) {
   @keys.clear()
   @tallies.clear()
   @filled_count = 0
+  @renumber()
+}
+
+fn Groups.renumber(edit self) {
   @numbers = Column.new()
+  @listing = List.filled_by(@tallies.size, number => Size(number))
+  @examples = List.filled(@tallies.size, Size(0))
 }
 
 // Other records may take these slots.
@@ -174,6 +201,6 @@ fn Groups.drop_empty_groups(edit self, allowance: Size) -> Bool {
   }
 
   @tallies.retain(tally => tally.count > 0)
-  @numbers = Column.new()
+  @renumber()
   true
 }

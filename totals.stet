@@ -15,9 +15,14 @@ pub type Totals<Record: Owned, Group: Owned + Key, Total: Owned> {
   counted: List<u64> = [],
   snapshots: List<Snapshot<Total>> = [],
 
+  // When the groups' order was last guessed, and how many groups there were.
+  guessed: Guess = Guess { crossings: 0, group_count: 0 },
+
   // This is none if the groups need a recount.
   last_read: Progress? = none,
 }
+
+data Guess { crossings: Int, group_count: Size }
 
 // How much has happened to a crossfilter.
 data Progress { changes: Int, crossings: Int, removals: Int, size: Size }
@@ -109,8 +114,19 @@ pub fn Totals.current<Record: Owned, Group: Owned + Key + Copy, Total: Owned + C
   batch.apply(edit @groups, source.records, group_of, add, remove)
   @groups.forget_slots(removed)
   if @groups.drop_empty_groups(@counted.size / 4 + 16) { @snapshots.clear() }
+  @guess_order(source)
   @last_read = now
   @groups
+}
+
+// This waits until enough has happened that its cost won't be noticed.
+fn Totals.guess_order(edit self, source: Crossfilter<Record>) {
+  group_count = @groups.tallies.size
+  if group_count == @guessed.group_count or group_count < 16 { return }
+  if source.crossings - @guessed.crossings < 64 * group_count { return }
+  axis = source.axes.get(@ignored else return) else return
+  @groups.guess_order(slots => axis.sorted(source.records, slots))
+  @guessed = Guess { crossings: source.crossings, group_count }
 }
 
 // How many records it would take to bring totals up to date, from where they are or by a recount.

@@ -99,3 +99,16 @@ test "a group that empties starts again from the starting value, even if its sum
 
   expect totals[1..] == [0.0, 1.0]
 }
+
+test "groups are listed in their own order, whether or not it's that of their dimension" {
+  var numbers = Crossfilter<Int>.new()
+  var counts = Totals<Int, Int, ()>.of(numbers.dimension(itself), ())
+  factor = each(1, -1, 7)
+  for round in 1..=3 {
+    numbers.add_all(List.filled_by(4000, at => at * 13 % (20 * round)))
+    numbers.remove_where(number => number == round)
+    groups = counts.current(numbers, n => n * factor % 61, (edit _, _) => {}, (edit _, _) => {})
+    expected = List.filled_by(20 * round, n => n).filter(n => n != round).map(n => n * factor % 61)
+    expect groups.sorted().map(row => row.group) == expected.sorted()
+  }
+}
