@@ -15,9 +15,6 @@ import ./src/orders { BlockSize, Direction, Order, Span }
 import ./src/rankings { Ranking }
 import ./src/records { Records, slot_of, step_to_fetch, stretch }
 
-// Each record of a batch is fetched this many records before it's stored.
-const lookahead = 48
-
 // A batch that's smaller than this isn't worth sharing among threads.
 const least_shared = 64
 
@@ -90,17 +87,7 @@ pub fn Crossfilter.add(edit self, take record: Record) -> ignorable Id {
 // as fast as adding each.
 pub fn Crossfilter.add_all(edit self, take batch: List<Record>) -> ignorable List<Id> {
   @make_room(batch.size)
-  var ids = List<Id>()
-  ids.reserve_exact(batch.size)
-
-  // This is what `for record in take batch` would do, apart from the fetching.
-  var rest = take batch
-  rest.reverse()
-  while rest.pop() is some(record) {
-    rest.prefetch(rest.size - lookahead)
-    ids.push(@records.add(record))
-  }
-
+  ids = @records.add_all(batch)
   @admit(ids.map(slot_of))
   ids
 }

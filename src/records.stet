@@ -3,6 +3,9 @@
 import ./bits { has_slot, set_slot, word_of, words_for }
 import ./columns { Column }
 
+// Each record of a batch is fetched this many records before it's stored.
+const lookahead = 32
+
 // Refers to one record. Nothing ties it to one crossfilter, so use it only with the one that it
 // came from.
 pub type Id { slot: Size, serial: Int }
@@ -29,6 +32,9 @@ pub type Records<Record: Owned> {
 }
   tested claim @slots.size <= @arrivals
   tested claim every slot in 0..@slots.size { @serial_at(slot) < @arrivals }
+  tested claim every slot: Size {
+    slot < @slots.size or (@leads.at(slot) == 0 and not @is_marked_removed(slot))
+  }
   tested claim every slot in @vacant { slot < @slots.size and @slots[slot] is none }
   tested claim every i in 0..@vacant.size {
     every j in 0..i { @vacant[i] != @vacant[j] }
@@ -66,6 +72,42 @@ pub inline fn Records.add(edit self, take record: Record) -> Id {
   if word_of(slot) < @is_removed.size { set_slot(edit @is_removed, slot, false) }
   @leads.set(slot, serial - slot)
   Id { slot, serial }
+}
+
+// Adds records as `add` would, and returns their ids in the same order.
+pub fn Records.add_all(edit self, take batch: List<Record>) -> List<Id> {
+  var first = take batch, rest = List<Record>(), ids = List<Id>()
+  ids.reserve_exact(first.size)
+  if @vacant.is_empty() {
+    swap(edit first, edit rest)
+  } else if @vacant.size < first.size {
+    rest = first.split_off(@vacant.size)
+  }
+
+  for record in take first { ids.push(@add(record)) }
+  (start, lead) = (@slots.size, @arrivals - @slots.size)
+  @append(rest)
+  for slot in start..@slots.size { ids.push(Id { slot, serial: slot + lead }) }
+  ids
+}
+
+// Puts records in new slots. It moves them from the back, since a loop from the front would begin
+// by reversing them all.
+fn Records.append(edit self, take batch: List<Record>) {
+  var rest = take batch
+  (start, end, lead) = (@slots.size, @slots.size + rest.size, @arrivals - @slots.size)
+  @arrivals += rest.size
+  @slots.reserve(rest.size)
+  for _ in start..end { @slots.push(none) }
+  while rest.pop() is some(record) {
+    rest.prefetch(rest.size - lookahead)
+    @slots.prefetch(start + rest.size - lookahead)
+    @slots[start + rest.size] = some(record)
+  }
+
+  if lead > 0 {
+    for slot in start..end { @leads.set(slot, lead) }
+  }
 }
 
 // Makes a record's id find nothing. The record can still be read by its slot.
@@ -113,8 +155,11 @@ pub fn Records.get(self, id: Id) -> read Record? {
 
 // Whether a slot has a record that hasn't been removed.
 fn Records.is_current(self, slot: Size) -> Bool {
-  @slots.get(slot) is some(some(_))
-    and not (word_of(slot) < @is_removed.size and has_slot(@is_removed, slot))
+  @slots.get(slot) is some(some(_)) and not @is_marked_removed(slot)
+}
+
+fn Records.is_marked_removed(self, slot: Size) -> Bool {
+  word_of(slot) < @is_removed.size and has_slot(@is_removed, slot)
 }
 
 pub inline fn Records.at(self, slot: Size) -> read Record {

@@ -38,3 +38,18 @@ test "a loop fetches each record of the next stretch once" {
   expect fetched[..stretch].sorted() == List.filled_by(stretch, step => Size(stretch + step))
   expect fetched[stretch..] == fetched[..stretch].map(step => Size(stretch + step))
 }
+
+test "a batch gets the ids that its records would get one by one" {
+  var records = Records<Int>.new()
+  for number in 0..4 { _ = records.add(number) }
+  for slot in 0..each(0, 1, 3) { records.remove(slot) }
+  records.release_all_but(0)
+
+  var singly = copy records
+  for _ in 0..2 {
+    batch = List.filled_by(each(0, 1, 5), at => 10 + at)
+    ids = records.add_all(batch)
+    expect ids == batch.map(number => singly.add(number))
+    expect ids.map(id => (records.get(id) else 0) + 0) == batch
+  }
+}
