@@ -1,4 +1,4 @@
-// This file is only here for its proofs. It has no "pub module" line, so the package's users can't
+// This file is only here for its claims. It has no "pub module" line, so the package's users can't
 // import it.
 
 import ./src/masks { Masks }
@@ -30,7 +30,7 @@ pub fn cross_in_both_orders(
   a_first.counting(ignored).at(word) == b_first.counting(ignored).at(word)
 }
 
-pub type Step = add(Text) | remove(Size) | release(Size)
+pub type Step = add(Text) | add_all(List<Text>) | remove(Size) | release(Size)
 
 // A removed record's id finds nothing, whatever arrives or leaves later.
 pub fn remove_then_change(edit records: Records<Text>, id: Id, steps: [Step]) {
@@ -43,8 +43,9 @@ pub fn remove_then_change(edit records: Records<Text>, id: Id, steps: [Step]) {
 
     match step {
       :add(record) => _ = records.add(record)
+      :add_all(batch) => _ = records.add_all(batch)
       :remove(slot) => records.remove(slot)
-      :release(slot) => records.release(slot)
+      :release(kept) => records.release_all_but(kept)
     }
   }
 }

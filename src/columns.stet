@@ -27,7 +27,7 @@ pub inline fn Column.prefetch(self, slot: Size) {
 }
 
 pub inline fn Column.set(edit self, slot: Size, number: Size) {
-  tested claim every other: Size {
+  claim every other: Size {
     @at(other) == if other == slot { number } else { (old self).at(other) }
   }
 

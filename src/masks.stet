@@ -85,6 +85,21 @@ pub inline fn Masks.prepare(edit self, dimension: Size, slot: Size, has_failed: 
 // Takes some of a word's slots across one filter's boundary. Returns false if that affects no
 // totals.
 pub inline fn Masks.cross(edit self, dimension: Size, word: Size, bits: u64) -> Bool {
+  // Totals hear of the word if any of its records begins or ceases to count for them.
+  tested claim result or @counting(none).at(word) == (old self).counting(none).at(word)
+  tested claim result or every ignored in 0..@planes.size {
+    @counting(ignored).at(word) == (old self).counting(ignored).at(word)
+  }
+
+  // A filter never affects the totals of its own dimension, or any other record.
+  tested claim @counting(dimension).at(word) == (old self).counting(dimension).at(word)
+  tested claim every ignored in 0..@planes.size {
+    every other in 0..@word_count() {
+      changed = @counting(ignored).at(other) ^ (old self).counting(ignored).at(other)
+      (changed & if other == word { ~bits } else { ~u64(0) }) == 0
+    }
+  }
+
   plane_at(edit @planes, dimension)[word] ^= bits
   @summary.update(@absent, @planes, word)
 }

@@ -48,7 +48,7 @@ fn Block.of(slots: [Size]) -> Block {
 fn Block.list(self) -> List<Size> { List.filled_by(@slots.size, offset => @slots.at(offset)) }
 
 pub fn Order.list(self) -> List<Size> {
-  tested claim result == @slots()
+  claim result == @slots()
 
   @blocks.flat_map(block => block.list())
 }

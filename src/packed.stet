@@ -8,7 +8,7 @@ const padding = 8
 
 // Each number is stored as its distance from `base`.
 pub type Packed { bytes: List<u8>, width: Width, base: Size, pub readonly size: Size }
-  tested claim @bytes.size == @size * @width + padding
+  claim @bytes.size == @size * @width + padding
 
 pub fn Packed.new() -> Packed { Packed.of([]) }
 

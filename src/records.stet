@@ -30,13 +30,13 @@ pub type Records<Record: Owned> {
   removed: List<Size> = [],
   released_count: Int = 0,
 }
-  tested claim @slots.size <= @arrivals
-  tested claim every slot in 0..@slots.size { @serial_at(slot) < @arrivals }
-  tested claim every slot: Size {
+  claim @slots.size <= @arrivals
+  claim every slot in 0..@slots.size { @serial_at(slot) < @arrivals }
+  claim every slot: Size {
     slot < @slots.size or (@leads.at(slot) == 0 and not @is_marked_removed(slot))
   }
-  tested claim every slot in @vacant { slot < @slots.size and @slots[slot] is none }
-  tested claim every i in 0..@vacant.size {
+  claim every slot in @vacant { slot < @slots.size and @slots[slot] is none }
+  claim every i in 0..@vacant.size {
     every j in 0..i { @vacant[i] != @vacant[j] }
   }
 
@@ -58,10 +58,10 @@ pub fn Records.removed_since(self, count: Int) -> [Size]? {
 }
 
 pub inline fn Records.add(edit self, take record: Record) -> Id {
-  tested claim identical(@get(result), some(old record))
-  tested claim (old self).get(result) is none and not (old self).has_expired(result)
-  tested claim every id: Id { id == result or identical(@get(id), (old self).get(id)) }
-  tested claim every id: Id {
+  claim identical(@get(result), some(old record))
+  claim (old self).get(result) is none and not (old self).has_expired(result)
+  claim every id: Id { id == result or identical(@get(id), (old self).get(id)) }
+  claim every id: Id {
     if (old self).has_expired(id) { @has_expired(id) }
   }
 
@@ -76,6 +76,14 @@ pub inline fn Records.add(edit self, take record: Record) -> Id {
 
 // Adds records as `add` would, and returns their ids in the same order.
 pub fn Records.add_all(edit self, take batch: List<Record>) -> List<Id> {
+  claim every id: Id {
+    (old self).get(id) is none or identical(@get(id), (old self).get(id))
+  }
+
+  claim every id: Id {
+    if (old self).has_expired(id) { @has_expired(id) }
+  }
+
   var first = take batch, rest = List<Record>(), ids = List<Id>()
   ids.reserve_exact(first.size)
   if @vacant.is_empty() {
@@ -94,29 +102,50 @@ pub fn Records.add_all(edit self, take batch: List<Record>) -> List<Id> {
 // Puts records in new slots. It moves them from the back, since a loop from the front would begin
 // by reversing them all.
 fn Records.append(edit self, take batch: List<Record>) {
+  claim every id: Id {
+    (old self).get(id) is none or identical(@get(id), (old self).get(id))
+  }
+
+  claim every id: Id {
+    if (old self).has_expired(id) { @has_expired(id) }
+  }
+
   var rest = take batch
   (start, end, lead) = (@slots.size, @slots.size + rest.size, @arrivals - @slots.size)
   @arrivals += rest.size
   @slots.reserve(rest.size)
-  for _ in start..end { @slots.push(none) }
+  for _ in start..end {
+    invariant @slots.size >= start and identical(@slots[..start], old @slots)
+
+    @slots.push(none)
+  }
+
   while rest.pop() is some(record) {
+    invariant @slots.size == end and identical(@slots[..start], old @slots)
+
     rest.prefetch(rest.size - lookahead)
     @slots.prefetch(start + rest.size - lookahead)
     @slots[start + rest.size] = some(record)
   }
 
   if lead > 0 {
-    for slot in start..end { @leads.set(slot, lead) }
+    for slot in start..end {
+      invariant every other: Size {
+        @leads.at(other) == if start <= other < slot { lead } else { (old self).leads.at(other) }
+      }
+
+      @leads.set(slot, lead)
+    }
   }
 }
 
 // Makes a record's id find nothing. The record can still be read by its slot.
 pub fn Records.remove(edit self, slot: Size) {
-  tested claim every id: Id {
+  claim every id: Id {
     if id.slot != slot { identical(@get(id), (old self).get(id)) } else { @get(id) is none }
   }
 
-  tested claim every id: Id {
+  claim every id: Id {
     if (old self).has_expired(id) or (id.slot == slot and (old self).get(id) is not none) {
       @has_expired(id)
     }
@@ -130,6 +159,11 @@ pub fn Records.remove(edit self, slot: Size) {
 
 // Releases the removed records, apart from the last few.
 pub fn Records.release_all_but(edit self, kept: Size) {
+  claim every id: Id { identical(@get(id), (old self).get(id)) }
+  claim every id: Id {
+    if (old self).has_expired(id) { @has_expired(id) }
+  }
+
   count = @removed.size - kept
   for at in reverse 0..count { @release(@removed[at]) }
   @removed.remove_range(0, count)
@@ -140,8 +174,8 @@ pub fn Records.release_all_but(edit self, kept: Size) {
 pub fn Records.release(edit self, slot: Size) {
   require @slots[slot] is not none, not @is_current(slot)
 
-  tested claim every id: Id { identical(@get(id), (old self).get(id)) }
-  tested claim every id: Id {
+  claim every id: Id { identical(@get(id), (old self).get(id)) }
+  claim every id: Id {
     if (old self).has_expired(id) { @has_expired(id) }
   }
 

@@ -1,0 +1,27 @@
+// The laws about crossings are only tested, so this tries them on masks that a crossfilter could
+// have.
+
+type Which = Int where 0 <= it < 3
+
+test "crossings can be undone, and made in either order" (
+  present: u64,
+  failed: [u64; 3],
+  a: (Which, u64),
+  b: (Which, u64),
+  ignored: Which?,
+) {
+  var masks = Masks.new()
+  masks.grow_to(1)
+  _ = masks.arrive_or_leave(0, present)
+  for dimension, bits in failed {
+    masks.add_dimension()
+    masks.start_filtering(dimension)
+    _ = masks.cross(dimension, 0, bits)
+  }
+
+  observer = ignored.map(Size)
+  expect cross_in_both_orders(masks, 0, (Size(a.0), a.1), (Size(b.0), b.1), observer)
+  before = masks.counting(observer).at(0)
+  cross_and_return(edit masks, a.0, 0, a.1, observer)
+  expect masks.counting(observer).at(0) == before
+}
