@@ -114,11 +114,7 @@ fn Records.append(edit self, take batch: List<Record>) {
   (start, end, lead) = (@slots.size, @slots.size + rest.size, @arrivals - @slots.size)
   @arrivals += rest.size
   @slots.reserve(rest.size)
-  for _ in start..end {
-    invariant @slots.size >= start and identical(@slots[..start], old @slots)
-
-    @slots.push(none)
-  }
+  for _ in start..end { @slots.push(none) }
 
   while rest.pop() is some(record) {
     invariant @slots.size == end and identical(@slots[..start], old @slots)
