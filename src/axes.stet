@@ -119,7 +119,7 @@ pub fn Axis.insert(edit self, records: Records<Record>, slots: [Size]) {
 }
 
 // Removes the slots from `low` to `high` that fail a test.
-pub fn Axis.retain(edit self, low: Size, high: Size, keep: fn(Size) -> Bool) {
+pub fn Axis.retain(edit self, low: Size, high: Size, keep: pure fn(Size) -> Bool) {
   @order.retain(low, high, keep)
 }
 

@@ -336,18 +336,21 @@ fn apply_splits(edit blocks: List<Block>, take splits: List<Split>) {
 
 // Removes the slots that fail a test, all of which are from `low` to `high`. A block that can't
 // have any of those isn't opened.
-pub fn Order.retain(edit self, low: Size, high: Size, keep: fn(Size) -> Bool) {
+pub fn Order.retain(edit self, low: Size, high: Size, keep: pure fn(Size) -> Bool) {
   tested claim @slots()
     == (old self).slots().filter(slot => slot < low or slot > high or keep(slot))
 
+  @blocks.parallel_chunks(64, (_, edit blocks) => {
+    for edit block in blocks {
+      if not block.slots.may_have(low, high) { continue }
+      block.slots.retain(slot => (slot < low) | (slot > high) or keep(slot))
+      if block.slots.size > 0 { block.last = block.slots.at(block.slots.size - 1) }
+    }
+  })
+
   var kept = 0
   for index in 0..@blocks.size {
-    edit block = @blocks[index]
-    if block.slots.may_have(low, high) {
-      block.slots.retain(slot => (slot < low) | (slot > high) or keep(slot))
-      if block.slots.size == 0 { continue }
-      block.last = block.slots.at(block.slots.size - 1)
-    }
+    if @blocks[index].slots.size == 0 { continue }
 
     // Small blocks are joined, so that a few scattered survivors don't each keep a block's memory.
     if kept > 0 and @blocks[kept - 1].slots.size + @blocks[index].slots.size <= @block_size / 2 {
