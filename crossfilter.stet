@@ -174,7 +174,7 @@ fn flip_all(edit plane: [u64], order: Order, spans: [Span]) {
 // Returns a record, whether or not it passes the filters.
 pub fn Crossfilter.get(self, id: Id) -> read Record? { @records.get(id) }
 
-// Returns the records that pass every filter, in no particular order. It looks at every record.
+// Returns the records that pass every filter, in no particular order.
 pub fn Crossfilter.selected(self) -> List<Row<Record>> {
   @masks.selected_slots().map(slot => @row_at(slot))
 }

@@ -51,8 +51,8 @@ pub fn Totals.of_selected(take zero: Total) -> Totals<Record, Group, Total> {
 }
 
 // Brings the totals up to date, and returns them. The first call counts every record. Later ones
-// visit only the records that have begun or ceased to count since, unless there have been so many
-// changes that a recount is less work.
+// visit only the records that have begun or ceased to count since, unless they're so far behind
+// that they have to recount, or that's less work.
 //
 // `remove` has to undo `add` exactly, and the order of additions mustn't matter.
 pub fn Totals.current<Record: Owned, Group: Owned + Key + Copy, Total: Owned + Copy>(
