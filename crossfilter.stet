@@ -5,7 +5,7 @@ pub module
 
 part groups, snapshots, totals
 
-import ./src/axes { Axis }
+import ./src/axes { Axis, KeyName, name_of }
 import ./src/bits { Gatherer, each_slot, flag_of, word_of, words_for }
 import ./src/columns { Column }
 import ./src/filters
@@ -52,7 +52,10 @@ pub type Crossfilter<Record: Owned> {
 
 // One way to order and filter the records, by a key of type K. Use it only with the crossfilter
 // that it came from.
-pub type Dimension<Record: Owned, K: Owned> { index: Size, key: fn(Record) -> K }
+pub type Dimension<Record: Owned, K: Owned> { axis: AxisName<Record>, key: fn(Record) -> K }
+
+// Says which axis a dimension is, without naming its key's type.
+data AxisName<Record: Owned> { index: Size, key: KeyName<Record> }
 
 // A record and its id.
 pub data Row<Record: Owned> { id: Id, record: read Record }
@@ -72,7 +75,7 @@ pub fn Crossfilter.dimension<Record: Owned, K: Owned + Ordered + Copy>(
   index = @axes.size
   @masks.add_dimension()
   @axes.push(axis)
-  Dimension { index, key }
+  Dimension { axis: AxisName { index, key: name_of(key) }, key }
 }
 
 // Adds a record, which is subject to the current filters at once.
@@ -121,7 +124,7 @@ pub fn Crossfilter.filter<Record: Owned, K: Owned + Ordered + Copy>(
   dimension: Dimension<Record, K>,
   take filter: Filter<K>,
 ) {
-  index = @index_of(dimension)
+  index = @index_of(dimension.axis)
   is_cleared = filter is :all
   if is_cleared and not @masks.is_filtered(index) { return }
   @sort_arrivals()
@@ -210,7 +213,7 @@ fn Crossfilter.first_rows<Record: Owned, K: Owned + Ordered + Copy>(
 ) -> List<Row<Record>> {
   from self
 
-  axis = @axes[@index_of(dimension)]
+  axis = @axes[@index_of(dimension.axis)]
   wanted = min(count, @selected_count)
   if wanted == 0 { return [] }
 
@@ -263,17 +266,15 @@ fn Crossfilter.in_order_of_arrival(self, take slots: List<Size>) -> List<Size> {
   sorted
 }
 
-// This catches a dimension from another crossfilter, unless it has the same key and index. It isn't
-// a `require`, since no caller could prove it, and each would be warned of its cost.
-fn Crossfilter.index_of<Record: Owned, K: Owned + Ordered + Copy>(
-  self,
-  dimension: Dimension<Record, K>,
-) -> Size {
-  if not (@axes.get(dimension.index) is some(axis) and axis.has_key(dimension.key)) {
+// This catches a dimension from another crossfilter, unless it has the same key and index, and so
+// means the same here. It isn't a `require`, since no caller could prove it, and each would be
+// warned of its cost.
+fn Crossfilter.index_of(self, name: AxisName<Record>) -> Size {
+  if not (@axes.get(name.index) is some(axis) and axis.key_name == name.key) {
     panic("this dimension belongs to another crossfilter")
   }
 
-  dimension.index
+  name.index
 }
 
 // A removed record is kept so that totals can subtract it, and those that are too late have to

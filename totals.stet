@@ -8,7 +8,7 @@ const batch_size = 8192
 // Keeps a total for each group of records. Use it only with one crossfilter, and always pass
 // `current` the same functions.
 pub type Totals<Record: Owned, Group: Owned + Key, Total: Owned> {
-  ignored: Size?,
+  ignored: AxisName<Record>?,
   groups: Groups<Group, Total>,
 
   // The slots whose records the groups reflect.
@@ -42,7 +42,7 @@ pub fn Totals.of<Record: Owned, Group: Owned + Key, Total: Owned, K: Owned>(
   dimension: Dimension<Record, K>,
   take zero: Total,
 ) -> Totals<Record, Group, Total> {
-  Totals { ignored: dimension.index, groups: Groups { zero } }
+  Totals { ignored: dimension.axis, groups: Groups { zero } }
 }
 
 // Makes totals that reflect every filter.
@@ -62,6 +62,7 @@ pub fn Totals.current<Record: Owned, Group: Owned + Key + Copy, Total: Owned + C
   add: fn(edit Total, Record),
   remove: fn(edit Total, Record),
 ) -> edit Groups<Group, Total> {
+  ignored = @ignored.map(name => source.index_of(name))
   now = source.progress()
   if @last_read is some(then) and then.crossings > now.crossings {
     panic("these totals belong to another crossfilter")
@@ -71,7 +72,7 @@ pub fn Totals.current<Record: Owned, Group: Owned + Key + Copy, Total: Owned + C
 
   // This stays none until the end, so that the next call recounts if the caller's code panics.
   last_read = @last_read.take()
-  counting = source.masks.counting(@ignored)
+  counting = source.masks.counting(ignored)
   @counted.grow_to(source.masks.word_count(), 0)
   var changes: [Change]? = none, removed: [Size] = []
   if last_read is some(then) and source.records.removed_since(then.removals) is some(slots) {
@@ -101,7 +102,7 @@ pub fn Totals.current<Record: Owned, Group: Owned + Key + Copy, Total: Owned + C
   for step in 0..(changes?.size else @counted.size) {
     var word = step
     if changes is some(noted) {
-      if noted[step].dimension is some(moved) and moved == @ignored { continue }
+      if noted[step].dimension is some(moved) and moved == ignored { continue }
       word = noted[step].word
     }
 
@@ -124,7 +125,7 @@ fn Totals.guess_order(edit self, source: Crossfilter<Record>) {
   group_count = @groups.tallies.size
   if group_count == @guessed.group_count or group_count < 16 { return }
   if source.crossings - @guessed.crossings < 64 * group_count { return }
-  axis = source.axes.get(@ignored else return) else return
+  axis = source.axes[@ignored?.index else return]
   @groups.guess_order(slots => axis.sorted(source.records, slots))
   @guessed = Guess { crossings: source.crossings, group_count }
 }

@@ -9,10 +9,20 @@ import ./rankings { is_no_later }
 import ./records { Records }
 import ./sorts { Runs, sorted_runs }
 
+// Stands for a key of any type. Two are equal if they have the same function and bound arguments.
+pub type KeyName<Record: Owned> = fn(Record)
+
+pub fn name_of<Record: Owned, K: Owned>(take key: fn(Record) -> K) -> KeyName<Record> {
+  ignore(key, _)
+}
+
+fn ignore<Record: Owned, K: Owned>(_key: fn(Record) -> K, _record: Record) {}
+
 // The order is by key, with NaNs last, and then by arrival. It has removed records too, until
 // they're swept out.
 pub type Axis<Record: Owned> {
   pub readonly order: Order,
+  pub readonly key_name: KeyName<Record>,
   sort: fn(Records<Record>, [Size]) -> Runs,
   locate_runs: fn(Records<Record>, Order, Runs) -> List<Position>,
   locate: fn(Records<Record>, Order, Size) -> Position,
@@ -28,20 +38,13 @@ pub fn Axis.new<Record: Owned, K: Owned + Ordered + Copy>(
   everything = Filter<K>.all
   Axis {
     order: Order.new([], block_size),
+    key_name: name_of(key),
     sort: runs_of(key, _, _),
     locate_runs: positions_of_runs(key, _, _, _),
     locate: position_of(key, _, _, _),
     passes: key_passes(key, everything, _),
     edges: positions_of_cuts(key, everything.cuts(), _, _),
   }
-}
-
-// Whether this is the key that the axis was made with.
-pub fn Axis.has_key<Record: Owned, K: Owned + Ordered + Copy>(
-  self,
-  take key: fn(Record) -> K,
-) -> Bool {
-  @sort == runs_of(key, _, _)
 }
 
 pub fn Axis.accepts(self, record: Record) -> Bool { @passes(record) }

@@ -36,5 +36,5 @@ test "a new filter finds the slots that cross it" {
 
 test "an axis knows its own key" {
   axis = Axis<F64>.new(itself, 2)
-  expect axis.has_key(itself) and not axis.has_key(negated)
+  expect axis.key_name == name_of(itself) and axis.key_name != name_of(negated)
 }
