@@ -5,10 +5,12 @@ pub module
 
 part groups, snapshots, totals
 
+import fnv
 import ./src/axes { Axis, KeyName, name_of }
 import ./src/bits { Gatherer, each_slot, flag_of, word_of, words_for }
 import ./src/columns { Column }
 import ./src/filters
+import ./src/histories { History, Version }
 import ./src/journals { Change, Journal }
 import ./src/masks { Counting, Masks }
 import ./src/orders { BlockSize, Direction, Order, Span }
@@ -32,6 +34,7 @@ pub type Crossfilter<Record: Owned> {
   masks: Masks = Masks.new(),
   axes: List<Axis<Record>> = [],
   journal: Journal = Journal.new(),
+  history: History = History.new(),
   block_size: BlockSize = 512,
 
   // How often a record has arrived, left or crossed a boundary.
@@ -62,6 +65,18 @@ pub data Row<Record: Owned> { id: Id, record: read Record }
 
 pub fn Crossfilter.new() -> Crossfilter<Record> { Crossfilter {} }
 
+// Sets this crossfilter apart from any that's given another tag, or none, so that it refuses what
+// comes from them from now on. Otherwise it can't be told from one that has had the same calls with
+// other records, since it can't look inside those.
+pub fn Crossfilter.distinguish(edit self, tag: Int) {
+  @history.note_event(:tag, tag)
+  @begin_version()
+}
+
+// Totals that are more versions behind than there are slots have to recount, which costs less than
+// those calls did.
+fn Crossfilter.begin_version(edit self) { @history.advance(@records.slot_count()) }
+
 // Adds a dimension, which passes every record until it's filtered. The key is a named function,
 // and may have arguments bound to it, as in `price_in(_, currency)`.
 pub fn Crossfilter.dimension<Record: Owned, K: Owned + Ordered + Copy>(
@@ -75,6 +90,7 @@ pub fn Crossfilter.dimension<Record: Owned, K: Owned + Ordered + Copy>(
   index = @axes.size
   @masks.add_dimension()
   @axes.push(axis)
+  @history.note_event(:dimension, fnv.hash_32("{key}"))
   Dimension { axis: AxisName { index, key: name_of(key) }, key }
 }
 
@@ -131,6 +147,7 @@ pub fn Crossfilter.filter<Record: Owned, K: Owned + Ordered + Copy>(
   spans = @axes[index].set_filter(@records, dimension.key, filter)
   count = @axes[index].order.count_in(spans)
   @crossings += count
+  if count > 0 { @note_move(index, spans) }
   @masks.start_filtering(index)
 
   // Once enough records cross, it's less work to go over every word than to keep track of theirs.
@@ -142,6 +159,15 @@ pub fn Crossfilter.filter<Record: Owned, K: Owned + Ordered + Copy>(
   }
 
   @selected_count = @masks.selected_count()
+}
+
+fn Crossfilter.note_move(edit self, dimension: Size, spans: [Span]) {
+  @history.note_event(:move, dimension)
+  for span in spans {
+    for edge in [span.start, span.end] { @history.note(edge.block * @block_size + edge.offset) }
+  }
+
+  @begin_version()
 }
 
 fn Crossfilter.cross_few(edit self, dimension: Size, spans: [Span]) {
@@ -280,6 +306,7 @@ fn Crossfilter.index_of(self, name: AxisName<Record>) -> Size {
 // A removed record is kept so that totals can subtract it, and those that are too late have to
 // recount. So its slot is only reused once there's no other, and a good many have left after it.
 fn Crossfilter.make_room(edit self, count: Size) {
+  @history.note_event(:arrival, count)
   if count > @records.vacant_count() and @records.removed_count() > @size / 4 {
     @release_all_but(@size / 8)
   }
@@ -291,7 +318,9 @@ fn Crossfilter.admit(edit self, slots: [Size]) {
   for index, axis in @axes {
     if not @masks.is_filtered(index) { continue }
     for slot in slots {
-      @masks.prepare(index, slot, not axis.accepts(@records.at(slot)))
+      has_failed = not axis.accepts(@records.at(slot))
+      @masks.prepare(index, slot, has_failed)
+      @history.note(Int(has_failed))
     }
   }
 
@@ -327,7 +356,12 @@ fn insert_in_all<Record: Owned>(
 
 // Stops records from counting.
 fn Crossfilter.evict(edit self, slots: [Size]) {
-  for slot in slots { @records.remove(slot) }
+  @history.note_event(:removal, slots.size)
+  for slot in slots {
+    @records.remove(slot)
+    @history.note(slot)
+  }
+
   @size -= slots.size
   @arrive_or_leave(slots)
   if @records.removed_count() > @size {
@@ -358,6 +392,7 @@ fn Crossfilter.arrive_or_leave(edit self, slots: [Size]) {
   for slot in slots { gatherer.add(slot, (word, bits) => @toggle(word, bits)) }
   gatherer.finish((word, bits) => @toggle(word, bits))
   @crossings += slots.size
+  if not slots.is_empty() { @begin_version() }
   @selected_count = @masks.selected_count()
   @trim_journal()
 }

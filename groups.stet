@@ -15,6 +15,7 @@ pub type Groups<Group: Owned + Key, Total: Owned> {
   // For each slot, one more than the number of its record's group, or 0 if that isn't known. So a
   // record that crosses again and again is only grouped once.
   numbers: Column = Column.new(),
+  last_grouped: Size? = none,
 
   // The groups' numbers, in a guess at their order, and the slot that was last put in each group.
   listing: List<Size> = [],
@@ -103,12 +104,7 @@ inline fn Groups.each_tally<Group: Owned + Key + Copy, Total: Owned + Copy, Reco
 ) {
   first = slots.first() else return
   for slot in slots.first_items(stretch) { records.prefetch(slot) }
-
-  // One record is grouped again, to notice a caller who has passed another function.
-  known = @numbers.at(first)
-  if known > 0 and group_of(records.at(first)) != @keys.key_at(known - 1) {
-    panic("totals need the same crossfilter and group_of each time")
-  }
+  @check_group(records, first, group_of)
 
   var filled = @filled_count
   for at, slot in slots {
@@ -124,12 +120,26 @@ inline fn Groups.each_tally<Group: Owned + Key + Copy, Total: Owned + Copy, Reco
       number = @keys.position(group) else @add_group(group)
       @numbers.set(slot, number + 1)
       @examples[number] = slot
+      @last_grouped = slot
     }
 
     filled += change(edit @tallies[number], @zero, record)
   }
 
   @filled_count = filled
+}
+
+// Groups one record again, to notice a caller who has passed another function or other records.
+fn Groups.check_group<Group: Owned + Key, Total: Owned, Record: Owned>(
+  self,
+  records: Records<Record>,
+  slot: Size,
+  group_of: fn(Record) -> Group,
+) {
+  known = @numbers.at(slot)
+  if known > 0 and group_of(records.at(slot)) != @keys.key_at(known - 1) {
+    panic("totals need the same crossfilter and group_of each time")
+  }
 }
 
 // Returns the new group's number.

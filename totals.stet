@@ -25,10 +25,11 @@ pub type Totals<Record: Owned, Group: Owned + Key, Total: Owned> {
 data Guess { crossings: Int, group_count: Size }
 
 // How much has happened to a crossfilter.
-data Progress { changes: Int, crossings: Int, removals: Int, size: Size }
+data Progress { version: Version, changes: Int, crossings: Int, removals: Int, size: Size }
 
 fn Crossfilter.progress(self) -> Progress {
   Progress {
+    version: @history.now,
     changes: @journal.end(),
     crossings: @crossings,
     removals: @records.removals(),
@@ -63,11 +64,8 @@ pub fn Totals.current<Record: Owned, Group: Owned + Key + Copy, Total: Owned + C
   remove: fn(edit Total, Record),
 ) -> edit Groups<Group, Total> {
   ignored = @ignored.map(name => source.index_of(name))
+  @check_source(source, group_of)
   now = source.progress()
-  if @last_read is some(then) and then.crossings > now.crossings {
-    panic("these totals belong to another crossfilter")
-  }
-
   if @last_read == now { return @groups }
 
   // This stays none until the end, so that the next call recounts if the caller's code panics.
@@ -118,6 +116,22 @@ pub fn Totals.current<Record: Owned, Group: Owned + Key + Copy, Total: Owned + C
   @guess_order(source)
   @last_read = now
   @groups
+}
+
+// Panics if the totals were last read from another crossfilter. If it's too late to tell, they'll
+// recount, which is right either way.
+fn Totals.check_source(edit self, source: Crossfilter<Record>, group_of: fn(Record) -> Group) {
+  then = @last_read else return
+  match source.history.origin_of(then.version) {
+    :foreign => panic("these totals belong to another crossfilter")
+    :too_old_to_tell => @last_read = none
+
+    // A history doesn't say what's in the records, so the one that was grouped last is tried too.
+    :ours => if @groups.last_grouped is some(slot)
+        and source.records.removed_since(then.removals) is not none {
+      @groups.check_group(source.records, slot, group_of)
+    }
+  }
 }
 
 // This waits until enough has happened that its cost won't be noticed.

@@ -3,7 +3,7 @@
 import runtime
 import sim
 import tasks
-import ../crossfilter { Crossfilter, Totals }
+import ../crossfilter { Crossfilter, Dimension, Totals }
 import ./shop { Sale, cents_of, region_of, shop }
 
 type Count = Totals<Sale, Int, ()>
@@ -76,4 +76,97 @@ test "a dimension whose key has other arguments is refused" {
   })
 
   expect refusal == "this dimension belongs to another crossfilter"
+}
+
+fn sale_of(cents: Int) -> Sale { Sale { region: "west", cents, weight: 1.0 } }
+
+// Several of these move as many records as another does.
+type Change = add_cheap | add_dear | add_two | remove_first | remove_last | hide_first | hide_last
+
+fn apply(edit sales: Crossfilter<Sale>, price: Dimension<Sale, Int>, change: Change) {
+  match change {
+    :add_cheap => _ = sales.add(sale_of(1))
+    :add_dear => _ = sales.add(sale_of(999))
+    :add_two => _ = sales.add_all([sale_of(1), sale_of(999)])
+    :remove_first => _ = sales.remove_where(sale => sale.cents == 100)
+    :remove_last => _ = sales.remove_where(sale => sale.cents == 600)
+    :hide_first => sales.filter(price, :above(100))
+    :hide_last => sales.filter(price, :below(600))
+  }
+}
+
+test "totals are refused by a copy that has changed in another way, even once it's ahead" {
+  (ours, theirs, is_ahead) = (each(Change.all), each(Change.all), each(false, true))
+  refusal = refusal_of(() => {
+    var sales = shop(), totals = Count.of_selected(())
+    price = sales.dimension(cents_of)
+    var others = copy sales
+    apply(edit sales, price, ours)
+    apply(edit others, price, theirs)
+    if is_ahead { others.add_all([sale_of(7), sale_of(8)]) }
+    read_by(edit totals, sales, cents_of)
+    read_by(edit totals, others, cents_of)
+  })
+
+  expect (refusal is none) == (ours == theirs)
+  expect (refusal else "crossfilter").contains("crossfilter")
+}
+
+test "totals are refused by a copy whose filter differs only for a later record" {
+  refusal = refusal_of(() => {
+    var sales = shop(), totals = Count.of_selected(())
+    price = sales.dimension(cents_of)
+    var others = copy sales
+    sales.filter(price, :above(0))
+    others.filter(price, :above(50))
+    sales.add(sale_of(10))
+    others.add(sale_of(10))
+    read_by(edit totals, sales, cents_of)
+    read_by(edit totals, others, cents_of)
+  })
+
+  expect refusal == "these totals belong to another crossfilter"
+}
+
+test "a copy that's distinguished refuses totals, though only a record's contents differ" {
+  refusal = refusal_of(() => {
+    var sales = shop(), others = copy sales, totals = Count.of_selected(())
+    others.distinguish(0)
+    sales.add(sale_of(1))
+    others.add(sale_of(2))
+    read_by(edit totals, sales, _ => 0)
+    read_by(edit totals, others, _ => 0)
+  })
+
+  expect refusal == "these totals belong to another crossfilter"
+}
+
+fn revenue_of(edit totals: Totals<Sale, (), Int>, sales: Crossfilter<Sale>) -> Int {
+  totals
+    .current(
+      sales,
+      _ => (),
+      (edit sum, sale) => sum += sale.cents,
+      (edit sum, sale) => sum -= sale.cents,
+    )
+    .total(())
+}
+
+test "totals that were last read before a copy was made can follow the copy" {
+  var sales = shop(), totals = Totals<Sale, (), Int>.of_selected(0)
+  expect revenue_of(edit totals, sales) == 2100
+  var others = copy sales
+  others.distinguish(1)
+  sales.add(sale_of(1))
+  others.add(sale_of(2))
+  expect revenue_of(edit totals, others) == 2102
+}
+
+test "totals that are too far behind to be recognized recount" {
+  var totals = Totals<Sale, (), Int>.of_selected(0), others = Crossfilter<Sale>.new()
+  expect revenue_of(edit totals, shop()) == 2100
+  others.add_all(List.filled(7, sale_of(1)))
+  price = others.dimension(cents_of)
+  for turn in 0..20 { others.filter(price, :exactly(turn % 2)) }
+  expect revenue_of(edit totals, others) == 7
 }
