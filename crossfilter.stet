@@ -23,7 +23,7 @@ const least_shared = 64
 // Says which of a dimension's keys pass, as in `:range(10, 20)` or `:one_of(["north", "east"])`.
 pub type Filter<K: Owned> = filters.Filter<K>
 
-// Refers to one record, in the crossfilter that it came from.
+// Refers to one record, in the crossfilter that it came from and in later copies of that.
 pub type Id = records.Id
 
 // Holds records, and a filter for each of their dimensions. Once a copy is changed, it counts as
@@ -97,7 +97,8 @@ pub fn Crossfilter.dimension<Record: Owned, K: Owned + Ordered + Copy>(
 // Adds a record, which is subject to the current filters at once.
 pub fn Crossfilter.add(edit self, take record: Record) -> ignorable Id {
   @make_room(1)
-  id = @records.add(record)
+  @history.note_event(:arrival, 1)
+  id = @records.add(record, @history.mark())
   @admit([slot_of(id)])
   id
 }
@@ -106,7 +107,8 @@ pub fn Crossfilter.add(edit self, take record: Record) -> ignorable Id {
 // as fast as adding each.
 pub fn Crossfilter.add_all(edit self, take batch: List<Record>) -> ignorable List<Id> {
   @make_room(batch.size)
-  ids = @records.add_all(batch)
+  @history.note_event(:arrival, batch.size)
+  ids = @records.add_all(batch, @history.mark())
   @admit(ids.map(slot_of))
   ids
 }
@@ -306,7 +308,6 @@ fn Crossfilter.index_of(self, name: AxisName<Record>) -> Size {
 // A removed record is kept so that totals can subtract it, and those that are too late have to
 // recount. So its slot is only reused once there's no other, and a good many have left after it.
 fn Crossfilter.make_room(edit self, count: Size) {
-  @history.note_event(:arrival, count)
   if count > @records.vacant_count() and @records.removed_count() > @size / 4 {
     @release_all_but(@size / 8)
   }

@@ -2,13 +2,14 @@
 
 import ./bits { has_slot, set_slot, word_of, words_for }
 import ./columns { Column }
+import ./histories { Mark }
 
 // Each record of a batch is fetched this many records before it's stored.
 const lookahead = 32
 
-// Refers to one record. Nothing ties it to one crossfilter, so use it only with the one that it
-// came from.
-pub type Id { slot: Size, serial: Int }
+// Refers to one record. The mark is of its crossfilter's history when it arrived, so it finds
+// nothing in one that had another.
+pub type Id { slot: Size, serial: Int, mark: Mark }
 Id is Equal
 
 // This isn't a field or a method, since the package's users would see those.
@@ -17,6 +18,7 @@ pub fn slot_of(id: Id) -> Size { id.slot }
 // A removed record stays until it's released, since totals may still have to subtract it.
 pub type Records<Record: Owned> {
   slots: List<Record?> = [],
+  marks: List<Mark> = [],
   vacant: List<Size> = [],
 
   // A record's serial counts those that arrived before it, so no two have the same id. This is how
@@ -30,7 +32,7 @@ pub type Records<Record: Owned> {
   removed: List<Size> = [],
   released_count: Int = 0,
 }
-  claim @slots.size <= @arrivals
+  claim @marks.size == @slots.size and @slots.size <= @arrivals
   claim every slot in 0..@slots.size { @serial_at(slot) < @arrivals }
   claim every slot: Size {
     slot < @slots.size or (@leads.at(slot) == 0 and not @is_marked_removed(slot))
@@ -57,7 +59,7 @@ pub fn Records.removed_since(self, count: Int) -> [Size]? {
   if count < @released_count { none } else { @removed[count - @released_count..] }
 }
 
-pub inline fn Records.add(edit self, take record: Record) -> Id {
+pub inline fn Records.add(edit self, take record: Record, mark: Mark = 0) -> Id {
   claim identical(@get(result), some(old record))
   claim (old self).get(result) is none and not (old self).has_expired(result)
   claim every id: Id { id == result or identical(@get(id), (old self).get(id)) }
@@ -68,14 +70,21 @@ pub inline fn Records.add(edit self, take record: Record) -> Id {
   serial = @arrivals
   @arrivals += 1
   slot = @vacant.pop() else @slots.size
-  if slot == @slots.size { @slots.push(some(record)) } else { @slots[slot] = some(record) }
+  if slot == @slots.size {
+    @slots.push(some(record))
+    @marks.push(mark)
+  } else {
+    @slots[slot] = some(record)
+    @marks[slot] = mark
+  }
+
   if word_of(slot) < @is_removed.size { set_slot(edit @is_removed, slot, false) }
   @leads.set(slot, serial - slot)
-  Id { slot, serial }
+  Id { slot, serial, mark }
 }
 
 // Adds records as `add` would, and returns their ids in the same order.
-pub fn Records.add_all(edit self, take batch: List<Record>) -> List<Id> {
+pub fn Records.add_all(edit self, take batch: List<Record>, mark: Mark = 0) -> List<Id> {
   claim every id: Id {
     (old self).get(id) is none or identical(@get(id), (old self).get(id))
   }
@@ -94,14 +103,14 @@ pub fn Records.add_all(edit self, take batch: List<Record>) -> List<Id> {
 
   for record in take first { ids.push(@add(record)) }
   (start, lead) = (@slots.size, @arrivals - @slots.size)
-  @append(rest)
-  for slot in start..@slots.size { ids.push(Id { slot, serial: slot + lead }) }
+  @append(rest, mark)
+  for slot in start..@slots.size { ids.push(Id { slot, serial: slot + lead, mark }) }
   ids
 }
 
 // Puts records in new slots. It moves them from the back, since a loop from the front would begin
 // by reversing them all.
-fn Records.append(edit self, take batch: List<Record>) {
+fn Records.append(edit self, take batch: List<Record>, mark: Mark) {
   claim every id: Id {
     (old self).get(id) is none or identical(@get(id), (old self).get(id))
   }
@@ -113,6 +122,7 @@ fn Records.append(edit self, take batch: List<Record>) {
   var rest = take batch
   (start, end, lead) = (@slots.size, @slots.size + rest.size, @arrivals - @slots.size)
   @arrivals += rest.size
+  @marks.grow_to(end, mark)
   @slots.reserve(rest.size)
   for _ in start..end { @slots.push(none) }
 
@@ -180,7 +190,7 @@ pub fn Records.release(edit self, slot: Size) {
 }
 
 pub fn Records.get(self, id: Id) -> read Record? {
-  if @is_current(id.slot) and @serial_at(id.slot) == id.serial { @at(id.slot) } else { none }
+  if @is_current(id.slot) and @id_at(id.slot) == id { @at(id.slot) } else { none }
 }
 
 // Whether a slot has a record that hasn't been removed.
@@ -209,7 +219,9 @@ pub inline fn step_to_fetch(step: Size) -> Size {
   step - offset + stretch + offset % 4 * (stretch / 4) + offset / 4
 }
 
-pub fn Records.id_at(self, slot: Size) -> Id { Id { slot, serial: @serial_at(slot) } }
+pub fn Records.id_at(self, slot: Size) -> Id {
+  Id { slot, serial: @serial_at(slot), mark: @marks[slot] }
+}
 
 pub fn Records.serial_at(self, slot: Size) -> Int { slot + @leads.at(slot) }
 

@@ -4,7 +4,7 @@ import runtime
 import sim
 import tasks
 import ../crossfilter { Crossfilter, Dimension, Totals }
-import ./shop { Sale, cents_of, region_of, shop }
+import ./shop { Sale, cents_of, region_of, shop, six_sales }
 
 type Count = Totals<Sale, Int, ()>
 
@@ -169,4 +169,26 @@ test "totals that are too far behind to be recognized recount" {
   price = others.dimension(cents_of)
   for turn in 0..20 { others.filter(price, :exactly(turn % 2)) }
   expect revenue_of(edit totals, others) == 7
+}
+
+test "an id from a crossfilter with another history finds and removes nothing" {
+  var sales = Crossfilter<Sale>.new(), others = Crossfilter<Sale>.new()
+  _ = sales.dimension(cents_of)
+  difference = each("key", "tag", "batch")
+  if difference == "key" { _ = others.dimension(region_of) } else { _ = others.dimension(cents_of) }
+  if difference == "tag" { others.distinguish(7) }
+  ids = sales.add_all(six_sales())
+  others.add_all(if difference == "batch" { six_sales() + [sale_of(1)] } else { six_sales() })
+  for id in ids { expect others.get(id) is none and not others.remove(id) }
+}
+
+test "a copy knows the ids from before it changed, and none from after" {
+  var sales = shop()
+  price = sales.dimension(cents_of)
+  earlier = sales.add(sale_of(1))
+  var others = copy sales
+  apply(edit others, price, each(:add_two, :remove_first, :hide_last))
+  (ours, theirs) = (sales.add(sale_of(2)), others.add(sale_of(3)))
+  expect others.get(earlier)?.cents == 1
+  expect others.get(ours) is none and sales.get(theirs) is none
 }
