@@ -1,6 +1,7 @@
 // This file is only here for its claims. It has no "pub module" line, so the package's users can't
 // import it.
 
+import ./src/histories { Mark }
 import ./src/masks { Masks }
 import ./src/records { Id, Records, slot_of }
 
@@ -30,7 +31,7 @@ pub fn cross_in_both_orders(
   a_first.counting(ignored).at(word) == b_first.counting(ignored).at(word)
 }
 
-pub type Step = add(Text) | add_all(List<Text>) | remove(Size) | release(Size)
+pub type Step = add(Text, Mark) | add_all(List<Text>, Mark) | remove(Size) | release(Size)
 
 // A removed record's id finds nothing, whatever arrives or leaves later.
 pub fn remove_then_change(edit records: Records<Text>, id: Id, steps: [Step]) {
@@ -42,8 +43,8 @@ pub fn remove_then_change(edit records: Records<Text>, id: Id, steps: [Step]) {
     invariant records.has_expired(id)
 
     match step {
-      :add(record) => _ = records.add(record)
-      :add_all(batch) => _ = records.add_all(batch)
+      :add(record, mark) => _ = records.add(record, mark)
+      :add_all(batch, mark) => _ = records.add_all(batch, mark)
       :remove(slot) => records.remove(slot)
       :release(kept) => records.release_all_but(kept)
     }

@@ -5,7 +5,7 @@ const nan = 0.0 / 0.0
 
 fn records_of(numbers: [F64]) -> Records<F64> {
   var records = Records<F64>.new()
-  for number in numbers { _ = records.add(number) }
+  for number in numbers { _ = records.add(number, 0) }
   records
 }
 

@@ -59,7 +59,9 @@ pub fn Records.removed_since(self, count: Int) -> [Size]? {
   if count < @released_count { none } else { @removed[count - @released_count..] }
 }
 
-pub inline fn Records.add(edit self, take record: Record, mark: Mark = 0) -> Id {
+pub inline fn Records.add(edit self, take record: Record, mark: Mark) -> Id {
+  claim result.serial == old @arrivals and @arrivals == old @arrivals + 1
+
   claim identical(@get(result), some(old record))
   claim (old self).get(result) is none and not (old self).has_expired(result)
   claim every id: Id { id == result or identical(@get(id), (old self).get(id)) }
@@ -84,7 +86,15 @@ pub inline fn Records.add(edit self, take record: Record, mark: Mark = 0) -> Id 
 }
 
 // Adds records as `add` would, and returns their ids in the same order.
-pub fn Records.add_all(edit self, take batch: List<Record>, mark: Mark = 0) -> List<Id> {
+pub fn Records.add_all(edit self, take batch: List<Record>, mark: Mark) -> List<Id> {
+  // Each id finds its own record of the batch, and is unlike any that has been given before.
+  claim result.size == batch.size
+  claim every at, id in result { identical(@get(id), some(batch[at])) }
+  claim every at, id in result { id.serial == old @arrivals + at and id.mark == mark }
+  claim every id in result {
+    (old self).get(id) is none and not (old self).has_expired(id)
+  }
+
   claim every id: Id {
     (old self).get(id) is none or identical(@get(id), (old self).get(id))
   }
@@ -101,7 +111,15 @@ pub fn Records.add_all(edit self, take batch: List<Record>, mark: Mark = 0) -> L
     rest = first.split_off(@vacant.size)
   }
 
-  for record in take first { ids.push(@add(record)) }
+  for at, record in take first {
+    invariant ids.size == at and @arrivals == old @arrivals + at
+    invariant every i, id in ids {
+      identical(@get(id), some((old batch)[i])) and id.serial == old @arrivals + i
+    }
+
+    ids.push(@add(record, mark))
+  }
+
   (start, lead) = (@slots.size, @arrivals - @slots.size)
   @append(rest, mark)
   for slot in start..@slots.size { ids.push(Id { slot, serial: slot + lead, mark }) }
@@ -111,6 +129,14 @@ pub fn Records.add_all(edit self, take batch: List<Record>, mark: Mark = 0) -> L
 // Puts records in new slots. It moves them from the back, since a loop from the front would begin
 // by reversing them all.
 fn Records.append(edit self, take batch: List<Record>, mark: Mark) {
+  claim @slots.size == old @slots.size + batch.size and @arrivals == old @arrivals + batch.size
+  claim every slot in old @slots.size..@slots.size {
+    identical(@slots[slot], some(batch[slot - old @slots.size]))
+      and not @is_marked_removed(slot)
+      and @serial_at(slot) == slot + old @arrivals - old @slots.size
+      and @marks[slot] == mark
+  }
+
   claim every id: Id {
     (old self).get(id) is none or identical(@get(id), (old self).get(id))
   }
@@ -128,6 +154,10 @@ fn Records.append(edit self, take batch: List<Record>, mark: Mark) {
 
   while rest.pop() is some(record) {
     invariant @slots.size == end and identical(@slots[..start], old @slots)
+    invariant rest.size <= end - start and identical(rest, (old batch)[..rest.size])
+    invariant every slot in start + rest.size..end {
+      identical(@slots[slot], some((old batch)[slot - start]))
+    }
 
     rest.prefetch(rest.size - lookahead)
     @slots.prefetch(start + rest.size - lookahead)

@@ -1,35 +1,35 @@
 test "each record is found by its id and by its slot" {
   var records = Records<Text>.new()
-  gull = records.add("Gull")
-  tern = records.add("Tern")
+  gull = records.add("Gull", 0)
+  tern = records.add("Tern", 0)
   expect records.get(gull) == "Gull" and records.get(tern) == "Tern"
   expect records.at(tern.slot) == "Tern" and records.id_at(tern.slot) == tern
 }
 
 test "a removed record keeps its slot until it's released, and its id never finds another" {
   var records = Records<Text>.new()
-  gull = records.add("Gull")
+  gull = records.add("Gull", 0)
   records.remove(gull.slot)
-  expect records.add("Hawk").slot != gull.slot
+  expect records.add("Hawk", 0).slot != gull.slot
   expect records.get(gull) is none and records.at(gull.slot) == "Gull"
 
   records.release(gull.slot)
-  tern = records.add("Tern")
+  tern = records.add("Tern", 0)
   expect tern.slot == gull.slot and records.get(gull) is none and records.get(tern) == "Tern"
 }
 
 test "the records that were removed first are released first" {
   var records = Records<Int>.new()
-  for number in 0..4 { _ = records.add(number) }
+  for number in 0..4 { _ = records.add(number, 0) }
   for slot in [2, 0, 3] { records.remove(slot) }
   records.release_all_but(1)
   expect records.removed_since(1) is none and (try records.removed_since(2)) == [3]
-  expect [records.add(4).slot, records.add(5).slot, records.add(6).slot] == [2, 0, 4]
+  expect [records.add(4, 0).slot, records.add(5, 0).slot, records.add(6, 0).slot] == [2, 0, 4]
 }
 
 test "a record that is itself none is still found" {
   var records = Records<Int?>.new()
-  id = records.add(none)
+  id = records.add(none, 0)
   expect records.get(id) is some(none) and records.at(id.slot) is none
 }
 
@@ -41,15 +41,15 @@ test "a loop fetches each record of the next stretch once" {
 
 test "a batch gets the ids that its records would get one by one" {
   var records = Records<Int>.new()
-  for number in 0..4 { _ = records.add(number) }
+  for number in 0..4 { _ = records.add(number, 0) }
   for slot in 0..each(0, 1, 3) { records.remove(slot) }
   records.release_all_but(0)
 
   var singly = copy records
   for _ in 0..2 {
     batch = List.filled_by(each(0, 1, 5), at => 10 + at)
-    ids = records.add_all(batch)
-    expect ids == batch.map(number => singly.add(number))
+    ids = records.add_all(batch, 0)
+    expect ids == batch.map(number => singly.add(number, 0))
     expect ids.map(id => (records.get(id) else 0) + 0) == batch
   }
 }
