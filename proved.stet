@@ -6,8 +6,8 @@ import ./src/masks { Masks }
 import ./src/records { Id, Records, slot_of }
 
 // Records that cross a boundary and cross back count toward the same totals as before.
-pub fn cross_and_return(edit masks: Masks, dimension: Size, word: Size, bits: u64, ignored: Size?) {
-  tested claim masks.counting(ignored).at(word) == (old masks).counting(ignored).at(word)
+pub fn cross_and_return(edit masks: Masks, dimension: Size, word: Size, bits: u64) {
+  claim masks.counts_as(old masks)
 
   _ = masks.cross(dimension, word, bits)
   _ = masks.cross(dimension, word, bits)
@@ -19,16 +19,15 @@ pub fn cross_in_both_orders(
   word: Size,
   a: (Size, u64),
   b: (Size, u64),
-  ignored: Size?,
-) -> Bool {
-  tested claim result
+) -> (Masks, Masks) {
+  claim result.0.counts_as(result.1)
 
   var a_first = copy masks, b_first = copy masks
   _ = a_first.cross(a.0, word, a.1)
   _ = a_first.cross(b.0, word, b.1)
   _ = b_first.cross(b.0, word, b.1)
   _ = b_first.cross(a.0, word, a.1)
-  a_first.counting(ignored).at(word) == b_first.counting(ignored).at(word)
+  (a_first, b_first)
 }
 
 pub type Step = add(Text, Mark) | add_all(List<Text>, Mark) | remove(Size) | release(Size)

@@ -1,5 +1,5 @@
-// The laws about crossings are only tested, so this tries them on masks that a crossfilter could
-// have.
+// The laws about crossings only cover calls that return, so this shows that they do, on masks that
+// a crossfilter could have.
 
 type Which = Int where 0 <= it < 3
 
@@ -20,8 +20,9 @@ test "crossings can be undone, and made in either order" (
   }
 
   observer = ignored.map(Size)
-  expect cross_in_both_orders(masks, 0, (Size(a.0), a.1), (Size(b.0), b.1), observer)
+  (a_first, b_first) = cross_in_both_orders(masks, 0, (Size(a.0), a.1), (Size(b.0), b.1))
+  expect a_first.counting(observer).at(0) == b_first.counting(observer).at(0)
   before = masks.counting(observer).at(0)
-  cross_and_return(edit masks, a.0, 0, a.1, observer)
+  cross_and_return(edit masks, a.0, 0, a.1)
   expect masks.counting(observer).at(0) == before
 }

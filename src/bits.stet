@@ -13,6 +13,10 @@ pub inline fn has_slot(words: [u64], slot: Size) -> Bool {
 }
 
 pub inline fn set_slot(edit words: [u64], slot: Size, value: Bool) {
+  claim every other: Size {
+    holds(words, other) == if other == slot { value } else { holds(old words, other) }
+  }
+
   edit word = words[word_of(slot)]
   word = (word & ~flag_of(slot)) | (u64(value) << (slot % word_bits))
 }
@@ -59,4 +63,14 @@ pub inline fn Gatherer.add(edit self, slot: Size, handle: fn(Size, u64)) {
 
 pub inline fn Gatherer.finish(edit self, handle: fn(Size, u64)) {
   if @bits != 0 { handle(@word, replace(edit @bits, 0)) }
+}
+
+// Whether a set has a slot. It has none that there's no room for.
+pub spec fn holds(words: [u64], slot: Int) -> Bool {
+  0 <= slot < 64 * words.size and has_bit(words[slot / 64], slot % 64)
+}
+
+// Whether a slot is among some bits of one word.
+pub spec fn word_holds(word: Int, bits: u64, slot: Int) -> Bool {
+  slot >= 0 and slot / 64 == word and has_bit(bits, slot % 64)
 }
