@@ -13,29 +13,60 @@ pub type Packed { bytes: List<u8>, width: Width, base: Size, pub readonly size: 
 pub fn Packed.new() -> Packed { Packed.of([]) }
 
 pub fn Packed.of(numbers: [Size]) -> Packed {
+  claim result.numbers() == numbers
+
   var low = numbers.first() else 0, high = low
-  for number in numbers { (low, high) = (min(low, number), max(high, number)) }
+  for done, number in numbers {
+    invariant every at in 0..done { low <= numbers[at] <= high }
+
+    (low, high) = (min(low, number), max(high, number))
+  }
+
   packed_from(low, width_of(high - low), numbers.size, index => numbers[index])
 }
 
 inline fn packed_from(base: Size, width: Width, size: Size, number_at: fn(Size) -> Size) -> Packed {
+  claim result.size == size and result.base == base and result.width == width
+  claim every index in 0..size {
+    if number_at(index) - base < 1 << (8 * width) { result.number_at(index) == number_at(index) }
+  }
+
   var bytes = List.filled(size * width + padding, u8(0))
 
   // Each store spills zeros over the numbers that are still to come.
   for index in 0..size {
+    invariant every done in 0..index {
+      if number_at(done) - base < 1 << (8 * width) {
+        distance_at(bytes, width, done) == number_at(done) - base
+      }
+    }
+
+    spec before = bytes
     bytes.store_le64(index * width, u64(number_at(index) - base))
+    proof loads_distance(bytes, width, index)
+    prove every done in 0..index {
+      distance_at(bytes, width, done) == distance_at(before, width, done)
+    } by {
+      same_distance(bytes, done, before, done, width)
+    }
   }
 
   Packed { bytes, width, base, size }
 }
 
-fn width_of(distance: Size) -> Width { distance.bit_width().ceil_div(8) }
+fn width_of(distance: Size) -> Width {
+  claim distance < 1 << (8 * result)
+
+  distance.bit_width().ceil_div(8)
+}
 
 // The greatest distance that fits.
 inline fn Packed.reach(self) -> u64 { (u64(1) << (8 * @width)) - 1 }
 
 pub inline fn Packed.at(self, index: Size) -> Size {
   require index < @size
+
+  claim result == @number_at(index) by { loads_distance(@bytes, @width, index) }
 
   @base + Int(@bytes.load_le64(index * @width) & @reach())
 }
@@ -51,9 +82,12 @@ pub inline fn Packed.prefetch_from(self, index: Size) {
 pub inline fn Packed.set(edit self, index: Size, number: Size) {
   require index < @size
 
+  claim @numbers() == (old self).numbers().with_item_at(index, number)
+
   if not 0 <= number - @base <= Int(@reach()) { @widen(number) }
   distance = u64(number - @base)
   start = index * @width
+  spec before = @bytes
 
   // A load that overlaps the last store would stall, so the usual widths don't use one.
   match @width {
@@ -65,18 +99,46 @@ pub inline fn Packed.set(edit self, index: Size, number: Size) {
     }
     else => @bytes.store_le64(start, (@bytes.load_le64(start) & ~@reach()) | distance)
   }
+
+  prove distance_at(@bytes, @width, index) == distance by {
+    loads_distance(@bytes, @width, index)
+    cases @width
+  }
+
+  prove every other in 0..@size {
+    if other != index {
+      distance_at(@bytes, @width, other) == distance_at(before, @width, other)
+    }
+  } by {
+    same_distance(@bytes, other, before, other, @width)
+  }
 }
 
 // The base only ever drops to zero and the width only grows, so this can't happen often.
 fn Packed.widen(edit self, number: Size) {
+  claim @numbers() == (old self).numbers()
+  claim 0 <= number - @base < 1 << (8 * @width)
+
   var high = number
-  for index in 0..@size { high = max(high, @at(index)) }
+  for index in 0..@size {
+    invariant number <= high and every done in 0..index { @number_at(done) <= high }
+
+    high = max(high, @at(index))
+  }
+
   base = if number < @base { 0 } else { @base }
   self = packed_from(base, max(@width, width_of(high - base)), @size, index => @at(index))
 }
 
 // Changes the size. The caller has to set each new place.
 pub fn Packed.resize(edit self, size: Size) {
+  claim @size == size
+  claim every index in 0..min(size, old @size) {
+    @number_at(index) == (old self).number_at(index)
+  } by {
+    same_distance(@bytes, index, old @bytes, index, @width)
+  }
+
   byte_count = size * @width + padding
   if size < @size {
     @bytes.truncate(byte_count)
@@ -94,18 +156,37 @@ pub fn Packed.resize(edit self, size: Size) {
 pub inline fn Packed.shift(edit self, start: Size, end: Size, to: Size) {
   require start <= end <= @size, to + end - start <= @size
 
+  claim @size == old @size
+  claim every index in 0..@size {
+    @number_at(index) == (old self).number_at(
+      if to <= index < to + end - start { index - to + start } else { index }
+    )
+  } by {
+    source = if to <= index < to + end - start { index - to + start } else { index }
+    same_distance(@bytes, index, old @bytes, source, @width)
+  }
+
   @bytes.copy_items(start * @width, to * @width, (end - start) * @width)
 }
 
 // If this is false, no number is from `low` to `high`.
 pub fn Packed.may_have(self, low: Size, high: Size) -> Bool {
+  claim result or every number in @numbers() { number < low or number > high }
+
   @base <= high and low <= @base + Int(@reach())
 }
 
 // Removes the numbers that fail a test, which are expected to be few.
 pub inline fn Packed.retain(edit self, keep: fn(Size) -> Bool) {
+  claim @numbers() == (old self).numbers().filter(number => is_kept(number, keep))
+
   var kept = 0, run_start = 0
   for index in 0..@size {
+    invariant @size == old @size and 0 <= kept <= run_start <= index
+    invariant every later in run_start..@size { @number_at(later) == (old self).number_at(later) }
+    invariant @numbers()[..kept] + @numbers()[run_start..index]
+      == (old self).numbers()[..index].filter(number => is_kept(number, keep))
+
     if keep(@at(index)) { continue }
     @shift(run_start, index, kept)
     kept += index - run_start
@@ -115,4 +196,49 @@ pub inline fn Packed.retain(edit self, keep: fn(Size) -> Bool) {
   if run_start == 0 { return }
   @shift(run_start, @size, kept)
   @resize(kept + @size - run_start)
+}
+
+pub spec fn Packed.number_at(self, index: Int) -> Int { @base + distance_at(@bytes, @width, index) }
+
+pub spec fn Packed.numbers(self) -> [Int] {
+  claim result.size == @size
+  claim every index in 0..@size { result[index] == @number_at(index) }
+
+  range_list(0, @size).map(index => @number_at(index))
+}
+
+spec fn distance_at(bytes: [u8], width: Width, index: Int) -> Int {
+  opaque
+
+  claim 0 <= result < 1 << (8 * width)
+
+  start = index * width
+  if 0 <= start <= bytes.size - width { little_endian(bytes[start..start + width]) } else { 0 }
+}
+
+proof fn loads_distance(bytes: [u8], width: Width, index: Int) {
+  require 0 <= index, index * width + 8 <= bytes.size
+
+  claim distance_at(bytes, width, index)
+    == (bytes.load_le64(index * width) & ((u64(1) << (8 * width)) - 1))
+
+  start = index * width
+  loads_64(bytes, start)
+  unfold little_endian(bytes[start..start + width]) 8
+  unfold little_endian(bytes[start..start + 8]) 9
+  cases width
+}
+
+// A distance depends only on its own bytes.
+proof fn same_distance(a: [u8], i: Int, b: [u8], j: Int, width: Width) {
+  require 0 <= i, i * width + width <= a.size, 0 <= j, j * width + width <= b.size
+  require every k in 0..width { a[i * width + k] == b[j * width + k] }
+
+  claim distance_at(a, width, i) == distance_at(b, width, j)
+
+  prove a[i * width..i * width + width] == b[j * width..j * width + width]
+}
+
+pub spec fn is_kept(number: Int, keep: fn(Size) -> Bool) -> Bool {
+  0 <= number <= 1 << 56 and keep(Size(number))
 }
