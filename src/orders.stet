@@ -1,8 +1,10 @@
 // A list of slots that its user keeps sorted. It's stored in blocks, so that inserting or removing
 // a slot shifts the rest of one block and not the rest of the list.
 
+part proofs/orders
+
 import parallel
-import ./packed { Packed }
+import ./packed { Packed, is_kept }
 
 // An insertion of at least this many runs is divided into shares, for threads to take.
 const least_shared = 128
@@ -12,7 +14,7 @@ const share_count = 16
 pub type BlockSize = Int where 2 <= it <= 1 << 20
 
 pub type Order { blocks: List<Block>, pub readonly block_size: BlockSize }
-  tested claim every block in @blocks { 1 <= block.slots.size <= @block_size }
+  claim are_sound(@blocks, @block_size)
 
 // The last slot is repeated here, so that a search needn't open the blocks that it passes over.
 type Block { slots: Packed, last: Size }
@@ -27,25 +29,45 @@ pub data Span { start: Position, end: Position }
 pub type Direction = ascending | descending
 
 pub fn Order.new(slots: [Size], block_size: BlockSize) -> Order {
-  tested claim result.slots() == slots
+  claim result.slots() == slots
 
   Order { blocks: blocks_of(slots, block_size), block_size }
 }
 
 // Divides slots evenly among as few blocks as will hold them.
 fn blocks_of(slots: [Size], block_size: BlockSize) -> List<Block> {
+  claim are_sound(result, block_size)
+  claim joined(result) == slots
+
   count = slots.size.ceil_div(block_size)
-  List.filled_by(
+  blocks = List.filled_by(
     count,
     at => Block.of(slots[at * slots.size / count..(at + 1) * slots.size / count]),
   )
+
+  prove every at in 0..count { blocks[at].is_sound(block_size) } by {
+    even_share(slots.size, count, block_size, at)
+  }
+
+  prove every at in 1..count + 1 { joined(blocks[..at]) == slots[..at * slots.size / count] } by {
+    even_share(slots.size, count, block_size, at - 1)
+    joined_next(blocks, at - 1)
+  }
+
+  blocks
 }
 
 fn Block.of(slots: [Size]) -> Block {
+  claim result.slots.numbers() == slots and result.is_sound(slots.size)
+
   Block { slots: Packed.of(slots), last: slots[slots.size - 1] }
 }
 
-fn Block.list(self) -> List<Size> { List.filled_by(@slots.size, offset => @slots.at(offset)) }
+fn Block.list(self) -> List<Size> {
+  claim result == @slots.numbers()
+
+  List.filled_by(@slots.size, offset => @slots.at(offset))
+}
 
 pub fn Order.list(self) -> List<Size> {
   claim result == @slots()
@@ -226,6 +248,9 @@ fn insert_in(
   block_size: BlockSize,
   arrivals: Arrivals,
 ) -> List<Split> {
+  claim if are_sound(old blocks, block_size) { are_sound(blocks, block_size) }
+  claim every split in result { are_sound(split.pieces, block_size) }
+
   positions = arrivals.positions
   var splits = List<Split>(), first = 0
   while first < positions.size {
@@ -276,6 +301,8 @@ inline fn Arrivals.offset(self, run: Size, block: Size, block_size: Size) -> Siz
 
 // This works from the back, so that each slot is shifted just once.
 fn Block.take_in(edit self, arrivals: Arrivals, index: Size) {
+  claim @is_sound(old @slots.size + arrivals.slot_count())
+
   old_size = @slots.size
   var unmoved = old_size, gap = arrivals.slot_count()
   @slots.resize(old_size + gap)
@@ -311,6 +338,10 @@ data Split { index: Size, pieces: List<Block> }
 
 // The splits are in ascending order. A few are cheaper to make by shifting the later blocks.
 fn apply_splits(edit blocks: List<Block>, take splits: List<Split>) {
+  claim every size: BlockSize {
+    if all_sound(old blocks, splits, size) { are_sound(blocks, size) }
+  }
+
   if splits.size <= 4 {
     while splits.pop() is some(split) {
       blocks.replace_range(split.index, split.index + 1, split.pieces)
@@ -324,6 +355,10 @@ fn apply_splits(edit blocks: List<Block>, take splits: List<Split>) {
   splits.reverse()
   earlier = blocks.take()
   for index, block in take earlier {
+    invariant every size: BlockSize {
+      if all_sound(old blocks, old splits, size) { all_sound(rebuilt, splits, size) }
+    }
+
     if splits.last()?.index == index and splits.pop() is some(split) {
       rebuilt.append(split.pieces)
     } else {
@@ -337,31 +372,69 @@ fn apply_splits(edit blocks: List<Block>, take splits: List<Split>) {
 // Removes the slots that fail a test, all of which are from `low` to `high`. A block that can't
 // have any of those isn't opened.
 pub fn Order.retain(edit self, low: Size, high: Size, keep: pure fn(Size) -> Bool) {
-  tested claim @slots()
-    == (old self).slots().filter(slot => slot < low or slot > high or keep(slot))
+  claim @slots() == survivors((old self).slots(), low, high, keep)
 
-  @blocks.parallel_chunks(64, (_, edit blocks) => {
-    for edit block in blocks {
-      if not block.slots.may_have(low, high) { continue }
-      block.slots.retain(slot => (slot < low) | (slot > high) or keep(slot))
-      if block.slots.size > 0 { block.last = block.slots.at(block.slots.size - 1) }
+  @blocks.parallel_chunks(64, (start, edit blocks) => {
+    invariant @blocks.size == old @blocks.size
+    invariant every at in 0..@blocks.size {
+      if at < start {
+        is_swept(@blocks[at], (old @blocks)[at], low, high, keep)
+      } else {
+        @blocks[at] == (old @blocks)[at]
+      }
     }
+
+    retain_in(edit blocks, low, high, keep)
   })
 
-  var kept = 0
-  for index in 0..@blocks.size {
-    if @blocks[index].slots.size == 0 { continue }
+  proof joined_sweep(@blocks, old @blocks, low, high, keep)
+  join_small(edit @blocks, @block_size)
+}
 
-    // Small blocks are joined, so that a few scattered survivors don't each keep a block's memory.
-    if kept > 0 and @blocks[kept - 1].slots.size + @blocks[index].slots.size <= @block_size / 2 {
-      @blocks[kept - 1] = Block.of(@blocks[kept - 1].list() + @blocks[index].list())
+// This may leave a block empty.
+inline fn retain_in(edit blocks: [Block], low: Size, high: Size, keep: fn(Size) -> Bool) {
+  claim every at, block in blocks { is_swept(block, (old blocks)[at], low, high, keep) }
+
+  for edit block in blocks { block.retain(low, high, keep) }
+}
+
+inline fn Block.retain(edit self, low: Size, high: Size, keep: fn(Size) -> Bool) {
+  claim is_swept(self, old self, low, high, keep)
+
+  if not @slots.may_have(low, high) { return }
+  @slots.retain(slot => (slot < low) | (slot > high) or keep(slot))
+  if @slots.size > 0 { @last = @slots.at(@slots.size - 1) }
+}
+
+// Drops empty blocks and joins small ones, so that a few scattered survivors don't each keep a
+// block's memory.
+fn join_small(edit blocks: List<Block>, block_size: BlockSize) {
+  proved require every block in blocks { block.slots.size == 0 or block.is_sound(block_size) }
+
+  claim are_sound(blocks, block_size)
+  claim joined(blocks) == joined(old blocks)
+
+  var kept = 0
+  for index in 0..blocks.size {
+    invariant blocks.size == old blocks.size and 0 <= kept <= index
+    invariant blocks[index..] == (old blocks)[index..]
+    invariant are_sound(blocks[..kept], block_size)
+    invariant joined(blocks[..kept]) == joined((old blocks)[..index])
+
+    proof joined_next(old blocks, index)
+    if blocks[index].slots.size == 0 { continue }
+    if kept > 0 and blocks[kept - 1].slots.size + blocks[index].slots.size <= block_size / 2 {
+      proof joined_next(blocks, kept - 1)
+      blocks[kept - 1] = Block.of(blocks[kept - 1].list() + blocks[index].list())
     } else {
-      @blocks.swap(kept, index)
+      blocks.swap(kept, index)
       kept += 1
     }
+
+    proof joined_next(blocks, kept - 1)
   }
 
-  @blocks.truncate(kept)
+  blocks.truncate(kept)
 }
 
 // Takes the edges of two filters, and returns in order the spans that pass just one of them. A
@@ -395,21 +468,33 @@ pub spec fn is_inside(edges: [Position], at: Position) -> Bool {
   edges.count(edge => at < edge) % 2 == 1
 }
 
-spec fn joined(blocks: [Block]) -> [Size] { blocks.flat_map(block => block.list()) }
+spec fn Block.is_sound(self, block_size: Int) -> Bool {
+  1 <= @slots.size <= block_size and @last == @slots.number_at(@slots.size - 1)
+}
 
-pub spec fn Order.slots(self) -> [Size] { joined(@blocks) }
+spec fn are_sound(blocks: [Block], block_size: Int) -> Bool {
+  every block in blocks { block.is_sound(block_size) }
+}
 
-pub spec fn Order.slots_before(self, at: Position) -> [Size] {
+spec fn joined(blocks: [Block]) -> [Int] { blocks.flat_map(block => block.slots.numbers()) }
+
+pub spec fn survivors(slots: [Int], low: Size, high: Size, keep: fn(Size) -> Bool) -> [Int] {
+  slots.filter(slot => is_kept(slot, each => each < low or each > high or keep(each)))
+}
+
+pub spec fn Order.slots(self) -> [Int] { joined(@blocks) }
+
+pub spec fn Order.slots_before(self, at: Position) -> [Int] {
   if at.block < @blocks.size {
-    joined(@blocks[..at.block]) + @blocks[at.block].list()[..at.offset]
+    joined(@blocks[..at.block]) + @blocks[at.block].slots.numbers()[..at.offset]
   } else {
     @slots()
   }
 }
 
-pub spec fn Order.slots_from(self, at: Position) -> [Size] {
+pub spec fn Order.slots_from(self, at: Position) -> [Int] {
   if at.block < @blocks.size {
-    @blocks[at.block].list()[at.offset..] + joined(@blocks[at.block + 1..])
+    @blocks[at.block].slots.numbers()[at.offset..] + joined(@blocks[at.block + 1..])
   } else {
     []
   }

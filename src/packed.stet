@@ -239,6 +239,7 @@ proof fn same_distance(a: [u8], i: Int, b: [u8], j: Int, width: Width) {
   prove a[i * width..i * width + width] == b[j * width..j * width + width]
 }
 
+// A test that's extended to numbers which are too large for it. None of those can be read.
 pub spec fn is_kept(number: Int, keep: fn(Size) -> Bool) -> Bool {
-  0 <= number <= 1 << 56 and keep(Size(number))
+  if 0 <= number <= 1 << 56 { keep(Size(number)) } else { true }
 }
