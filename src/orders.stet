@@ -1,7 +1,7 @@
 // A list of slots that its user keeps sorted. It's stored in blocks, so that inserting or removing
 // a slot shifts the rest of one block and not the rest of the list.
 
-part proofs/orders
+part proofs/insertions, proofs/orders
 
 import parallel
 import ./packed { Packed, is_kept }
@@ -199,8 +199,13 @@ fn Order.offsets_in(self, span: Span, block: Size) -> (Size, Size) {
 
 // Puts a slot before the one that's at a position, or at the end.
 pub fn Order.insert(edit self, at: Position, slot: Size) {
-  tested claim @slots() == (old self).slots_before(at) + [slot] + (old self).slots_from(at)
+  spec index = (old self).index_of(at)
 
+  claim if (old self).has(at) {
+    @slots() == (old self).slots()[..index] + [slot] + (old self).slots()[index..]
+  }
+
+  proof if at.block < @blocks.size { places_grow(@blocks, at.block, @blocks.size) }
   @insert_runs([slot], [1], [at])
 }
 
@@ -209,29 +214,133 @@ pub fn Order.insert(edit self, at: Position, slot: Size) {
 pub fn Order.insert_runs(edit self, slots: [Size], ends: [Size], positions: [Position]) {
   require ends.size == positions.size
 
+  spec is_fair = are_ends_of(ends, slots) and (old self).has_ascending(positions)
+
+  claim if is_fair { @slots() == (old self).slots_with(slots, ends, positions) }
+
+  arrivals = Arrivals { slots, start: 0, ends, positions }
   if @blocks.is_empty() {
+    proof if is_fair { inserted_in_nothing(arrivals, @blocks, ends.size) }
     @blocks = blocks_of(slots, @block_size)
     return
   }
 
-  arrivals = Arrivals { slots, start: 0, ends, positions }
-  (block_count, block_size) = (@blocks.size, @block_size)
-  if positions.size < least_shared {
-    splits = insert_in(edit @blocks, 0, block_count, block_size, arrivals)
-    apply_splits(edit @blocks, splits)
-    return
+  splits = if positions.size < least_shared {
+    insert_in(edit @blocks, 0, @blocks.size, @block_size, arrivals)
+  } else {
+    insert_by_shares(edit @blocks, @block_size, arrivals)
   }
 
+  proof if is_fair {
+    inserted_by_blocks(old @blocks, @blocks, splits, arrivals.runs(), @blocks.size, ends.size)
+  }
+
+  apply_splits(edit @blocks, splits)
+}
+
+// Does what `insert_in` would for all the blocks, on several threads.
+fn insert_by_shares(
+  edit blocks: [Block],
+  block_size: BlockSize,
+  arrivals: Arrivals,
+) -> List<Split> {
+  require arrivals.ends.size == arrivals.positions.size
+
+  claim if are_sound(old blocks, block_size) { all_sound(blocks, result, block_size) }
+  claim if are_ascending(arrivals.runs()) {
+    has_grown(blocks, result, old blocks, arrivals.runs(), 0, blocks.size)
+  }
+
+  block_count = blocks.size
   bounds = List.filled_by(share_count + 1, share => share * block_count / share_count)
-  splits = parallel.map_parts(edit @blocks, bounds, (share, edit blocks) => {
-    first = positions.partition_point(at => block_at(at, block_count) < bounds[share])
-    end = positions.partition_point(at => block_at(at, block_count) < bounds[share + 1])
-    insert_in(edit blocks, bounds[share], block_count, block_size, arrivals.part(first, end))
+  splits = parallel.map_parts(edit blocks, bounds, (share, edit part) => {
+    insert_share(edit part, bounds[share], block_count, block_size, arrivals)
   })
 
+  prove every share in 0..share_count {
+    (low, high) = (bounds[share], bounds[share + 1])
+    if are_ascending(arrivals.runs()) {
+      has_grown(
+        blocks[low..high],
+        splits[share],
+        (old blocks)[low..high],
+        arrivals.runs(),
+        low,
+        block_count,
+      )
+    }
+  }
+
+  prove every share in 0..share_count {
+    if are_sound(old blocks, block_size) {
+      all_sound(blocks[bounds[share]..bounds[share + 1]], splits[share], block_size)
+    }
+  }
+
   var all_splits = List<Split>()
-  for some_splits in take splits { all_splits.append(some_splits) }
-  apply_splits(edit @blocks, all_splits)
+  for share, some_splits in take splits {
+    invariant if are_sound(old blocks, block_size) {
+      all_sound(blocks[..bounds[share]], all_splits, block_size)
+    }
+
+    invariant if are_ascending(arrivals.runs()) {
+      has_grown(
+        blocks[..bounds[share]],
+        all_splits,
+        (old blocks)[..bounds[share]],
+        arrivals.runs(),
+        0,
+        block_count,
+      )
+    }
+
+    proof if are_ascending(arrivals.runs()) {
+      shares_join(
+        blocks,
+        all_splits,
+        some_splits,
+        old blocks,
+        arrivals.runs(),
+        bounds[share],
+        bounds[share + 1],
+      )
+    }
+
+    all_splits.append(some_splits)
+  }
+
+  all_splits
+}
+
+// Inserts those of the runs that belong in the blocks from number `base` on.
+fn insert_share(
+  edit blocks: [Block],
+  base: Size,
+  block_count: Size,
+  block_size: BlockSize,
+  arrivals: Arrivals,
+) -> List<Split> {
+  require arrivals.ends.size == arrivals.positions.size
+
+  spec runs = arrivals.runs()
+
+  claim if are_sound(old blocks, block_size) { all_sound(blocks, result, block_size) }
+  claim if are_ascending(runs) {
+    has_grown(blocks, result, old blocks, runs, base, block_count)
+  }
+
+  first = arrivals.positions.partition_point(at => block_at(at, block_count) < base)
+  end = arrivals.positions.partition_point(at => block_at(at, block_count) < base + blocks.size)
+  own = arrivals.part(first, end)
+  proof if are_ascending(runs) {
+    prove every at, block in blocks {
+      grown(block, runs, base + at, block_count) == grown(block, own.runs(), base + at, block_count)
+    } by {
+      grown_by_part(block, runs, first, end, base + at, block_count)
+    }
+  }
+
+  insert_in(edit blocks, base, block_count, block_size, own)
 }
 
 // The end of the order counts as the end of its last block.
@@ -248,25 +357,58 @@ fn insert_in(
   block_size: BlockSize,
   arrivals: Arrivals,
 ) -> List<Split> {
-  claim if are_sound(old blocks, block_size) { are_sound(blocks, block_size) }
-  claim every split in result { are_sound(split.pieces, block_size) }
+  require arrivals.ends.size == arrivals.positions.size
+
+  spec runs = arrivals.runs()
+
+  claim if are_sound(old blocks, block_size) { all_sound(blocks, result, block_size) }
+  claim if are_ascending(runs) {
+    has_grown(blocks, result, old blocks, runs, base, block_count)
+  }
 
   positions = arrivals.positions
   var splits = List<Split>(), first = 0
   while first < positions.size {
+    invariant 0 <= first <= runs.size
+    invariant if are_sound(old blocks, block_size) { all_sound(blocks, splits, block_size) }
+    invariant if are_ascending(runs) {
+      is_growing(blocks, splits, old blocks, runs, first, base, block_count)
+    }
+
     index = block_at(positions[first], block_count)
     var end = first + 1
-    while end < positions.size and block_at(positions[end], block_count) == index { end += 1 }
+    while end < positions.size and block_at(positions[end], block_count) == index {
+      invariant end <= runs.size and every at in first..end { runs[at].block(block_count) == index }
+
+      end += 1
+    }
+
     if positions.get(end) is some(next) {
       blocks[block_at(next, block_count) - base].slots.prefetch_from(next.offset)
     }
 
+    spec (earlier_blocks, earlier_splits) = (blocks, splits)
     edit block = blocks[index - base]
     own = arrivals.part(first, end)
     if block.slots.size + own.slot_count() <= block_size {
       block.take_in(own, index)
     } else {
       splits.push(Split { index, pieces: blocks_of(block.merged(own, index), block_size) })
+    }
+
+    proof if are_ascending(runs) {
+      grows_next(
+        earlier_blocks,
+        earlier_splits,
+        blocks,
+        splits,
+        old blocks,
+        runs,
+        first,
+        end,
+        base,
+        block_count,
+      )
     }
 
     first = end
@@ -287,6 +429,8 @@ inline fn Arrivals.run(self, run: Size) -> [Size] { @slots[@start_of(run)..@ends
 inline fn Arrivals.slot_count(self) -> Size { @start_of(@ends.size) - @start }
 
 inline fn Arrivals.part(self, first: Size, end: Size) -> Arrivals {
+  claim first <= end <= @runs().size and result.runs() == @runs()[first..end]
+
   Arrivals {
     slots: @slots,
     start: @start_of(first),
@@ -301,28 +445,81 @@ inline fn Arrivals.offset(self, run: Size, block: Size, block_size: Size) -> Siz
 
 // This works from the back, so that each slot is shifted just once.
 fn Block.take_in(edit self, arrivals: Arrivals, index: Size) {
+  require arrivals.ends.size == arrivals.positions.size
+
+  spec own = (old self).slots.numbers()
+  spec runs = arrivals.runs()
+
   claim @is_sound(old @slots.size + arrivals.slot_count())
+  claim @slots.numbers() == woven(own, runs, index)
 
   old_size = @slots.size
   var unmoved = old_size, gap = arrivals.slot_count()
   @slots.resize(old_size + gap)
   for run in reverse 0..arrivals.ends.size {
+    invariant @slots.size == old_size + arrivals.slot_count() and 0 <= unmoved <= old_size
+    invariant gap == arrivals.start_of(run) - arrivals.start and 0 <= unmoved + gap <= @slots.size
+    invariant if gap >= 0 { @slots.numbers()[..unmoved] == own[..unmoved] }
+    invariant if gap >= 0 {
+      woven(own[..unmoved], runs[..run], index) + @slots.numbers()[unmoved + gap..]
+        == woven(own, runs, index)
+    }
+
+    spec done = @slots.numbers()[unmoved + gap..]
     offset = arrivals.offset(run, index, old_size)
-    @slots.shift(offset, unmoved, offset + gap)
     slots = arrivals.run(run)
     gap -= slots.size
-    for at, slot in slots { @slots.set(offset + gap + at, slot) }
+    put_before(edit @slots, slots, offset, unmoved, offset + gap)
+    prove runs[..run + 1][..run] == runs[..run] and own[..unmoved][..offset] == own[..offset]
+    prove woven(own[..unmoved], runs[..run + 1], index)
+      == woven(own[..offset], runs[..run], index) + slots + own[offset..unmoved]
+    prove if gap >= 0 {
+      @slots.numbers()[offset + gap..] == slots + own[offset..unmoved] + done
+    }
+
     unmoved = offset
   }
 
   @last = @slots.at(@slots.size - 1)
 }
 
+// Writes a run at `to`, followed by the numbers that were from `start` up to `end`.
+inline fn put_before(edit packed: Packed, run: [Size], start: Size, end: Size, to: Size) {
+  spec numbers = (old packed).numbers()
+
+  claim start <= end <= packed.size == old packed.size
+    and to + run.size + end - start <= packed.size
+  claim packed.numbers()[..to] == numbers[..to]
+  claim packed.numbers()[to..] == run + numbers[start..end] + numbers[to + run.size + end - start..]
+
+  packed.shift(start, end, to + run.size)
+  spec shifted = packed
+  for at, slot in run {
+    invariant packed.size == shifted.size
+    invariant every index in 0..packed.size {
+      packed.number_at(index)
+        == if to <= index < to + at { run[index - to] } else { shifted.number_at(index) }
+    }
+
+    packed.set(to + at, slot)
+  }
+}
+
 fn Block.merged(self, arrivals: Arrivals, index: Size) -> List<Size> {
+  require arrivals.ends.size == arrivals.positions.size
+
+  claim result == woven(@slots.numbers(), arrivals.runs(), index)
+
   var merged = List<Size>(), done = 0
   own = @list()
   merged.reserve(own.size + arrivals.slot_count())
   for run in 0..arrivals.ends.size {
+    invariant 0 <= done <= own.size
+    invariant every end in done..own.size + 1 {
+      merged + own[done..end] == woven(own[..end], arrivals.runs()[..run], index)
+    }
+
+    prove arrivals.runs()[..run + 1][..run] == arrivals.runs()[..run]
     offset = arrivals.offset(run, index, own.size)
     merged.extend(own[done..offset])
     merged.extend(arrivals.run(run))
@@ -338,12 +535,25 @@ data Split { index: Size, pieces: List<Block> }
 
 // The splits are in ascending order. A few are cheaper to make by shifting the later blocks.
 fn apply_splits(edit blocks: List<Block>, take splits: List<Split>) {
+  spec is_fair = are_between(old splits, 0, old blocks.size)
+
+  claim if is_fair { blocks == replaced(old blocks, splits) }
+
   claim every size: BlockSize {
     if all_sound(old blocks, splits, size) { are_sound(blocks, size) }
   }
 
   if splits.size <= 4 {
+    spec var unsplit = blocks.size
     while splits.pop() is some(split) {
+      invariant if is_fair {
+        0 <= unsplit <= blocks.size
+          and are_between(splits, 0, unsplit)
+          and replaced(blocks[..unsplit], splits) + blocks[unsplit..]
+            == replaced(old blocks, old splits)
+      }
+
+      spec unsplit = split.index
       blocks.replace_range(split.index, split.index + 1, split.pieces)
     }
 
@@ -359,10 +569,21 @@ fn apply_splits(edit blocks: List<Block>, take splits: List<Split>) {
       if all_sound(old blocks, old splits, size) { all_sound(rebuilt, splits, size) }
     }
 
+    invariant splits.size <= old splits.size and splits == (old splits).reversed()[..splits.size]
+    invariant if is_fair {
+      made = old splits.size - splits.size
+      rebuilt == replaced((old blocks)[..index], (old splits)[..made])
+        and every at, split in old splits { (at < made) == (split.index < index) }
+    }
+
     if splits.last()?.index == index and splits.pop() is some(split) {
       rebuilt.append(split.pieces)
     } else {
       rebuilt.push(block)
+    }
+
+    proof if is_fair {
+      replaced_next(old blocks, (old splits)[..old splits.size - splits.size], index)
     }
   }
 
@@ -484,18 +705,69 @@ pub spec fn survivors(slots: [Int], low: Size, high: Size, keep: fn(Size) -> Boo
 
 pub spec fn Order.slots(self) -> [Int] { joined(@blocks) }
 
-pub spec fn Order.slots_before(self, at: Position) -> [Int] {
-  if at.block < @blocks.size {
-    joined(@blocks[..at.block]) + @blocks[at.block].slots.numbers()[..at.offset]
+// Whether a position is that of a slot, or the end.
+pub spec fn Order.has(self, at: Position) -> Bool { is_in(@blocks, at) }
+
+// How many slots come before a position.
+pub spec fn Order.index_of(self, at: Position) -> Int { index_in(@blocks, at) }
+
+spec fn is_in(blocks: [Block], at: Position) -> Bool {
+  if at.block < blocks.size {
+    at.offset < blocks[at.block].slots.size
   } else {
-    @slots()
+    at.block == blocks.size and at.offset == 0
   }
 }
 
-pub spec fn Order.slots_from(self, at: Position) -> [Int] {
-  if at.block < @blocks.size {
-    @blocks[at.block].slots.numbers()[at.offset..] + joined(@blocks[at.block + 1..])
-  } else {
-    []
+spec fn index_in(blocks: [Block], at: Position) -> Int { start_of(blocks, at.block) + at.offset }
+
+spec fn start_of(blocks: [Block], block: Int) -> Int {
+  joined(blocks[..min(max(block, 0), blocks.size)]).size
+}
+
+// Whether `ends` divides all of some slots into runs.
+pub spec fn are_ends_of(ends: [Size], slots: [Size]) -> Bool {
+  (ends.last() else 0) == slots.size and every j in 0..ends.size {
+    ends[j] <= slots.size and every i in 0..j { ends[i] <= ends[j] }
   }
 }
+
+pub spec fn Order.has_ascending(self, positions: [Position]) -> Bool {
+  every j in 0..positions.size {
+    @has(positions[j]) and every i in 0..j { positions[i] <= positions[j] }
+  }
+}
+
+// The order's slots, with each run put before the slot that's at its position.
+pub spec fn Order.slots_with(self, slots: [Size], ends: [Size], positions: [Position]) -> [Int] {
+  inserted(@slots(), runs_in(slots, 0, ends, positions), @blocks)
+}
+
+spec data Run { at: Position, slots: List<Int> }
+
+spec fn inserted(slots: [Int], runs: [Run], blocks: [Block]) -> [Int] {
+  decreases runs.size
+
+  last = runs.last() else return slots
+  index = min(index_in(blocks, last.at), slots.size)
+  inserted(slots[..index], runs[..runs.size - 1], blocks) + last.slots + slots[index..]
+}
+
+spec fn runs_in(slots: [Size], start: Size, ends: [Size], positions: [Position]) -> [Run] {
+  opaque
+
+  claim result.size == min(ends.size, positions.size)
+  claim every run, each in result {
+    each.at == positions[run] and each.slots == run_in(slots, start, ends, run)
+  }
+
+  range_list(0, min(ends.size, positions.size))
+    .map(run => Run { at: positions[run], slots: run_in(slots, start, ends, run) })
+}
+
+spec fn run_in(slots: [Size], start: Size, ends: [Size], run: Int) -> [Int] {
+  (low, high) = (ends.get(run - 1) else start, ends.get(run) else 0)
+  if low <= high <= slots.size { slots[low..high] } else { [] }
+}
+
+spec fn Arrivals.runs(self) -> [Run] { runs_in(@slots, @start, @ends, @positions) }
