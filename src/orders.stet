@@ -4,7 +4,7 @@
 part proofs/insertions, proofs/orders
 
 import parallel
-import ./packed { Packed, is_kept }
+import ./packed { Packed }
 
 // An insertion of at least this many runs is divided into shares, for threads to take.
 const least_shared = 128
@@ -77,21 +77,42 @@ pub fn Order.list(self) -> List<Size> {
 
 pub fn Order.end(self) -> Position { Position { block: @blocks.size, offset: 0 } }
 
-pub fn Order.last(self) -> Size? { @blocks.last()?.last }
+pub fn Order.last(self) -> Size? {
+  claim result == @slots().last() by { slots_beside(self, @end()) }
+
+  @blocks.last()?.last
+}
 
 // Returns the position of the first slot that fails the test, by binary search. All the slots that
 // pass must come before the rest.
 pub fn Order.partition_point(self, is_early: fn(Size) -> Bool) -> Position {
+  spec can_test = every slot in @slots() { is_early(slot) returns _ }
+
+  claim @has(result) and @index_of(result) <= @slots().size
+  claim if can_test {
+    index = @index_of(result)
+    (index == 0 or is_early(@slots()[index - 1]))
+      and (index == @slots().size or not is_early(@slots()[index]))
+  }
+
+  proof blocks_are_in(self)
   block = @blocks.partition_point(each => is_early(each.last))
+  proof slots_beside(self, @end())
   if block == @blocks.size { return @end() }
 
   slots = @blocks[block].slots
   var low = 0, high = slots.size - 1
   while low < high {
+    invariant 0 <= low <= high < slots.size
+    invariant if can_test {
+      (low == 0 or is_early(slots.number_at(low - 1))) and not is_early(slots.number_at(high))
+    }
+
     middle = (low + high) / 2
     if is_early(slots.at(middle)) { low = middle + 1 } else { high = middle }
   }
 
+  proof slots_beside(self, Position { block, offset: low })
   Position { block, offset: low }
 }
 
@@ -109,7 +130,22 @@ pub inline fn Order.partition_points<K>(
 ) {
   require keys.size == positions.size, keys.size <= lane_count
 
+  spec is_fair = every j in 0..keys.size {
+    (every slot in @slots() { is_early(slot, keys[j]) returns _ })
+  }
+    and every j in 0..keys.size {
+      every i in 0..j {
+        every slot in @slots() { is_early(slot, keys[j]) or not is_early(slot, keys[i]) }
+      }
+    }
+
+  claim if is_fair {
+    every lane, key in keys { @is_edge(positions[lane], slot => is_early(slot, key)) }
+  }
+
   positions.fill(@end())
+  proof blocks_are_in(self)
+  proof slots_beside(self, @end())
   final = @blocks.last() else return
   count = keys.partition_point(key => not is_early(final.last, key))
   if count == 0 { return }
@@ -118,38 +154,108 @@ pub inline fn Order.partition_points<K>(
   last = first + count_before(@blocks[first..], block => is_early(block.last, keys[count - 1]))
   var blocks = [first; lane_count], offsets = [0; lane_count], probes = [Size(0); lane_count]
   for level in reverse 0..(last - first).bit_width() {
+    invariant if is_fair {
+      every lane in 0..count {
+        @is_near_block(blocks[lane], 1 << level, last, slot => is_early(slot, keys[lane]))
+      }
+    }
+
     for lane in 0..count {
+      invariant if is_fair {
+        every done in 0..lane {
+          probes[done] == @blocks[min(blocks[done] + (1 << level) - 1, last)].last
+        }
+      }
+
       probes[lane] = @blocks[min(blocks[lane] + (1 << level) - 1, last)].last
       fetch(probes[lane])
     }
 
     for lane in 0..count {
+      invariant if is_fair {
+        every each in 0..count {
+          @is_near_block(
+            blocks[each],
+            if each < lane { 1 << level } else { 2 * (1 << level) },
+            last,
+            slot => is_early(slot, keys[each]),
+          )
+            and (each < lane
+              or probes[each] == @blocks[min(blocks[each] + (1 << level) - 1, last)].last)
+        }
+      }
+
       blocks[lane] += Int(is_early(probes[lane], keys[lane])) << level
     }
   }
 
   for level in reverse 0..(@block_size - 1).bit_width() {
+    invariant if is_fair {
+      every lane in 0..count {
+        @is_near(blocks[lane], offsets[lane], 1 << level, slot => is_early(slot, keys[lane]))
+      }
+    }
+
     for lane in 0..count {
+      invariant if is_fair {
+        every done in 0..lane {
+          probes[done] == @blocks[blocks[done]].slot_before(offsets[done] + (1 << level))
+        }
+      }
+
       slots = @blocks[blocks[lane]].slots
       probes[lane] = slots.at(min(offsets[lane] + (1 << level), slots.size) - 1)
       fetch(probes[lane])
     }
 
     for lane in 0..count {
+      invariant if is_fair {
+        every each in 0..count {
+          @is_near(
+            blocks[each],
+            offsets[each],
+            if each < lane { 1 << level } else { 2 * (1 << level) },
+            slot => is_early(slot, keys[each]),
+          )
+            and (each < lane
+              or probes[each] == @blocks[blocks[each]].slot_before(offsets[each] + (1 << level)))
+        }
+      }
+
       offsets[lane] += Int(is_early(probes[lane], keys[lane])) << level
       @blocks[blocks[lane]].slots.prefetch(offsets[lane] + (1 << level) / 2)
     }
   }
 
   for lane in 0..count {
+    invariant if is_fair {
+      every each, key in keys {
+        lane <= each < count or @is_edge(positions[each], slot => is_early(slot, key))
+      }
+    }
+
     positions[lane] = Position { block: blocks[lane], offset: offsets[lane] }
+    proof if is_fair { slots_beside(self, positions[lane]) }
   }
 }
 
 // A partition point that's quick to find if it's near the start.
 inline fn count_before(blocks: [Block], is_early: fn(Block) -> Bool) -> Size {
+  claim if every block in blocks { is_early(block) returns _ } {
+    result <= blocks.size
+      and (result == 0 or is_early(blocks[result - 1]))
+      and (result == blocks.size or not is_early(blocks[result]))
+  }
+
   var end = 1
-  while end < blocks.size and is_early(blocks[end - 1]) { end *= 2 }
+  while end < blocks.size and is_early(blocks[end - 1]) {
+    invariant if every block in blocks { is_early(block) returns _ } {
+      end == 1 or (2 <= end and end / 2 < blocks.size and is_early(blocks[end / 2 - 1]))
+    }
+
+    end *= 2
+  }
+
   end / 2 + blocks[end / 2..min(end, blocks.size)].partition_point(is_early)
 }
 
@@ -697,19 +803,29 @@ spec fn are_sound(blocks: [Block], block_size: Int) -> Bool {
   every block in blocks { block.is_sound(block_size) }
 }
 
-spec fn joined(blocks: [Block]) -> [Int] { blocks.flat_map(block => block.slots.numbers()) }
+spec fn joined(blocks: [Block]) -> [Size] { blocks.flat_map(block => block.slots.numbers()) }
 
-pub spec fn survivors(slots: [Int], low: Size, high: Size, keep: fn(Size) -> Bool) -> [Int] {
-  slots.filter(slot => is_kept(slot, each => each < low or each > high or keep(each)))
+pub spec fn survivors(slots: [Size], low: Size, high: Size, keep: fn(Size) -> Bool) -> [Size] {
+  slots.filter(slot => slot < low or slot > high or keep(slot))
 }
 
-pub spec fn Order.slots(self) -> [Int] { joined(@blocks) }
+pub spec fn Order.slots(self) -> [Size] { joined(@blocks) }
 
 // Whether a position is that of a slot, or the end.
 pub spec fn Order.has(self, at: Position) -> Bool { is_in(@blocks, at) }
 
 // How many slots come before a position.
 pub spec fn Order.index_of(self, at: Position) -> Int { index_in(@blocks, at) }
+
+// Whether the slot before a position passes a test, and the one at it fails, if there are such
+// slots.
+pub spec fn Order.is_edge(self, at: Position, is_early: fn(Size) -> Bool) -> Bool {
+  index = @index_of(at)
+  @has(at)
+    and index <= @slots().size
+    and (index == 0 or is_early(@slots()[index - 1]))
+    and (index == @slots().size or not is_early(@slots()[index]))
+}
 
 spec fn is_in(blocks: [Block], at: Position) -> Bool {
   if at.block < blocks.size {
@@ -739,13 +855,13 @@ pub spec fn Order.has_ascending(self, positions: [Position]) -> Bool {
 }
 
 // The order's slots, with each run put before the slot that's at its position.
-pub spec fn Order.slots_with(self, slots: [Size], ends: [Size], positions: [Position]) -> [Int] {
+pub spec fn Order.slots_with(self, slots: [Size], ends: [Size], positions: [Position]) -> [Size] {
   inserted(@slots(), runs_in(slots, 0, ends, positions), @blocks)
 }
 
-spec data Run { at: Position, slots: List<Int> }
+spec data Run { at: Position, slots: List<Size> }
 
-spec fn inserted(slots: [Int], runs: [Run], blocks: [Block]) -> [Int] {
+spec fn inserted(slots: [Size], runs: [Run], blocks: [Block]) -> [Size] {
   decreases runs.size
 
   last = runs.last() else return slots
@@ -765,7 +881,7 @@ spec fn runs_in(slots: [Size], start: Size, ends: [Size], positions: [Position])
     .map(run => Run { at: positions[run], slots: run_in(slots, start, ends, run) })
 }
 
-spec fn run_in(slots: [Size], start: Size, ends: [Size], run: Int) -> [Int] {
+spec fn run_in(slots: [Size], start: Size, ends: [Size], run: Int) -> [Size] {
   (low, high) = (ends.get(run - 1) else start, ends.get(run) else 0)
   if low <= high <= slots.size { slots[low..high] } else { [] }
 }

@@ -178,14 +178,14 @@ pub fn Packed.may_have(self, low: Size, high: Size) -> Bool {
 
 // Removes the numbers that fail a test, which are expected to be few.
 pub inline fn Packed.retain(edit self, keep: fn(Size) -> Bool) {
-  claim @numbers() == (old self).numbers().filter(number => is_kept(number, keep))
+  claim @numbers() == (old self).numbers().filter(number => keep(number))
 
   var kept = 0, run_start = 0
   for index in 0..@size {
     invariant @size == old @size and 0 <= kept <= run_start <= index
     invariant every later in run_start..@size { @number_at(later) == (old self).number_at(later) }
     invariant @numbers()[..kept] + @numbers()[run_start..index]
-      == (old self).numbers()[..index].filter(number => is_kept(number, keep))
+      == (old self).numbers()[..index].filter(number => keep(number))
 
     if keep(@at(index)) { continue }
     @shift(run_start, index, kept)
@@ -198,9 +198,12 @@ pub inline fn Packed.retain(edit self, keep: fn(Size) -> Bool) {
   @resize(kept + @size - run_start)
 }
 
-pub spec fn Packed.number_at(self, index: Int) -> Int { @base + distance_at(@bytes, @width, index) }
+// A place that hasn't been set may hold more than a Size, which `at` would refuse to read.
+pub spec fn Packed.number_at(self, index: Int) -> Size {
+  min(@base + distance_at(@bytes, @width, index), Size.largest())
+}
 
-pub spec fn Packed.numbers(self) -> [Int] {
+pub spec fn Packed.numbers(self) -> [Size] {
   claim result.size == @size
   claim every index in 0..@size { result[index] == @number_at(index) }
 
@@ -237,9 +240,4 @@ proof fn same_distance(a: [u8], i: Int, b: [u8], j: Int, width: Width) {
   claim distance_at(a, width, i) == distance_at(b, width, j)
 
   prove a[i * width..i * width + width] == b[j * width..j * width + width]
-}
-
-// A test that's extended to numbers which are too large for it. None of those can be read.
-pub spec fn is_kept(number: Int, keep: fn(Size) -> Bool) -> Bool {
-  if 0 <= number <= 1 << 56 { keep(Size(number)) } else { true }
 }

@@ -4,7 +4,7 @@
 part of orders
 
 // What inserting runs makes of the slots of block number `index`.
-spec fn woven(own: [Int], runs: [Run], index: Int) -> [Int] {
+spec fn woven(own: [Size], runs: [Run], index: Int) -> [Size] {
   decreases runs.size
 
   last = runs.last() else return own
@@ -19,7 +19,7 @@ spec fn runs_for(runs: [Run], index: Int, block_count: Int) -> [Run] {
 }
 
 // What inserting all the runs makes of one block's slots.
-spec fn grown(block: Block, runs: [Run], index: Int, block_count: Int) -> [Int] {
+spec fn grown(block: Block, runs: [Run], index: Int, block_count: Int) -> [Size] {
   opaque
 
   woven(block.slots.numbers(), runs_for(runs, index, block_count), index)
@@ -39,7 +39,7 @@ spec fn are_between(splits: [Split], low: Int, high: Int) -> Bool {
 }
 
 // The slots that block number `index` will have once the splits are made.
-spec fn outcome(block: Block, splits: [Split], index: Int) -> [Int] {
+spec fn outcome(block: Block, splits: [Split], index: Int) -> [Size] {
   if splits.find_where(split => split.index == index) is some(at) {
     joined(splits[at].pieces)
   } else {
@@ -196,8 +196,8 @@ proof fn places_grow(blocks: [Block], low: Int, high: Int) {
 proof fn inserted_in_last(
   blocks: [Block],
   index: Int,
-  before: [Int],
-  own: [Int],
+  before: [Size],
+  own: [Size],
   runs: [Run],
   first: Int,
 ) {
