@@ -4,7 +4,10 @@
 // Each job that needs a key is a stored function, made by generic code that does know the type.
 
 import ./filters { Cut, Filter }
-import ./orders { BlockSize, Direction, Order, Position, Span, lane_count, spans_between }
+import ./orders {
+  BlockSize, Direction, Order, Position, Span, are_ends_of, fits_at, is_sorted_by, lane_count,
+  positions_compare, spans_between, stays_sorted,
+}
 import ./rankings { is_no_later }
 import ./records { Records }
 import ./sorts { Runs, sorted_runs }
@@ -24,8 +27,8 @@ pub type Axis<Record: Owned> {
   pub readonly order: Order,
   pub readonly key_name: KeyName<Record>,
   sort: fn(Records<Record>, [Size]) -> Runs,
-  locate_runs: fn(Records<Record>, Order, Runs) -> List<Position>,
-  locate: fn(Records<Record>, Order, Size) -> Position,
+  place_runs: fn(edit Order, Records<Record>, take Runs),
+  place: fn(edit Order, Records<Record>, Size),
   passes: fn(Record) -> Bool,
   edges: fn(Records<Record>, Order) -> List<Position>,
 }
@@ -40,8 +43,8 @@ pub fn Axis.new<Record: Owned, K: Owned + Ordered + Copy>(
     order: Order.new([], block_size),
     key_name: name_of(key),
     sort: runs_of(key, _, _),
-    locate_runs: positions_of_runs(key, _, _, _),
-    locate: position_of(key, _, _, _),
+    place_runs: insert_runs_by(key, _, _, _),
+    place: insert_by(key, _, _, _),
     passes: key_passes(key, everything, _),
     edges: positions_of_cuts(key, everything.cuts(), _, _),
   }
@@ -105,19 +108,9 @@ pub fn Axis.sorted(self, records: Records<Record>, slots: [Size]) -> List<Size> 
 // Adds slots that are listed in order of arrival, and that arrived after all those it has.
 pub fn Axis.insert(edit self, records: Records<Record>, slots: [Size]) {
   if slots is [slot] {
-    @order.insert(@locate(records, @order, slot), slot)
+    @place(edit @order, records, slot)
   } else {
-    runs = @sort(records, slots)
-    var positions = @locate_runs(records, @order, runs), ends = take runs.ends
-
-    // The rest all go at the end, so they're inserted as one run.
-    if positions.size < ends.size {
-      ends.truncate(positions.size)
-      ends.push(slots.size)
-      positions.push(@order.end())
-    }
-
-    @order.insert_runs(runs.slots, ends, positions)
+    @place_runs(edit @order, records, @sort(records, slots))
   }
 }
 
@@ -131,6 +124,8 @@ fn runs_of<Record: Owned, K: Owned + Ordered + Copy>(
   records: Records<Record>,
   slots: [Size],
 ) -> Runs {
+  tested claim are_sorted(result, key, records) and is_permutation(result.slots, slots)
+
   sorted_runs(slots, slot => records.prefetch(slot), slot => key(records.at(slot)))
 }
 
@@ -142,6 +137,15 @@ fn positions_of_runs<Record: Owned, K: Owned + Ordered>(
   order: Order,
   runs: Runs,
 ) -> List<Position> {
+  spec is_fair = is_sorted(order.slots(), key, records) and are_sorted(runs, key, records)
+
+  claim result.size <= runs.ends.size
+  claim if is_fair {
+    every run, end in runs.ends {
+      belongs_at(order, result.get(run) else order.end(), runs.slots[end - 1], key, records)
+    }
+  }
+
   last = order.last() else return []
   last_key = key(records.at(last))
   count = runs.ends.partition_point(
@@ -152,29 +156,141 @@ fn positions_of_runs<Record: Owned, K: Owned + Ordered>(
   positions.reserve_exact(count + 1)
   positions.grow_to(count, order.end())
   positions.parallel_chunks(lane_count, (first, edit chunk) => {
-    ends = runs.ends[first..first + chunk.size]
-    for end in ends { records.prefetch(runs.slots[end - 1]) }
-    keys = ends.map(end => key(records.at(runs.slots[end - 1])))
-    order.partition_points(
-      keys,
-      edit chunk,
-      slot => records.prefetch(slot),
-      (slot, new_key) => { is_no_later(key(records.at(slot)), new_key) },
-    )
+    invariant positions.size == count
+    invariant if is_fair {
+      every run in 0..min(first, count) {
+        belongs_at(order, positions[run], runs.slots[runs.ends[run] - 1], key, records)
+      }
+    }
+
+    locate(key, records, order, runs.slots, runs.ends[first..first + chunk.size], edit chunk)
   })
 
   positions
 }
 
-// Returns where a new slot belongs.
-fn position_of<Record: Owned, K: Owned + Ordered>(
+// Finds where each of a few runs belongs, by its last slot.
+inline fn locate<Record: Owned, K: Owned + Ordered>(
   key: fn(Record) -> K,
   records: Records<Record>,
   order: Order,
+  slots: [Size],
+  ends: [Size],
+  edit positions: [Position],
+) {
+  spec is_fair = is_sorted(order.slots(), key, records)
+    and every j in 0..ends.size { 1 <= ends[j] <= slots.size }
+    and every j in 0..ends.size {
+      every i in 0..j + 1 {
+        may_precede(slots[ends[i] - 1], slots[ends[j] - 1], key, records)
+      }
+    }
+
+  claim if is_fair {
+    every run, end in ends {
+      belongs_at(order, positions[run], slots[end - 1], key, records)
+    }
+  }
+
+  for end in ends { records.prefetch(slots[end - 1]) }
+  keys = ends.map(end => key(records.at(slots[end - 1])))
+  prove every run, end in ends {
+    identical(known_key(slots[end - 1], key, records), some(keys[run]))
+  }
+
+  prove if is_fair {
+    every slot in order.slots() { known_key(slot, key, records) is not none }
+  }
+
+  prove if is_fair {
+    every j in 0..keys.size {
+      every i in 0..j { is_no_later(keys[i], keys[j]) }
+    }
+  }
+
+  order.partition_points(
+    keys,
+    edit positions,
+    slot => records.prefetch(slot),
+    (slot, new_key) => is_no_later(key(records.at(slot)), new_key),
+  )
+
+  proof if is_fair {
+    prove every run, end in ends {
+      belongs_at(order, positions[run], slots[end - 1], key, records)
+    } by {
+      edge_is_place(order, positions[run], slots[end - 1], key, records)
+    }
+  }
+}
+
+fn insert_by<Record: Owned, K: Owned + Ordered>(
+  key: fn(Record) -> K,
+  edit order: Order,
+  records: Records<Record>,
   slot: Size,
-) -> Position {
+) {
+  // The dimension stays sorted, and loses no slot.
+  claim if is_sorted((old order).slots(), key, records) and is_sorted([slot], key, records) {
+    is_sorted(order.slots(), key, records)
+      and is_permutation(order.slots(), (old order).slots() + [slot])
+  }
+
   new_key = key(records.at(slot))
-  order.partition_point(other => is_no_later(key(records.at(other)), new_key))
+  at = order.partition_point(other => is_no_later(key(records.at(other)), new_key))
+  prove if is_sorted(order.slots(), key, records) and is_sorted([slot], key, records) {
+    belongs_at(order, at, slot, key, records)
+  }
+
+  order.insert(at, slot)
+}
+
+fn insert_runs_by<Record: Owned, K: Owned + Ordered>(
+  key: fn(Record) -> K,
+  edit order: Order,
+  records: Records<Record>,
+  take runs: Runs,
+) {
+  spec is_fair = is_sorted((old order).slots(), key, records) and are_sorted(old runs, key, records)
+
+  // The dimension stays sorted, and loses no slot.
+  claim if is_fair {
+    is_sorted(order.slots(), key, records)
+      and is_permutation(order.slots(), (old order).slots() + runs.slots)
+  }
+
+  var positions = positions_of_runs(key, records, order, runs), ends = take runs.ends
+
+  // The rest all go at the end, so they're inserted as one run.
+  if positions.size < ends.size {
+    ends.truncate(positions.size)
+    ends.push(runs.slots.size)
+    positions.push(order.end())
+  }
+
+  proof if is_fair {
+    prove every run, at in positions {
+      belongs_at(order, at, (old runs).slots[(old runs).ends[run] - 1], key, records)
+    }
+
+    prove every j in 0..positions.size {
+      every i in 0..j { positions[i] <= positions[j] }
+    } by {
+      (early, late) =
+        ((old runs).slots[(old runs).ends[i] - 1], (old runs).slots[(old runs).ends[j] - 1])
+      belong_in_order(order, positions[i], early, positions[j], late, key, records)
+    }
+
+    stays_sorted(
+      order,
+      (old runs).slots,
+      ends,
+      positions,
+      (a, b) => may_precede(a, b, key, records),
+    )
+  }
+
+  order.insert_runs(runs.slots, ends, positions)
 }
 
 fn key_passes<Record: Owned, K: Owned + Ordered>(
@@ -192,4 +308,108 @@ fn positions_of_cuts<Record: Owned, K: Owned + Ordered>(
   order: Order,
 ) -> List<Position> {
   cuts.map(cut => order.partition_point(slot => cut.follows(key(records.at(slot)))))
+}
+
+// To a proof, this is none if the slot is vacant or the key panics.
+fn known_key<Record: Owned, K: Owned>(
+  slot: Size,
+  key: fn(Record) -> K,
+  records: Records<Record>,
+) -> K? {
+  some(key(records.at(slot)))
+}
+
+spec fn may_precede<Record: Owned, K: Owned + Ordered>(
+  a: Size,
+  b: Size,
+  key: fn(Record) -> K,
+  records: Records<Record>,
+) -> Bool {
+  known_key(a, key, records) is some(early)
+    and known_key(b, key, records) is some(late)
+    and (late != late or early <= late and early == early)
+}
+
+// Whether slots are in the order of their keys, with NaNs last.
+spec fn is_sorted<Record: Owned, K: Owned + Ordered>(
+  slots: [Size],
+  key: fn(Record) -> K,
+  records: Records<Record>,
+) -> Bool {
+  is_sorted_by(slots, (a, b) => may_precede(a, b, key, records))
+}
+
+// Whether runs are sorted, and each has some slots that all tie.
+spec fn are_sorted<Record: Owned, K: Owned + Ordered>(
+  runs: Runs,
+  key: fn(Record) -> K,
+  records: Records<Record>,
+) -> Bool {
+  is_sorted(runs.slots, key, records)
+    and are_ends_of(runs.ends, runs.slots)
+    and every run, end in runs.ends {
+      start = runs.ends.get(run - 1) else 0
+      start < end and may_precede(runs.slots[end - 1], runs.slots[start], key, records)
+    }
+}
+
+// Whether a position follows just the slots whose keys are no later than this one's.
+spec fn belongs_at<Record: Owned, K: Owned + Ordered>(
+  order: Order,
+  at: Position,
+  slot: Size,
+  key: fn(Record) -> K,
+  records: Records<Record>,
+) -> Bool {
+  order.has(at)
+    and order.index_of(at) <= order.slots().size
+    and every index, other in order.slots() {
+      may_precede(other, slot, key, records) == (index < order.index_of(at))
+    }
+}
+
+proof fn belong_in_order<Record: Owned, K: Owned + Ordered>(
+  order: Order,
+  a: Position,
+  early: Size,
+  b: Position,
+  late: Size,
+  key: fn(Record) -> K,
+  records: Records<Record>,
+) {
+  require belongs_at(order, a, early, key, records), belongs_at(order, b, late, key, records)
+  require may_precede(early, late, key, records)
+
+  claim a <= b
+
+  positions_compare(order, b, a)
+  if b < a {
+    prove may_precede(order.slots()[order.index_of(b)], early, key, records)
+  }
+}
+
+proof fn edge_is_place<Record: Owned, K: Owned + Ordered>(
+  order: Order,
+  at: Position,
+  slot: Size,
+  key: fn(Record) -> K,
+  records: Records<Record>,
+) {
+  spec index = order.index_of(at)
+
+  require is_sorted(order.slots(), key, records), order.has(at), index <= order.slots().size
+  require index == 0 or may_precede(order.slots()[index - 1], slot, key, records)
+  require index == order.slots().size or not may_precede(order.slots()[index], slot, key, records)
+
+  claim belongs_at(order, at, slot, key, records)
+
+  prove every each, other in order.slots() {
+    may_precede(other, slot, key, records) == (each < index)
+  } by {
+    if each < index {
+      prove may_precede(other, order.slots()[index - 1], key, records)
+    } else {
+      prove may_precede(order.slots()[index], other, key, records)
+    }
+  }
 }

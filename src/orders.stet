@@ -1,7 +1,7 @@
 // A list of slots that its user keeps sorted. It's stored in blocks, so that inserting or removing
 // a slot shifts the rest of one block and not the rest of the list.
 
-part proofs/insertions, proofs/orders
+part proofs/insertions, proofs/orders, proofs/sortedness
 
 import parallel
 import ./packed { Packed }
