@@ -5,8 +5,8 @@
 
 import ./filters { Cut, Filter }
 import ./orders {
-  BlockSize, Direction, Order, Position, Span, are_ends_of, fits_at, is_sorted_by, lane_count,
-  positions_compare, spans_between, stays_sorted,
+  BlockSize, Direction, Order, Position, Span, are_ends_of, fits_at, is_inside, is_sorted_by,
+  lane_count, positions_compare, spans_between, stays_sorted,
 }
 import ./rankings { is_no_later }
 import ./records { Records }
@@ -30,8 +30,10 @@ pub type Axis<Record: Owned> {
   place_runs: fn(edit Order, Records<Record>, take Runs),
   place: fn(edit Order, Records<Record>, Size),
   passes: fn(Record) -> Bool,
-  edges: fn(Records<Record>, Order) -> List<Position>,
+  edges: EdgeFinder<Record>,
 }
+
+type EdgeFinder<Record: Owned> = fn(Records<Record>, Order) -> List<Position>
 
 // Makes an axis that has no slots, and whose filter passes everything.
 pub fn Axis.new<Record: Owned, K: Owned + Ordered + Copy>(
@@ -46,7 +48,7 @@ pub fn Axis.new<Record: Owned, K: Owned + Ordered + Copy>(
     place_runs: insert_runs_by(key, _, _, _),
     place: insert_by(key, _, _, _),
     passes: key_passes(key, everything, _),
-    edges: positions_of_cuts(key, everything.cuts(), _, _),
+    edges: edge_finder(key, everything),
   }
 }
 
@@ -59,8 +61,23 @@ pub fn Axis.set_filter<Record: Owned, K: Owned + Ordered + Copy>(
   take key: fn(Record) -> K,
   take filter: Filter<K>,
 ) -> List<Span> {
+  claim identical(@edges, edge_finder(key, filter)) and @order == old @order
+
+  // A record is in one span if just one of the two filters accepts it, and otherwise it's in none.
+  claim every earlier: Filter<K> {
+    if identical(old @edges, edge_finder(key, earlier))
+        and is_sorted(@order.slots(), key, records) {
+      every at: Position {
+        if key_at(@order, at, key, records) is some(its_key) {
+          result.count(span => span.start <= at and at < span.end)
+            == Int(earlier.accepts(its_key) != filter.accepts(its_key))
+        }
+      }
+    }
+  }
+
   old_edges = @edges(records, @order)
-  @edges = positions_of_cuts(key, filter.cuts(), _, _)
+  @edges = edge_finder(key, filter)
   @passes = key_passes(key, filter, _)
   spans_between(old_edges, @edges(records, @order))
 }
@@ -301,13 +318,49 @@ fn key_passes<Record: Owned, K: Owned + Ordered>(
   filter.accepts(key(record))
 }
 
-fn positions_of_cuts<Record: Owned, K: Owned + Ordered>(
+fn edge_finder<Record: Owned, K: Owned + Ordered + Copy>(
+  take key: fn(Record) -> K,
+  take filter: Filter<K>,
+) -> EdgeFinder<Record> {
+  edges_of(key, filter, _, _)
+}
+
+fn edges_of<Record: Owned, K: Owned + Ordered + Copy>(
   key: fn(Record) -> K,
-  cuts: [Cut<K>],
+  filter: Filter<K>,
   records: Records<Record>,
   order: Order,
 ) -> List<Position> {
-  cuts.map(cut => order.partition_point(slot => cut.follows(key(records.at(slot)))))
+  claim if is_sorted(order.slots(), key, records) {
+    every at: Position {
+      if key_at(order, at, key, records) is some(its_key) {
+        is_inside(result, at) == filter.accepts(its_key)
+      }
+    }
+  }
+
+  filter.cuts().map(cut => position_of_cut(key, cut, records, order))
+}
+
+fn position_of_cut<Record: Owned, K: Owned + Ordered>(
+  key: fn(Record) -> K,
+  cut: Cut<K>,
+  records: Records<Record>,
+  order: Order,
+) -> Position {
+  claim if is_sorted(order.slots(), key, records) {
+    every at: Position {
+      if key_at(order, at, key, records) is some(its_key) { (at < result) == cut.follows(its_key) }
+    }
+  }
+
+  edge = order.partition_point(slot => cut.follows(key(records.at(slot))))
+  proof if is_sorted(order.slots(), key, records) {
+    prove every slot in order.slots() { known_key(slot, key, records) is not none }
+    edge_is_cut(order, edge, cut, key, records)
+  }
+
+  edge
 }
 
 // To a proof, this is none if the slot is vacant or the key panics.
@@ -410,6 +463,48 @@ proof fn edge_is_place<Record: Owned, K: Owned + Ordered>(
       prove may_precede(other, order.slots()[index - 1], key, records)
     } else {
       prove may_precede(order.slots()[index], other, key, records)
+    }
+  }
+}
+
+// The key of the record at a position, if there's one there.
+spec fn key_at<Record: Owned, K: Owned>(
+  order: Order,
+  at: Position,
+  key: fn(Record) -> K,
+  records: Records<Record>,
+) -> K? {
+  if order.has(at) and order.slots().get(order.index_of(at)) is some(slot) {
+    known_key(slot, key, records)
+  } else {
+    none
+  }
+}
+
+proof fn edge_is_cut<Record: Owned, K: Owned + Ordered>(
+  order: Order,
+  edge: Position,
+  cut: Cut<K>,
+  key: fn(Record) -> K,
+  records: Records<Record>,
+) {
+  spec index = order.index_of(edge)
+  spec slots = order.slots()
+
+  require is_sorted(slots, key, records), order.has(edge), index <= slots.size
+  require index == 0
+    or (known_key(slots[index - 1], key, records) is some(early) and cut.follows(early))
+  require index == slots.size
+    or (known_key(slots[index], key, records) is some(late) and not cut.follows(late))
+
+  claim every at: Position {
+    if key_at(order, at, key, records) is some(its_key) { (at < edge) == cut.follows(its_key) }
+  } by {
+    positions_compare(order, at, edge)
+    if at < edge {
+      prove may_precede(slots[order.index_of(at)], slots[index - 1], key, records)
+    } else {
+      prove may_precede(slots[index], slots[order.index_of(at)], key, records)
     }
   }
 }
