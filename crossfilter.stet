@@ -7,7 +7,9 @@ part groups, snapshots, totals
 
 import fnv
 import ./src/axes { Axis, KeyName, name_of }
-import ./src/bits { Gatherer, each_slot, flag_of, word_of, words_for }
+import ./src/bits {
+  Gatherer, each_slot, flag_of, holds, push_slots, word_holds, word_of, words_for,
+}
 import ./src/columns { Column }
 import ./src/filters
 import ./src/histories { History, Version }
@@ -52,6 +54,9 @@ pub type Crossfilter<Record: Owned> {
   // The number of records that pass every filter.
   pub readonly selected_count: Size = 0,
 }
+  // Whatever changes which records count is in the journal, for totals that were read at any
+  // earlier time.
+  claim every method { is_journaled(@masks, @journal, old @masks, old @journal) }
 
 // One way to order and filter the records, by a key of type K. Use it only with the crossfilter
 // that it came from.
@@ -155,9 +160,11 @@ pub fn Crossfilter.filter<Record: Owned, K: Owned + Ordered + Copy>(
   // Once enough records cross, it's less work to go over every word than to keep track of theirs.
   if count <= @masks.word_count() / 2 {
     @cross_few(index, spans)
-  } else {
+  } else if is_cleared {
     @journal.forget_all()
-    if is_cleared { @masks.stop_filtering(index) } else { @cross_many(index, spans, count) }
+    @masks.stop_filtering(index)
+  } else {
+    @cross_many(index, spans, count)
   }
 
   @selected_count = @masks.selected_count()
@@ -175,6 +182,8 @@ fn Crossfilter.note_move(edit self, dimension: Size, spans: [Span]) {
 fn Crossfilter.cross_few(edit self, dimension: Size, spans: [Span]) {
   var gatherer = Gatherer.new()
   @axes[dimension].order.each_in(spans, slot => {
+    invariant is_journaled(@masks, @journal, old @masks, old @journal)
+
     gatherer.add(slot, (word, bits) => cross(edit @masks, edit @journal, dimension, word, bits))
   })
 
@@ -183,6 +192,8 @@ fn Crossfilter.cross_few(edit self, dimension: Size, spans: [Span]) {
 }
 
 inline fn cross(edit masks: Masks, edit journal: Journal, dimension: Size, word: Size, bits: u64) {
+  claim is_journaled(masks, journal, old masks, old journal)
+
   if masks.cross(dimension, word, bits) { journal.push(Change { word, dimension }) }
 }
 
@@ -192,6 +203,7 @@ fn Crossfilter.cross_many(edit self, dimension: Size, spans: [Span], count: Size
   order = @axes[dimension].order
   passing = @axes[dimension].passing_spans(@records)
   starts_afresh = order.count_in(passing) < count
+  @journal.forget_all()
   @masks.rewrite(dimension, (edit plane) => {
     if starts_afresh { plane.fill(~u64(0)) }
     flip_all(edit plane, order, if starts_afresh { passing[..] } else { spans })
@@ -317,8 +329,12 @@ fn Crossfilter.make_room(edit self, count: Size) {
 fn Crossfilter.admit(edit self, slots: [Size]) {
   @masks.grow_to(words_for(@records.slot_count()))
   for index, axis in @axes {
+    invariant @masks.counts_as(old @masks)
+
     if not @masks.is_filtered(index) { continue }
     for slot in slots {
+      invariant @masks.counts_as(old @masks)
+
       has_failed = not axis.accepts(@records.at(slot))
       @masks.prepare(index, slot, has_failed)
       @history.note(Int(has_failed))
@@ -390,7 +406,12 @@ fn Crossfilter.release_all_but(edit self, kept: Size) {
 
 fn Crossfilter.arrive_or_leave(edit self, slots: [Size]) {
   var gatherer = Gatherer.new()
-  for slot in slots { gatherer.add(slot, (word, bits) => @toggle(word, bits)) }
+  for slot in slots {
+    invariant is_journaled(@masks, @journal, old @masks, old @journal)
+
+    gatherer.add(slot, (word, bits) => @toggle(word, bits))
+  }
+
   gatherer.finish((word, bits) => @toggle(word, bits))
   @crossings += slots.size
   if not slots.is_empty() { @begin_version() }

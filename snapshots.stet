@@ -18,6 +18,8 @@ fn Totals.skip_to_snapshot<Record: Owned, Group: Owned + Key, Total: Owned + Cop
   counting: Counting,
   record_limit: Size,
 ) {
+  claim @counted.size == old @counted.size
+
   distances = distances_to(counting, @counted)
 
   // A snapshot mustn't cost much beside the move, even if a total holds something for each record.
@@ -30,7 +32,8 @@ fn Totals.skip_to_snapshot<Record: Owned, Group: Owned + Key, Total: Owned + Cop
     tallies: @groups.tallies,
   }
 
-  if @snapshots.find_where(snapshot => is_same(snapshot.counted, counting)) is some(at) {
+  if @snapshots.find_where(snapshot => is_same(snapshot.counted, counting, @counted.size))
+      is some(at) {
     Snapshot { counted, tallies, .. } = @snapshots.remove(at)
     @counted = counted
     @groups.restore(tallies)
@@ -44,7 +47,8 @@ fn Totals.skip_to_snapshot<Record: Owned, Group: Owned + Key, Total: Owned + Cop
   }
 }
 
-fn is_same(counted: [u64], counting: Counting) -> Bool {
+fn is_same(counted: [u64], counting: Counting, word_count: Size) -> Bool {
+  if counted.size != word_count { return false }
   for word, bits in counted {
     if bits != counting.at(word) { return false }
   }

@@ -63,14 +63,31 @@ pub fn Totals.current<Record: Owned, Group: Owned + Key + Copy, Total: Owned + C
   add: fn(edit Total, Record),
   remove: fn(edit Total, Record),
 ) -> edit Groups<Group, Total> {
-  ignored = @ignored.map(name => source.index_of(name))
   @check_source(source, group_of)
+  @catch_up(source, group_of, add, remove)
+  @groups
+}
+
+fn Totals.catch_up<Record: Owned, Group: Owned + Key + Copy, Total: Owned + Copy>(
+  edit self,
+  source: Crossfilter<Record>,
+  group_of: fn(Record) -> Group,
+  add: fn(edit Total, Record),
+  remove: fn(edit Total, Record),
+) {
+  // Totals miss no change: afterward they have just the records that fail no other filter.
+  claim if (old self).follows(source) {
+    is_exact(@counted, source.masks, @ignored?.index) and @follows(source)
+  }
+
+  claim identical(@ignored, old @ignored)
+
   now = source.progress()
-  if @last_read == now { return @groups }
+  if @last_read == now { return }
 
   // This stays none until the end, so that the next call recounts if the caller's code panics.
   last_read = @last_read.take()
-  counting = source.masks.counting(ignored)
+  counting = source.masks.counting(@ignored?.index)
   @counted.grow_to(source.masks.word_count(), 0)
   var changes: [Change]? = none, removed: [Size] = []
   if last_read is some(then) and source.records.removed_since(then.removals) is some(slots) {
@@ -93,14 +110,40 @@ pub fn Totals.current<Record: Owned, Group: Owned + Key + Copy, Total: Owned + C
     // Either nothing has been counted, or a record that would have to be subtracted is gone.
     @groups.forget_all()
     @snapshots.clear()
-    @counted.fill(0)
+    @counted = List.filled(source.masks.word_count(), 0)
   }
 
+  @visit_changes(source, changes, group_of, add, remove)
+  @groups.forget_slots(removed)
+  if @groups.drop_empty_groups(@counted.size / 4 + 16) { @snapshots.clear() }
+  @guess_order(source)
+  @last_read = now
+}
+
+// Adds and removes the records that differ in the words that have changed, or else in every word.
+fn Totals.visit_changes<Record: Owned, Group: Owned + Key + Copy, Total: Owned + Copy>(
+  edit self,
+  source: Crossfilter<Record>,
+  changes: [Change]?,
+  group_of: fn(Record) -> Group,
+  add: fn(edit Total, Record),
+  remove: fn(edit Total, Record),
+) {
+  spec is_told = is_exact_but_for(old @counted, source.masks, (old @ignored)?.index, changes, 0)
+
+  claim if is_told { is_exact(@counted, source.masks, @ignored?.index) }
+
+  ignored = @ignored?.index
+  counting = source.masks.counting(ignored)
   var batch = Batch {}
-  for step in 0..(changes?.size else @counted.size) {
+  for step in 0..(changes?.size else source.masks.word_count()) {
+    invariant if is_told {
+      is_exact_but_for(@counted, source.masks, ignored, changes, step)
+    }
+
     var word = step
     if changes is some(noted) {
-      if noted[step].dimension is some(moved) and moved == ignored { continue }
+      if not noted[step].concerns(ignored) { continue }
       word = noted[step].word
     }
 
@@ -111,16 +154,12 @@ pub fn Totals.current<Record: Owned, Group: Owned + Key + Copy, Total: Owned + C
   }
 
   batch.apply(edit @groups, source.records, group_of, add, remove)
-  @groups.forget_slots(removed)
-  if @groups.drop_empty_groups(@counted.size / 4 + 16) { @snapshots.clear() }
-  @guess_order(source)
-  @last_read = now
-  @groups
 }
 
 // Panics if the totals were last read from another crossfilter. If it's too late to tell, they'll
 // recount, which is right either way.
 fn Totals.check_source(edit self, source: Crossfilter<Record>, group_of: fn(Record) -> Group) {
+  if @ignored is some(name) { _ = source.index_of(name) }
   then = @last_read else return
   match source.history.origin_of(then.version) {
     :foreign => panic("these totals belong to another crossfilter")
@@ -164,9 +203,18 @@ fn Distances.favors_recount(self) -> Bool { @from_nothing < @from_here }
 type Batch { entering: List<Size> = [], leaving: List<Size> = [] }
 
 inline fn Batch.note(edit self, word: Size, edit counted: u64, counting: u64) {
+  // A record is added or removed once if it has begun or ceased to count, and otherwise not at all.
+  claim counted == counting
+  claim every slot: Size {
+    @entering.count_of(slot)
+        == (old @entering).count_of(slot) + Int(word_holds(word, counting & ~(old counted), slot))
+      and @leaving.count_of(slot)
+        == (old @leaving).count_of(slot) + Int(word_holds(word, (old counted) & ~counting, slot))
+  }
+
   if counted == counting { return }
-  each_slot(word, counting & ~counted, slot => @entering.push(slot))
-  each_slot(word, counted & ~counting, slot => @leaving.push(slot))
+  push_slots(edit @entering, word, counting & ~counted)
+  push_slots(edit @leaving, word, counted & ~counting)
   counted = counting
 }
 
@@ -184,4 +232,66 @@ fn Batch.apply<Group: Owned + Key + Copy, Total: Owned + Copy, Record: Owned>(
   groups.enter(records, @entering, group_of, add)
   @leaving.clear()
   @entering.clear()
+}
+
+// What some totals found when they'd read up to change `number`: whether one slot counted for them.
+data Sighting { slot: Size, counted: Bool, ignored: Size?, number: Int }
+
+// Whether that's still so, or else the journal will have the totals look again.
+spec fn Sighting.is_covered(self, masks: Masks, journal: Journal) -> Bool {
+  journal.has_reached(@number)
+    and (masks.counts(@slot, @ignored) == @counted
+      or journal.tells_of(@slot / 64, @number, @ignored))
+}
+
+spec fn is_journaled(
+  masks: Masks,
+  journal: Journal,
+  old_masks: Masks,
+  old_journal: Journal,
+) -> Bool {
+  masks.word_count() >= old_masks.word_count() and every sighting: Sighting {
+    if sighting.is_covered(old_masks, old_journal) { sighting.is_covered(masks, journal) }
+  }
+}
+
+spec fn is_exact(counted: [u64], masks: Masks, ignored: Size?) -> Bool {
+  counted.size <= masks.word_count()
+    and every slot: Size { holds(counted, slot) == masks.counts(slot, ignored) }
+}
+
+// The same, apart from the words that are still to be looked at.
+spec fn is_exact_but_for(
+  counted: [u64],
+  masks: Masks,
+  ignored: Size?,
+  changes: [Change]?,
+  step: Int,
+) -> Bool {
+  counted.size <= masks.word_count() and every slot: Size {
+    holds(counted, slot) == masks.counts(slot, ignored)
+      or if changes is some(noted) {
+        any at, change in noted {
+          at >= step and change.word == slot / 64 and change.concerns(ignored)
+        }
+      } else {
+        slot / 64 >= step
+      }
+  }
+}
+
+// Whether the journal has all that the totals have missed. That's so of new totals, and of those
+// that have just been read, and no change to the crossfilter makes it false.
+spec fn Totals.follows(self, source: Crossfilter<Record>) -> Bool {
+  then = @last_read else return true
+  @counted.size <= source.masks.word_count() and every slot: Size {
+    sighting = Sighting {
+      slot,
+      counted: holds(@counted, slot),
+      ignored: @ignored?.index,
+      number: then.changes,
+    }
+
+    sighting.is_covered(source.masks, source.journal)
+  }
 }

@@ -24,10 +24,38 @@ pub inline fn set_slot(edit words: [u64], slot: Size, value: Bool) {
 // Visits the slots whose bits are set, in ascending order.
 pub inline fn each_slot(word: Size, bits: u64, visit: fn(Size)) {
   var rest = bits
-  while rest != 0 {
-    visit(word * word_bits + rest.trailing_zeros())
-    rest &= rest - 1
+  while rest != 0 { visit(word * word_bits + pop_bit(edit rest)) }
+}
+
+// Adds the slots whose bits are set to a list, in ascending order.
+pub inline fn push_slots(edit slots: List<Size>, word: Size, bits: u64) {
+  claim every slot: Size {
+    slots.count_of(slot) == (old slots).count_of(slot) + Int(word_holds(word, bits, slot))
   }
+
+  var rest = bits
+  while rest != 0 {
+    invariant every slot: Size {
+      slots.count_of(slot) + Int(word_holds(word, rest, slot))
+        == (old slots).count_of(slot) + Int(word_holds(word, bits, slot))
+    }
+
+    slots.push(word * word_bits + pop_bit(edit rest))
+  }
+}
+
+// Clears the lowest bit that's set, and returns which it was.
+inline fn pop_bit(edit bits: u64) -> Int {
+  require bits != 0
+
+  claim has_bit(old bits, result)
+  claim every bit in 0..64 {
+    has_bit(bits, bit) == (has_bit(old bits, bit) and bit != result)
+  }
+
+  lowest = bits.trailing_zeros()
+  bits &= bits - 1
+  lowest
 }
 
 // Lists the slots whose bits are clear. It's quick to pass over words that have none.
@@ -38,7 +66,7 @@ pub simd fn clear_slots(words: [u64]) -> List<Size> {
     var all = ~u64(0)
     for bits in words[start..end] { all &= bits }
     if all != ~u64(0) {
-      for word in start..end { each_slot(word, ~words[word], slot => slots.push(slot)) }
+      for word in start..end { push_slots(edit slots, word, ~words[word]) }
     }
 
     start = end

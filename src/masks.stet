@@ -254,9 +254,9 @@ pub spec fn Masks.counts(self, slot: Int, ignored: Size?) -> Bool {
   }
 }
 
-// Whether the same slots count toward all totals.
+// Whether the same slots count toward all totals, and there's room for at least as many.
 pub spec fn Masks.counts_as(self, other: Masks) -> Bool {
-  every ignored: Size? {
+  @absent.size >= other.absent.size and every ignored: Size? {
     every slot: Size { @counts(slot, ignored) == other.counts(slot, ignored) }
   }
 }

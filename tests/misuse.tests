@@ -164,7 +164,9 @@ test "totals that were last read before a copy was made can follow the copy" {
 
 test "totals that are too far behind to be recognized recount" {
   var totals = Totals<Sale, (), Int>.of_selected(0), others = Crossfilter<Sale>.new()
-  expect revenue_of(edit totals, shop()) == 2100
+  var sales = shop()
+  sales.add_all(List.filled(each(0, 100), sale_of(0)))
+  expect revenue_of(edit totals, sales) == 2100
   others.add_all(List.filled(7, sale_of(1)))
   price = others.dimension(cents_of)
   for turn in 0..20 { others.filter(price, :exactly(turn % 2)) }
