@@ -3,7 +3,7 @@
 
 pub module
 
-part groups, snapshots, totals
+part groups, recounts, snapshots, totals
 
 import fnv
 import ./src/axes { Axis, KeyName, name_of }

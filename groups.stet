@@ -58,56 +58,28 @@ pub fn Groups.sorted<Group: Owned + Key + Ordered + Copy, Total: Owned + Copy>(
   list
 }
 
-fn Groups.enter<Group: Owned + Key + Copy, Total: Owned + Copy, Record: Owned>(
+// Has records enter their groups if `step` is 1, or leave them if it's -1. `change` adds each one
+// to its group's total, or removes it.
+inline fn Groups.tally<Group: Owned + Key + Copy, Total: Owned + Copy, Record: Owned>(
   edit self,
   records: Records<Record>,
   slots: [Size],
+  step: Int,
   group_of: fn(Record) -> Group,
-  add: fn(edit Total, Record),
+  change: fn(edit Total, Record),
 ) {
-  @each_tally(records, slots, group_of, (edit tally, _, record) => {
-    tally.count += 1
-    add(edit tally.total, record)
-    Int(tally.count == 1)
-  })
-}
+  spec labels = labels_of(records, group_of)
 
-// An empty group starts again from zero, as it would in a recount.
-fn Groups.leave<Group: Owned + Key + Copy, Total: Owned + Copy, Record: Owned>(
-  edit self,
-  records: Records<Record>,
-  slots: [Size],
-  group_of: fn(Record) -> Group,
-  remove: fn(edit Total, Record),
-) {
-  @each_tally(records, slots, group_of, (edit tally, zero, record) => {
-    if tally.count == 0 {
-      panic("totals need the same crossfilter and group_of each time")
-    }
+  claim if (old self).remembers(labels) { @has_tallied(old self, slots, step, labels) }
 
-    tally.count -= 1
-    remove(edit tally.total, record)
-    if tally.count > 0 { return 0 }
-    tally.total = zero
-    -1
-  })
-}
-
-// Calls `change` with each record and its group's tally. It returns the change in how many groups
-// have records.
-inline fn Groups.each_tally<Group: Owned + Key + Copy, Total: Owned + Copy, Record: Owned>(
-  edit self,
-  records: Records<Record>,
-  slots: [Size],
-  group_of: fn(Record) -> Group,
-  change: fn(edit Tally<Total>, Total, Record) -> Int,
-) {
   first = slots.first() else return
   for slot in slots.first_items(stretch) { records.prefetch(slot) }
   @check_group(records, first, group_of)
 
   var filled = @filled_count
   for at, slot in slots {
+    invariant if (old self).remembers(labels) { @has_tallied(old self, slots[..at], step, labels) }
+
     if slots.get(step_to_fetch(at)) is some(later) {
       records.prefetch(later)
       @numbers.prefetch(later)
@@ -115,18 +87,54 @@ inline fn Groups.each_tally<Group: Owned + Key + Copy, Total: Owned + Copy, Reco
 
     record = records.at(slot)
     var number = @numbers.at(slot) - 1
-    if number < 0 {
-      group = group_of(record)
-      number = @keys.position(group) else @add_group(group)
-      @numbers.set(slot, number + 1)
-      @examples[number] = slot
-      @last_grouped = slot
+    if number < 0 { number = @remember(slot, group_of(record)) }
+    prove if (old self).remembers(labels) {
+      @has_tallied(old self, slots[..at], step, labels)
+        and labels[slot] is some(group)
+        and @keys.position(group) == number
     }
 
-    filled += change(edit @tallies[number], @zero, record)
+    edit tally = @tallies[number]
+    if tally.count + step < 0 {
+      panic("totals need the same crossfilter and group_of each time")
+    }
+
+    filled += Int(tally.count == 0)
+    tally.count += step
+    change(edit tally.total, record)
+
+    // An empty group starts again from zero, as it would in a recount.
+    if tally.count == 0 {
+      tally.total = @zero
+      filled -= 1
+    }
   }
 
   @filled_count = filled
+}
+
+// Notes a slot's group, and returns its number.
+inline fn Groups.remember<Group: Owned + Key + Copy, Total: Owned + Copy>(
+  edit self,
+  slot: Size,
+  group: Group,
+) -> Size {
+  claim if old @keys.size == old @tallies.size {
+    @keys.size == @tallies.size
+      and @keys.position(group) == result
+      and @extends(old self)
+      and @counts_as(old self)
+  }
+
+  claim every other: Size {
+    @numbers.at(other) == if other == slot { result + 1 } else { (old self).numbers.at(other) }
+  }
+
+  number = @keys.position(group) else @add_group(group)
+  @numbers.set(slot, number + 1)
+  @examples[number] = slot
+  @last_grouped = slot
+  number
 }
 
 // Groups one record again, to notice a caller who has passed another function or other records.
@@ -178,6 +186,12 @@ fn Groups.restore<Group: Owned + Key, Total: Owned + Copy>(
   edit self,
   take tallies: List<Tally<Total>>,
 ) {
+  claim if tallies.size <= @keys.size {
+    @tallies.size == @keys.size and every group: Group {
+      count_in(@keys, @tallies, group) == count_in(@keys, tallies, group)
+    }
+  }
+
   @tallies = tallies
   @tallies.grow_to(@keys.size, Tally { count: 0, total: @zero })
   @filled_count = @tallies.count(tally => tally.count > 0)
@@ -198,15 +212,38 @@ fn Groups.renumber(edit self) {
 
 // Other records may take these slots.
 fn Groups.forget_slots(edit self, slots: [Size]) {
-  for slot in slots { @numbers.set(slot, 0) }
+  claim every slot: Size {
+    @numbers.at(slot) == if slots.has(slot) { 0 } else { (old self).numbers.at(slot) }
+  }
+
+  for at, slot in slots {
+    invariant every other: Size {
+      @numbers.at(other) == if slots[..at].has(other) { 0 } else { (old self).numbers.at(other) }
+    }
+
+    @numbers.set(slot, 0)
+  }
 }
 
 // Drops the empty groups, if they outnumber the others by more than `allowance`. That changes the
 // others' numbers, so records have to be grouped again. Returns whether it did.
 fn Groups.drop_empty_groups(edit self, allowance: Size) -> Bool {
+  claim result or identical(self, old self)
+  claim if result and old @keys.size == old @tallies.size {
+    @remembers([]) and @counts_as(old self)
+  }
+
   if @tallies.size <= 2 * @filled_count + allowance { return false }
   groups = replace(edit @keys, Map()).into_list()
   for number, (group, _) in take groups {
+    spec kept = @tallies[..number].filter(tally => tally.count > 0)
+
+    invariant number <= @tallies.size and @keys.size == kept.size
+    invariant every other: Group {
+      count_in(@keys, kept, other) == count_in(old @keys, @tallies[..number], other)
+        and (not @keys.has(other) or ((old @keys).position(other) is some(at) and at < number))
+    }
+
     if @tallies[number].count > 0 { @keys.put(group, ()) }
   }
 

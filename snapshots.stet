@@ -18,6 +18,10 @@ fn Totals.skip_to_snapshot<Record: Owned, Group: Owned + Key, Total: Owned + Cop
   counting: Counting,
   record_limit: Size,
 ) {
+  claim every labels: List<Group?> {
+    if (old self).adds_up(labels) { @adds_up(labels) }
+  }
+
   claim @counted.size == old @counted.size
 
   distances = distances_to(counting, @counted)

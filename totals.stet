@@ -75,6 +75,19 @@ fn Totals.catch_up<Record: Owned, Group: Owned + Key + Copy, Total: Owned + Copy
   add: fn(edit Total, Record),
   remove: fn(edit Total, Record),
 ) {
+  spec labels = labels_of(source.records, group_of)
+  spec is_fair =
+    (old self).follows(source) and ((old self).must_recount(source) or (old self).adds_up(labels))
+
+  // Each group's count matches a recount of the records that fail no other filter.
+  claim if is_fair {
+    @adds_up(labels) and every group: Group {
+      @groups.count(group) == range_list(0, labels.size).count(
+        slot => source.masks.counts(slot, @ignored?.index) and is_member(slot, group, labels)
+      )
+    }
+  }
+
   // Totals miss no change: afterward they have just the records that fail no other filter.
   claim if (old self).follows(source) {
     is_exact(@counted, source.masks, @ignored?.index) and @follows(source)
@@ -89,6 +102,7 @@ fn Totals.catch_up<Record: Owned, Group: Owned + Key + Copy, Total: Owned + Copy
   last_read = @last_read.take()
   counting = source.masks.counting(@ignored?.index)
   @counted.grow_to(source.masks.word_count(), 0)
+  proof same_recount(old @counted, @counted, labels)
   var changes: [Change]? = none, removed: [Size] = []
   if last_read is some(then) and source.records.removed_since(then.removals) is some(slots) {
     removed = slots
@@ -105,14 +119,17 @@ fn Totals.catch_up<Record: Owned, Group: Owned + Key + Copy, Total: Owned + Copy
       changes = none
       @groups.empty()
       @counted.fill(0)
+      proof empty_recount(@counted, labels)
     }
   } else {
     // Either nothing has been counted, or a record that would have to be subtracted is gone.
     @groups.forget_all()
     @snapshots.clear()
     @counted = List.filled(source.masks.word_count(), 0)
+    proof empty_recount(@counted, labels)
   }
 
+  prove if is_fair { @adds_up(labels) }
   @visit_changes(source, changes, group_of, add, remove)
   @groups.forget_slots(removed)
   if @groups.drop_empty_groups(@counted.size / 4 + 16) { @snapshots.clear() }
@@ -130,13 +147,22 @@ fn Totals.visit_changes<Record: Owned, Group: Owned + Key + Copy, Total: Owned +
   remove: fn(edit Total, Record),
 ) {
   spec is_told = is_exact_but_for(old @counted, source.masks, (old @ignored)?.index, changes, 0)
+  spec labels = labels_of(source.records, group_of)
 
+  claim if (old self).adds_up(labels) { @adds_up(labels) }
   claim if is_told { is_exact(@counted, source.masks, @ignored?.index) }
 
   ignored = @ignored?.index
   counting = source.masks.counting(ignored)
   var batch = Batch {}
   for step in 0..(changes?.size else source.masks.word_count()) {
+    invariant if (old self).adds_up(labels) {
+      @groups.remembers(labels) and @groups.extends(old @groups) and every group: Group {
+        count_in(@groups.keys, @groups.tallies, group) + batch.gain(group, labels)
+          == recount(@counted, group, labels)
+      }
+    }
+
     invariant if is_told {
       is_exact_but_for(@counted, source.masks, ignored, changes, step)
     }
@@ -147,7 +173,15 @@ fn Totals.visit_changes<Record: Owned, Group: Owned + Key + Copy, Total: Owned +
       word = noted[step].word
     }
 
+    spec (before, was) = (batch, @counted)
     batch.note(word, edit @counted[word], counting.at(word))
+    prove every group: Group {
+      batch.gain(group, labels) - before.gain(group, labels)
+        == recount(@counted, group, labels) - recount(was, group, labels)
+    } by {
+      gains_add_up(before, was, batch, @counted, group, labels)
+    }
+
     if batch.is_full() {
       batch.apply(edit @groups, source.records, group_of, add, remove)
     }
@@ -228,70 +262,18 @@ fn Batch.apply<Group: Owned + Key + Copy, Total: Owned + Copy, Record: Owned>(
   add: fn(edit Total, Record),
   remove: fn(edit Total, Record),
 ) {
-  groups.leave(records, @leaving, group_of, remove)
-  groups.enter(records, @entering, group_of, add)
+  spec labels = labels_of(records, group_of)
+
+  claim @entering.is_empty() and @leaving.is_empty()
+  claim if (old groups).remembers(labels) {
+    groups.remembers(labels) and groups.extends(old groups) and every group: Group {
+      count_in(groups.keys, groups.tallies, group)
+        == count_in((old groups).keys, (old groups).tallies, group) + (old self).gain(group, labels)
+    }
+  }
+
+  groups.tally(records, @leaving, -1, group_of, remove)
+  groups.tally(records, @entering, 1, group_of, add)
   @leaving.clear()
   @entering.clear()
-}
-
-// What some totals found when they'd read up to change `number`: whether one slot counted for them.
-data Sighting { slot: Size, counted: Bool, ignored: Size?, number: Int }
-
-// Whether that's still so, or else the journal will have the totals look again.
-spec fn Sighting.is_covered(self, masks: Masks, journal: Journal) -> Bool {
-  journal.has_reached(@number)
-    and (masks.counts(@slot, @ignored) == @counted
-      or journal.tells_of(@slot / 64, @number, @ignored))
-}
-
-spec fn is_journaled(
-  masks: Masks,
-  journal: Journal,
-  old_masks: Masks,
-  old_journal: Journal,
-) -> Bool {
-  masks.word_count() >= old_masks.word_count() and every sighting: Sighting {
-    if sighting.is_covered(old_masks, old_journal) { sighting.is_covered(masks, journal) }
-  }
-}
-
-spec fn is_exact(counted: [u64], masks: Masks, ignored: Size?) -> Bool {
-  counted.size <= masks.word_count()
-    and every slot: Size { holds(counted, slot) == masks.counts(slot, ignored) }
-}
-
-// The same, apart from the words that are still to be looked at.
-spec fn is_exact_but_for(
-  counted: [u64],
-  masks: Masks,
-  ignored: Size?,
-  changes: [Change]?,
-  step: Int,
-) -> Bool {
-  counted.size <= masks.word_count() and every slot: Size {
-    holds(counted, slot) == masks.counts(slot, ignored)
-      or if changes is some(noted) {
-        any at, change in noted {
-          at >= step and change.word == slot / 64 and change.concerns(ignored)
-        }
-      } else {
-        slot / 64 >= step
-      }
-  }
-}
-
-// Whether the journal has all that the totals have missed. That's so of new totals, and of those
-// that have just been read, and no change to the crossfilter makes it false.
-spec fn Totals.follows(self, source: Crossfilter<Record>) -> Bool {
-  then = @last_read else return true
-  @counted.size <= source.masks.word_count() and every slot: Size {
-    sighting = Sighting {
-      slot,
-      counted: holds(@counted, slot),
-      ignored: @ignored?.index,
-      number: then.changes,
-    }
-
-    sighting.is_covered(source.masks, source.journal)
-  }
 }

@@ -223,9 +223,12 @@ pub fn Records.get(self, id: Id) -> read Record? {
   if @is_current(id.slot) and @id_at(id.slot) == id { @at(id.slot) } else { none }
 }
 
+// Whether a slot has a record, even one that has been removed.
+pub fn Records.is_stored(self, slot: Size) -> Bool { @slots.get(slot) is some(some(_)) }
+
 // Whether a slot has a record that hasn't been removed.
 fn Records.is_current(self, slot: Size) -> Bool {
-  @slots.get(slot) is some(some(_)) and not @is_marked_removed(slot)
+  @is_stored(slot) and not @is_marked_removed(slot)
 }
 
 fn Records.is_marked_removed(self, slot: Size) -> Bool {

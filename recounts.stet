@@ -1,0 +1,243 @@
+// The terms that the claims on totals use, and their lemmas.
+
+part of crossfilter
+
+// What some totals found when they'd read up to change `number`: whether one slot counted for them.
+data Sighting { slot: Size, counted: Bool, ignored: Size?, number: Int }
+
+// Whether that's still so, or else the journal will have the totals look again.
+spec fn Sighting.is_covered(self, masks: Masks, journal: Journal) -> Bool {
+  journal.has_reached(@number)
+    and (masks.counts(@slot, @ignored) == @counted
+      or journal.tells_of(@slot / 64, @number, @ignored))
+}
+
+spec fn is_journaled(
+  masks: Masks,
+  journal: Journal,
+  old_masks: Masks,
+  old_journal: Journal,
+) -> Bool {
+  masks.word_count() >= old_masks.word_count() and every sighting: Sighting {
+    if sighting.is_covered(old_masks, old_journal) { sighting.is_covered(masks, journal) }
+  }
+}
+
+spec fn is_exact(counted: [u64], masks: Masks, ignored: Size?) -> Bool {
+  counted.size <= masks.word_count()
+    and every slot: Size { holds(counted, slot) == masks.counts(slot, ignored) }
+}
+
+// The same, apart from the words that are still to be looked at.
+spec fn is_exact_but_for(
+  counted: [u64],
+  masks: Masks,
+  ignored: Size?,
+  changes: [Change]?,
+  step: Int,
+) -> Bool {
+  counted.size <= masks.word_count() and every slot: Size {
+    holds(counted, slot) == masks.counts(slot, ignored)
+      or if changes is some(noted) {
+        any at, change in noted {
+          at >= step and change.word == slot / 64 and change.concerns(ignored)
+        }
+      } else {
+        slot / 64 >= step
+      }
+  }
+}
+
+// Whether the journal has all that the totals have missed. That's so of new totals, and of those
+// that have just been read, and no change to the crossfilter makes it false.
+spec fn Totals.follows(self, source: Crossfilter<Record>) -> Bool {
+  then = @last_read else return true
+  @counted.size <= source.masks.word_count() and every slot: Size {
+    sighting = Sighting {
+      slot,
+      counted: holds(@counted, slot),
+      ignored: @ignored?.index,
+      number: then.changes,
+    }
+
+    sighting.is_covered(source.masks, source.journal)
+  }
+}
+
+fn known_group<Record: Owned, Group: Owned + Key>(
+  slot: Size,
+  records: Records<Record>,
+  group_of: fn(Record) -> Group,
+) -> Group? {
+  if records.is_stored(slot) { some(group_of(records.at(slot))) } else { none }
+}
+
+// The group of each slot's record, or none if it's vacant.
+spec fn labels_of<Record: Owned, Group: Owned + Key>(
+  records: Records<Record>,
+  group_of: fn(Record) -> Group,
+) -> [Group?] {
+  opaque
+
+  claim result.size == records.slot_count()
+  claim every slot, label in result { identical(label, known_group(slot, records, group_of)) }
+
+  range_list(0, records.slot_count()).map(slot => known_group(slot, records, group_of))
+}
+
+spec fn is_member<Group: Owned + Key>(slot: Int, group: Group, labels: [Group?]) -> Bool {
+  0 <= slot < labels.size and labels[slot] is some(label) and label == group
+}
+
+// How many of a set of slots are in a group.
+spec fn recount<Group: Owned + Key>(counted: [u64], group: Group, labels: [Group?]) -> Int {
+  range_list(0, labels.size).count(slot => holds(counted, slot) and is_member(slot, group, labels))
+}
+
+// The same for a list of slots.
+spec fn members<Group: Owned + Key>(slots: [Size], group: Group, labels: [Group?]) -> Int {
+  slots.count(slot => is_member(slot, group, labels))
+}
+
+spec fn count_in<Group: Owned + Key, Total: Owned>(
+  keys: Map<Group, ()>,
+  tallies: [Tally<Total>],
+  group: Group,
+) -> Int {
+  if keys.position(group) is some(number) and number < tallies.size {
+    tallies[number].count
+  } else {
+    0
+  }
+}
+
+// Whether each group that's remembered for a slot is that of its record.
+spec fn Groups.remembers(self, labels: [Group?]) -> Bool {
+  @keys.size == @tallies.size and every slot: Size {
+    @numbers.at(slot) == 0
+      or (labels.get(slot) is some(some(group))
+        and @keys.position(group) is some(number)
+        and number + 1 == @numbers.at(slot))
+  }
+}
+
+// Whether every group keeps the number that it had.
+spec fn Groups.extends(self, earlier: Groups<Group, Total>) -> Bool {
+  @keys.size >= earlier.keys.size and every group: Group {
+    @keys.position(group) == earlier.keys.position(group)
+      or (earlier.keys.position(group) is none
+        and @keys.position(group) is some(number)
+        and number >= earlier.keys.size)
+  }
+}
+
+spec fn Groups.counts_as(self, other: Groups<Group, Total>) -> Bool {
+  every group: Group {
+    count_in(@keys, @tallies, group) == count_in(other.keys, other.tallies, group)
+  }
+}
+
+spec fn Groups.has_tallied(
+  self,
+  earlier: Groups<Group, Total>,
+  slots: [Size],
+  step: Int,
+  labels: [Group?],
+) -> Bool {
+  @remembers(labels) and @extends(earlier) and every group: Group {
+    count_in(@keys, @tallies, group)
+      == count_in(earlier.keys, earlier.tallies, group) + step * members(slots, group, labels)
+  }
+}
+
+spec fn Groups.matches(self, tallies: [Tally<Total>], counted: [u64], labels: [Group?]) -> Bool {
+  tallies.size <= @keys.size and every group: Group {
+    count_in(@keys, tallies, group) == recount(counted, group, labels)
+  }
+}
+
+// Whether the groups, and each snapshot, match a recount of the slots that they last counted.
+spec fn Totals.adds_up(self, labels: [Group?]) -> Bool {
+  @groups.remembers(labels)
+    and @groups.matches(@groups.tallies, @counted, labels)
+    and every snapshot in @snapshots { @groups.matches(snapshot.tallies, snapshot.counted, labels) }
+}
+
+spec fn Totals.must_recount(self, source: Crossfilter<Record>) -> Bool {
+  then = @last_read else return true
+  source.records.removed_since(then.removals) is none
+}
+
+// How much a batch will change a group's count.
+spec fn Batch.gain<Group: Owned + Key>(self, group: Group, labels: [Group?]) -> Int {
+  members(@entering, group, labels) - members(@leaving, group, labels)
+}
+
+spec fn Batch.gain_at(self, slot: Size) -> Int {
+  @entering.count_of(slot) - @leaving.count_of(slot)
+}
+
+// A batch that keeps up with each slot keeps up with each group.
+proof fn gains_add_up<Group: Owned + Key>(
+  before: Batch,
+  was: [u64],
+  after: Batch,
+  counted: [u64],
+  group: Group,
+  labels: [Group?],
+) {
+  require labels.size <= Size.largest()
+  require every slot: Size {
+    after.gain_at(slot) - before.gain_at(slot) == Int(holds(counted, slot)) - Int(holds(was, slot))
+  }
+
+  decreases labels.size
+
+  claim after.gain(group, labels) - before.gain(group, labels)
+    == recount(counted, group, labels) - recount(was, group, labels)
+
+  last = labels.size - 1
+  if last >= 0 {
+    gains_add_up(before, was, after, counted, group, labels[..last])
+    members_next(before.entering, group, labels)
+    members_next(before.leaving, group, labels)
+    members_next(after.entering, group, labels)
+    members_next(after.leaving, group, labels)
+    recount_next(was, group, labels)
+    recount_next(counted, group, labels)
+    prove after.gain_at(last) - before.gain_at(last)
+      == Int(holds(counted, last)) - Int(holds(was, last))
+  }
+}
+
+proof fn members_next<Group: Owned + Key>(slots: [Size], group: Group, labels: [Group?]) {
+  spec last = labels.size - 1
+
+  require 0 < labels.size <= Size.largest()
+
+  claim members(slots, group, labels)
+    == members(slots, group, labels[..last])
+      + if is_member(last, group, labels) { slots.count_of(Size(last)) } else { 0 }
+}
+
+proof fn recount_next<Group: Owned + Key>(counted: [u64], group: Group, labels: [Group?]) {
+  spec last = labels.size - 1
+
+  require 0 < labels.size
+
+  claim recount(counted, group, labels)
+    == recount(counted, group, labels[..last])
+      + Int(holds(counted, last) and is_member(last, group, labels))
+}
+
+proof fn same_recount<Group: Owned + Key>(a: [u64], b: [u64], labels: [Group?]) {
+  require every slot in 0..labels.size { holds(a, slot) == holds(b, slot) }
+
+  claim every group: Group { recount(a, group, labels) == recount(b, group, labels) }
+}
+
+proof fn empty_recount<Group: Owned + Key>(counted: [u64], labels: [Group?]) {
+  require every bits in counted { bits == 0 }
+
+  claim every group: Group { recount(counted, group, labels) == 0 }
+}
