@@ -101,6 +101,8 @@ pub fn Crossfilter.dimension<Record: Owned, K: Owned + Ordered + Copy>(
 
 // Adds a record, which is subject to the current filters at once.
 pub fn Crossfilter.add(edit self, take record: Record) -> ignorable Id {
+  claim identical(@get(result), some(old record))
+
   @make_room(1)
   @history.note_event(:arrival, 1)
   id = @records.add(record, @history.mark())
@@ -111,6 +113,9 @@ pub fn Crossfilter.add(edit self, take record: Record) -> ignorable Id {
 // Adds records, and returns their ids in the same order. For a large batch, this is several times
 // as fast as adding each.
 pub fn Crossfilter.add_all(edit self, take batch: List<Record>) -> ignorable List<Id> {
+  claim result.size == batch.size
+    and every at, id in result { identical(@get(id), some(batch[at])) }
+
   @make_room(batch.size)
   @history.note_event(:arrival, batch.size)
   ids = @records.add_all(batch, @history.mark())
@@ -147,6 +152,8 @@ pub fn Crossfilter.filter<Record: Owned, K: Owned + Ordered + Copy>(
   dimension: Dimension<Record, K>,
   take filter: Filter<K>,
 ) {
+  claim identical(@records, old @records)
+
   index = @index_of(dimension.axis)
   is_cleared = filter is :all
   if is_cleared and not @masks.is_filtered(index) { return }
@@ -327,6 +334,8 @@ fn Crossfilter.make_room(edit self, count: Size) {
 
 // Makes stored records count, in their order of arrival.
 fn Crossfilter.admit(edit self, slots: [Size]) {
+  claim identical(@records, old @records)
+
   @masks.grow_to(words_for(@records.slot_count()))
   for index, axis in @axes {
     invariant @masks.counts_as(old @masks)

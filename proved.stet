@@ -1,9 +1,38 @@
 // This file is only here for its claims. It has no "pub module" line, so the package's users can't
 // import it.
 
+import ./crossfilter { Crossfilter, Dimension, Filter, Totals }
 import ./src/histories { Mark }
 import ./src/masks { Masks }
 import ./src/records { Id, Records, slot_of }
+
+pub data Move { dimension: Dimension<Int, Int>, filter: Filter<Int>, is_read: Bool }
+
+fn digit_of(number: Int) -> Int { number % 10 }
+
+fn read_sums(edit sums: Totals<Int, Int, Int>, numbers: Crossfilter<Int>) {
+  _ = sums.current(numbers, digit_of, (edit sum, n) => sum += n, (edit sum, n) => sum -= n)
+}
+
+// A chart's counts match a recount after any moves, whichever of them it was read after.
+pub fn chart_through_moves(
+  edit numbers: Crossfilter<Int>,
+  own: Dimension<Int, Int>,
+  moves: [Move],
+) -> Totals<Int, Int, Int> {
+  claim result.match_recount(numbers, numbers.labels(digit_of))
+
+  var sums = Totals<Int, Int, Int>.of(own, 0)
+  for move in moves {
+    invariant sums.is_ready_for(numbers, numbers.labels(digit_of))
+
+    numbers.filter(move.dimension, move.filter)
+    if move.is_read { read_sums(edit sums, numbers) }
+  }
+
+  read_sums(edit sums, numbers)
+  sums
+}
 
 // Records that cross a boundary and cross back count toward the same totals as before.
 pub fn cross_and_return(edit masks: Masks, dimension: Size, word: Size, bits: u64) {

@@ -26,3 +26,17 @@ test "crossings can be undone, and made in either order" (
   cross_and_return(edit masks, a.0, 0, a.1)
   expect masks.counting(observer).at(0) == before
 }
+
+test "a chart can be read through any moves" (records: List<u8>, moves: List<(Filter<Int>, Bool)>) {
+  var numbers = Crossfilter<Int>.new()
+  numbers.add_all(records.map(Int))
+  (own, other) = (numbers.dimension(digit_of), numbers.dimension(digit_of))
+  var sums = chart_through_moves(edit numbers, own, moves.map(((filter, is_read)) => Move {
+    dimension: other,
+    filter,
+    is_read,
+  }))
+
+  groups = sums.current(numbers, digit_of, (edit sum, n) => sum += n, (edit sum, n) => sum -= n)
+  expect groups.sorted().sum(row => row.total) == numbers.selected().sum(row => row.record + 0)
+}

@@ -163,9 +163,30 @@ spec fn Totals.adds_up(self, labels: [Group?]) -> Bool {
     and every snapshot in @snapshots { @groups.matches(snapshot.tallies, snapshot.counted, labels) }
 }
 
+internal spec fn Crossfilter.labels<Record: Owned, Group: Owned + Key>(
+  self,
+  group_of: fn(Record) -> Group,
+) -> [Group?] {
+  labels_of(@records, group_of)
+}
+
+// The main rule, for counts.
+internal spec fn Totals.match_recount(self, source: Crossfilter<Record>, labels: [Group?]) -> Bool {
+  every group: Group {
+    @groups.count(group) == range_list(0, labels.size)
+      .count(slot => source.masks.counts(slot, @ignored?.index) and is_member(slot, group, labels))
+  }
+}
+
+// Whether totals are fit to be read from a crossfilter. New ones are, and reading them or moving a
+// boundary leaves them so.
+internal spec fn Totals.is_ready_for(self, source: Crossfilter<Record>, labels: [Group?]) -> Bool {
+  @follows(source) and (@must_recount(source) or @adds_up(labels))
+}
+
 spec fn Totals.must_recount(self, source: Crossfilter<Record>) -> Bool {
   then = @last_read else return true
-  source.records.removed_since(then.removals) is none
+  source.records.has_released_since(then.removals)
 }
 
 // How much a batch will change a group's count.

@@ -63,9 +63,27 @@ pub fn Totals.current<Record: Owned, Group: Owned + Key + Copy, Total: Owned + C
   add: fn(edit Total, Record),
   remove: fn(edit Total, Record),
 ) -> edit Groups<Group, Total> {
+  @update(source, group_of, add, remove)
+  @groups
+}
+
+// This has the claim for `current`, which can't have one since it lends a place.
+fn Totals.update<Record: Owned, Group: Owned + Key + Copy, Total: Owned + Copy>(
+  edit self,
+  source: Crossfilter<Record>,
+  group_of: fn(Record) -> Group,
+  add: fn(edit Total, Record),
+  remove: fn(edit Total, Record),
+) {
+  spec labels = source.labels(group_of)
+
+  // Each group's count matches a recount of the records whose masks fail no other filter.
+  claim if (old self).is_ready_for(source, labels) {
+    @match_recount(source, labels) and @is_ready_for(source, labels)
+  }
+
   @check_source(source, group_of)
   @catch_up(source, group_of, add, remove)
-  @groups
 }
 
 fn Totals.catch_up<Record: Owned, Group: Owned + Key + Copy, Total: Owned + Copy>(
@@ -76,19 +94,9 @@ fn Totals.catch_up<Record: Owned, Group: Owned + Key + Copy, Total: Owned + Copy
   remove: fn(edit Total, Record),
 ) {
   spec labels = labels_of(source.records, group_of)
-  spec is_fair =
-    (old self).follows(source) and ((old self).must_recount(source) or (old self).adds_up(labels))
+  spec is_fair = (old self).is_ready_for(source, labels)
 
-  // Each group's count matches a recount of the records that fail no other filter.
-  claim if is_fair {
-    @adds_up(labels) and every group: Group {
-      @groups.count(group) == range_list(0, labels.size).count(
-        slot => source.masks.counts(slot, @ignored?.index) and is_member(slot, group, labels)
-      )
-    }
-  }
-
-  // Totals miss no change: afterward they have just the records that fail no other filter.
+  claim if is_fair { @adds_up(labels) }
   claim if (old self).follows(source) {
     is_exact(@counted, source.masks, @ignored?.index) and @follows(source)
   }

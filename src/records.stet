@@ -260,3 +260,6 @@ pub fn Records.serial_at(self, slot: Size) -> Int { slot + @leads.at(slot) }
 
 // Whether an id finds nothing, and is too old to be given to a record that's added later.
 pub spec fn Records.has_expired(self, id: Id) -> Bool { id.serial < @arrivals and @get(id) is none }
+
+// Whether a record that was removed after the first `count` has been released.
+pub spec fn Records.has_released_since(self, count: Int) -> Bool { count < @released_count }
