@@ -23,3 +23,35 @@ test "totals don't keep every group that they've ever had" {
     expect groups.size() == window.size and groups.tallies.size <= 40
   }
 }
+
+fn is_even(number: Int) -> Bool { number % 2 == 0 }
+
+fn sum_of(edit sums: Totals<Int, (), Int>, numbers: Crossfilter<Int>) -> Int {
+  sums.current(numbers, _ => (), (edit sum, n) => sum += n, (edit sum, n) => sum -= n).total(())
+}
+
+test "a snapshot isn't put back once one of its slots has another record" {
+  var numbers = Crossfilter<Int>.new(), sums = Totals<Int, (), Int>.of_selected(0)
+  parity = numbers.dimension(is_even)
+  ids = numbers.add_all(List.filled_by(1600, number => number))
+
+  // This makes all the slots that will be needed, so that the snapshot's size still fits.
+  for id in numbers.add_all(List.filled(400, 1)) { numbers.remove(id) }
+  numbers.filter(parity, :exactly(true))
+  before = sum_of(edit sums, numbers)
+  numbers.filter(parity, :exactly(false))
+
+  // Each read sees as many records as the last, until 1000 has taken the slot of 0.
+  var leaving = ids[0]
+  loop {
+    _ = sum_of(edit sums, numbers)
+    numbers.remove(leaving)
+    var trial = copy numbers
+    is_reused = slot_of(trial.add(1)) == slot_of(ids[0])
+    leaving = numbers.add(if is_reused { 1000 } else { 1 })
+    if is_reused { break }
+  }
+
+  numbers.filter(parity, :exactly(true))
+  expect sum_of(edit sums, numbers) == before + 1000
+}
