@@ -189,8 +189,6 @@ fn Crossfilter.note_move(edit self, dimension: Size, spans: [Span]) {
 fn Crossfilter.cross_few(edit self, dimension: Size, spans: [Span]) {
   var gatherer = Gatherer.new()
   @axes[dimension].order.each_in(spans, slot => {
-    invariant is_journaled(@masks, @journal, old @masks, old @journal)
-
     gatherer.add(slot, (word, bits) => cross(edit @masks, edit @journal, dimension, word, bits))
   })
 
@@ -342,8 +340,6 @@ fn Crossfilter.admit(edit self, slots: [Size]) {
 
     if not @masks.is_filtered(index) { continue }
     for slot in slots {
-      invariant @masks.counts_as(old @masks)
-
       has_failed = not axis.accepts(@records.at(slot))
       @masks.prepare(index, slot, has_failed)
       @history.note(Int(has_failed))
@@ -415,11 +411,7 @@ fn Crossfilter.release_all_but(edit self, kept: Size) {
 
 fn Crossfilter.arrive_or_leave(edit self, slots: [Size]) {
   var gatherer = Gatherer.new()
-  for slot in slots {
-    invariant is_journaled(@masks, @journal, old @masks, old @journal)
-
-    gatherer.add(slot, (word, bits) => @toggle(word, bits))
-  }
+  for slot in slots { gatherer.add(slot, (word, bits) => @toggle(word, bits)) }
 
   gatherer.finish((word, bits) => @toggle(word, bits))
   @crossings += slots.size

@@ -216,13 +216,7 @@ fn Groups.forget_slots(edit self, slots: [Size]) {
     @numbers.at(slot) == if slots.has(slot) { 0 } else { (old self).numbers.at(slot) }
   }
 
-  for at, slot in slots {
-    invariant every other: Size {
-      @numbers.at(other) == if slots[..at].has(other) { 0 } else { (old self).numbers.at(other) }
-    }
-
-    @numbers.set(slot, 0)
-  }
+  for slot in slots { @numbers.set(slot, 0) }
 }
 
 // Drops the empty groups, if they outnumber the others by more than `allowance`. That changes the

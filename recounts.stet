@@ -218,6 +218,8 @@ proof fn gains_add_up<Group: Owned + Key>(
     == recount(counted, group, labels) - recount(was, group, labels)
 
   last = labels.size - 1
+
+  // Each of the six counts is one over the earlier slots, plus what the last slot adds.
   if last >= 0 {
     gains_add_up(before, was, after, counted, group, labels[..last])
     members_next(before.entering, group, labels)

@@ -211,19 +211,6 @@ inline fn locate<Record: Owned, K: Owned + Ordered>(
 
   for end in ends { records.prefetch(slots[end - 1]) }
   keys = ends.map(end => key(records.at(slots[end - 1])))
-  prove every run, end in ends {
-    identical(known_key(slots[end - 1], key, records), some(keys[run]))
-  }
-
-  prove if is_fair {
-    every slot in order.slots() { known_key(slot, key, records) is not none }
-  }
-
-  prove if is_fair {
-    every j in 0..keys.size {
-      every i in 0..j { is_no_later(keys[i], keys[j]) }
-    }
-  }
 
   order.partition_points(
     keys,
@@ -231,14 +218,6 @@ inline fn locate<Record: Owned, K: Owned + Ordered>(
     slot => records.prefetch(slot),
     (slot, new_key) => is_no_later(key(records.at(slot)), new_key),
   )
-
-  proof if is_fair {
-    prove every run, end in ends {
-      belongs_at(order, positions[run], slots[end - 1], key, records)
-    } by {
-      edge_is_place(order, positions[run], slots[end - 1], key, records)
-    }
-  }
 }
 
 fn insert_by<Record: Owned, K: Owned + Ordered>(
@@ -255,9 +234,6 @@ fn insert_by<Record: Owned, K: Owned + Ordered>(
 
   new_key = key(records.at(slot))
   at = order.partition_point(other => is_no_later(key(records.at(other)), new_key))
-  prove if is_sorted(order.slots(), key, records) and is_sorted([slot], key, records) {
-    belongs_at(order, at, slot, key, records)
-  }
 
   order.insert(at, slot)
 }
@@ -355,10 +331,7 @@ fn position_of_cut<Record: Owned, K: Owned + Ordered>(
   }
 
   edge = order.partition_point(slot => cut.follows(key(records.at(slot))))
-  proof if is_sorted(order.slots(), key, records) {
-    prove every slot in order.slots() { known_key(slot, key, records) is not none }
-    edge_is_cut(order, edge, cut, key, records)
-  }
+  proof if is_sorted(order.slots(), key, records) { edge_is_cut(order, edge, cut, key, records) }
 
   edge
 }
@@ -441,32 +414,6 @@ proof fn belong_in_order<Record: Owned, K: Owned + Ordered>(
   }
 }
 
-proof fn edge_is_place<Record: Owned, K: Owned + Ordered>(
-  order: Order,
-  at: Position,
-  slot: Size,
-  key: fn(Record) -> K,
-  records: Records<Record>,
-) {
-  spec index = order.index_of(at)
-
-  require is_sorted(order.slots(), key, records), order.has(at), index <= order.slots().size
-  require index == 0 or may_precede(order.slots()[index - 1], slot, key, records)
-  require index == order.slots().size or not may_precede(order.slots()[index], slot, key, records)
-
-  claim belongs_at(order, at, slot, key, records)
-
-  prove every each, other in order.slots() {
-    may_precede(other, slot, key, records) == (each < index)
-  } by {
-    if each < index {
-      prove may_precede(other, order.slots()[index - 1], key, records)
-    } else {
-      prove may_precede(order.slots()[index], other, key, records)
-    }
-  }
-}
-
 // The key of the record at a position, if there's one there.
 spec fn key_at<Record: Owned, K: Owned>(
   order: Order,
@@ -501,10 +448,5 @@ proof fn edge_is_cut<Record: Owned, K: Owned + Ordered>(
     if key_at(order, at, key, records) is some(its_key) { (at < edge) == cut.follows(its_key) }
   } by {
     positions_compare(order, at, edge)
-    if at < edge {
-      prove may_precede(slots[order.index_of(at)], slots[index - 1], key, records)
-    } else {
-      prove may_precede(slots[index], slots[order.index_of(at)], key, records)
-    }
   }
 }

@@ -156,6 +156,7 @@ pub fn Masks.arrive_or_leave(edit self, word: Size, bits: u64) -> Bool {
       }
     }
   } by {
+    // The summary decides what counts, both now and before.
     summary_decides(self, ignored)
     summary_decides(old self, ignored)
   }
@@ -194,6 +195,7 @@ inline fn Summary.update(edit self, absent: [u64], planes: [Plane], word: Size) 
 
   var one = absent[word], two = one
   for done, plane in planes {
+    // These have the slots that fail at least one of the planes so far, and at least two.
     invariant sums_up(one, two, absent[word], planes[..done], word)
 
     if plane is some(words) {

@@ -40,21 +40,10 @@ fn blocks_of(slots: [Size], block_size: BlockSize) -> List<Block> {
   claim joined(result) == slots
 
   count = slots.size.ceil_div(block_size)
-  blocks = List.filled_by(
+  List.filled_by(
     count,
     at => Block.of(slots[at * slots.size / count..(at + 1) * slots.size / count]),
   )
-
-  prove every at in 0..count { blocks[at].is_sound(block_size) } by {
-    even_share(slots.size, count, block_size, at)
-  }
-
-  prove every at in 1..count + 1 { joined(blocks[..at]) == slots[..at * slots.size / count] } by {
-    even_share(slots.size, count, block_size, at - 1)
-    joined_next(blocks, at - 1)
-  }
-
-  blocks
 }
 
 fn Block.of(slots: [Size]) -> Block {
@@ -78,7 +67,7 @@ pub fn Order.list(self) -> List<Size> {
 pub fn Order.end(self) -> Position { Position { block: @blocks.size, offset: 0 } }
 
 pub fn Order.last(self) -> Size? {
-  claim result == @slots().last() by { slots_beside(self, @end()) }
+  claim result == @slots().last()
 
   @blocks.last()?.last
 }
@@ -248,13 +237,7 @@ inline fn count_before(blocks: [Block], is_early: fn(Block) -> Bool) -> Size {
   }
 
   var end = 1
-  while end < blocks.size and is_early(blocks[end - 1]) {
-    invariant if every block in blocks { is_early(block) returns _ } {
-      end == 1 or (2 <= end and end / 2 < blocks.size and is_early(blocks[end / 2 - 1]))
-    }
-
-    end *= 2
-  }
+  while end < blocks.size and is_early(blocks[end - 1]) { end *= 2 }
 
   end / 2 + blocks[end / 2..min(end, blocks.size)].partition_point(is_early)
 }
@@ -400,18 +383,6 @@ fn insert_by_shares(
       )
     }
 
-    proof if are_ascending(arrivals.runs()) {
-      shares_join(
-        blocks,
-        all_splits,
-        some_splits,
-        old blocks,
-        arrivals.runs(),
-        bounds[share],
-        bounds[share + 1],
-      )
-    }
-
     all_splits.append(some_splits)
   }
 
@@ -475,19 +446,13 @@ fn insert_in(
   positions = arrivals.positions
   var splits = List<Split>(), first = 0
   while first < positions.size {
-    invariant 0 <= first <= runs.size
-    invariant if are_sound(old blocks, block_size) { all_sound(blocks, splits, block_size) }
     invariant if are_ascending(runs) {
       is_growing(blocks, splits, old blocks, runs, first, base, block_count)
     }
 
     index = block_at(positions[first], block_count)
     var end = first + 1
-    while end < positions.size and block_at(positions[end], block_count) == index {
-      invariant end <= runs.size and every at in first..end { runs[at].block(block_count) == index }
-
-      end += 1
-    }
+    while end < positions.size and block_at(positions[end], block_count) == index { end += 1 }
 
     if positions.get(end) is some(next) {
       blocks[block_at(next, block_count) - base].slots.prefetch_from(next.offset)
@@ -563,7 +528,6 @@ fn Block.take_in(edit self, arrivals: Arrivals, index: Size) {
   var unmoved = old_size, gap = arrivals.slot_count()
   @slots.resize(old_size + gap)
   for run in reverse 0..arrivals.ends.size {
-    invariant @slots.size == old_size + arrivals.slot_count() and 0 <= unmoved <= old_size
     invariant gap == arrivals.start_of(run) - arrivals.start and 0 <= unmoved + gap <= @slots.size
     invariant if gap >= 0 { @slots.numbers()[..unmoved] == own[..unmoved] }
     invariant if gap >= 0 {
@@ -571,17 +535,10 @@ fn Block.take_in(edit self, arrivals: Arrivals, index: Size) {
         == woven(own, runs, index)
     }
 
-    spec done = @slots.numbers()[unmoved + gap..]
     offset = arrivals.offset(run, index, old_size)
     slots = arrivals.run(run)
     gap -= slots.size
     put_before(edit @slots, slots, offset, unmoved, offset + gap)
-    prove runs[..run + 1][..run] == runs[..run] and own[..unmoved][..offset] == own[..offset]
-    prove woven(own[..unmoved], runs[..run + 1], index)
-      == woven(own[..offset], runs[..run], index) + slots + own[offset..unmoved]
-    prove if gap >= 0 {
-      @slots.numbers()[offset + gap..] == slots + own[offset..unmoved] + done
-    }
 
     unmoved = offset
   }
@@ -601,7 +558,6 @@ inline fn put_before(edit packed: Packed, run: [Size], start: Size, end: Size, t
   packed.shift(start, end, to + run.size)
   spec shifted = packed
   for at, slot in run {
-    invariant packed.size == shifted.size
     invariant every index in 0..packed.size {
       packed.number_at(index)
         == if to <= index < to + at { run[index - to] } else { shifted.number_at(index) }
@@ -620,12 +576,10 @@ fn Block.merged(self, arrivals: Arrivals, index: Size) -> List<Size> {
   own = @list()
   merged.reserve(own.size + arrivals.slot_count())
   for run in 0..arrivals.ends.size {
-    invariant 0 <= done <= own.size
     invariant every end in done..own.size + 1 {
       merged + own[done..end] == woven(own[..end], arrivals.runs()[..run], index)
     }
 
-    prove arrivals.runs()[..run + 1][..run] == arrivals.runs()[..run]
     offset = arrivals.offset(run, index, own.size)
     merged.extend(own[done..offset])
     merged.extend(arrivals.run(run))
@@ -671,10 +625,6 @@ fn apply_splits(edit blocks: List<Block>, take splits: List<Split>) {
   splits.reverse()
   earlier = blocks.take()
   for index, block in take earlier {
-    invariant every size: BlockSize {
-      if all_sound(old blocks, old splits, size) { all_sound(rebuilt, splits, size) }
-    }
-
     invariant splits.size <= old splits.size and splits == (old splits).reversed()[..splits.size]
     invariant if is_fair {
       made = old splits.size - splits.size
@@ -687,10 +637,6 @@ fn apply_splits(edit blocks: List<Block>, take splits: List<Split>) {
     } else {
       rebuilt.push(block)
     }
-
-    proof if is_fair {
-      replaced_next(old blocks, (old splits)[..old splits.size - splits.size], index)
-    }
   }
 
   blocks = rebuilt
@@ -702,7 +648,6 @@ pub fn Order.retain(edit self, low: Size, high: Size, keep: pure fn(Size) -> Boo
   claim @slots() == survivors((old self).slots(), low, high, keep)
 
   @blocks.parallel_chunks(64, (start, edit blocks) => {
-    invariant @blocks.size == old @blocks.size
     invariant every at in 0..@blocks.size {
       if at < start {
         is_swept(@blocks[at], (old @blocks)[at], low, high, keep)
@@ -743,12 +688,12 @@ fn join_small(edit blocks: List<Block>, block_size: BlockSize) {
 
   var kept = 0
   for index in 0..blocks.size {
-    invariant blocks.size == old blocks.size and 0 <= kept <= index
     invariant blocks[index..] == (old blocks)[index..]
     invariant are_sound(blocks[..kept], block_size)
+
+    // The blocks that are kept have all the slots of those that have been passed.
     invariant joined(blocks[..kept]) == joined((old blocks)[..index])
 
-    proof joined_next(old blocks, index)
     if blocks[index].slots.size == 0 { continue }
     if kept > 0 and blocks[kept - 1].slots.size + blocks[index].slots.size <= block_size / 2 {
       proof joined_next(blocks, kept - 1)

@@ -100,17 +100,12 @@ pub inline fn Packed.set(edit self, index: Size, number: Size) {
     else => @bytes.store_le64(start, (@bytes.load_le64(start) & ~@reach()) | distance)
   }
 
-  prove distance_at(@bytes, @width, index) == distance by {
-    loads_distance(@bytes, @width, index)
-    cases @width
-  }
+  prove distance_at(@bytes, @width, index) == distance by { loads_distance(@bytes, @width, index) }
 
   prove every other in 0..@size {
     if other != index {
       distance_at(@bytes, @width, other) == distance_at(before, @width, other)
     }
-  } by {
-    same_distance(@bytes, other, before, other, @width)
   }
 }
 
@@ -133,11 +128,7 @@ fn Packed.widen(edit self, number: Size) {
 // Changes the size. The caller has to set each new place.
 pub fn Packed.resize(edit self, size: Size) {
   claim @size == size
-  claim every index in 0..min(size, old @size) {
-    @number_at(index) == (old self).number_at(index)
-  } by {
-    same_distance(@bytes, index, old @bytes, index, @width)
-  }
+  claim every index in 0..min(size, old @size) { @number_at(index) == (old self).number_at(index) }
 
   byte_count = size * @width + padding
   if size < @size {
@@ -161,9 +152,6 @@ pub inline fn Packed.shift(edit self, start: Size, end: Size, to: Size) {
     @number_at(index) == (old self).number_at(
       if to <= index < to + end - start { index - to + start } else { index }
     )
-  } by {
-    source = if to <= index < to + end - start { index - to + start } else { index }
-    same_distance(@bytes, index, old @bytes, source, @width)
   }
 
   @bytes.copy_items(start * @width, to * @width, (end - start) * @width)
@@ -227,9 +215,6 @@ proof fn loads_distance(bytes: [u8], width: Width, index: Int) {
 
   start = index * width
   loads_64(bytes, start)
-  unfold little_endian(bytes[start..start + width]) 8
-  unfold little_endian(bytes[start..start + 8]) 9
-  cases width
 }
 
 // A distance depends only on its own bytes.
@@ -238,6 +223,4 @@ proof fn same_distance(a: [u8], i: Int, b: [u8], j: Int, width: Width) {
   require every k in 0..width { a[i * width + k] == b[j * width + k] }
 
   claim distance_at(a, width, i) == distance_at(b, width, j)
-
-  prove a[i * width..i * width + width] == b[j * width..j * width + width]
 }

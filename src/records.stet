@@ -154,7 +154,6 @@ fn Records.append(edit self, take batch: List<Record>, mark: Mark) {
 
   while rest.pop() is some(record) {
     invariant @slots.size == end and identical(@slots[..start], old @slots)
-    invariant rest.size <= end - start and identical(rest, (old batch)[..rest.size])
     invariant every slot in start + rest.size..end {
       identical(@slots[slot], some((old batch)[slot - start]))
     }

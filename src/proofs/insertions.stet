@@ -71,17 +71,6 @@ spec fn replaced(blocks: [Block], splits: [Split]) -> [Block] {
   replaced(blocks[..last.index], splits[..splits.size - 1]) + last.pieces + blocks[last.index + 1..]
 }
 
-proof fn replaced_next(blocks: [Block], splits: [Split], count: Int) {
-  require 0 <= count < blocks.size, splits.is_empty() or splits[splits.size - 1].index <= count
-
-  claim replaced(blocks[..count + 1], splits)
-    == if splits.last() is some(last) and last.index == count {
-      replaced(blocks[..count], splits[..splits.size - 1]) + last.pieces
-    } else {
-      replaced(blocks[..count], splits) + [blocks[count]]
-    }
-}
-
 // A block is only affected by a stretch of the runs that has all of its own.
 proof fn grown_by_part(
   block: Block,
@@ -99,9 +88,6 @@ proof fn grown_by_part(
     grown(block, runs, index, block_count) == woven(block.slots.numbers(), runs[first..end], index)
   }
 
-  prove runs == runs[..first] + runs[first..end] + runs[end..]
-  prove runs_for(runs[..first], index, block_count).is_empty()
-  prove runs_for(runs[end..], index, block_count).is_empty()
   prove runs_for(runs, index, block_count) == runs_for(runs[first..end], index, block_count)
 }
 
@@ -170,13 +156,8 @@ proof fn grows_next(
   prove every at in 0..after.size {
     outcome(after[at], more, base + at) == grown(before[at], runs[..end], base + at, block_count)
   } by {
-    if base + at == index {
-      grown_by_part(before[at], runs[..end], first, end, index, block_count)
-      prove runs[..end][first..end] == runs[first..end]
-    } else {
+    if base + at == index {} else {
       grown_by_part(before[at], runs[..end], 0, first, base + at, block_count)
-      prove runs[..end][0..first] == runs[..first]
-      prove outcome(after[at], more, base + at) == outcome(blocks[at], splits, base + at)
     }
   }
 }
@@ -187,7 +168,6 @@ proof fn places_grow(blocks: [Block], low: Int, high: Int) {
   claim start_of(blocks, low) + blocks[low].slots.size <= start_of(blocks, high)
   claim start_of(blocks, low) + blocks[low].slots.size == start_of(blocks, low + 1)
 
-  joined_next(blocks, high - 1)
   if low + 1 < high { places_grow(blocks, low, high - 1) }
 }
 
@@ -222,9 +202,6 @@ proof fn inserted_in_last(
     offset = if last.at.block == index { min(last.at.offset, own.size) } else { own.size }
     earlier = runs[..runs.size - 1]
     inserted_in_last(blocks, index, before, own[..offset], earlier, first)
-    prove (before + own)[..before.size + offset] == before + own[..offset]
-    prove earlier[..first] == runs[..first]
-    prove runs[first..][..runs.size - first - 1] == earlier[first..]
   }
 }
 
@@ -250,11 +227,7 @@ proof fn inserted_by_blocks(
   claim joined(replaced(after[..count], splits))
     == inserted(joined(before[..count]), runs[..end], before)
 
-  if count == 0 {
-    prove end == 0 or runs[0].block(before.size) < 0
-    prove splits.is_empty() or splits[0].index < 0
-    return
-  }
+  if count == 0 { return }
 
   index = count - 1
   first = runs[..end].find_where(run => run.block(before.size) == index) else end
@@ -264,14 +237,8 @@ proof fn inserted_by_blocks(
     splits
   }
 
-  prove every at, run in runs { (at < first) == (run.block(before.size) < index) }
-  prove every at in 0..index {
-    outcome(after[at], earlier, at) == outcome(after[at], splits, at)
-  }
-
   inserted_by_blocks(before, after, earlier, runs, index, first)
 
-  replaced_next(after, splits, index)
   prove joined(replaced(after[..count], splits))
     == joined(replaced(after[..index], earlier)) + outcome(after[index], splits, index)
   inserted_next(before, runs, index, first, end)
@@ -289,9 +256,6 @@ proof fn inserted_next(blocks: [Block], runs: [Run], index: Int, first: Int, end
 
   grown_by_part(blocks[index], runs, first, end, index, blocks.size)
   joined_next(blocks, index)
-  prove every at in 0..first { index_in(blocks, runs[at].at) <= start_of(blocks, index) } by {
-    places_grow(blocks, runs[at].at.block, index)
-  }
 
   inserted_in_last(
     blocks,
@@ -301,7 +265,6 @@ proof fn inserted_next(blocks: [Block], runs: [Run], index: Int, first: Int, end
     runs[..end],
     first,
   )
-  prove runs[..end][..first] == runs[..first] and runs[..end][first..] == runs[first..end]
 }
 
 proof fn inserted_in_nothing(arrivals: Arrivals, blocks: [Block], count: Int) {
@@ -311,34 +274,5 @@ proof fn inserted_in_nothing(arrivals: Arrivals, blocks: [Block], count: Int) {
   claim inserted([], arrivals.runs()[..count], blocks)
     == arrivals.slots[..if count == 0 { 0 } else { arrivals.ends[count - 1] }]
 
-  if count > 0 {
-    inserted_in_nothing(arrivals, blocks, count - 1)
-    prove arrivals.runs()[..count][..count - 1] == arrivals.runs()[..count - 1]
-  }
-}
-
-proof fn shares_join(
-  after: [Block],
-  splits: [Split],
-  more: [Split],
-  before: [Block],
-  runs: [Run],
-  low: Int,
-  high: Int,
-) {
-  require 0 <= low <= high <= after.size == before.size
-  require has_grown(after[..low], splits, before[..low], runs, 0, before.size)
-  require has_grown(after[low..high], more, before[low..high], runs, low, before.size)
-
-  claim has_grown(after[..high], splits + more, before[..high], runs, 0, before.size)
-
-  prove every at in 0..high {
-    outcome(after[at], splits + more, at) == grown(before[at], runs, at, before.size)
-  } by {
-    if at < low {
-      prove outcome(after[at], splits + more, at) == outcome(after[..low][at], splits, at)
-    } else {
-      prove outcome(after[at], splits + more, at) == outcome(after[low..high][at - low], more, at)
-    }
-  }
+  if count > 0 { inserted_in_nothing(arrivals, blocks, count - 1) }
 }

@@ -23,18 +23,7 @@ proof fn joined_sweep(
   claim joined(swept) == survivors(joined(blocks), low, high, keep)
 
   last = blocks.size - 1
-  if last >= 0 {
-    joined_sweep(swept[..last], blocks[..last], low, high, keep)
-    joined_next(swept, last)
-    joined_next(blocks, last)
-  }
-}
-
-proof fn even_share(size: Int, count: Int, most: Int, at: Int) {
-  require 0 <= at < count <= size, size <= count * most
-
-  claim 0 <= at * size / count and (at + 1) * size / count <= size
-  claim 1 <= (at + 1) * size / count - at * size / count <= most
+  if last >= 0 { joined_sweep(swept[..last], blocks[..last], low, high, keep) }
 }
 
 spec fn is_swept(
@@ -74,7 +63,6 @@ proof fn slots_beside(order: Order, at: Position) {
     index == 0
   }
 
-  prove joined(blocks) == joined(blocks[..at.block]) + joined(blocks[at.block..])
   if at.block > 0 { joined_next(blocks, at.block - 1) }
   if at.block < blocks.size {
     joined_next(blocks, at.block)

@@ -46,7 +46,6 @@ pub proof fn stays_sorted(
     positions_compare(order, positions[run], positions[run - 1])
   }
 
-  if positions.last() is some(last) { slots_beside(order, last) }
   start_stays_sorted(order, slots, ends, positions, is_no_later, ends.size, order.slots().size)
 }
 
@@ -91,10 +90,8 @@ proof fn start_stays_sorted(
   (start, end) = (ends.get(count - 2) else 0, ends[count - 1])
   start_stays_sorted(order, slots, ends, positions, is_no_later, count - 1, index)
   front = inserted(own[..index], runs[..count - 1], order.blocks)
-  prove runs[..count][..count - 1] == runs[..count - 1] and own[..size][..index] == own[..index]
   prove merged == front + slots[start..end] + own[index..size]
   one_more_run(front, own[..size], slots[..end], index, start, is_no_later)
-  prove slots[..end][start..] == slots[start..end] and own[..size][index..] == own[index..size]
 }
 
 proof fn one_more_run(
@@ -119,8 +116,6 @@ proof fn one_more_run(
   claim is_sorted_by(front + slots[start..] + own[index..], is_no_later)
   claim is_permutation(front + slots[start..] + own[index..], own + slots)
 
-  prove own == own[..index] + own[index..] and slots == slots[..start] + slots[start..]
-  prove every early in front { own[..index].has(early) or slots[..start].has(early) }
   prove every early in front {
     every at in start..slots.size { is_no_later(early, slots[at]) }
   }
