@@ -43,11 +43,15 @@ pub fn Totals.of<Record: Owned, Group: Owned + Key, Total: Owned, K: Owned>(
   dimension: Dimension<Record, K>,
   take zero: Total,
 ) -> Totals<Record, Group, Total> {
+  claim result.ignored?.index == dimension.axis.index
+
   Totals { ignored: dimension.axis, groups: Groups { zero } }
 }
 
 // Makes totals that reflect every filter.
 pub fn Totals.of_selected(take zero: Total) -> Totals<Record, Group, Total> {
+  claim result.ignored is none
+
   Totals { ignored: none, groups: Groups { zero } }
 }
 
@@ -81,6 +85,8 @@ fn Totals.update<Record: Owned, Group: Owned + Key + Copy, Total: Owned + Copy>(
   claim if (old self).is_ready_for(source, labels) {
     @match_recount(source, labels) and @is_ready_for(source, labels)
   }
+
+  claim identical(@ignored, old @ignored)
 
   @check_source(source, group_of)
   @catch_up(source, group_of, add, remove)
