@@ -1,4 +1,4 @@
-// This file is only here for its claims. It has no "pub module" line, so the package's users can't
+// This file is only here for its proofs. It has no "pub module" line, so the package's users can't
 // import it.
 
 import ./crossfilter { Crossfilter, Dimension, Filter, Totals }
