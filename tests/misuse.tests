@@ -194,3 +194,13 @@ test "a copy knows the ids from before it changed, and none from after" {
   expect others.get(earlier)?.cents == 1
   expect others.get(ours) is none and sales.get(theirs) is none
 }
+
+fn weight_or(sale: Sale, if_light: F64) -> F64 {
+  if sale.weight < 1.0 { if_light } else { sale.weight }
+}
+
+test "a key with a NaN bound to it isn't mistaken for another crossfilter's" {
+  var sales = shop()
+  sales.filter(sales.dimension(weight_or(_, 0.0 / 0.0)), :below(2.0))
+  expect sales.selected_count == 2
+}
