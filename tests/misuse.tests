@@ -204,3 +204,21 @@ test "a key with a NaN bound to it isn't mistaken for another crossfilter's" {
   sales.filter(sales.dimension(weight_or(_, 0.0 / 0.0)), :below(2.0))
   expect sales.selected_count == 2
 }
+
+data Setting { rate: F64, rates: Map<Text, F64>, limits: List<(Int, F32?)> }
+
+fn cents_under(sale: Sale, _setting: Setting) -> Int { sale.cents }
+
+test "a crossfilter and its later copies accept its dimension, whatever is bound to the key" (
+  setting: Setting,
+  changes: List<Change>,
+) {
+  var sales = shop()
+  price = sales.dimension(cents_under(_, setting))
+  var later = copy sales, totals = Count.of(price, ())
+  for change in changes { apply(edit later, price, change) }
+  for source in [sales, later] {
+    read_by(edit totals, source, cents_of)
+    expect source.lowest(price, source.size).size == source.selected_count
+  }
+}
