@@ -6,7 +6,7 @@ pub module
 part groups, recounts, snapshots, totals
 
 import fnv
-import ./src/axes { Axis, KeyName, name_of }
+import ./src/axes { Axis, KeyName }
 import ./src/bits {
   Gatherer, each_slot, flag_of, holds, push_slots, word_holds, word_of, words_for,
 }
@@ -89,14 +89,14 @@ pub fn Crossfilter.dimension<Record: Owned, K: Owned + Ordered + Copy>(
   take key: fn(Record) -> K,
 ) -> Dimension<Record, K> {
   @sort_arrivals()
-  var axis = Axis<Record>.new(key, @block_size)
+  @history.note_event(:dimension, fnv.hash_32("{key}"))
+  var axis = Axis<Record>.new(key, @history.mark(), @block_size)
   axis.insert(@records, @in_order_of_arrival(@masks.present_slots()))
 
-  index = @axes.size
+  name = AxisName { index: @axes.size, key: axis.key_name }
   @masks.add_dimension()
   @axes.push(axis)
-  @history.note_event(:dimension, fnv.hash_32("{key}"))
-  Dimension { axis: AxisName { index, key: name_of(key) }, key }
+  Dimension { axis: name, key }
 }
 
 // Adds a record, which is subject to the current filters at once.
@@ -315,7 +315,7 @@ fn Crossfilter.in_order_of_arrival(self, take slots: List<Size>) -> List<Size> {
 // means the same here. It isn't a `require`, since no caller could prove it, and each would be
 // warned of its cost.
 fn Crossfilter.index_of(self, name: AxisName<Record>) -> Size {
-  if not (@axes.get(name.index) is some(axis) and axis.key_name == name.key) {
+  if not (@axes.get(name.index) is some(axis) and axis.key_name.matches(name.key)) {
     panic("this dimension belongs to another crossfilter")
   }
 

@@ -4,6 +4,7 @@
 // Each job that needs a key is a stored function, made by generic code that does know the type.
 
 import ./filters { Cut, Filter }
+import ./histories { Mark }
 import ./orders {
   BlockSize, Direction, Order, Position, Span, are_ends_of, fits_at, is_inside, is_sorted_by,
   lane_count, positions_compare, spans_between, stays_sorted,
@@ -12,11 +13,13 @@ import ./rankings { is_no_later }
 import ./records { Records }
 import ./sorts { Runs, sorted_runs }
 
-// Stands for a key of any type. Two are equal if they have the same function and bound arguments.
-pub type KeyName<Record: Owned> = fn(Record)
+// Stands for a key of any type. The mark is of its crossfilter's history when it was added.
+pub type KeyName<Record: Owned> { key: fn(Record), mark: Mark }
 
-pub fn name_of<Record: Owned, K: Owned>(take key: fn(Record) -> K) -> KeyName<Record> {
-  ignore(key, _)
+// Whether two keys have the same function and bound arguments. One that holds a NaN isn't even
+// equal to itself, so it's known by its mark.
+pub fn KeyName.matches(self, other: KeyName<Record>) -> Bool {
+  @key == other.key or (@mark == other.mark and @key != @key and other.key != other.key)
 }
 
 fn ignore<Record: Owned, K: Owned>(_key: fn(Record) -> K, _record: Record) {}
@@ -38,12 +41,13 @@ type EdgeFinder<Record: Owned> = fn(Records<Record>, Order) -> List<Position>
 // Makes an axis that has no slots, and whose filter passes everything.
 pub fn Axis.new<Record: Owned, K: Owned + Ordered + Copy>(
   take key: fn(Record) -> K,
+  mark: Mark,
   block_size: BlockSize,
 ) -> Axis<Record> {
   everything = Filter<K>.all
   Axis {
     order: Order.new([], block_size),
-    key_name: name_of(key),
+    key_name: KeyName { key: ignore(key, _), mark },
     sort: runs_of(key, _, _),
     place_runs: insert_runs_by(key, _, _, _),
     place: insert_by(key, _, _, _),

@@ -12,7 +12,7 @@ fn records_of(numbers: [F64]) -> Records<F64> {
 test "slots are ordered by key and then by arrival, with NaNs last, however they arrive" {
   records = records_of([2.0, nan, 0.0, -0.0, 2.0, nan, -1.0, 0.0])
   slots: List<Size> = [0, 1, 2, 3, 4, 5, 6, 7]
-  var axis = Axis<F64>.new(itself, 2)
+  var axis = Axis<F64>.new(itself, 0, 2)
   for batch in slots.chunks(each(1, 3, 7, 8)) { axis.insert(records, batch) }
   expect axis.order.list() == [6, 2, 3, 7, 0, 4, 1, 5]
 }
@@ -26,7 +26,7 @@ fn crossing(edit axis: Axis<F64>, records: Records<F64>, filter: Filter<F64>) ->
 
 test "a new filter finds the slots that cross it" {
   records = records_of([0.0, 1.0, 2.0, 3.0, 4.0, nan])
-  var axis = Axis<F64>.new(itself, 2)
+  var axis = Axis<F64>.new(itself, 0, 2)
   axis.insert(records, [0, 1, 2, 3, 4, 5])
   expect crossing(edit axis, records, :at_least(1.0)) == [0, 5]
   expect crossing(edit axis, records, :range(2.0, 4.0)) == [1, 4]
@@ -34,7 +34,20 @@ test "a new filter finds the slots that cross it" {
   expect crossing(edit axis, records, :all) == [0, 1, 4, 5]
 }
 
+fn name_of(take key: fn(F64) -> F64, mark: Mark) -> KeyName<F64> {
+  Axis<F64>.new(key, mark, 2).key_name
+}
+
 test "an axis knows its own key" {
-  axis = Axis<F64>.new(itself, 2)
-  expect axis.key_name == name_of(itself) and axis.key_name != name_of(negated)
+  (name, mark) = (name_of(itself, 0), each(0, 1))
+  expect name.matches(name_of(itself, Mark(mark)))
+    and not name.matches(name_of(negated, Mark(mark)))
+}
+
+fn scaled(number: F64, factor: F64) -> F64 { number * factor }
+
+test "a key that holds a NaN matches only one that does too, and has the same mark" {
+  (name, plain) = (name_of(scaled(_, nan), 0), name_of(scaled(_, 1.0), 0))
+  expect name.matches(name) and not name.matches(name_of(scaled(_, nan), 1))
+  expect not name.matches(plain) and not plain.matches(name)
 }
