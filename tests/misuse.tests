@@ -222,3 +222,31 @@ test "a crossfilter and its later copies accept its dimension, whatever is bound
     expect source.lowest(price, source.size).size == source.selected_count
   }
 }
+
+test "totals are refused by a copy that hid another record at the same place in its order" {
+  refusal = refusal_of(() => {
+    var sales = shop(), others = copy sales, totals = Count.of_selected(())
+    sales.filter(sales.dimension(cents_times(_, 1)), :above(100))
+    others.filter(others.dimension(cents_times(_, -1)), :above(-600))
+    read_by(edit totals, sales, cents_of)
+    read_by(edit totals, others, cents_of)
+  })
+
+  expect refusal == "these totals belong to another crossfilter"
+}
+
+test "totals are refused by a copy where a new record failed another dimension's filter" {
+  refusal = refusal_of(() => {
+    var sales = shop()
+    (price, region) = (sales.dimension(cents_of), sales.dimension(region_of))
+    var others = copy sales, totals = Count.of(price, ())
+    sales.filter(price, :above(50))
+    others.filter(region, :below("west"))
+    sales.add(sale_of(10))
+    others.add(sale_of(10))
+    read_by(edit totals, sales, cents_of)
+    read_by(edit totals, others, cents_of)
+  })
+
+  expect refusal == "these totals belong to another crossfilter"
+}
