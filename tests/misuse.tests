@@ -3,7 +3,7 @@
 import runtime
 import sim
 import tasks
-import ../crossfilter { Crossfilter, Dimension, Totals }
+import ../crossfilter { Crossfilter, Dimension, Filter, Totals }
 import ./shop { Sale, cents_of, region_of, shop, six_sales }
 
 type Count = Totals<Sale, Int, ()>
@@ -249,4 +249,45 @@ test "totals are refused by a copy where a new record failed another dimension's
   })
 
   expect refusal == "these totals belong to another crossfilter"
+}
+
+// On sales from -limit to limit cents, these hide one sale, half of them or only a later one.
+type Hidden = first | last | lower_half | upper_half | later
+
+// Makes every choice of key, dimension and filter, and always adds the same sale.
+fn go_any_way(edit sales: Crossfilter<Sale>, price: Dimension<Sale, Int>, limit: Int) {
+  added = sales.dimension(cents_times(_, each(1, -1)))
+  filter: Filter<Int> = match each(Hidden.all) {
+    :first => :above(-limit)
+    :last => :below(limit)
+    :lower_half => :above(0)
+    :upper_half => :below(0)
+    :later => :between(-limit, limit)
+  }
+
+  sales.filter(if each(false, true) { added } else { price }, filter)
+  if each(false, true) { sales.add(sale_of(999)) }
+}
+
+// With the larger limit, one sale is few enough to cross by itself.
+test "of two copies with the same records, each refuses the other's totals or gets them right" {
+  var sales = Crossfilter<Sale>.new()
+  (price, limit) = (sales.dimension(cents_of), each(2, 33))
+  sales.add_all(List.filled_by(2 * limit + 1, at => sale_of(at - limit)))
+  unread: Totals<Sale, (), Int> = if each(false, true) {
+    Totals.of(price, 0)
+  } else {
+    Totals.of_selected(0)
+  }
+
+  var others = copy sales
+  go_any_way(edit sales, price, limit)
+  go_any_way(edit others, price, limit)
+  refusal = refusal_of(() => {
+    var mixed_up = copy unread, fresh = copy unread
+    _ = revenue_of(edit mixed_up, sales)
+    if revenue_of(edit mixed_up, others) != revenue_of(edit fresh, others) { panic("wrong total") }
+  })
+
+  expect refusal is none or refusal == "these totals belong to another crossfilter"
 }
