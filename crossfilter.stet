@@ -160,9 +160,11 @@ pub fn Crossfilter.filter<Record: Owned, K: Owned + Ordered + Copy>(
   @sort_arrivals()
   spans = @axes[index].set_filter(@records, dimension.key, filter)
   count = @axes[index].order.count_in(spans)
-  @crossings += count
-  if count > 0 { @note_move(index, spans) }
   @masks.start_filtering(index)
+  if count == 0 { return }
+  @crossings += count
+  @history.note_event(:move, index)
+  @history.note(count)
 
   // Once enough records cross, it's less work to go over every word than to keep track of theirs.
   if count <= @masks.word_count() / 2 {
@@ -175,20 +177,13 @@ pub fn Crossfilter.filter<Record: Owned, K: Owned + Ordered + Copy>(
   }
 
   @selected_count = @masks.selected_count()
-}
-
-fn Crossfilter.note_move(edit self, dimension: Size, spans: [Span]) {
-  @history.note_event(:move, dimension)
-  for span in spans {
-    for edge in [span.start, span.end] { @history.note(edge.block * @block_size + edge.offset) }
-  }
-
   @begin_version()
 }
 
 fn Crossfilter.cross_few(edit self, dimension: Size, spans: [Span]) {
   var gatherer = Gatherer.new()
   @axes[dimension].order.each_in(spans, slot => {
+    @history.note(slot)
     gatherer.add(slot, (word, bits) => cross(edit @masks, edit @journal, dimension, word, bits))
   })
 
@@ -212,6 +207,7 @@ fn Crossfilter.cross_many(edit self, dimension: Size, spans: [Span], count: Size
   @masks.rewrite(dimension, (edit plane) => {
     if starts_afresh { plane.fill(~u64(0)) }
     flip_all(edit plane, order, if starts_afresh { passing[..] } else { spans })
+    @history.note_words(plane)
   })
 }
 
@@ -339,6 +335,7 @@ fn Crossfilter.admit(edit self, slots: [Size]) {
     invariant @masks.counts_as(old @masks)
 
     if not @masks.is_filtered(index) { continue }
+    @history.note(index)
     for slot in slots {
       has_failed = not axis.accepts(@records.at(slot))
       @masks.prepare(index, slot, has_failed)

@@ -1,6 +1,7 @@
 // Tells a crossfilter from another, and from a copy that has gone its own way. A value has no
 // identity, and a random one would need a grant from every user, so each is known by a hash of what
-// has happened to it.
+// has happened to it. Records, keys and filters can't be hashed, so that has to include which slots
+// each call changed, and in which filter's masks.
 
 import splitmix
 
@@ -25,6 +26,17 @@ pub fn History.new() -> History { History {} }
 // Makes every later mark depend on a number.
 pub inline fn History.note(edit self, fact: Int) {
   @hash = splitmix.mix((@hash +% splitmix.increment) ^ u64.wrap(fact))
+}
+
+// The same for many words. They're mixed side by side, which is quicker than noting each.
+pub simd fn History.note_words(edit self, words: [u64]) {
+  var sum = u64(0), salt = @hash
+  for word in words {
+    salt +%= splitmix.increment
+    sum +%= splitmix.mix(salt ^ word)
+  }
+
+  @hash = splitmix.mix(sum ^ salt)
 }
 
 // The same, for the first number that's about an event.

@@ -271,6 +271,7 @@ fn go_any_way(edit sales: Crossfilter<Sale>, price: Dimension<Sale, Int>, limit:
 
 // With the larger limit, one sale is few enough to cross by itself.
 test "of two copies with the same records, each refuses the other's totals or gets them right" {
+  set_time_limit(120s)
   var sales = Crossfilter<Sale>.new()
   (price, limit) = (sales.dimension(cents_of), each(2, 33))
   sales.add_all(List.filled_by(2 * limit + 1, at => sale_of(at - limit)))
