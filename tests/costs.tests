@@ -2,7 +2,7 @@
 // machine.
 
 import runtime
-import ../crossfilter { Crossfilter }
+import ../crossfilter { Crossfilter, Dimension, Totals }
 
 fn steps_so_far() -> Int {
   runtime.read(:test_steps) else panic("a test counts its steps")
@@ -21,4 +21,43 @@ test "a new record isn't compared with every key that's picked" {
   var numbers = Crossfilter<Int>.new()
   numbers.filter(numbers.dimension(itself), :one_of(evens(10_000)))
   expect steps_of(() => { numbers.add(1) }) < 10_000
+}
+
+type Board {
+  numbers: Crossfilter<Int>,
+  own: Dimension<Int, Int>,
+  other: Dimension<Int, Int>,
+  counts: Totals<Int, (), ()>,
+}
+
+fn Board.new(take key: fn(Int) -> Int) -> Board {
+  var numbers = Crossfilter<Int>.new()
+  (own, other) = (numbers.dimension(key), numbers.dimension(itself))
+  numbers.add_all(evens(16))
+  Board { numbers, own, other, counts: Totals.of(own, ()) }
+}
+
+type Call = add | add_all | remove | count | selected | filter_other | list_other
+
+fn Board.steps_for(edit self, call: Call) -> Int {
+  steps_of(() => match call {
+    :add => _ = @numbers.add(1)
+    :add_all => _ = @numbers.add_all([1, 3, 5])
+    :remove => _ = @numbers.remove_where(number => number < 20)
+    :count => _ = @counts.current(@numbers, _ => (), (edit _, _) => {}, (edit _, _) => {})
+    :selected => _ = @numbers.selected()
+    :filter_other => @numbers.filter(@other, :above(4))
+    :list_other => _ = @numbers.lowest(@other, 3)
+  })
+}
+
+test "a filter with many keys slows only the calls that are given its dimension" {
+  call = each(Call.all)
+  steps = [16, 4096].map(count => {
+    var board = Board.new(itself)
+    board.numbers.filter(board.own, :one_of(evens(count)))
+    board.steps_for(call)
+  })
+
+  expect steps[1] < 2 * steps[0]
 }
