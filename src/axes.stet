@@ -3,7 +3,7 @@
 // An Axis doesn't name its key's type, which is how dimensions of different types share one list.
 // Each job that needs a key is a stored function, made by generic code that does know the type.
 
-import ./filters { Cut, Filter }
+import ./filters { Cut, Filter, is_enclosed }
 import ./histories { Mark }
 import ./orders {
   BlockSize, Direction, Order, Position, Span, are_ends_of, fits_at, is_inside, is_sorted_by,
@@ -51,7 +51,7 @@ pub fn Axis.new<Record: Owned, K: Owned + Ordered + Copy>(
     sort: runs_of(key, _, _),
     place_runs: insert_runs_by(key, _, _, _),
     place: insert_by(key, _, _, _),
-    passes: key_passes(key, everything, _),
+    passes: key_passes(key, everything.cuts(), _),
     edges: edge_finder(key, everything),
   }
 }
@@ -82,7 +82,7 @@ pub fn Axis.set_filter<Record: Owned, K: Owned + Ordered + Copy>(
 
   old_edges = @edges(records, @order)
   @edges = edge_finder(key, filter)
-  @passes = key_passes(key, filter, _)
+  @passes = key_passes(key, filter.cuts(), _)
   spans_between(old_edges, @edges(records, @order))
 }
 
@@ -292,10 +292,10 @@ fn insert_runs_by<Record: Owned, K: Owned + Ordered>(
 
 fn key_passes<Record: Owned, K: Owned + Ordered>(
   key: fn(Record) -> K,
-  filter: Filter<K>,
+  cuts: [Cut<K>],
   record: Record,
 ) -> Bool {
-  filter.accepts(key(record))
+  is_enclosed(key(record), cuts)
 }
 
 fn edge_finder<Record: Owned, K: Owned + Ordered + Copy>(

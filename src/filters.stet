@@ -57,6 +57,8 @@ internal fn Filter.cuts<K: Owned + Ordered + Copy>(self) -> List<Cut<K>> {
     @accepts(key) == (result.count(cut => cut.follows(key)) % 2 == 1)
   }
 
+  claim every key: K { are_in_order(result, key) }
+
   match self {
     :all => [:start, :end]
     :exactly(wanted) => [:before(wanted), :after(wanted)]
@@ -74,11 +76,27 @@ internal fn Filter.cuts<K: Owned + Ordered + Copy>(self) -> List<Cut<K>> {
   }
 }
 
+// Whether a key passes the filter that has these cuts, by a binary search.
+internal fn is_enclosed<K: Owned + Ordered>(key: K, cuts: [Cut<K>]) -> Bool {
+  claim if are_in_order(cuts, key) { result == (cuts.count(cut => cut.follows(key)) % 2 == 1) }
+
+  (cuts.size - cuts.partition_point(cut => not cut.follows(key))) % 2 == 1
+}
+
+// Whether the cuts that follow a key come after all the others.
+spec fn are_in_order<K: Owned + Ordered>(cuts: [Cut<K>], key: K) -> Bool {
+  every j in 0..cuts.size {
+    every i in 0..j { cuts[j].follows(key) or not cuts[i].follows(key) }
+  }
+}
+
 fn cuts_around_each<K: Owned + Ordered + Copy>(keys: [K]) -> List<Cut<K>> {
   claim result.size % 2 == 0
   claim every key: K {
     keys.has(key) == (result.count(cut => cut.follows(key)) % 2 == 1)
   }
+
+  claim every key: K { are_in_order(result, key) }
 
   // A repeated key's cuts would cancel each other.
   var distinct = keys.filter(key => not is_nan(key))
@@ -90,6 +108,12 @@ fn cuts_around_each<K: Owned + Ordered + Copy>(keys: [K]) -> List<Cut<K>> {
     invariant cuts.size == 2 * at
     invariant every other: K {
       distinct[..at].has(other) == (cuts.count(cut => cut.follows(other)) % 2 == 1)
+    }
+
+    invariant every other: K {
+      are_in_order(cuts, other) and every cut in cuts {
+        if cut.follows(other) { is_less_or_equal(other, distinct[at - 1]) }
+      }
     }
 
     prove not distinct[..at].has(key)

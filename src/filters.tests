@@ -43,7 +43,9 @@ test "a NaN passes only the filter that passes everything" {
 
 fn cuts_agree<K: Owned + Ordered + Copy>(filter: Filter<K>, key: K) -> Bool {
   cuts = filter.cuts()
-  cuts.size % 2 == 0 and filter.accepts(key) == (cuts.count(cut => cut.follows(key)) % 2 == 1)
+  cuts.size % 2 == 0
+    and filter.accepts(key) == (cuts.count(cut => cut.follows(key)) % 2 == 1)
+    and filter.accepts(key) == is_enclosed(key, cuts)
 }
 
 fn cuts_agree_on_all<K: Owned + Ordered + Copy>(keys: [K]) -> Bool {
