@@ -61,3 +61,13 @@ test "a filter with many keys slows only the calls that are given its dimension"
 
   expect steps[1] < 2 * steps[0]
 }
+
+fn looked_up(number: Int, names: List<Text>) -> Int { names[number].size }
+
+// The check for mix-ups has to compare it once.
+test "a move doesn't copy a table that's bound to its key" {
+  (names, same_names) = (List<Text>.filled(10_000, "name"), List<Text>.filled(10_000, "name"))
+  var board = Board.new(looked_up(_, names))
+  comparing = steps_of(() => { expect names == same_names })
+  expect steps_of(() => board.numbers.filter(board.own, :above(4))) < 2 * comparing
+}
