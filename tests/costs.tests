@@ -37,7 +37,17 @@ fn Board.new(take key: fn(Int) -> Int) -> Board {
   Board { numbers, own, other, counts: Totals.of(own, ()) }
 }
 
-type Call = add | add_all | remove | count | selected | filter_other | list_other
+type Call =
+  | add
+  | add_all
+  | remove
+  | count
+  | selected
+  | filter_other
+  | list_other
+  | filter_own
+  | list_own
+  | make_totals
 
 fn Board.steps_for(edit self, call: Call) -> Int {
   steps_of(() => match call {
@@ -48,11 +58,14 @@ fn Board.steps_for(edit self, call: Call) -> Int {
     :selected => _ = @numbers.selected()
     :filter_other => @numbers.filter(@other, :above(4))
     :list_other => _ = @numbers.lowest(@other, 3)
+    :filter_own => @numbers.filter(@own, :above(4))
+    :list_own => _ = @numbers.lowest(@own, 3)
+    :make_totals => @counts = Totals.of(@own, ())
   })
 }
 
-test "a filter with many keys slows only the calls that are given its dimension" {
-  call = each(Call.all)
+test "a filter with many keys slows only moving and listing its own dimension" {
+  call = each(Call.all.filter(any_call => any_call is not :filter_own | :list_own))
   steps = [16, 4096].map(count => {
     var board = Board.new(itself)
     board.numbers.filter(board.own, :one_of(evens(count)))
@@ -70,4 +83,23 @@ test "a move doesn't copy a table that's bound to its key" {
   var board = Board.new(looked_up(_, names))
   comparing = steps_of(() => { expect names == same_names })
   expect steps_of(() => board.numbers.filter(board.own, :above(4))) < 2 * comparing
+}
+
+// This is quick to compare, as the README advises.
+type Directory { edition: Int, names: List<Text> }
+
+Directory is Equal {
+  fn equals(self, other: Directory) -> Bool { @edition == other.edition }
+}
+
+fn listed(number: Int, directory: Directory) -> Int { directory.names[number].size }
+
+test "once a dimension is made, no call costs more if more is bound to its key" {
+  call = each(Call.all)
+  steps = [32, 4096].map(count => {
+    var board = Board.new(listed(_, Directory { edition: 1, names: List.filled(count, "name") }))
+    board.steps_for(call)
+  })
+
+  expect steps[1] == steps[0]
 }
