@@ -6,7 +6,7 @@ pub module
 part groups, recounts, snapshots, totals
 
 import fnv
-import ./src/axes { Axis, KeyName }
+import ./src/axes { Axis, KeyName, SharedKey }
 import ./src/bits {
   Gatherer, each_slot, flag_of, holds, push_slots, word_holds, word_of, words_for,
 }
@@ -60,7 +60,7 @@ pub type Crossfilter<Record: Owned> {
 
 // One way to order and filter the records, by a key of type K. Use it only with the crossfilter
 // that it came from.
-pub type Dimension<Record: Owned, K: Owned> { axis: AxisName<Record>, key: fn(Record) -> K }
+pub type Dimension<Record: Owned, K: Owned> { axis: AxisName<Record>, key: SharedKey<Record, K> }
 
 // Says which axis a dimension is, without naming its key's type.
 data AxisName<Record: Owned> { index: Size, key: KeyName<Record> }
@@ -90,13 +90,14 @@ pub fn Crossfilter.dimension<Record: Owned, K: Owned + Ordered + Copy>(
 ) -> Dimension<Record, K> {
   @sort_arrivals()
   @history.note_event(:dimension, fnv.hash_32("{key}"))
-  var axis = Axis<Record>.new(key, @history.mark(), @block_size)
+  shared_key = Frozen.of(key)
+  var axis = Axis<Record>.new(shared_key, @history.mark(), @block_size)
   axis.insert(@records, @in_order_of_arrival(@masks.present_slots()))
 
   name = AxisName { index: @axes.size, key: axis.key_name }
   @masks.add_dimension()
   @axes.push(axis)
-  Dimension { axis: name, key }
+  Dimension { axis: name, key: shared_key }
 }
 
 // Adds a record, which is subject to the current filters at once.
@@ -281,18 +282,19 @@ fn Crossfilter.rank<Record: Owned, K: Owned + Ordered + Copy>(
   ranked: [Size],
   later: [Size],
 ) -> List<Size> {
+  key = dimension.key.value
   var ranking = Ranking<K>.new(direction, count)
   if direction is :ascending {
-    for slot in ranked { ranking.offer(dimension.key(@records.at(slot)), slot) }
+    for slot in ranked { ranking.offer(key(@records.at(slot)), slot) }
   }
 
   for step in 0..later.size {
     slot = later[if direction is :ascending { step } else { later.size - 1 - step }]
-    if @masks.is_selected(slot) { ranking.offer(dimension.key(@records.at(slot)), slot) }
+    if @masks.is_selected(slot) { ranking.offer(key(@records.at(slot)), slot) }
   }
 
   if direction is :descending {
-    for slot in ranked { ranking.offer(dimension.key(@records.at(slot)), slot) }
+    for slot in ranked { ranking.offer(key(@records.at(slot)), slot) }
   }
 
   ranking.slots()

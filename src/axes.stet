@@ -13,6 +13,9 @@ import ./rankings { is_no_later }
 import ./records { Records }
 import ./sorts { Runs, sorted_runs }
 
+// A large table may be bound to a key, so everything that keeps the key shares one copy.
+pub type SharedKey<Record: Owned, K: Owned> = Frozen<fn(Record) -> K>
+
 // Stands for a key of any type. The mark is of its crossfilter's history when it was added.
 pub type KeyName<Record: Owned> { key: fn(Record), mark: Mark }
 
@@ -22,7 +25,7 @@ pub fn KeyName.matches(self, other: KeyName<Record>) -> Bool {
   @key == other.key or (@mark == other.mark and @key != @key and other.key != other.key)
 }
 
-fn ignore<Record: Owned, K: Owned>(_key: fn(Record) -> K, _record: Record) {}
+fn ignore<Record: Owned, K: Owned>(_key: SharedKey<Record, K>, _record: Record) {}
 
 // The order is by key, with NaNs last, and then by arrival. It has removed records too, until
 // they're swept out.
@@ -40,7 +43,7 @@ type EdgeFinder<Record: Owned> = fn(Records<Record>, Order) -> List<Position>
 
 // Makes an axis that has no slots, and whose filter passes everything.
 pub fn Axis.new<Record: Owned, K: Owned + Ordered + Copy>(
-  take key: fn(Record) -> K,
+  take key: SharedKey<Record, K>,
   mark: Mark,
   block_size: BlockSize,
 ) -> Axis<Record> {
@@ -62,7 +65,7 @@ pub fn Axis.accepts(self, record: Record) -> Bool { @passes(record) }
 pub fn Axis.set_filter<Record: Owned, K: Owned + Ordered + Copy>(
   edit self,
   records: Records<Record>,
-  take key: fn(Record) -> K,
+  take key: SharedKey<Record, K>,
   take filter: Filter<K>,
 ) -> List<Span> {
   claim identical(@edges, edge_finder(key, filter)) and @order == old @order
@@ -141,13 +144,14 @@ pub fn Axis.retain(edit self, low: Size, high: Size, keep: pure fn(Size) -> Bool
 }
 
 fn runs_of<Record: Owned, K: Owned + Ordered + Copy>(
-  key: fn(Record) -> K,
+  key: SharedKey<Record, K>,
   records: Records<Record>,
   slots: [Size],
 ) -> Runs {
   tested claim are_sorted(result, key, records) and is_permutation(result.slots, slots)
 
-  sorted_runs(slots, slot => records.prefetch(slot), slot => key(records.at(slot)))
+  key_of = key.value
+  sorted_runs(slots, slot => records.prefetch(slot), slot => key_of(records.at(slot)))
 }
 
 // Returns where each run of new slots belongs, apart from those that come after the whole order.
@@ -225,7 +229,7 @@ inline fn locate<Record: Owned, K: Owned + Ordered>(
 }
 
 fn insert_by<Record: Owned, K: Owned + Ordered>(
-  key: fn(Record) -> K,
+  key: SharedKey<Record, K>,
   edit order: Order,
   records: Records<Record>,
   slot: Size,
@@ -236,14 +240,15 @@ fn insert_by<Record: Owned, K: Owned + Ordered>(
       and is_permutation(order.slots(), (old order).slots() + [slot])
   }
 
-  new_key = key(records.at(slot))
-  at = order.partition_point(other => is_no_later(key(records.at(other)), new_key))
+  key_of = key.value
+  new_key = key_of(records.at(slot))
+  at = order.partition_point(other => is_no_later(key_of(records.at(other)), new_key))
 
   order.insert(at, slot)
 }
 
 fn insert_runs_by<Record: Owned, K: Owned + Ordered>(
-  key: fn(Record) -> K,
+  key: SharedKey<Record, K>,
   edit order: Order,
   records: Records<Record>,
   take runs: Runs,
@@ -291,22 +296,23 @@ fn insert_runs_by<Record: Owned, K: Owned + Ordered>(
 }
 
 fn key_passes<Record: Owned, K: Owned + Ordered>(
-  key: fn(Record) -> K,
+  key: SharedKey<Record, K>,
   cuts: [Cut<K>],
   record: Record,
 ) -> Bool {
-  is_enclosed(key(record), cuts)
+  key_of = key.value
+  is_enclosed(key_of(record), cuts)
 }
 
 fn edge_finder<Record: Owned, K: Owned + Ordered + Copy>(
-  take key: fn(Record) -> K,
+  take key: SharedKey<Record, K>,
   take filter: Filter<K>,
 ) -> EdgeFinder<Record> {
   edges_of(key, filter, _, _)
 }
 
 fn edges_of<Record: Owned, K: Owned + Ordered + Copy>(
-  key: fn(Record) -> K,
+  key: SharedKey<Record, K>,
   filter: Filter<K>,
   records: Records<Record>,
   order: Order,

@@ -1,5 +1,6 @@
 fn itself(number: F64) -> F64 { number }
 fn negated(number: F64) -> F64 { -number }
+fn share(take key: fn(F64) -> F64) -> SharedKey<F64, F64> { Frozen.of(key) }
 
 const nan = 0.0 / 0.0
 
@@ -12,21 +13,21 @@ fn records_of(numbers: [F64]) -> Records<F64> {
 test "slots are ordered by key and then by arrival, with NaNs last, however they arrive" {
   records = records_of([2.0, nan, 0.0, -0.0, 2.0, nan, -1.0, 0.0])
   slots: List<Size> = [0, 1, 2, 3, 4, 5, 6, 7]
-  var axis = Axis<F64>.new(itself, 0, 2)
+  var axis = Axis<F64>.new(share(itself), 0, 2)
   for batch in slots.chunks(each(1, 3, 7, 8)) { axis.insert(records, batch) }
   expect axis.order.list() == [6, 2, 3, 7, 0, 4, 1, 5]
 }
 
 fn crossing(edit axis: Axis<F64>, records: Records<F64>, filter: Filter<F64>) -> List<Size> {
   var slots = List<Size>()
-  spans = axis.set_filter(records, itself, filter)
+  spans = axis.set_filter(records, share(itself), filter)
   axis.order.each_in(spans, slot => slots.push(slot))
   slots
 }
 
 test "a new filter finds the slots that cross it" {
   records = records_of([0.0, 1.0, 2.0, 3.0, 4.0, nan])
-  var axis = Axis<F64>.new(itself, 0, 2)
+  var axis = Axis<F64>.new(share(itself), 0, 2)
   axis.insert(records, [0, 1, 2, 3, 4, 5])
   expect crossing(edit axis, records, :at_least(1.0)) == [0, 5]
   expect crossing(edit axis, records, :range(2.0, 4.0)) == [1, 4]
@@ -35,7 +36,7 @@ test "a new filter finds the slots that cross it" {
 }
 
 fn name_of(take key: fn(F64) -> F64, mark: Mark) -> KeyName<F64> {
-  Axis<F64>.new(key, mark, 2).key_name
+  Axis<F64>.new(share(key), mark, 2).key_name
 }
 
 test "an axis knows its own key" {
