@@ -2,6 +2,7 @@
 
 ## Open questions
 - Should every mix-up of crossfilters be caught with no help from the caller? Two that have had the same calls with different records can only be told apart by a random number, and using Random would make every importer grant it, and rule out changing a crossfilter in pure code. So the package uses no port, and such a pair can still give a wrong answer in silence unless one has been given a tag by `distinguish`.
+- Which matters more when a large table is bound to a key: SPEC.md's cost of a move, or noticing a mix-up? Each call that's given a dimension, or its totals, compares the key's bound arguments with the crossfilter's own, which takes time in proportion to their size. Trusting the history would take constant time, but then one crossfilter's `price_in(_, :usd)` could pass for another's `price_in(_, :eur)`, and filter it wrongly in silence. So they're compared.
 - SPEC.md says that functions are "passed in whenever they're needed". That's taken to mean the functions that group, add and remove, which are passed each time totals are read. A dimension's key is given once and kept, so that adding a record doesn't need every dimension's key again.
 - SPEC.md doesn't say what happens to a group that has no records left. It disappears, as it would in a recount, and asking for its total gives the starting value.
 - SPEC.md asks for ordered keys, but a float key can be NaN. Such a record is kept, sorts after all others, and passes no filter on that dimension but `:all`.
@@ -13,7 +14,7 @@
 3. If I move a boundary and move it back, I get the totals that I had.
 4. Moving a boundary revisits only the records that cross it, after a binary search.
 5. A record counts from when it's added until it's removed, and the id of a removed record never finds another.
-6. A dimension, an id or totals that I use with a crossfilter that has another history never give a wrong answer, unless two 32-bit hashes happen to be equal.
+6. A dimension, an id or totals that I use with a crossfilter that has another history never give a wrong answer, unless two 32-bit hashes happen to be equal. Its own are always accepted.
 
 Rules 1 to 3 assume that removing exactly undoes adding, and that additions can be reordered.
 
