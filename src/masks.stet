@@ -156,8 +156,10 @@ pub fn Masks.arrive_or_leave(edit self, word: Size, bits: u64) -> Bool {
       }
     }
   } by {
-    // The summary decides what counts, both now and before.
+    // The summary decides what counts.
     summary_decides(self, ignored)
+
+    // It did before, too.
     summary_decides(old self, ignored)
   }
 

@@ -368,6 +368,7 @@ fn insert_by_shares(
 
   var all_splits = List<Split>()
   for share, some_splits in take splits {
+    // No block or piece of the shares so far is empty or too large.
     invariant if are_sound(old blocks, block_size) {
       all_sound(blocks[..bounds[share]], all_splits, block_size)
     }
@@ -689,6 +690,8 @@ fn join_small(edit blocks: List<Block>, block_size: BlockSize) {
   var kept = 0
   for index in 0..blocks.size {
     invariant blocks[index..] == (old blocks)[index..]
+
+    // No block that's kept is empty or too large.
     invariant are_sound(blocks[..kept], block_size)
 
     // The blocks that are kept have all the slots of those that have been passed.

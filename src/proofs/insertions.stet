@@ -155,10 +155,6 @@ proof fn grows_next(
 
   prove every at in 0..after.size {
     outcome(after[at], more, base + at) == grown(before[at], runs[..end], base + at, block_count)
-  } by {
-    if base + at == index {} else {
-      grown_by_part(before[at], runs[..end], 0, first, base + at, block_count)
-    }
   }
 }
 

@@ -63,9 +63,7 @@ proof fn slots_beside(order: Order, at: Position) {
     index == 0
   }
 
-  if at.block > 0 { joined_next(blocks, at.block - 1) }
   if at.block < blocks.size {
-    joined_next(blocks, at.block)
     prove joined(blocks) == joined(blocks[..at.block + 1]) + joined(blocks[at.block + 1..])
   }
 }

@@ -116,10 +116,12 @@ proof fn one_more_run(
   claim is_sorted_by(front + slots[start..] + own[index..], is_no_later)
   claim is_permutation(front + slots[start..] + own[index..], own + slots)
 
+  // The front comes before the remaining arrivals.
   prove every early in front {
     every at in start..slots.size { is_no_later(early, slots[at]) }
   }
 
+  // It comes before the rest of the order's own slots, too.
   prove every early in front {
     every at in index..own.size { is_no_later(early, own[at]) }
   }
