@@ -1,24 +1,30 @@
 # Notes
 
 ## Open questions
-- Should every mix-up of crossfilters be caught with no help from the caller? Two that have had the same calls with different records can only be told apart by a random number, and using Random would make every importer grant it, and rule out changing a crossfilter in pure code. So the package uses no port, and such a pair can still give a wrong answer in silence unless one has been given a tag by `distinguish`.
-- Which matters more when a large table is bound to a key: SPEC.md's cost of a move, or noticing a mix-up? Each call that's given a dimension, or its totals, compares the key's bound arguments with the crossfilter's own, which takes time in proportion to their size. Trusting the history would take constant time, but then one crossfilter's `price_in(_, :usd)` could pass for another's `price_in(_, :eur)`, and filter it wrongly in silence. So they're compared.
-- SPEC.md says that functions are "passed in whenever they're needed". That's taken to mean the functions that group, add and remove, which are passed each time totals are read. A dimension's key is given once and kept, so that adding a record doesn't need every dimension's key again.
-- SPEC.md doesn't say what happens to a group that has no records left. It disappears, as it would in a recount, and asking for its total gives the starting value.
-- SPEC.md asks for ordered keys, but a float key can be NaN. Such a record is kept, sorts after all others, and passes no filter on that dimension but `:all`.
-- SPEC.md says that dimensions stay sorted, and that each record keeps a mask of the filters it fails. Each dimension has one sorted order, but up to 1 in 256 records may be waiting to go in, which they do before any move, and about 1 in 64 may have been removed and not yet swept out. The masks are stored by filter, with a bit for each record. When more than 1 in 128 records cross, the masks are gone over 64 records at a time, but no other record is read.
+None.
 
 ## What must always hold
-1. A chart's totals match a recount of the records that pass every other dimension's filter. Its own filter never changes them.
+1. A chart's totals match a recount of the records that pass every other dimension's filter, after any filters, arrivals and removals. Its own filter never changes them.
 2. It doesn't matter in which order I filter different dimensions.
 3. If I move a boundary and move it back, I get the totals that I had.
-4. Moving a boundary revisits only the records that cross it, after a binary search.
+4. Moving a boundary revisits only the records that cross it, after a binary search. On a tag dimension, those are the records that have a key which crosses it, and a change to or from `:all_of` or `:none_of` may also look at those that have a listed key.
 5. A record counts from when it's added until it's removed, and the id of a removed record never finds another.
 6. A dimension, an id or totals that I use with a crossfilter that has another history never give a wrong answer, unless two 32-bit hashes happen to be equal. Its own are always accepted.
+7. However many keys a record has, it's never counted twice in one group, or listed twice.
+8. Short of a recount, totals never add or remove a record that went on passing by another key.
 
 Rules 1 to 3 assume that removing exactly undoes adding, and that additions can be reordered.
 
 ## Other rules
+- A record passes a filter on a tag dimension if one of its keys passes by itself. The exceptions are `:all`, which passes every record, `:all_of`, which needs every listed key, and `:none_of`, which passes just what `:one_of` fails. The order and repeats of its keys mean nothing.
+- A grouping that gives a list of groups counts a record once, in full, in each different one, and nowhere if the list is empty.
+- A list from one end of a tag dimension places a record by its nearest key that passes the filter, or by its nearest of all under `:all`, `:all_of` and `:none_of`. Records with no keys come last from either end.
+- Telling look-alike crossfilters apart is up to the caller, by `distinguish`. The package uses no port, so it needs no grant.
+- Each call that's given a dimension, or its totals, compares the key's bound arguments with the crossfilter's own, however large they are.
+- A dimension's key is given once and kept. The functions that group, add and remove are passed each time totals are read.
+- A group that has no records left disappears, and asking for its total gives the starting value.
+- A NaN key sorts after all others. It passes only `:all`, any `:none_of`, and `:all_of` with an empty list.
+- Records may wait to be sorted in or swept out, and masks are stored by filter, but no answer may show it. Up to 1 in 256 records wait to go in, which they do before any move, and about 1 in 64 to go out. When more than 1 in 128 cross, the masks are gone over 64 records at a time, but no other record is read.
 - A range whose ends are the wrong way round passes nothing, and so does a bound that's NaN. Neither is an error.
 - Records can't be edited. To change one, remove it and add the new one, which gets a new id.
 - A dimension can't be removed. Filtering it by `:all` takes away its effect.
