@@ -1,6 +1,7 @@
 // Filters on one dimension's keys, and the places where each one cuts a sorted list of them.
 
-// Says which keys pass. A NaN key passes only `:all`, and a NaN bound lets nothing through.
+// Says which keys pass. A NaN key equals no key and is in no range, and a NaN bound lets nothing
+// through.
 pub type Filter<K: Owned> =
   | all
   | exactly(K)
@@ -11,6 +12,8 @@ pub type Filter<K: Owned> =
   | above(K)
   | at_most(K)
   | below(K)
+  | all_of(List<K>)   // Passes a record that has every one of these keys.
+  | none_of(List<K>)  // Passes just the records that `:one_of` fails.
 
 // Whether a key passes the filter.
 pub fn Filter.accepts<K: Owned + Ordered>(self, key: K) -> Bool {
@@ -24,6 +27,8 @@ pub fn Filter.accepts<K: Owned + Ordered>(self, key: K) -> Bool {
     :above(low) => is_less(low, key)
     :at_most(high) => is_less_or_equal(key, high)
     :below(high) => is_less(key, high)
+    :all_of(wanted) => wanted.all(other => other == key)
+    :none_of(unwanted) => not unwanted.has(key)
   }
 }
 
@@ -73,6 +78,11 @@ internal fn Filter.cuts<K: Owned + Ordered + Copy>(self) -> List<Cut<K>> {
     :above(low) => if is_nan(low) { [] } else { [:after(low), :before_nans] }
     :at_most(high) => [:start, :after(high)]
     :below(high) => [:start, :before(high)]
+    :all_of(wanted) => {
+      first = wanted.first() else return [:start, :end]
+      if @accepts(first) { [:before(first), :after(first)] } else { [] }
+    }
+    :none_of(unwanted) => [Cut<K>.start] + cuts_around_each(unwanted) + [Cut<K>.end]
   }
 }
 

@@ -12,6 +12,16 @@ test "each filter includes just the ends that it says" {
   expect passing(:below(2)) == [1]
 }
 
+test "a single key is all of a list only if the list has no other" {
+  expect passing(:all_of([])) == [1, 2, 3, 4, 5]
+  expect passing(:all_of([2, 2])) == [2]
+  expect passing(:all_of([2, 3])).is_empty()
+}
+
+test "none of a list passes just what one of it fails" (listed: List<F64>, key: F64) {
+  expect Filter<F64>.none_of(listed).accepts(key) != Filter<F64>.one_of(listed).accepts(key)
+}
+
 test "an empty or backward filter passes nothing" {
   expect passing(:one_of([])).is_empty()
   expect passing(:range(3, 3)).is_empty()
@@ -31,11 +41,13 @@ fn filters_on<K: Owned + Copy>(a: K, b: K) -> List<Filter<K>> {
     :above(a),
     :at_most(a),
     :below(a),
+    :all_of([a, b, a]),
   ]
 }
 
-test "a NaN passes only the filter that passes everything" {
+test "a NaN passes only the filters that ask for no key" {
   expect Filter<F64>.all.accepts(nan)
+  expect Filter<F64>.all_of([]).accepts(nan) and Filter<F64>.none_of([1.0, nan]).accepts(nan)
   expect not filters_on(1.0, 2.0).any(filter => filter.accepts(nan))
   expect not filters_on(nan, nan).any(filter => filter.accepts(1.0) or filter.accepts(nan))
   expect not filters_on((1, 0.0), (3, 0.0)).any(filter => filter.accepts((2, nan)))
@@ -50,7 +62,10 @@ fn cuts_agree<K: Owned + Ordered + Copy>(filter: Filter<K>, key: K) -> Bool {
 
 fn cuts_agree_on_all<K: Owned + Ordered + Copy>(keys: [K]) -> Bool {
   keys.all(a => keys.all(b => keys.all(key => {
-    cuts_agree(:all, key) and filters_on(a, b).all(filter => cuts_agree(filter, key))
+    cuts_agree(:all, key)
+      and cuts_agree(:all_of([]), key)
+      and cuts_agree(:none_of([a, b, a]), key)
+      and filters_on(a, b).all(filter => cuts_agree(filter, key))
   })))
 }
 

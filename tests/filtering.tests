@@ -98,3 +98,23 @@ test "the lowest and highest records pass every filter, with ties in order of ar
   expect prices(sales.lowest(weight, 9)) == [400, 300, 500]
   expect prices(sales.highest(weight, 9)) == [500, 300, 400]
 }
+
+test "all of and none of work on a dimension with one key for each record" {
+  var sales = shop()
+  region = sales.dimension(region_of)
+  sales.filter(region, :none_of(["north"]))
+  expect prices(sales.lowest(region, 9)) == [400, 200, 500]
+  sales.filter(region, :all_of(["north", "north"]))
+  expect prices(sales.lowest(region, 9)) == [100, 300, 600]
+  sales.filter(region, :all_of(["north", "south"]))
+  expect sales.selected_count == 0
+  sales.filter(region, each(:all_of([]), :none_of([])))
+  expect sales.selected_count == 6
+}
+
+test "none of a list passes a record whose key is a NaN" {
+  var sales = Crossfilter<Sale>.new()
+  for cents, weight in [1.0, 2.0, 0.0 / 0.0] { sales.add(Sale { region: "west", cents, weight }) }
+  sales.filter(sales.dimension(weight_of), :none_of([1.0]))
+  expect prices(sales.selected()).sorted() == [1, 2]
+}

@@ -31,9 +31,9 @@ type Which = Int where 0 <= it <= 3
 type Model { items: List<Item> = [], filters: List<Filter<Level>> = [:all, :all, :all, :all] }
 
 fn passes(filter: Filter<Level>, which: Int, level: Level) -> Bool {
-  if filter is :all { return true }
   nan = if which == 2 { 4 } else { -1 }
-  level != nan and match filter {
+  if level == nan { return filter is :all | :all_of([]) | :none_of(_) }
+  match filter {
     :all => true
     :exactly(a) => level == a
     :one_of(some_levels) => some_levels.has(level)
@@ -43,6 +43,8 @@ fn passes(filter: Filter<Level>, which: Int, level: Level) -> Bool {
     :above(a) => level > a
     :at_most(a) => level <= a and a != nan
     :below(a) => level < a and a != nan
+    :all_of(some_levels) => some_levels.all(a => a == level)
+    :none_of(some_levels) => not some_levels.has(level)
   }
 }
 
@@ -111,6 +113,8 @@ fn on_keys<K: Owned>(filter: Filter<Level>, key: fn(Level) -> K) -> Filter<K> {
     :above(a) => :above(key(a))
     :at_most(a) => :at_most(key(a))
     :below(a) => :below(key(a))
+    :all_of(some_levels) => :all_of(some_levels.map(key))
+    :none_of(some_levels) => :none_of(some_levels.map(key))
   }
 }
 
