@@ -94,13 +94,13 @@ internal fn is_enclosed<K: Owned + Ordered>(key: K, cuts: [Cut<K>]) -> Bool {
 }
 
 // Whether the cuts that follow a key come after all the others.
-spec fn are_in_order<K: Owned + Ordered>(cuts: [Cut<K>], key: K) -> Bool {
+internal spec fn are_in_order<K: Owned + Ordered>(cuts: [Cut<K>], key: K) -> Bool {
   every j in 0..cuts.size {
     every i in 0..j { cuts[j].follows(key) or not cuts[i].follows(key) }
   }
 }
 
-fn cuts_around_each<K: Owned + Ordered + Copy>(keys: [K]) -> List<Cut<K>> {
+internal fn cuts_around_each<K: Owned + Ordered + Copy>(keys: [K]) -> List<Cut<K>> {
   claim result.size % 2 == 0
   claim every key: K {
     keys.has(key) == (result.count(cut => cut.follows(key)) % 2 == 1)
