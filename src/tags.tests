@@ -1,0 +1,27 @@
+const nan = 0.0 / 0.0
+
+fn itself(keys: List<F64>) -> List<F64> { keys }
+
+fn five_records() -> Records<List<F64>> {
+  var records = Records<List<F64>>.new()
+  _ = records.add_all([[9.0, 1.0], [5.0], [], [4.0, 6.0, 5.0], [nan, 5.0]], 0)
+  records
+}
+
+fn Tags.slots_in_order(self) -> List<Size> { @order.list().map(tag => @slot_of(tag)) }
+
+test "tags are ordered by key and then by arrival, with NaNs last, however they arrive" {
+  slots: List<Size> = [0, 1, 2, 3, 4]
+  var tags = Tags.new(2)
+  for batch in slots.chunks(each(1, 2, 5)) { tags.insert(five_records(), itself, batch) }
+  expect tags.slots_in_order() == [0, 3, 1, 3, 4, 3, 0, 4] and tags.keyless == [2]
+}
+
+test "a record leaves with all of its tags, and their numbers are used again" {
+  var tags = Tags.new(2)
+  tags.insert(five_records(), itself, [0, 1, 2, 3, 4])
+  tags.retain(slot => slot is 1 | 4)
+  expect tags.slots_in_order() == [1, 4, 4] and tags.keyless.is_empty()
+  tags.insert(five_records(), itself, [3, 0])
+  expect tags.slots_in_order() == [0, 3, 1, 4, 3, 3, 0, 4] and tags.next_number == 8
+}
