@@ -25,7 +25,16 @@ pub fn KeyName.matches(self, other: KeyName<Record>) -> Bool {
   @key == other.key or (@mark == other.mark and @key != @key and other.key != other.key)
 }
 
+// A list is ordered, so one function can be the key of both kinds of dimension. Its names differ.
+pub fn KeyName.of_tags<Record: Owned, K: Owned>(
+  take key: SharedKey<Record, List<K>>,
+  mark: Mark,
+) -> KeyName<Record> {
+  KeyName { key: ignore_tags(key, _), mark }
+}
+
 fn ignore<Record: Owned, K: Owned>(_key: SharedKey<Record, K>, _record: Record) {}
+fn ignore_tags<Record: Owned, K: Owned>(_key: SharedKey<Record, List<K>>, _record: Record) {}
 
 // The order is by key, with NaNs last, and then by arrival. It has removed records too, until
 // they're swept out.

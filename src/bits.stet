@@ -75,6 +75,18 @@ pub simd fn clear_slots(words: [u64]) -> List<Size> {
   slots
 }
 
+// Sorts slots, which may be anywhere in this many words, and drops the repeats.
+pub fn sort_distinct(edit slots: List<Size>, word_count: Size) {
+  if slots.size <= word_count / 2 {
+    slots.sort()
+    slots.dedup()
+  } else {
+    var missing = List.filled(word_count, ~u64(0))
+    for slot in slots { set_slot(edit missing, slot, false) }
+    slots = clear_slots(missing)
+  }
+}
+
 // Gathers slots that come one after another and share a word, so that they're handled together.
 pub type Gatherer { word: Size = 0, bits: u64 = 0 }
 

@@ -1,0 +1,113 @@
+// What a crossfilter keeps for one tag dimension: its tags, and its filter. Like an Axis, it leaves
+// each job that needs a key to a stored function.
+
+import ./axes { KeyName, SharedKey }
+import ./bits { sort_distinct, words_for }
+import ./demands { Demand, demand_of, listed_keys }
+import ./filters { Cut, Filter, cuts_around_each }
+import ./histories { Mark }
+import ./orders { BlockSize, Position, spans_between }
+import ./records { Records }
+import ./tags { Tags }
+
+pub type TagAxis<Record: Owned> {
+  pub readonly key_name: KeyName<Record>,
+  tags: Tags,
+  place: fn(edit Tags, Records<Record>, [Size]),
+  filter: TagFilter<Record>,
+}
+
+type TagFilter<Record: Owned> {
+  passes: fn(Record) -> Bool,
+  passes_keyless: Bool,
+
+  // These enclose the keys that pass by themselves, and those that `:all_of` or `:none_of` lists.
+  passing: EdgeFinder<Record>,
+  listed: EdgeFinder<Record>,
+}
+
+type EdgeFinder<Record: Owned> = fn(Records<Record>, Tags) -> List<Position>
+
+// Makes an axis that has no slots, and whose filter passes everything.
+pub fn TagAxis.new<Record: Owned, K: Owned + Ordered + Copy>(
+  take key: SharedKey<Record, List<K>>,
+  mark: Mark,
+  block_size: BlockSize,
+) -> TagAxis<Record> {
+  TagAxis {
+    key_name: KeyName<Record>.of_tags(key, mark),
+    tags: Tags.new(block_size),
+    place: insert_by(key, _, _, _),
+    filter: tag_filter(key, Filter<K>.all),
+  }
+}
+
+pub fn TagAxis.accepts(self, record: Record) -> Bool { @filter.passes(record) }
+
+// Replaces the filter, and returns the slots whose records may cross it, once each and in ascending
+// order. `keeps_its_verdict` in demands.stet shows that no other record does.
+pub fn TagAxis.set_filter<Record: Owned, K: Owned + Ordered + Copy>(
+  edit self,
+  records: Records<Record>,
+  take key: SharedKey<Record, List<K>>,
+  filter: Filter<K>,
+) -> List<Size> {
+  earlier = replace(edit @filter, tag_filter(key, filter))
+  spans = spans_between(earlier.passing(records, @tags), @filter.passing(records, @tags))
+    + spans_between([], earlier.listed(records, @tags))
+    + spans_between([], @filter.listed(records, @tags))
+
+  var slots = List<Size>()
+  @tags.order.each_in(spans, tag => slots.push(@tags.slot_of(tag)))
+  if earlier.passes_keyless != @filter.passes_keyless { slots.extend(@tags.keyless) }
+  sort_distinct(edit slots, words_for(records.slot_count()))
+  slots
+}
+
+// Adds slots that are listed in order of arrival, and that arrived after all those it has.
+pub fn TagAxis.insert(edit self, records: Records<Record>, slots: [Size]) {
+  @place(edit @tags, records, slots)
+}
+
+// Removes the slots that fail a test.
+pub fn TagAxis.retain(edit self, keep: pure fn(Size) -> Bool) { @tags.retain(keep) }
+
+fn insert_by<Record: Owned, K: Owned + Ordered + Copy>(
+  key: SharedKey<Record, List<K>>,
+  edit tags: Tags,
+  records: Records<Record>,
+  slots: [Size],
+) {
+  tags.insert(records, key.value, slots)
+}
+
+fn tag_filter<Record: Owned, K: Owned + Ordered + Copy>(
+  take key: SharedKey<Record, List<K>>,
+  filter: Filter<K>,
+) -> TagFilter<Record> {
+  demand = demand_of(filter)
+  TagFilter {
+    passes_keyless: demand.is_met_by([]),
+    passes: keys_pass(key, demand, _),
+    passing: edges_of(key, filter.cuts(), _, _),
+    listed: edges_of(key, cuts_around_each(listed_keys(filter)), _, _),
+  }
+}
+
+fn keys_pass<Record: Owned, K: Owned + Ordered + Copy>(
+  key: SharedKey<Record, List<K>>,
+  demand: Demand<K>,
+  record: Record,
+) -> Bool {
+  keys_of = key.value
+  demand.is_met_by(keys_of(record))
+}
+
+fn edges_of<Record: Owned, K: Owned + Ordered>(
+  key: SharedKey<Record, List<K>>,
+  cuts: [Cut<K>],
+  records: Records<Record>,
+  tags: Tags,
+) -> List<Position> {
+  tags.positions_of(records, key.value, cuts)
+}

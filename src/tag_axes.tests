@@ -1,0 +1,36 @@
+const nan = 0.0 / 0.0
+
+fn itself(keys: List<F64>) -> List<F64> { keys }
+
+fn share(take key: fn(List<F64>) -> List<F64>) -> SharedKey<List<F64>, List<F64>> { Frozen.of(key) }
+
+type Sample { records: Records<List<F64>>, axis: TagAxis<List<F64>> }
+
+fn Sample.new() -> Sample {
+  var records = Records<List<F64>>.new(), axis = TagAxis<List<F64>>.new(share(itself), 0, 2)
+  _ = records.add_all([[9.0, 1.0], [5.0], [], [4.0, 6.0, 5.0, 4.0], [nan, 5.0]], 0)
+  axis.insert(records, [0, 1, 2, 3, 4])
+  Sample { records, axis }
+}
+
+fn Sample.filter(edit self, filter: Filter<F64>) -> List<Size> {
+  @axis.set_filter(@records, share(itself), filter)
+}
+
+test "a new filter finds each slot that has a key which crosses it, once" {
+  var sample = Sample.new()
+  expect sample.filter(:at_least(2.0)) == [0, 2, 4]
+  expect sample.filter(:range(5.0, 6.0)) == [0, 3]
+  expect sample.axis.accepts([4.0, 5.0]) and not sample.axis.accepts([1.0, 9.0])
+  expect sample.filter(:exactly(5.0)).is_empty()
+}
+
+test "a change to or from all of or none of also finds the slots with a listed key" {
+  var sample = Sample.new()
+  expect sample.filter(:none_of([4.0])) == [3]
+  expect sample.filter(:none_of([4.0, 9.0])) == [0, 3]
+  expect sample.filter(:between(5.0, 6.0)) == [0, 2, 3, 4]
+  _ = sample.filter(:one_of([]))
+  expect sample.filter(:all_of([4.0, 6.0])) == [3]
+  expect sample.filter(:all_of([1.0, 9.0])) == [0, 3]
+}
