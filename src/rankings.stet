@@ -43,6 +43,7 @@ fn Ranking.cut_down<K: Owned + Ordered>(edit self) {
   @is_full = @entries.size == @count
 }
 
-inline fn beats<K: Ordered>(direction: Direction, key: K, other: K) -> Bool {
+// Whether a key comes before another, counting from one end.
+pub inline fn beats<K: Ordered>(direction: Direction, key: K, other: K) -> Bool {
   if direction is :ascending { not is_no_later(other, key) } else { not is_no_later(key, other) }
 }

@@ -4,9 +4,10 @@
 import ./axes { KeyName, SharedKey }
 import ./bits { sort_distinct, words_for }
 import ./demands { Demand, demand_of, listed_keys }
-import ./filters { Cut, Filter, cuts_around_each }
+import ./filters { Cut, Filter, cuts_around_each, is_enclosed }
 import ./histories { Mark }
-import ./orders { BlockSize, Position, spans_between }
+import ./orders { BlockSize, Direction, Position, spans_between }
+import ./rankings { Ranking, beats }
 import ./records { Records }
 import ./tags { Tags }
 
@@ -24,6 +25,10 @@ type TagFilter<Record: Owned> {
   // These enclose the keys that pass by themselves, and those that `:all_of` or `:none_of` lists.
   passing: EdgeFinder<Record>,
   listed: EdgeFinder<Record>,
+
+  // This encloses the keys that may place a record in a list.
+  placing: EdgeFinder<Record>,
+  rank: fn(Records<Record>, Direction, Size, [Size]) -> List<Size>,
 }
 
 type EdgeFinder<Record: Owned> = fn(Records<Record>, Tags) -> List<Position>
@@ -64,6 +69,55 @@ pub fn TagAxis.set_filter<Record: Owned, K: Owned + Ordered + Copy>(
   slots
 }
 
+// Returns the first few slots that pass a test, counting from one end. The test has to fail those
+// that the axis's filter does. Returns none if more than `patience` tags or slots are passed over.
+pub fn TagAxis.first_slots(
+  self,
+  records: Records<Record>,
+  direction: Direction,
+  count: Size,
+  patience: Size,
+  test: fn(Size) -> Bool,
+) -> List<Size>? {
+  var spans = spans_between([], @filter.placing(records, @tags)), walk = Walk { count, patience }
+  if direction is :descending { spans.reverse() }
+  for span in spans {
+    if not @tags.order.walk(span, direction, tag => walk.visit(@tags.slot_of(tag), test)) { break }
+  }
+
+  if @filter.passes_keyless {
+    keyless = @tags.keyless
+    for step in 0..keyless.size {
+      slot = keyless[if direction is :ascending { step } else { keyless.size - 1 - step }]
+      if not walk.visit(slot, test) { break }
+    }
+  }
+
+  if walk.patience < 0 { none } else { walk.found.keys() }
+}
+
+// A walk along the tags meets a record at each of its keys, and lists it at the first.
+type Walk { count: Size, patience: Int, found: Set<Size> = Set() }
+
+// Returns false if the walk is already over.
+inline fn Walk.visit(edit self, slot: Size, test: fn(Size) -> Bool) -> Bool {
+  if @found.size == @count or @patience < 0 { return false }
+  if not (test(slot) and @found.add(slot)) { @patience -= 1 }
+  true
+}
+
+// Returns the first few of any slots that pass the filter, counting from one end. Those that tie
+// stay in the order that they were given in.
+pub fn TagAxis.rank(
+  self,
+  records: Records<Record>,
+  direction: Direction,
+  count: Size,
+  slots: [Size],
+) -> List<Size> {
+  @filter.rank(records, direction, count, slots)
+}
+
 // Adds slots that are listed in order of arrival, and that arrived after all those it has.
 pub fn TagAxis.insert(edit self, records: Records<Record>, slots: [Size]) {
   @place(edit @tags, records, slots)
@@ -86,11 +140,16 @@ fn tag_filter<Record: Owned, K: Owned + Ordered + Copy>(
   filter: Filter<K>,
 ) -> TagFilter<Record> {
   demand = demand_of(filter)
+
+  // Every key counts under `:none_of` too, but there all of a selected record's keys pass.
+  placing = if filter is :all_of(_) { Filter<K>.all.cuts() } else { filter.cuts() }
   TagFilter {
     passes_keyless: demand.is_met_by([]),
     passes: keys_pass(key, demand, _),
     passing: edges_of(key, filter.cuts(), _, _),
     listed: edges_of(key, cuts_around_each(listed_keys(filter)), _, _),
+    placing: edges_of(key, placing, _, _),
+    rank: rank_by(key, placing, _, _, _, _),
   }
 }
 
@@ -110,4 +169,29 @@ fn edges_of<Record: Owned, K: Owned + Ordered>(
   tags: Tags,
 ) -> List<Position> {
   tags.positions_of(records, key.value, cuts)
+}
+
+fn rank_by<Record: Owned, K: Owned + Ordered + Copy>(
+  key: SharedKey<Record, List<K>>,
+  placing: [Cut<K>],
+  records: Records<Record>,
+  direction: Direction,
+  count: Size,
+  slots: [Size],
+) -> List<Size> {
+  keys_of = key.value
+  var ranking = Ranking<K>.new(direction, count), keyless = List<Size>()
+  for slot in slots {
+    keys = keys_of(records.at(slot))
+    var best: K? = none
+    for own in take keys {
+      if best is some(so_far) and not beats(direction, own, so_far) { continue }
+      if is_enclosed(own, placing) { best = some(own) }
+    }
+
+    if best is some(found) { ranking.offer(found, slot) } else { keyless.push(slot) }
+  }
+
+  ranked = ranking.slots()
+  ranked + keyless.first_items(count - ranked.size)
 }

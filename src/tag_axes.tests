@@ -34,3 +34,30 @@ test "a change to or from all of or none of also finds the slots with a listed k
   expect sample.filter(:all_of([4.0, 6.0])) == [3]
   expect sample.filter(:all_of([1.0, 9.0])) == [0, 3]
 }
+
+// Lists the slots by a walk, and expects a ranking to agree.
+fn Sample.listed(self, direction: Direction, count: Size) -> List<Size> {
+  slots: List<Size> = if direction is :ascending { [0, 1, 2, 3, 4] } else { [4, 3, 2, 1, 0] }
+  passing = slots.filter(slot => @axis.accepts(@records.at(slot)))
+  ranked = @axis.rank(@records, direction, count, passing)
+  expect @axis.first_slots(@records, direction, count, 99, slot => passing.has(slot)) == ranked
+  ranked
+}
+
+test "a slot is listed once, by its nearest key that passes, and last if it has none" {
+  var sample = Sample.new()
+  expect sample.listed(:ascending, 9) == [0, 3, 1, 4, 2]
+  expect sample.listed(:descending, 9) == [4, 0, 3, 1, 2]
+  expect sample.listed(:descending, 2) == [4, 0]
+
+  _ = sample.filter(:exactly(5.0))
+  expect sample.listed(:ascending, 9) == [1, 3, 4]
+  _ = sample.filter(:all_of([5.0]))
+  expect sample.listed(:ascending, 9) == [3, 1, 4]
+}
+
+test "a walk gives up once it has passed over too many" {
+  sample = Sample.new()
+  expect sample.axis.first_slots(sample.records, :ascending, 1, 8, slot => slot == 2) is none
+  expect sample.axis.first_slots(sample.records, :ascending, 1, 9, slot => slot == 2) is some([2])
+}
