@@ -6,6 +6,8 @@ pub module
 part groups, recounts, snapshots, totals
 
 import fnv
+import parallel
+import ./src/any_axes { AnyAxis, Crossers }
 import ./src/axes { Axis, KeyName, SharedKey }
 import ./src/bits {
   Gatherer, each_slot, flag_of, holds, push_slots, word_holds, word_of, words_for,
@@ -15,9 +17,10 @@ import ./src/filters
 import ./src/histories { History, Version }
 import ./src/journals { Change, Journal }
 import ./src/masks { Counting, Masks }
-import ./src/orders { BlockSize, Direction, Order, Span }
+import ./src/orders { BlockSize, Direction }
 import ./src/rankings { Ranking }
 import ./src/records { Records, slot_of, step_to_fetch, stretch }
+import ./src/tag_axes { TagAxis }
 
 // A batch that's smaller than this isn't worth sharing among threads.
 const least_shared = 64
@@ -34,7 +37,7 @@ pub type Id = records.Id
 pub type Crossfilter<Record: Owned> {
   records: Records<Record> = Records.new(),
   masks: Masks = Masks.new(),
-  axes: List<Axis<Record>> = [],
+  axes: List<AnyAxis<Record>> = [],
   journal: Journal = Journal.new(),
   history: History = History.new(),
   block_size: BlockSize = 512,
@@ -60,7 +63,11 @@ pub type Crossfilter<Record: Owned> {
 
 // One way to order and filter the records, by a key of type K. Use it only with the crossfilter
 // that it came from.
-pub type Dimension<Record: Owned, K: Owned> { axis: AxisName<Record>, key: SharedKey<Record, K> }
+pub type Dimension<Record: Owned, K: Owned> { axis: AxisName<Record>, key: AnyKey<Record, K> }
+
+type AnyKey<Record: Owned, K: Owned> =
+  | ordinary(SharedKey<Record, K>)
+  | tagged(SharedKey<Record, List<K>>)
 
 // Says which axis a dimension is, without naming its key's type.
 data AxisName<Record: Owned> { index: Size, key: KeyName<Record> }
@@ -88,16 +95,33 @@ pub fn Crossfilter.dimension<Record: Owned, K: Owned + Ordered + Copy>(
   edit self,
   take key: fn(Record) -> K,
 ) -> Dimension<Record, K> {
-  @sort_arrivals()
   @history.note_event(:dimension, fnv.hash_32("{key}"))
   shared_key = Frozen.of(key)
-  var axis = Axis<Record>.new(shared_key, @history.mark(), @block_size)
+  axis = Axis<Record>.new(shared_key, @history.mark(), @block_size)
+  Dimension { axis: @add_axis(:ordinary(axis)), key: :ordinary(shared_key) }
+}
+
+// Adds a dimension on which each record has a list of keys. The list may be empty, and its order
+// and repeats mean nothing. A record passes most filters if any one of its keys does.
+pub fn Crossfilter.tag_dimension<Record: Owned, K: Owned + Ordered + Copy>(
+  edit self,
+  take key: fn(Record) -> List<K>,
+) -> Dimension<Record, K> {
+  @history.note_event(:tag_dimension, fnv.hash_32("{key}"))
+  shared_key = Frozen.of(key)
+  axis = TagAxis<Record>.new(shared_key, @history.mark(), @block_size)
+  Dimension { axis: @add_axis(:tagged(axis)), key: :tagged(shared_key) }
+}
+
+fn Crossfilter.add_axis(edit self, take empty: AnyAxis<Record>) -> AxisName<Record> {
+  @sort_arrivals()
+  var axis = take empty
   axis.insert(@records, @in_order_of_arrival(@masks.present_slots()))
 
-  name = AxisName { index: @axes.size, key: axis.key_name }
+  name = AxisName { index: @axes.size, key: axis.key_name() }
   @masks.add_dimension()
   @axes.push(axis)
-  Dimension { axis: name, key: shared_key }
+  name
 }
 
 // Adds a record, which is subject to the current filters at once.
@@ -159,9 +183,16 @@ pub fn Crossfilter.filter<Record: Owned, K: Owned + Ordered + Copy>(
   is_cleared = filter is :all
   if is_cleared and not @masks.is_filtered(index) { return }
   @sort_arrivals()
-  spans = @axes[index].set_filter(@records, dimension.key, filter)
-  count = @axes[index].order.count_in(spans)
   @masks.start_filtering(index)
+  crossers: Crossers = match dimension.key {
+    :ordinary(key) => :spans(@axes[index].as_ordinary().set_filter(@records, key, filter))
+    :tagged(key) => {
+      suspects = @axes[index].as_tagged().set_filter(@records, key, filter)
+      :slots(parallel.filter(suspects, slot => @has_crossed(index, slot)))
+    }
+  }
+
+  count = crossers.count(@axes[index])
   if count == 0 { return }
   @crossings += count
   @history.note_event(:move, index)
@@ -169,21 +200,27 @@ pub fn Crossfilter.filter<Record: Owned, K: Owned + Ordered + Copy>(
 
   // Once enough records cross, it's less work to go over every word than to keep track of theirs.
   if count <= @masks.word_count() / 2 {
-    @cross_few(index, spans)
+    @cross_few(index, crossers)
   } else if is_cleared {
     @journal.forget_all()
     @masks.stop_filtering(index)
   } else {
-    @cross_many(index, spans, count)
+    @cross_many(index, crossers, count)
   }
 
   @selected_count = @masks.selected_count()
   @begin_version()
 }
 
-fn Crossfilter.cross_few(edit self, dimension: Size, spans: [Span]) {
+// Whether a slot has a record whose mask no longer agrees with a dimension's filter.
+fn Crossfilter.has_crossed(self, dimension: Size, slot: Size) -> Bool {
+  @masks.is_present(slot)
+    and @axes[dimension].accepts(@records.at(slot)) == @masks.has_failed(dimension, slot)
+}
+
+fn Crossfilter.cross_few(edit self, dimension: Size, crossers: Crossers) {
   var gatherer = Gatherer.new()
-  @axes[dimension].order.each_in(spans, slot => {
+  crossers.each(@axes[dimension], slot => {
     @history.note(slot)
     gatherer.add(slot, (word, bits) => cross(edit @masks, edit @journal, dimension, word, bits))
   })
@@ -200,20 +237,19 @@ inline fn cross(edit masks: Masks, edit journal: Journal, dimension: Size, word:
 
 // If fewer records pass than cross, as when one of several keys is picked, it's less work to fail
 // them all and let those through.
-fn Crossfilter.cross_many(edit self, dimension: Size, spans: [Span], count: Size) {
-  order = @axes[dimension].order
-  passing = @axes[dimension].passing_spans(@records)
-  starts_afresh = order.count_in(passing) < count
+fn Crossfilter.cross_many(edit self, dimension: Size, crossers: Crossers, count: Size) {
+  axis = @axes[dimension]
+  fewer = axis.passing_if_fewer(@records, count)
   @journal.forget_all()
   @masks.rewrite(dimension, (edit plane) => {
-    if starts_afresh { plane.fill(~u64(0)) }
-    flip_all(edit plane, order, if starts_afresh { passing[..] } else { spans })
+    if fewer is not none { plane.fill(~u64(0)) }
+    flip_all(edit plane, axis, fewer else crossers)
     @history.note_words(plane)
   })
 }
 
-fn flip_all(edit plane: [u64], order: Order, spans: [Span]) {
-  order.each_in(spans, slot => plane[word_of(slot)] ^= flag_of(slot))
+fn flip_all<Record: Owned>(edit plane: [u64], axis: AnyAxis<Record>, crossers: Crossers) {
+  crossers.each(axis, slot => plane[word_of(slot)] ^= flag_of(slot))
 }
 
 // Returns a record, whether or not it passes the filters.
@@ -225,7 +261,9 @@ pub fn Crossfilter.selected(self) -> List<Row<Record>> {
 }
 
 // Returns at most `count` of the records that pass every filter, starting from the lowest key. Ties
-// are in order of arrival, and a NaN counts as higher than any other key.
+// are in order of arrival, and a NaN counts as higher than any other key. On a tag dimension, a
+// record is placed by its lowest key that passes, or by its lowest of all under `:all_of`. Those
+// with no keys come last.
 pub fn Crossfilter.lowest<Record: Owned, K: Owned + Ordered + Copy>(
   self,
   dimension: Dimension<Record, K>,
@@ -236,7 +274,8 @@ pub fn Crossfilter.lowest<Record: Owned, K: Owned + Ordered + Copy>(
   @first_rows(dimension, :ascending, count)
 }
 
-// Like `lowest`, but in the opposite order.
+// Like `lowest`, but in the opposite order. On a tag dimension, a record is placed by the highest
+// of those keys, and those with none still come last.
 pub fn Crossfilter.highest<Record: Owned, K: Owned + Ordered + Copy>(
   self,
   dimension: Dimension<Record, K>,
@@ -282,22 +321,41 @@ fn Crossfilter.rank<Record: Owned, K: Owned + Ordered + Copy>(
   ranked: [Size],
   later: [Size],
 ) -> List<Size> {
-  key = dimension.key.value
-  var ranking = Ranking<K>.new(direction, count)
+  match dimension.key {
+    :ordinary(shared_key) => {
+      key = shared_key.value
+      var ranking = Ranking<K>.new(direction, count)
+      @each_to_rank(direction, ranked, later, slot => ranking.offer(key(@records.at(slot)), slot))
+      ranking.slots()
+    }
+    :tagged(_) => {
+      var slots = List<Size>()
+      @each_to_rank(direction, ranked, later, slot => slots.push(slot))
+      @axes[dimension.axis.index].as_tagged().rank(@records, direction, count, slots)
+    }
+  }
+}
+
+// Of two slots that tie, this visits the winner first.
+inline fn Crossfilter.each_to_rank(
+  self,
+  direction: Direction,
+  ranked: [Size],
+  later: [Size],
+  visit: fn(Size),
+) {
   if direction is :ascending {
-    for slot in ranked { ranking.offer(key(@records.at(slot)), slot) }
+    for slot in ranked { visit(slot) }
   }
 
   for step in 0..later.size {
     slot = later[if direction is :ascending { step } else { later.size - 1 - step }]
-    if @masks.is_selected(slot) { ranking.offer(key(@records.at(slot)), slot) }
+    if @masks.is_selected(slot) { visit(slot) }
   }
 
   if direction is :descending {
-    for slot in ranked { ranking.offer(key(@records.at(slot)), slot) }
+    for slot in ranked { visit(slot) }
   }
-
-  ranking.slots()
 }
 
 fn Crossfilter.in_order_of_arrival(self, take slots: List<Size>) -> List<Size> {
@@ -313,7 +371,7 @@ fn Crossfilter.in_order_of_arrival(self, take slots: List<Size>) -> List<Size> {
 // means the same here. It isn't a `require`, since no caller could prove it, and each would be
 // warned of its cost.
 fn Crossfilter.index_of(self, name: AxisName<Record>) -> Size {
-  if not (@axes.get(name.index) is some(axis) and axis.key_name.matches(name.key)) {
+  if not (@axes.get(name.index) is some(axis) and axis.key_name().matches(name.key)) {
     panic("this dimension belongs to another crossfilter")
   }
 
@@ -364,7 +422,7 @@ fn Crossfilter.sort_arrivals(edit self) {
 }
 
 fn insert_in_all<Record: Owned>(
-  edit axes: [Axis<Record>],
+  edit axes: [AnyAxis<Record>],
   records: Records<Record>,
   slots: [Size],
 ) {

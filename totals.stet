@@ -226,7 +226,8 @@ fn Totals.guess_order(edit self, source: Crossfilter<Record>) {
   group_count = @groups.tallies.size
   if group_count == @guessed.group_count or group_count < 16 { return }
   if source.crossings - @guessed.crossings < 64 * group_count { return }
-  axis = source.axes[@ignored?.index else return]
+  index = @ignored?.index else return
+  :ordinary(axis) = source.axes[index] else return
   @groups.guess_order(slots => axis.sorted(source.records, slots))
   @guessed = Guess { crossings: source.crossings, group_count }
 }

@@ -96,6 +96,13 @@ inline fn plane_at(planes: [Plane], dimension: Size) -> edit [u64] {
   if edit planes[dimension] is some(words) { words[..] } else { panic("a filter has a plane") }
 }
 
+// Whether a slot fails the filter of a dimension that has a plane.
+pub inline fn Masks.has_failed(self, dimension: Size, slot: Size) -> Bool {
+  claim result == @is_failing(dimension, slot)
+
+  has_slot(plane_at(@planes, dimension), slot)
+}
+
 // Says whether a slot that's still absent fails a filter.
 pub inline fn Masks.prepare(edit self, dimension: Size, slot: Size, has_failed: Bool) {
   require not @is_present(slot)
