@@ -1,0 +1,61 @@
+// A list of numbers for each slot that has been given one. The lists are stored end to end.
+
+import ./columns { Column }
+
+pub type ListColumn {
+  // One more than where each slot's list starts, or 0 if it has none.
+  starts: Column = Column.new(),
+  sizes: Column = Column.new(),
+  items: Column = Column.new(),
+  item_count: Size = 0,
+  forgotten_count: Size = 0,
+}
+  claim every slot: Size { @starts.at(slot) - 1 + @sizes.at(slot) <= @item_count }
+
+pub fn ListColumn.new() -> ListColumn {
+  claim every slot: Size { not result.has(slot) }
+
+  ListColumn {}
+}
+
+pub inline fn ListColumn.has(self, slot: Size) -> Bool { @starts.at(slot) > 0 }
+
+// These two are for a slot that has a list.
+pub inline fn ListColumn.size_at(self, slot: Size) -> Size { @sizes.at(slot) }
+
+pub inline fn ListColumn.item_at(self, slot: Size, place: Size) -> Size {
+  @items.at(@starts.at(slot) - 1 + place)
+}
+
+pub fn ListColumn.set(edit self, slot: Size, list: [Size]) {
+  claim @has(slot) and @size_at(slot) == list.size
+  claim every place in 0..list.size { @item_at(slot, place) == list[place] }
+  claim every other: Size { other == slot or @agrees_at(other, old self) }
+
+  for place, item in list { @items.set(@item_count + place, item) }
+  @starts.set(slot, @item_count + 1)
+  @sizes.set(slot, list.size)
+  @item_count += list.size
+}
+
+// This doesn't free the list's room.
+pub inline fn ListColumn.forget(edit self, slot: Size) {
+  claim not @has(slot) and every other: Size { other == slot or @agrees_at(other, old self) }
+
+  if not @has(slot) { return }
+  @forgotten_count += @size_at(slot)
+  @starts.set(slot, 0)
+}
+
+// Whether the forgotten lists' items outnumber the others by more than `allowance`.
+pub fn ListColumn.is_wasteful(self, allowance: Size) -> Bool {
+  2 * @forgotten_count > @item_count + allowance
+}
+
+pub spec fn ListColumn.agrees_at(self, slot: Size, other: ListColumn) -> Bool {
+  @has(slot) == other.has(slot)
+    and if @has(slot) {
+      @size_at(slot) == other.size_at(slot)
+        and every place in 0..@size_at(slot) { @item_at(slot, place) == other.item_at(slot, place) }
+    }
+}
