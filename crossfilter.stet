@@ -16,6 +16,7 @@ import ./src/columns { Column }
 import ./src/filters
 import ./src/histories { History, Version }
 import ./src/journals { Change, Journal }
+import ./src/list_columns { ListColumn }
 import ./src/masks { Counting, Masks }
 import ./src/orders { BlockSize, Direction }
 import ./src/rankings { Ranking }

@@ -24,6 +24,19 @@ test "totals don't keep every group that they've ever had" {
   }
 }
 
+fn remainders(number: Int) -> List<Int> { [number % 2, 2 + number % 3] }
+
+test "totals don't keep every list of groups that they've ever had" {
+  var numbers = Crossfilter<Int>.new(), window = Deque<Id>()
+  var counts = Totals<Int, Int, ()>.of_selected(())
+  for number in 0..1000 {
+    window.push_back(numbers.add(number))
+    if window.size > 10 { numbers.remove(try window.pop_front()) }
+    groups = counts.current_in_each(numbers, remainders, (edit _, _) => {}, (edit _, _) => {})
+    expect groups.count(0) + groups.count(1) == window.size and not groups.lists.is_wasteful(20)
+  }
+}
+
 fn is_even(number: Int) -> Bool { number % 2 == 0 }
 
 fn sum_of(edit sums: Totals<Int, (), Int>, numbers: Crossfilter<Int>) -> Int {

@@ -15,6 +15,9 @@ pub type Groups<Group: Owned + Key, Total: Owned> {
   // For each slot, one more than the number of its record's group, or 0 if that isn't known. So a
   // record that crosses again and again is only grouped once.
   numbers: Column = Column.new(),
+
+  // The same for records that have a list of groups: their numbers, ascending and once each.
+  lists: ListColumn = ListColumn.new(),
   last_grouped: Size? = none,
 
   // The groups' numbers, in a guess at their order, and the slot that was last put in each group.
@@ -23,6 +26,9 @@ pub type Groups<Group: Owned + Key, Total: Owned> {
 }
 
 type Tally<Total: Owned> { count: Size, total: Total }
+
+// The groups that a record is in. A list may be empty, and may have repeats.
+internal type Label<Group: Owned> = one(Group) | several(List<Group>)
 
 // A group, how many of its records count, and their total.
 pub data GroupTotal<Group, Total> { group: Group, count: Size, total: Total }
@@ -65,16 +71,16 @@ inline fn Groups.tally<Group: Owned + Key + Copy, Total: Owned + Copy, Record: O
   records: Records<Record>,
   slots: [Size],
   step: Int,
-  group_of: fn(Record) -> Group,
+  label_of: fn(Record) -> Label<Group>,
   change: fn(edit Total, Record),
 ) {
-  spec labels = labels_of(records, group_of)
+  spec labels = labels_of(records, label_of)
 
   claim if (old self).remembers(labels) { @has_tallied(old self, slots, step, labels) }
 
   first = slots.first() else return
   for slot in slots.first_items(stretch) { records.prefetch(slot) }
-  @check_group(records, first, group_of)
+  @check_group(records, first, label_of)
 
   var filled = @filled_count
   for at, slot in slots {
@@ -87,30 +93,60 @@ inline fn Groups.tally<Group: Owned + Key + Copy, Total: Owned + Copy, Record: O
 
     record = records.at(slot)
     var number = @numbers.at(slot) - 1
-    if number < 0 { number = @remember(slot, group_of(record)) }
-    prove if (old self).remembers(labels) {
-      @has_tallied(old self, slots[..at], step, labels)
-        and labels[slot] is some(group)
-        and @keys.position(group) == number
+    if number < 0 and not @lists.has(slot) {
+      match label_of(record) {
+        :one(group) => number = @remember(slot, group)
+        :several(groups) => @remember_list(slot, groups)
+      }
     }
 
-    edit tally = @tallies[number]
-    if tally.count + step < 0 {
-      panic("totals need the same crossfilter and group_of each time")
-    }
-
-    filled += Int(tally.count == 0)
-    tally.count += step
-    change(edit tally.total, record)
-
-    // An empty group starts again from zero, as it would in a recount.
-    if tally.count == 0 {
-      tally.total = @zero
-      filled -= 1
+    prove if (old self).remembers(labels) { @has_tallied(old self, slots[..at], step, labels) }
+    if number >= 0 {
+      filled += @tallies[number].pass(record, step, @zero, change)
+    } else {
+      filled += @tally_list(slot, record, step, change)
     }
   }
 
   @filled_count = filled
+}
+
+// Has one record enter or leave a group. Returns 1 if that fills the group, and -1 if it empties
+// it.
+inline fn Tally.pass<Total: Owned + Copy, Record: Owned>(
+  edit self,
+  record: Record,
+  step: Int,
+  zero: Total,
+  change: fn(edit Total, Record),
+) -> Int {
+  if @count + step < 0 {
+    panic("totals need the same crossfilter and group_of each time")
+  }
+
+  was_empty = @count == 0
+  @count += step
+  change(edit @total, record)
+
+  // An empty group starts again from zero, as it would in a recount.
+  if @count == 0 { @total = zero }
+  Int(was_empty) - Int(@count == 0)
+}
+
+// The same for each group in a slot's list. Returns how many more groups that leaves filled.
+fn Groups.tally_list<Group: Owned + Key, Total: Owned + Copy, Record: Owned>(
+  edit self,
+  slot: Size,
+  record: Record,
+  step: Int,
+  change: fn(edit Total, Record),
+) -> Int {
+  var filled = 0
+  for place in 0..@lists.size_at(slot) {
+    filled += @tallies[@lists.item_at(slot, place)].pass(record, step, @zero, change)
+  }
+
+  filled
 }
 
 // Notes a slot's group, and returns its number.
@@ -137,17 +173,47 @@ inline fn Groups.remember<Group: Owned + Key + Copy, Total: Owned + Copy>(
   number
 }
 
+// Notes a slot's groups.
+fn Groups.remember_list<Group: Owned + Key + Copy, Total: Owned + Copy>(
+  edit self,
+  slot: Size,
+  groups: [Group],
+) {
+  var numbers = List<Size>()
+  for group in groups { numbers.push(@keys.position(group) else @add_group(group)) }
+  numbers.sort()
+  numbers.dedup()
+  @lists.set(slot, numbers)
+  @last_grouped = slot
+}
+
 // Groups one record again, to notice a caller who has passed another function or other records.
 fn Groups.check_group<Group: Owned + Key, Total: Owned, Record: Owned>(
   self,
   records: Records<Record>,
   slot: Size,
-  group_of: fn(Record) -> Group,
+  label_of: fn(Record) -> Label<Group>,
 ) {
   known = @numbers.at(slot)
-  if known > 0 and group_of(records.at(slot)) != @keys.key_at(known - 1) {
+  if known == 0 and not @lists.has(slot) { return }
+  is_unchanged = match label_of(records.at(slot)) {
+    :one(group) => known > 0 and group == @keys.key_at(known - 1)
+    :several(groups) => known == 0 and @has_list(slot, groups)
+  }
+
+  if not is_unchanged {
     panic("totals need the same crossfilter and group_of each time")
   }
+}
+
+// Whether a slot's list has just these groups.
+fn Groups.has_list(self, slot: Size, groups: [Group]) -> Bool {
+  var numbers = groups.filter_map(group => @keys.position(group))
+  if numbers.size < groups.size { return false }
+  numbers.sort()
+  numbers.dedup()
+  numbers.size == @lists.size_at(slot)
+    and every place, number in numbers { number == @lists.item_at(slot, place) }
 }
 
 // Returns the new group's number.
@@ -206,17 +272,24 @@ fn Groups.forget_all(edit self) {
 
 fn Groups.renumber(edit self) {
   @numbers = Column.new()
+  @lists = ListColumn.new()
   @listing = List.filled_by(@tallies.size, number => Size(number))
   @examples = List.filled(@tallies.size, Size(0))
 }
 
-// Other records may take these slots.
-fn Groups.forget_slots(edit self, slots: [Size]) {
+// Other records may take these slots. Once their lists waste too much room, all the lists are
+// dropped, and records are grouped again as they cross.
+fn Groups.forget_slots(edit self, slots: [Size], allowance: Size) {
   claim every slot: Size {
     @numbers.at(slot) == if slots.has(slot) { 0 } else { (old self).numbers.at(slot) }
   }
 
-  for slot in slots { @numbers.set(slot, 0) }
+  for slot in slots {
+    @numbers.set(slot, 0)
+    @lists.forget(slot)
+  }
+
+  if @lists.is_wasteful(allowance) { @lists = ListColumn.new() }
 }
 
 // Drops the empty groups, if they outnumber the others by more than `allowance`. That changes the

@@ -64,38 +64,41 @@ spec fn Totals.follows(self, source: Crossfilter<Record>) -> Bool {
   }
 }
 
-fn known_group<Record: Owned, Group: Owned + Key>(
+fn known_label<Record: Owned, Group: Owned + Key>(
   slot: Size,
   records: Records<Record>,
-  group_of: fn(Record) -> Group,
-) -> Group? {
-  if records.is_stored(slot) { some(group_of(records.at(slot))) } else { none }
+  label_of: fn(Record) -> Label<Group>,
+) -> Label<Group>? {
+  if records.is_stored(slot) { some(label_of(records.at(slot))) } else { none }
 }
 
-// The group of each slot's record, or none if it's vacant.
+// The groups of each slot's record, or none if it's vacant.
 spec fn labels_of<Record: Owned, Group: Owned + Key>(
   records: Records<Record>,
-  group_of: fn(Record) -> Group,
-) -> [Group?] {
+  label_of: fn(Record) -> Label<Group>,
+) -> [Label<Group>?] {
   opaque
 
   claim result.size == records.slot_count()
-  claim every slot, label in result { identical(label, known_group(slot, records, group_of)) }
+  claim every slot, label in result { identical(label, known_label(slot, records, label_of)) }
 
-  range_list(0, records.slot_count()).map(slot => known_group(slot, records, group_of))
+  range_list(0, records.slot_count()).map(slot => known_label(slot, records, label_of))
 }
 
-spec fn is_member<Group: Owned + Key>(slot: Int, group: Group, labels: [Group?]) -> Bool {
-  0 <= slot < labels.size and labels[slot] is some(label) and label == group
+spec fn is_member<Group: Owned + Key>(slot: Int, group: Group, labels: [Label<Group>?]) -> Bool {
+  0 <= slot < labels.size and labels[slot] is some(label) and match label {
+    :one(own) => own == group
+    :several(groups) => groups.has(group)
+  }
 }
 
 // How many of a set of slots are in a group.
-spec fn recount<Group: Owned + Key>(counted: [u64], group: Group, labels: [Group?]) -> Int {
+spec fn recount<Group: Owned + Key>(counted: [u64], group: Group, labels: [Label<Group>?]) -> Int {
   range_list(0, labels.size).count(slot => holds(counted, slot) and is_member(slot, group, labels))
 }
 
 // The same for a list of slots.
-spec fn members<Group: Owned + Key>(slots: [Size], group: Group, labels: [Group?]) -> Int {
+spec fn members<Group: Owned + Key>(slots: [Size], group: Group, labels: [Label<Group>?]) -> Int {
   slots.count(slot => is_member(slot, group, labels))
 }
 
@@ -111,14 +114,40 @@ spec fn count_in<Group: Owned + Key, Total: Owned>(
   }
 }
 
-// Whether each group that's remembered for a slot is that of its record.
-spec fn Groups.remembers(self, labels: [Group?]) -> Bool {
-  @keys.size == @tallies.size and every slot: Size {
-    @numbers.at(slot) == 0
-      or (labels.get(slot) is some(some(group))
-        and @keys.position(group) is some(number)
-        and number + 1 == @numbers.at(slot))
-  }
+// Whether the groups that are remembered for each slot are those of its record.
+spec fn Groups.remembers(self, labels: [Label<Group>?]) -> Bool {
+  @keys.size == @tallies.size
+    and every slot: Size {
+      @numbers.at(slot) == 0
+        or (labels.get(slot) is some(some(:one(group)))
+          and @keys.position(group) is some(number)
+          and number + 1 == @numbers.at(slot))
+    }
+    and every slot: Size {
+      not @lists.has(slot)
+        or (labels.get(slot) is some(some(:several(groups)))
+          and lists_each(@lists, slot, @keys, groups))
+    }
+}
+
+// Whether a slot's list has the number of each of these groups once, and no other.
+spec fn lists_each<Group: Owned + Key>(
+  lists: ListColumn,
+  slot: Size,
+  keys: Map<Group, ()>,
+  groups: [Group],
+) -> Bool {
+  numbers = lists.list_at(slot)
+  numbers.all(number => number < keys.size)
+    and every group: Group { times_listed(numbers, keys, group) == Int(groups.has(group)) }
+}
+
+spec fn times_listed<Group: Owned + Key>(
+  numbers: [Size],
+  keys: Map<Group, ()>,
+  group: Group,
+) -> Int {
+  if keys.position(group) is some(number) { numbers.count_of(number) } else { 0 }
 }
 
 // Whether every group keeps the number that it had.
@@ -142,7 +171,7 @@ spec fn Groups.has_tallied(
   earlier: Groups<Group, Total>,
   slots: [Size],
   step: Int,
-  labels: [Group?],
+  labels: [Label<Group>?],
 ) -> Bool {
   @remembers(labels) and @extends(earlier) and every group: Group {
     count_in(@keys, @tallies, group)
@@ -150,14 +179,19 @@ spec fn Groups.has_tallied(
   }
 }
 
-spec fn Groups.matches(self, tallies: [Tally<Total>], counted: [u64], labels: [Group?]) -> Bool {
+spec fn Groups.matches(
+  self,
+  tallies: [Tally<Total>],
+  counted: [u64],
+  labels: [Label<Group>?],
+) -> Bool {
   tallies.size <= @keys.size and every group: Group {
     count_in(@keys, tallies, group) == recount(counted, group, labels)
   }
 }
 
 // Whether the groups, and each snapshot, match a recount of the slots that they last counted.
-spec fn Totals.adds_up(self, labels: [Group?]) -> Bool {
+spec fn Totals.adds_up(self, labels: [Label<Group>?]) -> Bool {
   @groups.remembers(labels)
     and @groups.matches(@groups.tallies, @counted, labels)
     and every snapshot in @snapshots { @groups.matches(snapshot.tallies, snapshot.counted, labels) }
@@ -166,12 +200,16 @@ spec fn Totals.adds_up(self, labels: [Group?]) -> Bool {
 internal spec fn Crossfilter.labels<Record: Owned, Group: Owned + Key>(
   self,
   group_of: fn(Record) -> Group,
-) -> [Group?] {
-  labels_of(@records, group_of)
+) -> [Label<Group>?] {
+  labels_of(@records, record => Label<Group>.one(group_of(record)))
 }
 
 // The main rule, for counts.
-internal spec fn Totals.match_recount(self, source: Crossfilter<Record>, labels: [Group?]) -> Bool {
+internal spec fn Totals.match_recount(
+  self,
+  source: Crossfilter<Record>,
+  labels: [Label<Group>?],
+) -> Bool {
   every group: Group {
     @groups.count(group) == range_list(0, labels.size)
       .count(slot => source.masks.counts(slot, @ignored?.index) and is_member(slot, group, labels))
@@ -180,7 +218,11 @@ internal spec fn Totals.match_recount(self, source: Crossfilter<Record>, labels:
 
 // Whether totals are fit to be read from a crossfilter. New ones are, and reading them or moving a
 // boundary leaves them so.
-internal spec fn Totals.is_ready_for(self, source: Crossfilter<Record>, labels: [Group?]) -> Bool {
+internal spec fn Totals.is_ready_for(
+  self,
+  source: Crossfilter<Record>,
+  labels: [Label<Group>?],
+) -> Bool {
   @follows(source) and (@must_recount(source) or @adds_up(labels))
 }
 
@@ -190,7 +232,7 @@ spec fn Totals.must_recount(self, source: Crossfilter<Record>) -> Bool {
 }
 
 // How much a batch will change a group's count.
-spec fn Batch.gain<Group: Owned + Key>(self, group: Group, labels: [Group?]) -> Int {
+spec fn Batch.gain<Group: Owned + Key>(self, group: Group, labels: [Label<Group>?]) -> Int {
   members(@entering, group, labels) - members(@leaving, group, labels)
 }
 
@@ -205,7 +247,7 @@ proof fn gains_add_up<Group: Owned + Key>(
   after: Batch,
   counted: [u64],
   group: Group,
-  labels: [Group?],
+  labels: [Label<Group>?],
 ) {
   require labels.size <= Size.largest()
   require every slot: Size {
@@ -233,7 +275,7 @@ proof fn gains_add_up<Group: Owned + Key>(
   }
 }
 
-proof fn members_next<Group: Owned + Key>(slots: [Size], group: Group, labels: [Group?]) {
+proof fn members_next<Group: Owned + Key>(slots: [Size], group: Group, labels: [Label<Group>?]) {
   spec last = labels.size - 1
 
   require 0 < labels.size <= Size.largest()
@@ -243,7 +285,7 @@ proof fn members_next<Group: Owned + Key>(slots: [Size], group: Group, labels: [
       + if is_member(last, group, labels) { slots.count_of(Size(last)) } else { 0 }
 }
 
-proof fn recount_next<Group: Owned + Key>(counted: [u64], group: Group, labels: [Group?]) {
+proof fn recount_next<Group: Owned + Key>(counted: [u64], group: Group, labels: [Label<Group>?]) {
   spec last = labels.size - 1
 
   require 0 < labels.size
@@ -253,13 +295,13 @@ proof fn recount_next<Group: Owned + Key>(counted: [u64], group: Group, labels: 
       + Int(holds(counted, last) and is_member(last, group, labels))
 }
 
-proof fn same_recount<Group: Owned + Key>(a: [u64], b: [u64], labels: [Group?]) {
+proof fn same_recount<Group: Owned + Key>(a: [u64], b: [u64], labels: [Label<Group>?]) {
   require every slot in 0..labels.size { holds(a, slot) == holds(b, slot) }
 
   claim every group: Group { recount(a, group, labels) == recount(b, group, labels) }
 }
 
-proof fn empty_recount<Group: Owned + Key>(counted: [u64], labels: [Group?]) {
+proof fn empty_recount<Group: Owned + Key>(counted: [u64], labels: [Label<Group>?]) {
   require every bits in counted { bits == 0 }
 
   claim every group: Group { recount(counted, group, labels) == 0 }

@@ -18,7 +18,7 @@ fn Totals.skip_to_snapshot<Record: Owned, Group: Owned + Key, Total: Owned + Cop
   counting: Counting,
   record_limit: Size,
 ) {
-  claim every labels: List<Group?> {
+  claim every labels: List<Label<Group>?> {
     if (old self).adds_up(labels) { @adds_up(labels) }
   }
 

@@ -5,8 +5,8 @@ part of crossfilter
 // Records are added to totals and removed from them in batches of about this many.
 const batch_size = 8192
 
-// Keeps a total for each group of records. Use it only with one crossfilter, and always pass
-// `current` the same functions.
+// Keeps a total for each group of records. Use it only with one crossfilter, and always read it
+// by the same call, with the same functions.
 pub type Totals<Record: Owned, Group: Owned + Key, Total: Owned> {
   ignored: AxisName<Record>?,
   groups: Groups<Group, Total>,
@@ -67,19 +67,32 @@ pub fn Totals.current<Record: Owned, Group: Owned + Key + Copy, Total: Owned + C
   add: fn(edit Total, Record),
   remove: fn(edit Total, Record),
 ) -> edit Groups<Group, Total> {
-  @update(source, group_of, add, remove)
+  @update(source, record => :one(group_of(record)), add, remove)
   @groups
 }
 
-// This has the claim for `current`, which can't have one since it lends a place.
+// Like `current`, for a chart that gives each record a list of groups. The record counts once, in
+// full, in each different one, so the groups' totals can add up to more than the whole.
+pub fn Totals.current_in_each<Record: Owned, Group: Owned + Key + Copy, Total: Owned + Copy>(
+  edit self,
+  source: Crossfilter<Record>,
+  groups_of: fn(Record) -> List<Group>,
+  add: fn(edit Total, Record),
+  remove: fn(edit Total, Record),
+) -> edit Groups<Group, Total> {
+  @update(source, record => :several(groups_of(record)), add, remove)
+  @groups
+}
+
+// This has the claim for those two, which can't have one since they lend a place.
 fn Totals.update<Record: Owned, Group: Owned + Key + Copy, Total: Owned + Copy>(
   edit self,
   source: Crossfilter<Record>,
-  group_of: fn(Record) -> Group,
+  label_of: fn(Record) -> Label<Group>,
   add: fn(edit Total, Record),
   remove: fn(edit Total, Record),
 ) {
-  spec labels = source.labels(group_of)
+  spec labels = labels_of(source.records, label_of)
 
   // Each group's count matches a recount of the records whose masks fail no other filter.
   claim if (old self).is_ready_for(source, labels) {
@@ -88,18 +101,18 @@ fn Totals.update<Record: Owned, Group: Owned + Key + Copy, Total: Owned + Copy>(
 
   claim identical(@ignored, old @ignored)
 
-  @check_source(source, group_of)
-  @catch_up(source, group_of, add, remove)
+  @check_source(source, label_of)
+  @catch_up(source, label_of, add, remove)
 }
 
 fn Totals.catch_up<Record: Owned, Group: Owned + Key + Copy, Total: Owned + Copy>(
   edit self,
   source: Crossfilter<Record>,
-  group_of: fn(Record) -> Group,
+  label_of: fn(Record) -> Label<Group>,
   add: fn(edit Total, Record),
   remove: fn(edit Total, Record),
 ) {
-  spec labels = labels_of(source.records, group_of)
+  spec labels = labels_of(source.records, label_of)
   spec is_fair = (old self).is_ready_for(source, labels)
 
   claim if is_fair { @adds_up(labels) }
@@ -144,9 +157,10 @@ fn Totals.catch_up<Record: Owned, Group: Owned + Key + Copy, Total: Owned + Copy
   }
 
   prove if is_fair { @adds_up(labels) }
-  @visit_changes(source, changes, group_of, add, remove)
-  @groups.forget_slots(removed)
-  if @groups.drop_empty_groups(@counted.size / 4 + 16) { @snapshots.clear() }
+  @visit_changes(source, changes, label_of, add, remove)
+  allowance = @counted.size / 4 + 16
+  @groups.forget_slots(removed, allowance)
+  if @groups.drop_empty_groups(allowance) { @snapshots.clear() }
   @guess_order(source)
   @last_read = now
 }
@@ -156,12 +170,12 @@ fn Totals.visit_changes<Record: Owned, Group: Owned + Key + Copy, Total: Owned +
   edit self,
   source: Crossfilter<Record>,
   changes: [Change]?,
-  group_of: fn(Record) -> Group,
+  label_of: fn(Record) -> Label<Group>,
   add: fn(edit Total, Record),
   remove: fn(edit Total, Record),
 ) {
   spec is_told = is_exact_but_for(old @counted, source.masks, (old @ignored)?.index, changes, 0)
-  spec labels = labels_of(source.records, group_of)
+  spec labels = labels_of(source.records, label_of)
 
   claim if (old self).adds_up(labels) { @adds_up(labels) }
   claim if is_told { is_exact(@counted, source.masks, @ignored?.index) }
@@ -197,16 +211,20 @@ fn Totals.visit_changes<Record: Owned, Group: Owned + Key + Copy, Total: Owned +
     }
 
     if batch.is_full() {
-      batch.apply(edit @groups, source.records, group_of, add, remove)
+      batch.apply(edit @groups, source.records, label_of, add, remove)
     }
   }
 
-  batch.apply(edit @groups, source.records, group_of, add, remove)
+  batch.apply(edit @groups, source.records, label_of, add, remove)
 }
 
 // Panics if the totals were last read from another crossfilter. If it's too late to tell, they'll
 // recount, which is right either way.
-fn Totals.check_source(edit self, source: Crossfilter<Record>, group_of: fn(Record) -> Group) {
+fn Totals.check_source(
+  edit self,
+  source: Crossfilter<Record>,
+  label_of: fn(Record) -> Label<Group>,
+) {
   if @ignored is some(name) { _ = source.index_of(name) }
   then = @last_read else return
   match source.history.origin_of(then.version) {
@@ -216,7 +234,7 @@ fn Totals.check_source(edit self, source: Crossfilter<Record>, group_of: fn(Reco
     // A history doesn't say what's in the records, so the one that was grouped last is tried too.
     :ours => if @groups.last_grouped is some(slot)
         and source.records.removed_since(then.removals) is not none {
-      @groups.check_group(source.records, slot, group_of)
+      @groups.check_group(source.records, slot, label_of)
     }
   }
 }
@@ -273,11 +291,11 @@ fn Batch.apply<Group: Owned + Key + Copy, Total: Owned + Copy, Record: Owned>(
   edit self,
   edit groups: Groups<Group, Total>,
   records: Records<Record>,
-  group_of: fn(Record) -> Group,
+  label_of: fn(Record) -> Label<Group>,
   add: fn(edit Total, Record),
   remove: fn(edit Total, Record),
 ) {
-  spec labels = labels_of(records, group_of)
+  spec labels = labels_of(records, label_of)
 
   claim @entering.is_empty() and @leaving.is_empty()
   claim if (old groups).remembers(labels) {
@@ -287,8 +305,8 @@ fn Batch.apply<Group: Owned + Key + Copy, Total: Owned + Copy, Record: Owned>(
     }
   }
 
-  groups.tally(records, @leaving, -1, group_of, remove)
-  groups.tally(records, @entering, 1, group_of, add)
+  groups.tally(records, @leaving, -1, label_of, remove)
+  groups.tally(records, @entering, 1, label_of, add)
   @leaving.clear()
   @entering.clear()
 }

@@ -28,8 +28,7 @@ pub inline fn ListColumn.item_at(self, slot: Size, place: Size) -> Size {
 }
 
 pub fn ListColumn.set(edit self, slot: Size, list: [Size]) {
-  claim @has(slot) and @size_at(slot) == list.size
-  claim every place in 0..list.size { @item_at(slot, place) == list[place] }
+  claim @has(slot) and @list_at(slot) == list
   claim every other: Size { other == slot or @agrees_at(other, old self) }
 
   for place, item in list { @items.set(@item_count + place, item) }
@@ -52,10 +51,20 @@ pub fn ListColumn.is_wasteful(self, allowance: Size) -> Bool {
   2 * @forgotten_count > @item_count + allowance
 }
 
+// This is empty if the slot has no list.
+pub spec fn ListColumn.list_at(self, slot: Size) -> [Size] {
+  opaque
+
+  claim result.size == if @has(slot) { @size_at(slot) } else { 0 }
+  claim every place, item in result { item == @item_at(slot, place) }
+
+  if @has(slot) {
+    range_list(0, @size_at(slot)).map(place => @item_at(slot, place))
+  } else {
+    []
+  }
+}
+
 pub spec fn ListColumn.agrees_at(self, slot: Size, other: ListColumn) -> Bool {
-  @has(slot) == other.has(slot)
-    and if @has(slot) {
-      @size_at(slot) == other.size_at(slot)
-        and every place in 0..@size_at(slot) { @item_at(slot, place) == other.item_at(slot, place) }
-    }
+  @has(slot) == other.has(slot) and @list_at(slot) == other.list_at(slot)
 }

@@ -1,4 +1,4 @@
-// Records that have several keys on a dimension.
+// Records that have several keys on a dimension, or several groups in a chart.
 
 import ../crossfilter { Crossfilter, Dimension, Filter, Groups, Row, Totals }
 
@@ -16,6 +16,7 @@ type Shop {
   region: Dimension<Sale, Text>,
   tag: Dimension<Sale, Text>,
   by_region: Revenue,
+  by_tag: Revenue,
 }
 
 fn Shop.new() -> Shop {
@@ -29,7 +30,7 @@ fn Shop.new() -> Shop {
     Sale { name: "E", region: "south", dollars: 160, tags: ["bulk", "gift", "rush"] },
   ])
 
-  Shop { by_region: Totals.of(region, 0), sales, region, tag }
+  Shop { by_region: Totals.of(region, 0), by_tag: Totals.of(tag, 0), sales, region, tag }
 }
 
 fn summary(groups: Groups<Text, Int>) -> Text {
@@ -38,6 +39,10 @@ fn summary(groups: Groups<Text, Int>) -> Text {
 
 fn Shop.regions(edit self) -> Text {
   summary(@by_region.current(@sales, region_of, add_sale, remove_sale))
+}
+
+fn Shop.tags(edit self) -> Text {
+  summary(@by_tag.current_in_each(@sales, tags_of, add_sale, remove_sale))
 }
 
 fn Shop.selected(self) -> Text {
@@ -49,6 +54,29 @@ test "a sale counts once in its region, however many of its tags pass" {
   expect shop.sales.selected_count == 5 and shop.regions() == "north=30 south=280"
   shop.sales.filter(shop.tag, :one_of(["gift", "rush"]))
   expect shop.sales.selected_count == 4 and shop.regions() == "north=30 south=200"
+}
+
+test "a sale counts in full under each different tag, and nowhere if it has none" {
+  var shop = Shop.new()
+  groups = shop.by_tag.current_in_each(shop.sales, tags_of, add_sale, remove_sale)
+  expect summary(groups) == "bulk=200 gift=190 rush=210"
+  expect groups.sorted().map(row => row.count) == [2, 3, 3] and groups.size() == 3
+}
+
+test "a chart of tags reflects every filter but its own" {
+  var shop = Shop.new()
+  shop.sales.filter(shop.tag, :one_of(["gift", "rush"]))
+  expect shop.tags() == "bulk=200 gift=190 rush=210"
+  shop.sales.filter(shop.tag, :exactly("gift"))
+  shop.sales.filter(shop.region, :exactly("north"))
+  expect shop.tags() == "gift=30 rush=10"
+}
+
+test "totals by tag can reflect the filter on tags too" {
+  var shop = Shop.new()
+  shop.by_tag = if each(false, true) { Totals.of(shop.region, 0) } else { Totals.of_selected(0) }
+  shop.sales.filter(shop.tag, :all_of(["gift", "rush"]))
+  expect shop.tags() == "bulk=160 gift=170 rush=170"
 }
 
 test "totals don't visit a sale that goes on passing by another tag" {
@@ -96,8 +124,10 @@ test "sales arrive and leave under a filter on tags" {
   shop.sales.add(Sale { name: "F", region: "north", dollars: 320, tags: [] })
   shop.sales.add(Sale { name: "G", region: "north", dollars: 640, tags: ["gift", "rush"] })
   expect shop.regions() == "north=340 south=80"
+  expect shop.tags() == "bulk=200 gift=830 rush=850"
   shop.sales.remove_where(sale => sale.name == "E")
   expect shop.regions() == "north=340 south=80"
+  expect shop.tags() == "bulk=40 gift=670 rush=690"
 }
 
 const nan = 0.0 / 0.0
@@ -134,4 +164,20 @@ test "under all of and none of, any of a product's prices can place it" {
 test "no product has a NaN that's listed" {
   expect both_ends(:none_of([5.0, nan])) == ("PR", "PR")
   expect both_ends(:all_of([5.0, nan])) == ("", "")
+}
+
+test "a product counts once in a band that has several of its prices" {
+  var products = Crossfilter<Product>.new()
+  products.add(Product { name: "P", prices: [1.0, 9.0] })
+  products.add(Product { name: "Q", prices: [5.0] })
+  products.add(Product { name: "S", prices: [4.0, 6.0, 5.0] })
+  var counts = Totals<Product, Bool, ()>.of(products.tag_dimension(prices_of), ())
+  bands = counts.current_in_each(
+    products,
+    product => product.prices.map(price => price >= 5.0),
+    (edit _, _) => {},
+    (edit _, _) => {},
+  )
+
+  expect bands.count(false) == 2 and bands.count(true) == 3
 }
