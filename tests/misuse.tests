@@ -292,3 +292,78 @@ test "of two copies with the same records, each refuses the other's totals or ge
 
   expect refusal is none or refusal == "these totals belong to another crossfilter"
 }
+
+fn weights_with(sale: Sale, extra: F64) -> List<F64> { [sale.weight, extra] }
+
+test "a tag dimension is refused unless the crossfilter has the same key, as one of tags" {
+  (theirs, call) = (each("same", "none", "other", "ordinary"), each("filter", "lowest", "totals"))
+  extra = each(1.0, 0.0 / 0.0)
+  refusal = refusal_of(() => {
+    var sales = shop(), others = copy sales
+    weight = sales.tag_dimension(weights_with(_, extra))
+    match theirs {
+      "same" => _ = others.tag_dimension(weights_with(_, extra))
+      "other" => _ = others.tag_dimension(weights_with(_, 2.0))
+      "ordinary" => _ = others.dimension(weights_with(_, extra))
+      else => {}
+    }
+
+    var totals = Count.of(weight, ())
+    match call {
+      "filter" => others.filter(weight, :all)
+      "lowest" => _ = others.lowest(weight, 1)
+      else => read_by(edit totals, others, cents_of)
+    }
+  })
+
+  expect (refusal else "")
+    == if theirs == "same" { "" } else { "this dimension belongs to another crossfilter" }
+}
+
+fn read_in_each(edit totals: Count, sales: Crossfilter<Sale>, groups_of: fn(Sale) -> List<Int>) {
+  _ = totals.current_in_each(sales, groups_of, (edit _, _) => {}, (edit _, _) => {})
+}
+
+fn cents_and_zero(sale: Sale) -> List<Int> { [sale.cents, 0] }
+
+// With the padding, one sale is few enough to cross by itself.
+test "totals are refused by a copy that hid another record by its tags" {
+  padding = each(0, 200)
+  refusal = refusal_of(() => {
+    var sales = shop(), totals = Count.of_selected(())
+    sales.add_all(List.filled(padding, sale_of(1)))
+    price = sales.tag_dimension(cents_and_zero)
+    var others = copy sales
+    sales.filter(price, :none_of([100]))
+    others.filter(price, :none_of([600]))
+    read_in_each(edit totals, sales, cents_and_zero)
+    read_in_each(edit totals, others, cents_and_zero)
+  })
+
+  expect refusal == "these totals belong to another crossfilter"
+}
+
+test "totals notice a look-alike whose last record is in other groups" {
+  cents = each(0, 2, 100)
+  refusal = refusal_of(() => {
+    var sales = shop(), others = copy sales, totals = Count.of_selected(())
+    sales.add(sale_of(1))
+    others.add(sale_of(cents))
+    read_in_each(edit totals, sales, cents_and_zero)
+    read_in_each(edit totals, others, cents_and_zero)
+  })
+
+  expect refusal == "totals need the same crossfilter and group_of each time"
+}
+
+test "totals notice a switch between one group and several" {
+  begins_with_one = each(false, true)
+  refusal = refusal_of(() => {
+    var totals = Count.of_selected(())
+    if begins_with_one { read_by(edit totals, shop(), cents_of) }
+    read_in_each(edit totals, shop(), cents_and_zero)
+    if not begins_with_one { read_by(edit totals, shop(), cents_of) }
+  })
+
+  expect refusal == "totals need the same crossfilter and group_of each time"
+}
