@@ -2,7 +2,7 @@
 // machine.
 
 import runtime
-import ../crossfilter { Crossfilter, Dimension, Totals }
+import ../crossfilter { Crossfilter, Dimension, Filter, Totals }
 
 fn steps_so_far() -> Int {
   runtime.read(:test_steps) else panic("a test counts its steps")
@@ -102,4 +102,51 @@ test "once a dimension is made, no call costs more if more is bound to its key" 
   })
 
   expect steps[1] == steps[0]
+}
+
+fn near_and_far(number: Int) -> List<Int> { [number, number + 5, number + 1_000_000] }
+
+test "a small change to a filter on tags costs about the same among many more records" {
+  (before, after): (Filter<Int>, Filter<Int>) = each(
+    (:range(100, 200), :range(100, 204)),
+    (:above(2), :all),
+    (:none_of([]), :none_of([10])),
+    (:none_of([10]), :at_least(0)),
+    (:exactly(20), :all_of([10, 15])),
+    (:all_of([10, 15]), :all_of([20, 25])),
+  )
+
+  steps = [512, 16_384].map(count => {
+    var numbers = Crossfilter<Int>.new()
+    numbers.add_all(evens(count))
+    tag = numbers.tag_dimension(near_and_far)
+    numbers.filter(tag, before)
+    steps_of(() => numbers.filter(tag, after))
+  })
+
+  expect steps[1] < 2 * steps[0]
+}
+
+test "a new record's tags aren't compared with every key that's listed" {
+  var numbers = Crossfilter<Int>.new()
+  listed = if each(false, true) { evens(10_000) } else { List.filled(10_000, 1) }
+  filter: Filter<Int> = each(:one_of(listed), :all_of(listed), :none_of(listed))
+  numbers.filter(numbers.tag_dimension(near_and_far), filter)
+  expect steps_of(() => { numbers.add(1) }) < 10_000
+}
+
+fn that_many(count: Int) -> List<Int> { evens(count) }
+
+test "no call takes time in proportion to the square of a record's keys" {
+  steps = [256, 2048].map(count => steps_of(() => {
+    var numbers = Crossfilter<Int>.new(), counts = Totals<Int, Int, ()>.of_selected(())
+    tag = numbers.tag_dimension(that_many)
+    for _ in 0..2 { numbers.add(count) }
+    numbers.filter(tag, :all_of(evens(count)))
+    _ = counts.current_in_each(numbers, that_many, (edit _, _) => {}, (edit _, _) => {})
+    expect numbers.highest(tag, 9).size == 2
+    numbers.remove_where(_ => true)
+  }))
+
+  expect steps[1] < 16 * steps[0]
 }
