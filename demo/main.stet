@@ -1,16 +1,18 @@
-// A sales dashboard whose charts of region, price and date are linked.
+// A sales dashboard whose charts of region, price, date and tags are linked.
 
 import crossfilter { Crossfilter, Dimension, GroupTotal, Totals }
 import random
 
 const regions: List<Text> = ["east", "north", "south", "west"]
+const tag_sets: List<List<Text>> = [[], ["gift"], ["gift", "rush"], ["bulk", "gift", "rush"]]
 
 // The day is from 0 to 27, in a month of four weeks.
-data Sale { region: Text, dollars: Int, day: Int }
+data Sale { region: Text, dollars: Int, day: Int, tags: List<Text> }
 
 fn region_of(sale: Sale) -> Text { sale.region }
 fn dollars_of(sale: Sale) -> Int { sale.dollars }
 fn day_of(sale: Sale) -> Int { sale.day }
+fn tags_of(sale: Sale) -> List<Text> { sale.tags }
 
 // Keeping the crossfilter with its dimensions and totals stops them from being mixed up with
 // another's.
@@ -19,9 +21,11 @@ type Dashboard {
   region: Dimension<Sale, Text>,
   price: Dimension<Sale, Int>,
   date: Dimension<Sale, Int>,
+  tag: Dimension<Sale, Text>,
   by_region: Totals<Sale, Text, Int>,
   by_price: Totals<Sale, Int, Int>,
   by_week: Totals<Sale, Int, Int>,
+  by_tag: Totals<Sale, Text, Int>,
 }
 
 fn Dashboard.new() -> Dashboard {
@@ -29,14 +33,17 @@ fn Dashboard.new() -> Dashboard {
   region = sales.dimension(region_of)
   price = sales.dimension(dollars_of)
   date = sales.dimension(day_of)
+  tag = sales.tag_dimension(tags_of)
   Dashboard {
     by_region: Totals.of(region, 0),
     by_price: Totals.of(price, 0),
     by_week: Totals.of(date, 0),
+    by_tag: Totals.of(tag, 0),
     sales,
     region,
     price,
     date,
+    tag,
   }
 }
 
@@ -55,6 +62,10 @@ fn Dashboard.show(edit self, title: Str) {
 
   by_week = @by_week.current(@sales, sale => sale.day / 7, add_sale, remove_sale)
   draw(by_week.sorted(), week => "week {week + 1}")
+
+  // A sale counts in full under each of its tags, so these bars can sum to more than the others.
+  by_tag = @by_tag.current_in_each(@sales, tags_of, add_sale, remove_sale)
+  draw(by_tag.sorted(), tag => tag)
 }
 
 fn draw<Group>(bars: [GroupTotal<Group, Int>], label: fn(Group) -> Text) {
@@ -67,15 +78,20 @@ fn draw<Group>(bars: [GroupTotal<Group, Int>], label: fn(Group) -> Text) {
   Console.print("")
 }
 
-// Regions that are later in the list have dearer sales.
-fn made_up_sale(edit rng: random.Rng) -> Sale {
+// Regions that are later in the list have dearer sales. The sales take each set of tags in turn.
+fn made_up_sale(edit rng: random.Rng, number: Size) -> Sale {
   at = rng.below(regions.size)
-  Sale { region: regions[at], dollars: 5 + rng.below(40 + 18 * at), day: rng.below(28) }
+  Sale {
+    region: regions[at],
+    dollars: 5 + rng.below(40 + 18 * at),
+    day: rng.below(28),
+    tags: tag_sets[number % tag_sets.size],
+  }
 }
 
 fn main() {
   var dashboard = Dashboard.new(), rng = random.new(7)
-  dashboard.sales.add_all(List.filled_by(1000, _ => made_up_sale(edit rng)))
+  dashboard.sales.add_all(List.filled_by(1000, number => made_up_sale(edit rng, number)))
   dashboard.show("Everything")
 
   // The chart of prices stays as it was, and the other two shrink.
@@ -89,4 +105,8 @@ fn main() {
   for row in dashboard.sales.highest(dashboard.price, 3) {
     Console.print("${row.record.dollars} in the {row.record.region}, on day {row.record.day + 1}")
   }
+
+  Console.print("")
+  dashboard.sales.filter(dashboard.tag, :all_of(["gift", "rush"]))
+  dashboard.show("Of those, the rushed gifts")
 }
