@@ -141,8 +141,14 @@ fn Groups.tally_list<Group: Owned + Key, Total: Owned + Copy, Record: Owned>(
   step: Int,
   change: fn(edit Total, Record),
 ) -> Int {
+  spec numbers = (old @lists).list_at(slot)
+
+  claim if @lists.has(slot) { have_stepped(@tallies, old @tallies, numbers, step) }
+
   var filled = 0
   for place in 0..@lists.size_at(slot) {
+    invariant if @lists.has(slot) { have_stepped(@tallies, old @tallies, numbers[..place], step) }
+
     filled += @tallies[@lists.item_at(slot, place)].pass(record, step, @zero, change)
   }
 
@@ -156,17 +162,14 @@ inline fn Groups.remember<Group: Owned + Key + Copy, Total: Owned + Copy>(
   group: Group,
 ) -> Size {
   claim if old @keys.size == old @tallies.size {
-    @keys.size == @tallies.size
-      and @keys.position(group) == result
-      and @extends(old self)
-      and @counts_as(old self)
+    @has_grown_from(old self) and @keys.position(group) == result
   }
 
   claim every other: Size {
     @numbers.at(other) == if other == slot { result + 1 } else { (old self).numbers.at(other) }
   }
 
-  number = @keys.position(group) else @add_group(group)
+  number = @number_of(group)
   @numbers.set(slot, number + 1)
   @examples[number] = slot
   @last_grouped = slot
@@ -179,12 +182,45 @@ fn Groups.remember_list<Group: Owned + Key + Copy, Total: Owned + Copy>(
   slot: Size,
   groups: [Group],
 ) {
+  // However often a group is given, the list has it once.
+  claim if old @keys.size == old @tallies.size {
+    @has_grown_from(old self) and lists_each(@lists.list_at(slot), @keys, groups)
+  }
+
+  claim @lists.has(slot)
+    and every other: Size { other == slot or @lists.agrees_at(other, old @lists) }
+
   var numbers = List<Size>()
-  for group in groups { numbers.push(@keys.position(group) else @add_group(group)) }
-  numbers.sort()
-  numbers.dedup()
-  @lists.set(slot, numbers)
+  for at, group in groups {
+    invariant if old @keys.size == old @tallies.size {
+      @has_grown_from(old self)
+        and numbers.size == at
+        and every place, number in numbers { @keys.position(groups[place]) == number }
+    }
+
+    numbers.push(@number_of(group))
+  }
+
+  prove if old @keys.size == old @tallies.size {
+    every group: Group {
+      groups.has(group) == (@keys.position(group) is some(number) and numbers.has(number))
+    }
+  }
+
+  @lists.set(slot, once_each(numbers))
   @last_grouped = slot
+}
+
+// Sorts numbers, and drops the repeats.
+fn once_each(take numbers: List<Size>) -> List<Size> {
+  claim every number: Size { result.count_of(number) == Int(numbers.has(number)) } by {
+    ascending_has_no_repeats(result, number)
+  }
+
+  var distinct = take numbers
+  distinct.sort()
+  distinct.dedup()
+  distinct
 }
 
 // Groups one record again, to notice a caller who has passed another function or other records.
@@ -208,12 +244,21 @@ fn Groups.check_group<Group: Owned + Key, Total: Owned, Record: Owned>(
 
 // Whether a slot's list has just these groups.
 fn Groups.has_list(self, slot: Size, groups: [Group]) -> Bool {
-  var numbers = groups.filter_map(group => @keys.position(group))
-  if numbers.size < groups.size { return false }
-  numbers.sort()
-  numbers.dedup()
-  numbers.size == @lists.size_at(slot)
-    and every place, number in numbers { number == @lists.item_at(slot, place) }
+  numbers = groups.filter_map(group => @keys.position(group).map(Size))
+  known = List.filled_by(@lists.size_at(slot), place => @lists.item_at(slot, place))
+  numbers.size == groups.size and once_each(numbers) == known
+}
+
+// Returns a group's number, and gives it one if it's new.
+inline fn Groups.number_of<Group: Owned + Key + Copy, Total: Owned + Copy>(
+  edit self,
+  group: Group,
+) -> Size {
+  claim if old @keys.size == old @tallies.size {
+    @has_grown_from(old self) and @keys.position(group) == result
+  }
+
+  @keys.position(group) else @add_group(group)
 }
 
 // Returns the new group's number.
@@ -282,6 +327,10 @@ fn Groups.renumber(edit self) {
 fn Groups.forget_slots(edit self, slots: [Size], allowance: Size) {
   claim every slot: Size {
     @numbers.at(slot) == if slots.has(slot) { 0 } else { (old self).numbers.at(slot) }
+  }
+
+  claim every slot: Size {
+    if @lists.has(slot) { not slots.has(slot) and @lists.agrees_at(slot, old @lists) }
   }
 
   for slot in slots {

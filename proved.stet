@@ -34,6 +34,39 @@ pub fn chart_through_moves(
   sums
 }
 
+// These may be the same.
+fn last_digits(number: Int) -> List<Int> { [number % 10, number / 10 % 10] }
+
+fn read_sums_in_each(edit sums: Totals<Int, Int, Int>, numbers: Crossfilter<Int>) {
+  _ = sums.current_in_each(
+    numbers,
+    last_digits,
+    (edit sum, n) => sum += n,
+    (edit sum, n) => sum -= n,
+  )
+}
+
+// The same for a chart that has a list of groups for each record. The recount takes a record once
+// for a group, however often that's listed.
+pub fn list_chart_through_moves(
+  edit numbers: Crossfilter<Int>,
+  own: Dimension<Int, Int>,
+  moves: [Move],
+) -> Totals<Int, Int, Int> {
+  claim result.match_recount(numbers, numbers.list_labels(last_digits))
+
+  var sums = Totals<Int, Int, Int>.of(own, 0)
+  for move in moves {
+    invariant sums.is_ready_for(numbers, numbers.list_labels(last_digits))
+
+    numbers.filter(move.dimension, move.filter)
+    if move.is_read { read_sums_in_each(edit sums, numbers) }
+  }
+
+  read_sums_in_each(edit sums, numbers)
+  sums
+}
+
 // Records that cross a boundary and cross back count toward the same totals as before.
 pub fn cross_and_return(edit masks: Masks, dimension: Size, word: Size, bits: u64) {
   claim masks.counts_as(old masks)

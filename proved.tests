@@ -40,3 +40,22 @@ test "a chart can be read through any moves" (records: List<u8>, moves: List<(Fi
   groups = sums.current(numbers, digit_of, (edit sum, n) => sum += n, (edit sum, n) => sum -= n)
   expect groups.sorted().sum(row => row.total) == numbers.selected().sum(row => row.record + 0)
 }
+
+test "a chart with lists of groups can be read through any moves on tags" (
+  records: List<u8>,
+  moves: List<(Filter<Int>, Bool)>,
+) {
+  var numbers = Crossfilter<Int>.new()
+  numbers.add_all(records.map(Int))
+  (own, other) = (numbers.tag_dimension(last_digits), numbers.tag_dimension(last_digits))
+  var sums = list_chart_through_moves(edit numbers, own, moves.map(((filter, is_read)) => Move {
+    dimension: other,
+    filter,
+    is_read,
+  }))
+
+  groups =
+    sums.current_in_each(numbers, last_digits, (edit sum, n) => sum += n, (edit sum, n) => sum -= n)
+  selected = numbers.selected().map(row => row.record + 0)
+  expect groups.total(0) == selected.filter(number => last_digits(number).has(0)).sum()
+}

@@ -126,19 +126,17 @@ spec fn Groups.remembers(self, labels: [Label<Group>?]) -> Bool {
     and every slot: Size {
       not @lists.has(slot)
         or (labels.get(slot) is some(some(:several(groups)))
-          and lists_each(@lists, slot, @keys, groups))
+          and lists_each(@lists.list_at(slot), @keys, groups))
     }
 }
 
-// Whether a slot's list has the number of each of these groups once, and no other.
+// Whether a list has the number of each of these groups once, and no other.
 spec fn lists_each<Group: Owned + Key>(
-  lists: ListColumn,
-  slot: Size,
+  numbers: [Size],
   keys: Map<Group, ()>,
   groups: [Group],
 ) -> Bool {
-  numbers = lists.list_at(slot)
-  numbers.all(number => number < keys.size)
+  (every number: Size { number < keys.size or numbers.count_of(number) == 0 })
     and every group: Group { times_listed(numbers, keys, group) == Int(groups.has(group)) }
 }
 
@@ -163,6 +161,23 @@ spec fn Groups.extends(self, earlier: Groups<Group, Total>) -> Bool {
 spec fn Groups.counts_as(self, other: Groups<Group, Total>) -> Bool {
   every group: Group {
     count_in(@keys, @tallies, group) == count_in(other.keys, other.tallies, group)
+  }
+}
+
+// Whether the groups are the same, but for some new and empty ones.
+spec fn Groups.has_grown_from(self, earlier: Groups<Group, Total>) -> Bool {
+  @keys.size == @tallies.size and @extends(earlier) and @counts_as(earlier)
+}
+
+// Whether each count has changed by one step for each time that its number is listed.
+spec fn have_stepped<Total: Owned>(
+  tallies: [Tally<Total>],
+  earlier: [Tally<Total>],
+  numbers: [Size],
+  step: Int,
+) -> Bool {
+  tallies.size == earlier.size and every number, tally in tallies {
+    tally.count == earlier[number].count + step * numbers.count_of(number)
   }
 }
 
@@ -202,6 +217,13 @@ internal spec fn Crossfilter.labels<Record: Owned, Group: Owned + Key>(
   group_of: fn(Record) -> Group,
 ) -> [Label<Group>?] {
   labels_of(@records, record => Label<Group>.one(group_of(record)))
+}
+
+internal spec fn Crossfilter.list_labels<Record: Owned, Group: Owned + Key>(
+  self,
+  groups_of: fn(Record) -> List<Group>,
+) -> [Label<Group>?] {
+  labels_of(@records, record => Label<Group>.several(groups_of(record)))
 }
 
 // The main rule, for counts.
@@ -305,4 +327,18 @@ proof fn empty_recount<Group: Owned + Key>(counted: [u64], labels: [Label<Group>
   require every bits in counted { bits == 0 }
 
   claim every group: Group { recount(counted, group, labels) == 0 }
+}
+
+proof fn ascending_has_no_repeats(numbers: [Size], number: Size) {
+  require every j in 0..numbers.size {
+    every i in 0..j { numbers[i] < numbers[j] }
+  }
+
+  decreases numbers.size
+
+  claim numbers.count_of(number) == Int(numbers.has(number))
+
+  if numbers.size > 0 {
+    ascending_has_no_repeats(numbers[..numbers.size - 1], number)
+  }
 }

@@ -5,13 +5,18 @@ import crossfilter { Crossfilter, Totals }
 const record_count = 1_000_000
 
 fn keys_of(number: Int) -> List<Int> { [number, number + 5, number + 2_000_000] }
-fn is_even(number: Int) -> Bool { number % 2 == 0 }
+fn parity_of(number: Int) -> Int { number % 2 }
 fn last_digits(number: Int) -> List<Int> { [number % 10, number / 10 % 10] }
 
 // Reads the totals, and returns the records that were added to them and those that were removed.
-fn visits(edit totals: Totals<Int, Bool, ()>, numbers: Crossfilter<Int>) -> (List<Int>, List<Int>) {
+fn visits(edit totals: Totals<Int, Int, ()>, numbers: Crossfilter<Int>) -> (List<Int>, List<Int>) {
   var added = List<Int>(), removed = List<Int>()
-  _ = totals.current(numbers, is_even, (edit _, n) => added.push(n), (edit _, n) => removed.push(n))
+  _ = totals.current(
+    numbers,
+    parity_of,
+    (edit _, n) => added.push(n),
+    (edit _, n) => removed.push(n),
+  )
   (added.sorted(), removed.sorted())
 }
 
@@ -32,8 +37,8 @@ type Problem = wrong_selection | wrong_visits | wrong_chart | too_slow
 
 fn main() {
   var numbers = Crossfilter<Int>.new()
-  (tag, parity) = (numbers.tag_dimension(keys_of), numbers.dimension(is_even))
-  var by_parity = Totals<Int, Bool, ()>.of(parity, ()), by_digit = Totals<Int, Int, ()>.of(tag, ())
+  (tag, parity) = (numbers.tag_dimension(keys_of), numbers.dimension(parity_of))
+  var by_parity = Totals<Int, Int, ()>.of(parity, ()), by_digit = Totals<Int, Int, ()>.of(tag, ())
   _ = timed(
     "load 10 batches",
     1,
@@ -67,7 +72,7 @@ fn main() {
   })
 
   _ = timed("take half of the records out of that chart", 1, _ => {
-    numbers.filter(parity, :exactly(true))
+    numbers.filter(parity, :exactly(0))
     _ = sevens(edit by_digit, numbers)
   })
 
