@@ -93,6 +93,18 @@ pub fn Axis.set_filter<Record: Owned, K: Owned + Ordered + Copy>(
   }
 
   old_edges = @edges(records, @order)
+
+  // Without this step, the search for a proof takes over a minute.
+  prove every earlier: Filter<K> {
+    if identical(@edges, edge_finder(key, earlier)) and is_sorted(@order.slots(), key, records) {
+      every at: Position {
+        if key_at(@order, at, key, records) is some(its_key) {
+          is_inside(old_edges, at) == earlier.accepts(its_key)
+        }
+      }
+    }
+  }
+
   @edges = edge_finder(key, filter)
   @passes = key_passes(key, filter.cuts(), _)
   spans_between(old_edges, @edges(records, @order))
