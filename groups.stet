@@ -82,7 +82,9 @@ inline fn Groups.tally<Group: Owned + Key + Copy, Total: Owned + Copy, Record: O
   for slot in slots.first_items(stretch) { records.prefetch(slot) }
   @check_group(records, first, label_of)
 
-  var filled = @filled_count
+  // The optimizer can work this out, and leave the lists out of an ordinary chart's loop.
+  has_lists = label_of(records.at(first)) is :several(_)
+  var filled: Int = @filled_count
   for at, slot in slots {
     invariant if (old self).remembers(labels) { @has_tallied(old self, slots[..at], step, labels) }
 
@@ -93,7 +95,7 @@ inline fn Groups.tally<Group: Owned + Key + Copy, Total: Owned + Copy, Record: O
 
     record = records.at(slot)
     var number = @numbers.at(slot) - 1
-    if number < 0 and not @lists.has(slot) {
+    if number < 0 and not (has_lists and @lists.has(slot)) {
       match label_of(record) {
         :one(group) => number = @remember(slot, group)
         :several(groups) => @remember_list(slot, groups)
@@ -102,7 +104,7 @@ inline fn Groups.tally<Group: Owned + Key + Copy, Total: Owned + Copy, Record: O
 
     prove if (old self).remembers(labels) { @has_tallied(old self, slots[..at], step, labels) }
     if number >= 0 {
-      filled += @tallies[number].pass(record, step, @zero, change)
+      @tallies[number].pass(record, step, @zero, edit filled, change)
     } else {
       filled += @tally_list(slot, record, step, change)
     }
@@ -111,26 +113,28 @@ inline fn Groups.tally<Group: Owned + Key + Copy, Total: Owned + Copy, Record: O
   @filled_count = filled
 }
 
-// Has one record enter or leave a group. Returns 1 if that fills the group, and -1 if it empties
-// it.
+// Has one record enter or leave a group. `filled` counts the groups that have any.
 inline fn Tally.pass<Total: Owned + Copy, Record: Owned>(
   edit self,
   record: Record,
   step: Int,
   zero: Total,
+  edit filled: Int,
   change: fn(edit Total, Record),
-) -> Int {
+) {
   if @count + step < 0 {
     panic("totals need the same crossfilter and group_of each time")
   }
 
-  was_empty = @count == 0
+  filled += Int(@count == 0)
   @count += step
   change(edit @total, record)
 
   // An empty group starts again from zero, as it would in a recount.
-  if @count == 0 { @total = zero }
-  Int(was_empty) - Int(@count == 0)
+  if @count == 0 {
+    @total = zero
+    filled -= 1
+  }
 }
 
 // The same for each group in a slot's list. Returns how many more groups that leaves filled.
@@ -149,7 +153,7 @@ fn Groups.tally_list<Group: Owned + Key, Total: Owned + Copy, Record: Owned>(
   for place in 0..@lists.size_at(slot) {
     invariant if @lists.has(slot) { have_stepped(@tallies, old @tallies, numbers[..place], step) }
 
-    filled += @tallies[@lists.item_at(slot, place)].pass(record, step, @zero, change)
+    @tallies[@lists.item_at(slot, place)].pass(record, step, @zero, edit filled, change)
   }
 
   filled
