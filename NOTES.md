@@ -27,6 +27,7 @@ Rules 1 to 3 assume that removing exactly undoes adding, and that additions can 
 - Records may wait to be sorted in or swept out, and masks are stored by filter, but no answer may show it. Up to 1 in 256 records wait to go in, which they do before any move, and about 1 in 64 to go out. When more than 1 in 128 cross, the masks are gone over 64 records at a time, but no other record is read.
 - A range whose ends are the wrong way round passes nothing, and so does a bound that's NaN. Neither is an error.
 - Records can't be edited. To change one, remove it and add the new one, which gets a new id.
+- Totals that were read by `current` can't then be read by `current_in_each`, or the other way round. That counts as passing another grouping, and usually panics.
 - A dimension can't be removed. Filtering it by `:all` takes away its effect.
 - A removed record stays in memory for a while, since totals may still have to subtract it. There are never more of those than of current records.
 - A crossfilter reuses the room of removed records once there are a quarter as many of those as of current ones, but never gives it back. A recount, `selected` and `remove_where` take a little time for the most records that it has ever held.
