@@ -20,7 +20,7 @@ import ./src/list_columns { ListColumn }
 import ./src/masks { Counting, Masks }
 import ./src/orders { BlockSize, Direction }
 import ./src/rankings { Ranking }
-import ./src/records { Records, slot_of, step_to_fetch, stretch }
+import ./src/records { Records, step_to_fetch, stretch }
 import ./src/tag_axes { TagAxis }
 
 // A batch that's smaller than this isn't worth sharing among threads.
@@ -132,7 +132,7 @@ pub fn Crossfilter.add(edit self, take record: Record) -> ignorable Id {
   @make_room(1)
   @history.note_event(:arrival, 1)
   id = @records.add(record, @history.mark())
-  @admit([slot_of(id)])
+  @admit([@records.slot_of(id)])
   id
 }
 
@@ -145,14 +145,14 @@ pub fn Crossfilter.add_all(edit self, take batch: List<Record>) -> ignorable Lis
   @make_room(batch.size)
   @history.note_event(:arrival, batch.size)
   ids = @records.add_all(batch, @history.mark())
-  @admit(ids.map(slot_of))
+  @admit(ids.map(id => @records.slot_of(id)))
   ids
 }
 
 // Removes a record. Returns false if it had already been removed.
 pub fn Crossfilter.remove(edit self, id: Id) -> ignorable Bool {
   if @get(id) is none { return false }
-  @evict([slot_of(id)])
+  @evict([@records.slot_of(id)])
   true
 }
 

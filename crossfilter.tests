@@ -60,7 +60,8 @@ test "a snapshot isn't put back once one of its slots has another record" {
     _ = sum_of(edit sums, numbers)
     numbers.remove(leaving)
     var trial = copy numbers
-    is_reused = slot_of(trial.add(1)) == slot_of(ids[0])
+    newest = trial.add(1)
+    is_reused = trial.records.slot_of(newest) == trial.records.slot_of(ids[0])
     leaving = numbers.add(if is_reused { 1000 } else { 1 })
     if is_reused { break }
   }

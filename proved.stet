@@ -4,7 +4,7 @@
 import ./crossfilter { Crossfilter, Dimension, Filter, Totals }
 import ./src/histories { Mark }
 import ./src/masks { Masks }
-import ./src/records { Id, Records, slot_of }
+import ./src/records { Id, Records }
 
 pub data Move { dimension: Dimension<Int, Int>, filter: Filter<Int>, is_read: Bool }
 
@@ -99,7 +99,7 @@ pub fn remove_then_change(edit records: Records<Text>, id: Id, steps: [Step]) {
   claim records.get(id) is none or (old records).get(id) is none
 
   if records.get(id) is none { return }
-  records.remove(slot_of(id))
+  records.remove(records.slot_of(id))
   for step in steps {
     invariant records.has_expired(id)
 

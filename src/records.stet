@@ -2,6 +2,7 @@
 
 import ./bits { has_slot, set_slot, word_of, words_for }
 import ./columns { Column }
+import ./handles { Handles }
 import ./histories { Mark }
 
 // Each record of a batch is fetched this many records before it's stored.
@@ -9,16 +10,14 @@ const lookahead = 32
 
 // Refers to one record. The mark is of its crossfilter's history when it arrived, so it finds
 // nothing in one that had another.
-pub type Id { slot: Size, serial: Int, mark: Mark }
+pub type Id { handle: Size, serial: Int, mark: Mark }
 Id is Equal
-
-// This isn't a field or a method, since the package's users would see those.
-pub fn slot_of(id: Id) -> Size { id.slot }
 
 // A removed record stays until it's released, since totals may still have to subtract it.
 pub type Records<Record: Owned> {
   slots: List<Record?> = [],
   marks: List<Mark> = [],
+  handles: Handles = Handles.new(),
   vacant: List<Size> = [],
 
   // A record's serial counts those that arrived before it, so no two have the same id. This is how
@@ -35,7 +34,8 @@ pub type Records<Record: Owned> {
   claim @marks.size == @slots.size and @slots.size <= @arrivals
   claim every slot in 0..@slots.size { @serial_at(slot) < @arrivals }
   claim every slot: Size {
-    slot < @slots.size or (@leads.at(slot) == 0 and not @is_marked_removed(slot))
+    slot < @slots.size
+      or (@leads.at(slot) == 0 and @handles.at(slot) == slot and not @is_marked_removed(slot))
   }
   claim every slot in @vacant { slot < @slots.size and @slots[slot] is none }
   claim every i in 0..@vacant.size {
@@ -82,7 +82,7 @@ pub inline fn Records.add(edit self, take record: Record, mark: Mark) -> Id {
 
   if word_of(slot) < @is_removed.size { set_slot(edit @is_removed, slot, false) }
   @leads.set(slot, serial - slot)
-  Id { slot, serial, mark }
+  Id { handle: @handles.at(slot), serial, mark }
 }
 
 // Adds records as `add` would, and returns their ids in the same order.
@@ -122,7 +122,7 @@ pub fn Records.add_all(edit self, take batch: List<Record>, mark: Mark) -> List<
 
   (start, lead) = (@slots.size, @arrivals - @slots.size)
   @append(rest, mark)
-  for slot in start..@slots.size { ids.push(Id { slot, serial: slot + lead, mark }) }
+  for slot in start..@slots.size { ids.push(Id { handle: slot, serial: slot + lead, mark }) }
   ids
 }
 
@@ -177,11 +177,11 @@ fn Records.append(edit self, take batch: List<Record>, mark: Mark) {
 // Makes a record's id find nothing. The record can still be read by its slot.
 pub fn Records.remove(edit self, slot: Size) {
   claim every id: Id {
-    if id.slot != slot { identical(@get(id), (old self).get(id)) } else { @get(id) is none }
+    if @slot_of(id) != slot { identical(@get(id), (old self).get(id)) } else { @get(id) is none }
   }
 
   claim every id: Id {
-    if (old self).has_expired(id) or (id.slot == slot and (old self).get(id) is not none) {
+    if (old self).has_expired(id) or (@slot_of(id) == slot and (old self).get(id) is not none) {
       @has_expired(id)
     }
   }
@@ -219,8 +219,12 @@ pub fn Records.release(edit self, slot: Size) {
 }
 
 pub fn Records.get(self, id: Id) -> read Record? {
-  if @is_current(id.slot) and @id_at(id.slot) == id { @at(id.slot) } else { none }
+  slot = @slot_of(id)
+  if @is_current(slot) and @id_at(slot) == id { @at(slot) } else { none }
 }
+
+// Where an id's record is, if it finds one.
+pub inline fn Records.slot_of(self, id: Id) -> Size { @handles.slot_of(id.handle) }
 
 // Whether a slot has a record, even one that has been removed.
 pub fn Records.is_stored(self, slot: Size) -> Bool { @slots.get(slot) is some(some(_)) }
@@ -252,7 +256,7 @@ pub inline fn step_to_fetch(step: Size) -> Size {
 }
 
 pub fn Records.id_at(self, slot: Size) -> Id {
-  Id { slot, serial: @serial_at(slot), mark: @marks[slot] }
+  Id { handle: @handles.at(slot), serial: @serial_at(slot), mark: @marks[slot] }
 }
 
 pub fn Records.serial_at(self, slot: Size) -> Int { slot + @leads.at(slot) }

@@ -3,19 +3,19 @@ test "each record is found by its id and by its slot" {
   gull = records.add("Gull", 0)
   tern = records.add("Tern", 0)
   expect records.get(gull) == "Gull" and records.get(tern) == "Tern"
-  expect records.at(tern.slot) == "Tern" and records.id_at(tern.slot) == tern
+  expect records.at(tern.handle) == "Tern" and records.id_at(tern.handle) == tern
 }
 
 test "a removed record keeps its slot until it's released, and its id never finds another" {
   var records = Records<Text>.new()
   gull = records.add("Gull", 0)
-  records.remove(gull.slot)
-  expect records.add("Hawk", 0).slot != gull.slot
-  expect records.get(gull) is none and records.at(gull.slot) == "Gull"
+  records.remove(gull.handle)
+  expect records.add("Hawk", 0).handle != gull.handle
+  expect records.get(gull) is none and records.at(gull.handle) == "Gull"
 
-  records.release(gull.slot)
+  records.release(gull.handle)
   tern = records.add("Tern", 0)
-  expect tern.slot == gull.slot and records.get(gull) is none and records.get(tern) == "Tern"
+  expect tern.handle == gull.handle and records.get(gull) is none and records.get(tern) == "Tern"
 }
 
 test "the records that were removed first are released first" {
@@ -24,13 +24,13 @@ test "the records that were removed first are released first" {
   for slot in [2, 0, 3] { records.remove(slot) }
   records.release_all_but(1)
   expect records.removed_since(1) is none and (try records.removed_since(2)) == [3]
-  expect [records.add(4, 0).slot, records.add(5, 0).slot, records.add(6, 0).slot] == [2, 0, 4]
+  expect [records.add(4, 0).handle, records.add(5, 0).handle, records.add(6, 0).handle] == [2, 0, 4]
 }
 
 test "a record that is itself none is still found" {
   var records = Records<Int?>.new()
   id = records.add(none, 0)
-  expect records.get(id) is some(none) and records.at(id.slot) is none
+  expect records.get(id) is some(none) and records.at(id.handle) is none
 }
 
 test "a loop fetches each record of the next stretch once" {
