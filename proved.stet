@@ -92,9 +92,14 @@ pub fn cross_in_both_orders(
   (a_first, b_first)
 }
 
-pub type Step = add(Text, Mark) | add_all(List<Text>, Mark) | remove(Size) | release(Size)
+pub type Step =
+  | add(Text, Mark)
+  | add_all(List<Text>, Mark)
+  | replace(Size, Text)
+  | remove(Size)
+  | release(Size)
 
-// A removed record's id finds nothing, whatever arrives or leaves later.
+// A removed record's id finds nothing, whatever arrives, leaves or is replaced later.
 pub fn remove_then_change(edit records: Records<Text>, id: Id, steps: [Step]) {
   claim records.get(id) is none or (old records).get(id) is none
 
@@ -106,6 +111,7 @@ pub fn remove_then_change(edit records: Records<Text>, id: Id, steps: [Step]) {
     match step {
       :add(record, mark) => _ = records.add(record, mark)
       :add_all(batch, mark) => _ = records.add_all(batch, mark)
+      :replace(slot, record) => _ = records.replace(slot, record)
       :remove(slot) => records.remove(slot)
       :release(kept) => records.release_all_but(kept)
     }

@@ -4,6 +4,7 @@ import ./bits { has_slot, set_slot, word_of, words_for }
 import ./columns { Column }
 import ./handles { Handles }
 import ./histories { Mark }
+import ./sparse_columns { SparseColumn }
 
 // Each record of a batch is fetched this many records before it's stored.
 const lookahead = 32
@@ -25,6 +26,10 @@ pub type Records<Record: Owned> {
   leads: Column = Column.new(),
   arrivals: Size = 0,
 
+  // A replacement has the serial of the record that it replaced. This is one more than that, or 0
+  // if the slot's record isn't a replacement.
+  inherited: SparseColumn = SparseColumn.new(),
+
   is_removed: List<u64> = [],
 
   // The slots whose records have been removed but not released, oldest first.
@@ -35,7 +40,10 @@ pub type Records<Record: Owned> {
   claim every slot in 0..@slots.size { @serial_at(slot) < @arrivals }
   claim every slot: Size {
     slot < @slots.size
-      or (@leads.at(slot) == 0 and @handles.at(slot) == slot and not @is_marked_removed(slot))
+      or (@leads.at(slot) == 0
+        and @handles.at(slot) == slot
+        and not @is_replacement(slot)
+        and not @is_marked_removed(slot))
   }
   claim every slot in @vacant { slot < @slots.size and @slots[slot] is none }
   claim every i in 0..@vacant.size {
@@ -78,6 +86,7 @@ pub inline fn Records.add(edit self, take record: Record, mark: Mark) -> Id {
   } else {
     @slots[slot] = some(record)
     @marks[slot] = mark
+    @inherited.set(slot, 0)
   }
 
   if word_of(slot) < @is_removed.size { set_slot(edit @is_removed, slot, false) }
@@ -192,6 +201,25 @@ pub fn Records.remove(edit self, slot: Size) {
   @removed.push(slot)
 }
 
+// Stores a record that takes over another's id, and returns its slot. The other is left in its own
+// slot, as if it had been removed.
+pub fn Records.replace(edit self, slot: Size, take record: Record) -> Size {
+  spec own = (old self).id_at(slot)
+
+  claim identical(@get(own), some(old record)) and @id_at(result) == own
+  claim every id: Id { id == own or identical(@get(id), (old self).get(id)) }
+  claim every id: Id {
+    if (old self).has_expired(id) { @has_expired(id) }
+  }
+
+  id = @id_at(slot)
+  @remove(slot)
+  new_slot = @slot_of(@add(record, id.mark))
+  @inherited.set(new_slot, id.serial + 1)
+  @handles.swap(slot, new_slot)
+  new_slot
+}
+
 // Releases the removed records, apart from the last few.
 pub fn Records.release_all_but(edit self, kept: Size) {
   claim every id: Id { identical(@get(id), (old self).get(id)) }
@@ -259,7 +287,12 @@ pub fn Records.id_at(self, slot: Size) -> Id {
   Id { handle: @handles.at(slot), serial: @serial_at(slot), mark: @marks[slot] }
 }
 
-pub fn Records.serial_at(self, slot: Size) -> Int { slot + @leads.at(slot) }
+pub fn Records.serial_at(self, slot: Size) -> Int {
+  inherited = @inherited.at(slot)
+  if inherited > 0 { inherited - 1 } else { slot + @leads.at(slot) }
+}
+
+pub inline fn Records.is_replacement(self, slot: Size) -> Bool { @inherited.at(slot) > 0 }
 
 // Whether an id finds nothing, and is too old to be given to a record that's added later.
 pub spec fn Records.has_expired(self, id: Id) -> Bool { id.serial < @arrivals and @get(id) is none }

@@ -53,3 +53,27 @@ test "a batch gets the ids that its records would get one by one" {
     expect ids.map(id => (records.get(id) else 0) + 0) == batch
   }
 }
+
+test "a replacement takes over an id, and the old record can still be read by its slot" {
+  var records = Records<Text>.new()
+  (gull, tern) = (records.add("Gull", 7), records.add("Tern", 8))
+  slot = records.replace(0, "Hawk")
+  expect records.get(gull) == "Hawk" and records.get(tern) == "Tern"
+  expect records.slot_of(gull) == slot and records.id_at(slot) == gull
+  expect records.at(0) == "Gull" and records.serial_at(0) == records.serial_at(slot)
+  expect (try records.removed_since(0)) == [0]
+}
+
+test "the slots of replaced records are reused, and their ids still find just their own" {
+  var records = Records<Text>.new()
+  gull = records.add("Gull", 0)
+  for name in ["Hawk", "Kite"] { _ = records.replace(records.slot_of(gull), name) }
+  records.release_all_but(0)
+
+  ids = records.add_all(["Tern", "Wren"], 0)
+  expect records.slot_count() == 3 and not records.is_replacement(1)
+  expect records.get(gull) == "Kite"
+  records.remove(records.slot_of(gull))
+  expect records.get(gull) is none
+  expect records.get(ids[0]) == "Tern" and records.get(ids[1]) == "Wren"
+}
