@@ -306,51 +306,54 @@ fn Crossfilter.first_rows<Record: Owned, K: Owned + Ordered + Copy>(
   slots = if walked is some(found) {
     if @unsorted.is_empty() { found } else { @rank(dimension, direction, wanted, found, @unsorted) }
   } else {
-    @rank(dimension, direction, wanted, [], @in_order_of_arrival(@masks.selected_slots()))
+    @rank(dimension, direction, wanted, [], @masks.selected_slots())
   }
 
   slots.map(slot => @row_at(slot))
 }
 
-// Returns the best few among some slots that are already ranked, and the selected ones of those
-// that arrived later. A tie goes to the earlier arrival if the direction is ascending.
+// Returns the best few among some slots that are already ranked, and the selected ones of some
+// others. A tie goes to the earlier arrival if the direction is ascending.
 fn Crossfilter.rank<Record: Owned, K: Owned + Ordered + Copy>(
   self,
   dimension: Dimension<Record, K>,
   direction: Direction,
   count: Size,
   ranked: [Size],
-  later: [Size],
+  others: [Size],
 ) -> List<Size> {
   match dimension.key {
     :ordinary(shared_key) => {
       key = shared_key.value
       var ranking = Ranking<K>.new(direction, count)
-      @each_to_rank(direction, ranked, later, slot => ranking.offer(key(@records.at(slot)), slot))
+      @each_to_rank(direction, ranked, others, slot => {
+        ranking.offer(key(@records.at(slot)), @records.serial_at(slot), slot)
+      })
+
       ranking.slots()
     }
     :tagged(_) => {
       var slots = List<Size>()
-      @each_to_rank(direction, ranked, later, slot => slots.push(slot))
+      @each_to_rank(direction, ranked, others, slot => slots.push(slot))
       @axes[dimension.axis.index].as_tagged().rank(@records, direction, count, slots)
     }
   }
 }
 
-// Of two slots that tie, this visits the winner first.
+// Of two slots that tie, this usually visits the winner first, which saves a Ranking work.
 inline fn Crossfilter.each_to_rank(
   self,
   direction: Direction,
   ranked: [Size],
-  later: [Size],
+  others: [Size],
   visit: fn(Size),
 ) {
   if direction is :ascending {
     for slot in ranked { visit(slot) }
   }
 
-  for step in 0..later.size {
-    slot = later[if direction is :ascending { step } else { later.size - 1 - step }]
+  for step in 0..others.size {
+    slot = others[if direction is :ascending { step } else { others.size - 1 - step }]
     if @masks.is_selected(slot) { visit(slot) }
   }
 

@@ -106,8 +106,7 @@ inline fn Walk.visit(edit self, slot: Size, test: fn(Size) -> Bool) -> Bool {
   true
 }
 
-// Returns the first few of any slots that pass the filter, counting from one end. Those that tie
-// stay in the order that they were given in.
+// Returns the first few of any slots that pass the filter, counting from one end.
 pub fn TagAxis.rank(
   self,
   records: Records<Record>,
@@ -180,7 +179,7 @@ fn rank_by<Record: Owned, K: Owned + Ordered + Copy>(
   slots: [Size],
 ) -> List<Size> {
   keys_of = key.value
-  var ranking = Ranking<K>.new(direction, count), keyless = List<Size>()
+  var ranking = Ranking<K>.new(direction, count), keyless = Ranking<Bool>.new(direction, count)
   for slot in slots {
     keys = keys_of(records.at(slot))
     var best: K? = none
@@ -189,9 +188,15 @@ fn rank_by<Record: Owned, K: Owned + Ordered + Copy>(
       if is_enclosed(own, placing) { best = some(own) }
     }
 
-    if best is some(found) { ranking.offer(found, slot) } else { keyless.push(slot) }
+    // Those with no keys all tie.
+    serial = records.serial_at(slot)
+    if best is some(found) {
+      ranking.offer(found, serial, slot)
+    } else {
+      keyless.offer(true, serial, slot)
+    }
   }
 
   ranked = ranking.slots()
-  ranked + keyless.first_items(count - ranked.size)
+  ranked + keyless.slots().first_items(count - ranked.size)
 }
