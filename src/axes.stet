@@ -9,7 +9,7 @@ import ./orders {
   BlockSize, Direction, Order, Position, Span, are_ends_of, fits_at, is_inside, is_sorted_by,
   lane_count, positions_compare, spans_between, stays_sorted,
 }
-import ./rankings { is_no_later }
+import ./rankings { is_earlier_or, is_no_later }
 import ./records { Records }
 import ./sorts { Runs, sorted_runs }
 
@@ -44,6 +44,7 @@ pub type Axis<Record: Owned> {
   sort: fn(Records<Record>, [Size]) -> Runs,
   place_runs: fn(edit Order, Records<Record>, take Runs),
   place: fn(edit Order, Records<Record>, Size),
+  place_among_ties: fn(edit Order, Records<Record>, [Size]),
   passes: fn(Record) -> Bool,
   edges: EdgeFinder<Record>,
 }
@@ -63,6 +64,7 @@ pub fn Axis.new<Record: Owned, K: Owned + Ordered + Copy>(
     sort: runs_of(key, _, _),
     place_runs: insert_runs_by(key, _, _, _),
     place: insert_by(key, _, _, _),
+    place_among_ties: insert_among_ties_by(key, _, _, _),
     passes: key_passes(key, everything.cuts(), _),
     edges: edge_finder(key, everything),
   }
@@ -157,6 +159,11 @@ pub fn Axis.insert(edit self, records: Records<Record>, slots: [Size]) {
   } else {
     @place_runs(edit @order, records, @sort(records, slots))
   }
+}
+
+// Like `insert`, for slots that may have arrived before some that it has.
+pub fn Axis.insert_among_ties(edit self, records: Records<Record>, slots: [Size]) {
+  @place_among_ties(edit @order, records, @sorted(records, slots))
 }
 
 // Removes the slots from `low` to `high` that fail a test.
@@ -314,6 +321,39 @@ fn insert_runs_by<Record: Owned, K: Owned + Ordered>(
   }
 
   order.insert_runs(runs.slots, ends, positions)
+}
+
+// The slots are in order of key, and then of arrival. Each takes a search of its own.
+fn insert_among_ties_by<Record: Owned, K: Owned + Ordered>(
+  key: SharedKey<Record, K>,
+  edit order: Order,
+  records: Records<Record>,
+  slots: [Size],
+) {
+  var positions = List.filled(slots.size, order.end())
+  positions.parallel_chunks(lane_count, (first, edit chunk) => {
+    locate_among_ties(key, records, order, slots[first..first + chunk.size], edit chunk)
+  })
+
+  order.insert_runs(slots, List.filled_by(slots.size, at => Size(at + 1)), positions)
+}
+
+inline fn locate_among_ties<Record: Owned, K: Owned + Ordered>(
+  key: fn(Record) -> K,
+  records: Records<Record>,
+  order: Order,
+  slots: [Size],
+  edit positions: [Position],
+) {
+  places = slots.map(slot => (key(records.at(slot)), records.serial_at(slot)))
+  order.partition_points(
+    places,
+    edit positions,
+    slot => records.prefetch(slot),
+    (slot, place) => {
+      is_earlier_or(key(records.at(slot)), place.0, () => records.serial_at(slot) <= place.1)
+    },
+  )
 }
 
 fn key_passes<Record: Owned, K: Owned + Ordered>(

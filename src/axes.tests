@@ -18,6 +18,16 @@ test "slots are ordered by key and then by arrival, with NaNs last, however they
   expect axis.order.list() == [6, 2, 3, 7, 0, 4, 1, 5]
 }
 
+test "a replacement goes among its ties by when its record first arrived" {
+  var records = records_of([2.0, nan, 0.0, 5.0, 2.0, nan, -1.0, 0.0])
+  var axis = Axis<F64>.new(share(itself), 0, 2)
+  axis.insert(records, [0, 1, 2, 3, 4, 5, 6, 7])
+  slots = [(0, 0.0), (2, nan), (3, 2.0), (6, -0.0)].map(((slot, key)) => records.replace(slot, key))
+  for batch in slots.chunks(each(1, 3, 4)) { axis.insert_among_ties(records, batch) }
+  axis.retain(0, 7, slot => slot is not 0 | 2 | 3 | 6)
+  expect axis.order.list().map(slot => records.serial_at(slot)) == [0, 6, 7, 3, 4, 1, 2, 5]
+}
+
 fn crossing(edit axis: Axis<F64>, records: Records<F64>, filter: Filter<F64>) -> List<Size> {
   var slots = List<Size>()
   spans = axis.set_filter(records, share(itself), filter)

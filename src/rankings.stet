@@ -8,6 +8,11 @@ pub inline fn is_no_later<K: Ordered>(key: K, other: K) -> Bool {
   is_nan(other) | ((key <= other) & (not is_nan(key)))
 }
 
+// Whether a key comes before another, or else ties with it and passes a test.
+pub inline fn is_earlier_or<K: Ordered>(key: K, other: K, wins_tie: fn() -> Bool) -> Bool {
+  is_no_later(key, other) and (not is_no_later(other, key) or wins_tie())
+}
+
 // Of slots that tie, the earlier arrival wins if the direction is ascending, and else the later.
 pub type Ranking<K: Owned> {
   direction: Direction,
