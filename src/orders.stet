@@ -66,6 +66,10 @@ pub fn Order.list(self) -> List<Size> {
 
 pub fn Order.end(self) -> Position { Position { block: @blocks.size, offset: 0 } }
 
+pub fn Order.whole(self) -> Span {
+  Span { start: Position { block: 0, offset: 0 }, end: @end() }
+}
+
 pub fn Order.last(self) -> Size? {
   claim result == @slots().last()
 

@@ -64,7 +64,10 @@ pub fn TagAxis.set_filter<Record: Owned, K: Owned + Ordered + Copy>(
 
   var slots = List<Size>()
   @tags.order.each_in(spans, tag => slots.push(@tags.slot_of(tag)))
-  if earlier.passes_keyless != @filter.passes_keyless { slots.extend(@tags.keyless) }
+  if earlier.passes_keyless != @filter.passes_keyless {
+    @tags.keyless.each_in([@tags.keyless.whole()], slot => slots.push(slot))
+  }
+
   sort_distinct(edit slots, words_for(records.slot_count()))
   slots
 }
@@ -86,11 +89,7 @@ pub fn TagAxis.first_slots(
   }
 
   if @filter.passes_keyless {
-    keyless = @tags.keyless
-    for step in 0..keyless.size {
-      slot = keyless[if direction is :ascending { step } else { keyless.size - 1 - step }]
-      if not walk.visit(slot, test) { break }
-    }
+    _ = @tags.keyless.walk(@tags.keyless.whole(), direction, slot => walk.visit(slot, test))
   }
 
   if walk.patience < 0 { none } else { walk.found.keys() }

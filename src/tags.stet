@@ -20,7 +20,7 @@ pub type Tags {
   pub readonly order: Order,
 
   // The slots whose records have no keys, in order of arrival.
-  pub readonly keyless: List<Size> = [],
+  pub readonly keyless: Order,
 
   slots: Column = Column.new(),
   places: Column = Column.new(),
@@ -28,7 +28,9 @@ pub type Tags {
   vacant: List<Size> = [],
 }
 
-pub fn Tags.new(block_size: BlockSize) -> Tags { Tags { order: Order.new([], block_size) } }
+pub fn Tags.new(block_size: BlockSize) -> Tags {
+  Tags { order: Order.new([], block_size), keyless: Order.new([], block_size) }
+}
 
 pub inline fn Tags.slot_of(self, tag: Size) -> Size { @slots.at(tag) }
 
@@ -39,10 +41,10 @@ pub fn Tags.insert<Record: Owned, K: Owned + Ordered + Copy>(
   keys_of: pure fn(Record) -> List<K>,
   slots: [Size],
 ) {
-  var keys = List<K>(), tags = List<Size>()
+  var keys = List<K>(), tags = List<Size>(), keyless = List<Size>()
   for slot in slots {
     own = keys_of(records.at(slot))
-    if own.is_empty() { @keyless.push(slot) }
+    if own.is_empty() { keyless.push(slot) }
     for place in 0..own.size { tags.push(@add_tag(slot, place)) }
     keys.append(own)
   }
@@ -59,6 +61,9 @@ pub fn Tags.insert<Record: Owned, K: Owned + Ordered + Copy>(
   })
 
   @order.insert_runs(runs.slots.map(at => tags[at]), runs.ends, positions)
+  if not keyless.is_empty() {
+    @keyless.insert_runs(keyless, [keyless.size], [@keyless.end()])
+  }
 }
 
 fn Tags.add_tag(edit self, slot: Size, place: Size) -> Size {
@@ -71,7 +76,7 @@ fn Tags.add_tag(edit self, slot: Size, place: Size) -> Size {
 
 // Removes the slots that fail a test.
 pub fn Tags.retain(edit self, keep: pure fn(Size) -> Bool) {
-  @keyless.retain(keep)
+  @keyless.retain(0, Size.largest(), keep)
   leaving = @order.list().filter(tag => not keep(@slots.at(tag)))
   low = leaving.min() else return
   high = leaving.max() else return

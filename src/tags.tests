@@ -14,14 +14,14 @@ test "tags are ordered by key and then by arrival, with NaNs last, however they 
   slots: List<Size> = [0, 1, 2, 3, 4]
   var tags = Tags.new(2)
   for batch in slots.chunks(each(1, 2, 5)) { tags.insert(five_records(), itself, batch) }
-  expect tags.slots_in_order() == [0, 3, 1, 3, 4, 3, 0, 4] and tags.keyless == [2]
+  expect tags.slots_in_order() == [0, 3, 1, 3, 4, 3, 0, 4] and tags.keyless.list() == [2]
 }
 
 test "a record leaves with all of its tags, and their numbers are used again" {
   var tags = Tags.new(2)
   tags.insert(five_records(), itself, [0, 1, 2, 3, 4])
   tags.retain(slot => slot is 1 | 4)
-  expect tags.slots_in_order() == [1, 4, 4] and tags.keyless.is_empty()
+  expect tags.slots_in_order() == [1, 4, 4] and tags.keyless.list().is_empty()
   tags.insert(five_records(), itself, [3, 0])
   expect tags.slots_in_order() == [0, 3, 1, 4, 3, 3, 0, 4] and tags.next_number == 8
 }
