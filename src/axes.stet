@@ -335,7 +335,7 @@ fn insert_among_ties_by<Record: Owned, K: Owned + Ordered>(
     locate_among_ties(key, records, order, slots[first..first + chunk.size], edit chunk)
   })
 
-  order.insert_runs(slots, List.filled_by(slots.size, at => Size(at + 1)), positions)
+  order.insert_each(slots, positions)
 }
 
 inline fn locate_among_ties<Record: Owned, K: Owned + Ordered>(

@@ -109,6 +109,23 @@ pub fn Order.partition_point(self, is_early: fn(Size) -> Bool) -> Position {
   Position { block, offset: low }
 }
 
+// The same within a span. It tests no slot outside it, and returns its end if they all pass.
+pub fn Order.partition_point_in(self, span: Span, is_early: fn(Size) -> Bool) -> Position {
+  ending_inside = @blocks[span.start.block..span.end.block]
+  block = span.start.block + ending_inside.partition_point(each => is_early(each.last))
+  if block == @blocks.size { return @end() }
+
+  slots = @blocks[block].slots
+  (start, end) = @offsets_in(span, block)
+  var low = start, high = end
+  while low < high {
+    middle = (low + high) / 2
+    if is_early(slots.at(middle)) { low = middle + 1 } else { high = middle }
+  }
+
+  Position { block, offset: low }
+}
+
 // How many searches `partition_points` makes side by side.
 pub const lane_count = 256
 
@@ -300,6 +317,11 @@ pub fn Order.insert(edit self, at: Position, slot: Size) {
 
   proof if at.block < @blocks.size { places_grow(@blocks, at.block, @blocks.size) }
   @insert_runs([slot], [1], [at])
+}
+
+// Puts each slot before the one that's now at its position. The positions are in ascending order.
+pub fn Order.insert_each(edit self, slots: [Size], positions: [Position]) {
+  @insert_runs(slots, List.filled_by(slots.size, at => Size(at + 1)), positions)
 }
 
 // Puts each run of slots before the slot that's now at its position, or at the end. `ends` says

@@ -47,6 +47,23 @@ test "a span has just the slots between its ends, wherever blocks begin" {
   }
 }
 
+test "a search within a span looks only at the slots inside it" {
+  order = Order.new([0, 1, 2, 3, 4, 5, 6], each(2, 3, 7))
+  for low in 0..=7 {
+    for high in low..=7 {
+      span = Span { start: order.position_of(low), end: order.position_of(high) }
+      for wanted in low..=high {
+        found = order.partition_point_in(span, slot => {
+          expect low <= slot < high
+          slot < wanted
+        })
+
+        expect found == order.position_of(wanted)
+      }
+    }
+  }
+}
+
 test "scattered survivors share blocks" {
   var order = Order.new(List.filled_by(1600, slot => Size(slot)), 16)
   is_backward = each(false, true)

@@ -15,6 +15,7 @@ pub type TagAxis<Record: Owned> {
   pub readonly key_name: KeyName<Record>,
   tags: Tags,
   place: fn(edit Tags, Records<Record>, [Size]),
+  place_among_ties: fn(edit Tags, Records<Record>, [Size]),
   filter: TagFilter<Record>,
 }
 
@@ -43,6 +44,7 @@ pub fn TagAxis.new<Record: Owned, K: Owned + Ordered + Copy>(
     key_name: KeyName<Record>.of_tags(key, mark),
     tags: Tags.new(block_size),
     place: insert_by(key, _, _, _),
+    place_among_ties: insert_among_ties_by(key, _, _, _),
     filter: tag_filter(key, Filter<K>.all),
   }
 }
@@ -121,6 +123,11 @@ pub fn TagAxis.insert(edit self, records: Records<Record>, slots: [Size]) {
   @place(edit @tags, records, slots)
 }
 
+// Like `insert`, for slots that may have arrived before some that it has.
+pub fn TagAxis.insert_among_ties(edit self, records: Records<Record>, slots: [Size]) {
+  @place_among_ties(edit @tags, records, slots)
+}
+
 // Removes the slots that fail a test.
 pub fn TagAxis.retain(edit self, keep: pure fn(Size) -> Bool) { @tags.retain(keep) }
 
@@ -131,6 +138,15 @@ fn insert_by<Record: Owned, K: Owned + Ordered + Copy>(
   slots: [Size],
 ) {
   tags.insert(records, key.value, slots)
+}
+
+fn insert_among_ties_by<Record: Owned, K: Owned + Ordered + Copy>(
+  key: SharedKey<Record, List<K>>,
+  edit tags: Tags,
+  records: Records<Record>,
+  slots: [Size],
+) {
+  tags.insert_among_ties(records, key.value, slots)
 }
 
 fn tag_filter<Record: Owned, K: Owned + Ordered + Copy>(

@@ -3,10 +3,10 @@
 
 import ./columns { Column }
 import ./filters { Cut }
-import ./orders { BlockSize, Order, Position }
+import ./orders { BlockSize, Order, Position, Span }
 import ./rankings { is_no_later }
 import ./records { Records }
-import ./sorts { sorted_runs }
+import ./sorts { Runs, sorted_runs }
 
 // The searches for a batch are divided into shares, for threads to take.
 const share_count = 16
@@ -41,6 +41,68 @@ pub fn Tags.insert<Record: Owned, K: Owned + Ordered + Copy>(
   keys_of: pure fn(Record) -> List<K>,
   slots: [Size],
 ) {
+  batch = @new_tags(records, keys_of, slots)
+  positions = @search_each(records, keys_of, batch, (key, new) => is_no_later(key, new))
+  @order.insert_runs(batch.sorted_tags(), batch.runs.ends, positions)
+  if not batch.keyless.is_empty() {
+    @keyless.insert_runs(batch.keyless, [batch.keyless.size], [@keyless.end()])
+  }
+}
+
+// Like `insert`, for slots that may have arrived before some that it has. Keys are slow to look at,
+// so it finds the ties of each different one first, and then searches those just by arrival.
+pub fn Tags.insert_among_ties<Record: Owned, K: Owned + Ordered + Copy>(
+  edit self,
+  records: Records<Record>,
+  keys_of: pure fn(Record) -> List<K>,
+  slots: [Size],
+) {
+  batch = @new_tags(records, keys_of, slots)
+  starts = @search_each(records, keys_of, batch, (key, new) => not is_no_later(new, key))
+  ends = @search_each(records, keys_of, batch, (key, new) => is_no_later(key, new))
+  insert_by_arrival(
+    edit @order,
+    batch.sorted_tags(),
+    tag => records.serial_at(@slots.at(tag)),
+    at => {
+      run = batch.runs.ends.partition_point(end => end <= at)
+      Span { start: starts[run], end: ends[run] }
+    },
+  )
+
+  whole = @keyless.whole()
+  insert_by_arrival(edit @keyless, batch.keyless, slot => records.serial_at(slot), _ => whole)
+}
+
+// `ties_at` gives the span of the order that an item belongs in, by its index.
+fn insert_by_arrival(
+  edit order: Order,
+  items: [Size],
+  serial_of: pure fn(Size) -> Int,
+  ties_at: pure fn(Size) -> Span,
+) {
+  var positions = List.filled(items.size, order.end())
+  positions.parallel_chunks(least_share, (first, edit share) => {
+    for at, edit position in share {
+      serial = serial_of(items[first + at])
+      position = order.partition_point_in(ties_at(first + at), tie => serial_of(tie) <= serial)
+    }
+  })
+
+  order.insert_each(items, positions)
+}
+
+// Tags that aren't in the order yet, and their keys. The runs are of indexes in those two lists.
+data Batch<K: Owned> { tags: List<Size>, keys: List<K>, runs: Runs, keyless: List<Size> }
+
+fn Batch.sorted_tags(self) -> List<Size> { @runs.slots.map(at => @tags[at]) }
+
+fn Tags.new_tags<Record: Owned, K: Owned + Ordered + Copy>(
+  edit self,
+  records: Records<Record>,
+  keys_of: pure fn(Record) -> List<K>,
+  slots: [Size],
+) -> Batch<K> {
   var keys = List<K>(), tags = List<Size>(), keyless = List<Size>()
   for slot in slots {
     own = keys_of(records.at(slot))
@@ -51,19 +113,28 @@ pub fn Tags.insert<Record: Owned, K: Owned + Ordered + Copy>(
 
   indexes = List.filled_by(keys.size, at => Size(at))
   runs = sorted_runs(indexes, at => keys.prefetch(at), at => keys[at])
+  Batch { tags, keys, runs, keyless }
+}
+
+// Returns where a test of the tags' keys against each run's key begins to fail.
+fn Tags.search_each<Record: Owned, K: Owned>(
+  self,
+  records: Records<Record>,
+  keys_of: pure fn(Record) -> List<K>,
+  batch: Batch<K>,
+  is_early: pure fn(K, K) -> Bool,
+) -> List<Position> {
+  runs = batch.runs
   var positions = List.filled(runs.ends.size, @order.end())
   positions.parallel_chunks(max(positions.size / share_count, least_share), (first, edit share) => {
     var long_lists = Map<Size, List<K>>()
     for at, edit position in share {
-      new_key = keys[runs.slots[runs.ends[first + at] - 1]]
-      position = @search(records, keys_of, edit long_lists, key => is_no_later(key, new_key))
+      new_key = batch.keys[runs.slots[runs.ends[first + at] - 1]]
+      position = @search(records, keys_of, edit long_lists, key => is_early(key, new_key))
     }
   })
 
-  @order.insert_runs(runs.slots.map(at => tags[at]), runs.ends, positions)
-  if not keyless.is_empty() {
-    @keyless.insert_runs(keyless, [keyless.size], [@keyless.end()])
-  }
+  positions
 }
 
 fn Tags.add_tag(edit self, slot: Size, place: Size) -> Size {

@@ -25,3 +25,13 @@ test "a record leaves with all of its tags, and their numbers are used again" {
   tags.insert(five_records(), itself, [3, 0])
   expect tags.slots_in_order() == [0, 3, 1, 4, 3, 3, 0, 4] and tags.next_number == 8
 }
+
+test "a replacement's tags go among their ties by when its record first arrived" {
+  var records = five_records(), tags = Tags.new(2)
+  tags.insert(records, itself, [0, 1, 2, 3, 4])
+  slots = [records.replace(0, [nan, 5.0, 5.0]), records.replace(1, []), records.replace(3, [5.0])]
+  for batch in slots.chunks(each(1, 2, 3)) { tags.insert_among_ties(records, itself, batch) }
+  tags.retain(slot => slot is not 0 | 1 | 3)
+  expect tags.slots_in_order().map(slot => records.serial_at(slot)) == [0, 0, 3, 4, 0, 4]
+  expect tags.keyless.list().map(slot => records.serial_at(slot)) == [1, 2]
+}
