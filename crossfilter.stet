@@ -46,7 +46,8 @@ pub type Crossfilter<Record: Owned> {
   // How often a record has arrived, left or crossed a boundary.
   crossings: Int = 0,
 
-  // The latest arrivals, in order, which aren't in the axes yet.
+  // The latest arrivals and replacements, in the order that they came, which aren't in the axes
+  // yet.
   unsorted: List<Size> = [],
 
   // How many of the removals have been swept out of the axes.
@@ -117,7 +118,7 @@ pub fn Crossfilter.tag_dimension<Record: Owned, K: Owned + Ordered + Copy>(
 fn Crossfilter.add_axis(edit self, take empty: AnyAxis<Record>) -> AxisName<Record> {
   @sort_arrivals()
   var axis = take empty
-  axis.insert(@records, @in_order_of_arrival(@masks.present_slots()))
+  axis.insert(@records, in_order_of_arrival(@records, @masks.present_slots()))
 
   name = AxisName { index: @axes.size, key: axis.key_name() }
   @masks.add_dimension()
@@ -147,6 +148,26 @@ pub fn Crossfilter.add_all(edit self, take batch: List<Record>) -> ignorable Lis
   ids = @records.add_all(batch, @history.mark())
   @admit(ids.map(id => @records.slot_of(id)))
   ids
+}
+
+// Puts another record in place of one, whether or not that passes the filters. The new one has the
+// same id and the same place in the order of arrival, and is subject to the current filters at
+// once. Returns false, and changes nothing, if the id finds no record.
+pub fn Crossfilter.replace(edit self, id: Id, take record: Record) -> ignorable Bool {
+  claim result == ((old self).get(id) is not none)
+  claim if result { identical(@get(id), some(old record)) } else { identical(self, old self) }
+  claim every other: Id { other == id or identical(@get(other), (old self).get(other)) }
+  claim @size == old @size
+
+  if @get(id) is none { return false }
+
+  // To the masks and the totals, one record arrives and another leaves.
+  @make_room(1)
+  slot = @records.slot_of(id)
+  @history.note_event(:replacement, slot)
+  @admit([@records.replace(slot, record)])
+  @dismiss([slot])
+  true
 }
 
 // Removes a record. Returns false if it had already been removed.
@@ -362,10 +383,13 @@ inline fn Crossfilter.each_to_rank(
   }
 }
 
-fn Crossfilter.in_order_of_arrival(self, take slots: List<Size>) -> List<Size> {
+fn in_order_of_arrival<Record: Owned>(
+  records: Records<Record>,
+  take slots: List<Size>,
+) -> List<Size> {
   var sorted = take slots
-  if not sorted.is_sorted_by(slot => @records.serial_at(slot)) {
-    sorted.sort_by_int(slot => @records.serial_at(slot))
+  if not sorted.is_sorted_by(slot => records.serial_at(slot)) {
+    sorted.sort_by_int(slot => records.serial_at(slot))
   }
 
   sorted
@@ -430,14 +454,32 @@ fn insert_in_all<Record: Owned>(
   records: Records<Record>,
   slots: [Size],
 ) {
-  if slots.size < least_shared {
-    for edit axis in axes { axis.insert(records, slots) }
+  if not slots.any(slot => records.is_replacement(slot)) {
+    edit_each(edit axes, slots.size, (edit axis) => axis.insert(records, slots))
+    return
+  }
+
+  // The new records go in first, since they go after all their ties.
+  added = slots.filter(slot => not records.is_replacement(slot))
+  replacements = in_order_of_arrival(records, slots.filter(slot => records.is_replacement(slot)))
+  edit_each(edit axes, slots.size, (edit axis) => {
+    if not added.is_empty() { axis.insert(records, added) }
+    axis.insert_among_ties(records, replacements)
+  })
+}
+
+inline fn edit_each<Record: Owned>(
+  edit axes: [AnyAxis<Record>],
+  slot_count: Size,
+  change: pure fn(edit AnyAxis<Record>),
+) {
+  if slot_count < least_shared {
+    for edit axis in axes { change(edit axis) }
   } else {
-    axes.parallel_each((_, edit axis) => axis.insert(records, slots))
+    axes.parallel_each((_, edit axis) => change(edit axis))
   }
 }
 
-// Stops records from counting.
 fn Crossfilter.evict(edit self, slots: [Size]) {
   @history.note_event(:removal, slots.size)
   for slot in slots {
@@ -445,6 +487,11 @@ fn Crossfilter.evict(edit self, slots: [Size]) {
     @history.note(slot)
   }
 
+  @dismiss(slots)
+}
+
+// Stops records from counting, once they've been removed or replaced.
+fn Crossfilter.dismiss(edit self, slots: [Size]) {
   @size -= slots.size
   @arrive_or_leave(slots)
   if @records.removed_count() > @size {

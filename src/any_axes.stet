@@ -37,6 +37,14 @@ pub fn AnyAxis.insert(edit self, records: Records<Record>, slots: [Size]) {
   }
 }
 
+// Like `insert`, for slots that may have arrived before some that it has.
+pub fn AnyAxis.insert_among_ties(edit self, records: Records<Record>, slots: [Size]) {
+  match edit self {
+    :ordinary(axis) => axis.insert_among_ties(records, slots)
+    :tagged(axis) => axis.insert_among_ties(records, slots)
+  }
+}
+
 // Removes the slots that fail a test, all of which are from `low` to `high`.
 pub fn AnyAxis.retain(edit self, low: Size, high: Size, keep: pure fn(Size) -> Bool) {
   match edit self {
