@@ -12,8 +12,8 @@ const level_count = 1000
 const dimension_count = 3
 const chart_count = 6
 
-// The number counts the items that arrived earlier.
-data Item { number: Int, levels: [Int; dimension_count] }
+// The number counts the items that arrived earlier, and the edition how often it was replaced.
+data Item { number: Int, edition: Int = 0, levels: [Int; dimension_count] }
 
 type Which = Int where 0 <= it < dimension_count
 type Chart = Int where 0 <= it < chart_count
@@ -47,7 +47,7 @@ fn group_of(item: Item, chart: Chart) -> Int {
 }
 
 // A total is the sum of its items' hashes, so that mistakes don't cancel out.
-fn hash_of(item: Item) -> u64 { splitmix.mix(u64(item.number + 1)) }
+fn hash_of(item: Item) -> u64 { splitmix.mix(u64(item.number + 1 + (item.edition << 32))) }
 fn add_item(edit total: u64, item: Item) { total +%= hash_of(item) }
 fn remove_item(edit total: u64, item: Item) { total -%= hash_of(item) }
 
@@ -77,6 +77,8 @@ type Step =
   | load(Tenths)
   | trickle(u8)
   | turn_over(Tenths)
+  | replace_many(Tenths)
+  | replace_a_few(u8)
   | remove_oldest(Tenths)
   | remove_a_few(u8)
   | remove_where(Which, Choice)
@@ -121,6 +123,13 @@ fn Crowd.take_step(edit self, step: Step) {
       @remove_oldest(count)
       @load(count)
     }
+    :replace_many(tenths) => for _ in 0..@model.items.size * tenths / 20 {
+      @replace_at(@rng.below(@model.items.size))
+    }
+    :replace_a_few(count) => for turn in 0..min(count % 16 + 1, @model.items.size) {
+      // The latest arrival may still be waiting, and so may its last replacement.
+      @replace_at(if turn % 3 == 0 { @model.items.size - 1 } else { @rng.below(@model.items.size) })
+    }
     :remove_oldest(tenths) => @remove_oldest(@model.items.size * tenths / 10)
     :remove_a_few(count) => for turn in 0..min(count % 16 + 1, @model.items.size) {
       // The latest arrival may still be waiting.
@@ -161,6 +170,14 @@ fn Crowd.add(edit self) { @ids.push(@items.add(@next_item(@ids.size))) }
 fn Crowd.load(edit self, count: Size) {
   batch = List.filled_by(count, at => @next_item(@ids.size + at))
   @ids.extend(@items.add_all(batch))
+}
+
+// The replacement keeps its other keys.
+fn Crowd.replace_at(edit self, at: Size) {
+  edit item = @model.items[at]
+  item.edition += 1
+  item.levels[@rng.below(dimension_count)] = @rng.below(level_count)
+  if not @items.replace(@ids[item.number], item) { fail Mismatch.ids }
 }
 
 fn Crowd.remove_oldest(edit self, count: Size) {
@@ -217,15 +234,17 @@ fn Crowd.check_rows(self, which: Which) {
 fn Crowd.check_everything(edit self) {
   for chart in 0..chart_count { @check_chart(chart) }
   for which in 0..dimension_count { @check_rows(which) }
-  found = @ids.filter_map(id => @items.get(id)?.number)
-  if found != @model.items.map(item => item.number) { fail Mismatch.ids }
+  found: List<Item> = @ids.filter_map(id => @items.get(id))
+  if found != @model.items or @items.selected().any(row => row.id != @ids[row.record.number]) {
+    fail Mismatch.ids
+  }
 }
 
 fn any_choice(edit rng: random.Rng) -> Choice? { Choice.all.get(rng.below(7)) }
 
 fn any_step(edit rng: random.Rng) -> Step {
   (which, chart, tenths) = (rng.below(dimension_count), rng.below(chart_count), 1 + rng.below(10))
-  match rng.below(40) {
+  match rng.below(45) {
     0..=2 => :load(tenths)
     3..=5 => :trickle(u8(rng.below(16)))
     6..=7 => :turn_over(tenths)
@@ -237,6 +256,8 @@ fn any_step(edit rng: random.Rng) -> Step {
     20..=23 => :flick(which, [any_choice(edit rng), any_choice(edit rng), none], chart)
     24..=29 => :drag(which, i8(rng.below(25) - 12))
     30..=32 => :list(which)
+    33 => :replace_many(tenths)
+    34..=37 => :replace_a_few(u8(rng.below(16)))
     else => :read(chart)
   }
 }

@@ -13,9 +13,10 @@ const nan = 0.0 / 0.0
 type Which = Int where 0 <= it < dimension_count
 type Chart = Int where 0 <= it < chart_count
 
-// The number counts the items that arrived earlier. The first two dimensions are of tags, and the
-// last is an ordinary one, on which each item has one key.
-data Item { number: Int, keys: List<List<F64>> }
+// The number counts the items that arrived earlier, and the edition how often it was replaced. The
+// first two dimensions are of tags, and the last is an ordinary one, on which each item has one
+// key.
+data Item { number: Int, edition: Int = 0, keys: List<List<F64>> }
 
 fn keys_of(item: Item, which: Which) -> List<F64> { item.keys[which] }
 fn only_key(item: Item) -> F64 { item.keys[2][0] }
@@ -33,7 +34,7 @@ fn groups_of(item: Item, chart: Chart) -> List<Int> {
 }
 
 // A total is the sum of its items' hashes, so that mistakes don't cancel out.
-fn hash_of(item: Item) -> u64 { splitmix.mix(u64(item.number + 1)) }
+fn hash_of(item: Item) -> u64 { splitmix.mix(u64(item.number + 1 + (item.edition << 32))) }
 fn add_item(edit total: u64, item: Item) { total +%= hash_of(item) }
 fn remove_item(edit total: u64, item: Item) { total -%= hash_of(item) }
 
@@ -94,6 +95,8 @@ type Step =
   | load
   | trickle
   | turn_over
+  | replace_many
+  | replace_a_few
   | remove_a_few
   | remove_where(Which)
   | filter(Which)
@@ -104,7 +107,7 @@ type Step =
   | read(Chart)
   | list(Which)
 
-type Mismatch = totals(Chart) | rows(Which) | selection
+type Mismatch = totals(Chart) | rows(Which) | selection | ids
 
 // The package and the model, side by side. The ids are those of every item that was ever added.
 type Crowd {
@@ -142,6 +145,13 @@ fn Crowd.take_step(edit self, step: Step) {
       for item in @model.items[..count] { @items.remove(@ids[item.number]) }
       @model.items.remove_range(0, count)
       @load(count)
+    }
+    :replace_many => for _ in 0..@model.items.size / (1 + @rng.below(20)) {
+      @replace_at(@rng.below(@model.items.size))
+    }
+    :replace_a_few => for turn in 0..min(5, @model.items.size) {
+      // The latest arrival may still be waiting, and so may its last replacement.
+      @replace_at(if turn % 3 == 0 { @model.items.size - 1 } else { @rng.below(@model.items.size) })
     }
     :remove_a_few => for turn in 0..min(5, @model.items.size) {
       // The latest arrival may still be waiting.
@@ -211,6 +221,16 @@ fn Crowd.next_item(edit self, number: Int) -> Item {
   item
 }
 
+// The replacement keeps its keys on the other dimensions.
+fn Crowd.replace_at(edit self, at: Size) {
+  which = @rng.below(dimension_count)
+  keys: List<F64> = if which == 2 { [@any_key(2)] } else { @any_keys(which) }
+  edit item = @model.items[at]
+  item.edition += 1
+  item.keys[which] = keys
+  if not @items.replace(@ids[item.number], item) { fail Mismatch.ids }
+}
+
 fn Crowd.load(edit self, count: Size) {
   batch = List.filled_by(count, at => @next_item(@ids.size + at))
   @ids.extend(@items.add_all(batch))
@@ -252,7 +272,7 @@ fn Crowd.check_everything(edit self) {
 
 fn any_step(edit rng: random.Rng) -> Step {
   (which, chart) = (rng.below(dimension_count), rng.below(chart_count))
-  match rng.below(40) {
+  match rng.below(45) {
     0..=1 => :load
     2..=5 => :trickle
     6..=8 => :turn_over
@@ -264,6 +284,8 @@ fn any_step(edit rng: random.Rng) -> Step {
     25..=28 => :drag
     29..=30 => :flick(which, chart)
     31..=35 => :list(which)
+    36 => :replace_many
+    37..=40 => :replace_a_few
     else => :read(chart)
   }
 }

@@ -3,7 +3,7 @@
 import runtime
 import sim
 import tasks
-import ../crossfilter { Crossfilter, Dimension, Filter, Totals }
+import ../crossfilter { Crossfilter, Dimension, Filter, Id, Totals }
 import ./shop { Sale, cents_of, region_of, shop, six_sales }
 
 type Count = Totals<Sale, Int, ()>
@@ -81,7 +81,20 @@ test "a dimension whose key has other arguments is refused" {
 fn sale_of(cents: Int) -> Sale { Sale { region: "west", cents, weight: 1.0 } }
 
 // Several of these move as many records as another does.
-type Change = add_cheap | add_dear | add_two | remove_first | remove_last | hide_first | hide_last
+type Change =
+  | add_cheap
+  | add_dear
+  | add_two
+  | remove_first
+  | remove_last
+  | replace_first
+  | replace_last
+  | hide_first
+  | hide_last
+
+fn ids_at(sales: Crossfilter<Sale>, cents: Int) -> List<Id> {
+  sales.selected().filter_map(row => if row.record.cents == cents { row.id } else { none })
+}
 
 fn apply(edit sales: Crossfilter<Sale>, price: Dimension<Sale, Int>, change: Change) {
   match change {
@@ -90,6 +103,8 @@ fn apply(edit sales: Crossfilter<Sale>, price: Dimension<Sale, Int>, change: Cha
     :add_two => _ = sales.add_all([sale_of(1), sale_of(999)])
     :remove_first => _ = sales.remove_where(sale => sale.cents == 100)
     :remove_last => _ = sales.remove_where(sale => sale.cents == 600)
+    :replace_first => for id in ids_at(sales, 100) { sales.replace(id, sale_of(1)) }
+    :replace_last => for id in ids_at(sales, 600) { sales.replace(id, sale_of(1)) }
     :hide_first => sales.filter(price, :above(100))
     :hide_last => sales.filter(price, :below(600))
   }
@@ -173,7 +188,7 @@ test "totals that are too far behind to be recognized recount" {
   expect revenue_of(edit totals, others) == 7
 }
 
-test "an id from a crossfilter with another history finds and removes nothing" {
+test "an id from a crossfilter with another history finds, replaces and removes nothing" {
   var sales = Crossfilter<Sale>.new(), others = Crossfilter<Sale>.new()
   _ = sales.dimension(cents_of)
   difference = each("key", "tag", "batch")
@@ -181,7 +196,9 @@ test "an id from a crossfilter with another history finds and removes nothing" {
   if difference == "tag" { others.distinguish(7) }
   ids = sales.add_all(six_sales())
   others.add_all(if difference == "batch" { six_sales() + [sale_of(1)] } else { six_sales() })
-  for id in ids { expect others.get(id) is none and not others.remove(id) }
+  for id in ids {
+    expect others.get(id) is none and not others.replace(id, sale_of(1)) and not others.remove(id)
+  }
 }
 
 test "a copy knows the ids from before it changed, and none from after" {
@@ -189,10 +206,22 @@ test "a copy knows the ids from before it changed, and none from after" {
   price = sales.dimension(cents_of)
   earlier = sales.add(sale_of(1))
   var others = copy sales
-  apply(edit others, price, each(:add_two, :remove_first, :hide_last))
+  apply(edit others, price, each(:add_two, :remove_first, :replace_first, :hide_last))
   (ours, theirs) = (sales.add(sale_of(2)), others.add(sale_of(3)))
   expect others.get(earlier)?.cents == 1
   expect others.get(ours) is none and sales.get(theirs) is none
+}
+
+test "a replacement in one copy leaves the other's record alone, and a refused one isn't history" {
+  var sales = shop(), totals = Totals<Sale, (), Int>.of_selected(0)
+  (kept, gone) = (sales.add(sale_of(1)), sales.add(sale_of(2)))
+  sales.remove(gone)
+  var replaced = copy sales, refused = copy sales
+  expect replaced.replace(kept, sale_of(3)) and not refused.replace(gone, sale_of(3))
+  expect replaced.get(kept)?.cents == 3 and sales.get(kept)?.cents == 1
+
+  expect refused.add(sale_of(4)) == sales.add(sale_of(4))
+  expect revenue_of(edit totals, sales) == 2105 and revenue_of(edit totals, refused) == 2105
 }
 
 fn weight_or(sale: Sale, if_light: F64) -> F64 {

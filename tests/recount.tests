@@ -6,7 +6,8 @@ import ../crossfilter { Crossfilter, Dimension, Filter, GroupTotal, Id, Totals }
 // There are few values, so that keys tie and bounds land on them.
 type Level = Int where 0 <= it <= 4
 
-data Item { number: Int, levels: [Level; 4] }
+// The edition counts how often the item has been replaced.
+data Item { number: Int, edition: Int = 0, levels: [Level; 4] }
 
 // The dimensions have keys of four types. All of them are in the order of the item's levels,
 // except that the highest level of the float is a NaN.
@@ -56,18 +57,19 @@ fn Model.passing(self, ignored: Int?) -> List<Item> {
   })
 }
 
+fn name_of(item: Item) -> (Int, Int) { (item.number, item.edition) }
 fn group_of(item: Item) -> Int { (item.levels[0] + item.levels[1]) % 3 }
 
-// A total is the set of its items' numbers, so that no two mistakes can cancel out.
-type Chart = Totals<Item, Int, Set<Int>>
-type Bars = List<GroupTotal<Int, Set<Int>>>
+// A total is the set of its items' names, so that no two mistakes can cancel out.
+type Chart = Totals<Item, Int, Set<(Int, Int)>>
+type Bars = List<GroupTotal<Int, Set<(Int, Int)>>>
 
 fn Model.recount(self, ignored: Int?) -> Bars {
   items = @passing(ignored)
   [0, 1, 2].filter_map(group => {
-    numbers = items.filter(item => group_of(item) == group).map(item => item.number)
-    if numbers.is_empty() { return none }
-    GroupTotal { group, count: numbers.size, total: Set.of(numbers) }
+    names = items.filter(item => group_of(item) == group).map(name_of)
+    if names.is_empty() { return none }
+    GroupTotal { group, count: names.size, total: Set.of(names) }
   })
 }
 
@@ -139,8 +141,8 @@ fn Dashboard.bars(edit self, chart: Int) -> Bars {
     .current(
       @items,
       group_of,
-      (edit numbers, item) => if not numbers.add(item.number) { panic("counted twice") },
-      (edit numbers, item) => if not numbers.swap_remove(item.number) { panic("wasn't counted") },
+      (edit names, item) => if not names.add(name_of(item)) { panic("counted twice") },
+      (edit names, item) => if not names.swap_remove(name_of(item)) { panic("wasn't counted") },
     )
     .sorted()
 }
@@ -152,6 +154,7 @@ fn Dashboard.all_bars(edit self) -> List<Bars> { [0, 1, 2, 3, 4].map(chart => @b
 type Step =
   | add([Level; 4])
   | add_all(List<[Level; 4]>)
+  | replace(u16, [Level; 4])
   | remove(u16)
   | remove_where(Which, Level)
   | filter(Which, Filter<Level>)
@@ -173,6 +176,17 @@ fn Pair.take_step(edit self, step: Step) {
       items = List.filled_by(batch.size, at => Item { number: @ids.size + at, levels: batch[at] })
       @ids.extend(@real.items.add_all(items))
       @model.items.extend(items)
+    }
+    :replace(pick, levels) => if not @ids.is_empty() {
+      number = Int(pick) % @ids.size
+      var item = Item { number, levels }
+      place = @model.items.find_where(other => other.number == number)
+      if place is some(at) {
+        item.edition = @model.items[at].edition + 1
+        @model.items[at] = item
+      }
+
+      expect @real.items.replace(@ids[number], item) == (place is not none)
     }
     :remove(pick) => if not @ids.is_empty() {
       number = Int(pick) % @ids.size
@@ -210,10 +224,8 @@ fn Pair.check_items(self) {
   by_text = selected.sorted_by(item => item.levels[1]).map(item => item.number).reversed()
   expect @real.items.highest(@real.texts, 3).map(row => row.record.number) == by_text.first_items(3)
 
-  present = Set.of(@model.items.map(item => item.number))
-  for number, id in @ids {
-    expect @real.items.get(id)?.number == if present.has(number) { number } else { none }
-  }
+  present = Map.of(@model.items, item => (item.number, item))
+  for number, id in @ids { expect @real.items.get(id) == present.get(number) }
 }
 
 fn Pair.check_everything(edit self) {
@@ -297,6 +309,11 @@ test "a long run over thousands of items matches a recount" {
       else => :remove(u16(rng.below(pair.ids.size)))
     })
 
+    // The turns before these are of a program that never replaces an item.
+    if turn > 3000 {
+      pair.take_step(:replace(u16(rng.below(pair.ids.size)), any_levels(edit rng)))
+    }
+
     if turn % 500 == 0 { pair.check_everything() }
   }
 }
@@ -309,10 +326,11 @@ test "going to and fro among a few large filters matches a recount" {
   var pair = after_steps([:add_all(List.filled_by(3000, _ => any_levels(edit rng)))])
   for _ in 0..150 {
     which = rng.below(2)
-    pair.take_step(match rng.below(20) {
+    pair.take_step(match rng.below(21) {
       0 => :add(any_levels(edit rng))
       1 => :remove(u16(rng.below(pair.ids.size)))
       2..=9 => :clear(which)
+      10 => :replace(u16(rng.below(pair.ids.size)), any_levels(edit rng))
       else => :filter(which, :exactly(rng.below(5)))
     })
 
