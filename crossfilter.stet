@@ -46,9 +46,11 @@ pub type Crossfilter<Record: Owned> {
   // How often a record has arrived, left or crossed a boundary.
   crossings: Int = 0,
 
-  // The latest arrivals and replacements, in the order that they came, which aren't in the axes
-  // yet.
+  // The latest arrivals, in order, which aren't in the axes yet.
   unsorted: List<Size> = [],
+
+  // The latest replacements aren't either. Each may have first arrived before any other record.
+  replacements: List<Size> = [],
 
   // How many of the removals have been swept out of the axes.
   swept: Int = 0,
@@ -165,8 +167,11 @@ pub fn Crossfilter.replace(edit self, id: Id, take record: Record) -> ignorable 
   @make_room(1)
   slot = @records.slot_of(id)
   @history.note_event(:replacement, slot)
-  @admit([@records.replace(slot, record)])
-  @dismiss([slot])
+  new_slot = @records.replace(slot, record)
+  @start_counting([new_slot])
+  @stop_counting([slot])
+  @replacements.push(new_slot)
+  @limit_waiting()
   true
 }
 
@@ -325,56 +330,60 @@ fn Crossfilter.first_rows<Record: Owned, K: Owned + Ordered + Copy>(
   patience = @masks.word_count() / 4 + 16 * @selected_count
   walked = axis.first_slots(@records, direction, wanted, patience, slot => @masks.is_selected(slot))
   slots = if walked is some(found) {
-    if @unsorted.is_empty() { found } else { @rank(dimension, direction, wanted, found, @unsorted) }
+    if not @replacements.is_empty() {
+      candidates = in_order_of_arrival(@records, found + @unsorted + @replacements)
+      @rank(dimension, direction, wanted, [], candidates)
+    } else if not @unsorted.is_empty() {
+      @rank(dimension, direction, wanted, found, @unsorted)
+    } else {
+      found
+    }
   } else {
-    @rank(dimension, direction, wanted, [], @masks.selected_slots())
+    @rank(dimension, direction, wanted, [], in_order_of_arrival(@records, @masks.selected_slots()))
   }
 
   slots.map(slot => @row_at(slot))
 }
 
-// Returns the best few among some slots that are already ranked, and the selected ones of some
-// others. A tie goes to the earlier arrival if the direction is ascending.
+// Returns the best few among some slots that are already ranked, and the selected ones of those
+// that arrived later. A tie goes to the earlier arrival if the direction is ascending.
 fn Crossfilter.rank<Record: Owned, K: Owned + Ordered + Copy>(
   self,
   dimension: Dimension<Record, K>,
   direction: Direction,
   count: Size,
   ranked: [Size],
-  others: [Size],
+  later: [Size],
 ) -> List<Size> {
   match dimension.key {
     :ordinary(shared_key) => {
       key = shared_key.value
       var ranking = Ranking<K>.new(direction, count)
-      @each_to_rank(direction, ranked, others, slot => {
-        ranking.offer(key(@records.at(slot)), @records.serial_at(slot), slot)
-      })
-
+      @each_to_rank(direction, ranked, later, slot => ranking.offer(key(@records.at(slot)), slot))
       ranking.slots()
     }
     :tagged(_) => {
       var slots = List<Size>()
-      @each_to_rank(direction, ranked, others, slot => slots.push(slot))
+      @each_to_rank(direction, ranked, later, slot => slots.push(slot))
       @axes[dimension.axis.index].as_tagged().rank(@records, direction, count, slots)
     }
   }
 }
 
-// Of two slots that tie, this usually visits the winner first, which saves a Ranking work.
+// Of two slots that tie, this visits the winner first.
 inline fn Crossfilter.each_to_rank(
   self,
   direction: Direction,
   ranked: [Size],
-  others: [Size],
+  later: [Size],
   visit: fn(Size),
 ) {
   if direction is :ascending {
     for slot in ranked { visit(slot) }
   }
 
-  for step in 0..others.size {
-    slot = others[if direction is :ascending { step } else { others.size - 1 - step }]
+  for step in 0..later.size {
+    slot = later[if direction is :ascending { step } else { later.size - 1 - step }]
     if @masks.is_selected(slot) { visit(slot) }
   }
 
@@ -418,6 +427,19 @@ fn Crossfilter.make_room(edit self, count: Size) {
 fn Crossfilter.admit(edit self, slots: [Size]) {
   claim identical(@records, old @records)
 
+  @start_counting(slots)
+  if @unsorted.is_empty() and slots.size > @size / 256 {
+    edit_each(edit @axes, slots.size, (edit axis) => axis.insert(@records, slots))
+  } else {
+    @unsorted.extend(slots)
+    @limit_waiting()
+  }
+}
+
+// Judges stored records by the filters, and makes them count. It doesn't put them in the axes.
+fn Crossfilter.start_counting(edit self, slots: [Size]) {
+  claim identical(@records, old @records)
+
   @masks.grow_to(words_for(@records.slot_count()))
   for index, axis in @axes {
     invariant @masks.counts_as(old @masks)
@@ -433,39 +455,24 @@ fn Crossfilter.admit(edit self, slots: [Size]) {
 
   @size += slots.size
   @arrive_or_leave(slots)
+}
 
-  // Many cost much less to insert together, but `lowest` and `highest` look at each that's waiting.
-  if @unsorted.is_empty() and slots.size > @size / 256 {
-    insert_in_all(edit @axes, @records, slots)
-  } else {
-    @unsorted.extend(slots)
-    if @unsorted.size > @size / 256 { @sort_arrivals() }
-  }
+// Many cost much less to insert together, but `lowest` and `highest` look at each that's waiting.
+fn Crossfilter.limit_waiting(edit self) {
+  if @unsorted.size + @replacements.size > @size / 256 { @sort_arrivals() }
 }
 
 fn Crossfilter.sort_arrivals(edit self) {
-  if @unsorted.is_empty() { return }
-  insert_in_all(edit @axes, @records, @unsorted)
-  @unsorted = []
-}
-
-fn insert_in_all<Record: Owned>(
-  edit axes: [AnyAxis<Record>],
-  records: Records<Record>,
-  slots: [Size],
-) {
-  if not slots.any(slot => records.is_replacement(slot)) {
-    edit_each(edit axes, slots.size, (edit axis) => axis.insert(records, slots))
-    return
+  if not @unsorted.is_empty() {
+    edit_each(edit @axes, @unsorted.size, (edit axis) => axis.insert(@records, @unsorted))
+    @unsorted = []
   }
 
-  // The new records go in first, since they go after all their ties.
-  added = slots.filter(slot => not records.is_replacement(slot))
-  replacements = in_order_of_arrival(records, slots.filter(slot => records.is_replacement(slot)))
-  edit_each(edit axes, slots.size, (edit axis) => {
-    if not added.is_empty() { axis.insert(records, added) }
-    axis.insert_among_ties(records, replacements)
-  })
+  // These go in second, since a new record is put after all its ties.
+  if not @replacements.is_empty() {
+    slots = in_order_of_arrival(@records, @replacements.take())
+    edit_each(edit @axes, slots.size, (edit axis) => axis.insert_among_ties(@records, slots))
+  }
 }
 
 inline fn edit_each<Record: Owned>(
@@ -487,11 +494,11 @@ fn Crossfilter.evict(edit self, slots: [Size]) {
     @history.note(slot)
   }
 
-  @dismiss(slots)
+  @stop_counting(slots)
 }
 
-// Stops records from counting, once they've been removed or replaced.
-fn Crossfilter.dismiss(edit self, slots: [Size]) {
+// This is for records that have just been removed or replaced.
+fn Crossfilter.stop_counting(edit self, slots: [Size]) {
   @size -= slots.size
   @arrive_or_leave(slots)
   if @records.removed_count() > @size {
@@ -509,6 +516,7 @@ fn Crossfilter.sweep(edit self) {
   high = slots.max() else return
   @axes.parallel_each((_, edit axis) => axis.retain(low, high, slot => @masks.is_present(slot)))
   @unsorted.retain(slot => @masks.is_present(slot))
+  @replacements.retain(slot => @masks.is_present(slot))
   @swept = @records.removals()
 }
 

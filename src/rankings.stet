@@ -13,17 +13,15 @@ pub inline fn is_earlier_or<K: Ordered>(key: K, other: K, wins_tie: fn() -> Bool
   is_no_later(key, other) and (not is_no_later(other, key) or wins_tie())
 }
 
-// Of slots that tie, the earlier arrival wins if the direction is ascending, and else the later.
+// Of slots that tie, the one that was offered first wins.
 pub type Ranking<K: Owned> {
   direction: Direction,
   count: Size,
 
   // Once this has been cut down, it begins with the best `count` so far, in order.
-  entries: List<Entry<K>> = [],
+  entries: List<(K, Size)> = [],
   is_full: Bool = false,
 }
-
-type Entry<K: Owned> { key: K, serial: Int, slot: Size }
 
 pub fn Ranking.new(direction: Direction, count: Size) -> Ranking<K> {
   require count > 0
@@ -31,30 +29,23 @@ pub fn Ranking.new(direction: Direction, count: Size) -> Ranking<K> {
   Ranking { direction, count }
 }
 
-pub inline fn Ranking.offer<K: Owned + Ordered>(edit self, take key: K, serial: Int, slot: Size) {
-  entry = Entry { key, serial, slot }
-  if @is_full and not entry.outranks(@entries[@count - 1], @direction) { return }
-  @entries.push(entry)
+pub inline fn Ranking.offer<K: Owned + Ordered>(edit self, take key: K, slot: Size) {
+  if @is_full and not beats(@direction, key, @entries[@count - 1].0) { return }
+  @entries.push((key, slot))
   if @entries.size >= 2 * @count { @cut_down() }
 }
 
 // Returns the winners, best first.
 pub fn Ranking.slots<K: Owned + Ordered>(edit self) -> List<Size> {
   @cut_down()
-  @entries.map(entry => entry.slot)
+  @entries.map(entry => entry.1)
 }
 
 fn Ranking.cut_down<K: Owned + Ordered>(edit self) {
   direction = @direction
-  @entries.sort_with((a, b) => a.outranks(b, direction))
+  @entries.sort_with((a, b) => beats(direction, a.0, b.0))
   @entries.truncate(@count)
   @is_full = @entries.size == @count
-}
-
-// Keys may be slow to compare, so this first works out which would win a tie.
-inline fn Entry.outranks<K: Owned + Ordered>(self, other: Entry<K>, direction: Direction) -> Bool {
-  wins_tie = beats(direction, @serial, other.serial)
-  if wins_tie { not beats(direction, other.key, @key) } else { beats(direction, @key, other.key) }
 }
 
 // Whether a key comes before another, counting from one end.

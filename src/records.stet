@@ -42,7 +42,7 @@ pub type Records<Record: Owned> {
     slot < @slots.size
       or (@leads.at(slot) == 0
         and @handles.at(slot) == slot
-        and not @is_replacement(slot)
+        and @inherited.at(slot) == 0
         and not @is_marked_removed(slot))
   }
   claim every slot in @vacant { slot < @slots.size and @slots[slot] is none }
@@ -248,7 +248,8 @@ pub fn Records.release(edit self, slot: Size) {
 
 pub fn Records.get(self, id: Id) -> read Record? {
   slot = @slot_of(id)
-  if @is_current(slot) and @id_at(slot) == id { @at(slot) } else { none }
+  is_found = @is_current(slot) and @serial_at(slot) == id.serial and @marks[slot] == id.mark
+  if is_found { @at(slot) } else { none }
 }
 
 // Where an id's record is, if it finds one.
@@ -291,8 +292,6 @@ pub fn Records.serial_at(self, slot: Size) -> Int {
   inherited = @inherited.at(slot)
   if inherited > 0 { inherited - 1 } else { slot + @leads.at(slot) }
 }
-
-pub inline fn Records.is_replacement(self, slot: Size) -> Bool { @inherited.at(slot) > 0 }
 
 // Whether an id finds nothing, and is too old to be given to a record that's added later.
 pub spec fn Records.has_expired(self, id: Id) -> Bool { id.serial < @arrivals and @get(id) is none }

@@ -71,7 +71,8 @@ test "the slots of replaced records are reused, and their ids still find just th
   records.release_all_but(0)
 
   ids = records.add_all(["Tern", "Wren"], 0)
-  expect records.slot_count() == 3 and not records.is_replacement(1)
+  expect records.slot_count() == 3 and ids.map(id => id.serial) == [3, 4]
+  expect ids.all(id => records.id_at(records.slot_of(id)) == id)
   expect records.get(gull) == "Kite"
   records.remove(records.slot_of(gull))
   expect records.get(gull) is none

@@ -107,7 +107,8 @@ inline fn Walk.visit(edit self, slot: Size, test: fn(Size) -> Bool) -> Bool {
   true
 }
 
-// Returns the first few of any slots that pass the filter, counting from one end.
+// Returns the first few of any slots that pass the filter, counting from one end. Those that tie
+// stay in the order that they were given in.
 pub fn TagAxis.rank(
   self,
   records: Records<Record>,
@@ -194,7 +195,7 @@ fn rank_by<Record: Owned, K: Owned + Ordered + Copy>(
   slots: [Size],
 ) -> List<Size> {
   keys_of = key.value
-  var ranking = Ranking<K>.new(direction, count), keyless = Ranking<Bool>.new(direction, count)
+  var ranking = Ranking<K>.new(direction, count), keyless = List<Size>()
   for slot in slots {
     keys = keys_of(records.at(slot))
     var best: K? = none
@@ -203,15 +204,9 @@ fn rank_by<Record: Owned, K: Owned + Ordered + Copy>(
       if is_enclosed(own, placing) { best = some(own) }
     }
 
-    // Those with no keys all tie.
-    serial = records.serial_at(slot)
-    if best is some(found) {
-      ranking.offer(found, serial, slot)
-    } else {
-      keyless.offer(true, serial, slot)
-    }
+    if best is some(found) { ranking.offer(found, slot) } else { keyless.push(slot) }
   }
 
   ranked = ranking.slots()
-  ranked + keyless.slots().first_items(count - ranked.size)
+  ranked + keyless.first_items(count - ranked.size)
 }
