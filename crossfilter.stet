@@ -280,7 +280,7 @@ fn flip_all<Record: Owned>(edit plane: [u64], axis: AnyAxis<Record>, crossers: C
 }
 
 // Returns a record, whether or not it passes the filters.
-pub fn Crossfilter.get(self, id: Id) -> read Record? { @records.get(id) }
+pub inline fn Crossfilter.get(self, id: Id) -> read Record? { @records.get(id) }
 
 // Returns the records that pass every filter, in no particular order.
 pub fn Crossfilter.selected(self) -> List<Row<Record>> {
@@ -329,17 +329,11 @@ fn Crossfilter.first_rows<Record: Owned, K: Owned + Ordered + Copy>(
   // gives up once it has cost about as much as finding the selected ones and ranking them.
   patience = @masks.word_count() / 4 + 16 * @selected_count
   walked = axis.first_slots(@records, direction, wanted, patience, slot => @masks.is_selected(slot))
-  slots = if walked is some(found) {
-    if not @replacements.is_empty() {
-      candidates = in_order_of_arrival(@records, found + @unsorted + @replacements)
-      @rank(dimension, direction, wanted, [], candidates)
-    } else if not @unsorted.is_empty() {
-      @rank(dimension, direction, wanted, found, @unsorted)
-    } else {
-      found
-    }
+  slots = if walked is some(found) and @replacements.is_empty() {
+    if @unsorted.is_empty() { found } else { @rank(dimension, direction, wanted, found, @unsorted) }
   } else {
-    @rank(dimension, direction, wanted, [], in_order_of_arrival(@records, @masks.selected_slots()))
+    candidates = walked.map(found => found + @unsorted + @replacements) else @masks.selected_slots()
+    @rank(dimension, direction, wanted, [], in_order_of_arrival(@records, candidates))
   }
 
   slots.map(slot => @row_at(slot))

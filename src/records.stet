@@ -246,7 +246,7 @@ pub fn Records.release(edit self, slot: Size) {
   @vacant.push(slot)
 }
 
-pub fn Records.get(self, id: Id) -> read Record? {
+pub inline fn Records.get(self, id: Id) -> read Record? {
   slot = @slot_of(id)
   is_found = @is_current(slot) and @serial_at(slot) == id.serial and @marks[slot] == id.mark
   if is_found { @at(slot) } else { none }
