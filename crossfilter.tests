@@ -13,6 +13,16 @@ test "a steady turnover of records needs no more memory, whether or not they pas
   expect numbers.journal.since(numbers.journal.end() - 11) is none
 }
 
+test "replacing records again and again needs no more memory" {
+  var numbers = Crossfilter<Int>.new()
+  _ = numbers.dimension(itself)
+  ids = numbers.add_all(List.filled(1000, 0))
+  spread = each(1, 1000)
+  for turn in 0..4000 { numbers.replace(ids[turn % spread], turn) }
+  expect numbers.records.slot_count() <= 1251
+  expect numbers.axes[0].as_ordinary().order.list().size <= 1024
+}
+
 test "totals don't keep every group that they've ever had" {
   var numbers = Crossfilter<Int>.new(), window = Deque<Id>()
   var counts = Totals<Int, Int, ()>.of_selected(())

@@ -2,7 +2,7 @@
 // machine.
 
 import runtime
-import ../crossfilter { Crossfilter, Dimension, Filter, Totals }
+import ../crossfilter { Crossfilter, Dimension, Filter, Id, Totals }
 
 fn steps_so_far() -> Int {
   runtime.read(:test_steps) else panic("a test counts its steps")
@@ -28,18 +28,20 @@ type Board {
   own: Dimension<Int, Int>,
   other: Dimension<Int, Int>,
   counts: Totals<Int, (), ()>,
+  first: Id,
 }
 
 fn Board.new(take key: fn(Int) -> Int) -> Board {
   var numbers = Crossfilter<Int>.new()
   (own, other) = (numbers.dimension(key), numbers.dimension(itself))
-  numbers.add_all(evens(16))
-  Board { numbers, own, other, counts: Totals.of(own, ()) }
+  ids = numbers.add_all(evens(16))
+  Board { numbers, own, other, counts: Totals.of(own, ()), first: ids[0] }
 }
 
 type Call =
   | add
   | add_all
+  | replace
   | remove
   | count
   | selected
@@ -53,6 +55,7 @@ fn Board.steps_for(edit self, call: Call) -> Int {
   steps_of(() => match call {
     :add => _ = @numbers.add(1)
     :add_all => _ = @numbers.add_all([1, 3, 5])
+    :replace => _ = @numbers.replace(@first, 1)
     :remove => _ = @numbers.remove_where(number => number < 20)
     :count => _ = @counts.current(@numbers, _ => (), (edit _, _) => {}, (edit _, _) => {})
     :selected => _ = @numbers.selected()
@@ -141,7 +144,7 @@ test "no call takes time in proportion to the square of a record's keys" {
   steps = [256, 2048].map(count => steps_of(() => {
     var numbers = Crossfilter<Int>.new(), counts = Totals<Int, Int, ()>.of_selected(())
     tag = numbers.tag_dimension(that_many)
-    for _ in 0..2 { numbers.add(count) }
+    for _ in 0..2 { numbers.replace(numbers.add(count), count) }
     numbers.filter(tag, :all_of(evens(count)))
     _ = counts.current_in_each(numbers, that_many, (edit _, _) => {}, (edit _, _) => {})
     expect numbers.highest(tag, 9).size == 2
@@ -149,4 +152,34 @@ test "no call takes time in proportion to the square of a record's keys" {
   }))
 
   expect steps[1] < 16 * steps[0]
+}
+
+fn no_keys(_number: Int) -> List<Int> { [] }
+fn one_tag(_number: Int) -> List<Int> { [7] }
+fn one_key(_number: Int) -> Int { 7 }
+
+test "a replacement costs about the same among many more records, however many of them tie" {
+  set_time_limit(120s)
+  kind = each("distinct", "tied", "tagged", "untagged")
+  steps = [4096, 131_072].map(count => {
+    var numbers = Crossfilter<Int>.new()
+    ids = numbers.add_all(List.filled_by(count, at => at))
+    value = numbers.dimension(itself)
+    other = match kind {
+      "distinct" => numbers.tag_dimension(near_and_far)
+      "tied" => numbers.dimension(one_key)
+      "tagged" => numbers.tag_dimension(one_tag)
+      else => numbers.tag_dimension(no_keys)
+    }
+
+    numbers.filter(value, :range(1000, 2000))
+    steps_of(() => {
+      for number in reverse 0..10 { numbers.replace(ids[number], 1000) }
+      expect numbers.lowest(value, 12).map(row => row.id) == ids[..10] + ids[1000..1002]
+      numbers.filter(value, :range(1001, 2000))
+      expect numbers.selected_count == 999 and numbers.lowest(other, 1)[0].id == ids[1001]
+    })
+  })
+
+  expect steps[1] < 2 * steps[0]
 }

@@ -70,6 +70,14 @@ test "an arrival or a removal visits only that record" {
   expect visits(edit selected, numbers) == ([], [500])
 }
 
+test "a replacement visits only the old record and the latest new one" {
+  var numbers = numbers_below(100), selected = Count.of_selected(0)
+  id = numbers.add(500)
+  _ = visits(edit selected, numbers)
+  for number in 501..=503 { numbers.replace(id, number) }
+  expect visits(edit selected, numbers) == ([503], [500])
+}
+
 test "totals that are far behind recount, instead of replaying every move" {
   var numbers = numbers_below(100), selected = Count.of_selected(0)
   value = numbers.dimension(itself)
