@@ -412,6 +412,8 @@ fn Crossfilter.index_of(self, name: AxisName<Record>) -> Size {
 // A removed record is kept so that totals can subtract it, and those that are too late have to
 // recount. So its slot is only reused once there's no other, and a good many have left after it.
 fn Crossfilter.make_room(edit self, count: Size) {
+  claim every id: Id { identical(@records.get(id), (old @records).get(id)) }
+
   if count > @records.vacant_count() and @records.removed_count() > @size / 4 {
     @release_all_but(@size / 8)
   }
@@ -453,6 +455,8 @@ fn Crossfilter.start_counting(edit self, slots: [Size]) {
 
 // Many cost much less to insert together, but `lowest` and `highest` look at each that's waiting.
 fn Crossfilter.limit_waiting(edit self) {
+  claim identical(@records, old @records)
+
   if @unsorted.size + @replacements.size > @size / 256 { @sort_arrivals() }
 }
 
@@ -493,6 +497,8 @@ fn Crossfilter.evict(edit self, slots: [Size]) {
 
 // This is for records that have just been removed or replaced.
 fn Crossfilter.stop_counting(edit self, slots: [Size]) {
+  claim every id: Id { identical(@records.get(id), (old @records).get(id)) }
+
   @size -= slots.size
   @arrive_or_leave(slots)
   if @records.removed_count() > @size {
@@ -515,6 +521,8 @@ fn Crossfilter.sweep(edit self) {
 }
 
 fn Crossfilter.release_all_but(edit self, kept: Size) {
+  claim every id: Id { identical(@records.get(id), (old @records).get(id)) }
+
   @sweep()
   @records.release_all_but(kept)
 }

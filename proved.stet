@@ -117,3 +117,31 @@ pub fn remove_then_change(edit records: Records<Text>, id: Id, steps: [Step]) {
     }
   }
 }
+
+// An id finds what was last put there, until its own record is removed, whatever happens to the
+// others. This returns what the id should find.
+pub fn follow_an_id(edit records: Records<Text>, first: Text, steps: [Step]) -> (Id, Text?) {
+  claim records.get(result.0) == result.1
+
+  id = records.add(first, 0)
+  var latest: Text? = some(copy first)
+  for step in steps {
+    invariant records.get(id) == latest and (latest is not none or records.has_expired(id))
+
+    match step {
+      :add(record, mark) => _ = records.add(record, mark)
+      :add_all(batch, mark) => _ = records.add_all(batch, mark)
+      :replace(slot, record) => {
+        if records.id_at(slot) == id { latest = some(copy record) }
+        _ = records.replace(slot, record)
+      }
+      :remove(slot) => {
+        if records.id_at(slot) == id { latest = none }
+        records.remove(slot)
+      }
+      :release(kept) => records.release_all_but(kept)
+    }
+  }
+
+  (id, latest)
+}

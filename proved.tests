@@ -59,3 +59,12 @@ test "a chart with lists of groups can be read through any moves on tags" (
   selected = numbers.selected().map(row => row.record + 0)
   expect groups.total(0) == selected.filter(number => last_digits(number).has(0)).sum()
 }
+
+test "an id can be followed through replacements, reused slots and its removal" {
+  var records = Records<Text>.new()
+  var steps: List<Step> = [:replace(0, "Hawk"), :release(0), :add("Tern", 0), :replace(1, "Kite")]
+  is_removed = each(false, true)
+  if is_removed { steps.push(:remove(2)) }
+  (id, latest) = follow_an_id(edit records, "Gull", steps)
+  expect records.get(id) == latest and (latest else "") == if is_removed { "" } else { "Kite" }
+}

@@ -7,7 +7,7 @@ import ./filters { Cut, Filter, is_enclosed }
 import ./histories { Mark }
 import ./orders {
   BlockSize, Direction, Order, Position, Span, are_ends_of, fits_at, is_inside, is_sorted_by,
-  lane_count, positions_compare, spans_between, stays_sorted,
+  lane_count, one_run_each, positions_compare, spans_between, stays_sorted,
 }
 import ./rankings { is_earlier_or, is_no_later }
 import ./records { Records }
@@ -330,12 +330,38 @@ fn insert_among_ties_by<Record: Owned, K: Owned + Ordered>(
   records: Records<Record>,
   slots: [Size],
 ) {
+  spec is_fair = is_listed((old order).slots(), key, records) and is_listed(slots, key, records)
+
+  // The dimension stays in order of key and then of arrival, and loses no slot.
+  claim if is_fair {
+    is_listed(order.slots(), key, records)
+      and is_permutation(order.slots(), (old order).slots() + slots)
+  }
+
   var positions = List.filled(slots.size, order.end())
   positions.parallel_chunks(lane_count, (first, edit chunk) => {
+    invariant positions.size == slots.size
+    invariant if is_fair {
+      every at in 0..min(first, slots.size) {
+        is_place_of(order, positions[at], slots[at], key, records)
+      }
+    }
+
     locate_among_ties(key, records, order, slots[first..first + chunk.size], edit chunk)
   })
 
-  order.insert_each(slots, positions)
+  ends = one_run_each(slots.size)
+  proof if is_fair {
+    prove every j in 0..positions.size {
+      every i in 0..j { positions[i] <= positions[j] }
+    } by {
+      places_are_in_order(order, positions[i], slots[i], positions[j], slots[j], key, records)
+    }
+
+    stays_sorted(order, slots, ends, positions, (a, b) => is_listed_first(a, b, key, records))
+  }
+
+  order.insert_runs(slots, ends, positions)
 }
 
 inline fn locate_among_ties<Record: Owned, K: Owned + Ordered>(
@@ -345,6 +371,10 @@ inline fn locate_among_ties<Record: Owned, K: Owned + Ordered>(
   slots: [Size],
   edit positions: [Position],
 ) {
+  claim if is_listed(order.slots(), key, records) and is_listed(slots, key, records) {
+    every at, slot in slots { is_place_of(order, positions[at], slot, key, records) }
+  }
+
   places = slots.map(slot => (key(records.at(slot)), records.serial_at(slot)))
   order.partition_points(
     places,
@@ -482,6 +512,61 @@ proof fn belong_in_order<Record: Owned, K: Owned + Ordered>(
   positions_compare(order, b, a)
   if b < a {
     prove may_precede(order.slots()[order.index_of(b)], early, key, records)
+  }
+}
+
+// Whether one slot may come before another in a list from the low end.
+spec fn is_listed_first<Record: Owned, K: Owned + Ordered>(
+  a: Size,
+  b: Size,
+  key: fn(Record) -> K,
+  records: Records<Record>,
+) -> Bool {
+  may_precede(a, b, key, records)
+    and (not may_precede(b, a, key, records) or records.serial_at(a) <= records.serial_at(b))
+}
+
+// Whether slots are in the order of their keys, and those that tie are in order of arrival.
+spec fn is_listed<Record: Owned, K: Owned + Ordered>(
+  slots: [Size],
+  key: fn(Record) -> K,
+  records: Records<Record>,
+) -> Bool {
+  is_sorted_by(slots, (a, b) => is_listed_first(a, b, key, records))
+}
+
+// Whether a position follows just the slots that may be listed before this one.
+spec fn is_place_of<Record: Owned, K: Owned + Ordered>(
+  order: Order,
+  at: Position,
+  slot: Size,
+  key: fn(Record) -> K,
+  records: Records<Record>,
+) -> Bool {
+  order.has(at)
+    and order.index_of(at) <= order.slots().size
+    and every index, other in order.slots() {
+      is_listed_first(other, slot, key, records) == (index < order.index_of(at))
+    }
+}
+
+proof fn places_are_in_order<Record: Owned, K: Owned + Ordered>(
+  order: Order,
+  a: Position,
+  early: Size,
+  b: Position,
+  late: Size,
+  key: fn(Record) -> K,
+  records: Records<Record>,
+) {
+  require is_place_of(order, a, early, key, records), is_place_of(order, b, late, key, records)
+  require is_listed_first(early, late, key, records)
+
+  claim a <= b
+
+  positions_compare(order, b, a)
+  if b < a {
+    prove is_listed_first(order.slots()[order.index_of(b)], early, key, records)
   }
 }
 

@@ -28,6 +28,11 @@ pub fn Handles.swap(edit self, a: Size, b: Size) {
     @at(slot) == (old self).at(if slot == a { b } else if slot == b { a } else { slot })
   }
 
+  claim every handle: Size {
+    was = (old self).slot_of(handle)
+    @slot_of(handle) == if was == a { b } else if was == b { a } else { was }
+  }
+
   (from_a, from_b) = (@at(a), @at(b))
   @by_slot.set(a, from_b + 1)
   @by_slot.set(b, from_a + 1)

@@ -319,10 +319,8 @@ pub fn Order.insert(edit self, at: Position, slot: Size) {
   @insert_runs([slot], [1], [at])
 }
 
-// Puts each slot before the one that's now at its position. The positions are in ascending order.
-pub fn Order.insert_each(edit self, slots: [Size], positions: [Position]) {
-  @insert_runs(slots, List.filled_by(slots.size, at => Size(at + 1)), positions)
-}
+// The ends of this many runs, if each has one slot.
+pub fn one_run_each(count: Size) -> List<Size> { List.filled_by(count, at => Size(at + 1)) }
 
 // Puts each run of slots before the slot that's now at its position, or at the end. `ends` says
 // where each run ends, and the positions are in ascending order.

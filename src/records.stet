@@ -214,10 +214,39 @@ pub fn Records.replace(edit self, slot: Size, take record: Record) -> Size {
 
   id = @id_at(slot)
   @remove(slot)
-  new_slot = @slot_of(@add(record, id.mark))
+  spare = @add(record, id.mark)
+  new_slot = @slot_of(spare)
+  @hand_over(id, spare)
+  new_slot
+}
+
+// Has the id of a record that's been removed find the record of another id, which then finds
+// nothing.
+fn Records.hand_over(edit self, id: Id, spare: Id) {
+  proved require @get(spare) is not none and spare.mark == id.mark
+  proved require @slot_of(id) < @slots.size and not @is_current(@slot_of(id))
+  proved require 0 <= id.serial < @arrivals
+
+  claim identical(@get(id), (old self).get(spare)) and @get(spare) is none
+  claim @id_at((old self).slot_of(spare)) == id and @arrivals == old @arrivals
+  claim every other: Id {
+    other == id or other == spare or identical(@get(other), (old self).get(other))
+  }
+
+  (slot, new_slot) = (@slot_of(id), @slot_of(spare))
   @inherited.set(new_slot, id.serial + 1)
   @handles.swap(slot, new_slot)
-  new_slot
+
+  // Every other slot is as it was, and so is every handle but those two.
+  prove every other: Size {
+    other == new_slot or @serial_at(other) == (old self).serial_at(other)
+  }
+
+  prove every other: Id {
+    if other.handle != id.handle and other.handle != spare.handle {
+      @slot_of(other) == (old self).slot_of(other) and @slot_of(other) != new_slot
+    }
+  }
 }
 
 // Releases the removed records, apart from the last few.

@@ -3,7 +3,7 @@
 
 import ./columns { Column }
 import ./filters { Cut }
-import ./orders { BlockSize, Order, Position, Span }
+import ./orders { BlockSize, Order, Position, Span, one_run_each }
 import ./rankings { is_no_later }
 import ./records { Records }
 import ./sorts { Runs, sorted_runs }
@@ -89,7 +89,7 @@ fn insert_by_arrival(
     }
   })
 
-  order.insert_each(items, positions)
+  order.insert_runs(items, one_run_each(items.size), positions)
 }
 
 // Tags that aren't in the order yet, and their keys. The runs are of indexes in those two lists.

@@ -53,15 +53,15 @@ fn replace_ten() {
 type Kind = distinct_keys | tied_keys | tags
 type Way = replace | remove_and_add
 
-fn sum_of(edit sums: Totals<Order, (), Int>, orders: Crossfilter<Order>) -> Int {
+fn sum_of(edit sums: Totals<Order, Int, Int>, orders: Crossfilter<Order>) -> Int {
   sums
-    .current(orders, _ => (), (edit sum, one) => sum += one.key, (edit sum, one) => sum -= one.key)
-    .total(())
+    .current(orders, _ => 0, (edit sum, one) => sum += one.key, (edit sum, one) => sum -= one.key)
+    .total(0)
 }
 
 // A move first sorts in whatever is waiting, so with `has_moves` nothing goes in as a batch.
 fn time_to_correct(kind: Kind, way: Way, count: Int, has_moves: Bool) -> Duration {
-  var orders = Crossfilter<Order>.new(), sums = Totals<Order, (), Int>.of_selected(0)
+  var orders = Crossfilter<Order>.new(), sums = Totals<Order, Int, Int>.of_selected(0)
   dimension = match kind {
     :distinct_keys => none
     :tied_keys => some(orders.dimension(label_of))
