@@ -438,6 +438,7 @@ fn Crossfilter.start_counting(edit self, slots: [Size]) {
 
   @masks.grow_to(words_for(@records.slot_count()))
   for index, axis in @axes {
+    // The slots are still absent, so judging them changes nothing that counts.
     invariant @masks.counts_as(old @masks)
 
     if not @masks.is_filtered(index) { continue }
