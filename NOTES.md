@@ -35,4 +35,4 @@ Rules 1 to 3 assume that removing exactly undoes adding, and that additions can 
 - A dimension can't be removed. Filtering it by `:all` takes away its effect.
 - A removed or replaced record stays in memory for a while, since totals may still have to subtract it. There are never more of those than of current records.
 - A crossfilter reuses the room of removed records once there are a quarter as many of those as of current ones, but never gives it back. A recount, `selected` and `remove_where` take a little time for the most records that it has ever held.
-- Totals add and remove records in no fixed order, and skip one that has crossed and come back since they were last read.
+- Totals add and remove records in no fixed order, so they may add a replacement before they remove the old record. They skip one that has crossed and come back since they were last read.
