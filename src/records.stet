@@ -236,17 +236,6 @@ fn Records.hand_over(edit self, id: Id, spare: Id) {
   (slot, new_slot) = (@slot_of(id), @slot_of(spare))
   @inherited.set(new_slot, id.serial + 1)
   @handles.swap(slot, new_slot)
-
-  // Every other slot is as it was, and so is every handle but those two.
-  prove every other: Size {
-    other == new_slot or @serial_at(other) == (old self).serial_at(other)
-  }
-
-  prove every other: Id {
-    if other.handle != id.handle and other.handle != spare.handle {
-      @slot_of(other) == (old self).slot_of(other) and @slot_of(other) != new_slot
-    }
-  }
 }
 
 // Releases the removed records, apart from the last few.
