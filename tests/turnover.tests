@@ -1,6 +1,7 @@
 // Totals that are read after many orders have left, arrived or been replaced.
 
-import ../crossfilter { Crossfilter, Totals }
+import random
+import ../crossfilter { Crossfilter, Id, Totals }
 
 data Order { number: Int, price: Int }
 
@@ -50,6 +51,73 @@ test "each region's set keeps its orders, when a filter changes along with the c
       found = groups.total(region)
       expect found.size == count
       expect found.all(number => number % 10 == region and number < 10 * count)
+    }
+  }
+}
+
+// The parcels of a shipment arrive together and leave together, so it's quick to tell whether two
+// parcels were ever there at the same time.
+data Parcel { shipment: Size, weight: Int }
+
+// The turns that a shipment was there for, up to but not including `end`.
+data Stay { start: Int, end: Int = Int.max_value() }
+
+// How many of each shipment's parcels a total holds.
+type Held = Map<Size, Int>
+
+const shipment_size = 1500
+
+fn weight_of(parcel: Parcel) -> Int { parcel.weight }
+
+fn hold(edit held: Held, parcel: Parcel, stays: [Stay]) {
+  if not held.has(parcel.shipment) {
+    own = stays[parcel.shipment]
+    expect held.all((other, _) => stays[other].start < own.end and own.start < stays[other].end)
+  }
+
+  held.increment(parcel.shipment)
+}
+
+fn let_go(edit held: Held, parcel: Parcel) {
+  edit count = held.get(parcel.shipment) else panic("wasn't counted")
+  count -= 1
+  if count == 0 { _ = held.swap_remove(parcel.shipment) }
+}
+
+// Returns the parcels of a new shipment.
+fn ship(edit stays: List<Stay>, turn: Int) -> List<Parcel> {
+  stays.push(Stay { start: turn })
+  List.filled_by(shipment_size, weight => Parcel { shipment: stays.size - 1, weight })
+}
+
+// There are enough parcels for a read to take several batches, and enough turns to reuse room.
+test "a total never holds two records that weren't there at the same time" {
+  set_time_limit(120s)
+  var rng = random.new(each(1, 2, 3)), parcels = Crossfilter<Parcel>.new(), stays = List<Stay>()
+  weight = parcels.dimension(weight_of)
+  var ids: List<List<Id>> = List.filled_by(16, _ => parcels.add_all(ship(edit stays, 0)))
+  var whole = Totals<Parcel, (), Held>.of_selected(Map())
+  var halves = Totals<Parcel, Int, Held>.of_selected(Map())
+  for turn in 1..=40 {
+    edit own = ids[rng.below(ids.size)]
+    stays[(try parcels.get(own[0])).shipment].end = turn
+    batch = ship(edit stays, turn)
+    if rng.chance(0.5) {
+      for at, parcel in batch { parcels.replace(own[at], parcel) }
+    } else {
+      for id in own { parcels.remove(id) }
+      own = parcels.add_all(batch)
+    }
+
+    parcels.filter(weight, if rng.chance(0.5) { :all } else { :below(rng.below(shipment_size)) })
+    _ = whole.current(parcels, _ => (), (edit held, one) => hold(edit held, one, stays), let_go)
+    if rng.chance(0.5) {
+      _ = halves.current_in_each(
+        parcels,
+        one => [one.weight % 2, 2],
+        (edit held, one) => hold(edit held, one, stays),
+        let_go,
+      )
     }
   }
 }
