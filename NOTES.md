@@ -14,6 +14,7 @@ None.
 8. Short of a recount, totals never add or remove a record that went on passing by another key.
 9. A record keeps one id from when it's added until it's removed, and that id finds what was last put there.
 10. Replacing a record never changes another record, or the order of the others in a list.
+11. A total never holds two records that weren't in the crossfilter at the same time.
 
 Rules 1 to 3 assume that removing exactly undoes adding, and that additions can be reordered. Rule 8 is about moves, since totals have to swap a record that's replaced for its replacement.
 
@@ -35,4 +36,4 @@ Rules 1 to 3 assume that removing exactly undoes adding, and that additions can 
 - A dimension can't be removed. Filtering it by `:all` takes away its effect.
 - A removed or replaced record stays in memory for a while, since totals may still have to subtract it. There are never more of those than of current records.
 - A crossfilter reuses the room of removed records once there are a quarter as many of those as of current ones, but never gives it back. A recount, `selected` and `remove_where` take a little time for the most records that it has ever held.
-- Totals add and remove records in no fixed order, so they may add a replacement before they remove the old record. They skip one that has crossed and come back since they were last read.
+- Apart from rule 11, totals add and remove records in no fixed order. They skip one that has crossed and come back since they were last read.

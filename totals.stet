@@ -59,7 +59,8 @@ pub fn Totals.of_selected(take zero: Total) -> Totals<Record, Group, Total> {
 // visit only the records that have begun or ceased to count since, unless they're so far behind
 // that they have to recount, or that's less work.
 //
-// `remove` has to undo `add` exactly, and the order of additions mustn't matter.
+// `remove` has to undo `add` exactly, and the order of additions mustn't matter. A total never
+// holds two records that weren't in the crossfilter at the same time.
 pub fn Totals.current<Record: Owned, Group: Owned + Key + Copy, Total: Owned + Copy>(
   edit self,
   source: Crossfilter<Record>,
@@ -157,7 +158,7 @@ fn Totals.catch_up<Record: Owned, Group: Owned + Key + Copy, Total: Owned + Copy
   }
 
   prove if is_fair { @adds_up(labels) }
-  @visit_changes(source, changes, label_of, add, remove)
+  @visit_changes(source, removed, changes, label_of, add, remove)
   allowance = @counted.size / 4 + 16
   @groups.forget_slots(removed, allowance)
   if @groups.drop_empty_groups(allowance) { @snapshots.clear() }
@@ -169,6 +170,7 @@ fn Totals.catch_up<Record: Owned, Group: Owned + Key + Copy, Total: Owned + Copy
 fn Totals.visit_changes<Record: Owned, Group: Owned + Key + Copy, Total: Owned + Copy>(
   edit self,
   source: Crossfilter<Record>,
+  removed: [Size],
   changes: [Change]?,
   label_of: fn(Record) -> Label<Group>,
   add: fn(edit Total, Record),
@@ -183,6 +185,32 @@ fn Totals.visit_changes<Record: Owned, Group: Owned + Key + Copy, Total: Owned +
   ignored = @ignored?.index
   counting = source.masks.counting(ignored)
   var batch = Batch {}
+
+  // The removed records all go in the first batch, so they've left before any record enters.
+  for slot in removed {
+    invariant if (old self).adds_up(labels) {
+      every group: Group {
+        count_in(@groups.keys, @groups.tallies, group) + batch.gain(group, labels)
+          == recount(@counted, group, labels)
+      }
+    }
+
+    invariant if is_told {
+      is_exact_but_for(@counted, source.masks, ignored, changes, 0)
+    }
+
+    word = word_of(slot)
+    staying = @counted[word] & counting.at(word)
+    spec (before, was) = (batch, @counted)
+    batch.note(word, edit @counted[word], staying)
+    prove every group: Group {
+      batch.gain(group, labels) - before.gain(group, labels)
+        == recount(@counted, group, labels) - recount(was, group, labels)
+    } by {
+      gains_add_up(before, was, batch, @counted, group, labels)
+    }
+  }
+
   for step in 0..(changes?.size else source.masks.word_count()) {
     invariant if (old self).adds_up(labels) {
       @groups.remembers(labels) and @groups.extends(old @groups) and every group: Group {
@@ -287,6 +315,7 @@ inline fn Batch.note(edit self, word: Size, edit counted: u64, counting: u64) {
 
 fn Batch.is_full(self) -> Bool { @entering.size + @leaving.size >= batch_size }
 
+// Those that leave go first, so that a total never holds a record along with its replacement.
 fn Batch.apply<Group: Owned + Key + Copy, Total: Owned + Copy, Record: Owned>(
   edit self,
   edit groups: Groups<Group, Total>,
