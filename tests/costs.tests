@@ -2,7 +2,7 @@
 // machine.
 
 import runtime
-import ../crossfilter { Crossfilter, Dimension, Filter, Id, Totals }
+import ../crossfilter { Crossfilter, Dimension, Filter, Groups, Id, Totals }
 
 fn steps_so_far() -> Int {
   runtime.read(:test_steps) else panic("a test counts its steps")
@@ -179,6 +179,59 @@ test "a replacement costs about the same among many more records, however many o
       numbers.filter(value, :range(1001, 2000))
       expect numbers.selected_count == 999 and numbers.lowest(other, 1)[0].id == ids[1001]
     })
+  })
+
+  expect steps[1] < 2 * steps[0]
+}
+
+data Request { second: Int, path: Int, latency: Int }
+
+fn second_of(request: Request) -> Int { request.second }
+fn path_of(request: Request) -> Int { request.path }
+
+// Has a request each second, and a histogram of latencies for each path.
+type Explorer {
+  requests: Crossfilter<Request>,
+  time: Dimension<Request, Int>,
+  histograms: Totals<Request, Int, List<Int>>,
+}
+
+fn Explorer.new(request_count: Size, path_count: Size, bin_count: Size) -> Explorer {
+  var requests = Crossfilter<Request>.new()
+  (time, path) = (requests.dimension(second_of), requests.dimension(path_of))
+  requests.add_all(List.filled_by(request_count, at => Request {
+    second: at,
+    path: at % path_count,
+    latency: at * 7919 % bin_count,
+  }))
+
+  Explorer { requests, time, histograms: Totals.of(path, List.filled(bin_count, 0)) }
+}
+
+fn Explorer.show(edit self, start: Int, end: Int) -> edit Groups<Int, List<Int>> {
+  @requests.filter(@time, :range(start, end))
+  @histograms.current(
+    @requests,
+    path_of,
+    (edit bins, request) => bins[request.latency] += 1,
+    (edit bins, request) => bins[request.latency] -= 1,
+  )
+}
+
+test "a slightly longer drag costs about the same, though each total is large" {
+  set_time_limit(120s)
+  steps = [540, 560].map(step => {
+    var explorer = Explorer.new(100_000, 200, 60_000)
+    _ = explorer.show(0, 3600)
+    sliding =
+      steps_of(() => for turn in 1..=150 { _ = explorer.show(turn * step, turn * step + 3600) })
+
+    if step == 560 {
+      groups = explorer.show(84_000, 87_600)
+      expect groups.count(7) == 18 and groups.total(7)[31_433] == 1
+    }
+
+    sliding
   })
 
   expect steps[1] < 2 * steps[0]
