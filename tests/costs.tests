@@ -236,3 +236,31 @@ test "a slightly longer drag costs about the same, though each total is large" {
 
   expect steps[1] < 2 * steps[0]
 }
+
+type PathCount = Int where 1 <= it <= 100
+type Reach = Int where 0 <= it <= 15
+type Windows = List<(Reach, Reach)> where it.size <= 8
+
+// Each window reaches some hundreds of seconds to each side of the middle hundred, so that no path
+// is ever empty.
+test "moves cost at most one copy of a total for each 128 records that cross" (
+  path_count: PathCount,
+  windows: Windows,
+) {
+  set_time_limit(120s)
+  bin_count = 1000
+  var small = Explorer.new(3100, path_count, 1), large = Explorer.new(3100, path_count, bin_count)
+  _ = (small.show(0, 3100).size(), large.show(0, 3100).size())
+
+  var shown = (15, 15)
+  for (before, after) in windows {
+    crossing = 100 * ((before - shown.0).abs() + (after - shown.1).abs())
+    shown = (before, after)
+    (start, end) = (1500 - 100 * before, 1600 + 100 * after)
+    extra = steps_of(() => { _ = large.show(start, end) })
+      - steps_of(() => { _ = small.show(start, end) })
+
+    // Copying takes a step for each bin.
+    expect extra <= bin_count * crossing / 128
+  }
+}
