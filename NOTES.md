@@ -26,6 +26,7 @@ Rules 1 to 3 assume that removing exactly undoes adding, and that additions can 
 - Each call that's given a dimension, or its totals, compares the key's bound arguments with the crossfilter's own, however large they are.
 - A dimension's key is given once and kept. The functions that group, add and remove are passed each time totals are read.
 - A group that has no records left disappears, and asking for its total gives the starting value.
+- The size of a total adds to a read's cost only where README.md says, under "Large totals". A group that has lately emptied may still count as one of the chart's groups there.
 - A NaN key sorts after all others. It passes only `:all`, any `:none_of`, and `:all_of` with an empty list.
 - Records may wait to be sorted in or swept out, and masks are stored by filter, but no answer may show it. Up to 1 in 256 records wait to go in, which they do before any move, and about 1 in 64 to go out. When more than 1 in 128 cross, the masks are gone over 64 records at a time, but no other record is read.
 - A range whose ends are the wrong way round passes nothing, and so does a bound that's NaN. Neither is an error.

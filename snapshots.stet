@@ -7,6 +7,10 @@ part of crossfilter
 const least_large_move = 1024
 const most_snapshots = 8
 
+// A package can't tell how large a total is, so this many records have to cross for each that's
+// copied.
+const crossings_per_copy = 128
+
 // The tallies of exactly the records in `counted`. It's only of use until a record arrives or
 // leaves, or the groups are numbered again.
 type Snapshot<Total: Owned> { counted: List<u64>, record_count: Size, tallies: List<Tally<Total>> }
@@ -27,7 +31,7 @@ fn Totals.skip_to_snapshot<Record: Owned, Group: Owned + Key, Total: Owned + Cop
   distances = distances_to(counting, @counted)
 
   // A snapshot mustn't cost much beside the move, even if a total holds something for each record.
-  cost = @groups.tallies.size + distances.counted_now / 4
+  cost = crossings_per_copy * @groups.tallies.size + distances.counted_now / 4
   if distances.from_here < max(cost, least_large_move) { return }
 
   here = Snapshot {
