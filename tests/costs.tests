@@ -264,3 +264,98 @@ test "moves cost at most one copy of a total for each 128 records that cross" (
     expect extra <= bin_count * crossing / 128
   }
 }
+
+type Kind = ordinary | tagged | keyless
+type Way = replace | remove_and_add
+
+fn as_listed(keys: List<Int>) -> List<Int> { keys }
+fn first_listed(keys: List<Int>) -> Int { keys[0] }
+
+// Many records whose keys are below 100, and one that's corrected, whose keys are from 1,000 up.
+type Ledger {
+  records: Crossfilter<List<Int>>,
+  own: Dimension<List<Int>, Int>,
+  other: Dimension<List<Int>, Int>,
+  counts: Totals<List<Int>, (), ()> = Totals.of_selected(()),
+  keys: List<Int>,
+  id: Id,
+}
+
+fn Ledger.new(kind: Kind) -> Ledger {
+  var records = Crossfilter<List<Int>>.new()
+  records.add_all(List.filled_by(32_768, at => [at % 100]))
+  keys = List.filled_by(if kind is :keyless { 0 } else { 20 }, at => 1000 + at)
+  id = records.add(keys)
+  own = if kind is :ordinary {
+    records.dimension(first_listed)
+  } else {
+    records.tag_dimension(as_listed)
+  }
+
+  other = records.tag_dimension(no_tags)
+  Ledger { records, own, other, keys, id }
+}
+
+fn no_tags(_keys: List<Int>) -> List<Int> { [] }
+
+fn Ledger.correct(edit self, way: Way) {
+  if way is :replace {
+    @records.replace(@id, @keys)
+  } else {
+    @records.remove(@id)
+    @id = @records.add(@keys)
+  }
+}
+
+fn Ledger.move_to_each(edit self, filters: [Filter<Int>]) {
+  for filter in filters {
+    @records.filter(@own, filter)
+    _ = @counts.current(@records, _ => (), (edit _, _) => {}, (edit _, _) => {})
+  }
+}
+
+// Two filters that no record but the corrected one crosses.
+fn any_near_miss() -> [Filter<Int>; 2] {
+  each(
+    [Filter<Int>.below(1000), :all],
+    [Filter<Int>.range(1000, 1010), :range(1010, 2000)],
+    [Filter<Int>.none_of([1000, 1005]), :at_least(0)],
+    [Filter<Int>.all_of([1000]), :one_of([])],
+  )
+}
+
+// There are too few corrections to start a sweep. Any move sorts in those that are waiting.
+test "on average, a move costs the same however often its records have been corrected" {
+  set_time_limit(120s)
+  var fresh = Ledger.new(each(Kind.all))
+  (filters, way, has_other_moves) = (any_near_miss(), each(Way.all), each(false, true))
+  fresh.move_to_each(filters)
+  var worn = copy fresh
+  for _ in 0..500 {
+    worn.correct(way)
+    if has_other_moves { worn.records.filter(worn.other, :none_of([])) }
+  }
+
+  // The first moves may have work left over from the corrections, but that's done just once.
+  worn.move_to_each(filters)
+  expect steps_of(() => worn.move_to_each(filters))
+    < 2 * steps_of(() => fresh.move_to_each(filters))
+  expect worn.records.selected_count == fresh.records.selected_count
+}
+
+test "correcting a record between moves doesn't get slower as it goes on" {
+  set_time_limit(120s)
+  var ledger = Ledger.new(each(Kind.all))
+  (filters, way) = (any_near_miss(), each(Way.all))
+  ledger.move_to_each(filters)
+  steps = [50, 400, 50].map(
+    count => steps_of(
+      () => for _ in 0..count {
+        ledger.correct(way)
+        ledger.move_to_each(filters)
+      }
+    )
+  )
+
+  expect steps[2] < 2 * steps[0]
+}
