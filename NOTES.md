@@ -7,7 +7,7 @@ None.
 1. A chart's totals match a recount of the records that pass every other dimension's filter, after any filters, arrivals, replacements and removals. Its own filter never changes them.
 2. It doesn't matter in which order I filter different dimensions.
 3. If I move a boundary and move it back, I get the totals that I had.
-4. Moving a boundary revisits only the records that cross it, after a binary search. On a tag dimension, those are the records that have a key which crosses it, and a change to or from `:all_of` or `:none_of` may also look at those that have a listed key.
+4. On average, a move and the next read cost binary searches plus work for the current records that cross, apart from the limit on large totals in README.md. On a tag dimension, those are the records that have a key which crosses it, and a change to or from `:all_of` or `:none_of` may also look at those that have a listed key.
 5. A record counts from when it's added until it's removed, and the id of a removed record never finds another.
 6. A dimension, an id or totals that I use with a crossfilter that has another history never give a wrong answer, unless two 32-bit hashes happen to be equal. Its own are always accepted.
 7. However many keys a record has, it's never counted twice in one group, or listed twice.
@@ -28,7 +28,7 @@ Rules 1 to 3 assume that removing exactly undoes adding, and that additions can 
 - A group that has no records left disappears, and asking for its total gives the starting value.
 - The size of a total adds to a read's cost only where README.md says, under "Large totals". A group that has lately emptied may still count as one of the chart's groups there.
 - A NaN key sorts after all others. It passes only `:all`, any `:none_of`, and `:all_of` with an empty list.
-- Records may wait to be sorted in or swept out, and masks are stored by filter, but no answer may show it. Up to 1 in 256 records wait to go in, which they do before any move, and about 1 in 64 to go out. When more than 1 in 128 cross, the masks are gone over 64 records at a time, but no other record is read.
+- Records may wait to be sorted in or swept out, and masks are stored by filter, but no answer may show it. Up to 1 in 256 records wait to go in, which they do before any move, and about 1 in 64 to go out. A move takes those out early if they're most of what it passes over, beyond a few for each boundary. When more than 1 in 128 cross, the masks are gone over 64 records at a time, but no other record is read.
 - A range whose ends are the wrong way round passes nothing, and so does a bound that's NaN. Neither is an error.
 - Any record can be replaced by its id, any number of times. If the id finds nothing, the answer is no and nothing changes. The current filters judge the replacement at once. Lists place it by its new keys, and among ties by when the record was first added.
 - On average, a replacement costs about what a removal and an arrival do, and it counts as one of each toward the fractions below. Programs that never replace a record pay nothing for it.

@@ -235,14 +235,19 @@ pub fn Crossfilter.filter<Record: Owned, K: Owned + Ordered + Copy>(
     @cross_many(index, crossers, count)
   }
 
+  // Removed records mustn't slow this move each time that it's made. A tag axis sees to that
+  // itself.
+  if crossers is :spans(spans) and count < 2 * @unswept_count() {
+    @axes[index].as_ordinary().tidy(@records, spans)
+  }
+
   @selected_count = @masks.selected_count()
   @begin_version()
 }
 
-// Whether a slot has a record whose mask no longer agrees with a dimension's filter.
+// Whether a record's mask no longer agrees with a dimension's filter.
 fn Crossfilter.has_crossed(self, dimension: Size, slot: Size) -> Bool {
-  @masks.is_present(slot)
-    and @axes[dimension].accepts(@records.at(slot)) == @masks.has_failed(dimension, slot)
+  @axes[dimension].accepts(@records.at(slot)) == @masks.has_failed(dimension, slot)
 }
 
 fn Crossfilter.cross_few(edit self, dimension: Size, crossers: Crossers) {
@@ -462,6 +467,7 @@ fn Crossfilter.limit_waiting(edit self) {
 }
 
 fn Crossfilter.sort_arrivals(edit self) {
+  @drop_removed_arrivals()
   if not @unsorted.is_empty() {
     edit_each(edit @axes, @unsorted.size, (edit axis) => axis.insert(@records, @unsorted))
     @unsorted = []
@@ -472,6 +478,12 @@ fn Crossfilter.sort_arrivals(edit self) {
     slots = in_order_of_arrival(@records, @replacements.take())
     edit_each(edit @axes, slots.size, (edit axis) => axis.insert_among_ties(@records, slots))
   }
+}
+
+// A record that's removed or replaced while it waits never has to go in the axes.
+fn Crossfilter.drop_removed_arrivals(edit self) {
+  @unsorted.retain(slot => @masks.is_present(slot))
+  @replacements.retain(slot => @masks.is_present(slot))
 }
 
 inline fn edit_each<Record: Owned>(
@@ -504,20 +516,22 @@ fn Crossfilter.stop_counting(edit self, slots: [Size]) {
   @arrive_or_leave(slots)
   if @records.removed_count() > @size {
     @release_all_but(@size / 2)
-  } else if @records.removals() - @swept > @size / 64 + 8 {
+  } else if @unswept_count() > @size / 64 + 8 {
     @sweep()
   }
 }
 
+// At most this many removed records are still in the axes.
+fn Crossfilter.unswept_count(self) -> Int { @records.removals() - @swept }
+
 // Takes the removed records out of the axes. One pass for many costs far less than a search for
-// each, and there are never enough of them to slow a move or a list by much.
+// each. Until then, a move takes out those that get in its way.
 fn Crossfilter.sweep(edit self) {
   slots = @records.removed_since(@swept) else panic("a record is swept before it's released")
   low = slots.min() else return
   high = slots.max() else return
   @axes.parallel_each((_, edit axis) => axis.retain(low, high, slot => @masks.is_present(slot)))
-  @unsorted.retain(slot => @masks.is_present(slot))
-  @replacements.retain(slot => @masks.is_present(slot))
+  @drop_removed_arrivals()
   @swept = @records.removals()
 }
 

@@ -10,6 +10,9 @@ import ./packed { Packed }
 const least_shared = 128
 const share_count = 16
 
+// The searches for a span's ends cost more than passing over this many slots does.
+const allowance_per_span = 16
+
 // The most slots that a block holds.
 pub type BlockSize = Int where 2 <= it <= 1 << 20
 
@@ -686,6 +689,42 @@ pub fn Order.retain(edit self, low: Size, high: Size, keep: pure fn(Size) -> Boo
 
   proof joined_sweep(@blocks, old @blocks, low, high, keep)
   join_small(edit @blocks, @block_size)
+}
+
+// Visits the slots in some spans that pass a test. If most fail, it removes those and any others
+// nearby that do, and returns them. So on average it costs little more than the slots that pass.
+pub inline fn Order.visit_and_tidy(
+  edit self,
+  spans: [Span],
+  keep: fn(Size) -> Bool,
+  visit: fn(Size),
+) -> List<Size> {
+  var passed = 0, failed = 0
+  @each_in(spans, slot => if keep(slot) {
+    passed += 1
+    visit(slot)
+  } else {
+    failed += 1
+  })
+
+  if failed > passed + allowance_per_span * spans.size { @retain_near(spans, keep) } else { [] }
+}
+
+// Removes the slots that fail a test from each block that a span touches, and returns them.
+fn Order.retain_near(edit self, spans: [Span], keep: fn(Size) -> Bool) -> List<Size> {
+  var leaving = List<Size>(), has_emptied = false
+  for span in spans {
+    for at in span.start.block..min(span.end.block + 1, @blocks.size) {
+      edit block = @blocks[at]
+      leaving.append(block.list().filter(slot => not keep(slot)))
+      block.retain(0, Size.largest(), keep)
+      if block.slots.size == 0 { has_emptied = true }
+    }
+  }
+
+  // This goes over every block, so those that are merely small wait for it.
+  if has_emptied { join_small(edit @blocks, @block_size) }
+  leaving
 }
 
 // This may leave a block empty.

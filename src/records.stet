@@ -281,7 +281,7 @@ fn Records.is_current(self, slot: Size) -> Bool {
   @is_stored(slot) and not @is_marked_removed(slot)
 }
 
-fn Records.is_marked_removed(self, slot: Size) -> Bool {
+pub fn Records.is_marked_removed(self, slot: Size) -> Bool {
   word_of(slot) < @is_removed.size and has_slot(@is_removed, slot)
 }
 

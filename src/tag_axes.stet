@@ -51,8 +51,8 @@ pub fn TagAxis.new<Record: Owned, K: Owned + Ordered + Copy>(
 
 pub fn TagAxis.accepts(self, record: Record) -> Bool { @filter.passes(record) }
 
-// Replaces the filter, and returns the slots whose records may cross it, once each and in ascending
-// order. `keeps_its_verdict` in demands.stet shows that no other record does.
+// Replaces the filter, and returns the slots whose current records may cross it, once each and in
+// ascending order. `keeps_its_verdict` in demands.stet shows that no other record does.
 pub fn TagAxis.set_filter<Record: Owned, K: Owned + Ordered + Copy>(
   edit self,
   records: Records<Record>,
@@ -64,10 +64,9 @@ pub fn TagAxis.set_filter<Record: Owned, K: Owned + Ordered + Copy>(
     + spans_between([], earlier.listed(records, @tags))
     + spans_between([], @filter.listed(records, @tags))
 
-  var slots = List<Size>()
-  @tags.order.each_in(spans, tag => slots.push(@tags.slot_of(tag)))
+  var slots = @tags.current_slots_in(records, spans)
   if earlier.passes_keyless != @filter.passes_keyless {
-    @tags.keyless.each_in([@tags.keyless.whole()], slot => slots.push(slot))
+    slots.append(@tags.current_keyless(records))
   }
 
   sort_distinct(edit slots, words_for(records.slot_count()))

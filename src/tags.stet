@@ -155,6 +155,37 @@ pub fn Tags.retain(edit self, keep: pure fn(Size) -> Bool) {
   @vacant.append(leaving)
 }
 
+// Returns the slot of each tag in some spans, unless its record has been removed. It takes those
+// tags out, if they're most of what's there.
+pub fn Tags.current_slots_in<Record: Owned>(
+  edit self,
+  records: Records<Record>,
+  spans: [Span],
+) -> List<Size> {
+  var slots = List<Size>()
+  @vacant.append(
+    @order.visit_and_tidy(
+      spans,
+      tag => not records.is_marked_removed(@slots.at(tag)),
+      tag => slots.push(@slots.at(tag)),
+    )
+  )
+
+  slots
+}
+
+// The same for the records that have no keys.
+pub fn Tags.current_keyless<Record: Owned>(edit self, records: Records<Record>) -> List<Size> {
+  var slots = List<Size>()
+  _ = @keyless.visit_and_tidy(
+    [@keyless.whole()],
+    slot => not records.is_marked_removed(slot),
+    slot => slots.push(slot),
+  )
+
+  slots
+}
+
 // Returns where each cut falls in the order.
 pub fn Tags.positions_of<Record: Owned, K: Owned + Ordered>(
   self,

@@ -26,6 +26,18 @@ test "a record leaves with all of its tags, and their numbers are used again" {
   expect tags.slots_in_order() == [0, 3, 1, 4, 3, 3, 0, 4] and tags.next_number == 8
 }
 
+test "a move takes out a removed record's many tags, and their numbers are used again just once" {
+  var records = Records<List<F64>>.new(), tags = Tags.new(2)
+  _ = records.add_all([List.filled(40, 1.0), [1.0], List.filled(41, 2.0)], 0)
+  tags.insert(records, itself, [0, 1])
+  records.remove(0)
+  expect tags.current_slots_in(records, [tags.order.whole()]) == [1]
+  expect tags.slots_in_order() == [1]
+  tags.retain(slot => slot != 0)
+  tags.insert(records, itself, [2])
+  expect tags.order.list().sorted() == List.filled_by(42, tag => Size(tag))
+}
+
 test "a replacement's tags go among their ties by when its record first arrived" {
   var records = five_records(), tags = Tags.new(2)
   tags.insert(records, itself, [0, 1, 2, 3, 4])
