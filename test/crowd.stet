@@ -79,6 +79,7 @@ type Step =
   | turn_over(Tenths)
   | replace_many(Tenths)
   | replace_a_few(u8)
+  | replace_between_moves
   | remove_oldest(Tenths)
   | remove_a_few(u8)
   | remove_where(Which, Choice)
@@ -129,6 +130,17 @@ fn Crowd.take_step(edit self, step: Step) {
     :replace_a_few(count) => for turn in 0..min(count % 16 + 1, @model.items.size) {
       // The latest arrival may still be waiting, and so may its last replacement.
       @replace_at(if turn % 3 == 0 { @model.items.size - 1 } else { @rng.below(@model.items.size) })
+    }
+    :replace_between_moves => if not @model.items.is_empty() {
+      // Its old editions pile up between two narrow ranges, until a move takes them out.
+      edit item = @model.items[@rng.below(@model.items.size)]
+      for turn in 0..50 {
+        item.edition += 1
+        if not @items.replace(@ids[item.number], item) { fail Mismatch.ids }
+        low = F64(item.levels[0] + turn % 2)
+        @items.filter(@dimensions[0], :range(low, low + 1.0))
+        @model.ranges[0] = (low, low + 1.0)
+      }
     }
     :remove_oldest(tenths) => @remove_oldest(@model.items.size * tenths / 10)
     :remove_a_few(count) => for turn in 0..min(count % 16 + 1, @model.items.size) {
@@ -244,7 +256,7 @@ fn any_choice(edit rng: random.Rng) -> Choice? { Choice.all.get(rng.below(7)) }
 
 fn any_step(edit rng: random.Rng) -> Step {
   (which, chart, tenths) = (rng.below(dimension_count), rng.below(chart_count), 1 + rng.below(10))
-  match rng.below(45) {
+  match rng.below(46) {
     0..=2 => :load(tenths)
     3..=5 => :trickle(u8(rng.below(16)))
     6..=7 => :turn_over(tenths)
@@ -258,6 +270,7 @@ fn any_step(edit rng: random.Rng) -> Step {
     30..=32 => :list(which)
     33 => :replace_many(tenths)
     34..=37 => :replace_a_few(u8(rng.below(16)))
+    38 => :replace_between_moves
     else => :read(chart)
   }
 }

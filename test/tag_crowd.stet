@@ -97,6 +97,7 @@ type Step =
   | turn_over
   | replace_many
   | replace_a_few
+  | replace_between_moves
   | remove_a_few
   | remove_where(Which)
   | filter(Which)
@@ -152,6 +153,15 @@ fn Crowd.take_step(edit self, step: Step) {
     :replace_a_few => for turn in 0..min(5, @model.items.size) {
       // The latest arrival may still be waiting, and so may its last replacement.
       @replace_at(if turn % 3 == 0 { @model.items.size - 1 } else { @rng.below(@model.items.size) })
+    }
+    :replace_between_moves => if not @model.items.is_empty() {
+      // The tags of its old editions pile up, until a move takes them out.
+      (at, key) = (@rng.below(@model.items.size), @any_key(1))
+      for turn in 0..7 {
+        @model.items[at].keys[1] = List.filled(40, key)
+        @replace_at(at)
+        @filter(1, :exactly(key + F64(turn % 2)))
+      }
     }
     :remove_a_few => for turn in 0..min(5, @model.items.size) {
       // The latest arrival may still be waiting.
@@ -272,7 +282,7 @@ fn Crowd.check_everything(edit self) {
 
 fn any_step(edit rng: random.Rng) -> Step {
   (which, chart) = (rng.below(dimension_count), rng.below(chart_count))
-  match rng.below(45) {
+  match rng.below(46) {
     0..=1 => :load
     2..=5 => :trickle
     6..=8 => :turn_over
@@ -286,6 +296,7 @@ fn any_step(edit rng: random.Rng) -> Step {
     31..=35 => :list(which)
     36 => :replace_many
     37..=40 => :replace_a_few
+    41 => :replace_between_moves
     else => :read(chart)
   }
 }
