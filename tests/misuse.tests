@@ -396,3 +396,28 @@ test "totals notice a switch between one group and several" {
 
   expect refusal == "totals need the same crossfilter and group_of each time"
 }
+
+fn place_in(sale: Sale, regions: Set<Text>) -> Int { regions.keys().find(sale.region) else 99 }
+
+test "a dimension is refused by another crossfilter whose key has the same set in another order" {
+  var first = Crossfilter<Sale>.new(), second = Crossfilter<Sale>.new()
+  first.distinguish(1)
+  second.distinguish(2)
+  theirs = first.dimension(place_in(_, Set<Text>.of(["north", "south", "west"])))
+  own = second.dimension(place_in(_, Set<Text>.of(["west", "south", "north"])))
+  for region in ["north", "south", "west"] { second.add(Sale { region, cents: 1, weight: 1.0 }) }
+
+  var later = copy second
+  second.filter(own, :exactly(0))
+  later.filter(own, :exactly(0))
+  for source in [second, later] {
+    expect source.selected().map(row => copy row.record.region) == ["west"]
+  }
+
+  refusal = refusal_of(() => {
+    var mixed_up = copy second
+    mixed_up.filter(theirs, :exactly(0))
+  })
+
+  expect refusal == "this dimension belongs to another crossfilter"
+}
