@@ -421,3 +421,75 @@ test "a dimension is refused by another crossfilter whose key has the same set i
 
   expect refusal == "this dimension belongs to another crossfilter"
 }
+
+// Its `equals` compares just a name, as README.md advises for a large table.
+type Scale { name: Text, factor: Int }
+
+Scale is Equal {
+  fn equals(self, other: Scale) -> Bool { @name == other.name }
+}
+
+// Each of these can give a sign in two ways that `==` can't tell apart.
+type Disguise = set | map | zero | scale | nan
+type Sign = set(Set<Int>) | map(Map<Int, ()>) | zero(F64) | scale(Scale) | nan(F64, Int)
+
+fn sign_in(disguise: Disguise, sign: Int) -> Sign {
+  match disguise {
+    :set => :set(Set.of([sign, -sign]))
+    :map => :map(Map.of_pairs([(sign, ()), (-sign, ())]))
+    :zero => :zero(0.0 * F64(sign))
+    :scale => :scale(Scale { name: "cents", factor: sign })
+    :nan => :nan(0.0 / 0.0, sign)
+  }
+}
+
+fn signed_cents(sale: Sale, sign: Sign) -> Int {
+  factor = match sign {
+    :set(signs) => signs.keys()[0]
+    :map(signs) => signs.keys()[0]
+    :zero(zero) => if 1.0 / zero > 0.0 { 1 } else { -1 }
+    :scale(scale) => scale.factor
+    :nan(_, factor) => factor
+  }
+
+  sale.cents * factor
+}
+
+fn signed_tags(sale: Sale, sign: Sign) -> List<Int> { [signed_cents(sale, sign)] }
+
+fn add_signed(edit sales: Crossfilter<Sale>, sign: Sign, has_tags: Bool) -> Dimension<Sale, Int> {
+  if has_tags {
+    sales.tag_dimension(signed_tags(_, sign))
+  } else {
+    sales.dimension(signed_cents(_, sign))
+  }
+}
+
+// Whether a dimension lists and selects what its own key says that it should.
+fn is_obeyed(sales: Crossfilter<Sale>, dimension: Dimension<Sale, Int>, sign: Sign) -> Bool {
+  var filtered = copy sales
+  keys = sales.selected().map(row => signed_cents(row.record, sign)).sorted()
+  filtered.filter(dimension, :below(keys[2]))
+  sales.lowest(dimension, keys.size).map(row => signed_cents(row.record, sign)) == keys
+    and filtered.selected().map(row => signed_cents(row.record, sign)).sorted()
+      == keys.filter(key => key < keys[2])
+}
+
+test "after another history, a dimension is refused or obeyed, and a crossfilter's own is obeyed" (
+  change: Change?,
+  later: List<Change>,
+) {
+  (disguise, has_tags) = (each(Disguise.all), each(false, true))
+  (sign, other_sign) = (sign_in(disguise, 1), sign_in(disguise, each(1, -1)))
+  var sales = shop()
+  price = sales.dimension(cents_of)
+  var others = copy sales
+  if change is some(made) { apply(edit others, price, made) } else { others.distinguish(2) }
+  theirs = add_signed(edit sales, sign, has_tags)
+  own = add_signed(edit others, other_sign, has_tags)
+  for made in later { apply(edit others, price, made) }
+
+  expect is_obeyed(others, own, other_sign)
+  refusal = refusal_of(() => if not is_obeyed(others, theirs, sign) { panic("wrong answer") })
+  expect refusal is none or refusal == "this dimension belongs to another crossfilter"
+}
