@@ -82,8 +82,8 @@ pub data Row<Record: Owned> { id: Id, record: read Record }
 pub fn Crossfilter.new() -> Crossfilter<Record> { Crossfilter {} }
 
 // Sets this crossfilter apart from any that's given another tag, or none, so that it refuses what
-// comes from them from now on. Otherwise it can't be told from one that has had the same calls with
-// other records, since it can't look inside those.
+// they make from now on. Otherwise it can't be told from one that has had the same calls with other
+// records, since it can't look inside those. So call it before adding dimensions or records.
 pub fn Crossfilter.distinguish(edit self, tag: Int) {
   @history.note_event(:tag, tag)
   @begin_version()
@@ -403,9 +403,9 @@ fn in_order_of_arrival<Record: Owned>(
   sorted
 }
 
-// This catches a dimension from another crossfilter, unless it has the same key and index, and so
-// means the same here. It isn't a `require`, since no caller could prove it, and each would be
-// warned of its cost.
+// This catches a dimension from another crossfilter, unless this one added an equal key after the
+// same history. It isn't a `require`, since no caller could prove it, and each would be warned of
+// its cost.
 fn Crossfilter.index_of(self, name: AxisName<Record>) -> Size {
   if not (@axes.get(name.index) is some(axis) and axis.key_name().matches(name.key)) {
     panic("this dimension belongs to another crossfilter")

@@ -19,10 +19,11 @@ pub type SharedKey<Record: Owned, K: Owned> = Frozen<fn(Record) -> K>
 // Stands for a key of any type. The mark is of its crossfilter's history when it was added.
 pub type KeyName<Record: Owned> { key: fn(Record), mark: Mark }
 
-// Whether two keys have the same function and bound arguments. One that holds a NaN isn't even
-// equal to itself, so it's known by its mark.
+// Whether two keys were added after the same history, and aren't known to differ. Equal keys may
+// still give other answers, as when two Sets have another order. One that holds a NaN isn't even
+// equal to itself.
 pub fn KeyName.matches(self, other: KeyName<Record>) -> Bool {
-  @key == other.key or (@mark == other.mark and @key != @key and other.key != other.key)
+  @mark == other.mark and (@key == other.key or (@key != @key and other.key != other.key))
 }
 
 // A list is ordered, so one function can be the key of both kinds of dimension. Its names differ.

@@ -49,10 +49,10 @@ fn name_of(take key: fn(F64) -> F64, mark: Mark) -> KeyName<F64> {
   Axis<F64>.new(share(key), mark, 2).key_name
 }
 
-test "an axis knows its own key" {
+test "an axis knows its own key, and the history that it was added after" {
   (name, mark) = (name_of(itself, 0), each(0, 1))
-  expect name.matches(name_of(itself, Mark(mark)))
-    and not name.matches(name_of(negated, Mark(mark)))
+  expect name.matches(name_of(itself, Mark(mark))) == (mark == 0)
+  expect not name.matches(name_of(negated, Mark(mark)))
 }
 
 fn scaled(number: F64, factor: F64) -> F64 { number * factor }
