@@ -43,6 +43,30 @@ fn move_past_old_versions(way: Way) {
   })
 }
 
+fn set_the_same_filters() {
+  var records = Crossfilter<List<Int>>.new()
+  tag = records.tag_dimension(itself)
+  records.add_all(List.filled_by(record_count, at => if at < 10 { [1, 2] } else { [1] }))
+  records.filter(tag, :all_of([1, 2]))
+  if records.selected_count != 10 { fail Problem.wrong_selection }
+  timed("of the same :all_of", 1000, turn => {
+    records.filter(tag, :all_of(if turn % 2 == 0 { [2, 1] } else { [1, 2] }))
+    if records.selected_count != 10 { fail Problem.wrong_selection }
+  })
+
+  records.add([1, 2])
+  records.filter(tag, :all_of([1, 2]))
+  if records.selected_count != 11 { fail Problem.wrong_selection }
+
+  records.filter(tag, :none_of([1]))
+  if records.selected_count != 0 { fail Problem.wrong_selection }
+  timed("of the same :none_of", 1000, _ => {
+    records.filter(tag, :none_of([1]))
+    if records.selected_count != 0 { fail Problem.wrong_selection }
+  })
+}
+
 fn main() {
   for way in Way.all { move_past_old_versions(way) }
+  set_the_same_filters()
 }
