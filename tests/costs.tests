@@ -1,6 +1,7 @@
 // Checks what calls cost, by the steps that the test runner counts, which don't depend on the
 // machine.
 
+import random
 import runtime
 import ../crossfilter { Crossfilter, Dimension, Filter, Groups, Id, Totals }
 
@@ -358,4 +359,69 @@ test "correcting a record between moves doesn't get slower as it goes on" {
   )
 
   expect steps[2] < 2 * steps[0]
+}
+
+// Many records have each of the first four keys, none has the fifth, and the last is a NaN.
+type Pick = Int where 0 <= it <= 5
+
+fn key_at(pick: Pick) -> F64 {
+  if pick == 5 { 0.0 / 0.0 } else { F64(pick) }
+}
+
+fn keys_of_bits(number: Int) -> List<F64> {
+  picks: List<Pick> = [0, 1, 2, 3]
+  picks.filter(pick => ((number >> pick) & 1) == 1).map(key_at)
+}
+
+fn key_of_remainder(number: Int) -> F64 { F64(number % 4) }
+
+// With a NaN bound to it, this isn't equal to itself.
+fn keys_and(number: Int, extra: F64) -> List<F64> { keys_of_bits(number) + [extra] }
+
+fn nth_filter(kind: Int, keys: List<F64>) -> Filter<F64> {
+  (low, high) = (keys.min() else 0.0, keys.max() else 0.0)
+  filters: List<Filter<F64>> = [
+    :one_of(keys),
+    :all_of(keys),
+    :none_of(keys),
+    :exactly(low),
+    :between(low, high),
+    :below(high),
+  ]
+
+  filters[kind]
+}
+
+test "setting the same filter again costs about the same among many more records" (
+  picks: List<Pick>,
+  seed: u64,
+) {
+  set_time_limit(120s)
+  var keys = picks.map(key_at), rng = random.new(seed)
+  (kind, style) = (each(0..6), each("tags", "tags and a NaN", "ordinary"))
+  first = nth_filter(kind, keys)
+
+  // The order and repeats of a list mean nothing.
+  if kind < 3 {
+    keys.extend(copy keys.first_items(2))
+    rng.shuffle(edit keys)
+  }
+
+  steps = [64, 1024].map(count => {
+    var numbers = Crossfilter<Int>.new()
+    numbers.add_all(List.filled_by(count, at => at))
+    dimension = match style {
+      "tags" => numbers.tag_dimension(keys_of_bits)
+      "tags and a NaN" => numbers.tag_dimension(keys_and(_, 0.0 / 0.0))
+      else => numbers.dimension(key_of_remainder)
+    }
+
+    numbers.filter(dimension, first)
+    selected_count = numbers.selected_count
+    again = steps_of(() => numbers.filter(dimension, nth_filter(kind, keys)))
+    expect numbers.selected_count == selected_count
+    again
+  })
+
+  expect steps[1] < 2 * steps[0]
 }
