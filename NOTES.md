@@ -7,7 +7,7 @@
 1. A chart's totals match a recount of the records that pass every other dimension's filter, after any filters, arrivals, replacements and removals. Its own filter never changes them.
 2. It doesn't matter in which order I filter different dimensions.
 3. If I move a boundary and move it back, I get the totals that I had.
-4. On average, a move and the next read cost binary searches plus work for the current records that cross, apart from the limit on large totals in README.md. On a tag dimension, those are the records that have a key which crosses it, and a change to or from `:all_of` or `:none_of` may also look at those that have a listed key.
+4. On average, a move and the next read cost binary searches plus work for the current records that cross, apart from the limit on large totals in README.md. On a tag dimension, those are the records that have a key which crosses it, and a change to or from `:all_of` or `:none_of` may also look at those that have a listed key. Setting the same filter again is no change, whatever the order and repeats of its list.
 5. A record counts from when it's added until it's removed, and the id of a removed record never finds another.
 6. A dimension, an id or totals that I use with a crossfilter that has another history never give a wrong answer, unless two 32-bit hashes happen to be equal. Its own are always accepted. For a dimension, that's the history up to when it was added, and after another one it's refused even if the key is the same.
 7. However many keys a record has, it's never counted twice in one group, or listed twice.

@@ -2,7 +2,8 @@
 
 import ./filters { Cut, Filter, are_in_order, cuts_around_each, is_enclosed, is_nan }
 
-// A filter in a form that judges a record by its own keys, however many the filter lists.
+// A filter in a form that judges a record by its own keys, however many the filter lists. It's the
+// same whatever order those are in, and however often each is listed.
 internal type Demand<K: Owned> =
   | a_key_within(List<Cut<K>>)
   | no_key_within(List<Cut<K>>)

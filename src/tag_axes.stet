@@ -23,6 +23,10 @@ type TagFilter<Record: Owned> {
   passes: fn(Record) -> Bool,
   passes_keyless: Bool,
 
+  // This stands for the filter's Demand, whatever its keys' type. If two are equal, their filters
+  // pass the same records.
+  demand_name: fn(Record),
+
   // These enclose the keys that pass by themselves, and those that `:all_of` or `:none_of` lists.
   passing: EdgeFinder<Record>,
   listed: EdgeFinder<Record>,
@@ -60,6 +64,8 @@ pub fn TagAxis.set_filter<Record: Owned, K: Owned + Ordered + Copy>(
   filter: Filter<K>,
 ) -> List<Size> {
   earlier = replace(edit @filter, tag_filter(key, filter))
+  if earlier.demand_name == @filter.demand_name { return [] }
+
   spans = spans_between(earlier.passing(records, @tags), @filter.passing(records, @tags))
     + spans_between([], earlier.listed(records, @tags))
     + spans_between([], @filter.listed(records, @tags))
@@ -159,6 +165,7 @@ fn tag_filter<Record: Owned, K: Owned + Ordered + Copy>(
   placing = if filter is :all_of(_) { Filter<K>.all.cuts() } else { filter.cuts() }
   TagFilter {
     passes_keyless: demand.is_met_by([]),
+    demand_name: ignore(demand, _),
     passes: keys_pass(key, demand, _),
     passing: edges_of(key, filter.cuts(), _, _),
     listed: edges_of(key, cuts_around_each(listed_keys(filter)), _, _),
@@ -166,6 +173,8 @@ fn tag_filter<Record: Owned, K: Owned + Ordered + Copy>(
     rank: rank_by(key, placing, _, _, _, _),
   }
 }
+
+fn ignore<Record: Owned, K: Owned>(_demand: Demand<K>, _record: Record) {}
 
 fn keys_pass<Record: Owned, K: Owned + Ordered + Copy>(
   key: SharedKey<Record, List<K>>,

@@ -35,6 +35,15 @@ test "a change to or from all of or none of also finds the slots with a listed k
   expect sample.filter(:all_of([1.0, 9.0])) == [0, 3]
 }
 
+test "the same list finds no slots, unless another key or a NaN makes it ask for more" {
+  var sample = Sample.new()
+  _ = sample.filter(:all_of([4.0, 5.0]))
+  expect sample.filter(:all_of([5.0, 4.0, 5.0])).is_empty()
+  expect sample.filter(:all_of([5.0, 4.0, each(7.0, nan)])).has(3)
+  _ = sample.filter(:none_of([4.0, 5.0]))
+  expect sample.filter(:none_of([5.0, nan, 4.0])).is_empty()
+}
+
 // Lists the slots by a walk, and expects a ranking to agree.
 fn Sample.listed(self, direction: Direction, count: Size) -> List<Size> {
   slots: List<Size> = if direction is :ascending { [0, 1, 2, 3, 4] } else { [4, 3, 2, 1, 0] }
