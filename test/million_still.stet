@@ -4,7 +4,18 @@ import crossfilter { Crossfilter }
 
 const record_count = 1_000_000
 
-fn itself(tags: List<Int>) -> List<Int> { tags }
+// The record that's corrected is -1.
+fn key_of(number: Int) -> Int {
+  if number < 0 { 1000 } else { number % 100 }
+}
+
+fn tags_of(number: Int) -> List<Int> {
+  List.filled_by(if number < 0 { 1000 } else { 1 }, at => key_of(number) + at)
+}
+
+fn common_tags(number: Int) -> List<Int> {
+  if number < 10 { [1, 2] } else { [1] }
+}
 
 type Problem = wrong_selection | too_slow
 
@@ -20,33 +31,38 @@ fn timed<E>(label: Str, count: Int, step: fn(Int) fails E) {
   Console.print("{"{count} {label}".pad_end(64)}{Clock.monotonic() - start}")
 }
 
+type Kind = tags | keys
 type Way = replace | remove_and_add
 
-fn move_past_old_versions(way: Way) {
-  var records = Crossfilter<List<Int>>.new()
-  tag = records.tag_dimension(itself)
-  var id = records.add_all(List.filled_by(record_count, at => [at % 100]))[0]
+// A move first sorts in whatever is waiting, so with `has_moves` every old version goes in the
+// dimension.
+fn move_past_old_versions(kind: Kind, way: Way, has_moves: Bool) {
+  var records = Crossfilter<Int>.new()
+  dimension = if kind is :tags { records.tag_dimension(tags_of) } else { records.dimension(key_of) }
+  var id = records.add_all(List.filled_by(record_count, at => at))[0]
   for _ in 0..15_000 {
-    tags = List.filled_by(1000, at => 1000 + at)
     if way is :replace {
-      records.replace(id, tags)
+      records.replace(id, -1)
     } else {
       records.remove(id)
-      id = records.add(tags)
+      id = records.add(-1)
     }
+
+    if has_moves { records.filter(dimension, :at_least(0)) }
   }
 
-  timed("moves past one record, after 15,000 of {way}", 500, turn => {
+  label = "moves on {kind}, after 15,000 of {way}{if has_moves { " with moves" } else { "" }}"
+  timed(label, 500, turn => {
     is_hidden = turn % 2 == 0
-    records.filter(tag, if is_hidden { :below(1000) } else { :all })
+    records.filter(dimension, if is_hidden { :below(1000) } else { :all })
     if records.selected_count != record_count - Int(is_hidden) { fail Problem.wrong_selection }
   })
 }
 
 fn set_the_same_filters() {
-  var records = Crossfilter<List<Int>>.new()
-  tag = records.tag_dimension(itself)
-  records.add_all(List.filled_by(record_count, at => if at < 10 { [1, 2] } else { [1] }))
+  var records = Crossfilter<Int>.new()
+  tag = records.tag_dimension(common_tags)
+  records.add_all(List.filled_by(record_count, at => at))
   records.filter(tag, :all_of([1, 2]))
   if records.selected_count != 10 { fail Problem.wrong_selection }
   timed("of the same :all_of", 1000, turn => {
@@ -54,7 +70,7 @@ fn set_the_same_filters() {
     if records.selected_count != 10 { fail Problem.wrong_selection }
   })
 
-  records.add([1, 2])
+  records.add(0)
   records.filter(tag, :all_of([1, 2]))
   if records.selected_count != 11 { fail Problem.wrong_selection }
 
@@ -67,6 +83,10 @@ fn set_the_same_filters() {
 }
 
 fn main() {
-  for way in Way.all { move_past_old_versions(way) }
+  for way in Way.all {
+    move_past_old_versions(:tags, way, false)
+    move_past_old_versions(:keys, way, true)
+  }
+
   set_the_same_filters()
 }
