@@ -712,15 +712,39 @@ pub inline fn Order.visit_and_tidy(
 
 // Removes the slots that fail a test from each block that a span touches, and returns them.
 fn Order.retain_near(edit self, spans: [Span], keep: fn(Size) -> Bool) -> List<Size> {
+  // Just those slots leave, and the rest keep their order.
+  claim @slots() == survivors_near(old @blocks, spans, keep)
+
   var leaving = List<Size>(), has_emptied = false
-  for span in spans {
+  for done, span in spans {
+    invariant @blocks.size == old @blocks.size
+    invariant every block in @blocks {
+      block.is_sound(@block_size) or (has_emptied and block.slots.size == 0)
+    }
+
+    invariant every index, block in @blocks {
+      block.slots.numbers() == (old @blocks)[index].left(touches(spans[..done], index), keep)
+    }
+
     for at in span.start.block..min(span.end.block + 1, @blocks.size) {
+      invariant @blocks.size == old @blocks.size
+      invariant every block in @blocks {
+        block.is_sound(@block_size) or (has_emptied and block.slots.size == 0)
+      }
+
+      invariant every index, block in @blocks {
+        is_touched = touches(spans[..done], index) or span.start.block <= index < at
+        block.slots.numbers() == (old @blocks)[index].left(is_touched, keep)
+      }
+
       edit block = @blocks[at]
       leaving.append(block.list().filter(slot => not keep(slot)))
       block.retain(0, Size.largest(), keep)
       if block.slots.size == 0 { has_emptied = true }
     }
   }
+
+  proof joined_near(@blocks, old @blocks, spans, keep)
 
   // This goes over every block, so those that are merely small wait for it.
   if has_emptied { join_small(edit @blocks, @block_size) }
@@ -818,6 +842,23 @@ spec fn joined(blocks: [Block]) -> [Size] { blocks.flat_map(block => block.slots
 
 pub spec fn survivors(slots: [Size], low: Size, high: Size, keep: fn(Size) -> Bool) -> [Size] {
   slots.filter(slot => slot < low or slot > high or keep(slot))
+}
+
+// The same, if only the blocks that some spans touch are swept.
+spec fn survivors_near(blocks: [Block], spans: [Span], keep: fn(Size) -> Bool) -> [Size] {
+  decreases blocks.size
+
+  last = blocks.size - 1
+  if last < 0 { return [] }
+  survivors_near(blocks[..last], spans, keep) + blocks[last].left(touches(spans, last), keep)
+}
+
+spec fn touches(spans: [Span], block: Int) -> Bool {
+  any span in spans { span.start.block <= block <= span.end.block }
+}
+
+spec fn Block.left(self, is_touched: Bool, keep: fn(Size) -> Bool) -> [Size] {
+  if is_touched { survivors(@slots.numbers(), 0, Size.largest(), keep) } else { @slots.numbers() }
 }
 
 pub spec fn Order.slots(self) -> [Size] { joined(@blocks) }

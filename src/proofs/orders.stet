@@ -26,6 +26,18 @@ proof fn joined_sweep(
   if last >= 0 { joined_sweep(swept[..last], blocks[..last], low, high, keep) }
 }
 
+proof fn joined_near(swept: [Block], blocks: [Block], spans: [Span], keep: fn(Size) -> Bool) {
+  require swept.size == blocks.size
+  require every at, block in blocks {
+    swept[at].slots.numbers() == block.left(touches(spans, at), keep)
+  }
+
+  claim joined(swept) == survivors_near(blocks, spans, keep)
+
+  last = blocks.size - 1
+  if last >= 0 { joined_near(swept[..last], blocks[..last], spans, keep) }
+}
+
 spec fn is_swept(
   swept: Block,
   block: Block,
