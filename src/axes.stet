@@ -174,7 +174,7 @@ pub fn Axis.retain(edit self, low: Size, high: Size, keep: pure fn(Size) -> Bool
 
 // Takes the removed records out of some spans, if they're most of what's there.
 pub fn Axis.tidy(edit self, records: Records<Record>, spans: [Span]) {
-  _ = @order.visit_and_tidy(spans, slot => not records.is_marked_removed(slot), _ => {})
+  _ = @order.tidy(spans, slot => not records.is_marked_removed(slot))
 }
 
 fn runs_of<Record: Owned, K: Owned + Ordered + Copy>(

@@ -691,23 +691,12 @@ pub fn Order.retain(edit self, low: Size, high: Size, keep: pure fn(Size) -> Boo
   join_small(edit @blocks, @block_size)
 }
 
-// Visits the slots in some spans that pass a test. If most fail, it removes those and any others
-// nearby that do, and returns them. So on average it costs little more than the slots that pass.
-pub inline fn Order.visit_and_tidy(
-  edit self,
-  spans: [Span],
-  keep: fn(Size) -> Bool,
-  visit: fn(Size),
-) -> List<Size> {
-  var passed = 0, failed = 0
-  @each_in(spans, slot => if keep(slot) {
-    passed += 1
-    visit(slot)
-  } else {
-    failed += 1
-  })
-
-  if failed > passed + allowance_per_span * spans.size { @retain_near(spans, keep) } else { [] }
+// If most of the slots in some spans fail a test, this removes those and any others nearby that do,
+// and returns them. So on average, going over spans costs little more than the slots that pass.
+pub fn Order.tidy(edit self, spans: [Span], keep: fn(Size) -> Bool) -> List<Size> {
+  var surplus = 0
+  @each_in(spans, slot => surplus += if keep(slot) { -1 } else { 1 })
+  if surplus > allowance_per_span * spans.size { @retain_near(spans, keep) } else { [] }
 }
 
 // Removes the slots that fail a test from each block that a span touches, and returns them.

@@ -77,27 +77,27 @@ test "scattered survivors share blocks" {
 
 type Bounds = List<(u8, u8)> where it.size <= 3
 
-test "tidying visits the slots that pass, and leaves few others in the spans" (
+test "tidying keeps the slots that pass, and leaves few others in the spans" (
   kept: List<u8>,
   bounds: Bounds,
   block_size: SmallSize,
 ) {
   slots = List.filled_by(256, slot => Size(slot))
-  var order = Order.new(slots, block_size), visited = List<Size>()
+  var order = Order.new(slots, block_size)
   ranges = bounds.map(((a, b)) => (Int(min(a, b)), Int(max(a, b))))
   spans = ranges.map(((low, high)) => Span {
     start: order.position_of(low),
     end: order.position_of(high + 1),
   })
 
-  leaving = order.visit_and_tidy(spans, slot => kept.has(u8(slot)), slot => visited.push(slot))
-  expect visited == ranges.flat_map(((low, high)) => slots[low..=high].filter(n => kept.has(u8(n))))
+  passing = ranges.sum(((low, high)) => slots[low..=high].count(slot => kept.has(u8(slot))))
+  leaving = order.tidy(spans, slot => kept.has(u8(slot)))
   expect leaving.all(slot => not kept.has(u8(slot)))
   expect order.list() == slots.filter(slot => not leaving.has(slot))
   expect order.list().size + leaving.size == slots.size
 
   left = ranges.sum(((low, high)) => order.list().count(slot => low <= slot <= high))
-  expect left <= 2 * visited.size + 16 * spans.size
+  expect left <= 2 * passing + 16 * spans.size
   for slot in order.list() {
     expect order.slots_in(Span { ..order.whole(), start: order.position_of(slot) })[0] == slot
   }

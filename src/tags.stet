@@ -162,28 +162,22 @@ pub fn Tags.current_slots_in<Record: Owned>(
   records: Records<Record>,
   spans: [Span],
 ) -> List<Size> {
+  // The slots are listed first and tested afterward, which is much the quickest way.
   var slots = List<Size>()
-  @vacant.append(
-    @order.visit_and_tidy(
-      spans,
-      tag => not records.is_marked_removed(@slots.at(tag)),
-      tag => slots.push(@slots.at(tag)),
-    )
-  )
+  @order.each_in(spans, tag => slots.push(@slots.at(tag)))
+  tag_count = slots.size
+  slots.retain(slot => not records.is_marked_removed(slot))
+  if tag_count > 2 * slots.size {
+    @vacant.append(@order.tidy(spans, tag => not records.is_marked_removed(@slots.at(tag))))
+  }
 
   slots
 }
 
 // The same for the records that have no keys.
 pub fn Tags.current_keyless<Record: Owned>(edit self, records: Records<Record>) -> List<Size> {
-  var slots = List<Size>()
-  _ = @keyless.visit_and_tidy(
-    [@keyless.whole()],
-    slot => not records.is_marked_removed(slot),
-    slot => slots.push(slot),
-  )
-
-  slots
+  _ = @keyless.tidy([@keyless.whole()], slot => not records.is_marked_removed(slot))
+  @keyless.list().filter(slot => not records.is_marked_removed(slot))
 }
 
 // Returns where each cut falls in the order.
