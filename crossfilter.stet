@@ -82,8 +82,9 @@ pub data Row<Record: Owned> { id: Id, record: read Record }
 pub fn Crossfilter.new() -> Crossfilter<Record> { Crossfilter {} }
 
 // Sets this crossfilter apart from any that's given another tag, or none, so that it refuses what
-// they make from now on. Otherwise it can't be told from one that has had the same calls with other
-// records, since it can't look inside those. So call it before adding dimensions or records.
+// comes from them from now on. Otherwise it can't be told from one that has had the same calls with
+// other records, since it can't look inside those. It does nothing for the dimensions that are
+// already there, so call it first.
 pub fn Crossfilter.distinguish(edit self, tag: Int) {
   @history.note_event(:tag, tag)
   @begin_version()
