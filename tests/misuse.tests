@@ -4,7 +4,7 @@ import runtime
 import sim
 import tasks
 import ../crossfilter { Crossfilter, Dimension, Filter, Id, Totals }
-import ./shop { Sale, cents_of, region_of, shop, six_sales }
+import ./shop { Sale, cents_of, prices, region_of, shop, six_sales }
 
 type Count = Totals<Sale, Int, ()>
 
@@ -492,4 +492,22 @@ test "after another history, a dimension is refused or obeyed, and a crossfilter
   expect is_obeyed(others, own, other_sign)
   refusal = refusal_of(() => if not is_obeyed(others, theirs, sign) { panic("wrong answer") })
   expect refusal is none or refusal == "this dimension belongs to another crossfilter"
+}
+
+test "a copy accepts a dimension with the very same key only if it hadn't changed by then" {
+  var sales = Crossfilter<Sale>.new()
+  sales.add_all([sale_of(1), sale_of(2)])
+  var unchanged = copy sales, changed = copy sales
+  changed.add(sale_of(3))
+  price = sales.dimension(cents_of)
+  _ = (unchanged.dimension(cents_of), changed.dimension(cents_of))
+
+  unchanged.filter(price, :exactly(2))
+  expect prices(unchanged.selected()) == [2]
+  refusal = refusal_of(() => {
+    var mixed_up = copy changed
+    mixed_up.filter(price, :exactly(2))
+  })
+
+  expect refusal == "this dimension belongs to another crossfilter"
 }

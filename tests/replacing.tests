@@ -127,3 +127,47 @@ test "a chart that has been read follows any number of corrections" {
   shop.correct(Sale { ..b, dollars: 25, tags: ["bulk"] })
   expect by_tag(edit revenue, shop.sales) == "bulk=65 gift=10 rush=50"
 }
+
+data Entry { number: Int, keys: List<Int> }
+
+fn keys_of(entry: Entry) -> List<Int> { entry.keys }
+fn only_key(entry: Entry) -> Int { entry.keys[0] }
+fn numbers(rows: [Row<Entry>]) -> List<Int> { rows.map(row => row.record.number) }
+
+test "arrivals and replacements that wait together tie in the order that they first arrived" {
+  var entries = Crossfilter<Entry>.new()
+  key = if each(false, true) { entries.tag_dimension(keys_of) } else { entries.dimension(only_key) }
+  var ids = entries.add_all(List.filled_by(2000, number => Entry { number, keys: [5] }))
+  for number in [2000, 1500, 2001, 20, 2000] {
+    entry = Entry { number, keys: [0] }
+    if number < ids.size {
+      entries.replace(ids[number], entry)
+    } else {
+      ids.push(entries.add(entry))
+    }
+  }
+
+  expect numbers(entries.lowest(key, 5)) == [20, 1500, 2000, 2001, 0]
+  entries.filter(key, :exactly(0))
+  expect numbers(entries.highest(key, 5)) == [2001, 2000, 1500, 20]
+}
+
+test "a record with no tags keeps its place, however often it's corrected between moves" {
+  var entries = Crossfilter<Entry>.new()
+  tag = entries.tag_dimension(keys_of)
+  ids = entries.add_all(List.filled_by(5000, number => Entry {
+    number,
+    keys: if 5 <= number <= 7 { [] } else { [1] },
+  }))
+
+  for _ in 0..100 {
+    entries.replace(ids[6], Entry { number: 6, keys: [] })
+    entries.filter(tag, :exactly(1))
+    expect entries.selected_count == 4997
+    entries.filter(tag, :none_of([1]))
+    expect entries.selected_count == 3
+  }
+
+  expect numbers(entries.lowest(tag, 9)) == [5, 6, 7]
+  expect numbers(entries.highest(tag, 9)) == [7, 6, 5]
+}

@@ -112,3 +112,48 @@ test "groups are listed in their own order, whether or not it's that of their di
     expect groups.sorted().map(row => row.group) == expected.sorted()
   }
 }
+
+fn as_tags(number: Int) -> List<Int> { [number] }
+
+fn by_price(edit sums: Totals<Int, Int, Int>, prices: Crossfilter<Int>) -> edit Groups<Int, Int> {
+  sums.current(prices, itself, (edit sum, n) => sum += n, (edit sum, n) => sum -= n)
+}
+
+test "a crossfilter can be filtered, listed and read before it has any records" {
+  var prices = Crossfilter<Int>.new(), sums = Totals<Int, Int, Int>.of_selected(7)
+  (price, tag) = (prices.dimension(itself), prices.tag_dimension(as_tags))
+  expect prices.add_all([]).is_empty()
+  prices.filter(price, :at_least(5))
+  prices.filter(tag, :none_of([8]))
+  groups = by_price(edit sums, prices)
+  expect groups.size() == 0 and groups.total(9) == 7
+  for dimension in [price, tag] {
+    expect prices.lowest(dimension, 9).is_empty() and prices.highest(dimension, 9).is_empty()
+  }
+
+  expect prices.remove_where(_ => true) == 0
+
+  prices.add_all([3, 8, 9])
+  expect prices.selected().map(row => row.record + 0) == [9]
+  expect by_price(edit sums, prices).total(9) == 16
+}
+
+fn value_of(value: F64) -> F64 { value }
+
+fn sum_of(edit sums: Totals<F64, (), F64>, values: Crossfilter<F64>) -> F64 {
+  sums.current(values, _ => (), (edit sum, x) => sum += x, (edit sum, x) => sum -= x).total(())
+}
+
+test "a NaN spoils a sum even after it's corrected, until its group empties" {
+  var values = Crossfilter<F64>.new(), sums = Totals<F64, (), F64>.of_selected(0.0)
+  value = values.dimension(value_of)
+  values.add_all(List.filled(100, 1.0))
+  id = values.add(0.0 / 0.0)
+  expect sum_of(edit sums, values).is_nan()
+  values.replace(id, 1.0)
+  expect sum_of(edit sums, values).is_nan()
+  values.filter(value, :one_of([]))
+  expect sum_of(edit sums, values) == 0.0
+  values.filter(value, :all)
+  expect sum_of(edit sums, values) == 101.0
+}

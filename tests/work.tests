@@ -116,3 +116,21 @@ test "a large move that's undone or repeated visits nothing, until a record arri
   numbers.filter(parity, :all)
   expect visits(edit selected, numbers).0.size == 1501
 }
+
+// Reads a chart of 200 groups, and returns how many records were added to it and removed from it.
+fn visit_counts(edit totals: Totals<Int, Int, ()>, numbers: Crossfilter<Int>) -> (Int, Int) {
+  var added = 0, removed = 0
+  _ = totals.current(numbers, n => n % 200, (edit _, _) => added += 1, (edit _, _) => removed += 1)
+  (added, removed)
+}
+
+test "undoing a move visits its records again, if too few crossed for a copy to be kept" {
+  (low, added_back) = each((25_599, 25_599), (60_000, 0))
+  var numbers = numbers_below(100_000), totals = Totals<Int, Int, ()>.of_selected(())
+  value = numbers.dimension(itself)
+  _ = visit_counts(edit totals, numbers)
+  numbers.filter(value, :at_least(low))
+  expect visit_counts(edit totals, numbers) == (0, low)
+  numbers.filter(value, :all)
+  expect visit_counts(edit totals, numbers) == (added_back, 0)
+}
