@@ -26,6 +26,9 @@ import ./src/tag_axes { TagAxis }
 // A batch that's smaller than this isn't worth sharing among threads.
 const least_shared = 64
 
+// The most slots in one block of a dimension's order.
+const block_size: BlockSize = 512
+
 // Says which of a dimension's keys pass, as in `:range(10, 20)` or `:one_of(["north", "east"])`.
 pub type Filter<K: Owned> = filters.Filter<K>
 
@@ -41,7 +44,6 @@ pub type Crossfilter<Record: Owned> {
   axes: List<AnyAxis<Record>> = [],
   journal: Journal = Journal.new(),
   history: History = History.new(),
-  block_size: BlockSize = 512,
 
   // How often a record has arrived, left or crossed a boundary.
   crossings: Int = 0,
@@ -86,7 +88,7 @@ pub fn Crossfilter.new() -> Crossfilter<Record> { Crossfilter {} }
 // other records, since it can't look inside those. It does nothing for the dimensions that are
 // already there, so call it first.
 pub fn Crossfilter.distinguish(edit self, tag: Int) {
-  @history.note_event(:tag, tag)
+  @history.note_event(:distinction, tag)
   @begin_version()
 }
 
@@ -102,7 +104,7 @@ pub fn Crossfilter.dimension<Record: Owned, K: Owned + Ordered + Copy>(
 ) -> Dimension<Record, K> {
   @history.note_event(:dimension, fnv.hash_32("{key}"))
   shared_key = Frozen.of(key)
-  axis = Axis<Record>.new(shared_key, @history.mark(), @block_size)
+  axis = Axis<Record>.new(shared_key, @history.mark(), block_size)
   Dimension { axis: @add_axis(:ordinary(axis)), key: :ordinary(shared_key) }
 }
 
@@ -114,7 +116,7 @@ pub fn Crossfilter.tag_dimension<Record: Owned, K: Owned + Ordered + Copy>(
 ) -> Dimension<Record, K> {
   @history.note_event(:tag_dimension, fnv.hash_32("{key}"))
   shared_key = Frozen.of(key)
-  axis = TagAxis<Record>.new(shared_key, @history.mark(), @block_size)
+  axis = TagAxis<Record>.new(shared_key, @history.mark(), block_size)
   Dimension { axis: @add_axis(:tagged(axis)), key: :tagged(shared_key) }
 }
 

@@ -94,7 +94,7 @@ fn main() {
   dashboard.sales.add_all(List.filled_by(1000, number => made_up_sale(edit rng, number)))
   dashboard.show("Everything")
 
-  // The chart of prices stays as it was, and the other two shrink.
+  // The chart of prices stays as it was, and the other three shrink.
   dashboard.sales.filter(dashboard.price, :at_least(50))
   dashboard.show("$50 or more")
 

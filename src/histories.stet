@@ -18,7 +18,7 @@ pub type History {
   marks: Deque<Mark> = Deque(),
 }
 
-pub type Event = tag | dimension | arrival | removal | move | tag_dimension | replacement
+pub type Event = distinction | dimension | arrival | removal | move | tag_dimension | replacement
 pub type Origin = ours | foreign | too_old_to_tell
 
 pub fn History.new() -> History { History {} }

@@ -10,8 +10,6 @@ const padding = 8
 pub type Packed { bytes: List<u8>, width: Width, base: Size, pub readonly size: Size }
   claim @bytes.size == @size * @width + padding
 
-pub fn Packed.new() -> Packed { Packed.of([]) }
-
 pub fn Packed.of(numbers: [Size]) -> Packed {
   claim result.numbers() == numbers
 

@@ -89,8 +89,8 @@ fn Dashboard.new() -> Dashboard {
   ints = items.dimension(int_of)
   texts = items.dimension(text_of)
 
-  // These put the others in a later part of each mask.
-  for _ in 0..13 { _ = items.dimension(int_of) }
+  // This is never filtered, so the masks have a gap between the filters before it and after it.
+  _ = items.dimension(int_of)
   floats = items.dimension(float_of)
   pairs = items.dimension(pair_of)
   charts: List<Chart> = [
