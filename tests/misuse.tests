@@ -20,32 +20,35 @@ fn refusal_of(work: concurrent fn()) -> Text? {
 }
 
 test "a dimension from another crossfilter is refused" {
-  sim.allow_panics(1)
   has_another = each(false, true)
-  expect tasks.isolated(() => {
+  refusal = refusal_of(() => {
     var sales = shop(), others = shop()
     if has_another { _ = others.dimension(region_of) }
     others.filter(sales.dimension(cents_of), :all)
-  }) fails tasks.StopReport { .. }
+  })
+
+  expect refusal == "this dimension belongs to another crossfilter"
 }
 
 test "totals that are ahead of a crossfilter are refused" {
-  sim.allow_panics(1)
-  expect tasks.isolated(() => {
+  refusal = refusal_of(() => {
     var totals = Count.of_selected(())
     read_by(edit totals, shop(), cents_of)
     read_by(edit totals, Crossfilter.new(), cents_of)
-  }) fails tasks.StopReport { .. }
+  })
+
+  expect refusal == "these totals belong to another crossfilter"
 }
 
 test "a record can't leave a group that has none" {
-  sim.allow_panics(1)
-  expect tasks.isolated(() => {
+  refusal = refusal_of(() => {
     var sales = shop(), totals = Count.of_selected(())
     read_by(edit totals, sales, cents_of)
     sales.remove_where(sale => sale.cents == 100)
     read_by(edit totals, sales, _ => 0)
-  }) fails tasks.StopReport { .. }
+  })
+
+  expect refusal == "totals need the same crossfilter and group_of each time"
 }
 
 test "the totals of a dimension that a crossfilter doesn't have are refused" {
