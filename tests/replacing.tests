@@ -1,52 +1,17 @@
 // Correcting a record, which keeps its id.
 
-import ../crossfilter { Crossfilter, Dimension, Id, Row, Totals }
-
-data Sale { name: Text, region: Text, dollars: Int, tags: List<Text> }
-
-fn region_of(sale: Sale) -> Text { sale.region }
-fn dollars_of(sale: Sale) -> Int { sale.dollars }
-fn tags_of(sale: Sale) -> List<Text> { sale.tags }
-fn tag_count(sale: Sale) -> Int { sale.tags.size }
-fn add_sale(edit total: Int, sale: Sale) { total += sale.dollars }
-fn remove_sale(edit total: Int, sale: Sale) { total -= sale.dollars }
+import ../crossfilter { Crossfilter, Row }
+import ./tagged_shop { Revenue, Sale, Shop, add_sale, region_of, remove_sale }
 
 const a = Sale { name: "A", region: "north", dollars: 10, tags: ["gift", "rush"] }
 const b = Sale { name: "B", region: "north", dollars: 20, tags: ["gift"] }
 const c = Sale { name: "C", region: "south", dollars: 40, tags: ["rush", "bulk"] }
 const d = Sale { name: "D", region: "south", dollars: 80, tags: [] }
 
-type Shop {
-  sales: Crossfilter<Sale>,
-  region: Dimension<Sale, Text>,
-  dollars: Dimension<Sale, Int>,
-  tag: Dimension<Sale, Text>,
-
-  // The id that each sale was first given, by its name.
-  ids: Map<Text, Id>,
-}
-
-fn Shop.new() -> Shop {
-  var sales = Crossfilter<Sale>.new()
-  (region, dollars) = (sales.dimension(region_of), sales.dimension(dollars_of))
-  tag = sales.tag_dimension(tags_of)
-  ids = Map.of([a, b, c, d], sale => (sale.name, sales.add(sale)))
-  Shop { sales, region, dollars, tag, ids }
-}
-
-fn Shop.id(self, name: Str) -> Id { @ids.get(name) else panic("there's no such sale") }
-
-// Replaces the sale that has the same name.
-fn Shop.correct(edit self, sale: Sale) -> ignorable Bool { @sales.replace(@id(sale.name), sale) }
-
 fn names(rows: [Row<Sale>]) -> Text { rows.map(row => row.record.name).join("") }
 
-fn Shop.selected(self) -> Text {
-  @sales.selected().map(row => row.record.name).sorted().join("")
-}
-
 test "an id finds its corrected sale, which is listed by its new key" {
-  var shop = Shop.new()
+  var shop = Shop.of([a, b, c, d])
   expect shop.correct(Sale { ..b, dollars: 25 })
   expect shop.sales.get(shop.id("B"))?.dollars == 25
   expect shop.sales.size == 4 and shop.sales.selected_count == 4
@@ -58,7 +23,7 @@ test "an id finds its corrected sale, which is listed by its new key" {
 }
 
 test "the current filters judge a corrected sale at once" {
-  var shop = Shop.new()
+  var shop = Shop.of([a, b, c, d])
   shop.sales.filter(shop.region, :exactly("north"))
   expect shop.selected() == "AB"
   shop.correct(Sale { ..a, region: "south" })
@@ -70,7 +35,7 @@ test "the current filters judge a corrected sale at once" {
 }
 
 test "a corrected sale keeps its place among ties" {
-  var shop = Shop.new()
+  var shop = Shop.of([a, b, c, d])
   shop.correct(Sale { ..a, dollars: 15 })
   expect names(shop.sales.lowest(shop.region, 9)) == "ABCD"
   shop.correct(Sale { ..a, region: "south" })
@@ -79,7 +44,7 @@ test "a corrected sale keeps its place among ties" {
 }
 
 test "a corrected sale is judged and listed by its new tags" {
-  var shop = Shop.new()
+  var shop = Shop.of([a, b, c, d])
   shop.sales.filter(shop.tag, :all_of(["gift", "rush"]))
   expect shop.selected() == "A"
   shop.correct(Sale { ..c, tags: ["rush", "gift"] })
@@ -92,7 +57,7 @@ test "a corrected sale is judged and listed by its new tags" {
 }
 
 test "a removed sale can't be corrected, and a corrected one can be removed" {
-  var shop = Shop.new()
+  var shop = Shop.of([a, b, c, d])
   shop.sales.remove(shop.id("C"))
   expect not shop.correct(c)
   expect shop.sales.size == 3 and shop.sales.get(shop.id("C")) is none
@@ -102,30 +67,26 @@ test "a removed sale can't be corrected, and a corrected one can be removed" {
   expect shop.selected() == "AD" and shop.sales.get(shop.id("B")) is none
 }
 
+fn tag_count(sale: Sale) -> Int { sale.tags.size }
+
 test "a later dimension and a later chart see the corrected sale" {
-  var shop = Shop.new()
+  var shop = Shop.of([a, b, c, d])
   shop.correct(Sale { ..d, region: "north", dollars: 5, tags: ["bulk"] })
   count = shop.sales.dimension(tag_count)
   expect names(shop.sales.lowest(count, 9)) == "BDAC"
 
-  var revenue = Totals<Sale, Text, Int>.of(shop.region, 0)
+  var revenue = Revenue.of(shop.region, 0)
   groups = revenue.current(shop.sales, region_of, add_sale, remove_sale)
   expect groups.total("north") == 35 and groups.count("north") == 3
   expect groups.total("south") == 40 and groups.count("south") == 1
 }
 
-fn by_tag(edit revenue: Totals<Sale, Text, Int>, sales: Crossfilter<Sale>) -> Text {
-  groups = revenue.current_in_each(sales, tags_of, add_sale, remove_sale)
-  groups.sorted().map(row => "{row.group}={row.total}").join(" ")
-}
-
 test "a chart that has been read follows any number of corrections" {
-  var shop = Shop.new()
-  var revenue = Totals<Sale, Text, Int>.of(shop.tag, 0)
-  expect by_tag(edit revenue, shop.sales) == "bulk=40 gift=30 rush=50"
+  var shop = Shop.of([a, b, c, d])
+  expect shop.tags() == "bulk=40 gift=30 rush=50"
   for dollars in 0..each(0..12) { shop.correct(Sale { ..b, dollars }) }
   shop.correct(Sale { ..b, dollars: 25, tags: ["bulk"] })
-  expect by_tag(edit revenue, shop.sales) == "bulk=65 gift=10 rush=50"
+  expect shop.tags() == "bulk=65 gift=10 rush=50"
 }
 
 data Entry { number: Int, keys: List<Int> }

@@ -1,70 +1,32 @@
 // Records that have several keys on a dimension, or several groups in a chart.
 
-import ../crossfilter { Crossfilter, Dimension, Filter, Groups, Row, Totals }
+import ../crossfilter { Crossfilter, Filter, Row, Totals }
+import ./tagged_shop { Sale, Shop, add_sale, region_of, remove_sale, summary, tags_of }
 
-data Sale { name: Text, region: Text, dollars: Int, tags: List<Text> }
-
-fn region_of(sale: Sale) -> Text { sale.region }
-fn tags_of(sale: Sale) -> List<Text> { sale.tags }
-fn add_sale(edit total: Int, sale: Sale) { total += sale.dollars }
-fn remove_sale(edit total: Int, sale: Sale) { total -= sale.dollars }
-
-type Revenue = Totals<Sale, Text, Int>
-
-type Shop {
-  sales: Crossfilter<Sale>,
-  region: Dimension<Sale, Text>,
-  tag: Dimension<Sale, Text>,
-  by_region: Revenue,
-  by_tag: Revenue,
-}
-
-fn Shop.new() -> Shop {
-  var sales = Crossfilter<Sale>.new()
-  (region, tag) = (sales.dimension(region_of), sales.tag_dimension(tags_of))
-  sales.add_all([
-    Sale { name: "A", region: "north", dollars: 10, tags: ["gift", "rush"] },
-    Sale { name: "B", region: "north", dollars: 20, tags: ["gift"] },
-    Sale { name: "C", region: "south", dollars: 40, tags: ["rush", "bulk", "rush"] },
-    Sale { name: "D", region: "south", dollars: 80, tags: [] },
-    Sale { name: "E", region: "south", dollars: 160, tags: ["bulk", "gift", "rush"] },
-  ])
-
-  Shop { by_region: Totals.of(region, 0), by_tag: Totals.of(tag, 0), sales, region, tag }
-}
-
-fn summary(groups: Groups<Text, Int>) -> Text {
-  groups.sorted().map(row => "{row.group}={row.total}").join(" ")
-}
-
-fn Shop.regions(edit self) -> Text {
-  summary(@by_region.current(@sales, region_of, add_sale, remove_sale))
-}
-
-fn Shop.tags(edit self) -> Text {
-  summary(@by_tag.current_in_each(@sales, tags_of, add_sale, remove_sale))
-}
-
-fn Shop.selected(self) -> Text {
-  @sales.selected().map(row => row.record.name).sorted().join("")
-}
+const five_sales: List<Sale> = [
+  Sale { name: "A", region: "north", dollars: 10, tags: ["gift", "rush"] },
+  Sale { name: "B", region: "north", dollars: 20, tags: ["gift"] },
+  Sale { name: "C", region: "south", dollars: 40, tags: ["rush", "bulk", "rush"] },
+  Sale { name: "D", region: "south", dollars: 80, tags: [] },
+  Sale { name: "E", region: "south", dollars: 160, tags: ["bulk", "gift", "rush"] },
+]
 
 test "a sale counts once in its region, however many of its tags pass" {
-  var shop = Shop.new()
+  var shop = Shop.of(five_sales)
   expect shop.sales.selected_count == 5 and shop.regions() == "north=30 south=280"
   shop.sales.filter(shop.tag, :one_of(["gift", "rush"]))
   expect shop.sales.selected_count == 4 and shop.regions() == "north=30 south=200"
 }
 
 test "a sale counts in full under each different tag, and nowhere if it has none" {
-  var shop = Shop.new()
+  var shop = Shop.of(five_sales)
   groups = shop.by_tag.current_in_each(shop.sales, tags_of, add_sale, remove_sale)
   expect summary(groups) == "bulk=200 gift=190 rush=210"
   expect groups.sorted().map(row => row.count) == [2, 3, 3] and groups.size() == 3
 }
 
 test "a chart of tags reflects every filter but its own" {
-  var shop = Shop.new()
+  var shop = Shop.of(five_sales)
   shop.sales.filter(shop.tag, :one_of(["gift", "rush"]))
   expect shop.tags() == "bulk=200 gift=190 rush=210"
   shop.sales.filter(shop.tag, :exactly("gift"))
@@ -73,14 +35,14 @@ test "a chart of tags reflects every filter but its own" {
 }
 
 test "totals by tag can reflect the filter on tags too" {
-  var shop = Shop.new()
+  var shop = Shop.of(five_sales)
   shop.by_tag = if each(false, true) { Totals.of(shop.region, 0) } else { Totals.of_selected(0) }
   shop.sales.filter(shop.tag, :all_of(["gift", "rush"]))
   expect shop.tags() == "bulk=160 gift=170 rush=170"
 }
 
 test "totals don't visit a sale that goes on passing by another tag" {
-  var shop = Shop.new(), added = "", removed = ""
+  var shop = Shop.of(five_sales), added = "", removed = ""
   shop.sales.filter(shop.tag, :one_of(["gift", "rush"]))
   _ = shop.regions()
   shop.sales.filter(shop.tag, :exactly("gift"))
@@ -101,7 +63,7 @@ test "totals don't visit a sale that goes on passing by another tag" {
 }
 
 test "all of needs every tag, and none of passes a sale that has no tags" {
-  var shop = Shop.new()
+  var shop = Shop.of(five_sales)
   shop.sales.filter(shop.tag, :all_of(["gift", "rush"]))
   expect shop.selected() == "AE"
   shop.sales.filter(shop.tag, :none_of(["rush"]))
@@ -119,7 +81,7 @@ test "all of needs every tag, and none of passes a sale that has no tags" {
 }
 
 test "sales arrive and leave under a filter on tags" {
-  var shop = Shop.new()
+  var shop = Shop.of(five_sales)
   shop.sales.filter(shop.tag, :none_of(["rush"]))
   shop.sales.add(Sale { name: "F", region: "north", dollars: 320, tags: [] })
   shop.sales.add(Sale { name: "G", region: "north", dollars: 640, tags: ["gift", "rush"] })
