@@ -2,6 +2,7 @@
 
 import crossfilter { Crossfilter, Dimension, Id, Totals }
 import random
+import ./support/timing { timed }
 
 const request_count = 1_000_000
 const paths: List<Text> = ["/", "/login", "/search", "/cart", "/api/orders", "/api/products"]
@@ -66,15 +67,6 @@ fn recount(requests: [Request], first_second: Int, min_millis: F64) -> Charts {
   charts
 }
 
-// Prints and returns the mean time of a step.
-fn timed(label: Str, count: Int, step: fn(Int)) -> Duration {
-  start = Clock.monotonic()
-  for turn in 0..count { step(turn) }
-  mean = (Clock.monotonic() - start) / count
-  Console.print("{label.pad_end(52)}{mean}")
-  mean
-}
-
 type Problem = charts_differ | too_slow
 
 fn main() {
@@ -121,5 +113,5 @@ fn main() {
   if explorer.charts() != expected { fail Problem.charts_differ }
 
   // These are about a thousand times as fast as a recount, so this leaves room for a busy machine.
-  if max(small_move, turnover) * 20 > plain { fail Problem.too_slow }
+  if max(small_move, turnover) * 20.0 > plain { fail Problem.too_slow }
 }

@@ -2,6 +2,7 @@
 
 import crossfilter { Crossfilter, Id, Totals }
 import random
+import ./support/timing { timed }
 
 const record_count = 1_000_000
 const labels: List<Text> = ["bulk", "gift", "rush", "north", "south"]
@@ -20,15 +21,6 @@ fn order_with(number: Int, key: Int) -> Order {
 
 fn all_orders() -> List<Order> { List.filled_by(record_count, at => order_with(at, at)) }
 
-// Prints and returns the time that some work takes.
-fn timed<E>(label: Str, work: fn() fails E) -> Duration {
-  start = Clock.monotonic()
-  work()
-  time = Clock.monotonic() - start
-  Console.print("{label.pad_end(64)}{time}")
-  time
-}
-
 type Problem = wrong_selection | wrong_list | wrong_chart | too_slow
 
 fn replace_ten() {
@@ -38,7 +30,7 @@ fn replace_ten() {
   orders.filter(key, :range(1000, 2000))
   if orders.selected_count != 1000 { fail Problem.wrong_selection }
 
-  _ = timed("replace 10 records, list the first 12, and move a boundary", () => {
+  _ = timed("replace 10 records, list the first 12, and move a boundary", 1, _ => {
     for number in reverse 0..10 { orders.replace(ids[number], order_with(number, 1000)) }
     if orders.selected_count != 1010 { fail Problem.wrong_selection }
     if orders.lowest(key, 12).map(row => row.id) != ids[..10] + ids[1000..1002] {
@@ -60,7 +52,7 @@ fn sum_of(edit sums: Totals<Order, Int, Int>, orders: Crossfilter<Order>) -> Int
 }
 
 // A move first sorts in whatever is waiting, so with `has_moves` nothing goes in as a batch.
-fn time_to_correct(kind: Kind, way: Way, count: Int, has_moves: Bool) -> Duration {
+fn time_to_correct(kind: Kind, way: Way, count: Int, has_moves: Bool) -> F64 {
   var orders = Crossfilter<Order>.new(), sums = Totals<Order, Int, Int>.of_selected(0)
   dimension = match kind {
     :distinct_keys => none
@@ -72,23 +64,20 @@ fn time_to_correct(kind: Kind, way: Way, count: Int, has_moves: Bool) -> Duratio
   var ids: List<Id> = orders.add_all(all_orders()), rng = random.new(1)
   var keys = List.filled_by(record_count, at => at)
   _ = sum_of(edit sums, orders)
-  label = "{count} of {way} on {kind}{if has_moves { ", with moves" } else { "" }}"
-  time = timed(
-    label,
-    () => for _ in 0..count {
-      number = rng.below(record_count)
-      keys[number] = rng.below(record_count)
-      if way is :replace {
-        orders.replace(ids[number], order_with(number, keys[number]))
-      } else {
-        orders.remove(ids[number])
-        ids[number] = orders.add(order_with(number, keys[number]))
-      }
+  label = "{way} on {kind}{if has_moves { ", with moves" } else { "" }}"
+  time = timed(label, count, _ => {
+    number = rng.below(record_count)
+    keys[number] = rng.below(record_count)
+    if way is :replace {
+      orders.replace(ids[number], order_with(number, keys[number]))
+    } else {
+      orders.remove(ids[number])
+      ids[number] = orders.add(order_with(number, keys[number]))
+    }
 
-      if has_moves { orders.filter(key, :at_least(0)) }
-      _ = sum_of(edit sums, orders)
-    },
-  )
+    if has_moves { orders.filter(key, :at_least(0)) }
+    _ = sum_of(edit sums, orders)
+  })
 
   if sum_of(edit sums, orders) != keys.sum() { fail Problem.wrong_chart }
   if way is :replace and kind is :tied_keys and dimension is some(tied) {
@@ -108,7 +97,7 @@ fn main() {
       plain = time_to_correct(kind, :remove_and_add, count, has_moves)
 
       // They take about as long, so this leaves room for a busy machine.
-      if time_to_correct(kind, :replace, count, has_moves) > plain * 8 { fail Problem.too_slow }
+      if time_to_correct(kind, :replace, count, has_moves) > plain * 8.0 { fail Problem.too_slow }
     }
   }
 }

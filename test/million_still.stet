@@ -1,6 +1,7 @@
 // Times moves that next to none of a million records cross, where it would be easy to look at many.
 
 import crossfilter { Crossfilter }
+import ./support/timing { timed }
 
 const record_count = 1_000_000
 
@@ -19,16 +20,13 @@ fn common_tags(number: Int) -> List<Int> {
 
 type Problem = wrong_selection | too_slow
 
-// Prints the time that some steps take. They take milliseconds, so the limit leaves room for a busy
-// machine.
-fn timed<E>(label: Str, count: Int, step: fn(Int) fails E) {
-  start = Clock.monotonic()
-  for turn in 0..count {
+// All the steps together take milliseconds, so the limit leaves room for a busy machine.
+fn expect_quick<E>(label: Str, count: Int, step: fn(Int) fails E) {
+  deadline = Clock.monotonic() + 3s
+  _ = timed(label, count, turn => {
     step(turn)
-    if Clock.monotonic() - start > 3s { fail Problem.too_slow }
-  }
-
-  Console.print("{"{count} {label}".pad_end(64)}{Clock.monotonic() - start}")
+    if Clock.monotonic() > deadline { fail Problem.too_slow }
+  })
 }
 
 type Kind = tags | keys
@@ -51,8 +49,8 @@ fn move_past_old_versions(kind: Kind, way: Way, has_moves: Bool) {
     if has_moves { records.filter(dimension, :at_least(0)) }
   }
 
-  label = "moves on {kind}, after 15,000 of {way}{if has_moves { " with moves" } else { "" }}"
-  timed(label, 500, turn => {
+  label = "move on {kind}, after 15,000 of {way}{if has_moves { " with moves" } else { "" }}"
+  expect_quick(label, 500, turn => {
     is_hidden = turn % 2 == 0
     records.filter(dimension, if is_hidden { :below(1000) } else { :all })
     if records.selected_count != record_count - Int(is_hidden) { fail Problem.wrong_selection }
@@ -65,7 +63,7 @@ fn set_the_same_filters() {
   records.add_all(List.filled_by(record_count, at => at))
   records.filter(tag, :all_of([1, 2]))
   if records.selected_count != 10 { fail Problem.wrong_selection }
-  timed("of the same :all_of", 1000, turn => {
+  expect_quick("set the same :all_of", 1000, turn => {
     records.filter(tag, :all_of(if turn % 2 == 0 { [2, 1] } else { [1, 2] }))
     if records.selected_count != 10 { fail Problem.wrong_selection }
   })
@@ -76,7 +74,7 @@ fn set_the_same_filters() {
 
   records.filter(tag, :none_of([1]))
   if records.selected_count != 0 { fail Problem.wrong_selection }
-  timed("of the same :none_of", 1000, _ => {
+  expect_quick("set the same :none_of", 1000, _ => {
     records.filter(tag, :none_of([1]))
     if records.selected_count != 0 { fail Problem.wrong_selection }
   })

@@ -1,6 +1,7 @@
 // Times a million records that have three keys each, and checks which of them a move visits.
 
 import crossfilter { Crossfilter, Totals }
+import ./support/timing { timed }
 
 const record_count = 1_000_000
 
@@ -22,15 +23,6 @@ fn visits(edit totals: Totals<Int, Int, ()>, numbers: Crossfilter<Int>) -> (List
 
 fn sevens(edit totals: Totals<Int, Int, ()>, numbers: Crossfilter<Int>) -> Size {
   totals.current_in_each(numbers, last_digits, (edit _, _) => {}, (edit _, _) => {}).count(7)
-}
-
-// Prints and returns the mean time of a step.
-fn timed(label: Str, count: Int, step: fn(Int)) -> Duration {
-  start = Clock.monotonic()
-  for turn in 0..count { step(turn) }
-  mean = (Clock.monotonic() - start) / count
-  Console.print("{label.pad_end(56)}{mean}")
-  mean
 }
 
 type Problem = wrong_selection | wrong_visits | wrong_chart | too_slow
@@ -83,5 +75,5 @@ fn main() {
   if sevens(edit by_digit, numbers) != 45_000 { fail Problem.wrong_chart }
 
   // It's about a thousand times as fast, so this leaves room for a busy machine.
-  if small_move * 20 > full_move { fail Problem.too_slow }
+  if small_move * 20.0 > full_move { fail Problem.too_slow }
 }
