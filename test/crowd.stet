@@ -4,18 +4,18 @@
 // real threads.
 
 import arrays
-import crossfilter { Crossfilter, Dimension, Filter, GroupTotal, Id, Row, Totals }
+import crossfilter { Crossfilter, Dimension, Filter, Groups }
 import random
-import splitmix
+import ./support/crowds {
+  Bars, Crowd, Item, Keys, Which, add_item, dimension_count, remove_item, run,
+}
 
 const level_count = 1000
-const dimension_count = 3
 const chart_count = 6
 
-// The number counts the items that arrived earlier, and the edition how often it was replaced.
-data Item { number: Int, edition: Int = 0, levels: [Int; dimension_count] }
+// An item has a level on each dimension, which its key and its groups are worked out from.
+data Levels { of: [Int; dimension_count] }
 
-type Which = Int where 0 <= it < dimension_count
 type Chart = Int where 0 <= it < chart_count
 type Tenths = Int where 1 <= it <= 10
 
@@ -28,49 +28,49 @@ table Choice | low: Int | high: Int {
 }
 
 // The first dimension has many keys, the second has five, and the third has NaNs.
-fn key_of(item: Item, which: Which) -> F64 {
-  level = item.levels[which]
+fn Levels.key(self, which: Which) -> F64 {
+  level = @of[which]
   if which == 2 and level % 50 == 0 { return 0.0 / 0.0 }
   F64(if which == 1 { level / 200 * 200 } else { level })
 }
 
-// A chart ignores the dimension that has its number, if there is one.
-fn group_of(item: Item, chart: Chart) -> Int {
+fn key_of(item: Item<Levels>, which: Which) -> F64 { item.keys.key(which) }
+
+fn group_of(item: Item<Levels>, chart: Size) -> Int {
   match chart {
-    0 => item.levels[0] / 3    // In its dimension's order, and more than a byte can number.
-    1 => item.number / 16      // These come and go with their items.
-    2 => -item.levels[2] / 25  // Against its dimension's order.
+    0 => item.keys.of[0] / 3    // In its dimension's order, and more than a byte can number.
+    1 => item.number / 16       // These come and go with their items.
+    2 => -item.keys.of[2] / 25  // Against its dimension's order.
     3 => item.number % 3
-    4 => item.levels[0] / 10  // A filter empties these, and brings in new ones.
+    4 => item.keys.of[0] / 10  // A filter empties these, and brings in new ones.
     else => item.number
   }
 }
 
-// A total is the sum of its items' hashes, so that mistakes don't cancel out.
-fn hash_of(item: Item) -> u64 { splitmix.mix(u64(item.number + 1 + (item.edition << 32))) }
-fn add_item(edit total: u64, item: Item) { total +%= hash_of(item) }
-fn remove_item(edit total: u64, item: Item) { total -%= hash_of(item) }
+Levels is Keys {
+  chart_count = chart_count
 
-// The model calls nothing of the package's. Its items are in order of arrival.
-type Model { items: List<Item> = [], ranges: List<(F64, F64)?> = [none, none, none] }
-
-fn Model.passing(self, ignored: Int?) -> List<Item> {
-  @items.filter(item => every which, range in @ranges {
-    which == ignored
-      or if range is some((low, high)) { low <= key_of(item, which) < high } else { true }
-  })
-}
-
-fn Model.recount(self, chart: Chart) -> List<GroupTotal<Int, u64>> {
-  var bars = Map<Int, GroupTotal<Int, u64>>()
-  for item in @passing(chart) {
-    group = group_of(item, chart)
-    edit bar = bars.get_or_insert(group, GroupTotal { group, count: 0, total: 0 })
-    bar.count += 1
-    bar.total +%= hash_of(item)
+  fn draw(edit rng: random.Rng) -> Levels {
+    Levels { of: arrays.map([0; dimension_count], _ => rng.below(level_count)) }
   }
 
-  bars.values().sorted_by(bar => bar.group)
+  fn on(self, which: Which) -> List<F64> { [@key(which)] }
+  fn groups(item: Item<Levels>, chart: Size) -> List<Int> { [group_of(item, chart)] }
+
+  fn add_dimension(
+    edit items: Crossfilter<Item<Levels>>,
+    which: Which,
+  ) -> Dimension<Item<Levels>, F64> {
+    items.dimension(key_of(_, which))
+  }
+
+  fn catch_up(
+    edit bars: Bars<Levels>,
+    items: Crossfilter<Item<Levels>>,
+    chart: Size,
+  ) -> Groups<Int, u64> {
+    bars.current(items, item => group_of(item, chart), add_item, remove_item)
+  }
 }
 
 type Step =
@@ -90,166 +90,63 @@ type Step =
   | read(Chart)
   | list(Which)
 
-type Mismatch = totals(Chart) | rows(Which) | selection | ids
-
-// The package and the model, side by side. The ids are those of every item that was ever added.
-type Crowd {
-  scale: Size,
-  rng: random.Rng,
-  items: Crossfilter<Item>,
-  dimensions: List<Dimension<Item, F64>>,
-  charts: List<Totals<Item, Int, u64>>,
-  ids: List<Id> = [],
-  model: Model = Model {},
-}
-
-fn Crowd.new(scale: Size, seed: u64) -> Crowd {
-  var items = Crossfilter<Item>.new()
-  dimensions = List.filled_by(dimension_count, which => items.dimension(key_of(_, which)))
-  charts = List<Totals<Item, Int, u64>>.filled_by(chart_count, chart => {
-    if dimensions.get(chart) is some(own) { Totals.of(own, 0) } else { Totals.of_selected(0) }
-  })
-
-  var crowd = Crowd { scale, rng: random.new(seed), items, dimensions, charts }
-  crowd.load(scale)
-  crowd
-}
-
-fn Crowd.take_step(edit self, step: Step) {
+fn take_step(edit crowd: Crowd<Levels>, step: Step) {
   match step {
-    :load(tenths) => @load(@scale * tenths / 10)
-    :trickle(count) => for _ in 0..=count % 16 { @add() }
+    :load(tenths) => crowd.load(crowd.scale * tenths / 10)
+    :trickle(count) => for _ in 0..=count % 16 { crowd.add() }
     :turn_over(tenths) => {
-      count = @model.items.size * tenths / 30
-      @remove_oldest(count)
-      @load(count)
+      count = crowd.size() * tenths / 30
+      crowd.remove_oldest(count)
+      crowd.load(count)
     }
-    :replace_many(tenths) => for _ in 0..@model.items.size * tenths / 20 {
-      @replace_at(@rng.below(@model.items.size))
+    :replace_many(tenths) => for _ in 0..crowd.size() * tenths / 20 {
+      change_a_level(edit crowd, crowd.any_place())
     }
-    :replace_a_few(count) => for turn in 0..min(count % 16 + 1, @model.items.size) {
+    :replace_a_few(count) => for turn in 0..min(count % 16 + 1, crowd.size()) {
       // The latest arrival may still be waiting, and so may its last replacement.
-      @replace_at(if turn % 3 == 0 { @model.items.size - 1 } else { @rng.below(@model.items.size) })
+      change_a_level(edit crowd, if turn % 3 == 0 { crowd.size() - 1 } else { crowd.any_place() })
     }
-    :replace_between_moves => if not @model.items.is_empty() {
+    :replace_between_moves => if crowd.size() > 0 {
       // Its old editions pile up between two narrow ranges, until a move takes them out.
-      edit item = @model.items[@rng.below(@model.items.size)]
+      at = crowd.any_place()
+      levels = crowd.model.items[at].keys
       for turn in 0..50 {
-        item.edition += 1
-        if not @items.replace(@ids[item.number], item) { fail Mismatch.ids }
-        low = F64(item.levels[0] + turn % 2)
-        @items.filter(@dimensions[0], :range(low, low + 1.0))
-        @model.ranges[0] = (low, low + 1.0)
+        crowd.replace_at(at, levels)
+        low = F64(levels.of[0] + turn % 2)
+        crowd.filter(0, :range(low, low + 1.0))
       }
     }
-    :remove_oldest(tenths) => @remove_oldest(@model.items.size * tenths / 10)
-    :remove_a_few(count) => for turn in 0..min(count % 16 + 1, @model.items.size) {
-      // The latest arrival may still be waiting.
-      at = if turn == 0 { @model.items.size - 1 } else { @rng.below(@model.items.size) }
-      if not @items.remove(@ids[@model.items.remove(at).number]) { fail Mismatch.ids }
-    }
+    :remove_oldest(tenths) => crowd.remove_oldest(crowd.size() * tenths / 10)
+    :remove_a_few(count) => crowd.remove_a_few(count % 16 + 1)
     :remove_where(which, choice) => {
-      @items.remove_where(item => choice.low <= item.levels[which] < choice.high)
-      @model.items.retain(item => not choice.low <= item.levels[which] < choice.high)
+      crowd.remove_where(levels => choice.low <= levels.of[which] < choice.high)
     }
-    :pick(which, choice) => @pick(which, choice)
-    :flick(which, choices, chart) => for turn in 0..6 {
-      @pick(which, choices[turn % 3])
-      @check_chart(chart)
-    }
+    :pick(which, choice) => crowd.filter(which, filter_of(choice))
+    :flick(which, choices, chart) => crowd.flick(which, arrays.map(choices, filter_of), chart)
     :drag(which, distance) => {
-      (low, high) = @model.ranges[which] else (0.0, F64(level_count))
-      @filter(which, (low + F64(distance % 4), high + F64(distance % 3)))
+      (low, high) = if crowd.model.filters[which] is :range(a, b) {
+        (a, b)
+      } else {
+        (0.0, F64(level_count))
+      }
+
+      crowd.filter(which, :range(low + F64(distance % 4), high + F64(distance % 3)))
     }
-    :renew(which) => {
-      @filter(which, none)
-      @dimensions[which] = @items.dimension(key_of(_, which))
-      @charts[which] = Totals.of(@dimensions[which], 0)
-    }
-    :read(chart) => @check_chart(chart)
-    :list(which) => @check_rows(which)
+    :renew(which) => crowd.renew(which)
+    :read(chart) => crowd.check_chart(chart)
+    :list(which) => crowd.check_rows(which)
   }
 }
 
-fn Crowd.next_item(edit self, number: Int) -> Item {
-  item = Item { number, levels: arrays.map([0; dimension_count], _ => @rng.below(level_count)) }
-  @model.items.push(item)
-  item
+// The replacement keeps its other levels.
+fn change_a_level(edit crowd: Crowd<Levels>, at: Size) {
+  var levels = crowd.model.items[at].keys
+  levels.of[crowd.rng.below(dimension_count)] = crowd.rng.below(level_count)
+  crowd.replace_at(at, levels)
 }
 
-fn Crowd.add(edit self) { @ids.push(@items.add(@next_item(@ids.size))) }
-
-fn Crowd.load(edit self, count: Size) {
-  batch = List.filled_by(count, at => @next_item(@ids.size + at))
-  @ids.extend(@items.add_all(batch))
-}
-
-// The replacement keeps its other keys.
-fn Crowd.replace_at(edit self, at: Size) {
-  edit item = @model.items[at]
-  item.edition += 1
-  item.levels[@rng.below(dimension_count)] = @rng.below(level_count)
-  if not @items.replace(@ids[item.number], item) { fail Mismatch.ids }
-}
-
-fn Crowd.remove_oldest(edit self, count: Size) {
-  for item in @model.items[..count] {
-    if not @items.remove(@ids[item.number]) { fail Mismatch.ids }
-  }
-
-  @model.items.remove_range(0, count)
-}
-
-fn Crowd.pick(edit self, which: Which, choice: Choice?) {
-  @filter(which, choice.map(picked => (F64(picked.low), F64(picked.high))))
-}
-
-fn Crowd.filter(edit self, which: Which, range: (F64, F64)?) {
-  @model.ranges[which] = range
-  @items.filter(
-    @dimensions[which],
-    if range is some((low, high)) { :range(low, high) } else { :all },
-  )
-}
-
-fn Crowd.check_chart(edit self, chart: Chart) {
-  expected = @model.recount(chart)
-  groups = @charts[chart].current(@items, item => group_of(item, chart), add_item, remove_item)
-  if groups.sorted() != expected or groups.size() != expected.size { fail Mismatch.totals(chart) }
-  for bar in expected.first_items(3) {
-    if groups.count(bar.group) != bar.count or groups.total(bar.group) != bar.total {
-      fail Mismatch.totals(chart)
-    }
-  }
-}
-
-fn numbers_of(rows: [Row<Item>]) -> List<Int> { rows.map(row => row.record.number) }
-
-fn Crowd.check_rows(self, which: Which) {
-  selected = @model.passing(none)
-  if @items.size != @model.items.size
-      or @items.selected_count != selected.size
-      or numbers_of(@items.selected()).sorted() != selected.map(item => item.number) {
-    fail Mismatch.selection
-  }
-
-  ranked = selected.sorted_by(item => key_of(item, which)).map(item => item.number)
-  for count in [20, ranked.size] {
-    if numbers_of(@items.lowest(@dimensions[which], count)) != ranked.first_items(count)
-        or numbers_of(@items.highest(@dimensions[which], count)).reversed()
-          != ranked.last_items(count) {
-      fail Mismatch.rows(which)
-    }
-  }
-}
-
-fn Crowd.check_everything(edit self) {
-  for chart in 0..chart_count { @check_chart(chart) }
-  for which in 0..dimension_count { @check_rows(which) }
-  found: List<Item> = @ids.filter_map(id => @items.get(id))
-  if found != @model.items or @items.selected().any(row => row.id != @ids[row.record.number]) {
-    fail Mismatch.ids
-  }
+fn filter_of(choice: Choice?) -> Filter<F64> {
+  if choice is some(picked) { :range(F64(picked.low), F64(picked.high)) } else { :all }
 }
 
 fn any_choice(edit rng: random.Rng) -> Choice? { Choice.all.get(rng.below(7)) }
@@ -275,26 +172,12 @@ fn any_step(edit rng: random.Rng) -> Step {
   }
 }
 
-data Failure { scale: Size, seed: Int, turn: Int, mismatch: Mismatch }
-
-// One chart is read after every step, and the others fall behind.
-fn run(scale: Size, seed: Int, turns: Int) {
-  var crowd = Crowd.new(scale, u64(seed))
-  for turn in 1..=turns {
-    {
-      crowd.take_step(any_step(edit crowd.rng))
-      crowd.check_chart(seed % chart_count)
-      if turn % 50 == 0 { crowd.check_everything() }
-    } catch mismatch {
-      fail Failure { scale, seed, turn, mismatch }
-    }
-  }
-}
+fn take_any_step(edit crowd: Crowd<Levels>) { take_step(edit crowd, any_step(edit crowd.rng)) }
 
 fn main() {
-  for seed in 0..60 { run(300, seed, 300) }
-  for seed in 0..36 { run(4000, seed, 300) }
+  for seed in 0..60 { run(300, seed, 300, take_any_step) }
+  for seed in 0..36 { run(4000, seed, 300, take_any_step) }
 
   // This has more groups than two bytes can number.
-  for seed in 4..6 { run(80_000, seed, 100) }
+  for seed in 4..6 { run(80_000, seed, 100, take_any_step) }
 }
