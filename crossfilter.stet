@@ -18,7 +18,7 @@ import ./src/histories { History, Version }
 import ./src/journals { Change, Journal }
 import ./src/list_columns { ListColumn }
 import ./src/masks { Counting, Masks }
-import ./src/orders { BlockSize, Direction }
+import ./src/orders { BlockSize, Direction, Passage }
 import ./src/rankings { Ranking }
 import ./src/records { Records, step_to_fetch, stretch }
 import ./src/tag_axes { TagAxis }
@@ -238,10 +238,10 @@ pub fn Crossfilter.filter<Record: Owned, K: Owned + Ordered + Copy>(
     @cross_many(index, crossers, count)
   }
 
-  // Removed records mustn't slow this move each time that it's made. A tag axis sees to that
-  // itself.
-  if crossers is :spans(spans) and count < 2 * @unswept_count() {
-    @axes[index].as_ordinary().tidy(@records, spans)
+  // This comes last, since it spoils the spans. A tag axis has already swept, as it lists slots.
+  if crossers is :spans(spans) {
+    passage = Passage { spans, slot_count: count, most_removed: @unswept_count() }
+    @axes[index].as_ordinary().sweep_if_crowded(@records, passage)
   }
 
   @selected_count = @masks.selected_count()
@@ -485,8 +485,8 @@ fn Crossfilter.sort_arrivals(edit self) {
 
 // A record that's removed or replaced while it waits never has to go in the axes.
 fn Crossfilter.drop_removed_arrivals(edit self) {
-  @unsorted.retain(slot => @masks.is_present(slot))
-  @replacements.retain(slot => @masks.is_present(slot))
+  @unsorted.retain(slot => @records.survives(slot))
+  @replacements.retain(slot => @records.survives(slot))
 }
 
 inline fn edit_each<Record: Owned>(
@@ -533,7 +533,7 @@ fn Crossfilter.sweep(edit self) {
   slots = @records.removed_since(@swept) else panic("a record is swept before it's released")
   low = slots.min() else return
   high = slots.max() else return
-  @axes.parallel_each((_, edit axis) => axis.retain(low, high, slot => @masks.is_present(slot)))
+  @axes.parallel_each((_, edit axis) => axis.sweep(@records, low, high))
   @drop_removed_arrivals()
   @swept = @records.removals()
 }

@@ -45,11 +45,11 @@ pub fn AnyAxis.insert_among_ties(edit self, records: Records<Record>, slots: [Si
   }
 }
 
-// Removes the slots that fail a test, all of which are from `low` to `high`.
-pub fn AnyAxis.retain(edit self, low: Size, high: Size, keep: pure fn(Size) -> Bool) {
+// Takes out the removed records, whose slots are all from `low` to `high`.
+pub fn AnyAxis.sweep(edit self, records: Records<Record>, low: Size, high: Size) {
   match edit self {
-    :ordinary(axis) => axis.retain(low, high, keep)
-    :tagged(axis) => axis.retain(keep)
+    :ordinary(axis) => axis.sweep(records, low, high)
+    :tagged(axis) => axis.sweep(records)
   }
 }
 

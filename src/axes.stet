@@ -6,8 +6,8 @@
 import ./filters { Cut, Filter, is_enclosed }
 import ./histories { Mark }
 import ./orders {
-  BlockSize, Direction, Order, Position, Span, are_ends_of, fits_at, is_inside, is_sorted_by,
-  lane_count, one_run_each, positions_compare, spans_between, stays_sorted,
+  BlockSize, Direction, Order, Passage, Position, Span, are_ends_of, fits_at, is_inside,
+  is_sorted_by, lane_count, one_run_each, positions_compare, spans_between, stays_sorted,
 }
 import ./rankings { is_earlier_or, is_no_later }
 import ./records { Records }
@@ -167,14 +167,14 @@ pub fn Axis.insert_among_ties(edit self, records: Records<Record>, slots: [Size]
   @place_among_ties(edit @order, records, @sorted(records, slots))
 }
 
-// Removes the slots from `low` to `high` that fail a test.
-pub fn Axis.retain(edit self, low: Size, high: Size, keep: pure fn(Size) -> Bool) {
-  @order.retain(low, high, keep)
+// Takes out the removed records, whose slots are all from `low` to `high`.
+pub fn Axis.sweep(edit self, records: Records<Record>, low: Size, high: Size) {
+  @order.sweep(low, high, slot => records.survives(slot))
 }
 
-// Takes the removed records out of some spans, if they're most of what's there.
-pub fn Axis.tidy(edit self, records: Records<Record>, spans: [Span]) {
-  _ = @order.tidy(spans, slot => not records.is_marked_removed(slot))
+// Takes out the removed records that are near a move, if they crowd it.
+pub fn Axis.sweep_if_crowded(edit self, records: Records<Record>, passage: Passage) {
+  _ = @order.sweep_if_crowded(passage, slot => records.survives(slot))
 }
 
 fn runs_of<Record: Owned, K: Owned + Ordered + Copy>(

@@ -24,7 +24,7 @@ test "a replacement goes among its ties by when its record first arrived" {
   axis.insert(records, [0, 1, 2, 3, 4, 5, 6, 7])
   slots = [(0, 0.0), (2, nan), (3, 2.0), (6, -0.0)].map(((slot, key)) => records.replace(slot, key))
   for batch in slots.chunks(each(1, 3, 4)) { axis.insert_among_ties(records, batch) }
-  axis.retain(0, 7, slot => slot is not 0 | 2 | 3 | 6)
+  axis.sweep(records, 0, 7)
   expect axis.order.list().map(slot => records.serial_at(slot)) == [0, 6, 7, 3, 4, 1, 2, 5]
 }
 

@@ -672,7 +672,7 @@ fn apply_splits(edit blocks: List<Block>, take splits: List<Split>) {
 
 // Removes the slots that fail a test, all of which are from `low` to `high`. A block that can't
 // have any of those isn't opened.
-pub fn Order.retain(edit self, low: Size, high: Size, keep: pure fn(Size) -> Bool) {
+pub fn Order.sweep(edit self, low: Size, high: Size, keep: pure fn(Size) -> Bool) {
   claim @slots() == survivors((old self).slots(), low, high, keep)
 
   @blocks.parallel_chunks(64, (start, edit blocks) => {
@@ -684,23 +684,35 @@ pub fn Order.retain(edit self, low: Size, high: Size, keep: pure fn(Size) -> Boo
       }
     }
 
-    retain_in(edit blocks, low, high, keep)
+    sweep_blocks(edit blocks, low, high, keep)
   })
 
   proof joined_sweep(@blocks, old @blocks, low, high, keep)
   join_small(edit @blocks, @block_size)
 }
 
-// If most of the slots in some spans fail a test, this removes those and any others nearby that do,
-// and returns them. So on average, going over spans costs little more than the slots that pass.
-pub fn Order.tidy(edit self, spans: [Span], keep: fn(Size) -> Bool) -> List<Size> {
-  var surplus = 0
-  @each_in(spans, slot => surplus += if keep(slot) { -1 } else { 1 })
-  if surplus > allowance_per_span * spans.size { @retain_near(spans, keep) } else { [] }
+// The spans that a move has passed over, how many slots they hold, and at most how many of those
+// are waiting to be swept out.
+pub data Passage { spans: [Span], slot_count: Size, most_removed: Int }
+
+// Removed slots crowd a move if they outnumber the others, by more than a few for each span.
+fn Passage.is_crowded_by(self, removed_count: Int) -> Bool {
+  removed_count - (@slot_count - removed_count) > allowance_per_span * @spans.size
+}
+
+// If the slots that fail a test crowd a move, this removes those and any others nearby that do, and
+// returns them. So on average, a move costs little more than the slots that pass.
+pub fn Order.sweep_if_crowded(edit self, passage: Passage, keep: fn(Size) -> Bool) -> List<Size> {
+  // For most moves this settles it, without a look at any slot.
+  if not passage.is_crowded_by(passage.most_removed) { return [] }
+
+  var removed_count = 0
+  @each_in(passage.spans, slot => removed_count += Int(not keep(slot)))
+  if passage.is_crowded_by(removed_count) { @sweep_near(passage.spans, keep) } else { [] }
 }
 
 // Removes the slots that fail a test from each block that a span touches, and returns them.
-fn Order.retain_near(edit self, spans: [Span], keep: fn(Size) -> Bool) -> List<Size> {
+fn Order.sweep_near(edit self, spans: [Span], keep: fn(Size) -> Bool) -> List<Size> {
   // Just those slots leave, and the rest keep their order.
   claim @slots() == survivors_near(old @blocks, spans, keep)
 
@@ -728,7 +740,7 @@ fn Order.retain_near(edit self, spans: [Span], keep: fn(Size) -> Bool) -> List<S
 
       edit block = @blocks[at]
       leaving.append(block.list().filter(slot => not keep(slot)))
-      block.retain(0, Size.largest(), keep)
+      block.sweep(0, Size.largest(), keep)
       if block.slots.size == 0 { has_emptied = true }
     }
   }
@@ -741,13 +753,13 @@ fn Order.retain_near(edit self, spans: [Span], keep: fn(Size) -> Bool) -> List<S
 }
 
 // This may leave a block empty.
-inline fn retain_in(edit blocks: [Block], low: Size, high: Size, keep: fn(Size) -> Bool) {
+inline fn sweep_blocks(edit blocks: [Block], low: Size, high: Size, keep: fn(Size) -> Bool) {
   claim every at, block in blocks { is_swept(block, (old blocks)[at], low, high, keep) }
 
-  for edit block in blocks { block.retain(low, high, keep) }
+  for edit block in blocks { block.sweep(low, high, keep) }
 }
 
-inline fn Block.retain(edit self, low: Size, high: Size, keep: fn(Size) -> Bool) {
+inline fn Block.sweep(edit self, low: Size, high: Size, keep: fn(Size) -> Bool) {
   claim is_swept(self, old self, low, high, keep)
 
   if not @slots.may_have(low, high) { return }

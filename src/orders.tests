@@ -27,7 +27,7 @@ test "it behaves like a sorted list" (first: List<u8>, steps: List<Step>, block_
       :remove(pick) => if not model.is_empty() {
         slot = model[Int(pick) % model.size]
         model.retain(other => other != slot)
-        order.retain(slot, slot, _ => false)
+        order.sweep(slot, slot, _ => false)
       }
     }
 
@@ -69,7 +69,7 @@ test "scattered survivors share blocks" {
   is_backward = each(false, true)
   for step in 0..1600 {
     slot = if is_backward { 1599 - step } else { step }
-    if slot % 16 != 5 { order.retain(slot, slot, _ => false) }
+    if slot % 16 != 5 { order.sweep(slot, slot, _ => false) }
   }
 
   expect order.list().size == 100 and order.blocks.size <= 25
@@ -77,7 +77,7 @@ test "scattered survivors share blocks" {
 
 type Bounds = List<(u8, u8)> where it.size <= 3
 
-test "tidying keeps the slots that pass, and leaves few others in the spans" (
+test "a move's sweep keeps the slots that pass, and leaves few others in the spans" (
   kept: List<u8>,
   bounds: Bounds,
   block_size: SmallSize,
@@ -91,7 +91,9 @@ test "tidying keeps the slots that pass, and leaves few others in the spans" (
   })
 
   passing = ranges.sum(((low, high)) => slots[low..=high].count(slot => kept.has(u8(slot))))
-  leaving = order.tidy(spans, slot => kept.has(u8(slot)))
+  slot_count = order.count_in(spans)
+  passage = Passage { spans, slot_count, most_removed: each(slot_count - passing, slot_count) }
+  leaving = order.sweep_if_crowded(passage, slot => kept.has(u8(slot)))
   expect leaving.all(slot => not kept.has(u8(slot)))
   expect order.list() == slots.filter(slot => not leaving.has(slot))
   expect order.list().size + leaving.size == slots.size

@@ -281,7 +281,10 @@ fn Records.is_current(self, slot: Size) -> Bool {
   @is_stored(slot) and not @is_marked_removed(slot)
 }
 
-pub fn Records.is_marked_removed(self, slot: Size) -> Bool {
+// Whether a sweep keeps a slot that has a record. This reads just one bit, and not the record.
+pub inline fn Records.survives(self, slot: Size) -> Bool { not @is_marked_removed(slot) }
+
+fn Records.is_marked_removed(self, slot: Size) -> Bool {
   word_of(slot) < @is_removed.size and has_slot(@is_removed, slot)
 }
 

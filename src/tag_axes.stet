@@ -6,7 +6,7 @@ import ./bits { sort_distinct, words_for }
 import ./demands { Demand, demand_of, listed_keys }
 import ./filters { Cut, Filter, cuts_around_each, is_enclosed }
 import ./histories { Mark }
-import ./orders { BlockSize, Direction, Position, spans_between }
+import ./orders { BlockSize, Direction, Passage, Position, Span, spans_between }
 import ./rankings { Ranking, beats }
 import ./records { Records }
 import ./tags { Tags }
@@ -56,7 +56,8 @@ pub fn TagAxis.new<Record: Owned, K: Owned + Ordered + Copy>(
 pub fn TagAxis.accepts(self, record: Record) -> Bool { @filter.passes(record) }
 
 // Replaces the filter, and returns the slots whose current records may cross it, once each and in
-// ascending order. `keeps_its_verdict` in demands.stet shows that no other record does.
+// ascending order. `keeps_its_verdict` in demands.stet shows that no other record does. It sweeps
+// out the removed records that it meets, if they crowd the move.
 pub fn TagAxis.set_filter<Record: Owned, K: Owned + Ordered + Copy>(
   edit self,
   records: Records<Record>,
@@ -70,13 +71,31 @@ pub fn TagAxis.set_filter<Record: Owned, K: Owned + Ordered + Copy>(
     + spans_between([], earlier.listed(records, @tags))
     + spans_between([], @filter.listed(records, @tags))
 
-  var slots = @tags.current_slots_in(records, spans)
+  var slots = @tags.slots_in(spans)
+  @tags.sweep_if_crowded(records, keep_survivors(edit slots, records, spans))
   if earlier.passes_keyless != @filter.passes_keyless {
-    slots.append(@tags.current_keyless(records))
+    var keyless = @tags.keyless.list()
+    whole = [@tags.keyless.whole()]
+    @tags.sweep_keyless_if_crowded(records, keep_survivors(edit keyless, records, whole))
+    slots.append(keyless)
   }
 
   sort_distinct(edit slots, words_for(records.slot_count()))
   slots
+}
+
+// Drops the removed records from the slots that were listed in some spans, and counts them. That's
+// much quicker than testing each slot as it's listed.
+fn keep_survivors<Record: Owned>(
+  edit slots: List<Size>,
+  records: Records<Record>,
+  spans: [Span],
+) -> Passage {
+  from spans
+
+  slot_count = slots.size
+  slots.retain(slot => records.survives(slot))
+  Passage { spans, slot_count, most_removed: slot_count - slots.size }
 }
 
 // Returns the first few slots that pass a test, counting from one end. The test has to fail those
@@ -134,8 +153,8 @@ pub fn TagAxis.insert_among_ties(edit self, records: Records<Record>, slots: [Si
   @place_among_ties(edit @tags, records, slots)
 }
 
-// Removes the slots that fail a test.
-pub fn TagAxis.retain(edit self, keep: pure fn(Size) -> Bool) { @tags.retain(keep) }
+// Takes out the removed records.
+pub fn TagAxis.sweep(edit self, records: Records<Record>) { @tags.sweep(records) }
 
 fn insert_by<Record: Owned, K: Owned + Ordered + Copy>(
   key: SharedKey<Record, List<K>>,

@@ -44,6 +44,12 @@ test "the same list finds no slots, unless another key or a NaN makes it ask for
   expect sample.filter(:none_of([5.0, nan, 4.0])).is_empty()
 }
 
+test "a new filter finds no removed record, whether or not it has keys" {
+  var sample = Sample.new()
+  for slot in [0, 2] { sample.records.remove(slot) }
+  expect sample.filter(:at_least(2.0)) == [4]
+}
+
 // Lists the slots by a walk, and expects a ranking to agree.
 fn Sample.listed(self, direction: Direction, count: Size) -> List<Size> {
   slots: List<Size> = if direction is :ascending { [0, 1, 2, 3, 4] } else { [4, 3, 2, 1, 0] }

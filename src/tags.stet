@@ -3,7 +3,7 @@
 
 import ./columns { Column }
 import ./filters { Cut }
-import ./orders { BlockSize, Order, Position, Span, one_run_each }
+import ./orders { BlockSize, Order, Passage, Position, Span, one_run_each }
 import ./rankings { is_no_later }
 import ./records { Records }
 import ./sorts { Runs, sorted_runs }
@@ -145,39 +145,35 @@ fn Tags.add_tag(edit self, slot: Size, place: Size) -> Size {
   tag
 }
 
-// Removes the slots that fail a test.
-pub fn Tags.retain(edit self, keep: pure fn(Size) -> Bool) {
-  @keyless.retain(0, Size.largest(), keep)
-  leaving = @order.list().filter(tag => not keep(@slots.at(tag)))
+// Takes out the removed records.
+pub fn Tags.sweep<Record: Owned>(edit self, records: Records<Record>) {
+  @keyless.sweep(0, Size.largest(), slot => records.survives(slot))
+  leaving = @order.list().filter(tag => not records.survives(@slots.at(tag)))
   low = leaving.min() else return
   high = leaving.max() else return
-  @order.retain(low, high, tag => keep(@slots.at(tag)))
+  @order.sweep(low, high, tag => records.survives(@slots.at(tag)))
   @vacant.append(leaving)
 }
 
-// Returns the slot of each tag in some spans, unless its record has been removed. It takes those
-// tags out, if they're most of what's there.
-pub fn Tags.current_slots_in<Record: Owned>(
-  edit self,
-  records: Records<Record>,
-  spans: [Span],
-) -> List<Size> {
-  // The slots are listed first and tested afterward, which is much the quickest way.
-  var slots = List<Size>()
-  @order.each_in(spans, tag => slots.push(@slots.at(tag)))
-  tag_count = slots.size
-  slots.retain(slot => not records.is_marked_removed(slot))
-  if tag_count > 2 * slots.size {
-    @vacant.append(@order.tidy(spans, tag => not records.is_marked_removed(@slots.at(tag))))
-  }
-
-  slots
+// Takes out the tags of removed records that are near a move, if they crowd it.
+pub fn Tags.sweep_if_crowded<Record: Owned>(edit self, records: Records<Record>, passage: Passage) {
+  @vacant.append(@order.sweep_if_crowded(passage, tag => records.survives(@slots.at(tag))))
 }
 
-// The same for the records that have no keys.
-pub fn Tags.current_keyless<Record: Owned>(edit self, records: Records<Record>) -> List<Size> {
-  _ = @keyless.tidy([@keyless.whole()], slot => not records.is_marked_removed(slot))
-  @keyless.list().filter(slot => not records.is_marked_removed(slot))
+// The same for a move that passes over the records with no keys.
+pub fn Tags.sweep_keyless_if_crowded<Record: Owned>(
+  edit self,
+  records: Records<Record>,
+  passage: Passage,
+) {
+  _ = @keyless.sweep_if_crowded(passage, slot => records.survives(slot))
+}
+
+// Returns the slot of each tag in some spans, even if its record has been removed.
+pub fn Tags.slots_in(self, spans: [Span]) -> List<Size> {
+  var slots = List<Size>()
+  @order.each_in(spans, tag => slots.push(@slots.at(tag)))
+  slots
 }
 
 // Returns where each cut falls in the order.

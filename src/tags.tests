@@ -18,9 +18,10 @@ test "tags are ordered by key and then by arrival, with NaNs last, however they 
 }
 
 test "a record leaves with all of its tags, and their numbers are used again" {
-  var tags = Tags.new(2)
-  tags.insert(five_records(), itself, [0, 1, 2, 3, 4])
-  tags.retain(slot => slot is 1 | 4)
+  var records = five_records(), tags = Tags.new(2)
+  tags.insert(records, itself, [0, 1, 2, 3, 4])
+  for slot in [0, 2, 3] { records.remove(slot) }
+  tags.sweep(records)
   expect tags.slots_in_order() == [1, 4, 4] and tags.keyless.list().is_empty()
   tags.insert(five_records(), itself, [3, 0])
   expect tags.slots_in_order() == [0, 3, 1, 4, 3, 3, 0, 4] and tags.next_number == 8
@@ -31,9 +32,11 @@ test "a move takes out a removed record's many tags, and their numbers are used 
   _ = records.add_all([List.filled(40, 1.0), [1.0], List.filled(41, 2.0)], 0)
   tags.insert(records, itself, [0, 1])
   records.remove(0)
-  expect tags.current_slots_in(records, [tags.order.whole()]) == [1]
+  spans = [tags.order.whole()]
+  expect tags.slots_in(spans) == List.filled(40, Size(0)) + [1]
+  tags.sweep_if_crowded(records, Passage { spans, slot_count: 41, most_removed: 40 })
   expect tags.slots_in_order() == [1]
-  tags.retain(slot => slot != 0)
+  tags.sweep(records)
   tags.insert(records, itself, [2])
   expect tags.order.list().sorted() == List.filled_by(42, tag => Size(tag))
 }
@@ -43,7 +46,7 @@ test "a replacement's tags go among their ties by when its record first arrived"
   tags.insert(records, itself, [0, 1, 2, 3, 4])
   slots = [records.replace(0, [nan, 5.0, 5.0]), records.replace(1, []), records.replace(3, [5.0])]
   for batch in slots.chunks(each(1, 2, 3)) { tags.insert_among_ties(records, itself, batch) }
-  tags.retain(slot => slot is not 0 | 1 | 3)
+  tags.sweep(records)
   expect tags.slots_in_order().map(slot => records.serial_at(slot)) == [0, 0, 3, 4, 0, 4]
   expect tags.keyless.list().map(slot => records.serial_at(slot)) == [1, 2]
 }
