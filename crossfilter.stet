@@ -22,9 +22,7 @@ import ./src/orders { BlockSize, Direction, Passage }
 import ./src/rankings { Ranking }
 import ./src/records { Records, step_to_fetch, stretch }
 import ./src/tag_axes { TagAxis }
-
-// A batch that's smaller than this isn't worth sharing among threads.
-const least_shared = 64
+import ./src/waiting { Waiting }
 
 // The most slots in one block of a dimension's order.
 const block_size: BlockSize = 512
@@ -42,17 +40,12 @@ pub type Crossfilter<Record: Owned> {
   records: Records<Record> = Records.new(),
   masks: Masks = Masks.new(),
   axes: List<AnyAxis<Record>> = [],
+  waiting: Waiting = Waiting.new(),
   journal: Journal = Journal.new(),
   history: History = History.new(),
 
   // How often a record has arrived, left or crossed a boundary.
   crossings: Int = 0,
-
-  // The latest arrivals, in order, which aren't in the axes yet.
-  unsorted: List<Size> = [],
-
-  // The latest replacements aren't either. Each may have first arrived before any other record.
-  replacements: List<Size> = [],
 
   // How many of the removals have been swept out of the axes.
   swept: Int = 0,
@@ -121,9 +114,9 @@ pub fn Crossfilter.tag_dimension<Record: Owned, K: Owned + Ordered + Copy>(
 }
 
 fn Crossfilter.add_axis(edit self, take empty: AnyAxis<Record>) -> AxisName<Record> {
-  @sort_arrivals()
+  @waiting.sort_into(edit @axes, @records)
   var axis = take empty
-  axis.insert(@records, in_order_of_arrival(@records, @masks.present_slots()))
+  axis.insert(@records, @records.in_order_of_arrival(@masks.present_slots()))
 
   name = AxisName { index: @axes.size, key: axis.key_name() }
   @masks.add_dimension()
@@ -173,8 +166,7 @@ pub fn Crossfilter.replace(edit self, id: Id, take record: Record) -> ignorable 
   new_slot = @records.replace(slot, record)
   @start_counting([new_slot])
   @stop_counting([slot])
-  @replacements.push(new_slot)
-  @limit_waiting()
+  @waiting.add_replacement(edit @axes, @records, new_slot, @most_waiting())
   true
 }
 
@@ -212,7 +204,7 @@ pub fn Crossfilter.filter<Record: Owned, K: Owned + Ordered + Copy>(
   index = @index_of(dimension.axis)
   is_cleared = filter is :all
   if is_cleared and not @masks.is_filtered(index) { return }
-  @sort_arrivals()
+  @waiting.sort_into(edit @axes, @records)
   @masks.start_filtering(index)
   crossers: Crossers = match dimension.key {
     :ordinary(key) => :spans(@axes[index].as_ordinary().set_filter(@records, key, filter))
@@ -337,11 +329,15 @@ fn Crossfilter.first_rows<Record: Owned, K: Owned + Ordered + Copy>(
   // gives up once it has cost about as much as finding the selected ones and ranking them.
   patience = @masks.word_count() / 4 + 16 * @selected_count
   walked = axis.first_slots(@records, direction, wanted, patience, slot => @masks.is_selected(slot))
-  slots = if walked is some(found) and @replacements.is_empty() {
-    if @unsorted.is_empty() { found } else { @rank(dimension, direction, wanted, found, @unsorted) }
+  slots = if walked is some(found) and not @waiting.has_replacements() {
+    if @waiting.size() == 0 {
+      found
+    } else {
+      @rank(dimension, direction, wanted, found, @waiting.arrivals)
+    }
   } else {
-    candidates = walked.map(found => found + @unsorted + @replacements) else @masks.selected_slots()
-    @rank(dimension, direction, wanted, [], in_order_of_arrival(@records, candidates))
+    candidates = walked.map(found => found + @waiting.slots()) else @masks.selected_slots()
+    @rank(dimension, direction, wanted, [], @records.in_order_of_arrival(candidates))
   }
 
   slots.map(slot => @row_at(slot))
@@ -394,18 +390,6 @@ inline fn Crossfilter.each_to_rank(
   }
 }
 
-fn in_order_of_arrival<Record: Owned>(
-  records: Records<Record>,
-  take slots: List<Size>,
-) -> List<Size> {
-  var sorted = take slots
-  if not sorted.is_sorted_by(slot => records.serial_at(slot)) {
-    sorted.sort_by_int(slot => records.serial_at(slot))
-  }
-
-  sorted
-}
-
 // This catches a dimension from another crossfilter, unless this one added an equal key after the
 // same history. It isn't a `require`, since no caller could prove it, and each would be warned of
 // its cost.
@@ -432,13 +416,11 @@ fn Crossfilter.admit(edit self, slots: [Size]) {
   claim identical(@records, old @records)
 
   @start_counting(slots)
-  if @unsorted.is_empty() and slots.size > @size / 256 {
-    edit_each(edit @axes, slots.size, (edit axis) => axis.insert(@records, slots))
-  } else {
-    @unsorted.extend(slots)
-    @limit_waiting()
-  }
+  @waiting.add_arrivals(edit @axes, @records, slots, @most_waiting())
 }
+
+// `lowest` and `highest` look at each record that's waiting, so there mustn't be many.
+fn Crossfilter.most_waiting(self) -> Size { @size / 256 }
 
 // Judges stored records by the filters, and makes them count. It doesn't put them in the axes.
 fn Crossfilter.start_counting(edit self, slots: [Size]) {
@@ -460,45 +442,6 @@ fn Crossfilter.start_counting(edit self, slots: [Size]) {
 
   @size += slots.size
   @arrive_or_leave(slots)
-}
-
-// Many cost much less to insert together, but `lowest` and `highest` look at each that's waiting.
-fn Crossfilter.limit_waiting(edit self) {
-  claim identical(@records, old @records)
-
-  if @unsorted.size + @replacements.size > @size / 256 { @sort_arrivals() }
-}
-
-fn Crossfilter.sort_arrivals(edit self) {
-  @drop_removed_arrivals()
-  if not @unsorted.is_empty() {
-    edit_each(edit @axes, @unsorted.size, (edit axis) => axis.insert(@records, @unsorted))
-    @unsorted = []
-  }
-
-  // These go in second, since a new record is put after all its ties.
-  if not @replacements.is_empty() {
-    slots = in_order_of_arrival(@records, @replacements.take())
-    edit_each(edit @axes, slots.size, (edit axis) => axis.insert_among_ties(@records, slots))
-  }
-}
-
-// A record that's removed or replaced while it waits never has to go in the axes.
-fn Crossfilter.drop_removed_arrivals(edit self) {
-  @unsorted.retain(slot => @records.survives(slot))
-  @replacements.retain(slot => @records.survives(slot))
-}
-
-inline fn edit_each<Record: Owned>(
-  edit axes: [AnyAxis<Record>],
-  slot_count: Size,
-  change: pure fn(edit AnyAxis<Record>),
-) {
-  if slot_count < least_shared {
-    for edit axis in axes { change(edit axis) }
-  } else {
-    axes.parallel_each((_, edit axis) => change(edit axis))
-  }
 }
 
 fn Crossfilter.evict(edit self, slots: [Size]) {
@@ -534,7 +477,7 @@ fn Crossfilter.sweep(edit self) {
   low = slots.min() else return
   high = slots.max() else return
   @axes.parallel_each((_, edit axis) => axis.sweep(@records, low, high))
-  @drop_removed_arrivals()
+  @waiting.sweep(@records)
   @swept = @records.removals()
 }
 

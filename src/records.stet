@@ -314,6 +314,15 @@ pub fn Records.serial_at(self, slot: Size) -> Int {
   if inherited > 0 { inherited - 1 } else { slot + @leads.at(slot) }
 }
 
+pub fn Records.in_order_of_arrival(self, take slots: List<Size>) -> List<Size> {
+  var sorted = take slots
+  if not sorted.is_sorted_by(slot => @serial_at(slot)) {
+    sorted.sort_by_int(slot => @serial_at(slot))
+  }
+
+  sorted
+}
+
 // Whether an id finds nothing, and is too old to be given to a record that's added later.
 pub spec fn Records.has_expired(self, id: Id) -> Bool { id.serial < @arrivals and @get(id) is none }
 
