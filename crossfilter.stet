@@ -1,9 +1,12 @@
 // Filters records along many dimensions at once, and keeps grouped totals for each dimension that
 // reflect every filter except its own. Moving a boundary revisits only the records that cross it.
+//
+// The public calls on a crossfilter are here, those on totals are in totals.stet, and those on
+// their groups are in groups.stet. The other parts do the work behind them.
 
 pub module
 
-part groups, recounts, snapshots, totals
+part groups, lists, moves, recounts, snapshots, sweeps, totals, turnover
 
 import fnv
 import parallel
@@ -201,82 +204,7 @@ pub fn Crossfilter.filter<Record: Owned, K: Owned + Ordered + Copy>(
 ) {
   claim identical(@records, old @records)
 
-  index = @index_of(dimension.axis)
-  is_cleared = filter is :all
-  if is_cleared and not @masks.is_filtered(index) { return }
-  @waiting.sort_into(edit @axes, @records)
-  @masks.start_filtering(index)
-  crossers: Crossers = match dimension.key {
-    :ordinary(key) => :spans(@axes[index].as_ordinary().set_filter(@records, key, filter))
-    :tagged(key) => {
-      suspects = @axes[index].as_tagged().set_filter(@records, key, filter)
-      :slots(parallel.filter(suspects, slot => @has_crossed(index, slot)))
-    }
-  }
-
-  count = crossers.count(@axes[index])
-  if count == 0 { return }
-  @crossings += count
-  @history.note_event(:move, index)
-  @history.note(count)
-
-  // Once enough records cross, it's less work to go over every word than to keep track of theirs.
-  if count <= @masks.word_count() / 2 {
-    @cross_few(index, crossers)
-  } else if is_cleared {
-    @journal.forget_all()
-    @masks.stop_filtering(index)
-  } else {
-    @cross_many(index, crossers, count)
-  }
-
-  // This comes last, since it spoils the spans. A tag axis has already swept, as it lists slots.
-  if crossers is :spans(spans) {
-    passage = Passage { spans, slot_count: count, most_removed: @unswept_count() }
-    @axes[index].as_ordinary().sweep_if_crowded(@records, passage)
-  }
-
-  @selected_count = @masks.selected_count()
-  @begin_version()
-}
-
-// Whether a record's mask no longer agrees with a dimension's filter.
-fn Crossfilter.has_crossed(self, dimension: Size, slot: Size) -> Bool {
-  @axes[dimension].accepts(@records.at(slot)) == @masks.has_failed(dimension, slot)
-}
-
-fn Crossfilter.cross_few(edit self, dimension: Size, crossers: Crossers) {
-  var gatherer = Gatherer.new()
-  crossers.each(@axes[dimension], slot => {
-    @history.note(slot)
-    gatherer.add(slot, (word, bits) => cross(edit @masks, edit @journal, dimension, word, bits))
-  })
-
-  gatherer.finish((word, bits) => cross(edit @masks, edit @journal, dimension, word, bits))
-  @trim_journal()
-}
-
-inline fn cross(edit masks: Masks, edit journal: Journal, dimension: Size, word: Size, bits: u64) {
-  claim is_journaled(masks, journal, old masks, old journal)
-
-  if masks.cross(dimension, word, bits) { journal.push(Change { word, dimension }) }
-}
-
-// If fewer records pass than cross, as when one of several keys is picked, it's less work to fail
-// them all and let those through.
-fn Crossfilter.cross_many(edit self, dimension: Size, crossers: Crossers, count: Size) {
-  axis = @axes[dimension]
-  fewer = axis.passing_if_fewer(@records, count)
-  @journal.forget_all()
-  @masks.rewrite(dimension, (edit plane) => {
-    if fewer is not none { plane.fill(~u64(0)) }
-    flip_all(edit plane, axis, fewer else crossers)
-    @history.note_words(plane)
-  })
-}
-
-fn flip_all<Record: Owned>(edit plane: [u64], axis: AnyAxis<Record>, crossers: Crossers) {
-  crossers.each(axis, slot => plane[word_of(slot)] ^= flag_of(slot))
+  @move(dimension, filter)
 }
 
 // Returns a record, whether or not it passes the filters.
@@ -313,83 +241,6 @@ pub fn Crossfilter.highest<Record: Owned, K: Owned + Ordered + Copy>(
   @first_rows(dimension, :descending, count)
 }
 
-fn Crossfilter.first_rows<Record: Owned, K: Owned + Ordered + Copy>(
-  self,
-  dimension: Dimension<Record, K>,
-  direction: Direction,
-  count: Size,
-) -> List<Row<Record>> {
-  from self
-
-  axis = @axes[@index_of(dimension.axis)]
-  wanted = min(count, @selected_count)
-  if wanted == 0 { return [] }
-
-  // If few records are selected, a walk along the order could pass nearly all the others. So it
-  // gives up once it has cost about as much as finding the selected ones and ranking them.
-  patience = @masks.word_count() / 4 + 16 * @selected_count
-  walked = axis.first_slots(@records, direction, wanted, patience, slot => @masks.is_selected(slot))
-  slots = if walked is some(found) and not @waiting.has_replacements() {
-    if @waiting.size() == 0 {
-      found
-    } else {
-      @rank(dimension, direction, wanted, found, @waiting.arrivals)
-    }
-  } else {
-    candidates = walked.map(found => found + @waiting.slots()) else @masks.selected_slots()
-    @rank(dimension, direction, wanted, [], @records.in_order_of_arrival(candidates))
-  }
-
-  slots.map(slot => @row_at(slot))
-}
-
-// Returns the best few among some slots that are already ranked, and the selected ones of those
-// that arrived later. A tie goes to the earlier arrival if the direction is ascending.
-fn Crossfilter.rank<Record: Owned, K: Owned + Ordered + Copy>(
-  self,
-  dimension: Dimension<Record, K>,
-  direction: Direction,
-  count: Size,
-  ranked: [Size],
-  later: [Size],
-) -> List<Size> {
-  match dimension.key {
-    :ordinary(shared_key) => {
-      key = shared_key.value
-      var ranking = Ranking<K>.new(direction, count)
-      @each_to_rank(direction, ranked, later, slot => ranking.offer(key(@records.at(slot)), slot))
-      ranking.slots()
-    }
-    :tagged(_) => {
-      var slots = List<Size>()
-      @each_to_rank(direction, ranked, later, slot => slots.push(slot))
-      @axes[dimension.axis.index].as_tagged().rank(@records, direction, count, slots)
-    }
-  }
-}
-
-// Of two slots that tie, this visits the winner first.
-inline fn Crossfilter.each_to_rank(
-  self,
-  direction: Direction,
-  ranked: [Size],
-  later: [Size],
-  visit: fn(Size),
-) {
-  if direction is :ascending {
-    for slot in ranked { visit(slot) }
-  }
-
-  for step in 0..later.size {
-    slot = later[if direction is :ascending { step } else { later.size - 1 - step }]
-    if @masks.is_selected(slot) { visit(slot) }
-  }
-
-  if direction is :descending {
-    for slot in ranked { visit(slot) }
-  }
-}
-
 // This catches a dimension from another crossfilter, unless this one added an equal key after the
 // same history. It isn't a `require`, since no caller could prove it, and each would be warned of
 // its cost.
@@ -399,113 +250,4 @@ fn Crossfilter.index_of(self, name: AxisName<Record>) -> Size {
   }
 
   name.index
-}
-
-// A removed record is kept so that totals can subtract it, and those that are too late have to
-// recount. So its slot is only reused once there's no other, and a good many have left after it.
-fn Crossfilter.make_room(edit self, count: Size) {
-  claim every id: Id { identical(@records.get(id), (old @records).get(id)) }
-
-  if count > @records.vacant_count() and @records.removed_count() > @size / 4 {
-    @release_all_but(@size / 8)
-  }
-}
-
-// Makes stored records count, in their order of arrival.
-fn Crossfilter.admit(edit self, slots: [Size]) {
-  claim identical(@records, old @records)
-
-  @start_counting(slots)
-  @waiting.add_arrivals(edit @axes, @records, slots, @most_waiting())
-}
-
-// `lowest` and `highest` look at each record that's waiting, so there mustn't be many.
-fn Crossfilter.most_waiting(self) -> Size { @size / 256 }
-
-// Judges stored records by the filters, and makes them count. It doesn't put them in the axes.
-fn Crossfilter.start_counting(edit self, slots: [Size]) {
-  claim identical(@records, old @records)
-
-  @masks.grow_to(words_for(@records.slot_count()))
-  for index, axis in @axes {
-    // The slots are still absent, so judging them changes nothing that counts.
-    invariant @masks.counts_as(old @masks)
-
-    if not @masks.is_filtered(index) { continue }
-    @history.note(index)
-    for slot in slots {
-      has_failed = not axis.accepts(@records.at(slot))
-      @masks.prepare(index, slot, has_failed)
-      @history.note(Int(has_failed))
-    }
-  }
-
-  @size += slots.size
-  @arrive_or_leave(slots)
-}
-
-fn Crossfilter.evict(edit self, slots: [Size]) {
-  @history.note_event(:removal, slots.size)
-  for slot in slots {
-    @records.remove(slot)
-    @history.note(slot)
-  }
-
-  @stop_counting(slots)
-}
-
-// This is for records that have just been removed or replaced.
-fn Crossfilter.stop_counting(edit self, slots: [Size]) {
-  claim every id: Id { identical(@records.get(id), (old @records).get(id)) }
-
-  @size -= slots.size
-  @arrive_or_leave(slots)
-  if @records.removed_count() > @size {
-    @release_all_but(@size / 2)
-  } else if @unswept_count() > @size / 64 + 8 {
-    @sweep()
-  }
-}
-
-// At most this many removed records are still in the axes.
-fn Crossfilter.unswept_count(self) -> Int { @records.removals() - @swept }
-
-// Takes the removed records out of the axes. One pass for many costs far less than a search for
-// each. Until then, a move takes out those that get in its way.
-fn Crossfilter.sweep(edit self) {
-  slots = @records.removed_since(@swept) else panic("a record is swept before it's released")
-  low = slots.min() else return
-  high = slots.max() else return
-  @axes.parallel_each((_, edit axis) => axis.sweep(@records, low, high))
-  @waiting.sweep(@records)
-  @swept = @records.removals()
-}
-
-fn Crossfilter.release_all_but(edit self, kept: Size) {
-  claim every id: Id { identical(@records.get(id), (old @records).get(id)) }
-
-  @sweep()
-  @records.release_all_but(kept)
-}
-
-fn Crossfilter.arrive_or_leave(edit self, slots: [Size]) {
-  var gatherer = Gatherer.new()
-  for slot in slots { gatherer.add(slot, (word, bits) => @toggle(word, bits)) }
-
-  gatherer.finish((word, bits) => @toggle(word, bits))
-  @crossings += slots.size
-  if not slots.is_empty() { @begin_version() }
-  @selected_count = @masks.selected_count()
-  @trim_journal()
-}
-
-fn Crossfilter.toggle(edit self, word: Size, bits: u64) {
-  if @masks.arrive_or_leave(word, bits) { @journal.push(Change { word, dimension: none }) }
-}
-
-// Totals that are further behind than this have less to do if they look at every word.
-fn Crossfilter.trim_journal(edit self) { @journal.trim(@masks.word_count()) }
-
-fn Crossfilter.row_at(self, slot: Size) -> Row<Record> {
-  Row { id: @records.id_at(slot), record: @records.at(slot) }
 }
