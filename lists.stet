@@ -2,6 +2,11 @@
 
 part of crossfilter
 
+// These say what it costs to find the selected records and rank them, in steps of a walk along a
+// dimension's order.
+const words_per_step = 4
+const steps_per_ranking = 16
+
 fn Crossfilter.first_rows<Record: Owned, K: Owned + Ordered + Copy>(
   self,
   dimension: Dimension<Record, K>,
@@ -10,26 +15,44 @@ fn Crossfilter.first_rows<Record: Owned, K: Owned + Ordered + Copy>(
 ) -> List<Row<Record>> {
   from self
 
+  @first_slots(dimension, direction, min(count, @selected_count)).map(slot => @row_at(slot))
+}
+
+fn Crossfilter.first_slots<Record: Owned, K: Owned + Ordered + Copy>(
+  self,
+  dimension: Dimension<Record, K>,
+  direction: Direction,
+  count: Size,
+) -> List<Size> {
   axis = @axes[@index_of(dimension.axis)]
-  wanted = min(count, @selected_count)
-  if wanted == 0 { return [] }
+  if count == 0 { return [] }
 
   // If few records are selected, a walk along the order could pass nearly all the others. So it
   // gives up once it has cost about as much as finding the selected ones and ranking them.
-  patience = @masks.word_count() / 4 + 16 * @selected_count
-  walked = axis.first_slots(@records, direction, wanted, patience, slot => @masks.is_selected(slot))
-  slots = if walked is some(found) and not @waiting.has_replacements() {
-    if @waiting.size() == 0 {
-      found
-    } else {
-      @rank(dimension, direction, wanted, found, @waiting.arrivals)
-    }
-  } else {
-    candidates = walked.map(found => found + @waiting.slots()) else @masks.selected_slots()
-    @rank(dimension, direction, wanted, [], @records.in_order_of_arrival(candidates))
+  patience = @masks.word_count() / words_per_step + steps_per_ranking * @selected_count
+  walked = axis.first_slots(@records, direction, count, patience, slot => @masks.is_selected(slot))
+  found = walked else return @rank_any(dimension, direction, count, @masks.selected_slots())
+
+  // The walk didn't see the records that are waiting.
+  if @waiting.size() == 0 { return found }
+
+  // A replacement may have first arrived before a record that was found, but no other one did.
+  if @waiting.has_replacements() {
+    return @rank_any(dimension, direction, count, found + @waiting.slots())
   }
 
-  slots.map(slot => @row_at(slot))
+  @rank(dimension, direction, count, found, @waiting.arrivals)
+}
+
+// Returns the best few of the selected ones among some slots, which may be in any order.
+fn Crossfilter.rank_any<Record: Owned, K: Owned + Ordered + Copy>(
+  self,
+  dimension: Dimension<Record, K>,
+  direction: Direction,
+  count: Size,
+  take slots: List<Size>,
+) -> List<Size> {
+  @rank(dimension, direction, count, [], @records.in_order_of_arrival(slots))
 }
 
 // Returns the best few among some slots that are already ranked, and the selected ones of those

@@ -2,6 +2,10 @@
 
 part of crossfilter
 
+// Once more than one record crosses for this many words of the masks, it's less work to go over
+// every word than to keep track of theirs.
+const words_per_crossing = 2
+
 fn Crossfilter.move<Record: Owned, K: Owned + Ordered + Copy>(
   edit self,
   dimension: Dimension<Record, K>,
@@ -28,8 +32,7 @@ fn Crossfilter.move<Record: Owned, K: Owned + Ordered + Copy>(
   @history.note_event(:move, index)
   @history.note(count)
 
-  // Once enough records cross, it's less work to go over every word than to keep track of theirs.
-  if count <= @masks.word_count() / 2 {
+  if count <= @masks.word_count() / words_per_crossing {
     @cross_few(index, crossers)
   } else if is_cleared {
     @journal.forget_all()

@@ -2,6 +2,11 @@
 
 part of crossfilter
 
+// At most one record in this many waits to be sorted in, since a list has to look at each of those.
+const records_per_waiting = 256
+
+fn Crossfilter.most_waiting(self) -> Size { @size / records_per_waiting }
+
 // Makes stored records count, in their order of arrival.
 fn Crossfilter.admit(edit self, slots: [Size]) {
   claim identical(@records, old @records)
@@ -9,9 +14,6 @@ fn Crossfilter.admit(edit self, slots: [Size]) {
   @start_counting(slots)
   @waiting.add_arrivals(edit @axes, @records, slots, @most_waiting())
 }
-
-// `lowest` and `highest` look at each record that's waiting, so there mustn't be many.
-fn Crossfilter.most_waiting(self) -> Size { @size / 256 }
 
 // Judges stored records by the filters, and makes them count. It doesn't put them in the axes.
 fn Crossfilter.start_counting(edit self, slots: [Size]) {
@@ -51,11 +53,7 @@ fn Crossfilter.stop_counting(edit self, slots: [Size]) {
 
   @size -= slots.size
   @arrive_or_leave(slots)
-  if @records.removed_count() > @size {
-    @release_all_but(@size / 2)
-  } else if @unswept_count() > @size / 64 + 8 {
-    @sweep()
-  }
+  @limit_removed()
 }
 
 fn Crossfilter.arrive_or_leave(edit self, slots: [Size]) {
