@@ -262,6 +262,24 @@ spec fn Batch.gain_at(self, slot: Size) -> Int {
   @entering.count_of(slot) - @leaving.count_of(slot)
 }
 
+// Whether a batch has changed by as much as a recount has, for each group.
+spec fn Totals.has_noted(self, batch: Batch, was: [u64], before: Batch) -> Bool {
+  every labels: List<Label<Group>?> {
+    every group: Group {
+      batch.gain(group, labels) - before.gain(group, labels)
+        == recount(@counted, group, labels) - recount(was, group, labels)
+    }
+  }
+}
+
+// Whether the only slots that have changed are ones that have ceased to count.
+spec fn has_only_dropped(counted: [u64], was: [u64], counting: Counting) -> Bool {
+  counted.size == was.size and every slot in 0..64 * counted.size {
+    holds(counted, slot) == holds(was, slot)
+      or not (holds(counted, slot) or has_bit(counting.at(slot / 64), slot % 64))
+  }
+}
+
 // A batch that keeps up with each slot keeps up with each group.
 proof fn gains_add_up<Group: Owned + Key>(
   before: Batch,

@@ -5,6 +5,11 @@ part of crossfilter
 // Records are added to totals and removed from them in batches of about this many.
 const batch_size = 8192
 
+// Clearing out empty groups or unused lists means grouping records again. So totals put up with a
+// few of those, and with one more for this many words of the masks.
+const least_spare = 16
+const words_per_spare = 4
+
 // Keeps a total for each group of records. Use it only with one crossfilter, and always read it
 // by the same call, with the same functions.
 pub type Totals<Record: Owned, Group: Owned + Key, Total: Owned> {
@@ -128,89 +133,109 @@ fn Totals.catch_up<Record: Owned, Group: Owned + Key + Copy, Total: Owned + Copy
 
   // This stays none until the end, so that the next call recounts if the caller's code panics.
   last_read = @last_read.take()
-  counting = source.masks.counting(@ignored?.index)
-  @counted.grow_to(source.masks.word_count(), 0)
-  proof same_recount(old @counted, @counted, labels)
-  var changes: [Change]? = none, removed: [Size] = []
-  if last_read is some(then) and source.records.removed_since(then.removals) is some(slots) {
-    removed = slots
-    changes = source.journal.since(then.changes)
-    if then.removals != now.removals or then.size != now.size {
-      @snapshots.clear()
-    } else if changes is none {
-      // That's room for the totals of every record, and of each part of any way to divide them.
-      @skip_to_snapshot(counting, 2 * source.size)
-    }
-
-    is_far_behind = now.crossings - then.crossings > source.records.slot_count()
-    if is_far_behind and distances_to(counting, @counted).favors_recount() {
-      changes = none
-      @groups.empty()
-      @counted.fill(0)
-      proof empty_recount(@counted, labels)
-    }
-  } else {
-    // Either nothing has been counted, or a record that would have to be subtracted is gone.
-    @groups.forget_all()
-    @snapshots.clear()
-    @counted = List.filled(source.masks.word_count(), 0)
-    proof empty_recount(@counted, labels)
-  }
-
+  backlog = @choose_start(source, last_read)
   prove if is_fair { @adds_up(labels) }
-  @visit_changes(source, removed, changes, label_of, add, remove)
-  allowance = @counted.size / 4 + 16
-  @groups.forget_slots(removed, allowance)
-  if @groups.drop_empty_groups(allowance) { @snapshots.clear() }
-  @guess_order(source)
+  @visit_changes(source, backlog, label_of, add, remove)
+  @clean_up(source, backlog.removed)
   @last_read = now
 }
 
-// Adds and removes the records that differ in the words that have changed, or else in every word.
+// What totals have to look at: the records that were removed since they were last read, and the
+// words of the masks that have changed. If `changes` is none, any word may have.
+data Backlog { removed: [Size], changes: [Change]? }
+
+// Totals usually catch up from where they are. This moves them to a snapshot or empties them, if
+// that's less work or the only way, and returns what's left to do.
+fn Totals.choose_start<Record: Owned, Group: Owned + Key, Total: Owned + Copy>(
+  edit self,
+  source: Crossfilter<Record>,
+  last_read: Progress?,
+) -> Backlog {
+  from source
+
+  // Either nothing has been counted, or a record that would have to be subtracted is gone.
+  then = last_read else return @start_over(source)
+  removed = source.records.removed_since(then.removals) else return @start_over(source)
+
+  @grow_to(source.masks.word_count())
+  counting = source.masks.counting(@ignored?.index)
+  changes = source.journal.since(then.changes)
+
+  // A snapshot is only good for the same records, and only a large move is missing from the
+  // journal.
+  if then.removals != source.records.removals() or then.size != source.size {
+    @snapshots.clear()
+  } else if changes is none {
+    // That's room for the totals of every record, and of each part of any way to divide them.
+    @skip_to_snapshot(counting, 2 * source.size)
+  }
+
+  is_far_behind = source.crossings - then.crossings > source.records.slot_count()
+  if is_far_behind and distances_to(counting, @counted).favors_recount() {
+    @empty()
+    return Backlog { removed, changes: none }
+  }
+
+  Backlog { removed, changes }
+}
+
+// Begins a recount in which every record is grouped again, since any slot may have a new one.
+fn Totals.start_over(edit self, source: Crossfilter<Record>) -> Backlog {
+  claim every labels: List<Label<Group>?> { @adds_up(labels) } by {
+    empty_recount(@counted, labels)
+  }
+
+  @groups.forget_all()
+  @snapshots.clear()
+  @counted = List.filled(source.masks.word_count(), 0)
+  Backlog { removed: [], changes: none }
+}
+
+// Begins a recount in which records keep the groups that are remembered for them.
+fn Totals.empty<Record: Owned, Group: Owned + Key, Total: Owned + Copy>(edit self) {
+  claim every labels: List<Label<Group>?> {
+    if (old self).adds_up(labels) { @adds_up(labels) }
+  } by {
+    empty_recount(@counted, labels)
+  }
+
+  @groups.empty()
+  @counted.fill(0)
+}
+
+// New slots haven't been counted.
+fn Totals.grow_to(edit self, word_count: Size) {
+  claim every labels: List<Label<Group>?> {
+    if (old self).adds_up(labels) { @adds_up(labels) }
+  } by {
+    same_recount(old @counted, @counted, labels)
+  }
+
+  @counted.grow_to(word_count, 0)
+}
+
+// Adds and removes the records that have begun or ceased to count.
 fn Totals.visit_changes<Record: Owned, Group: Owned + Key + Copy, Total: Owned + Copy>(
   edit self,
   source: Crossfilter<Record>,
-  removed: [Size],
-  changes: [Change]?,
+  backlog: Backlog,
   label_of: fn(Record) -> Label<Group>,
   add: fn(edit Total, Record),
   remove: fn(edit Total, Record),
 ) {
-  spec is_told = is_exact_but_for(old @counted, source.masks, (old @ignored)?.index, changes, 0)
+  spec is_told =
+    is_exact_but_for(old @counted, source.masks, (old @ignored)?.index, backlog.changes, 0)
   spec labels = labels_of(source.records, label_of)
 
   claim if (old self).adds_up(labels) { @adds_up(labels) }
   claim if is_told { is_exact(@counted, source.masks, @ignored?.index) }
 
-  ignored = @ignored?.index
+  (ignored, changes) = (@ignored?.index, backlog.changes)
   counting = source.masks.counting(ignored)
-  var batch = Batch {}
 
   // The removed records all go in the first batch, so they've left before any record enters.
-  for slot in removed {
-    invariant if (old self).adds_up(labels) {
-      every group: Group {
-        count_in(@groups.keys, @groups.tallies, group) + batch.gain(group, labels)
-          == recount(@counted, group, labels)
-      }
-    }
-
-    invariant if is_told {
-      is_exact_but_for(@counted, source.masks, ignored, changes, 0)
-    }
-
-    word = word_of(slot)
-    staying = @counted[word] & counting.at(word)
-    spec (before, was) = (batch, @counted)
-    batch.note(word, edit @counted[word], staying)
-    prove every group: Group {
-      batch.gain(group, labels) - before.gain(group, labels)
-        == recount(@counted, group, labels) - recount(was, group, labels)
-    } by {
-      gains_add_up(before, was, batch, @counted, group, labels)
-    }
-  }
-
+  var batch = Batch {}
+  @note_removed(edit batch, counting, backlog.removed)
   for step in 0..(changes?.size else source.masks.word_count()) {
     invariant if (old self).adds_up(labels) {
       @groups.remembers(labels) and @groups.extends(old @groups) and every group: Group {
@@ -229,21 +254,52 @@ fn Totals.visit_changes<Record: Owned, Group: Owned + Key + Copy, Total: Owned +
       word = noted[step].word
     }
 
-    spec (before, was) = (batch, @counted)
-    batch.note(word, edit @counted[word], counting.at(word))
-    prove every group: Group {
-      batch.gain(group, labels) - before.gain(group, labels)
-        == recount(@counted, group, labels) - recount(was, group, labels)
-    } by {
-      gains_add_up(before, was, batch, @counted, group, labels)
-    }
-
+    @note(edit batch, word, counting.at(word))
     if batch.is_full() {
       batch.apply(edit @groups, source.records, label_of, add, remove)
     }
   }
 
   batch.apply(edit @groups, source.records, label_of, add, remove)
+}
+
+// Has a batch take out some removed records. It goes by whole words, so it also takes out any of
+// their neighbors that have ceased to count for another reason. That's right, since those have to
+// leave in this read anyway, and all that matters here is that no record enters yet.
+inline fn Totals.note_removed(edit self, edit batch: Batch, counting: Counting, removed: [Size]) {
+  claim @has_noted(batch, old @counted, old batch)
+  claim has_only_dropped(@counted, old @counted, counting)
+
+  for slot in removed {
+    invariant @has_noted(batch, old @counted, old batch)
+    invariant has_only_dropped(@counted, old @counted, counting)
+
+    word = word_of(slot)
+    @note(edit batch, word, @counted[word] & counting.at(word))
+  }
+}
+
+// Has just these slots of a word count, once the batch is applied.
+inline fn Totals.note(edit self, edit batch: Batch, word: Size, bits: u64) {
+  claim every labels: List<Label<Group>?> {
+    every group: Group {
+      batch.gain(group, labels) - (old batch).gain(group, labels)
+        == recount(@counted, group, labels) - recount(old @counted, group, labels)
+    }
+  } by {
+    gains_add_up(old batch, old @counted, batch, @counted, group, labels)
+  }
+
+  batch.note(word, edit @counted[word], bits)
+}
+
+// This is for after a read, and changes no total. It forgets the groups of the removed records,
+// whose slots may be reused, and keeps the groups few and nearly in order.
+fn Totals.clean_up(edit self, source: Crossfilter<Record>, removed: [Size]) {
+  allowance = @counted.size / words_per_spare + least_spare
+  @groups.forget_slots(removed, allowance)
+  if @groups.drop_empty_groups(allowance) { @snapshots.clear() }
+  @guess_order(source)
 }
 
 // Panics if the totals were last read from another crossfilter. If it's too late to tell, they'll
