@@ -6,7 +6,7 @@
 
 pub module
 
-part groups, lists, moves, recounts, snapshots, sweeps, totals, turnover
+part batches, groups, lists, moves, recounts, snapshots, sweeps, totals, turnover
 
 import fnv
 import parallel
