@@ -65,14 +65,14 @@ pub type Crossfilter<Record: Owned> {
 
 // One way to order and filter the records, by a key of type K. Use it only with the crossfilter
 // that it came from.
-pub type Dimension<Record: Owned, K: Owned> { axis: AxisName<Record>, key: AnyKey<Record, K> }
+pub type Dimension<Record: Owned, K: Owned> { axis: AxisName, key: AnyKey<Record, K> }
 
 type AnyKey<Record: Owned, K: Owned> =
   | ordinary(SharedKey<Record, K>)
   | tagged(SharedKey<Record, List<K>>)
 
 // Says which axis a dimension is, without naming its key's type.
-data AxisName<Record: Owned> { index: Size, key: KeyName<Record> }
+data AxisName { index: Size, key: KeyName }
 
 // A record and its id.
 pub data Row<Record: Owned> { id: Id, record: read Record }
@@ -116,7 +116,7 @@ pub fn Crossfilter.tag_dimension<Record: Owned, K: Owned + Ordered + Copy>(
   Dimension { axis: @add_axis(:tagged(axis)), key: :tagged(shared_key) }
 }
 
-fn Crossfilter.add_axis(edit self, take empty: AnyAxis<Record>) -> AxisName<Record> {
+fn Crossfilter.add_axis(edit self, take empty: AnyAxis<Record>) -> AxisName {
   @waiting.sort_into(edit @axes, @records)
   var axis = take empty
   axis.insert(@records, @records.in_order_of_arrival(@masks.present_slots()))
@@ -244,7 +244,7 @@ pub fn Crossfilter.highest<Record: Owned, K: Owned + Ordered + Copy>(
 // This catches a dimension from another crossfilter, unless this one added an equal key after the
 // same history. It isn't a `require`, since no caller could prove it, and each would be warned of
 // its cost.
-fn Crossfilter.index_of(self, name: AxisName<Record>) -> Size {
+fn Crossfilter.index_of(self, name: AxisName) -> Size {
   if not (@axes.get(name.index) is some(axis) and axis.key_name().matches(name.key)) {
     panic("this dimension belongs to another crossfilter")
   }

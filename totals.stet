@@ -10,7 +10,7 @@ const words_per_spare = 4
 // Keeps a total for each group of records. Use it only with one crossfilter, and always read it
 // by the same call, with the same functions.
 pub type Totals<Record: Owned, Group: Owned + Key, Total: Owned> {
-  ignored: AxisName<Record>?,
+  ignored: AxisName?,
   groups: Groups<Group, Total>,
 
   // The slots whose records the groups reflect.

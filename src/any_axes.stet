@@ -15,7 +15,7 @@ pub inline fn AnyAxis.as_tagged(self) -> edit TagAxis<Record> {
   if edit self is :tagged(axis) { axis } else { panic("a key's name says what kind its axis is") }
 }
 
-pub fn AnyAxis.key_name(self) -> read KeyName<Record> {
+pub fn AnyAxis.key_name(self) -> read KeyName {
   match self {
     :ordinary(axis) => axis.key_name
     :tagged(axis) => axis.key_name

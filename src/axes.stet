@@ -12,36 +12,29 @@ import ./orders {
 import ./rankings { is_earlier_or, is_no_later }
 import ./records { Records }
 import ./sorts { Runs, sorted_runs }
+import ./tokens { Token }
 
 // A large table may be bound to a key, so everything that keeps the key shares one copy.
 pub type SharedKey<Record: Owned, K: Owned> = Frozen<fn(Record) -> K>
 
-// Stands for a key of any type. The mark is of its crossfilter's history when it was added.
-pub type KeyName<Record: Owned> { key: fn(Record), mark: Mark }
+// Stands for a key of any type. A list is ordered, so one function can be the key of both kinds of
+// dimension. The mark is of its crossfilter's history when it was added.
+pub data KeyName { key: Token, is_tagged: Bool, mark: Mark }
 
 // Whether two keys were added after the same history, and aren't known to differ. Equal keys may
 // still give other answers, as when two Sets have another order. One that holds a NaN isn't even
 // equal to itself.
-pub fn KeyName.matches(self, other: KeyName<Record>) -> Bool {
-  @mark == other.mark and (@key == other.key or (@key != @key and other.key != other.key))
+pub fn KeyName.matches(self, other: KeyName) -> Bool {
+  @mark == other.mark
+    and @is_tagged == other.is_tagged
+    and (@key == other.key or (@key != @key and other.key != other.key))
 }
-
-// A list is ordered, so one function can be the key of both kinds of dimension. Its names differ.
-pub fn KeyName.of_tags<Record: Owned, K: Owned>(
-  take key: SharedKey<Record, List<K>>,
-  mark: Mark,
-) -> KeyName<Record> {
-  KeyName { key: ignore_tags(key, _), mark }
-}
-
-fn ignore<Record: Owned, K: Owned>(_key: SharedKey<Record, K>, _record: Record) {}
-fn ignore_tags<Record: Owned, K: Owned>(_key: SharedKey<Record, List<K>>, _record: Record) {}
 
 // The order is by key, with NaNs last, and then by arrival. It has removed records too, until
 // they're swept out.
 pub type Axis<Record: Owned> {
   pub readonly order: Order,
-  pub readonly key_name: KeyName<Record>,
+  pub readonly key_name: KeyName,
   sort: fn(Records<Record>, [Size]) -> Runs,
   place_runs: fn(edit Order, Records<Record>, take Runs),
   place: fn(edit Order, Records<Record>, Size),
@@ -61,7 +54,7 @@ pub fn Axis.new<Record: Owned, K: Owned + Ordered + Copy>(
   everything = Filter<K>.all
   Axis {
     order: Order.new([], block_size),
-    key_name: KeyName { key: ignore(key, _), mark },
+    key_name: KeyName { key: Token.of(key), is_tagged: false, mark },
     sort: runs_of(key, _, _),
     place_runs: insert_runs_by(key, _, _, _),
     place: insert_by(key, _, _, _),

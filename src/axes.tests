@@ -45,7 +45,7 @@ test "a new filter finds the slots that cross it" {
   expect crossing(edit axis, records, :all) == [0, 1, 4, 5]
 }
 
-fn name_of(take key: fn(F64) -> F64, mark: Mark) -> KeyName<F64> {
+fn name_of(take key: fn(F64) -> F64, mark: Mark) -> KeyName {
   Axis<F64>.new(share(key), mark, 2).key_name
 }
 

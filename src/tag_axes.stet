@@ -10,9 +10,10 @@ import ./orders { BlockSize, Direction, Passage, Position, Span, spans_between }
 import ./rankings { Ranking, beats }
 import ./records { Records }
 import ./tags { Tags }
+import ./tokens { Token }
 
 pub type TagAxis<Record: Owned> {
-  pub readonly key_name: KeyName<Record>,
+  pub readonly key_name: KeyName,
   tags: Tags,
   place: fn(edit Tags, Records<Record>, [Size]),
   place_among_ties: fn(edit Tags, Records<Record>, [Size]),
@@ -23,9 +24,8 @@ type TagFilter<Record: Owned> {
   passes: fn(Record) -> Bool,
   passes_keyless: Bool,
 
-  // This stands for the filter's Demand, whatever its keys' type. If two are equal, their filters
-  // pass the same records.
-  demand_name: fn(Record),
+  // The filter's Demand. If two are equal, their filters pass the same records.
+  demand: Token,
 
   // These enclose the keys that pass by themselves, and those that `:all_of` or `:none_of` lists.
   passing: EdgeFinder<Record>,
@@ -45,7 +45,7 @@ pub fn TagAxis.new<Record: Owned, K: Owned + Ordered + Copy>(
   block_size: BlockSize,
 ) -> TagAxis<Record> {
   TagAxis {
-    key_name: KeyName<Record>.of_tags(key, mark),
+    key_name: KeyName { key: Token.of(key), is_tagged: true, mark },
     tags: Tags.new(block_size),
     place: insert_by(key, _, _, _),
     place_among_ties: insert_among_ties_by(key, _, _, _),
@@ -65,7 +65,7 @@ pub fn TagAxis.set_filter<Record: Owned, K: Owned + Ordered + Copy>(
   filter: Filter<K>,
 ) -> List<Size> {
   earlier = replace(edit @filter, tag_filter(key, filter))
-  if earlier.demand_name == @filter.demand_name { return [] }
+  if earlier.demand == @filter.demand { return [] }
 
   spans = spans_between(earlier.passing(records, @tags), @filter.passing(records, @tags))
     + spans_between([], earlier.listed(records, @tags))
@@ -184,7 +184,7 @@ fn tag_filter<Record: Owned, K: Owned + Ordered + Copy>(
   placing = if filter is :all_of(_) { Filter<K>.all.cuts() } else { filter.cuts() }
   TagFilter {
     passes_keyless: demand.is_met_by([]),
-    demand_name: ignore(demand, _),
+    demand: Token.of(demand),
     passes: keys_pass(key, demand, _),
     passing: edges_of(key, filter.cuts(), _, _),
     listed: edges_of(key, cuts_around_each(listed_keys(filter)), _, _),
@@ -192,8 +192,6 @@ fn tag_filter<Record: Owned, K: Owned + Ordered + Copy>(
     rank: rank_by(key, placing, _, _, _, _),
   }
 }
-
-fn ignore<Record: Owned, K: Owned>(_demand: Demand<K>, _record: Record) {}
 
 fn keys_pass<Record: Owned, K: Owned + Ordered + Copy>(
   key: SharedKey<Record, List<K>>,
