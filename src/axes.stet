@@ -9,7 +9,8 @@ import ./filters { Cut, Filter, is_enclosed }
 import ./histories { Mark }
 import ./orders {
   BlockSize, Direction, Order, Passage, Position, Span, are_ends_of, fits_at, is_inside,
-  is_sorted_by, lane_count, one_run_each, positions_compare, spans_between, stays_sorted,
+  is_sorted_by, lane_count, one_run_each, places_are_in_order, positions_compare, spans_between,
+  stays_sorted,
 }
 import ./rankings { is_earlier_or, is_no_later }
 import ./records { Records }
@@ -196,7 +197,11 @@ fn positions_of_runs<Record: Owned, K: Owned + Ordered>(
   claim result.size <= runs.ends.size
   claim if is_fair {
     every run, end in runs.ends {
-      belongs_at(order, result.get(run) else order.end(), runs.slots[end - 1], key, records)
+      order.is_place_of(
+        result.get(run) else order.end(),
+        runs.slots[end - 1],
+        (a, b) => may_precede(a, b, key, records),
+      )
     }
   }
 
@@ -213,7 +218,11 @@ fn positions_of_runs<Record: Owned, K: Owned + Ordered>(
     invariant positions.size == count
     invariant if is_fair {
       every run in 0..min(first, count) {
-        belongs_at(order, positions[run], runs.slots[runs.ends[run] - 1], key, records)
+        order.is_place_of(
+          positions[run],
+          runs.slots[runs.ends[run] - 1],
+          (a, b) => may_precede(a, b, key, records),
+        )
       }
     }
 
@@ -242,7 +251,7 @@ inline fn locate<Record: Owned, K: Owned + Ordered>(
 
   claim if is_fair {
     every run, end in ends {
-      belongs_at(order, positions[run], slots[end - 1], key, records)
+      order.is_place_of(positions[run], slots[end - 1], (a, b) => may_precede(a, b, key, records))
     }
   }
 
@@ -301,7 +310,11 @@ fn insert_runs_by<Record: Owned, K: Owned + Ordered>(
 
   proof if is_fair {
     prove every run, at in positions {
-      belongs_at(order, at, (old runs).slots[(old runs).ends[run] - 1], key, records)
+      order.is_place_of(
+        at,
+        (old runs).slots[(old runs).ends[run] - 1],
+        (a, b) => may_precede(a, b, key, records),
+      )
     }
 
     prove every j in 0..positions.size {
@@ -309,7 +322,14 @@ fn insert_runs_by<Record: Owned, K: Owned + Ordered>(
     } by {
       (early, late) =
         ((old runs).slots[(old runs).ends[i] - 1], (old runs).slots[(old runs).ends[j] - 1])
-      belong_in_order(order, positions[i], early, positions[j], late, key, records)
+      places_are_in_order(
+        order,
+        positions[i],
+        early,
+        positions[j],
+        late,
+        (a, b) => may_precede(a, b, key, records),
+      )
     }
 
     stays_sorted(
@@ -344,7 +364,7 @@ fn insert_among_ties_by<Record: Owned, K: Owned + Ordered>(
     invariant positions.size == slots.size
     invariant if is_fair {
       every at in 0..min(first, slots.size) {
-        is_place_of(order, positions[at], slots[at], key, records)
+        order.is_place_of(positions[at], slots[at], (a, b) => is_listed_first(a, b, key, records))
       }
     }
 
@@ -356,7 +376,14 @@ fn insert_among_ties_by<Record: Owned, K: Owned + Ordered>(
     prove every j in 0..positions.size {
       every i in 0..j { positions[i] <= positions[j] }
     } by {
-      places_are_in_order(order, positions[i], slots[i], positions[j], slots[j], key, records)
+      places_are_in_order(
+        order,
+        positions[i],
+        slots[i],
+        positions[j],
+        slots[j],
+        (a, b) => is_listed_first(a, b, key, records),
+      )
     }
 
     stays_sorted(order, slots, ends, positions, (a, b) => is_listed_first(a, b, key, records))
@@ -373,7 +400,9 @@ inline fn locate_among_ties<Record: Owned, K: Owned + Ordered>(
   edit positions: [Position],
 ) {
   claim if is_listed(order.slots(), key, records) and is_listed(slots, key, records) {
-    every at, slot in slots { is_place_of(order, positions[at], slot, key, records) }
+    every at, slot in slots {
+      order.is_place_of(positions[at], slot, (a, b) => is_listed_first(a, b, key, records))
+    }
   }
 
   places = slots.map(slot => (key(records.at(slot)), records.serial_at(slot)))

@@ -45,41 +45,6 @@ spec fn are_sorted<Record: Owned, K: Owned + Ordered>(
     }
 }
 
-// Whether a position follows just the slots whose keys are no later than this one's.
-spec fn belongs_at<Record: Owned, K: Owned + Ordered>(
-  order: Order,
-  at: Position,
-  slot: Size,
-  key: fn(Record) -> K,
-  records: Records<Record>,
-) -> Bool {
-  order.has(at)
-    and order.index_of(at) <= order.slots().size
-    and every index, other in order.slots() {
-      may_precede(other, slot, key, records) == (index < order.index_of(at))
-    }
-}
-
-proof fn belong_in_order<Record: Owned, K: Owned + Ordered>(
-  order: Order,
-  a: Position,
-  early: Size,
-  b: Position,
-  late: Size,
-  key: fn(Record) -> K,
-  records: Records<Record>,
-) {
-  require belongs_at(order, a, early, key, records), belongs_at(order, b, late, key, records)
-  require may_precede(early, late, key, records)
-
-  claim a <= b
-
-  positions_compare(order, b, a)
-  if b < a {
-    prove may_precede(order.slots()[order.index_of(b)], early, key, records)
-  }
-}
-
 // Whether one slot may come before another in a list from the low end.
 spec fn is_listed_first<Record: Owned, K: Owned + Ordered>(
   a: Size,
@@ -98,41 +63,6 @@ spec fn is_listed<Record: Owned, K: Owned + Ordered>(
   records: Records<Record>,
 ) -> Bool {
   is_sorted_by(slots, (a, b) => is_listed_first(a, b, key, records))
-}
-
-// Whether a position follows just the slots that may be listed before this one.
-spec fn is_place_of<Record: Owned, K: Owned + Ordered>(
-  order: Order,
-  at: Position,
-  slot: Size,
-  key: fn(Record) -> K,
-  records: Records<Record>,
-) -> Bool {
-  order.has(at)
-    and order.index_of(at) <= order.slots().size
-    and every index, other in order.slots() {
-      is_listed_first(other, slot, key, records) == (index < order.index_of(at))
-    }
-}
-
-proof fn places_are_in_order<Record: Owned, K: Owned + Ordered>(
-  order: Order,
-  a: Position,
-  early: Size,
-  b: Position,
-  late: Size,
-  key: fn(Record) -> K,
-  records: Records<Record>,
-) {
-  require is_place_of(order, a, early, key, records), is_place_of(order, b, late, key, records)
-  require is_listed_first(early, late, key, records)
-
-  claim a <= b
-
-  positions_compare(order, b, a)
-  if b < a {
-    prove is_listed_first(order.slots()[order.index_of(b)], early, key, records)
-  }
 }
 
 // The key of the record at a position, if there's one there.

@@ -21,6 +21,36 @@ pub spec fn fits_at(
   }
 }
 
+// Whether a position follows just the slots that may come before this one.
+pub spec fn Order.is_place_of(
+  self,
+  at: Position,
+  slot: Size,
+  is_no_later: fn(Size, Size) -> Bool,
+) -> Bool {
+  @has(at)
+    and @index_of(at) <= @slots().size
+    and every index, other in @slots() { is_no_later(other, slot) == (index < @index_of(at)) }
+}
+
+// If whatever may come before one slot may also come before another, so may the first one's place.
+pub proof fn places_are_in_order(
+  order: Order,
+  a: Position,
+  early: Size,
+  b: Position,
+  late: Size,
+  is_no_later: fn(Size, Size) -> Bool,
+) {
+  require order.is_place_of(a, early, is_no_later), order.is_place_of(b, late, is_no_later)
+  require every other in order.slots() { is_no_later(other, late) or not is_no_later(other, early) }
+
+  claim a <= b
+
+  positions_compare(order, b, a)
+  if b < a { prove is_no_later(order.slots()[order.index_of(b)], early) }
+}
+
 pub proof fn stays_sorted(
   order: Order,
   slots: [Size],
