@@ -63,7 +63,6 @@ inline fn Totals.note_removed(edit self, edit batch: Batch, counting: Counting, 
   claim has_only_dropped(@counted, old @counted, counting)
 
   for slot in removed {
-    invariant @has_noted(batch, old @counted, old batch)
     invariant has_only_dropped(@counted, old @counted, counting)
 
     word = word_of(slot)

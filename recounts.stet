@@ -341,12 +341,6 @@ proof fn same_recount<Group: Owned + Key>(a: [u64], b: [u64], labels: [Label<Gro
   claim every group: Group { recount(a, group, labels) == recount(b, group, labels) }
 }
 
-proof fn empty_recount<Group: Owned + Key>(counted: [u64], labels: [Label<Group>?]) {
-  require every bits in counted { bits == 0 }
-
-  claim every group: Group { recount(counted, group, labels) == 0 }
-}
-
 proof fn ascending_has_no_repeats(numbers: [Size], number: Size) {
   require every j in 0..numbers.size {
     every i in 0..j { numbers[i] < numbers[j] }

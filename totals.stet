@@ -178,9 +178,7 @@ fn Totals.choose_start<Record: Owned, Group: Owned + Key, Total: Owned + Copy>(
 
 // Begins a recount in which every record is grouped again, since any slot may have a new one.
 fn Totals.start_over(edit self, source: Crossfilter<Record>) -> Backlog {
-  claim every labels: List<Label<Group>?> { @adds_up(labels) } by {
-    empty_recount(@counted, labels)
-  }
+  claim every labels: List<Label<Group>?> { @adds_up(labels) }
 
   @groups.forget_all()
   @snapshots.clear()
@@ -192,8 +190,6 @@ fn Totals.start_over(edit self, source: Crossfilter<Record>) -> Backlog {
 fn Totals.empty<Record: Owned, Group: Owned + Key, Total: Owned + Copy>(edit self) {
   claim every labels: List<Label<Group>?> {
     if (old self).adds_up(labels) { @adds_up(labels) }
-  } by {
-    empty_recount(@counted, labels)
   }
 
   @groups.empty()
